@@ -1,0 +1,82 @@
+// The sweep file: a header, and then one ray after another. README.md gives the layout.
+must not panic
+
+pub type RayCount = Int where 1 <= it <= 65_535
+pub type GateCount = Int where 1 <= it <= 65_535
+pub type GateLength = Int where 1 <= it <= 0xffff_ffff
+
+// The rays are equally wide and run clockwise from north. The gates of a ray are equally long and
+// run outward from the radar. A cell is one gate of one ray.
+pub data Grid { rays: RayCount, gates: GateCount, gate_cm: GateLength }
+
+pub data Header { time: Moment, grid: Grid }
+
+pub const header_size = 20
+
+// A gate takes two bytes for each of its three measurements.
+pub fn Grid.ray_size(self) -> Size { 6 * @gates }
+
+pub fn Grid.cells(self) -> Size { @rays * @gates }
+
+pub table Damage | message: LogLine {
+  not_a_sweep    | "it isn't a sweep file"
+  empty_grid     | "its rays, gates and gate length must all be above 0"
+  bad_time       | "its time is out of range: it must be in seconds since 1970"
+  wrong_size     | "its size doesn't match its rays and gates"
+}
+
+// Reads the first bytes of a file that has `file_size` bytes in all.
+pub fn read_header(bytes: [u8], file_size: Size) -> Header {
+  // No memory is ever set aside for cells that the file doesn't have.
+  claim if succeeds { file_size == 20 + 6 * result.grid.rays * result.grid.gates }
+
+  if bytes.size < header_size or not bytes.starts_with("RSW1") { fail Damage.not_a_sweep }
+  grid = Grid {
+    rays: RayCount.of(bytes.load_le16(4)) else fail Damage.empty_grid,
+    gates: GateCount.of(bytes.load_le16(6)) else fail Damage.empty_grid,
+    gate_cm: GateLength.of(bytes.load_le32(8)) else fail Damage.empty_grid,
+  }
+
+  time = Moment.checked_from_seconds(Int.wrap(bytes.load_le64(12))) else fail Damage.bad_time
+  if file_size != header_size + grid.rays * grid.ray_size() { fail Damage.wrong_size }
+  Header { time, grid }
+}
+
+// What the radar measured in one cell.
+pub data Echo {
+  strength: i16,    // reflectivity, in hundredths of a dBZ
+  flatness: i16,    // differential reflectivity, in hundredths of a dB
+  uniformity: i16,  // correlation coefficient, in thousandths
+}
+
+// This is stored as 0, so a stretch of a file that was never written can't pass for clear air.
+pub const not_measured: i16 = -32_768
+
+// One ray's three rows of measurements, as they are in the file.
+pub type Ray { pub readonly gates: GateCount, pub readonly bytes: [u8] }
+  where bytes.size == 6 * gates
+
+// Returns a ray of `band`, which holds whole rays, one after another.
+pub fn ray_of(band: [u8], gates: GateCount, index: u16) -> Ray {
+  require 6 * gates * (index + 1) <= band.size
+
+  start = 6 * gates * index
+  Ray { gates, bytes: band[start..start + 6 * gates] }
+}
+
+pub inline fn Ray.echo(self, gate: Size) -> Echo {
+  require gate < @gates
+
+  Echo {
+    strength: measurement(@bytes, gate),
+    flatness: measurement(@bytes, @gates + gate),
+    uniformity: measurement(@bytes, 2 * @gates + gate),
+  }
+}
+
+// A measurement is stored with 32,768 added to it.
+inline fn measurement(bytes: [u8], index: Size) -> i16 {
+  require 2 * index + 2 <= bytes.size
+
+  i16.wrap(bytes.load_le16(2 * index) ^ 0x8000)
+}
