@@ -1,8 +1,38 @@
 // Echoes and sweep files for the tests.
+import random
 import ./sweep { Echo }
 
 pub fn echo(strength: i16, flatness: i16, uniformity: i16) -> Echo {
   Echo { strength, flatness, uniformity }
+}
+
+pub const drizzle = echo(1500, 10, 990)
+pub const shower = echo(4000, 20, 990)
+pub const downpour = echo(5000, 200, 980)
+pub const hailstones = echo(6200, 0, 930)
+pub const insects = echo(1500, 600, 500)
+pub const hillside = echo(4500, -100, 700)
+pub const clear_air = echo(-1000, sweep.not_measured, sweep.not_measured)
+pub const gap = echo(sweep.not_measured, sweep.not_measured, sweep.not_measured)
+
+// Echoes near the profiles' slopes, in stretches, with clear air and gaps between them.
+pub fn weather(seed: u32, count: Int) -> List<Echo> {
+  var rng = random.new(seed), echoes = List<Echo>()
+  while echoes.size < count {
+    kind = rng.below(5)
+    for _ in 0..=rng.below(80) {
+      strength = i16(rng.below(8200))
+      echoes.push(match kind {
+        0 => clear_air
+        1 => if rng.below(4) == 0 { gap } else { echo(i16(rng.below(510)), 0, 990) }
+        2 => echo(strength, i16(rng.below(2000) - 700), i16(rng.below(1150)))
+        else => echo(strength, i16(rng.below(700) - 150), i16(rng.below(250) + 790))
+      })
+    }
+  }
+
+  echoes.truncate(count)
+  echoes
 }
 
 pub fn ray_bytes(echoes: [Echo]) -> List<u8> {

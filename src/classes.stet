@@ -1,0 +1,118 @@
+// Gives each cell its class, by scoring its echo against what rain, hail and clutter look like.
+must not panic
+
+import ./sweep { Echo, Ray, not_measured }
+
+// Clutter is insects, the ground, and any echo that fits no kind of weather.
+pub type Class = rain | hail | clutter | dry | unseen
+
+// An echo below 5 dBZ would be less than 0.1 mm an hour, and is too noisy to score.
+const weakest_echo = 500
+
+// The width of every slope below divides this, so scores are exact in 16-bit lanes.
+const full_score = 3000
+
+// A score rises from 0 at `low` to full at `from`, and falls from full at `to` to 0 at `high`.
+inline fn fit(value: i16, low: i16, from: i16, to: i16, high: i16) -> i16 {
+  require 0 < Int(from) - low <= full_score, 0 < Int(high) - to <= full_score
+
+  rising = (min(max(value, low), from) - low) * (full_score / (from - low))
+  falling = (high - min(max(value, to), high)) * (full_score / (high - to))
+  min(rising, falling)
+}
+
+// An echo fits a profile only as well as its worst measurement does, so any one can rule it out.
+inline fn worst(strength: i16, flatness: i16, uniformity: i16) -> i16 {
+  min(strength, min(flatness, uniformity))
+}
+
+inline fn rain_score(echo: Echo) -> i16 {
+  worst(
+    fit(echo.strength, 0, 500, 5000, 6000),
+    fit(echo.flatness, -150, -50, 400, 600),
+    fit(echo.uniformity, 850, 950, 1050, 1100),
+  )
+}
+
+// Hailstones tumble, so they look round. A coat of meltwater flattens them, and then only their
+// strength tells them from rain.
+inline fn hail_score(echo: Echo) -> i16 {
+  uniformity = fit(echo.uniformity, 800, 900, 1050, 1100)
+  tumbling = worst(
+    fit(echo.strength, 4500, 5000, 7500, 8000),
+    fit(echo.flatness, -150, -50, 50, 150),
+    uniformity,
+  )
+
+  melting = worst(
+    fit(echo.strength, 5500, 6000, 7500, 8000),
+    fit(echo.flatness, -150, -50, 400, 600),
+    uniformity,
+  )
+
+  max(tumbling, melting)
+}
+
+// Insects are weak and very flat. The ground can be of any strength. Neither is uniform.
+inline fn clutter_score(echo: Echo) -> i16 {
+  insects = worst(
+    fit(echo.strength, 0, 500, 2500, 3500),
+    fit(echo.flatness, 100, 300, 1000, 1200),
+    fit(echo.uniformity, 100, 200, 900, 1000),
+  )
+
+  ground = worst(
+    fit(echo.strength, 1000, 2000, 7500, 8000),
+    fit(echo.flatness, -600, -400, 200, 400),
+    fit(echo.uniformity, 100, 200, 850, 950),
+  )
+
+  max(insects, ground)
+}
+
+// The best score wins. A tie goes to clutter and then to hail, since it's safer to set an echo
+// aside than to take it for rain.
+pub inline fn class_of(echo: Echo) -> Class {
+  // Only a weak echo that was really measured is dry.
+  claim (result is :dry) == (-32_768 < echo.strength < 500)
+  claim if echo.strength == -32_768 { result is :unseen }
+
+  // A jumbled echo is never weather, and one of 60 dBZ is never rain.
+  claim if echo.uniformity <= 800 { result is not :rain | :hail }
+  claim if result is :rain { 500 <= echo.strength < 6000 and -150 < echo.flatness < 600 }
+  claim if result is :hail { 4500 < echo.strength < 8000 }
+
+  // Ordinary rain is never set aside.
+  claim if 500 <= echo.strength <= 4500
+      and 0 <= echo.flatness <= 400
+      and 970 <= echo.uniformity <= 1000 {
+    result is :rain
+  }
+
+  rain = rain_score(echo)
+  hail = hail_score(echo)
+  clutter = clutter_score(echo)
+  if echo.strength == not_measured {
+    :unseen
+  } else if echo.strength < weakest_echo {
+    :dry
+  } else if echo.flatness == not_measured or echo.uniformity == not_measured {
+    :unseen
+  } else if clutter >= max(rain, hail) {
+    :clutter
+  } else if hail >= rain {
+    :hail
+  } else {
+    :rain
+  }
+}
+
+// The beam reaches only the first `open_gates` of the ray.
+pub simd fn classify(ray: Ray, open_gates: Size, edit classes: [Class]) {
+  require classes.size == ray.gates, open_gates <= ray.gates
+  claim every gate in 0..open_gates { classes[gate] == class_of(ray.echo(gate)) }
+  claim every gate in open_gates..ray.gates { classes[gate] is :unseen }
+
+  for gate in 0..open_gates { classes[gate] = class_of(ray.echo(gate)) }
+  classes[open_gates..].fill(:unseen)
+}

@@ -1,0 +1,44 @@
+// The plain version, which the tests hold the vector code to. It's written from README.md, takes
+// one cell at a time, and calls none of the program's functions.
+import ./classes { Class }
+import ./sweep { Echo }
+
+data Profile { class: Class, strength: [Int; 4], flatness: [Int; 4], uniformity: [Int; 4] }
+
+fn profile(class: Class, strength: [Int; 4], flatness: [Int; 4], uniformity: [Int; 4]) -> Profile {
+  Profile { class, strength, flatness, uniformity }
+}
+
+// In the order in which they win a tie.
+const profiles: List<Profile> = [
+  profile(:clutter, [0, 500, 2500, 3500], [100, 300, 1000, 1200], [100, 200, 900, 1000]),
+  profile(:clutter, [1000, 2000, 7500, 8000], [-600, -400, 200, 400], [100, 200, 850, 950]),
+  profile(:hail, [4500, 5000, 7500, 8000], [-150, -50, 50, 150], [800, 900, 1050, 1100]),
+  profile(:hail, [5500, 6000, 7500, 8000], [-150, -50, 400, 600], [800, 900, 1050, 1100]),
+  profile(:rain, [0, 500, 5000, 6000], [-150, -50, 400, 600], [850, 950, 1050, 1100]),
+]
+
+fn trapezoid(value: Int, corners: [Int; 4]) -> F64 {
+  [low, from, to, high] = corners
+  if value <= low or value >= high { return 0.0 }
+  if value < from { return F64(value - low) / F64(from - low) }
+  if value > to { return F64(high - value) / F64(high - to) }
+  1.0
+}
+
+pub fn class(echo: Echo) -> Class {
+  if echo.strength == -32_768 { return :unseen }
+  if echo.strength < 500 { return :dry }
+  if echo.flatness == -32_768 or echo.uniformity == -32_768 { return :unseen }
+  var best = Class.clutter, best_score = 0.0
+  for each in profiles {
+    score = min(
+      trapezoid(echo.strength, each.strength),
+      min(trapezoid(echo.flatness, each.flatness), trapezoid(echo.uniformity, each.uniformity)),
+    )
+
+    if score > best_score { (best, best_score) = (each.class, score) }
+  }
+
+  best
+}
