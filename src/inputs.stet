@@ -1,0 +1,68 @@
+// Reads the files that the command line names. No other module touches a file.
+import cli
+import io
+import json
+import ./site { Site }
+import ./sweep { Grid, Header, Ray }
+
+// Why a run can't go on, in words for the user.
+pub data BadInput { message: Text }
+
+fn bad_file(file: cli.File, reason: Str) -> BadInput {
+  BadInput { message: "{file.text()}: {reason}" }
+}
+
+pub fn read_site(file: cli.File) -> Site {
+  site.parse(io.read(file.path())) catch json.Error(e) { fail bad_file(file, "{e}") }
+}
+
+// A sweep file whose header has been checked.
+pub data SweepFile { file: cli.File, header: Header }
+
+pub fn open_sweep(file: cli.File) -> SweepFile {
+  opened = io.open(file.path())
+  start = opened.read_exact(0, sweep.header_size) else []
+  header = sweep.read_header(start, opened.size()) catch sweep.Damage(damage) {
+    fail bad_file(file, "{damage.message}")
+  }
+
+  SweepFile { file, header }
+}
+
+// Some neighboring rays, which are read and worked on together.
+pub data Band { first_ray: u16, rays: sweep.RayCount }
+
+// A band of this many cells stays in one core's cache, along with its totals.
+const band_cells = 16_384
+
+pub fn bands(grid: Grid, cells: Size = band_cells) -> List<Band> {
+  rays = max(cells / grid.gates, 1)
+  List.filled_by(grid.rays.ceil_div(rays), index => {
+    Band { first_ray: u16(index * rays), rays: min(rays, grid.rays - index * rays) }
+  })
+}
+
+// Passes on each ray of the band, with its number. `buffer` is scratch space, for reuse.
+pub fn SweepFile.each_ray<E>(self, band: Band, edit buffer: List<u8>, visit: fn(u16, Ray) fails E) {
+  grid = @header.grid
+  size = band.rays * grid.ray_size()
+  buffer.grow_to(size, 0)
+  at = sweep.header_size + band.first_ray * grid.ray_size()
+  if io.open(@file.path()).read_at(at, edit buffer[..size]) < size {
+    fail bad_file(@file, "it was cut short while it was being read")
+  }
+
+  for index in 0..band.rays {
+    visit(band.first_ray + u16(index), sweep.ray_of(buffer, grid.gates, u16(index)))
+  }
+}
+
+test "the bands hold every ray once" (grid: Grid, cells: u16) {
+  var next = 0
+  for band in bands(grid, cells) {
+    expect band.first_ray == next
+    next += band.rays
+  }
+
+  expect next == grid.rays
+}
