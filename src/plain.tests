@@ -1,6 +1,7 @@
 // The plain version, which the tests hold the vector code to. It's written from README.md, takes
 // one cell at a time, and calls none of the program's functions.
 import ./classes { Class }
+import ./rates { Formulas }
 import ./sweep { Echo }
 
 data Profile { class: Class, strength: [Int; 4], flatness: [Int; 4], uniformity: [Int; 4] }
@@ -41,4 +42,25 @@ pub fn class(echo: Echo) -> Class {
   }
 
   best
+}
+
+fn linear(hundredths_of_db: Int) -> F64 { F64(10).pow(F64(hundredths_of_db) / 1000.0) }
+
+// Returns none for a cell that's unseen or set aside.
+pub fn rate(formulas: Formulas, echo: Echo) -> F64? {
+  (round, flat) = (formulas.round_drops, formulas.flat_drops)
+  match class(echo) {
+    :unseen | :clutter => none
+    :dry => 0.0
+    :hail => formulas.hail.map(hail => {
+      hail.a * linear(min(Int(echo.strength), hail.cap_dbz.units)).pow(hail.b)
+    })
+    :rain if echo.strength >= flat.from_dbz.units and echo.flatness >= flat.from_db.units =>
+      flat.a * linear(echo.strength).pow(flat.b) * linear(echo.flatness).pow(flat.c)
+    :rain => round.a * linear(echo.strength).pow(round.b)
+  }
+}
+
+pub fn is_within_tolerance(fast: F64, plain: F64) -> Bool {
+  (fast - plain).abs() <= plain * 0.000_1
 }

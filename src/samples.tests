@@ -1,5 +1,6 @@
-// Echoes and sweep files for the tests.
+// Echoes, formulas and sweep files for the tests.
 import random
+import ./rates
 import ./sweep { Echo }
 
 pub fn echo(strength: i16, flatness: i16, uniformity: i16) -> Echo {
@@ -14,6 +15,14 @@ pub const insects = echo(1500, 600, 500)
 pub const hillside = echo(4500, -100, 700)
 pub const clear_air = echo(-1000, sweep.not_measured, sweep.not_measured)
 pub const gap = echo(sweep.not_measured, sweep.not_measured, sweep.not_measured)
+
+pub const formulas = rates.Formulas {
+  round_drops: rates.RoundDrops { a: 0.017, b: 0.714 },
+  flat_drops: rates.FlatDrops { a: 0.006_7, b: 0.927, c: -3.43 },
+  hail: none,
+}
+
+pub const formulas_with_hail = rates.Formulas { ..formulas, hail: rates.Hail { a: 0.01, b: 0.714 } }
 
 // Echoes near the profiles' slopes, in stretches, with clear air and gaps between them.
 pub fn weather(seed: u32, count: Int) -> List<Echo> {

@@ -1,0 +1,131 @@
+// Turns classified echoes into rain rates, by the forecasters' own power laws.
+import json { Json }
+import ./classes { Class }
+import ./sweep { Echo, Ray }
+
+// These ranges are far wider than any published law. They catch a Z = aR^b law that was entered
+// without being turned round, and they keep every rate well inside an F32.
+type Scale = F64 where 0.000_001 <= it <= 10.0
+type StrengthPower = F64 where 0.0 < it <= 2.0
+type FlatnessPower = F64 where -10.0 <= it <= 10.0
+type Decibels = Decimal(2) where 0 <= it <= 100
+
+// Each law gives millimeters an hour as a * Z^b, or as a * Z^b * Zdr^c, in linear units.
+pub data RoundDrops { a: Scale, b: StrengthPower }
+
+// Flatness tells the size of the drops, but only in rain that's strong and flat enough.
+pub data FlatDrops {
+  a: Scale,
+  b: StrengthPower,
+  c: FlatnessPower,
+  from_dbz: Decibels = 30,
+  from_db: Decibels = 0.5,
+}
+
+// Strength above the cap comes from ice, and isn't counted.
+pub data Hail { a: Scale, b: StrengthPower, cap_dbz: Decibels = 53 }
+
+pub data Formulas { round_drops: RoundDrops, flat_drops: FlatDrops, hail: Hail? }
+pub Formulas is Json
+
+pub type Formula = round_drops | flat_drops | hail
+
+// A power law is a straight line in logarithms, and echoes are already in decibels. So a rate
+// takes two multiplications and one power of 2.
+data Line { start: F32, per_strength: F32, per_flatness: F32 }
+
+fn Line.new(a: F64, b: F64, c: F64) -> Line {
+  // Ten times as much is 1,000 hundredths of a decibel more.
+  per_unit = F64(10).log2() / 1000.0
+  Line { start: F32(a.log2()), per_strength: F32(b * per_unit), per_flatness: F32(c * per_unit) }
+}
+
+// The formulas, in the form that the vector loop needs.
+pub type Converter {
+  round_drops: Line,
+  flat_drops: Line,
+  hail: Line,
+  flat_from_strength: i16,
+  flat_from_flatness: i16,
+  hail_cap: i16,
+  pub readonly has_hail_formula: Bool,
+}
+
+pub fn Converter.new(formulas: Formulas) -> Converter {
+  claim result.has_hail_formula == (formulas.hail is not none)
+
+  (round, flat) = (formulas.round_drops, formulas.flat_drops)
+  hail = formulas.hail else Hail { a: 1.0, b: 1.0 }  // No rate comes from this stand-in.
+  Converter {
+    round_drops: Line(round.a, round.b, 0.0),
+    flat_drops: Line(flat.a, flat.b, flat.c),
+    hail: Line(hail.a, hail.b, 0.0),
+    flat_from_strength: i16(flat.from_dbz.units),
+    flat_from_flatness: i16(flat.from_db.units),
+    hail_cap: i16(hail.cap_dbz.units),
+    has_hail_formula: formulas.hail is not none,
+  }
+}
+
+inline fn Converter.has_formula(self, class: Class) -> Bool {
+  (class is :rain) | ((class is :hail) & @has_hail_formula)
+}
+
+// Whether the radar can say how hard it rained in such a cell, even if that's not at all.
+pub inline fn Converter.observes(self, class: Class) -> Bool {
+  claim result == (class is :rain | :dry or (class is :hail and @has_hail_formula))
+
+  (class is :dry) | @has_formula(class)
+}
+
+inline fn Converter.is_flat(self, echo: Echo) -> Bool {
+  (echo.strength >= @flat_from_strength) & (echo.flatness >= @flat_from_flatness)
+}
+
+pub fn Converter.formula(self, class: Class, echo: Echo) -> Formula? {
+  if not @has_formula(class) { return none }
+  if class is :hail { :hail } else if @is_flat(echo) { :flat_drops } else { :round_drops }
+}
+
+// Within 3 parts in a million, for x from -126 to 127.
+inline fn power_of_two(x: F32) -> F32 {
+  // Adding 1.5 * 2^23 rounds x to a whole number, in the lowest bits. 127 is an exponent's bias.
+  rounder: F32 = 12_582_912.0 + 127.0
+  rounded = x + rounder
+  fraction = x - (rounded - rounder)
+  near_one = F32(0.009_570_102)
+    .mul_add(fraction, 0.055_917_86)
+    .mul_add(fraction, 0.240_247_45)
+    .mul_add(fraction, 0.693_121_8)
+    .mul_add(fraction, 0.999_999_3)
+  near_one * F32.from_bits(rounded.bits() <<% 23)
+}
+
+// Every line is worked out and one is kept, since lanes can't branch.
+inline fn Converter.rate(self, class: Class, echo: Echo) -> F32 {
+  strength = F32(echo.strength)
+  round = strength.mul_add(@round_drops.per_strength, @round_drops.start)
+  flat = strength.mul_add(
+    @flat_drops.per_strength,
+    F32(echo.flatness).mul_add(@flat_drops.per_flatness, @flat_drops.start),
+  )
+
+  hail = F32(min(echo.strength, @hail_cap)).mul_add(@hail.per_strength, @hail.start)
+  rate = power_of_two(if class is :hail { hail } else if @is_flat(echo) { flat } else { round })
+  if @has_formula(class) { rate } else { 0.0 }
+}
+
+// Gives each cell its rate in millimeters an hour. That's 0 for a cell with no formula, so ask
+// `observes` before you take a 0 to mean dry.
+pub simd fn Converter.convert(self, ray: Ray, classes: [Class], edit rates: [F32]) {
+  require classes.size == ray.gates, rates.size == ray.gates
+  claim every gate in 0..ray.gates {
+    if classes[gate] is :clutter | :dry | :unseen { rates[gate] == 0.0 }
+  }
+
+  claim every gate in 0..ray.gates {
+    if classes[gate] is :hail and not @has_hail_formula { rates[gate] == 0.0 }
+  }
+
+  for gate in 0..ray.gates { rates[gate] = @rate(classes[gate], ray.echo(gate)) }
+}
