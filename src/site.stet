@@ -1,10 +1,12 @@
 // The site file: what the forecasters know about their radar.
 import json { Json }
 import ./blockage
+import ./rates
 
 pub data Site {
   // This has no default, since a forgotten shadow would be reported as dry.
   blocked: List<blockage.Sector>,
+  formulas: rates.Formulas,
 }
 
 pub Site is Json

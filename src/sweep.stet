@@ -18,6 +18,8 @@ pub fn Grid.ray_size(self) -> Size { 6 * @gates }
 
 pub fn Grid.cells(self) -> Size { @rays * @gates }
 
+pub fn Grid.gate_km(self) -> F64 { F64(@gate_cm) / 100_000.0 }
+
 pub table Damage | message: LogLine {
   not_a_sweep    | "it isn't a sweep file"
   empty_grid     | "its rays, gates and gate length must all be above 0"

@@ -1,8 +1,11 @@
 // The CSV tables that the commands print.
 import csv
 import time
+import ./classes { Class }
 import ./counts { Counts }
 import ./inputs { SweepFile }
+import ./rates { Converter }
+import ./sweep { Grid, Ray }
 
 // Names come from other people's files, so they're marked if a spreadsheet would run them.
 fn table_with(header: Str) -> csv.Writer {
@@ -26,4 +29,27 @@ pub fn class_counts(files: [SweepFile], counts: [Counts]) -> Text {
   }
 
   out.take_text()
+}
+
+pub const cell_header = "ray,gate,bearing_deg,distance_km,class,formula,mm_per_hour\n"
+
+// A cell that's unseen or set aside has no rate, which isn't the same as a rate of 0.
+pub fn cell_rows(
+  converter: Converter,
+  grid: Grid,
+  number: u16,
+  ray: Ray,
+  classes: [Class],
+) -> Text {
+  var rates = List.filled(ray.gates, F32(0)), rows = ""
+  converter.convert(ray, classes, edit rates)
+  bearing = ((F64(number) + 0.5) * 360.0 / F64(grid.rays)).to_fixed(3)
+  for gate, class in classes {
+    distance = ((F64(gate) + 0.5) * grid.gate_km()).to_fixed(3)
+    formula = converter.formula(class, ray.echo(gate))?.name else ""
+    rate = if converter.observes(class) { rates[gate].to_fixed(2) } else { "" }
+    rows.add("{number},{gate},{bearing},{distance},{class.name},{formula},{rate}\n")
+  }
+
+  rows
 }
