@@ -1,0 +1,33 @@
+const mumbai = Place { latitude: 18.9, longitude: 72.81 }
+
+fn described(place: Place, radar: Place) -> Text {
+  polar = place.seen_from(radar)
+  "{polar.bearing.to_degrees().to_fixed(1)} degrees, {polar.km.to_fixed(1)} km"
+}
+
+test "a degree of latitude is 111.2 km" {
+  expect described(Place { ..mumbai, latitude: 19.9 }, mumbai) == "0.0 degrees, 111.2 km"
+  expect described(Place { ..mumbai, latitude: 17.9 }, mumbai) == "180.0 degrees, 111.2 km"
+}
+
+test "a degree of longitude is shorter away from the equator" {
+  expect described(Place { ..mumbai, longitude: 71.81 }, mumbai) == "-89.8 degrees, 105.2 km"
+}
+
+test "the date line is no obstacle" {
+  radar = Place { latitude: 0.0, longitude: 179.5 }
+  expect described(Place { ..radar, longitude: -179.5 }, radar) == "90.0 degrees, 111.2 km"
+}
+
+test "a point is in one cell, or out of range" {
+  grid = Grid { rays: 4, gates: 3, gate_cm: 1_000_000 }
+  expect Polar { bearing: 0.0, km: 0.0 }.cell(grid) == Cell { ray: 0, gate: 0 }
+  expect Polar { bearing: 2.0, km: 10.0 }.cell(grid) == Cell { ray: 1, gate: 1 }
+  expect Polar { bearing: -0.001, km: 29.9 }.cell(grid) == Cell { ray: 3, gate: 2 }
+  expect Polar { bearing: 0.0, km: 30.0 }.cell(grid) is none
+}
+
+test "any place has a bearing and a distance" (place: Place, radar: Place) {
+  polar = place.seen_from(radar)
+  expect polar.bearing.abs() <= math.pi and 0.0 <= polar.km <= 20_016.0
+}
