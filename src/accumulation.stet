@@ -1,8 +1,9 @@
 // Adds up each cell's rain over the sweeps, along with how long it was observed.
 import ./classes { Class }
+import ./geo { Cell }
 import ./rates { Converter }
-import ./sweep { GateCount }
-import ./timeline { Seconds }
+import ./sweep { GateCount, Grid }
+import ./timeline { Period, Seconds }
 
 // One cell's totals. For the rest of the period it was unseen.
 pub data CellTotals { mm: F64, observed: Seconds, set_aside: Seconds }
@@ -62,3 +63,8 @@ pub simd fn RayTotals.add(
 
   @elapsed += seconds
 }
+
+// Every cell's totals for a period.
+pub data Totals { grid: Grid, period: Period, rays: List<RayTotals> }
+
+pub fn Totals.cell(self, cell: Cell) -> CellTotals { @rays[cell.ray].cell(cell.gate) }

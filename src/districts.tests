@@ -1,0 +1,78 @@
+import ./accumulation { RayTotals }
+import ./classes { Class }
+import ./geo { Polar }
+import ./rates { Converter }
+import ./samples
+import ./timeline { Period }
+
+fn collection(geometry: Str) -> Text {
+  `{"type": "FeatureCollection", "features": [{"type": "Feature", "id": 7,`
+    + `"properties": {"name": "Thane", "state": "MH"}, "geometry": `
+    + geometry
+    + "}]}"
+}
+
+fn place(longitude: F64, latitude: F64) -> Place { Place { latitude, longitude } }
+
+test "a polygon's positions are a longitude, a latitude and perhaps a height" {
+  text = collection(`{"coordinates": [[[73, 19], [74, 19, 5], [73, 20.5]]], "type": "Polygon"}`)
+  ring: List<Place> = [place(73.0, 19.0), place(74.0, 19.0), place(73.0, 20.5)]
+  expect parse(text) == [District { name: "Thane", rings: [ring] }]
+}
+
+test "a multipolygon keeps all its rings" {
+  text = collection(`{"type": "MultiPolygon", "coordinates": [[[[1, 2]], [[3, 4]]], [[[5, 6]]]]}`)
+  expect parse(text)[0].rings == [[place(1.0, 2.0)], [place(3.0, 4.0)], [place(5.0, 6.0)]]
+}
+
+test "other shapes, and positions that aren't in degrees, are refused" {
+  expect parse(collection(`{"type": "Point", "coordinates": [73, 19]}`)) fails json.Error { .. }
+  position = each("[730000, 19]", "[73, 91]", "[73]")
+  expect parse(
+    collection(`{"type": "Polygon", "coordinates": [[` + position + "]]}")
+  ) fails json.Error { .. }
+}
+
+// Four rays of one gate, which reaches 30 km.
+const grid = Grid { rays: 4, gates: 1, gate_cm: 3_000_000 }
+
+// A square around the radar, over an hour, where it rains at 8 mm an hour in each cell of rain.
+fn described(corner_km: F64, classes: [Class], seconds: u32) -> Text {
+  rays = classes.map(class => {
+    var ray = RayTotals(1)
+    ray.add(Converter(samples.formulas), [class], [if class is :rain { 8.0 } else { 0.0 }], seconds)
+    ray
+  })
+
+  square = [-135.0, -45.0, 45.0, 135.0].map(degrees => Polar {
+    bearing: degrees.to_radians(),
+    km: corner_km,
+  })
+
+  totals = Totals { grid, period: Period { from: 0, length: 3600 }, rays }
+  found = rainfall(Footprint([square], grid), totals) else return "no area"
+  shares = [found.observed, found.set_aside, found.unseen].map(share => share.to_fixed(3))
+  "{found.mm?.to_fixed(2) else "no"} mm, {shares.join(" ")}"
+}
+
+test "dry ground lowers the mean" {
+  expect described(20.0, [:rain, :dry, :dry, :dry], 3600) == "2.00 mm, 1.000 0.000 0.000"
+}
+
+test "ground that's unseen or set aside doesn't" {
+  expect described(20.0, [:rain, :unseen, :hail, :clutter], 3600) == "8.00 mm, 0.250 0.500 0.250"
+}
+
+test "nor does time without a sweep, or ground that's out of range" {
+  expect described(20.0, [Class.rain; 4], 900) == "8.00 mm, 0.250 0.000 0.750"
+
+  // The radar sees 900 pi of 20,000 square kilometers.
+  expect described(100.0, [Class.rain; 4], 3600) == "8.00 mm, 0.141 0.000 0.859"
+}
+
+test "a district that wasn't observed has no total" {
+  expect described(20.0, [:unseen, :unseen, :unseen, :clutter], 3600) == "no mm, 0.000 0.250 0.750"
+  expect described(20.0, [:unseen, :unseen, :unseen, :dry], 1) == "no mm, 0.000 0.000 1.000"
+}
+
+test "a point isn't a district" { expect described(0.0, [Class.rain; 4], 3600) == "no area" }
