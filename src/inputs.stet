@@ -2,6 +2,7 @@
 import cli
 import io
 import json
+import ./districts { District }
 import ./site { Site }
 import ./sweep { Grid, Header, Ray }
 
@@ -16,8 +17,14 @@ pub fn read_site(file: cli.File) -> Site {
   site.parse(io.read(file.path())) catch json.Error(e) { fail bad_file(file, "{e}") }
 }
 
+pub fn read_districts(file: cli.File) -> List<District> {
+  districts.parse(io.read(file.path())) catch json.Error(e) { fail bad_file(file, "{e}") }
+}
+
 // A sweep file whose header has been checked.
 pub data SweepFile { file: cli.File, header: Header }
+
+pub fn SweepFile.name(self) -> Str { @file.text() }
 
 pub fn open_sweep(file: cli.File) -> SweepFile {
   opened = io.open(file.path())

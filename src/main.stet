@@ -3,15 +3,19 @@ import cli
 import cores
 import io
 import system
-import ./inputs
+import time { Timestamp }
+import ./districts
+import ./inputs { BadInput }
 import ./rates
 import ./survey
 import ./tables
+import ./timeline { Period }
 
 // Turns weather radar sweeps into rainfall.
 type Command =
-  | classes(sweeps: Sweeps, SiteOption)  // count each sweep's cells by class
-  | cells(sweep: cli.File, SiteOption)   // list one sweep's cells, with their classes and rates
+  | totals(sweeps: Sweeps, TotalsOptions)  // write each district's rainfall
+  | classes(sweeps: Sweeps, SiteOption)    // count each sweep's cells by class
+  | cells(sweep: cli.File, SiteOption)     // list one sweep's cells, with their classes and rates
 
 type Sweeps = List<cli.File> where it.size > 0
 
@@ -19,8 +23,38 @@ data SiteOption {
   site: cli.File,  // the radar's settings, as JSON
 }
 
+data TotalsOptions {
+  site: cli.File,       // the radar's settings, as JSON
+  districts: cli.File,  // their boundaries, as GeoJSON
+  from: Timestamp,      // when the period starts, as in 2027-07-01T08:30:00+05:30
+  to: Timestamp,        // when it ends
+}
+
 Command is cli.Cli
+TotalsOptions is cli.Cli
 SiteOption is cli.Cli
+
+fn period_between(from: Timestamp, to: Timestamp) -> Period {
+  ((start, 0), (end, 0)) = (from.to_parts(), to.to_parts())
+    else fail BadInput { message: "--from and --to must be in whole seconds" }
+  if end <= start { fail BadInput { message: "--to must be after --from" } }
+  length = u32.of(end - start) else fail BadInput { message: "a period can't be over 136 years" }
+  Period { from: start, length }
+}
+
+fn print_totals(sweeps: Sweeps, options: TotalsOptions) {
+  period = period_between(options.from, options.to)
+  site = inputs.read_site(options.site)
+  all_districts = inputs.read_districts(options.districts)
+  found = survey.add_up(site, sweeps.map(file => inputs.open_sweep(file)), period)
+  rainfalls = cores.map(all_districts, district => {
+    districts.rainfall(district.footprint(site.radar, found.totals.grid), found.totals)
+      else fail BadInput { message: "the district {district.name} has no area" }
+  })
+
+  io.with_stdout(add => add(tables.district_totals(all_districts, rainfalls)))
+  io.print_error(tables.survey_summary(found, sweeps.size))
+}
 
 fn print_classes(sweeps: Sweeps, options: SiteOption) {
   site = inputs.read_site(options.site)
@@ -43,6 +77,7 @@ fn print_cells(sweep: cli.File, options: SiteOption) {
 
 fn run(command: Command) {
   match command {
+    :totals(sweeps, options) => print_totals(sweeps, options)
     :classes(sweeps, options) => print_classes(sweeps, options)
     :cells(sweep, options) => print_cells(sweep, options)
   }
@@ -52,7 +87,7 @@ fn main() -> u8 {
   command = cli.read<Command>("rainfall") catch e { return cli.report(e) }
   run(command) catch e {
     message = match e {
-      inputs.BadInput(bad) => bad.message
+      BadInput(bad) => bad.message
       io.Error(reason) => "{reason.unquoted()}"
     }
 

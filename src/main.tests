@@ -10,10 +10,20 @@ const start = 1_814_421_600
 const quarters = Grid { rays: 4, gates: 3, gate_cm: 1_000_000 }
 
 const site_file = """
-  \{"blocked": [\{"from_deg": 270, "to_deg": 360, "beyond_km": 10}],
+  \{"radar": \{"latitude": 0, "longitude": 0},
+   "blocked": [\{"from_deg": 270, "to_deg": 360, "beyond_km": 10}],
    "formulas": \{"round_drops": \{"a": 0.017, "b": 0.714},
                 "flat_drops": \{"a": 0.0067, "b": 0.927, "c": -3.43}}}
   """
+
+// A tenth of a degree is 11.12 km here.
+fn district(name: Str, west: F64, south: F64, east: F64, north: F64) -> Text {
+  ring = "[[{west}, {south}], [{east}, {south}], [{east}, {north}], [{west}, {north}]]"
+  geometry = `{"type": "Polygon", "coordinates": [` + ring + "]}"
+  `{"properties": {"name": "` + name + `"}, "geometry": ` + geometry + "}"
+}
+
+fn district_file(features: [Text]) -> Text { `{"features": [` + features.join(",") + "]}" }
 
 fn mixed_sweep() -> List<u8> {
   rays = [
@@ -29,6 +39,13 @@ fn mixed_sweep() -> List<u8> {
 fn with_tool(scene: fn()) {
   scenarios.run(main, autostart: false, files: [("site", site_file)], () => {
     write_file("mixed", mixed_sweep())
+    write_file("wet", sweep_file(start, quarters, (_, _) => shower))
+    write_file("dry", sweep_file(start + 300, quarters, (_, _) => clear_air))
+    write_file("districts", district_file([
+      district("Town", 0.01, 0.01, 0.05, 0.05),
+      district("Behind the hill", -0.15, 0.1, -0.1, 0.15),
+      district("Far, far away", 1.0, 0.0, 1.2, 0.1),
+    ]))
     scene()
   })
 }
@@ -102,8 +119,70 @@ test "a site has to say what's blocked, and may have no unknown name" with scena
   with_tool(() => {
     write_file("site", site_file.replace("blocked", "bloked"))
     expect run_command("classes --site site mixed")
-      == refused("site: line 1: bloked isn't allowed here. Did you mean blocked?")
-    write_file("site", "\{}")
+      == refused("site: line 2: bloked isn't allowed here. Did you mean blocked?")
+    write_file("site", site_file.lines().filter(line => not line.contains("blocked")).join("\n"))
     expect run_command("classes --site site mixed") == refused(`site: "blocked": is needed`)
+  })
+}
+
+const quarter_hour = "--site site --from 2027-07-01T11:30:00+05:30 --to 2027-07-01T06:15:00Z"
+
+fn totals(rest: Str) -> CommandResult {
+  run_command("totals {quarter_hour} --districts districts {rest}")
+}
+
+const totals_header = "district,km2,mm,observed_percent,set_aside_percent,unseen_percent"
+
+test "totals adds up sweeps in any order, and leaves hidden districts blank" with scenarios {
+  with_tool(() => {
+    result = totals(each("wet dry", "dry wet"))
+    expect result.exit_code == 0
+    expect result.stdout.lines() == [
+      totals_header,
+      "Town,19.8,1.02,100.00,0.00,0.00",  // 12.2 mm an hour, for five minutes
+      "Behind the hill,30.9,,0.00,0.00,100.00",
+      `"Far, far away",247.3,,0.00,0.00,100.00`,
+    ]
+    expect result.stderr.lines()[0]
+      == "2 of 2 sweeps used, 24 cells: 10 rain, 0 hail, 0 clutter, 10 dry, 4 unseen"
+  })
+}
+
+test "an outage lowers the observed share, and isn't taken to be dry" with scenarios {
+  with_tool(() => expect totals("wet").stdout.lines()[1] == "Town,19.8,3.05,66.67,0.00,33.33")
+}
+
+test "a period with no sweep in it has no totals" with scenarios {
+  with_tool(() => {
+    write_file("late", sweep_file(start + 900, quarters, (_, _) => shower))
+    result = totals("late")
+    expect result.stdout.lines()[1] == "Town,19.8,,0.00,0.00,100.00"
+    expect result.stderr.starts_with("0 of 1 sweep used, 0 cells")
+  })
+}
+
+test "sweeps that can't be added up are refused" with scenarios {
+  with_tool(() => {
+    write_file("finer", sweep_file(start + 60, Grid { ..quarters, gate_cm: 5 }, (_, _) => gap))
+    expect totals("wet dry mixed") == refused("wet and mixed have the same time")
+    expect totals("wet finer") == refused("wet and finer have different rays or gates")
+  })
+}
+
+test "a district with no area is refused" with scenarios {
+  with_tool(() => {
+    write_file("districts", district_file([district("Dot", 0.1, 0.1, 0.1, 0.1)]))
+    expect totals("wet") == refused("the district Dot has no area")
+  })
+}
+
+test "a period has to run forward, in whole seconds" with scenarios {
+  with_tool(() => {
+    until = "totals --site site --districts districts wet --from 2027-07-01T06:00:00Z --to"
+    expect run_command("{until} 2027-07-01T06:00:00Z") == refused("--to must be after --from")
+    expect run_command("{until} 2027-07-01T07:00:00.5Z")
+      == refused("--from and --to must be in whole seconds")
+    expect run_command("{until} 2227-07-01T06:00:00Z")
+      == refused("a period can't be over 136 years")
   })
 }

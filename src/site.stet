@@ -1,12 +1,19 @@
 // The site file: what the forecasters know about their radar.
 import json { Json }
 import ./blockage
+import ./geo
 import ./rates
+import ./timeline
 
 pub data Site {
+  radar: geo.Place,
+
   // This has no default, since a forgotten shadow would be reported as dry.
   blocked: List<blockage.Sector>,
   formulas: rates.Formulas,
+
+  // The longest that one sweep may stand for.
+  sweep_holds_seconds: timeline.Seconds where it > 0 = 600,
 }
 
 pub Site is Json

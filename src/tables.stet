@@ -1,10 +1,12 @@
-// The CSV tables that the commands print.
+// The CSV tables and the summaries that the commands print.
 import csv
 import time
 import ./classes { Class }
 import ./counts { Counts }
+import ./districts { District, Rainfall }
 import ./inputs { SweepFile }
 import ./rates { Converter }
+import ./survey { Survey }
 import ./sweep { Grid, Ray }
 
 // Names come from other people's files, so they're marked if a spreadsheet would run them.
@@ -18,7 +20,7 @@ pub fn class_counts(files: [SweepFile], counts: [Counts]) -> Text {
   var out = table_with("sweep,time,cells,rain,hail,clutter,dry,unseen")
   for index, file in files {
     found = counts[index]
-    out.write_cell(file.file.text())
+    out.write_cell(file.name())
     out.write_cell("{time.Timestamp.of(file.header.time)}")
     out.write_cell("{file.header.grid.cells()}")
     for count in [found.rain, found.hail, found.clutter, found.dry, found.unseen] {
@@ -52,4 +54,32 @@ pub fn cell_rows(
   }
 
   rows
+}
+
+fn percent(share: F64) -> Text { (100.0 * share).to_fixed(2) }
+
+// An amount that isn't known is left blank.
+fn millimeters(mm: F64?) -> Text { mm?.to_fixed(2) else "" }
+
+pub fn district_totals(districts: [District], rainfalls: [Rainfall]) -> Text {
+  var out = table_with("district,km2,mm,observed_percent,set_aside_percent,unseen_percent")
+  for index, rainfall in rainfalls {
+    out.write_row([
+      districts[index].name,
+      rainfall.km2.to_fixed(1),
+      millimeters(rainfall.mm),
+      percent(rainfall.observed),
+      percent(rainfall.set_aside),
+      percent(rainfall.unseen),
+    ])
+  }
+
+  out.take_text()
+}
+
+pub fn survey_summary(survey: Survey, sweeps_given: Size) -> Text {
+  found = survey.counts
+  "{survey.sweeps} of {sweeps_given.with_noun("sweep", "sweeps")} used, {found.total()} cells: "
+    + "{found.rain} rain, {found.hail} hail, {found.clutter} clutter, {found.dry} dry, "
+    + "{found.unseen} unseen"
 }

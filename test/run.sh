@@ -3,7 +3,7 @@
 set -eu
 
 cat > site.json <<END
-{"blocked": [],
+{"radar": {"latitude": 0, "longitude": 0}, "blocked": [],
  "formulas": {"round_drops": {"a": 0.01, "b": 0.5}, "flat_drops": {"a": 1, "b": 1, "c": 1}}}
 END
 

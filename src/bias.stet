@@ -1,0 +1,68 @@
+// Decides whether the radar has a steady bias against the gauges.
+import json { Json }
+
+pub data Settings {
+  least_wet_gauges: Int where it >= 1 = 5,
+  wet_mm: F64 where it >= 0.01 = 1.0,
+
+  // A gauge agrees if its ratio is within this factor of the median.
+  spread: F64 where it >= 1.0 = 1.5,
+}
+
+pub Settings is Json
+
+// What a gauge caught in the period, and what the radar found above it.
+pub data Pair { gauge_mm: F64, radar_mm: F64 }
+
+// The ratio of two small amounts is mostly noise, so both have to be wet.
+pub fn Pair.is_wet(self, settings: Settings) -> Bool {
+  @gauge_mm >= settings.wet_mm and @radar_mm >= settings.wet_mm
+}
+
+pub fn Pair.ratio(self) -> F64 { @gauge_mm / @radar_mm }
+
+pub type Verdict = too_few | unsteady | steady(factor: F64)
+
+// Only `judge` can make one, so no correction can get round it.
+pub type Bias { pub readonly wet: Size, pub readonly agreeing: Size, pub readonly verdict: Verdict }
+
+// With an even count, this is the geometric mean of the middle two, as suits ratios.
+fn median(sorted: [F64]) -> F64 {
+  require not sorted.is_empty()
+
+  middle = sorted.size / 2
+  if sorted.size % 2 == 1 { sorted[middle] } else { (sorted[middle - 1] * sorted[middle]).sqrt() }
+}
+
+// The median ratio is the factor, so a few blocked or leaking gauges can't move it far.
+pub fn judge(pairs: [Pair], settings: Settings) -> Bias {
+  claim result.wet == pairs.count(pair => {
+    pair.gauge_mm >= settings.wet_mm and pair.radar_mm >= settings.wet_mm
+  })
+
+  claim (result.verdict is :too_few) == (result.wet < settings.least_wet_gauges)
+  claim if result.verdict is not :too_few {
+    (result.verdict is :steady(_)) == (3 * result.agreeing >= 2 * result.wet)
+  }
+
+  // Whatever the settings, gauges that caught nothing can't change a total.
+  claim if result.verdict is :steady(_) { pairs.any(pair => pair.gauge_mm > 0.0) }
+
+  var ratios = pairs.filter(pair => pair.is_wet(settings)).map(pair => pair.ratio())
+  wet = ratios.size
+  if wet < settings.least_wet_gauges { return Bias { wet, agreeing: 0, verdict: :too_few } }
+  ratios.sort_by(ratio => ratio)
+  factor = median(ratios)
+  agreeing = ratios.count(ratio => factor / settings.spread <= ratio <= factor * settings.spread)
+  Bias { wet, agreeing, verdict: if 3 * agreeing >= 2 * wet { :steady(factor) } else { :unsteady } }
+}
+
+pub fn Bias.correct(self, mm: F64) -> F64 {
+  claim if @verdict is :steady(factor) {
+    identical(result, mm * factor)
+  } else {
+    identical(result, mm)
+  }
+
+  if @verdict is :steady(factor) { mm * factor } else { mm }
+}

@@ -1,0 +1,51 @@
+// Gauges that caught these amounts where the radar found 10 mm.
+fn against_ten(amounts: [F64]) -> List<Pair> {
+  amounts.map(gauge_mm => Pair { gauge_mm, radar_mm: 10.0 })
+}
+
+fn verdict_on(amounts: [F64]) -> Verdict { judge(against_ten(amounts), Settings {}).verdict }
+
+test "five wet gauges that agree give their median ratio" {
+  bias = judge(against_ten([14.0, 11.0, 12.5, 12.0, 13.0]), Settings {})
+  expect bias == Bias { wet: 5, agreeing: 5, verdict: :steady(1.25) }
+  expect bias.correct(8.0) == 10.0
+}
+
+test "four are too few, however many dry ones there are" {
+  dry: List<Pair> = [Pair { gauge_mm: 0.99, radar_mm: 1.0 }, Pair { gauge_mm: 9.0, radar_mm: 0.0 }]
+  bias = judge(against_ten([20.0; 4]) + dry, Settings {})
+  expect bias == Bias { wet: 4, agreeing: 0, verdict: :too_few }
+  expect bias.correct(8.0) == 8.0
+  expect verdict_on([]) == :too_few
+}
+
+test "a gauge is wet from exactly wet_mm" {
+  pairs = [Pair { gauge_mm: 1.0, radar_mm: 1.0 }]
+  expect judge(pairs, Settings { least_wet_gauges: 1 }).verdict == :steady(1.0)
+}
+
+test "a third of the gauges may be wild, but no more" {
+  expect verdict_on([1.0, 20.0, 20.0, 20.0, 20.0, 9999.0]) == :steady(2.0)
+  expect verdict_on([1.0, 20.0, 20.0, 20.0, 9999.0]) == :unsteady
+}
+
+test "scatter isn't a bias" {
+  bias = judge(against_ten([3.0, 6.0, 12.0, 24.0, 48.0]), Settings {})
+  expect bias == Bias { wet: 5, agreeing: 1, verdict: :unsteady }
+  expect bias.correct(8.0) == 8.0
+}
+
+test "two camps of gauges aren't a steady bias" {
+  expect verdict_on([5.0, 5.0, 5.0, 20.0, 20.0, 20.0]) == :unsteady
+}
+
+test "a correction lies among the ratios, in whatever order they come" (amounts: List<u8>) {
+  pairs = against_ten(amounts.map(amount => F64(amount)))
+  settings = Settings { least_wet_gauges: 2 }
+  bias = judge(pairs, settings)
+  expect judge(pairs.reversed(), settings) == bias
+  if bias.verdict is :steady(factor) {
+    expect pairs.any(pair => 0.0 < pair.ratio() <= factor)
+      and pairs.any(pair => pair.ratio() >= factor)
+  }
+}
