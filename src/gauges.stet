@@ -1,0 +1,42 @@
+// Rain gauges, and what the radar found above each.
+import csv
+import ./accumulation { Totals }
+import ./bias { Pair }
+import ./geo { Place }
+
+// No period's rain is a kilometer deep. A negative code for "missing" is refused too.
+type Reading = F64 where 0.0 <= it <= 1_000_000.0
+
+// `mm` is the gauge's total for the period, or none if it gave no reading.
+pub data Gauge { name: Text, latitude: geo.Latitude, longitude: geo.Longitude, mm: Reading? }
+Gauge is csv.Csv
+
+pub data ListedTwice { name: Text }
+
+// A gauge that was listed twice would count twice toward "enough".
+pub fn parse(text: Str) -> List<Gauge> {
+  gauges = csv.decode<Gauge>(text, ',', csv.RecordOptions { trim_cells: true })
+  var names = Set<Text>()
+  for gauge in gauges {
+    if names.has(gauge.name) { fail ListedTwice { name: gauge.name } }
+    names.add(gauge.name)
+  }
+
+  gauges
+}
+
+pub type Comparison = no_reading | out_of_range | unobserved | paired(Pair)
+
+// The radar's total is only fair to compare if it missed no more than a tenth of the period.
+pub fn Gauge.compare(self, radar: Place, totals: Totals) -> Comparison {
+  gauge_mm = @mm else return :no_reading
+  place = Place { latitude: @latitude, longitude: @longitude }
+  cell = place.seen_from(radar).cell(totals.grid) else return :out_of_range
+  found = totals.cell(cell)
+  if 10 * Int(found.observed) < 9 * Int(totals.period.length) { return :unobserved }
+  :paired(Pair { gauge_mm, radar_mm: found.mm * F64(totals.period.length) / F64(found.observed) })
+}
+
+pub fn pairs_of(comparisons: [Comparison]) -> List<Pair> {
+  comparisons.filter_map(comparison => if comparison is :paired(pair) { pair } else { none })
+}

@@ -1,0 +1,42 @@
+import ./accumulation { RayTotals }
+import ./rates { Converter }
+import ./samples
+import ./sweep { Grid }
+import ./timeline { Period }
+
+const header = "name,latitude,longitude,mm\n"
+
+test "a blank reading is missing, and isn't 0" {
+  expect parse(header + "Colaba, 18.9, 72.8, 0\nSion,19,72.9,\n") == [
+    Gauge { name: "Colaba", latitude: 18.9, longitude: 72.8, mm: 0.0 },
+    Gauge { name: "Sion", latitude: 19.0, longitude: 72.9, mm: none },
+  ]
+}
+
+test "impossible numbers are refused" {
+  row = each("a,0,0,-999", "a,0,0,NaN", "a,0,0,inf", "a,91,0,1", "a,0,181,1", "a,,0,1")
+  expect parse(header + row) fails csv.RecordError { line: 2, .. }
+}
+
+test "a gauge can't be listed twice" {
+  expect parse(header + "a,0,0,1\nb,0,0,1\na ,0,0,1\n") fails ListedTwice { name: "a" }
+}
+
+// One cell out to 30 km, with rain at 8 mm an hour for some of an hour, and hail for the rest.
+fn compared(latitude: F64, mm: Reading?, rain_seconds: u32) -> Comparison {
+  var ray = RayTotals(1)
+  converter = Converter(samples.formulas)
+  ray.add(converter, [:rain], [8.0], rain_seconds)
+  ray.add(converter, [:hail], [0.0], 3600 - rain_seconds)
+  grid = Grid { rays: 1, gates: 1, gate_cm: 3_000_000 }
+  totals = Totals { grid, period: Period { from: 0, length: 3600 }, rays: [ray] }
+  gauge = Gauge { name: "a", latitude, longitude: 0.0, mm }
+  gauge.compare(Place { latitude: 0.0, longitude: 0.0 }, totals)
+}
+
+test "a gauge is paired only if it has a reading, and the radar watched it" {
+  expect compared(0.1, 9.0, each(3240, 3600)) == :paired(Pair { gauge_mm: 9.0, radar_mm: 8.0 })
+  expect compared(0.1, 9.0, each(0, 3239)) == :unobserved
+  expect compared(0.3, 9.0, 3600) == :out_of_range
+  expect compared(0.1, none, 3600) == :no_reading
+}
