@@ -1,8 +1,10 @@
 // Reads the files that the command line names. No other module touches a file.
 import cli
+import csv
 import io
 import json
 import ./districts { District }
+import ./gauges { Gauge }
 import ./site { Site }
 import ./sweep { Grid, Header, Ray }
 
@@ -19,6 +21,17 @@ pub fn read_site(file: cli.File) -> Site {
 
 pub fn read_districts(file: cli.File) -> List<District> {
   districts.parse(io.read(file.path())) catch json.Error(e) { fail bad_file(file, "{e}") }
+}
+
+pub fn read_gauges(file: cli.File) -> List<Gauge> {
+  text = io.read_text(file.path())
+  gauges.parse(text) catch e {
+    fail bad_file(file, match e {
+      gauges.ListedTwice(gauge) => "the gauge {gauge.name} is listed twice"
+      csv.ParseError(reason) => "{reason}"
+      csv.RecordError(reason) => "{reason}"
+    })
+  }
 }
 
 // A sweep file whose header has been checked.

@@ -4,16 +4,20 @@ import cores
 import io
 import system
 import time { Timestamp }
+import ./bias { Bias }
 import ./districts
+import ./gauges { Comparison, Gauge }
 import ./inputs { BadInput }
 import ./rates
-import ./survey
+import ./site { Site }
+import ./survey { Survey }
 import ./tables
 import ./timeline { Period }
 
 // Turns weather radar sweeps into rainfall.
 type Command =
   | totals(sweeps: Sweeps, TotalsOptions)  // write each district's rainfall
+  | gauges(sweeps: Sweeps, GaugesOptions)  // compare each gauge with the radar
   | classes(sweeps: Sweeps, SiteOption)    // count each sweep's cells by class
   | cells(sweep: cli.File, SiteOption)     // list one sweep's cells, with their classes and rates
 
@@ -26,11 +30,20 @@ data SiteOption {
 data TotalsOptions {
   site: cli.File,       // the radar's settings, as JSON
   districts: cli.File,  // their boundaries, as GeoJSON
+  gauges: cli.File?,    // their readings for the period, as CSV
   from: Timestamp,      // when the period starts, as in 2027-07-01T08:30:00+05:30
   to: Timestamp,        // when it ends
 }
 
+data GaugesOptions {
+  site: cli.File,    // the radar's settings, as JSON
+  gauges: cli.File,  // their readings for the period, as CSV
+  from: Timestamp,   // when the period starts, as in 2027-07-01T08:30:00+05:30
+  to: Timestamp,     // when it ends
+}
+
 Command is cli.Cli
+GaugesOptions is cli.Cli
 TotalsOptions is cli.Cli
 SiteOption is cli.Cli
 
@@ -42,18 +55,43 @@ fn period_between(from: Timestamp, to: Timestamp) -> Period {
   Period { from: start, length }
 }
 
+// The radar's totals for a period, and how they compare with the gauges.
+data Checked { survey: Survey, comparisons: List<Comparison>, bias: Bias }
+
+fn check(site: Site, sweeps: Sweeps, period: Period, readings: [Gauge]) -> Checked {
+  found = survey.add_up(site, sweeps.map(file => inputs.open_sweep(file)), period)
+  comparisons = readings.map(gauge => gauge.compare(site.radar, found.totals))
+  Checked { bias: bias.judge(gauges.pairs_of(comparisons), site.bias), survey: found, comparisons }
+}
+
+fn print_summary(checked: Checked, site: Site, sweeps: Sweeps) {
+  io.print_error(tables.survey_summary(checked.survey, sweeps.size))
+  io.print_error(tables.bias_summary(checked.bias, site.bias))
+}
+
 fn print_totals(sweeps: Sweeps, options: TotalsOptions) {
   period = period_between(options.from, options.to)
   site = inputs.read_site(options.site)
   all_districts = inputs.read_districts(options.districts)
-  found = survey.add_up(site, sweeps.map(file => inputs.open_sweep(file)), period)
+  readings = options.gauges.map(file => inputs.read_gauges(file)) else []
+  checked = check(site, sweeps, period, readings)
+  totals = checked.survey.totals
   rainfalls = cores.map(all_districts, district => {
-    districts.rainfall(district.footprint(site.radar, found.totals.grid), found.totals)
+    districts.rainfall(district.footprint(site.radar, totals.grid), totals)
       else fail BadInput { message: "the district {district.name} has no area" }
   })
 
-  io.with_stdout(add => add(tables.district_totals(all_districts, rainfalls)))
-  io.print_error(tables.survey_summary(found, sweeps.size))
+  io.with_stdout(add => add(tables.district_totals(all_districts, rainfalls, checked.bias)))
+  print_summary(checked, site, sweeps)
+}
+
+fn print_gauges(sweeps: Sweeps, options: GaugesOptions) {
+  period = period_between(options.from, options.to)
+  site = inputs.read_site(options.site)
+  readings = inputs.read_gauges(options.gauges)
+  checked = check(site, sweeps, period, readings)
+  io.with_stdout(add => add(tables.gauge_checks(readings, checked.comparisons, site.bias)))
+  print_summary(checked, site, sweeps)
 }
 
 fn print_classes(sweeps: Sweeps, options: SiteOption) {
@@ -78,6 +116,7 @@ fn print_cells(sweep: cli.File, options: SiteOption) {
 fn run(command: Command) {
   match command {
     :totals(sweeps, options) => print_totals(sweeps, options)
+    :gauges(sweeps, options) => print_gauges(sweeps, options)
     :classes(sweeps, options) => print_classes(sweeps, options)
     :cells(sweep, options) => print_cells(sweep, options)
   }

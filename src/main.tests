@@ -131,7 +131,8 @@ fn totals(rest: Str) -> CommandResult {
   run_command("totals {quarter_hour} --districts districts {rest}")
 }
 
-const totals_header = "district,km2,mm,observed_percent,set_aside_percent,unseen_percent"
+const totals_header =
+  "district,km2,mm,uncorrected_mm,observed_percent,set_aside_percent,unseen_percent"
 
 test "totals adds up sweeps in any order, and leaves hidden districts blank" with scenarios {
   with_tool(() => {
@@ -139,9 +140,9 @@ test "totals adds up sweeps in any order, and leaves hidden districts blank" wit
     expect result.exit_code == 0
     expect result.stdout.lines() == [
       totals_header,
-      "Town,19.8,1.02,100.00,0.00,0.00",  // 12.2 mm an hour, for five minutes
-      "Behind the hill,30.9,,0.00,0.00,100.00",
-      `"Far, far away",247.3,,0.00,0.00,100.00`,
+      "Town,19.8,1.02,1.02,100.00,0.00,0.00",  // 12.2 mm an hour, for five minutes
+      "Behind the hill,30.9,,,0.00,0.00,100.00",
+      `"Far, far away",247.3,,,0.00,0.00,100.00`,
     ]
     expect result.stderr.lines()[0]
       == "2 of 2 sweeps used, 24 cells: 10 rain, 0 hail, 0 clutter, 10 dry, 4 unseen"
@@ -149,14 +150,14 @@ test "totals adds up sweeps in any order, and leaves hidden districts blank" wit
 }
 
 test "an outage lowers the observed share, and isn't taken to be dry" with scenarios {
-  with_tool(() => expect totals("wet").stdout.lines()[1] == "Town,19.8,3.05,66.67,0.00,33.33")
+  with_tool(() => expect totals("wet").stdout.lines()[1] == "Town,19.8,3.05,3.05,66.67,0.00,33.33")
 }
 
 test "a period with no sweep in it has no totals" with scenarios {
   with_tool(() => {
     write_file("late", sweep_file(start + 900, quarters, (_, _) => shower))
     result = totals("late")
-    expect result.stdout.lines()[1] == "Town,19.8,,0.00,0.00,100.00"
+    expect result.stdout.lines()[1] == "Town,19.8,,,0.00,0.00,100.00"
     expect result.stderr.starts_with("0 of 1 sweep used, 0 cells")
   })
 }
@@ -184,5 +185,72 @@ test "a period has to run forward, in whole seconds" with scenarios {
       == refused("--from and --to must be in whole seconds")
     expect run_command("{until} 2227-07-01T06:00:00Z")
       == refused("a period can't be over 136 years")
+  })
+}
+
+// Gauges in the town, where the radar finds 1.02 mm, followed by some that can't be used.
+fn write_gauges(amounts: [F64]) {
+  var text = "name,latitude,longitude,mm\n"
+  for index, mm in amounts { text.add("town {index},0.02,0.02,{mm}\n") }
+  write_file(
+    "gauges",
+    text + "hidden,0.12,-0.12,5\nfar,1,1,5\nbroken,0.02,0.02,\n=dry,0.02,0.02,0\n",
+  )
+}
+
+test "a steady bias is corrected, and hidden districts stay blank" with scenarios {
+  with_tool(() => {
+    write_gauges([1.9, 2.0, 2.034, 2.1, 9.0])
+    result = totals("--gauges gauges wet dry")
+    expect result.stdout.lines()[1..3]
+      == ["Town,19.8,2.03,1.02,100.00,0.00,0.00", "Behind the hill,30.9,,,0.00,0.00,100.00"]
+    expect result.stderr.lines()[1] == "correction factor 2.000: 4 of 5 wet gauges in agreement"
+  })
+}
+
+test "gauges that are dry, hidden, far or broken don't make up the numbers" with scenarios {
+  with_tool(() => {
+    write_gauges([2.034; 4])
+    result = totals("--gauges gauges wet dry")
+    expect result.stdout == totals("wet dry").stdout
+    expect result.stderr.lines()[1] == "no correction: 4 wet gauges, of the 5 needed"
+  })
+}
+
+test "the site says how many gauges are enough" with scenarios {
+  with_tool(() => {
+    write_gauges([2.034; 4])
+    write_file("site", site_file.replace(`"blocked"`, `"bias": {"least_wet_gauges": 4}, "blocked"`))
+    expect totals("--gauges gauges wet dry").stdout.contains("Town,19.8,2.03,1.02,")
+  })
+}
+
+test "gauges that disagree correct nothing" with scenarios {
+  with_tool(() => {
+    write_gauges([1.0, 2.0, 4.0, 8.0, 16.0])
+    result = totals("--gauges gauges wet dry")
+    expect result.stdout == totals("wet dry").stdout
+    expect result.stderr.lines()[1] == "no correction: only 1 of 5 wet gauges in agreement"
+  })
+}
+
+test "gauges says what became of each gauge" with scenarios {
+  with_tool(() => {
+    write_gauges([2.034])
+    expect run_command("gauges {quarter_hour} --gauges gauges wet dry").stdout.lines() == [
+      "gauge,gauge_mm,radar_mm,ratio,status",
+      "town 0,2.03,1.02,2.000,wet",
+      "hidden,5.00,,,unobserved",
+      "far,5.00,,,out_of_range",
+      "broken,,,,no_reading",
+      `"'=dry","0.00","1.02","","too_little"`,
+    ]
+  })
+}
+
+test "a gauge that's listed twice is refused" with scenarios {
+  with_tool(() => {
+    write_file("gauges", "name,latitude,longitude,mm\nSion,0,0,5\nSion,0,0,5\n")
+    expect totals("--gauges gauges wet") == refused("gauges: the gauge Sion is listed twice")
   })
 }

@@ -1,5 +1,6 @@
 // The site file: what the forecasters know about their radar.
 import json { Json }
+import ./bias
 import ./blockage
 import ./geo
 import ./rates
@@ -11,6 +12,7 @@ pub data Site {
   // This has no default, since a forgotten shadow would be reported as dry.
   blocked: List<blockage.Sector>,
   formulas: rates.Formulas,
+  bias: bias.Settings = bias.Settings {},
 
   // The longest that one sweep may stand for.
   sweep_holds_seconds: timeline.Seconds where it > 0 = 600,

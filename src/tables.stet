@@ -1,9 +1,11 @@
 // The CSV tables and the summaries that the commands print.
 import csv
 import time
+import ./bias { Bias }
 import ./classes { Class }
 import ./counts { Counts }
 import ./districts { District, Rainfall }
+import ./gauges { Comparison, Gauge }
 import ./inputs { SweepFile }
 import ./rates { Converter }
 import ./survey { Survey }
@@ -61,12 +63,14 @@ fn percent(share: F64) -> Text { (100.0 * share).to_fixed(2) }
 // An amount that isn't known is left blank.
 fn millimeters(mm: F64?) -> Text { mm?.to_fixed(2) else "" }
 
-pub fn district_totals(districts: [District], rainfalls: [Rainfall]) -> Text {
-  var out = table_with("district,km2,mm,observed_percent,set_aside_percent,unseen_percent")
+pub fn district_totals(districts: [District], rainfalls: [Rainfall], correction: Bias) -> Text {
+  var out =
+    table_with("district,km2,mm,uncorrected_mm,observed_percent,set_aside_percent,unseen_percent")
   for index, rainfall in rainfalls {
     out.write_row([
       districts[index].name,
       rainfall.km2.to_fixed(1),
+      millimeters(rainfall.mm.map(mm => correction.correct(mm))),
       millimeters(rainfall.mm),
       percent(rainfall.observed),
       percent(rainfall.set_aside),
@@ -75,6 +79,39 @@ pub fn district_totals(districts: [District], rainfalls: [Rainfall]) -> Text {
   }
 
   out.take_text()
+}
+
+pub fn gauge_checks(gauges: [Gauge], comparisons: [Comparison], settings: bias.Settings) -> Text {
+  var out = table_with("gauge,gauge_mm,radar_mm,ratio,status")
+  for index, gauge in gauges {
+    (radar_mm, ratio, status): (F64?, F64?, Str) = match comparisons[index] {
+      :no_reading => (none, none, "no_reading")
+      :out_of_range => (none, none, "out_of_range")
+      :unobserved => (none, none, "unobserved")
+      :paired(pair) if pair.is_wet(settings) => (pair.radar_mm, pair.ratio(), "wet")
+      :paired(pair) => (pair.radar_mm, none, "too_little")
+    }
+
+    out.write_row([
+      gauge.name,
+      millimeters(gauge.mm),
+      millimeters(radar_mm),
+      ratio?.to_fixed(3) else "",
+      status,
+    ])
+  }
+
+  out.take_text()
+}
+
+pub fn bias_summary(found: Bias, settings: bias.Settings) -> Text {
+  wet = found.wet.with_noun("wet gauge", "wet gauges")
+  match found.verdict {
+    :too_few => "no correction: {wet}, of the {settings.least_wet_gauges} needed"
+    :unsteady => "no correction: only {found.agreeing} of {wet} in agreement"
+    :steady(factor) =>
+      "correction factor {factor.to_fixed(3)}: {found.agreeing} of {wet} in agreement"
+  }
 }
 
 pub fn survey_summary(survey: Survey, sweeps_given: Size) -> Text {
