@@ -1,5 +1,11 @@
 // These tests run the real main on a simulated machine.
+import json
+import math
 import server/scenarios { CommandResult, run_command, write_file }
+import ./blockage { Sector }
+import ./classes { Class }
+import ./geo { Place }
+import ./plain
 import ./samples { clear_air, downpour, gap, hailstones, insects, shower, sweep_file }
 import ./sweep { Grid }
 
@@ -252,5 +258,100 @@ test "a gauge that's listed twice is refused" with scenarios {
   with_tool(() => {
     write_file("gauges", "name,latitude,longitude,mm\nSion,0,0,5\nSion,0,0,5\n")
     expect totals("--gauges gauges wet") == refused("gauges: the gauge Sion is listed twice")
+  })
+}
+
+// Rays of 18 degrees out to 20 km, which make two bands.
+const fine = Grid { rays: 20, gates: 1000, gate_cm: 2000 }
+
+type Bearing = Int where 0 <= it < 360
+
+fn is_hidden(ray: Int, gate: Int, from: Bearing, width: Int, meters: Int) -> Bool {
+  if (gate + 1) * 20 <= meters { return false }
+  for degree in 18 * ray..18 * (ray + 1) {
+    if (degree - from).floor_mod(360) < width { return true }
+  }
+
+  false
+}
+
+test "totals matches the plain version" (seed: u16, from: Bearing, turn: u8, has_hail: Bool)
+    with scenarios {
+  set_time_limit(120s)
+  (width, meters) = (Int(turn) + 1, Int(seed) % 20_000)
+  formulas = if has_hail { samples.formulas_with_hail } else { samples.formulas }
+  sector = Sector {
+    from_deg: blockage.Degrees.units(1000 * from),
+    to_deg: blockage.Degrees.units((from + width) % 360 * 1000),
+    beyond_km: blockage.Kilometers.units(meters),
+  }
+
+  // The first sweep stands for 200 seconds of the 900, and the second for 600.
+  sweeps = [0, 1].map(index => samples.weather(u32(seed) + u32(index), fine.cells()))
+  var water = 0.0, observed = 0.0, set_aside = 0.0, classes = List<Class>()
+  for index, seconds in [200.0, 600.0] {
+    for cell, echo in sweeps[index] {
+      (ray, gate) = (cell / 1000, cell % 1000)
+      class = if is_hidden(ray, gate, from, width, meters) {
+        Class.unseen
+      } else {
+        plain.class(echo)
+      }
+
+      classes.push(class)
+      if class is :unseen { continue }
+      weight = math.pi * 0.02 * 0.02 * F64(2 * gate + 1) / 20.0 * seconds / 900.0
+      if plain.rate(formulas, echo) is some(rate) {
+        water += weight * rate / 4.0
+        observed += weight
+      } else {
+        set_aside += weight
+      }
+    }
+  }
+
+  with_tool(() => {
+    radar = Place { latitude: 0.0, longitude: 0.0 }
+    write_file("site", json.encode(Site { radar, blocked: [sector], formulas }))
+    write_file("districts", district_file([district("All", -0.2, -0.2, 0.2, 0.2)]))
+    write_file("a", sweep_file(start - 50, fine, (ray, gate) => sweeps[0][1000 * ray + gate]))
+    write_file("b", sweep_file(start + 200, fine, (ray, gate) => sweeps[1][1000 * ray + gate]))
+    result = totals("b a")
+    counts = Class.all.map(wanted => "{classes.count(class => class == wanted)} {wanted.name}")
+    expect result.stderr.lines()[0] == "2 of 2 sweeps used, 40000 cells: {counts.join(", ")}"
+
+    // The district is 44.478 km square.
+    (mm, percent) = (water / observed, 100.0 / (44.478 * 44.478))
+    wanted = [
+      mm,
+      mm,
+      observed * percent,
+      set_aside * percent,
+      100.0 - (observed + set_aside) * percent,
+    ]
+    for index, cell in result.stdout.lines()[1].split(',').list()[2..] {
+      got = cell.to_float() else panic("{cell} isn't a number")
+
+      // Two places are printed.
+      expect (got - wanted[index]).abs() <= 0.005 + wanted[index] * 0.000_1
+    }
+  })
+}
+
+test "a damaged input file is refused or read, and never panics" (position: u16, new_byte: u8?)
+    with scenarios {
+  with_tool(() => {
+    write_gauges([2.0; 5])
+    name = ["site", "districts", "gauges", "mixed"][position % 4]
+    var bytes = scenarios.read_file_bytes(name) else panic("it was just written")
+    index = Int(position / 4) % bytes.size
+    if new_byte is some(byte) { bytes[index] = byte } else { bytes.truncate(index) }
+    write_file(name, bytes)
+    result = totals("--gauges gauges mixed")
+    if result.exit_code == 0 {
+      expect not result.stdout.contains("NaN") and result.stdout.starts_with(totals_header)
+    } else {
+      expect result.exit_code == 2 and result.stdout == ""
+    }
   })
 }
