@@ -107,12 +107,53 @@ pub inline fn class_of(echo: Echo) -> Class {
   }
 }
 
+// Most of a sweep is usually clear air, so the loops test this many gates at a time for anything
+// that needs their arithmetic.
+pub const stretch = 128
+
+inline fn has_no_echo(ray: Ray, start: Size, end: Size) -> Bool {
+  require start <= end <= ray.gates
+  claim if result {
+    every gate in start..end { ray.echo(gate).strength < weakest_echo }
+  }
+
+  var strongest = not_measured
+  for gate in start..end {
+    invariant every done in start..gate { ray.echo(done).strength <= strongest }
+
+    strongest = max(strongest, ray.echo(gate).strength)
+  }
+
+  strongest < weakest_echo
+}
+
 // The beam reaches only the first `open_gates` of the ray.
 pub simd fn classify(ray: Ray, open_gates: Size, edit classes: [Class]) {
   require classes.size == ray.gates, open_gates <= ray.gates
   claim every gate in 0..open_gates { classes[gate] == class_of(ray.echo(gate)) }
   claim every gate in open_gates..ray.gates { classes[gate] is :unseen }
 
-  for gate in 0..open_gates { classes[gate] = class_of(ray.echo(gate)) }
+  var start: Size = 0
+  while start < open_gates {
+    invariant every done in 0..start { classes[done] == class_of(ray.echo(done)) }
+
+    end = min(start + stretch, open_gates)
+    if has_no_echo(ray, start, end) {
+      for gate in start..end {
+        invariant every done in 0..gate { classes[done] == class_of(ray.echo(done)) }
+
+        classes[gate] = if ray.echo(gate).strength == not_measured { :unseen } else { :dry }
+      }
+    } else {
+      for gate in start..end {
+        invariant every done in 0..gate { classes[done] == class_of(ray.echo(done)) }
+
+        classes[gate] = class_of(ray.echo(gate))
+      }
+    }
+
+    start = end
+  }
+
   classes[open_gates..].fill(:unseen)
 }

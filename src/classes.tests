@@ -65,3 +65,12 @@ test "echoes on every slope and corner get the plain version's class" {
     }
   }
 }
+
+test "one echo in a ray of clear air isn't skipped" {
+  lone = each(echo(500, 0, 990), samples.gap)
+  for gate in 0..2 * stretch + 5 {
+    var echoes = List.filled(2 * stretch + 5, echo(499, 0, 990))
+    echoes[gate] = lone
+    expect classified(echoes, echoes.size) == echoes.map(sample => plain.class(sample))
+  }
+}

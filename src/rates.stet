@@ -1,6 +1,6 @@
 // Turns classified echoes into rain rates, by the forecasters' own power laws.
 import json { Json }
-import ./classes { Class }
+import ./classes { Class, stretch }
 import ./sweep { Echo, Ray }
 
 // These ranges are far wider than any published law. They catch a Z = aR^b law that was entered
@@ -127,5 +127,17 @@ pub simd fn Converter.convert(self, ray: Ray, classes: [Class], edit rates: [F32
     if classes[gate] is :hail and not @has_hail_formula { rates[gate] == 0.0 }
   }
 
-  for gate in 0..ray.gates { rates[gate] = @rate(classes[gate], ray.echo(gate)) }
+  var start: Size = 0
+  while start < ray.gates {
+    end = min(start + stretch, ray.gates)
+    var any_formula: u8 = 0
+    for gate in start..end { any_formula |= u8(@has_formula(classes[gate])) }
+    if any_formula == 0 {
+      rates[start..end].fill(0.0)
+    } else {
+      for gate in start..end { rates[gate] = @rate(classes[gate], ray.echo(gate)) }
+    }
+
+    start = end
+  }
 }

@@ -71,6 +71,15 @@ test "the most extreme formulas give the plain version's rates" {
   expect_plain_rates(laws, corners + samples.weather(1, 500))
 }
 
+test "one echo in a ray of clear air gets its rate" {
+  lone = each(samples.drizzle, samples.hailstones)
+  for gate in 0..2 * stretch + 5 {
+    var echoes = List.filled(2 * stretch + 5, samples.clear_air)
+    echoes[gate] = lone
+    expect_plain_rates(formulas_with_hail, echoes)
+  }
+}
+
 test "a law that wasn't turned round is refused" {
   text = json.encode(formulas)
   expect json.try_decode<Formulas>(text) == formulas
