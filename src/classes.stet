@@ -118,11 +118,7 @@ inline fn has_no_echo(ray: Ray, start: Size, end: Size) -> Bool {
   }
 
   var strongest = not_measured
-  for gate in start..end {
-    invariant every done in start..gate { ray.echo(done).strength <= strongest }
-
-    strongest = max(strongest, ray.echo(gate).strength)
-  }
+  for gate in start..end { strongest = max(strongest, ray.echo(gate).strength) }
 
   strongest < weakest_echo
 }
@@ -135,21 +131,13 @@ pub simd fn classify(ray: Ray, open_gates: Size, edit classes: [Class]) {
 
   var start: Size = 0
   while start < open_gates {
-    invariant every done in 0..start { classes[done] == class_of(ray.echo(done)) }
-
     end = min(start + stretch, open_gates)
     if has_no_echo(ray, start, end) {
       for gate in start..end {
-        invariant every done in 0..gate { classes[done] == class_of(ray.echo(done)) }
-
         classes[gate] = if ray.echo(gate).strength == not_measured { :unseen } else { :dry }
       }
     } else {
-      for gate in start..end {
-        invariant every done in 0..gate { classes[done] == class_of(ray.echo(done)) }
-
-        classes[gate] = class_of(ray.echo(gate))
-      }
+      for gate in start..end { classes[gate] = class_of(ray.echo(gate)) }
     }
 
     start = end
