@@ -11,6 +11,9 @@ pub data Grid { rays: RayCount, gates: GateCount, gate_cm: GateLength }
 
 pub data Header { time: Moment, grid: Grid }
 
+// The years 0 to 9999, in seconds since 1970.
+type PrintableTime = Int where -62_167_219_200 <= it <= 253_402_300_799
+
 pub const header_size = 20
 
 // A gate takes two bytes for each of its three measurements.
@@ -39,9 +42,9 @@ pub fn read_header(bytes: [u8], file_size: Size) -> Header {
     gate_cm: GateLength.of(bytes.load_le32(8)) else fail Damage.empty_grid,
   }
 
-  time = Moment.checked_from_seconds(Int.wrap(bytes.load_le64(12))) else fail Damage.bad_time
+  seconds = PrintableTime.of(Int.wrap(bytes.load_le64(12))) else fail Damage.bad_time
   if file_size != header_size + grid.rays * grid.ray_size() { fail Damage.wrong_size }
-  Header { time, grid }
+  Header { time: Moment.from_seconds(seconds), grid }
 }
 
 // What the radar measured in one cell.

@@ -42,3 +42,7 @@ test "a grid with no rays, gates or length is refused" {
 test "a time in milliseconds is refused" {
   expect read_header(sample(1_800_000_000_000), 56) fails Damage.bad_time
 }
+
+test "a time that would be printed as some other time is refused" {
+  expect read_header(sample(each(400_000_000_000, -400_000_000_000)), 56) fails Damage.bad_time
+}
