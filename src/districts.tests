@@ -33,6 +33,13 @@ test "other shapes, and positions that aren't in degrees, are refused" {
   ) fails json.Error { .. }
 }
 
+test "a district has the same area wherever the radar is" {
+  ring: List<Place> = [place(20.0, 0.0), place(21.0, 0.0), place(21.0, 1.0), place(20.0, 1.0)]
+  radar = place(each(0.0, 19.0, 20.5), 0.5)
+  km2 = District { name: "Square", rings: [ring] }.footprint(radar, grid).km2()
+  expect (km2 - 12_364.0).abs() < 10.0  // A degree is 111.195 km.
+}
+
 // Four rays of one gate, which reaches 30 km.
 const grid = Grid { rays: 4, gates: 1, gate_cm: 3_000_000 }
 

@@ -4,7 +4,7 @@
 // into or out of the district, and each stretch inside is a strip. Lengths along the slice are
 // exact, so even a district that's smaller than a cell gets its true area.
 import math { pi, tau }
-import ./geo { Cell, Polar }
+import ./geo { Cell, Polar, earth_radius_km }
 import ./sweep { Grid }
 
 // A closed line. A ring that's inside another is a hole.
@@ -98,8 +98,11 @@ fn slice_after(bearing: F64, slice_radians: F64) -> Int {
   (bearing / slice_radians - 0.5).ceil().to_int() else panic("a bearing is finite")
 }
 
+// This is the area on the globe. The flat map would make a district 2,000 km away 2% too large.
 fn Footprint.km2_between(self, near_km: F64, far_km: F64) -> F64 {
-  @slice_radians * (far_km - near_km) * (far_km + near_km) / 2.0
+  diameter = 2.0 * earth_radius_km
+  length = diameter * ((far_km - near_km) / diameter).sin()
+  length * @slice_radians * earth_radius_km * ((far_km + near_km) / diameter).sin()
 }
 
 // The whole area, including what's out of the radar's range.

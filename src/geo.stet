@@ -10,7 +10,7 @@ pub data Place { latitude: Latitude, longitude: Longitude }
 // The bearing is in radians clockwise from north, from -pi to pi.
 pub data Polar { bearing: F64, km: F64 }
 
-const earth_radius_km = 6371.008_8
+pub const earth_radius_km = 6371.008_8
 
 pub fn Place.seen_from(self, radar: Place) -> Polar {
   (from, to) = (radar.latitude.to_radians(), @latitude.to_radians())
