@@ -41,6 +41,8 @@ fn turns_of(site: Site, files: [SweepFile], period: Period) -> List<Turn> {
   in_order = files.sorted_by(file => file.header.time)
   times = in_order.map(file => file.header.time.seconds())
   var turns = List<Turn>()
+
+  // allow(slow-guard): the order is tested once in a run.
   for index, seconds in timeline.shares(times, period, site.sweep_holds_seconds) {
     file = in_order[index]
     if index > 0 and times[index - 1] == times[index] {

@@ -1,0 +1,107 @@
+#!/usr/bin/env python3
+"""Runs the built program, whose loops use real vector instructions, on sweeps of full size."""
+import csv
+import os
+import random
+import struct
+import subprocess
+
+EXAMPLE = os.path.join(os.path.dirname(os.path.abspath(__file__)), "..", "example")
+SITE = ["--site", os.path.join(EXAMPLE, "site.json")]
+TOTALS = [*SITE, "--districts", os.path.join(EXAMPLE, "districts.geojson")]
+TOTALS += ["--from", "1970-01-01T00:00:00Z", "--to", "1970-01-01T02:00:00Z"]
+
+# As in README.md, in the file's units, and in the order in which they win a tie.
+PROFILES = [
+    ("clutter", (0, 500, 2500, 3500), (100, 300, 1000, 1200), (100, 200, 900, 1000)),
+    ("clutter", (1000, 2000, 7500, 8000), (-600, -400, 200, 400), (100, 200, 850, 950)),
+    ("hail", (4500, 5000, 7500, 8000), (-150, -50, 50, 150), (800, 900, 1050, 1100)),
+    ("hail", (5500, 6000, 7500, 8000), (-150, -50, 400, 600), (800, 900, 1050, 1100)),
+    ("rain", (0, 500, 5000, 6000), (-150, -50, 400, 600), (850, 950, 1050, 1100)),
+]
+NOT_MEASURED = -32768
+
+
+def plain_class(echo):
+    if echo[0] != NOT_MEASURED and echo[0] < 500:
+        return "dry"
+    if NOT_MEASURED in echo:
+        return "unseen"
+    best, best_score = "clutter", 0
+    for name, *shapes in PROFILES:
+        score = min(min((x - a) / (b - a), 1, (d - x) / (d - c)) for x, (a, b, c, d) in zip(echo, shapes))
+        if score > best_score:
+            best, best_score = name, score
+    return best
+
+
+def plain_rate(echo):
+    z, zdr = 10 ** (echo[0] / 1000), 10 ** (echo[1] / 1000)
+    return 0.0067 * z**0.927 * zdr**-3.43 if echo[0] >= 3000 and echo[1] >= 50 else 0.017 * z**0.714
+
+
+def write_sweeps(rays, gate_cm, count):
+    """Writes the same rays into `count` files, five minutes apart, and returns their names."""
+    gates = len(rays[0])
+    rows = ([echo[row] + 32768 for echo in ray] for ray in rays for row in range(3))
+    body = b"".join(struct.pack(f"<{gates}H", *row) for row in rows)
+    for index in range(count):
+        with open(f"{index}.sweep", "wb") as file:
+            file.write(struct.pack("<4sHHIq", b"RSW1", len(rays), gates, gate_cm, 300 * index) + body)
+    return [f"{index}.sweep" for index in range(count)]
+
+
+def run(*args, **options):
+    done = subprocess.run([os.environ["PROGRAM"], *args], capture_output=True, text=True, **options)
+    assert done.returncode == 0, done.stderr
+    return list(csv.DictReader(done.stdout.splitlines()))
+
+
+def random_ray(noise):
+    ray = []
+    while len(ray) < 1000:
+        strongest = noise.choice([500, 8200])
+        for _ in range(noise.randrange(300)):
+            echo = [noise.randrange(strongest), noise.randrange(-200, 700), noise.randrange(750, 1020)]
+            if noise.random() < 0.05:
+                echo[noise.randrange(3)] = noise.choice([NOT_MEASURED, noise.randrange(-32768, 32768)])
+            ray.append(echo)
+    return ray[:1000]
+
+
+def check_every_cell():
+    noise = random.Random(1)
+    rays = [random_ray(noise) for _ in range(360)]
+    files = write_sweeps(rays, 25000, 24)
+    counts = dict.fromkeys(["rain", "hail", "clutter", "dry", "unseen"], 0)
+    for row in run("cells", *SITE, files[0]):
+        ray, gate = int(row["ray"]), int(row["gate"])
+        wanted = "unseen" if 15 <= ray < 40 and gate >= 120 else plain_class(rays[ray][gate])
+        assert row["class"] == wanted, row
+        counts[wanted] += 1
+        if wanted == "rain":
+            rate = plain_rate(rays[ray][gate])
+            assert abs(float(row["mm_per_hour"]) - rate) <= 0.005 + rate / 10000, (row, rate)
+        else:
+            assert row["mm_per_hour"] == ("0.00" if wanted == "dry" else ""), row
+    assert sum(counts.values()) == 360 * 1000
+
+    counted = run("classes", *SITE, *files)
+    assert [{name: int(row[name]) for name in counts} for row in counted] == [counts] * 24
+
+    one_core = {min(os.sched_getaffinity(0))}
+    alone = run("totals", *TOTALS, *files, preexec_fn=lambda: os.sched_setaffinity(0, one_core))
+    assert run("totals", *TOTALS, *files) == alone
+
+
+def check_steady_rain(rays, gates, gate_cm):
+    files = write_sweeps([[(3500, 0, 990)] * gates] * rays, gate_cm, 24)
+    assert len(run("cells", *SITE, files[0])) == rays * gates
+    totals = {row["district"]: row for row in run("totals", *TOTALS, *files)}
+    assert totals["City"]["mm"] == "10.73", totals  # two hours at 5.3635 mm an hour
+    assert totals["Behind the Hill"]["mm"] == "", totals
+
+
+check_every_cell()
+check_steady_rain(rays=65535, gates=2, gate_cm=3000000)
+check_steady_rain(rays=2, gates=65535, gate_cm=100)
