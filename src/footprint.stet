@@ -113,15 +113,20 @@ pub fn Footprint.km2(self) -> F64 {
 // Passes on each piece that's in range, with its cell and its area. A cell may have many pieces.
 pub fn Footprint.each_piece(self, visit: fn(Cell, F64)) {
   gate_km = @grid.gate_km()
+  whole_km2 = List.filled_by(@grid.gates, gate => {
+    @km2_between(F64(gate) * gate_km, F64(gate + 1) * gate_km)
+  })
+
   for strip in @strips {
     first_gate = (strip.near_km / gate_km).floor().to_int(0, @grid.gates - 1) else continue
     for gate in first_gate..@grid.gates {
-      near_km = max(strip.near_km, F64(gate) * gate_km)
-      far_km = min(strip.far_km, F64(gate + 1) * gate_km)
+      (inner, outer) = (F64(gate) * gate_km, F64(gate + 1) * gate_km)
+      (near_km, far_km) = (max(strip.near_km, inner), min(strip.far_km, outer))
       if near_km >= strip.far_km { break }
-      if near_km < far_km {
-        visit(Cell { ray: strip.ray, gate }, @km2_between(near_km, far_km))
-      }
+      if near_km >= far_km { continue }
+      is_whole = near_km == inner and far_km == outer
+      km2 = if is_whole { whole_km2[gate] } else { @km2_between(near_km, far_km) }
+      visit(Cell { ray: strip.ray, gate }, km2)
     }
   }
 }
