@@ -10,6 +10,9 @@
 - **What are "enough wet gauges" and a "steady" bias?** Unless the site says otherwise, 5 gauges
   where both the gauge and the radar had 1 mm, two thirds of them within a factor of 1.5 of their
   median ratio.
+- **Which radar is it?** SPEC.md names no file format or band. The format is this program's own, and
+  the profiles are fixed, with values that suit S band. Nothing corrects for attenuation, and a
+  ground echo that's as uniform as rain is taken for rain.
 - **What is the tolerance?** 0.01% of the plain version's rate.
 
 ## Rules that must always hold
@@ -20,3 +23,21 @@
 5. Insects and ground echoes never add to my rainfall, and hail does only by my formula for it.
 6. Ground or time that the radar didn't observe never counts as observed, or as having had no rain.
 7. No minute of rain is counted twice.
+
+## Other rules
+- Sweeps may be named in any order. Two with the same time are refused, and so are two in the
+  period whose rays or gates differ.
+- A sweep from just before the period counts for its time inside it. With no sweep in the period,
+  every district is unseen, and the run still succeeds.
+- A period is in whole seconds, and at most 136 years. A sweep is dated in the years 0 to 9999.
+- Sweeps have to be files, and not pipes.
+- A coefficient is refused unless `a` is from 0.000001 to 10, `b` is above 0 and at most 2, and `c`
+  is from -10 to 10. An unknown name in the site file is refused.
+- A blocked sector has up to three decimal places, and crosses north if `from_deg` is the larger.
+- A negative gauge reading, one over a kilometer, and a gauge name that's listed twice are refused.
+- A gauge is compared with the one cell above it, whose total is scaled up for any time it missed.
+- The correction factor has no limit. With an even number of wet gauges, it's the geometric mean of
+  the middle two ratios. Without `--gauges` there's no correction. `cells` is never corrected.
+- Districts are printed in the file's order, and may overlap or share a name. One with no area is
+  refused.
+- A name that a spreadsheet would run as a formula is printed with a ' before it.

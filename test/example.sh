@@ -1,0 +1,12 @@
+#!/bin/sh
+# Checks that the example prints what README.md shows.
+set -eu
+
+top=$(dirname "$0")/..
+python3 "$top/example/make_sweeps.py" sweeps
+"$PROGRAM" totals --site "$top/example/site.json" --districts "$top/example/districts.geojson" \
+  --gauges "$top/example/gauges.csv" --from 2027-07-01T06:00:00Z --to 2027-07-01T07:00:00Z \
+  sweeps/* > out 2> err
+
+sed -n '/^district,km2/,/^correction/p' "$top/README.md" > expected
+cat out err | diff expected -
