@@ -10,15 +10,23 @@ pub type Class = rain | hail | clutter | dry | unseen
 const weakest_echo = 500
 
 // The width of every slope below divides this, so scores are exact in 16-bit lanes.
-const full_score = 3000
+const full_score = 1000
 
-// A score rises from 0 at `low` to full at `from`, and falls from full at `to` to 0 at `high`.
+// A score rises from 0 at `low` to full at `from`, and falls from full at `to` to 0 at `high`. The
+// slopes run on past those, and `class_of` cuts each class's score off once. The value is scaled
+// before the corner is taken off, so that slopes of the same width share the product.
 inline fn fit(value: i16, low: i16, from: i16, to: i16, high: i16) -> i16 {
-  require 0 < Int(from) - low <= full_score, 0 < Int(high) - to <= full_score
+  (rise, fall) = (full_score / (from - low), full_score / (high - to))
+  min(value * rise - low * rise, high * fall - value * fall)
+}
 
-  rising = (min(max(value, low), from) - low) * (full_score / (from - low))
-  falling = (high - min(max(value, to), high)) * (full_score / (high - to))
-  min(rising, falling)
+// No profile reaches past these bounds, so an echo beyond one scores the same as an echo on it.
+inline fn within_profiles(echo: Echo) -> Echo {
+  Echo {
+    strength: echo.strength.clamp(0, 8000),
+    flatness: echo.flatness.clamp(-600, 1200),
+    uniformity: echo.uniformity.clamp(100, 1100),
+  }
 }
 
 // An echo fits a profile only as well as its worst measurement does, so any one can rule it out.
@@ -89,9 +97,10 @@ pub inline fn class_of(echo: Echo) -> Class {
     result is :rain
   }
 
-  rain = rain_score(echo)
-  hail = hail_score(echo)
-  clutter = clutter_score(echo)
+  near = within_profiles(echo)
+  rain = rain_score(near).clamp(0, full_score)
+  hail = hail_score(near).clamp(0, full_score)
+  clutter = clutter_score(near).clamp(0, full_score)
   if echo.strength == not_measured {
     :unseen
   } else if echo.strength < weakest_echo {
