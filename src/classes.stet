@@ -1,7 +1,8 @@
 // Gives each cell its class, by scoring its echo against what rain, hail and clutter look like.
 must not panic
 
-import ./sweep { Echo, Ray, not_measured }
+import masks { bitmask_x32 }
+import ./sweep { Echo, Echoes, Ray, not_measured }
 
 // Clutter is insects, the ground, and any echo that fits no kind of weather.
 pub type Class = rain | hail | clutter | dry | unseen
@@ -78,8 +79,27 @@ inline fn clutter_score(echo: Echo) -> i16 {
   max(insects, ground)
 }
 
+inline fn is_scored(echo: Echo) -> Bool {
+  (echo.strength >= weakest_echo) & (min(echo.flatness, echo.uniformity) != not_measured)
+}
+
+data Scores { rain: i16, hail: i16, clutter: i16 }
+
+inline fn scores_of(echo: Echo) -> Scores {
+  near = within_profiles(echo)
+  Scores {
+    rain: rain_score(near).clamp(0, full_score),
+    hail: hail_score(near).clamp(0, full_score),
+    clutter: clutter_score(near).clamp(0, full_score),
+  }
+}
+
 // The best score wins. A tie goes to clutter and then to hail, since it's safer to set an echo
 // aside than to take it for rain.
+inline fn Scores.is_clutter(self) -> Bool { @clutter >= max(@rain, @hail) }
+
+inline fn Scores.prefers_hail(self) -> Bool { @hail >= @rain }
+
 pub inline fn class_of(echo: Echo) -> Class {
   // Only a weak echo that was really measured is dry.
   claim (result is :dry) == (-32_768 < echo.strength < 500)
@@ -97,23 +117,47 @@ pub inline fn class_of(echo: Echo) -> Class {
     result is :rain
   }
 
-  near = within_profiles(echo)
-  rain = rain_score(near).clamp(0, full_score)
-  hail = hail_score(near).clamp(0, full_score)
-  clutter = clutter_score(near).clamp(0, full_score)
-  if echo.strength == not_measured {
-    :unseen
-  } else if echo.strength < weakest_echo {
+  scores = scores_of(echo)
+  if is_dry(echo) {
     :dry
-  } else if echo.flatness == not_measured or echo.uniformity == not_measured {
+  } else if not is_scored(echo) {
     :unseen
-  } else if clutter >= max(rain, hail) {
+  } else if scores.is_clutter() {
     :clutter
-  } else if hail >= rain {
+  } else if scores.prefers_hail() {
     :hail
   } else {
     :rain
   }
+}
+
+// The gates of a block that have each class, as masks. The others are dry or unseen.
+pub data Scored { rain: u32, hail: u32, clutter: u32 }
+
+pub inline fn score_block(echoes: Echoes) -> Scored {
+  scored = bitmask_x32(lane => is_scored(echoes.echo(lane)))
+  clutter = bitmask_x32(lane => scores_of(echoes.echo(lane)).is_clutter())
+  hail = bitmask_x32(lane => scores_of(echoes.echo(lane)).prefers_hail())
+  weather = scored & ~clutter
+  Scored { rain: weather & ~hail, hail: weather & hail, clutter: scored & clutter }
+}
+
+pub inline fn is_dry(echo: Echo) -> Bool {
+  is_between(echo.strength, not_measured + 1, weakest_echo - 1)
+}
+
+// Most rain is so far inside its profile that no other can win, and it needn't be scored.
+pub inline fn is_plain_rain(echo: Echo) -> Bool {
+  claim if result { class_of(echo) is :rain }
+
+  is_between(echo.strength, weakest_echo, 4600)
+    & is_between(echo.flatness, -125, 400)
+    & is_between(echo.uniformity, 926, 1050)
+}
+
+// This takes one comparison, since a value below `low` wraps round to a large number.
+inline fn is_between(value: i16, low: i16, high: i16) -> Bool {
+  u16.wrap(value) -% u16.wrap(low) <= u16.wrap(high) -% u16.wrap(low)
 }
 
 // Most of a sweep is usually clear air, so the loops test this many gates at a time for anything

@@ -66,6 +66,11 @@ test "echoes on every slope and corner get the plain version's class" {
   }
 }
 
+test "the corners of plain rain are rain" {
+  corner = echo(each(500, 4600), each(-125, 400), each(926, 1050))
+  expect is_plain_rain(corner) and plain.class(corner) == :rain
+}
+
 test "one echo in a ray of clear air isn't skipped" {
   lone = each(echo(500, 0, 990), samples.gap)
   for gate in 0..2 * stretch + 5 {

@@ -1,8 +1,6 @@
-import ./accumulation { RayTotals }
+import ./accumulation { CellTotals }
 import ./classes { Class }
 import ./geo { Polar }
-import ./rates { Converter }
-import ./samples
 import ./timeline { Period }
 
 fn collection(geometry: Str) -> Text {
@@ -45,11 +43,11 @@ const grid = Grid { rays: 4, gates: 1, gate_cm: 3_000_000 }
 
 // A square around the radar, over an hour, where it rains at 8 mm an hour in each cell of rain.
 fn described(corner_km: F64, classes: [Class], seconds: u32) -> Text {
-  rays = classes.map(class => {
-    var ray = RayTotals(1)
-    ray.add(Converter(samples.formulas), [class], [if class is :rain { 8.0 } else { 0.0 }], seconds)
-    ray
-  })
+  rays = classes.map(class => List.filled(1, CellTotals {
+    mm: if class is :rain { 8.0 * F64(seconds) / 3600.0 } else { 0.0 },
+    observed: if class is :rain | :dry { seconds } else { 0 },
+    set_aside: if class is :hail | :clutter { seconds } else { 0 },
+  }))
 
   square = [-135.0, -45.0, 45.0, 135.0].map(degrees => Polar {
     bearing: degrees.to_radians(),

@@ -1,6 +1,4 @@
-import ./accumulation { RayTotals }
-import ./rates { Converter }
-import ./samples
+import ./accumulation { CellTotals }
 import ./sweep { Grid }
 import ./timeline { Period }
 
@@ -24,12 +22,14 @@ test "a gauge can't be listed twice" {
 
 // One cell out to 30 km, with rain at 8 mm an hour for some of an hour, and hail for the rest.
 fn compared(latitude: F64, mm: Reading?, rain_seconds: u32) -> Comparison {
-  var ray = RayTotals(1)
-  converter = Converter(samples.formulas)
-  ray.add(converter, [:rain], [8.0], rain_seconds)
-  ray.add(converter, [:hail], [0.0], 3600 - rain_seconds)
+  found = CellTotals {
+    mm: 8.0 * F64(rain_seconds) / 3600.0,
+    observed: rain_seconds,
+    set_aside: 3600 - rain_seconds,
+  }
+
   grid = Grid { rays: 1, gates: 1, gate_cm: 3_000_000 }
-  totals = Totals { grid, period: Period { from: 0, length: 3600 }, rays: [ray] }
+  totals = Totals { grid, period: Period { from: 0, length: 3600 }, rays: [[found]] }
   gauge = Gauge { name: "a", latitude, longitude: 0.0, mm }
   gauge.compare(Place { latitude: 0.0, longitude: 0.0 }, totals)
 }

@@ -6,7 +6,7 @@ import json
 import ./districts { District }
 import ./gauges { Gauge }
 import ./site { Site }
-import ./sweep { Grid, Header, Ray }
+import ./sweep { Grid, Header, Rays }
 
 // Why a run can't go on, in words for the user.
 pub data BadInput { message: Text }
@@ -62,19 +62,17 @@ pub fn bands(grid: Grid, cells: Size = band_cells) -> List<Band> {
   })
 }
 
-// Passes on each ray of the band, with its number. `buffer` is scratch space, for reuse.
-pub fn SweepFile.each_ray<E>(self, band: Band, edit buffer: List<u8>, visit: fn(u16, Ray) fails E) {
+// Passes on the band's rays. `buffer` is scratch space, for reuse.
+pub fn SweepFile.read<E>(self, band: Band, edit buffer: List<u8>, visit: fn(Rays) fails E) {
   grid = @header.grid
   size = band.rays * grid.ray_size()
-  buffer.grow_to(size, 0)
+  buffer.grow_to(size + sweep.spare_bytes, 0)
   at = sweep.header_size + band.first_ray * grid.ray_size()
   if io.open(@file.path()).read_at(at, edit buffer[..size]) < size {
     fail bad_file(@file, "it was cut short while it was being read")
   }
 
-  for index in 0..band.rays {
-    visit(band.first_ray + u16(index), sweep.ray_of(buffer, grid.gates, u16(index)))
-  }
+  visit(Rays(grid.gates, buffer))
 }
 
 test "the bands hold every ray once" (grid: Grid, cells: u16) {

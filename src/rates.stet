@@ -78,7 +78,7 @@ pub inline fn Converter.observes(self, class: Class) -> Bool {
   (class is :dry) | @has_formula(class)
 }
 
-inline fn Converter.is_flat(self, echo: Echo) -> Bool {
+pub inline fn Converter.is_flat(self, echo: Echo) -> Bool {
   (echo.strength >= @flat_from_strength) & (echo.flatness >= @flat_from_flatness)
 }
 
@@ -101,8 +101,8 @@ inline fn power_of_two(x: F32) -> F32 {
   near_one * F32.from_bits(rounded.bits() <<% 23)
 }
 
-// Every line is worked out and one is kept, since lanes can't branch.
-inline fn Converter.rate(self, class: Class, echo: Echo) -> F32 {
+// Both lines are worked out and one is kept, since lanes can't branch.
+inline fn Converter.rain_exponent(self, echo: Echo, is_flat: Bool) -> F32 {
   strength = F32(echo.strength)
   round = strength.mul_add(@round_drops.per_strength, @round_drops.start)
   flat = strength.mul_add(
@@ -110,8 +110,22 @@ inline fn Converter.rate(self, class: Class, echo: Echo) -> F32 {
     F32(echo.flatness).mul_add(@flat_drops.per_flatness, @flat_drops.start),
   )
 
-  hail = F32(min(echo.strength, @hail_cap)).mul_add(@hail.per_strength, @hail.start)
-  rate = power_of_two(if class is :hail { hail } else if @is_flat(echo) { flat } else { round })
+  if is_flat { flat } else { round }
+}
+
+inline fn Converter.hail_exponent(self, echo: Echo) -> F32 {
+  F32(min(echo.strength, @hail_cap)).mul_add(@hail.per_strength, @hail.start)
+}
+
+pub inline fn Converter.rain_rate(self, echo: Echo, is_flat: Bool) -> F32 {
+  power_of_two(@rain_exponent(echo, is_flat))
+}
+
+pub inline fn Converter.hail_rate(self, echo: Echo) -> F32 { power_of_two(@hail_exponent(echo)) }
+
+inline fn Converter.rate(self, class: Class, echo: Echo) -> F32 {
+  (hail, rain) = (@hail_exponent(echo), @rain_exponent(echo, @is_flat(echo)))
+  rate = power_of_two(if class is :hail { hail } else { rain })
   if @has_formula(class) { rate } else { 0.0 }
 }
 

@@ -44,6 +44,22 @@ pub fn weather(seed: u32, count: Int) -> List<Echo> {
   echoes
 }
 
+// Like `weather`, but with long stretches of ordinary rain, in round drops or in both kinds.
+pub fn showers(seed: u32, count: Int) -> List<Echo> {
+  var rng = random.new(seed), echoes = List<Echo>()
+  while echoes.size < count {
+    (kind, length) = (rng.below(4), rng.below(150) + 1)
+    if kind == 0 { echoes.append(weather(u32(rng.below(1 << 32)), length)) }
+    for _ in 0..length {
+      strength = i16(rng.below([400, 400, 3000, 4620][kind]))
+      echoes.push(echo(strength, i16(rng.below(530) - 127), i16(rng.below(125) + 926)))
+    }
+  }
+
+  echoes.truncate(count)
+  echoes
+}
+
 pub fn ray_bytes(echoes: [Echo]) -> List<u8> {
   var bytes = List<u8>()
   for each in echoes { bytes.put_le16(u16(Int(each.strength) + 32_768)) }

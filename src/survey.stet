@@ -1,6 +1,6 @@
 // Runs the vector loops over whole sweep files.
 import cores
-import ./accumulation { RayTotals, Totals }
+import ./accumulation { BandTotals, CellTotals, Totals }
 import ./blockage
 import ./classes { Class }
 import ./counts { Counts }
@@ -19,9 +19,12 @@ pub fn each_classified_ray<E>(
   grid = file.header.grid
   var buffer = List<u8>(), row = List.filled(grid.gates, Class.unseen)
   for band in inputs.bands(grid) {
-    file.each_ray(band, edit buffer, (number, ray) => {
-      classes.classify(ray, blockage.open_gates(site.blocked, grid, number), edit row)
-      visit(number, ray, row)
+    file.read(band, edit buffer, rays => {
+      for index in 0..band.rays {
+        (number, ray) = (band.first_ray + u16(index), rays.ray(u16(index)))
+        classes.classify(ray, blockage.open_gates(site.blocked, grid, number), edit row)
+        visit(number, ray, row)
+      }
     })
   }
 }
@@ -62,8 +65,6 @@ fn turns_of(site: Site, files: [SweepFile], period: Period) -> List<Turn> {
   turns
 }
 
-data BandTotals { rays: List<RayTotals>, counts: Counts }
-
 // Takes one band through every sweep, so its totals never leave the cache. Each cell's sum is in
 // order of time, and so is the same on any number of cores.
 fn add_up_band(site: Site, turns: [Turn], grid: Grid, band: Band) -> BandTotals {
@@ -72,19 +73,12 @@ fn add_up_band(site: Site, turns: [Turn], grid: Grid, band: Band) -> BandTotals 
     blockage.open_gates(site.blocked, grid, band.first_ray + u16(index))
   })
 
-  var rays = List.filled(band.rays, RayTotals(grid.gates)), found = Counts {}, buffer = List<u8>()
-  var row = List.filled(grid.gates, Class.unseen), rates = List.filled(grid.gates, F32(0))
+  var totals = BandTotals(grid.gates, open_gates), buffer = List<u8>()
   for turn in turns {
-    turn.file.each_ray(band, edit buffer, (number, ray) => {
-      index = number - band.first_ray
-      classes.classify(ray, open_gates[index], edit row)
-      found.add(counts.of_ray(row))
-      converter.convert(ray, row, edit rates)
-      rays[index].add(converter, row, rates, turn.seconds)
-    })
+    turn.file.read(band, edit buffer, rays => totals.add(converter, rays, turn.seconds))
   }
 
-  BandTotals { rays, counts: found }
+  totals
 }
 
 // `sweeps` and `counts` cover the sweeps that had a share of the period.
@@ -95,10 +89,13 @@ pub fn add_up(site: Site, files: [SweepFile], period: Period) -> Survey {
 
   turns = turns_of(site, files, period)
   grid = (turns.first()?.file else files[0]).header.grid
-  var rays = List<RayTotals>(), found = Counts {}
-  for band in take cores.map(inputs.bands(grid), band => add_up_band(site, turns, grid, band)) {
-    found.add(band.counts)
-    rays.append(take band.rays)
+  bands = inputs.bands(grid)
+  var rays = List<List<CellTotals>>(), found = Counts {}
+  for index, totals in cores.map(bands, band => add_up_band(site, turns, grid, band)) {
+    found.add(totals.counts)
+    for ray in 0..bands[index].rays {
+      rays.push(List.filled_by(grid.gates, gate => totals.cell(ray, gate)))
+    }
   }
 
   if found.total() != turns.size * grid.cells() { panic("every cell is counted once") }

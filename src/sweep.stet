@@ -85,3 +85,46 @@ inline fn measurement(bytes: [u8], index: Size) -> i16 {
 
   i16.wrap(bytes.load_le16(2 * index) ^ 0x8000)
 }
+
+// Whole rays, one after another, as they are in the file. `spare_bytes` of anything follow them, so
+// that a block of 32 gates can be read at the end of the last one.
+pub type Rays { pub readonly gates: GateCount, bytes: [u8], pub readonly last_block: Int }
+  where last_block == bytes.size - 4 * gates - spare_bytes
+
+pub const spare_bytes = 64
+
+pub fn Rays.new(gates: GateCount, bytes: [u8]) -> Rays {
+  Rays { gates, bytes, last_block: bytes.size - 4 * gates - spare_bytes }
+}
+
+pub fn Rays.ray(self, index: u16) -> Ray {
+  require 6 * @gates * (index + 1) <= @last_block + 4 * @gates
+
+  ray_of(@bytes, @gates, index)
+}
+
+// The echoes of a block of 32 neighboring gates.
+pub type Echoes { strengths: [u8], flatnesses: [u8], uniformities: [u8] }
+  where strengths.size == 64 and flatnesses.size == 64 and uniformities.size == 64
+
+// `at` is the place of the first gate's strength.
+pub inline fn Rays.block(self, at: Size) -> Echoes {
+  require at <= @last_block
+
+  row = 2 * @gates
+  Echoes {
+    strengths: @bytes[at..at + 64],
+    flatnesses: @bytes[at + row..at + row + 64],
+    uniformities: @bytes[at + 2 * row..at + 2 * row + 64],
+  }
+}
+
+pub inline fn Echoes.echo(self, lane: Size) -> Echo {
+  require lane < 32
+
+  Echo {
+    strength: measurement(@strengths, lane),
+    flatness: measurement(@flatnesses, lane),
+    uniformity: measurement(@uniformities, lane),
+  }
+}
