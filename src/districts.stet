@@ -1,11 +1,10 @@
 // Districts, and the rain that fell on each.
 import json { Json }
 import ./accumulation { Totals }
-import ./footprint { Footprint }
-import ./geo { Place }
-import ./sweep { Grid }
+import ./footprint { Footprint, GateAreas }
+import ./geo { Boundary, Place }
 
-pub data District { name: Text, rings: List<List<Place>> }
+pub data District { name: Text, boundary: Boundary }
 
 // The part of GeoJSON that's needed. Other members are skipped.
 data Collection { features: List<Feature> }
@@ -34,15 +33,13 @@ pub fn parse(bytes: [u8]) -> List<District> {
       :multi_polygon(polygons) => polygons.coordinates.flat_map(polygon => polygon)
     }
 
-    District {
-      name: feature.properties.name,
-      rings: rings.map(ring => ring.map(at => Place { longitude: at[0], latitude: at[1] })),
+    var boundary = Boundary {}
+    for ring in rings {
+      boundary.add_ring(ring.map(at => Place { longitude: at[0], latitude: at[1] }))
     }
-  })
-}
 
-pub fn District.footprint(self, radar: Place, grid: Grid) -> Footprint {
-  Footprint(@rings.map(ring => ring.map(place => place.seen_from(radar))), grid)
+    District { name: feature.properties.name, boundary }
+  })
 }
 
 // The three shares are of the district's whole area over the whole period, and add up to 1.
@@ -52,14 +49,14 @@ pub data Rainfall { km2: F64, mm: F64?, observed: F64, set_aside: F64, unseen: F
 const least_observed = 0.000_1
 
 // Returns none for a district that has no area.
-pub fn rainfall(ground: Footprint, totals: Totals) -> Rainfall? {
+pub fn rainfall(ground: Footprint, areas: GateAreas, totals: Totals) -> Rainfall? {
   // Nothing is said of a district that wasn't observed.
   claim if result is some(found) { (found.mm is not none) == (found.observed >= 0.000_1) }
 
-  km2 = ground.km2()
+  km2 = ground.km2
   if km2 == 0.0 { return none }
   var water = 0.0, observed = 0.0, set_aside = 0.0
-  ground.each_piece((cell, piece_km2) => {
+  ground.each_piece(areas, 0, totals.grid.rays, (cell, piece_km2) => {
     found = totals.cell(cell)
     water += piece_km2 * found.mm
     observed += piece_km2 * F64(found.observed)

@@ -1,6 +1,7 @@
 import ./accumulation { CellTotals }
 import ./classes { Class }
-import ./geo { Polar }
+import ./geo { Outline }
+import ./sweep { Grid }
 import ./timeline { Period }
 
 fn collection(geometry: Str) -> Text {
@@ -12,15 +13,22 @@ fn collection(geometry: Str) -> Text {
 
 fn place(longitude: F64, latitude: F64) -> Place { Place { latitude, longitude } }
 
+fn boundary_of(rings: [List<Place>]) -> Boundary {
+  var boundary = Boundary {}
+  for ring in rings { boundary.add_ring(ring) }
+  boundary
+}
+
 test "a polygon's positions are a longitude, a latitude and perhaps a height" {
   text = collection(`{"coordinates": [[[73, 19], [74, 19, 5], [73, 20.5]]], "type": "Polygon"}`)
   ring: List<Place> = [place(73.0, 19.0), place(74.0, 19.0), place(73.0, 20.5)]
-  expect parse(text) == [District { name: "Thane", rings: [ring] }]
+  expect parse(text) == [District { name: "Thane", boundary: boundary_of([ring]) }]
 }
 
 test "a multipolygon keeps all its rings" {
   text = collection(`{"type": "MultiPolygon", "coordinates": [[[[1, 2]], [[3, 4]]], [[[5, 6]]]]}`)
-  expect parse(text)[0].rings == [[place(1.0, 2.0)], [place(3.0, 4.0)], [place(5.0, 6.0)]]
+  expect parse(text)[0].boundary
+    == boundary_of([[place(1.0, 2.0)], [place(3.0, 4.0)], [place(5.0, 6.0)]])
 }
 
 test "other shapes, and positions that aren't in degrees, are refused" {
@@ -34,7 +42,7 @@ test "other shapes, and positions that aren't in degrees, are refused" {
 test "a district has the same area wherever the radar is" {
   ring: List<Place> = [place(20.0, 0.0), place(21.0, 0.0), place(21.0, 1.0), place(20.0, 1.0)]
   radar = place(each(0.0, 19.0, 20.5), 0.5)
-  km2 = District { name: "Square", rings: [ring] }.footprint(radar, grid).km2()
+  km2 = Footprint(boundary_of([ring]).seen_from(radar), GateAreas(grid)).km2
   expect (km2 - 12_364.0).abs() < 10.0  // A degree is 111.195 km.
 }
 
@@ -49,13 +57,15 @@ fn described(corner_km: F64, classes: [Class], seconds: u32) -> Text {
     set_aside: if class is :hail | :clutter { seconds } else { 0 },
   }))
 
-  square = [-135.0, -45.0, 45.0, 135.0].map(degrees => Polar {
-    bearing: degrees.to_radians(),
-    km: corner_km,
-  })
+  square = Outline {
+    bearings: [-135.0, -45.0, 45.0, 135.0].map(degrees => degrees.to_radians()),
+    kms: List.filled(4, corner_km),
+    ring_ends: [4],
+  }
 
+  areas = GateAreas(grid)
   totals = Totals { grid, period: Period { from: 0, length: 3600 }, rays }
-  found = rainfall(Footprint([square], grid), totals) else return "no area"
+  found = rainfall(Footprint(square, areas), areas, totals) else return "no area"
   shares = [found.observed, found.set_aside, found.unseen].map(share => share.to_fixed(3))
   "{found.mm?.to_fixed(2) else "no"} mm, {shares.join(" ")}"
 }

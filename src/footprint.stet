@@ -3,130 +3,180 @@
 // Each ray is cut into thin slices. Where the middle line of a slice crosses the boundary, it goes
 // into or out of the district, and each stretch inside is a strip. Lengths along the slice are
 // exact, so even a district that's smaller than a cell gets its true area.
-import math { pi, tau }
-import ./geo { Cell, Polar, earth_radius_km }
+import ./geo { Cell, Outline, earth_radius_km, sine, small_angle }
+import ./slices { Crossings, Row, larger, smaller }
 import ./sweep { Grid }
 
-// A closed line. A ring that's inside another is a hole.
-pub type Ring = List<Polar>
+const diameter = 2.0 * earth_radius_km
 
-data Strip { ray: Size, near_km: F64, far_km: F64 }
-
-pub type Footprint { grid: Grid, slice_radians: F64, strips: List<Strip> }
-
-// `first` has the lower bearing.
-data Edge { first: Polar, second: Polar }
-
-// An edge goes the short way round the radar, which may be through south, where bearings jump.
-fn Edge.passes_south(self) -> Bool { @second.bearing - @first.bearing > pi }
-
-fn Edge.radians(self) -> F64 {
-  between = @second.bearing - @first.bearing
-  if @passes_south() { tau - between } else { between }
+// The area within `km` of the radar, for each radian of bearing. This is on the globe, since the
+// flat map would make a district 2,000 km away 2% too large.
+inline fn km2_within(km: F64, is_near: Bool) -> F64 {
+  half_chord = sine(km * (1.0 / diameter), is_near)
+  half_chord * half_chord * (diameter * earth_radius_km)
 }
 
-// How far the edge is from the radar, at a bearing between those of its ends.
-fn Edge.km_at(self, bearing: F64) -> F64 {
-  (a, b) = (@first, @second)
-  twice_area = (a.km * b.km * (b.bearing - a.bearing).sin()).abs()
-  if twice_area == 0.0 { return 0.0 }
-  width = (a.km * (bearing - a.bearing).sin()).abs() + (b.km * (b.bearing - bearing).sin()).abs()
+// `within` has that area at the start of each gate, and at the end of the last.
+pub type GateAreas { grid: Grid, within: List<F64> }
 
-  // Rounding can throw this far out, for an edge that points almost straight at the radar.
-  min(twice_area / width, max(a.km, b.km))
+pub fn GateAreas.new(grid: Grid) -> GateAreas {
+  within = List.filled_by(grid.gates + 1, gate => km2_within(F64(gate) * grid.gate_km(), false))
+  GateAreas { grid, within }
 }
 
-fn edges_of(rings: [Ring]) -> List<Edge> {
-  var edges = List<Edge>()
-  for ring in rings {
-    for index, a in ring {
-      b = ring[(index + 1) % ring.size]
-      edges.push(
-        if a.bearing <= b.bearing {
-          Edge { first: a, second: b }
-        } else {
-          Edge { first: b, second: a }
-        }
-      )
-    }
+inline fn GateAreas.of_gate(self, gate: Size) -> F64 { @within[gate + 1] - @within[gate] }
+
+// Some neighboring gates of a ray. Either the same slices cover them all from end to end, or the
+// boundary runs through each, and their areas are listed.
+data Run { ray: u16, from: u16, to: u16, cover: Cover }
+type Cover = whole(slices: u32) | listed(first: u32)
+
+// `km2` is the whole area, including what's out of the radar's range.
+pub type Footprint {
+  pub readonly km2: F64,
+  slice_radians: F64,
+  runs: List<Run>,
+  listed_km2: List<F64>,
+}
+
+// What the crossings in one gate come to: how many more go in than come out, and the sum of the
+// areas within them, where going in counts as negative.
+data Tally { entries: Int = 0, km2: F64 = 0.0 }
+
+// The tallies of the ray in hand, with one more for all that's out of range. The rest is for all
+// the rays so far, lane by lane.
+data Tallies { gates: List<Tally>, nearest_km: Row, farthest_km: Row, km2: Row }
+
+pub fn Footprint.new(outline: Outline, areas: GateAreas) -> Footprint {
+  var crossings = Crossings(outline, areas.grid.rays)
+  (per_ray, slice_radians) = (crossings.per_ray, crossings.slice_radians)
+  var footprint = Footprint { km2: 0.0, slice_radians, runs: [], listed_km2: [] }
+  var tallies = Tallies {
+    gates: List.filled(areas.grid.gates + 1, Tally {}),
+    nearest_km: [F64.infinity(); 8],
+    farthest_km: [0.0; 8],
+    km2: [0.0; 8],
   }
 
-  edges
-}
+  var ray = 0
+  crossings.each_group((first_slice, rows) => {
+    var from = first_slice
+    while from < min(first_slice + 8, per_ray * areas.grid.rays) {
+      if from >= (ray + 1) * per_ray {
+        footprint.add_ray(u16(ray), areas, edit tallies)
+        ray = from / per_ray
+      }
 
-// Slices are made thin enough to cross the boundary about this often, and twice more for each edge.
-const least_crossings = 4096
-
-fn slices_per_ray(edges: [Edge], grid: Grid) -> Int {
-  wanted_radians = edges.sum(edge => edge.radians()) / F64(least_crossings + 2 * edges.size)
-  (tau / F64(grid.rays) / wanted_radians).ceil().to_int_clamped(1, 1 << 30)
-}
-
-pub fn Footprint.new(rings: [Ring], grid: Grid) -> Footprint {
-  edges = edges_of(rings)
-  per_ray = slices_per_ray(edges, grid)
-  slices = per_ray * grid.rays
-  slice_radians = tau / F64(slices)
-
-  var crossings = List<(Int, F64)>()
-  for edge in edges {
-    // Both edges at a corner get the same slice for it, so none is crossed twice or missed there.
-    first = slice_after(edge.first.bearing, slice_radians)
-    second = slice_after(edge.second.bearing, slice_radians)
-    (from, to) = if edge.passes_south() { (second, first + slices) } else { (first, second) }
-    for slice in from..to {
-      crossings.push((slice.floor_mod(slices), edge.km_at((F64(slice) + 0.5) * slice_radians)))
+      to = min(first_slice + 8, (ray + 1) * per_ray)
+      tallies.add(rows, from - first_slice, to - first_slice, areas.grid)
+      from = to
     }
-  }
-
-  crossings.sort_by(crossing => crossing)
-  var strips = List<Strip>()
-  for line in crossings.chunks_by(crossing => crossing.0) {
-    // A line ends outside, so pair its crossings from there. If one is left, it began inside.
-    for far in reverse 0..line.size {
-      if (line.size - far) % 2 == 0 { continue }
-      near_km = if far == 0 { 0.0 } else { line[far - 1].1 }
-      strips.push(Strip { ray: line[far].0 / per_ray, near_km, far_km: line[far].1 })
-    }
-  }
-
-  Footprint { grid, slice_radians, strips }
-}
-
-// The first slice whose middle line is at or past a bearing.
-fn slice_after(bearing: F64, slice_radians: F64) -> Int {
-  (bearing / slice_radians - 0.5).ceil().to_int() else panic("a bearing is finite")
-}
-
-// This is the area on the globe. The flat map would make a district 2,000 km away 2% too large.
-fn Footprint.km2_between(self, near_km: F64, far_km: F64) -> F64 {
-  diameter = 2.0 * earth_radius_km
-  length = diameter * ((far_km - near_km) / diameter).sin()
-  length * @slice_radians * earth_radius_km * ((far_km + near_km) / diameter).sin()
-}
-
-// The whole area, including what's out of the radar's range.
-pub fn Footprint.km2(self) -> F64 {
-  @strips.sum(strip => @km2_between(strip.near_km, strip.far_km))
-}
-
-// Passes on each piece that's in range, with its cell and its area. A cell may have many pieces.
-pub fn Footprint.each_piece(self, visit: fn(Cell, F64)) {
-  gate_km = @grid.gate_km()
-  whole_km2 = List.filled_by(@grid.gates, gate => {
-    @km2_between(F64(gate) * gate_km, F64(gate + 1) * gate_km)
   })
 
-  for strip in @strips {
-    first_gate = (strip.near_km / gate_km).floor().to_int(0, @grid.gates - 1) else continue
-    for gate in first_gate..@grid.gates {
-      (inner, outer) = (F64(gate) * gate_km, F64(gate + 1) * gate_km)
-      (near_km, far_km) = (max(strip.near_km, inner), min(strip.far_km, outer))
-      if near_km >= strip.far_km { break }
-      if near_km >= far_km { continue }
-      is_whole = near_km == inner and far_km == outer
-      km2 = if is_whole { whole_km2[gate] } else { @km2_between(near_km, far_km) }
-      visit(Cell { ray: strip.ray, gate }, km2)
+  footprint.add_ray(u16(ray), areas, edit tallies)
+  footprint.km2 = tallies.km2.sum() * slice_radians
+
+  // The copies have no spare room, and every district's footprint is kept.
+  Footprint {
+    ..footprint,
+    runs: copy footprint.runs[..],
+    listed_km2: copy footprint.listed_km2[..],
+  }
+}
+
+// Adds the strips in the lanes from `from` up to `to`.
+simd fn Tallies.add(edit self, rows: [Row], from: Int, to: Int, grid: Grid) {
+  require 0 <= from <= to <= 8, rows.size >= 2
+
+  last = rows[rows.size - 1]
+  for lane in 0..8 { @farthest_km[lane] = larger(last[lane], @farthest_km[lane]) }
+  var far_lanes = 0
+  for lane in 0..8 { far_lanes += Int(last[lane] >= small_angle * diameter) }
+  (gates_per_km, gates) = (1.0 / grid.gate_km(), F64(grid.gates))
+  for pair in 0..rows.size / 2 {
+    (near, far) = (rows[2 * pair], rows[2 * pair + 1])
+    var inner = [0.0; 8], outer = [0.0; 8], first = [u32(0); 8], final = [u32(0); 8]
+    if far_lanes == 0 {
+      for lane in 0..8 { inner[lane] = km2_within(near[lane], true) }
+      for lane in 0..8 { outer[lane] = km2_within(far[lane], true) }
+    } else {
+      for lane in 0..8 { inner[lane] = km2_within(near[lane], false) }
+      for lane in 0..8 { outer[lane] = km2_within(far[lane], false) }
+    }
+
+    for lane in 0..8 { first[lane] = gate_at(near[lane], gates_per_km, gates) }
+    for lane in 0..8 { final[lane] = gate_at(far[lane], gates_per_km, gates) }
+    for lane in 0..8 {
+      km = if near[lane] > 0.0 { near[lane] } else { far[lane] }
+      @nearest_km[lane] = smaller(if km > 0.0 { km } else { F64.infinity() }, @nearest_km[lane])
+      @km2[lane] += if (from <= lane) & (lane < to) { outer[lane] - inner[lane] } else { 0.0 }
+    }
+
+    for lane in from..to {
+      @gates[first[lane]].entries += 1
+      @gates[first[lane]].km2 -= inner[lane]
+      @gates[final[lane]].entries -= 1
+      @gates[final[lane]].km2 += outer[lane]
+    }
+  }
+}
+
+// Everything that's out of range is in the gate after the last.
+inline fn gate_at(km: F64, gates_per_km: F64, gates: F64) -> u32 {
+  u32(smaller(km * gates_per_km, gates).to_int_clamped(0, 65_535))
+}
+
+// Turns the tallies into runs, and clears them.
+fn Footprint.add_ray(edit self, ray: u16, areas: GateAreas, edit tallies: Tallies) {
+  (gates_per_km, gates) = (1.0 / areas.grid.gate_km(), areas.grid.gates)
+  nearest = gate_at(tallies.nearest_km.min() else 0.0, gates_per_km, F64(gates))
+  farthest = gate_at(tallies.farthest_km.max() else 0.0, gates_per_km, F64(gates))
+  end = min(Int(farthest) + 1, gates)
+  edit found = tallies.gates
+
+  // The only crossings before the nearest are at the radar, where slices begin inside.
+  var gate = min(Int(nearest), end), inside = 0, from = 0
+  if gate > 0 { inside = replace(edit found[0], Tally {}).entries }
+  while from < gates {
+    while gate < end and found[gate] == Tally {} { gate += 1 }
+    if inside > 0 and from < gate {
+      @runs.push(Run { ray, from: u16(from), to: u16(gate), cover: :whole(u32(inside)) })
+    }
+
+    if gate == end { break }
+    from = gate
+    first = u32(@listed_km2.size)
+    while gate < end and found[gate] != Tally {} {
+      tally = replace(edit found[gate], Tally {})
+      inside += tally.entries
+      km2 = tally.km2 + F64(tally.entries) * areas.within[gate] + F64(inside) * areas.of_gate(gate)
+      @listed_km2.push(larger(km2, 0.0) * @slice_radians)  // Rounding can take it a hair below 0.
+      gate += 1
+    }
+
+    @runs.push(Run { ray, from: u16(from), to: u16(gate), cover: :listed(first) })
+    from = gate
+  }
+
+  found[gates] = Tally {}
+}
+
+// Passes on each cell that has some of the ground, with that area, in the rays from `from` up to
+// `to`.
+pub inline fn Footprint.each_piece(
+  self,
+  areas: GateAreas,
+  from: Int,
+  to: Int,
+  visit: fn(Cell, F64),
+) {
+  for run in @runs[@runs.partition_point(run => run.ray < from)..] {
+    if run.ray >= to { break }
+    for gate in Int(run.from)..run.to {
+      visit(Cell { ray: run.ray, gate }, match run.cover {
+        :whole(count) => F64(count) * @slice_radians * areas.of_gate(gate)
+        :listed(first) => @listed_km2[Int(first) + gate - run.from]
+      })
     }
   }
 }

@@ -1,3 +1,8 @@
+import math { pi, tau }
+import random
+import ./geo { Polar }
+import ./plain_footprint { Ring }
+
 // The northeast, southeast, southwest and northwest, out to 30 km.
 const quarters = Grid { rays: 4, gates: 3, gate_cm: 1_000_000 }
 
@@ -9,17 +14,45 @@ fn box(west: F64, south: F64, east: F64, north: F64) -> Ring {
   [point(west, south), point(east, south), point(east, north), point(west, north)]
 }
 
-fn km2_where(footprint: Footprint, is_wanted: fn(Cell) -> Bool) -> F64 {
+data Measured { km2: F64, cells: Map<Cell, F64> }
+
+fn measure(rings: [Ring], grid: Grid) -> Measured {
+  var outline = Outline { bearings: [], kms: [], ring_ends: [] }
+  for ring in rings {
+    outline.bearings.append(ring.map(corner => corner.bearing))
+    outline.kms.append(ring.map(corner => corner.km))
+    outline.ring_ends.push(outline.kms.size)
+  }
+
+  areas = GateAreas(grid)
+  footprint = Footprint(outline, areas)
+
+  // The rays are asked for in two bands.
+  var cells = Map<Cell, F64>()
+  for (from, to) in [(0, grid.rays / 2), (grid.rays / 2, grid.rays)] {
+    footprint.each_piece(areas, from, to, (cell, km2) => {
+      expect km2 >= 0.0 and not cells.has(cell)
+      cells[cell] = km2
+    })
+  }
+
+  Measured { km2: footprint.km2, cells }
+}
+
+fn km2_where(footprint: Measured, is_wanted: fn(Cell) -> Bool) -> F64 {
   var total = 0.0
-  footprint.each_piece((cell, km2) => if is_wanted(cell) { total += km2 })
+  for cell, km2 in footprint.cells {
+    if is_wanted(cell) { total += km2 }
+  }
+
   total
 }
 
 fn is_close(got: F64, wanted: F64) -> Bool { (got - wanted).abs() <= wanted * 0.001 }
 
 test "a box around the radar is shared among the cells" {
-  footprint = Footprint([box(-12.0, -15.0, 20.0, 11.0)], quarters)
-  expect is_close(footprint.km2(), 32.0 * 26.0)
+  footprint = measure([box(-12.0, -15.0, 20.0, 11.0)], quarters)
+  expect is_close(footprint.km2, 32.0 * 26.0)
   for ray, wanted in [20.0 * 11.0, 20.0 * 15.0, 12.0 * 15.0, 12.0 * 11.0] {
     expect is_close(km2_where(footprint, cell => cell.ray == ray), wanted)
   }
@@ -28,30 +61,30 @@ test "a box around the radar is shared among the cells" {
 }
 
 test "ground that's out of range has an area, but no cell" {
-  footprint = Footprint([box(-50.0, -50.0, 50.0, 50.0)], quarters)
-  expect is_close(footprint.km2(), 10_000.0)
+  footprint = measure([box(-50.0, -50.0, 50.0, 50.0)], quarters)
+  expect is_close(footprint.km2, 10_000.0)
   expect is_close(km2_where(footprint, _ => true), pi * 900.0)
-  expect km2_where(Footprint([box(40.0, 40.0, 50.0, 50.0)], quarters), _ => true) == 0.0
+  expect km2_where(measure([box(40.0, 40.0, 50.0, 50.0)], quarters), _ => true) == 0.0
 }
 
 test "holes are left out, and islands are added" {
   rings = [box(-9.0, -9.0, 9.0, 9.0), box(-2.0, -2.0, 2.0, 2.0), box(-5.0, -25.0, 5.0, -20.0)]
-  expect is_close(Footprint(rings, quarters).km2(), 324.0 - 16.0 + 50.0)
+  expect is_close(measure(rings, quarters).km2, 324.0 - 16.0 + 50.0)
 }
 
 test "a district that's far smaller than a cell gets its area, in that cell" {
-  footprint = Footprint([box(-15.01, 5.0, -15.0, 5.01)], quarters)
+  footprint = measure([box(-15.01, 5.0, -15.0, 5.01)], quarters)
   expect is_close(km2_where(footprint, cell => cell == Cell { ray: 3, gate: 1 }), 0.000_1)
 }
 
 test "a boundary may run through the radar" {
-  expect is_close(Footprint([box(0.0, 0.0, 10.0, 10.0)], quarters).km2(), 100.0)
-  expect is_close(Footprint([box(0.0, -10.0, 10.0, 10.0)], quarters).km2(), 200.0)
+  expect is_close(measure([box(0.0, 0.0, 10.0, 10.0)], quarters).km2, 100.0)
+  expect is_close(measure([box(0.0, -10.0, 10.0, 10.0)], quarters).km2, 200.0)
 }
 
 test "a point or a line has no area" {
-  expect Footprint([box(3.0, 4.0, 3.0, each(4.0, 9.0))], quarters).km2() == 0.0
-  expect Footprint([], quarters).km2() == 0.0
+  expect measure([box(3.0, 4.0, 3.0, each(4.0, 9.0))], quarters).km2 == 0.0
+  expect measure([], quarters).km2 == 0.0
 }
 
 type Coordinate = Int where -20 <= it <= 20
@@ -63,9 +96,61 @@ test "a triangle has the area that its corners give" (
   [a, b, c] = corners
   wanted = F64((b.0 - a.0) * (c.1 - a.1) - (c.0 - a.0) * (b.1 - a.1)).abs() / 2.0
   ring = corners.map(corner => point(F64(corner.0), F64(corner.1)))
-  footprint = Footprint([ring], Grid { ..quarters, rays: Int(rays) + 1 })
+  footprint = measure([ring], Grid { ..quarters, rays: Int(rays) + 1 })
 
   // An edge that points at the radar can be off by half a slice, which is up to 0.4 km2 here.
-  expect (footprint.km2() - wanted).abs() <= wanted * 0.001 + 0.8
-  expect (km2_where(footprint, _ => true) - footprint.km2()).abs() < 0.000_001
+  expect (footprint.km2 - wanted).abs() <= wanted * 0.001 + 0.8
+  expect (km2_where(footprint, _ => true) - footprint.km2).abs() < 0.000_001
+}
+
+// The two differ only by rounding.
+fn expect_plain_areas(rings: [Ring], grid: Grid) {
+  (fast, plain) = (measure(rings, grid), plain_footprint.Footprint(rings, grid))
+  tolerance = plain.km2() * 1e-9 + 1e-20
+  expect (fast.km2 - plain.km2()).abs() <= tolerance and (fast.km2 == 0.0) == (plain.km2() == 0.0)
+  var differences = copy fast.cells
+  plain.each_piece((cell, km2) => { differences.get_or_insert(cell, 0.0) -= km2 })
+  for _, difference in differences { expect difference.abs() <= tolerance }
+}
+
+// A ring of any size, anywhere, that may go round the radar or cross itself.
+fn ragged_ring(edit rng: random.Rng) -> Ring {
+  (radius, spread) = ([0.05, 3.0, 25.0, 900.0][rng.below(4)], [0.0, 20.0, 60.0][rng.below(3)])
+  (east, north) = (spread * (rng.float() - 0.5), spread * (rng.float() - 0.5))
+  (corners, wobble) = (rng.below(200), rng.float())
+  var ring = List<Polar>()
+  for corner in 0..corners {
+    angle = tau * (F64(corner) / F64(corners) + 0.1 * wobble * rng.float())
+    km = radius * (1.0 - wobble * rng.float())
+    ring.push(point(east + km * angle.sin(), north + km * angle.cos()))
+  }
+
+  ring
+}
+
+test "ragged districts have the plain version's area in every cell" (seed: u32, last_ray: u8) {
+  var rng = random.new(seed), rings = List<Ring>()
+  for _ in 0..=rng.below(3) { rings.push(ragged_ring(edit rng)) }
+  expect_plain_areas(rings, Grid { rays: Int(last_ray) + 1, gates: 12, gate_cm: 250_000 })
+}
+
+test "so do shapes whose edges point at the radar or lie on each other" (
+  corners: [(Coordinate, Coordinate); 5],
+  last_ray: u8,
+) {
+  ring = corners.map(corner => point(F64(corner.0 / 4), F64(corner.1 / 4)))
+  expect_plain_areas([ring], Grid { rays: Int(last_ray) + 1, gates: 5, gate_cm: 100_000 })
+}
+
+test "so do tiny islands that are far apart" {
+  islands = [(-0.004, 9.0), (20.0, 1.0), (-0.004, -15.0), (-7.0, 3.0)].map(((east, north)) => {
+    box(east, north, east + 0.01, north + 0.01)
+  })
+
+  expect_plain_areas(islands, Grid { ..quarters, rays: each(1, 65_535) })
+}
+
+test "so does a comb, which a slice crosses hundreds of times" {
+  teeth = List.filled_by(300, tooth => point(F64(tooth % 2) * 6.0 - 3.0, 5.0 + F64(tooth) / 10.0))
+  expect_plain_areas([teeth], quarters)
 }

@@ -21,6 +21,85 @@ pub fn Place.seen_from(self, radar: Place) -> Polar {
   Polar { bearing: east.atan2(north), km: earth_radius_km * east.hypot(north).atan2(up) }
 }
 
+// Closed lines, with all their corners in one pair of lists. `ring_ends` says where each line's
+// corners end. A ring that's inside another is a hole.
+pub data Boundary {
+  longitudes: List<F64> = [],
+  latitudes: List<F64> = [],
+  ring_ends: List<Size> = [],
+}
+
+pub fn Boundary.add_ring(edit self, corners: [Place]) {
+  for corner in corners {
+    @longitudes.push(corner.longitude)
+    @latitudes.push(corner.latitude)
+  }
+
+  @ring_ends.push(@longitudes.size)
+}
+
+// A boundary on the flat map.
+pub data Outline { bearings: List<F64>, kms: List<F64>, ring_ends: List<Size> }
+
+// Gives each corner exactly what `Place.seen_from` does, and reuses the lists.
+pub fn Boundary.seen_from(take self, radar: Place) -> Outline {
+  var xs = take @longitudes, ys = take @latitudes
+  corners = xs.size
+  xs.grow_to(corners.round_up(8), 0.0)
+  ys.grow_to(corners.round_up(8), 0.0)
+  for first in 0..xs.size by 8 * groups_at_once {
+    end = min(first + 8 * groups_at_once, xs.size)
+    project(radar, edit xs[first..end], edit ys[first..end])
+  }
+
+  xs.truncate(corners)
+  ys.truncate(corners)
+  Outline { bearings: xs, kms: ys, ring_ends: take @ring_ends }
+}
+
+const groups_at_once = 32
+
+// Turns longitudes and latitudes into bearings and distances, in groups of eight. As one loop, each
+// pass would be too long for the processor to overlap it with the next.
+simd fn project(radar: Place, edit xs: [F64], edit ys: [F64]) {
+  require xs.size == ys.size, xs.size <= 8 * groups_at_once
+
+  (sin_from, cos_from) = (radar.latitude.to_radians().sin(), radar.latitude.to_radians().cos())
+  var east = [[0.0; 8]; groups_at_once], north = [[0.0; 8]; groups_at_once]
+  var up = [[0.0; 8]; groups_at_once], level = [[0.0; 8]; groups_at_once]
+  for group in 0..xs.size / 8 {
+    for k in 0..8 {
+      to = ys[8 * group + k].to_radians()
+      across = (xs[8 * group + k] - radar.longitude).to_radians()
+      east[group][k] = to.cos() * across.sin()
+      north[group][k] = cos_from * to.sin() - sin_from * to.cos() * across.cos()
+      up[group][k] = sin_from * to.sin() + cos_from * to.cos() * across.cos()
+    }
+  }
+
+  for group in 0..xs.size / 8 {
+    for k in 0..8 { xs[8 * group + k] = east[group][k].atan2(north[group][k]) }
+    for k in 0..8 { level[group][k] = east[group][k].hypot(north[group][k]) }
+  }
+
+  for group in 0..xs.size / 8 {
+    for k in 0..8 {
+      ys[8 * group + k] = earth_radius_km * level[group][k].atan2(up[group][k])
+    }
+  }
+}
+
+// A sine takes far less work if its angle is below this, in radians.
+pub const small_angle = 0.05
+
+// The terms that the short series leaves out are too small for an F64 to hold.
+pub inline fn sine(angle: F64, is_small: Bool) -> F64 {
+  if not is_small { return angle.sin() }
+  square = angle * angle
+  series = square.mul_add(-1.0 / 5040.0, 1.0 / 120.0).mul_add(square, -1.0 / 6.0)
+  (angle * square).mul_add(series, angle)
+}
+
 pub data Cell { ray: Size, gate: Size }
 
 // Returns none beyond the last gate.

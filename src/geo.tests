@@ -31,3 +31,28 @@ test "any place has a bearing and a distance" (place: Place, radar: Place) {
   polar = place.seen_from(radar)
   expect polar.bearing.abs() <= math.pi and 0.0 <= polar.km <= 20_016.0
 }
+
+fn expect_same_corners(corners: [Place], radar: Place) {
+  var boundary = Boundary {}
+  boundary.add_ring(corners)
+  outline = boundary.seen_from(radar)
+  expect outline.bearings == corners.map(corner => corner.seen_from(radar).bearing)
+  expect outline.kms == corners.map(corner => corner.seen_from(radar).km)
+}
+
+test "a boundary's corners are just where they are one at a time" (
+  corners: List<Place>,
+  radar: Place,
+) {
+  expect_same_corners(corners, radar)
+}
+
+test "so are a long boundary's" {
+  corners = List.filled_by(601, step => Place { ..mumbai, longitude: 70.0 + F64(step) / 100.0 })
+  expect_same_corners(corners, mumbai)
+}
+
+test "the short series is as good as the sine" (step: i16) {
+  angle = small_angle * F64(step) / 32_768.0
+  expect (sine(angle, true) - angle.sin()).abs() <= 2.0 * F64.epsilon() * angle.abs()
+}

@@ -6,6 +6,7 @@ import system
 import time { Timestamp }
 import ./bias { Bias }
 import ./districts
+import ./footprint { Footprint, GateAreas }
 import ./gauges { Comparison, Gauge }
 import ./inputs { BadInput }
 import ./rates
@@ -76,9 +77,13 @@ fn print_totals(sweeps: Sweeps, options: TotalsOptions) {
   readings = options.gauges.map(file => inputs.read_gauges(file)) else []
   checked = check(site, sweeps, period, readings)
   totals = checked.survey.totals
+  areas = GateAreas(totals.grid)
   rainfalls = cores.map(all_districts, district => {
-    districts.rainfall(district.footprint(site.radar, totals.grid), totals)
-      else fail BadInput { message: "the district {district.name} has no area" }
+    districts.rainfall(
+      Footprint((copy district.boundary).seen_from(site.radar), areas),
+      areas,
+      totals,
+    ) else fail BadInput { message: "the district {district.name} has no area" }
   })
 
   io.with_stdout(add => add(tables.district_totals(all_districts, rainfalls, checked.bias)))
