@@ -6,10 +6,9 @@
 import masks { Lane32, Lane64, bitmask_x32, bitmask_x64 }
 import ./classes
 import ./counts { Counts }
-import ./geo { Cell }
 import ./rates { Converter }
-import ./sweep { GateCount, Grid, Rays }
-import ./timeline { Period, Seconds }
+import ./sweep { GateCount, Rays }
+import ./timeline { Seconds }
 
 // One cell's totals. For the rest of the period it was unseen.
 pub data CellTotals { mm: F64, observed: Seconds, set_aside: Seconds }
@@ -219,8 +218,3 @@ inline fn count(gates: Gates) -> Size {
   for block in 0..64 { total += u32(gates[block].count_ones()) }
   total
 }
-
-// Every cell's totals for a period.
-pub data Totals { grid: Grid, period: Period, rays: List<List<CellTotals>> }
-
-pub fn Totals.cell(self, cell: Cell) -> CellTotals { @rays[cell.ray][cell.gate] }

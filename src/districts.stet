@@ -1,8 +1,8 @@
 // Districts, and the rain that fell on each.
 import json { Json }
-import ./accumulation { Totals }
-import ./footprint { Footprint, GateAreas }
+import ./accumulation { CellTotals }
 import ./geo { Boundary, Place }
+import ./timeline { Period }
 
 pub data District { name: Text, boundary: Boundary }
 
@@ -42,6 +42,21 @@ pub fn parse(bytes: [u8]) -> List<District> {
   })
 }
 
+// The totals of a district's cells, each multiplied by the district's area in that cell.
+pub data Sums { water: F64 = 0.0, observed: F64 = 0.0, set_aside: F64 = 0.0 }
+
+pub inline fn Sums.add_cell(edit self, found: CellTotals, km2: F64) {
+  @water += km2 * found.mm
+  @observed += km2 * F64(found.observed)
+  @set_aside += km2 * F64(found.set_aside)
+}
+
+pub fn Sums.add(edit self, other: Sums) {
+  @water += other.water
+  @observed += other.observed
+  @set_aside += other.set_aside
+}
+
 // The three shares are of the district's whole area over the whole period, and add up to 1.
 pub data Rainfall { km2: F64, mm: F64?, observed: F64, set_aside: F64, unseen: F64 }
 
@@ -49,26 +64,17 @@ pub data Rainfall { km2: F64, mm: F64?, observed: F64, set_aside: F64, unseen: F
 const least_observed = 0.000_1
 
 // Returns none for a district that has no area.
-pub fn rainfall(ground: Footprint, areas: GateAreas, totals: Totals) -> Rainfall? {
+pub fn rainfall(km2: F64, sums: Sums, period: Period) -> Rainfall? {
   // Nothing is said of a district that wasn't observed.
   claim if result is some(found) { (found.mm is not none) == (found.observed >= 0.000_1) }
 
-  km2 = ground.km2
   if km2 == 0.0 { return none }
-  var water = 0.0, observed = 0.0, set_aside = 0.0
-  ground.each_piece(areas, 0, totals.grid.rays, (cell, piece_km2) => {
-    found = totals.cell(cell)
-    water += piece_km2 * found.mm
-    observed += piece_km2 * F64(found.observed)
-    set_aside += piece_km2 * F64(found.set_aside)
-  })
-
-  whole = km2 * F64(totals.period.length)
-  (observed, set_aside) = (observed / whole, set_aside / whole)
+  whole = km2 * F64(period.length)
+  (observed, set_aside) = (sums.observed / whole, sums.set_aside / whole)
   Rainfall {
     km2,
     // Dividing by the observed share takes the rest to be like it, and not to be dry.
-    mm: if observed >= least_observed { water / km2 / observed } else { none },
+    mm: if observed >= least_observed { sums.water / km2 / observed } else { none },
     observed,
     set_aside,
     unseen: max(1.0 - observed - set_aside, 0.0),  // Rounding can take this a hair below 0.

@@ -1,8 +1,7 @@
-import ./accumulation { CellTotals }
 import ./classes { Class }
+import ./footprint { Footprint, GateAreas }
 import ./geo { Outline }
 import ./sweep { Grid }
-import ./timeline { Period }
 
 fn collection(geometry: Str) -> Text {
   `{"type": "FeatureCollection", "features": [{"type": "Feature", "id": 7,`
@@ -51,11 +50,11 @@ const grid = Grid { rays: 4, gates: 1, gate_cm: 3_000_000 }
 
 // A square around the radar, over an hour, where it rains at 8 mm an hour in each cell of rain.
 fn described(corner_km: F64, classes: [Class], seconds: u32) -> Text {
-  rays = classes.map(class => List.filled(1, CellTotals {
+  rays = classes.map(class => CellTotals {
     mm: if class is :rain { 8.0 * F64(seconds) / 3600.0 } else { 0.0 },
     observed: if class is :rain | :dry { seconds } else { 0 },
     set_aside: if class is :hail | :clutter { seconds } else { 0 },
-  }))
+  })
 
   square = Outline {
     bearings: [-135.0, -45.0, 45.0, 135.0].map(degrees => degrees.to_radians()),
@@ -64,8 +63,10 @@ fn described(corner_km: F64, classes: [Class], seconds: u32) -> Text {
   }
 
   areas = GateAreas(grid)
-  totals = Totals { grid, period: Period { from: 0, length: 3600 }, rays }
-  found = rainfall(Footprint(square, areas), areas, totals) else return "no area"
+  ground = Footprint(square, areas)
+  var sums = Sums {}
+  ground.each_piece(areas, 0, 4, (cell, km2) => sums.add_cell(rays[cell.ray], km2))
+  found = rainfall(ground.km2, sums, Period { from: 0, length: 3600 }) else return "no area"
   shares = [found.observed, found.set_aside, found.unseen].map(share => share.to_fixed(3))
   "{found.mm?.to_fixed(2) else "no"} mm, {shares.join(" ")}"
 }

@@ -1,8 +1,10 @@
 // Rain gauges, and what the radar found above each.
 import csv
-import ./accumulation { Totals }
+import ./accumulation { CellTotals }
 import ./bias { Pair }
-import ./geo { Place }
+import ./geo { Cell, Place }
+import ./sweep { Grid }
+import ./timeline { Period }
 
 // No period's rain is a kilometer deep. A negative code for "missing" is refused too.
 type Reading = F64 where 0.0 <= it <= 1_000_000.0
@@ -27,14 +29,18 @@ pub fn parse(text: Str) -> List<Gauge> {
 
 pub type Comparison = no_reading | out_of_range | unobserved | paired(Pair)
 
-// The radar's total is only fair to compare if it missed no more than a tenth of the period.
-pub fn Gauge.compare(self, radar: Place, totals: Totals) -> Comparison {
+// Returns none if the gauge is out of range.
+pub fn Gauge.cell(self, radar: Place, grid: Grid) -> Cell? {
+  Place { latitude: @latitude, longitude: @longitude }.seen_from(radar).cell(grid)
+}
+
+// `above` has the totals of that cell. They're only fair to compare if the radar missed no more
+// than a tenth of the period.
+pub fn Gauge.compare(self, above: CellTotals?, period: Period) -> Comparison {
   gauge_mm = @mm else return :no_reading
-  place = Place { latitude: @latitude, longitude: @longitude }
-  cell = place.seen_from(radar).cell(totals.grid) else return :out_of_range
-  found = totals.cell(cell)
-  if 10 * Int(found.observed) < 9 * Int(totals.period.length) { return :unobserved }
-  :paired(Pair { gauge_mm, radar_mm: found.mm * F64(totals.period.length) / F64(found.observed) })
+  found = above else return :out_of_range
+  if 10 * Int(found.observed) < 9 * Int(period.length) { return :unobserved }
+  :paired(Pair { gauge_mm, radar_mm: found.mm * F64(period.length) / F64(found.observed) })
 }
 
 pub fn pairs_of(comparisons: [Comparison]) -> List<Pair> {

@@ -1,7 +1,3 @@
-import ./accumulation { CellTotals }
-import ./sweep { Grid }
-import ./timeline { Period }
-
 const header = "name,latitude,longitude,mm\n"
 
 test "a blank reading is missing, and isn't 0" {
@@ -29,9 +25,9 @@ fn compared(latitude: F64, mm: Reading?, rain_seconds: u32) -> Comparison {
   }
 
   grid = Grid { rays: 1, gates: 1, gate_cm: 3_000_000 }
-  totals = Totals { grid, period: Period { from: 0, length: 3600 }, rays: [[found]] }
   gauge = Gauge { name: "a", latitude, longitude: 0.0, mm }
-  gauge.compare(Place { latitude: 0.0, longitude: 0.0 }, totals)
+  cell = gauge.cell(Place { latitude: 0.0, longitude: 0.0 }, grid)
+  gauge.compare(cell.map(_ => found), Period { from: 0, length: 3600 })
 }
 
 test "a gauge is paired only if it has a reading, and the radar watched it" {

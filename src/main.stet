@@ -11,7 +11,7 @@ import ./gauges { Comparison, Gauge }
 import ./inputs { BadInput }
 import ./rates
 import ./site { Site }
-import ./survey { Survey }
+import ./survey { Schedule, Survey }
 import ./tables
 import ./timeline { Period }
 
@@ -59,9 +59,17 @@ fn period_between(from: Timestamp, to: Timestamp) -> Period {
 // The radar's totals for a period, and how they compare with the gauges.
 data Checked { survey: Survey, comparisons: List<Comparison>, bias: Bias }
 
-fn check(site: Site, sweeps: Sweeps, period: Period, readings: [Gauge]) -> Checked {
-  found = survey.add_up(site, sweeps.map(file => inputs.open_sweep(file)), period)
-  comparisons = readings.map(gauge => gauge.compare(site.radar, found.totals))
+fn schedule_of(site: Site, sweeps: Sweeps, period: Period) -> Schedule {
+  Schedule(site, sweeps.map(file => inputs.open_sweep(file)), period)
+}
+
+fn check(site: Site, schedule: Schedule, readings: [Gauge], footprints: [Footprint]) -> Checked {
+  cells = readings.map(gauge => gauge.cell(site.radar, schedule.grid))
+  found = survey.add_up(site, schedule, cells, footprints)
+  comparisons = List.filled_by(readings.size, index => {
+    readings[index].compare(found.cells[index], schedule.period)
+  })
+
   Checked { bias: bias.judge(gauges.pairs_of(comparisons), site.bias), survey: found, comparisons }
 }
 
@@ -75,15 +83,16 @@ fn print_totals(sweeps: Sweeps, options: TotalsOptions) {
   site = inputs.read_site(options.site)
   all_districts = inputs.read_districts(options.districts)
   readings = options.gauges.map(file => inputs.read_gauges(file)) else []
-  checked = check(site, sweeps, period, readings)
-  totals = checked.survey.totals
-  areas = GateAreas(totals.grid)
-  rainfalls = cores.map(all_districts, district => {
-    districts.rainfall(
-      Footprint((copy district.boundary).seen_from(site.radar), areas),
-      areas,
-      totals,
-    ) else fail BadInput { message: "the district {district.name} has no area" }
+  schedule = schedule_of(site, sweeps, period)
+  areas = GateAreas(schedule.grid)
+  footprints = cores.map(all_districts, district => {
+    Footprint((copy district.boundary).seen_from(site.radar), areas)
+  })
+
+  checked = check(site, schedule, readings, footprints)
+  rainfalls = List.filled_by(footprints.size, index => {
+    districts.rainfall(footprints[index].km2, checked.survey.districts[index], period)
+      else fail BadInput { message: "the district {all_districts[index].name} has no area" }
   })
 
   io.with_stdout(add => add(tables.district_totals(all_districts, rainfalls, checked.bias)))
@@ -94,7 +103,7 @@ fn print_gauges(sweeps: Sweeps, options: GaugesOptions) {
   period = period_between(options.from, options.to)
   site = inputs.read_site(options.site)
   readings = inputs.read_gauges(options.gauges)
-  checked = check(site, sweeps, period, readings)
+  checked = check(site, schedule_of(site, sweeps, period), readings, [])
   io.with_stdout(add => add(tables.gauge_checks(readings, checked.comparisons, site.bias)))
   print_summary(checked, site, sweeps)
 }

@@ -254,6 +254,21 @@ test "gauges says what became of each gauge" with scenarios {
   })
 }
 
+test "a gauge is compared with its own cell, in whichever band that is" with scenarios {
+  with_tool(() => {
+    write_file("halves", sweep_file(start, fine, (ray, _) => if ray < 10 {
+      shower
+    } else {
+      downpour
+    }))
+
+    write_file("site", site_file.replace(`"blocked"`, `"sweep_holds_seconds": 900, "blocked"`))
+    write_file("gauges", "name,latitude,longitude,mm\nwest,0.05,-0.01,9\neast,0.05,0.01,9\n")
+    expect run_command("gauges {quarter_hour} --gauges gauges halves").stdout.lines()[1..]
+      == ["west,9.00,14.89,0.604,wet", "east,9.00,3.05,2.950,wet"]
+  })
+}
+
 test "a gauge that's listed twice is refused" with scenarios {
   with_tool(() => {
     write_file("gauges", "name,latitude,longitude,mm\nSion,0,0,5\nSion,0,0,5\n")

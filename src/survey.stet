@@ -1,9 +1,12 @@
 // Runs the vector loops over whole sweep files.
 import cores
-import ./accumulation { BandTotals, CellTotals, Totals }
+import ./accumulation { BandTotals, CellTotals }
 import ./blockage
 import ./classes { Class }
 import ./counts { Counts }
+import ./districts { Sums }
+import ./footprint { Footprint, GateAreas }
+import ./geo { Cell }
 import ./inputs { BadInput, Band, SweepFile }
 import ./rates { Converter }
 import ./site { Site }
@@ -39,8 +42,12 @@ pub fn count_classes(site: Site, file: SweepFile) -> Counts {
 // A sweep, and how much of the period it stands for.
 data Turn { file: SweepFile, seconds: Seconds }
 
-// Puts the sweeps in order, and leaves out those that have no share of the period.
-fn turns_of(site: Site, files: [SweepFile], period: Period) -> List<Turn> {
+// The sweeps that have a share of a period, in order. They all have the same grid.
+pub type Schedule { pub readonly period: Period, pub readonly grid: Grid, turns: List<Turn> }
+
+pub fn Schedule.new(site: Site, files: [SweepFile], period: Period) -> Schedule {
+  require not files.is_empty()
+
   in_order = files.sorted_by(file => file.header.time)
   times = in_order.map(file => file.header.time.seconds())
   var turns = List<Turn>()
@@ -62,42 +69,87 @@ fn turns_of(site: Site, files: [SweepFile], period: Period) -> List<Turn> {
     turns.push(Turn { file, seconds })
   }
 
-  turns
+  Schedule { period, grid: (turns.first()?.file else files[0]).header.grid, turns }
 }
 
 // Takes one band through every sweep, so its totals never leave the cache. Each cell's sum is in
 // order of time, and so is the same on any number of cores.
-fn add_up_band(site: Site, turns: [Turn], grid: Grid, band: Band) -> BandTotals {
+fn add_up_band(site: Site, schedule: Schedule, band: Band) -> BandTotals {
+  grid = schedule.grid
   converter = Converter(site.formulas)
   open_gates = List.filled_by(band.rays, index => {
     blockage.open_gates(site.blocked, grid, band.first_ray + u16(index))
   })
 
   var totals = BandTotals(grid.gates, open_gates), buffer = List<u8>()
-  for turn in turns {
+  for turn in schedule.turns {
     turn.file.read(band, edit buffer, rays => totals.add(converter, rays, turn.seconds))
   }
 
   totals
 }
 
-// `sweeps` and `counts` cover the sweeps that had a share of the period.
-pub data Survey { totals: Totals, sweeps: Size, counts: Counts }
+// `sweeps` and `counts` cover the sweeps that had a share of the period. `cells` and `districts`
+// have an item for each that was asked about.
+pub data Survey { sweeps: Size, counts: Counts, cells: List<CellTotals?>, districts: List<Sums> }
 
-pub fn add_up(site: Site, files: [SweepFile], period: Period) -> Survey {
-  require not files.is_empty()
+// All that's kept of a band's totals. Each cell comes with its place in the survey's list.
+data Findings { counts: Counts, cells: List<(Size, CellTotals)>, districts: List<Sums> }
 
-  turns = turns_of(site, files, period)
-  grid = (turns.first()?.file else files[0]).header.grid
-  bands = inputs.bands(grid)
-  var rays = List<List<CellTotals>>(), found = Counts {}
-  for index, totals in cores.map(bands, band => add_up_band(site, turns, grid, band)) {
-    found.add(totals.counts)
-    for ray in 0..bands[index].rays {
-      rays.push(List.filled_by(grid.gates, gate => totals.cell(ray, gate)))
+fn findings_in(
+  totals: BandTotals,
+  band: Band,
+  cells: [Cell?],
+  footprints: [Footprint],
+  areas: GateAreas,
+) -> Findings {
+  (from, to) = (Int(band.first_ray), band.first_ray + band.rays)
+  var found = List<(Size, CellTotals)>()
+  for index, wanted in cells {
+    if wanted is some(cell) and from <= cell.ray < to {
+      found.push((index, totals.cell(cell.ray - from, cell.gate)))
     }
   }
 
-  if found.total() != turns.size * grid.cells() { panic("every cell is counted once") }
-  Survey { totals: Totals { grid, period, rays }, sweeps: turns.size, counts: found }
+  districts = footprints.map(footprint => {
+    var sums = Sums {}
+    footprint.each_piece(areas, from, to, (cell, km2) => {
+      sums.add_cell(totals.cell(cell.ray - from, cell.gate), km2)
+    })
+
+    sums
+  })
+
+  Findings { counts: totals.counts, cells: found, districts }
+}
+
+fn Survey.add(edit self, findings: Findings) {
+  @counts.add(findings.counts)
+  for (index, totals) in findings.cells { @cells[index] = totals }
+  for index, sums in findings.districts { @districts[index].add(sums) }
+}
+
+// Each core holds the totals of one band at a time, so memory doesn't grow with the grid.
+pub fn add_up(site: Site, schedule: Schedule, cells: [Cell?], footprints: [Footprint]) -> Survey {
+  areas = GateAreas(schedule.grid)
+  empty = Survey {
+    sweeps: schedule.turns.size,
+    counts: Counts {},
+    cells: List.filled(cells.size, none),
+    districts: List.filled(footprints.size, Sums {}),
+  }
+
+  found = cores.fold(
+    inputs.bands(schedule.grid),
+    :in_order,
+    empty,
+    band => findings_in(add_up_band(site, schedule, band), band, cells, footprints, areas),
+    (edit so_far, take findings) => so_far.add(findings),
+  )
+
+  if found.counts.total() != found.sweeps * schedule.grid.cells() {
+    panic("every cell is counted once")
+  }
+
+  found
 }
