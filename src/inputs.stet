@@ -1,8 +1,10 @@
 // Reads the files that the command line names. No other module touches a file.
 import cli
+import cores
 import csv
 import io
 import json
+import unix { Process }
 import ./districts { District }
 import ./gauges { Gauge }
 import ./site { Site }
@@ -34,19 +36,27 @@ pub fn read_gauges(file: cli.File) -> List<Gauge> {
   }
 }
 
-// A sweep file whose header has been checked.
-pub data SweepFile { file: cli.File, header: Header }
+// A sweep file whose header has been checked. If it isn't `held` open, each read opens it again.
+pub type SweepFile { file: cli.File, pub readonly header: Header, held: io.File? }
 
 pub fn SweepFile.name(self) -> Str { @file.text() }
 
-pub fn open_sweep(file: cli.File) -> SweepFile {
+pub fn open_sweep(file: cli.File, holds_open: Bool = true) -> SweepFile {
   opened = io.open(file.path())
   start = opened.read_exact(0, sweep.header_size) else []
   header = sweep.read_header(start, opened.size()) catch sweep.Damage(damage) {
     fail bad_file(file, "{damage.message}")
   }
 
-  SweepFile { file, header }
+  SweepFile { file, header, held: if holds_open { opened } else { none } }
+}
+
+// Opening a file takes about as long as reading a band of it. So as many are held open as leave
+// plenty of descriptors for the runtime, and for opening the rest on every core.
+pub fn open_sweeps(files: [cli.File]) -> List<SweepFile> {
+  allowed = if Process.resource_limit(:files) is :ok(soft, _) { soft } else { 0 }
+  to_hold = allowed / 2 - 8 * cores.count()
+  List.filled_by(files.size, index => open_sweep(files[index], index < to_hold))
 }
 
 // Some neighboring rays, which are read and worked on together.
@@ -66,13 +76,21 @@ pub fn bands(grid: Grid, cells: Size = band_cells) -> List<Band> {
 pub fn SweepFile.read<E>(self, band: Band, edit buffer: List<u8>, visit: fn(Rays) fails E) {
   grid = @header.grid
   size = band.rays * grid.ray_size()
-  buffer.grow_to(size + sweep.spare_bytes, 0)
   at = sweep.header_size + band.first_ray * grid.ray_size()
-  if io.open(@file.path()).read_at(at, edit buffer[..size]) < size {
+
+  // The system copies a fifth faster from the start of a cache line.
+  extra = at % 64
+  buffer.grow_to(extra + size + sweep.spare_bytes, 0)
+  if @read_at(at - extra, edit buffer[..extra + size]) < extra + size {
     fail bad_file(@file, "it was cut short while it was being read")
   }
 
-  visit(Rays(grid.gates, buffer))
+  visit(Rays(grid.gates, buffer[extra..]))
+}
+
+fn SweepFile.read_at(self, at: Int, edit into: [u8]) -> Int {
+  if @held is some(opened) { return opened.read_at(at, edit into) }
+  io.open(@file.path()).read_at(at, edit into)
 }
 
 test "the bands hold every ray once" (grid: Grid, cells: u16) {

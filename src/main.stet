@@ -60,7 +60,7 @@ fn period_between(from: Timestamp, to: Timestamp) -> Period {
 data Checked { survey: Survey, comparisons: List<Comparison>, bias: Bias }
 
 fn schedule_of(site: Site, sweeps: Sweeps, period: Period) -> Schedule {
-  Schedule(site, sweeps.map(file => inputs.open_sweep(file)), period)
+  Schedule(site, inputs.open_sweeps(sweeps), period)
 }
 
 fn check(site: Site, schedule: Schedule, readings: [Gauge], footprints: [Footprint]) -> Checked {
@@ -110,7 +110,7 @@ fn print_gauges(sweeps: Sweeps, options: GaugesOptions) {
 
 fn print_classes(sweeps: Sweeps, options: SiteOption) {
   site = inputs.read_site(options.site)
-  files = sweeps.map(file => inputs.open_sweep(file))
+  files = inputs.open_sweeps(sweeps)
   counts = cores.map(files, file => survey.count_classes(site, file))
   io.with_stdout(add => add(tables.class_counts(files, counts)))
 }

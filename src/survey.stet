@@ -39,18 +39,23 @@ pub fn count_classes(site: Site, file: SweepFile) -> Counts {
   found
 }
 
-// A sweep, and how much of the period it stands for.
-data Turn { file: SweepFile, seconds: Seconds }
+// A sweep's place in the schedule's files, and how much of the period it stands for.
+data Turn { file: Size, seconds: Seconds }
 
 // The sweeps that have a share of a period, in order. They all have the same grid.
-pub type Schedule { pub readonly period: Period, pub readonly grid: Grid, turns: List<Turn> }
+pub type Schedule {
+  pub readonly period: Period,
+  pub readonly grid: Grid,
+  files: List<SweepFile>,
+  turns: List<Turn>,
+}
 
-pub fn Schedule.new(site: Site, files: [SweepFile], period: Period) -> Schedule {
+pub fn Schedule.new(site: Site, take files: List<SweepFile>, period: Period) -> Schedule {
   require not files.is_empty()
 
-  in_order = files.sorted_by(file => file.header.time)
+  var grid = files[0].header.grid, in_order = files, turns = List<Turn>()
+  in_order.sort_by(file => file.header.time)
   times = in_order.map(file => file.header.time.seconds())
-  var turns = List<Turn>()
 
   // allow(slow-guard): the order is tested once in a run.
   for index, seconds in timeline.shares(times, period, site.sweep_holds_seconds) {
@@ -60,16 +65,17 @@ pub fn Schedule.new(site: Site, files: [SweepFile], period: Period) -> Schedule 
     }
 
     if seconds == 0 { continue }
-    if turns.first() is some(first) and first.file.header.grid != file.header.grid {
+    if turns.first() is some(first) and file.header.grid != grid {
       fail BadInput {
-        message: "{first.file.name()} and {file.name()} have different rays or gates",
+        message: "{in_order[first.file].name()} and {file.name()} have different rays or gates",
       }
     }
 
-    turns.push(Turn { file, seconds })
+    grid = file.header.grid
+    turns.push(Turn { file: index, seconds })
   }
 
-  Schedule { period, grid: (turns.first()?.file else files[0]).header.grid, turns }
+  Schedule { period, grid, files: in_order, turns }
 }
 
 // Takes one band through every sweep, so its totals never leave the cache. Each cell's sum is in
@@ -83,7 +89,11 @@ fn add_up_band(site: Site, schedule: Schedule, band: Band) -> BandTotals {
 
   var totals = BandTotals(grid.gates, open_gates), buffer = List<u8>()
   for turn in schedule.turns {
-    turn.file.read(band, edit buffer, rays => totals.add(converter, rays, turn.seconds))
+    schedule.files[turn.file].read(
+      band,
+      edit buffer,
+      rays => totals.add(converter, rays, turn.seconds),
+    )
   }
 
   totals

@@ -3,6 +3,7 @@
 import csv
 import os
 import random
+import resource
 import struct
 import subprocess
 
@@ -102,6 +103,14 @@ def check_steady_rain(rays, gates, gate_cm):
     assert totals["Behind the Hill"]["mm"] == "", totals
 
 
+def check_more_sweeps_than_descriptors():
+    files = write_sweeps([[(3500, 0, 990)] * 1000] * 40, 25000, 150)[::-1]  # The last are used.
+    few = lambda: resource.setrlimit(resource.RLIMIT_NOFILE, (64, 64))
+    limited = run("totals", *TOTALS, *files, preexec_fn=few, env={**os.environ, "STET_CORES": "2"})
+    assert limited == run("totals", *TOTALS, *files)
+
+
 check_every_cell()
+check_more_sweeps_than_descriptors()
 check_steady_rain(rays=65535, gates=2, gate_cm=3000000)
 check_steady_rain(rays=2, gates=65535, gate_cm=100)
