@@ -1,6 +1,7 @@
 // Districts, and the rain that fell on each.
 import json { Json }
 import ./accumulation { CellTotals }
+import ./coordinates
 import ./geo { Boundary, Place }
 import ./timeline { Period }
 
@@ -19,6 +20,7 @@ type Position = List<F64>
     "must be a longitude and a latitude, in degrees"
 
 Collection is Json
+Feature is Json
 
 Geometry is Json {
   tag = :member("type")
@@ -27,19 +29,63 @@ Geometry is Json {
 }
 
 pub fn parse(bytes: [u8]) -> List<District> {
-  json.decode<Collection>(bytes).features.map(feature => {
-    rings = match feature.geometry {
-      :polygon(polygon) => polygon.coordinates
-      :multi_polygon(polygons) => polygons.coordinates.flat_map(polygon => polygon)
+  json.decode<Collection>(bytes).features.map(feature => feature.district())
+}
+
+fn Feature.district(self) -> District {
+  rings = match @geometry {
+    :polygon(polygon) => polygon.coordinates
+    :multi_polygon(polygons) => polygons.coordinates.flat_map(polygon => polygon)
+  }
+
+  var boundary = Boundary {}
+  for ring in rings {
+    boundary.add_ring(ring.map(at => Place { longitude: at[0], latitude: at[1] }))
+  }
+
+  District { name: @properties.name, boundary }
+}
+
+// Reads one feature of a collection as `parse` would, or returns none if it isn't one.
+pub fn parse_feature(text: [u8]) -> District? {
+  parse_feature_quickly(text) else json.try_decode<Feature>(try text.utf8())?.district()
+}
+
+// The library still checks all the rest of the feature, with [] in place of its coordinates.
+fn parse_feature_quickly(text: [u8]) -> District? {
+  start = try find_coordinates(text)
+  found = try coordinates.read(text, start)
+  rest = try concat([text[..start], "[]", text[found.end..]]).into_text()
+  feature = try json.try_decode<Feature>(rest)
+  if (feature.geometry is :multi_polygon(_)) != found.is_multi { return none }
+  District { name: feature.properties.name, boundary: take found.boundary }
+}
+
+const braces_and_quotes = ascii_set(`{}"`)
+const string_stops = ascii_set(`"\`)
+
+// Returns the place after the colon of the geometry's "coordinates".
+fn find_coordinates(feature: [u8]) -> Size? {
+  var at: Size = 0, depth = 0, is_in_geometry = false
+  loop {
+    start = at + try feature[at..].find_in(braces_and_quotes)
+    at = start + 1
+    if feature[start] != '"' {
+      depth += if feature[start] == '{' { 1 } else { -1 }
+      continue
     }
 
-    var boundary = Boundary {}
-    for ring in rings {
-      boundary.add_ring(ring.map(at => Place { longitude: at[0], latitude: at[1] }))
+    loop {
+      at += 1 + try (try feature.slice(at, feature.size)).find_in(string_stops)
+      if feature[at - 1] == '"' { break }
+      at += 1
     }
 
-    District { name: feature.properties.name, boundary }
-  })
+    value = coordinates.after(':', feature, at) else continue
+    name = feature[start + 1..at - 1]
+    if depth == 1 { is_in_geometry = name == "geometry" }
+    if depth == 2 and is_in_geometry and name == "coordinates" { return value }
+  }
 }
 
 // The totals of a district's cells, each multiplied by the district's area in that cell.

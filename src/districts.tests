@@ -92,3 +92,33 @@ test "a district that wasn't observed has no total" {
 }
 
 test "a point isn't a district" { expect described(0.0, [Class.rain; 4], 3600) == "no area" }
+
+// Features as a user might write them, and as they might try to mislead `find_coordinates`.
+const features: List<Text> = [
+  `{"properties": {"name": "A"}, "geometry": {"type": "Polygon", "coordinates": [[[73.25, 19.5], [-0.125, 1.0000000001, 7]], [[1, 2]]]}}`,
+  `{"geometry":{"coordinates":[[[[1.5,2.5]]],[[[3.5,4.5],[5.5,6.5]]]],"type":"MultiPolygon"},"properties":{"name":"\"}\\"}}`,
+  `{"properties": {"name": "B", "coordinates": [[[9, 9]]]}, "geometry": {"type": "Polygon", "coordin\u0061tes": [[[1, 2]]]}}`,
+  `{"x": ["geometry", {"coordinates": [[[9, 9]]]}], "properties": {"name": "C"}, "geometry": {"type": "Polygon", "coordinates": [[]]}}`,
+  `{"properties": {"name": "D"}, "geometry": {"coordinates": [[[1, 2]]], "type": "Polygon", "coordinates": [[[3, 4]]]}}`,
+  `{"properties": {"name": "E"}, "geometry": {"type": "MultiPolygon", "coordinates": [[[1, 2]]]}}`,
+]
+
+fn expect_as_parse_reads(feature: [u8]) {
+  whole = parse(concat([`{"features": [`, feature, "]}"])) catch _ { [] }
+  expect parse_feature(feature) == whole.first().map(district => copy district)
+}
+
+test "ordinary features are read the quick way" {
+  expect parse_feature_quickly(features[each(0, 1)]) is not none
+}
+
+test "a feature is read or refused just as it is in a collection" {
+  for feature in features { expect_as_parse_reads(feature) }
+}
+
+test "so is a damaged one" (choice: u8, position: u8, mark: u8) {
+  var bytes = copy features[choice % features.size].bytes
+  marks = `{}[]",:.-+eE019 \`.bytes + [0, 0xff]
+  bytes[position % bytes.size] = marks[mark % marks.size]
+  expect_as_parse_reads(bytes)
+}
