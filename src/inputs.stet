@@ -6,8 +6,11 @@ import io
 import json
 import unix { Process }
 import ./districts { District }
+import ./footprint { Footprint, GateAreas }
 import ./gauges { Gauge }
+import ./geo { Place }
 import ./site { Site }
+import ./splitter { Splitter }
 import ./sweep { Grid, Header, Rays }
 
 // Why a run can't go on, in words for the user.
@@ -23,6 +26,76 @@ pub fn read_site(file: cli.File) -> Site {
 
 pub fn read_districts(file: cli.File) -> List<District> {
   districts.parse(io.read(file.path())) catch json.Error(e) { fail bad_file(file, "{e}") }
+}
+
+// Every district's name and footprint, in the file's order.
+pub data Grounds { names: List<Text> = [], footprints: List<Footprint> = [] }
+
+data Ground { name: Text, footprint: Footprint }
+
+fn ground_of(take district: District, radar: Place, areas: GateAreas) -> Ground {
+  District { name, boundary } = take district
+  Ground { name, footprint: Footprint(boundary.seen_from(radar), areas) }
+}
+
+// A pipe can only be read once, and only the whole text shows where a mistake is. So in those cases
+// the file is read whole.
+pub fn measure_districts(file: cli.File, radar: Place, grid: Grid) -> Grounds {
+  areas = GateAreas(grid)
+  all = (measure_as_read(file, radar, areas) catch _ { none })
+    else cores.map(read_districts(file), district => ground_of(copy district, radar, areas))
+  var grounds = Grounds {}
+  for ground in take all {
+    grounds.names.push(take ground.name)
+    grounds.footprints.push(take ground.footprint)
+  }
+
+  grounds
+}
+
+// An object that isn't a feature, such as "crs", only has to be valid JSON.
+data AnyObject {}
+AnyObject is json.Json
+
+// Each core holds the text and the corners of one district at a time. Returns none or fails if the
+// file has to be read whole.
+fn measure_as_read(file: cli.File, radar: Place, areas: GateAreas) -> List<Ground>? {
+  before = try io.stat(file.path())
+  if before.kind is not :file { return none }
+  opened = io.open(file.path())
+  (parts, source) = cores.fold_stream(
+    Source { splitter: Splitter(), at: 0 },
+    (edit source) => source.next_part(opened),
+    :in_order,
+    List<Ground?>(),
+    (take text) => {
+      if districts.parse_feature(text) is some(district) {
+        return ground_of(district, radar, areas)
+      }
+
+      _ = json.decode<AnyObject>(text)
+      none
+    },
+    (edit found, take ground) => found.push(ground),
+  )
+
+  if opened.stat() != before { return none }
+  var unused = parts, grounds = List<Ground>()
+  for part in try (take source.splitter).features() { grounds.push(try unused[part].take()) }
+  grounds
+}
+
+// `at` is how much of the file the splitter has had.
+data Source { splitter: Splitter, at: Size }
+
+fn Source.next_part(edit self, file: io.File) -> List<u8>? {
+  loop {
+    if @splitter.next_part() is some(part) { return part }
+    at = @at
+    count = @splitter.fill(32 * 1024, (edit room) => file.read_at(at, edit room))
+    if count == 0 { return none }
+    @at += count
+  }
 }
 
 pub fn read_gauges(file: cli.File) -> List<Gauge> {

@@ -6,7 +6,7 @@ import system
 import time { Timestamp }
 import ./bias { Bias }
 import ./districts
-import ./footprint { Footprint, GateAreas }
+import ./footprint { Footprint }
 import ./gauges { Comparison, Gauge }
 import ./inputs { BadInput }
 import ./rates
@@ -78,24 +78,30 @@ fn print_summary(checked: Checked, site: Site, sweeps: Sweeps) {
   io.print_error(tables.bias_summary(checked.bias, site.bias))
 }
 
+fn read_any_gauges(given: cli.File?) -> List<Gauge> {
+  given.map(file => inputs.read_gauges(file)) else []
+}
+
 fn print_totals(sweeps: Sweeps, options: TotalsOptions) {
   period = period_between(options.from, options.to)
   site = inputs.read_site(options.site)
-  all_districts = inputs.read_districts(options.districts)
-  readings = options.gauges.map(file => inputs.read_gauges(file)) else []
-  schedule = schedule_of(site, sweeps, period)
-  areas = GateAreas(schedule.grid)
-  footprints = cores.map(all_districts, district => {
-    Footprint((copy district.boundary).seen_from(site.radar), areas)
-  })
+  schedule = schedule_of(site, sweeps, period) catch e {
+    // The districts can't be measured without the grid, but their mistakes are reported first.
+    _ = inputs.read_districts(options.districts)
+    _ = read_any_gauges(options.gauges)
+    fail e
+  }
 
+  grounds = inputs.measure_districts(options.districts, site.radar, schedule.grid)
+  (names, footprints) = (grounds.names, grounds.footprints)
+  readings = read_any_gauges(options.gauges)
   checked = check(site, schedule, readings, footprints)
   rainfalls = List.filled_by(footprints.size, index => {
     districts.rainfall(footprints[index].km2, checked.survey.districts[index], period)
-      else fail BadInput { message: "the district {all_districts[index].name} has no area" }
+      else fail BadInput { message: "the district {names[index]} has no area" }
   })
 
-  io.with_stdout(add => add(tables.district_totals(all_districts, rainfalls, checked.bias)))
+  io.with_stdout(add => add(tables.district_totals(names, rainfalls, checked.bias)))
   print_summary(checked, site, sweeps)
 }
 

@@ -183,6 +183,29 @@ test "a district with no area is refused" with scenarios {
   })
 }
 
+test "the other members of a districts file are skipped, but have to be valid" with scenarios {
+  with_tool(() => {
+    town = district("Town", 0.01, 0.01, 0.05, 0.05)
+    other = district("Not a district", 0.0, 0.0, 1.0, 1.0)
+    text = `{"crs": {"type": "name"}, "other": ` + other + `, "features": [` + town + "]}"
+    write_file("districts", text)
+    expect totals("wet dry").stdout.lines()[1..] == ["Town,19.8,1.02,1.02,100.00,0.00,0.00"]
+    write_file("districts", text.replace(`"name"}`, "name}"))
+    expect totals("wet dry").exit_code == 2
+  })
+}
+
+test "a mistake in a district is reported with its place, before one in a sweep" with scenarios {
+  with_tool(() => {
+    towns = [district("Town", 0.0, 0.0, 0.1, 0.1), district("Pole", 0.0, 0.0, 0.1, 91.0)]
+    write_file("districts", district_file(towns))
+    expect totals(each("wet", "lost")) == refused(
+      `districts: "features[1].geometry.coordinates[0][2]": `
+        + "must be a longitude and a latitude, in degrees"
+    )
+  })
+}
+
 test "a period has to run forward, in whole seconds" with scenarios {
   with_tool(() => {
     until = "totals --site site --districts districts wet --from 2027-07-01T06:00:00Z --to"

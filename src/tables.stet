@@ -4,7 +4,7 @@ import time
 import ./bias { Bias }
 import ./classes { Class }
 import ./counts { Counts }
-import ./districts { District, Rainfall }
+import ./districts { Rainfall }
 import ./gauges { Comparison, Gauge }
 import ./inputs { SweepFile }
 import ./rates { Converter }
@@ -63,12 +63,12 @@ fn percent(share: F64) -> Text { (100.0 * share).to_fixed(2) }
 // An amount that isn't known is left blank.
 fn millimeters(mm: F64?) -> Text { mm?.to_fixed(2) else "" }
 
-pub fn district_totals(districts: [District], rainfalls: [Rainfall], correction: Bias) -> Text {
+pub fn district_totals(names: [Text], rainfalls: [Rainfall], correction: Bias) -> Text {
   var out =
     table_with("district,km2,mm,uncorrected_mm,observed_percent,set_aside_percent,unseen_percent")
   for index, rainfall in rainfalls {
     out.write_row([
-      districts[index].name,
+      names[index],
       rainfall.km2.to_fixed(1),
       millimeters(rainfall.mm.map(mm => correction.correct(mm))),
       millimeters(rainfall.mm),

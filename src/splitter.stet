@@ -1,0 +1,88 @@
+// Cuts the objects out of a JSON object as its text arrives, so that each can be read by itself.
+// It checks nothing: the text is valid if all the objects are, and what's left is too.
+import json { Json }
+
+// `rest` is the text so far, with {"part": 0} in place of the first object, and so on. The text
+// that's still needed is `buffer[kept..filled]`, and it has been looked at as far as `at`.
+pub type Splitter {
+  rest: List<u8> = [],
+  parts: Size = 0,
+  buffer: List<u8> = [],
+  kept: Size = 0,
+  at: Size = 0,
+  filled: Size = 0,
+  depth: Int = 0,
+  is_in_string: Bool = false,
+}
+
+pub fn Splitter.new() -> Splitter { Splitter {} }
+
+// Adds up to `size` more bytes of the text, and returns how many. `read` writes them and counts
+// them.
+pub fn Splitter.fill<E>(edit self, size: Size, read: fn(edit [u8]) -> Int fails E) -> Int {
+  if @kept > 0 {
+    @buffer.copy_items(@kept, 0, @filled - @kept)
+    (@kept, @at, @filled) = (0, @at - @kept, @filled - @kept)
+  }
+
+  @buffer.grow_to(@filled + size, 0)
+  count = read(edit @buffer[@filled..@filled + size])
+  @filled += count
+  count
+}
+
+const braces_and_quotes = ascii_set(`{}"`)
+const string_stops = ascii_set(`"\`)
+
+// Returns the next object, or none if that needs more of the text.
+pub fn Splitter.next_part(edit self) -> List<u8>? {
+  while @at < @filled {
+    unread = @buffer[@at..@filled]
+    @at += if @is_in_string {
+      unread.find_in_or_end(string_stops)
+    } else {
+      unread.find_in_or_end(braces_and_quotes)
+    }
+
+    if @at == @filled { break }
+    mark = @buffer[@at]
+    @at += if mark == '\\' { 2 } else { 1 }
+    if mark == '"' { @is_in_string = not @is_in_string }
+    if mark == '{' {
+      @depth += 1
+      if @depth == 2 { @keep_as_rest(@at - 1) }
+    }
+
+    if mark == '}' {
+      @depth -= 1
+      if @depth == 1 { return @cut_part() }
+    }
+  }
+
+  none
+}
+
+fn Splitter.keep_as_rest(edit self, end: Size) {
+  @rest.extend(@buffer[@kept..end])
+  @kept = end
+}
+
+fn Splitter.cut_part(edit self) -> List<u8> {
+  part = copy @buffer[@kept..@at]
+  @rest.extend("\{\"part\": {@parts}}")
+  (@parts, @kept) = (@parts + 1, @at)
+  part
+}
+
+data Collection { features: List<Placeholder> }
+data Placeholder { part: Size }
+Collection is Json
+
+// Once the text has ended, returns the numbers of the parts that are its "features". That's none if
+// it isn't a collection.
+pub fn Splitter.features(take self) -> List<Size>? {
+  if @depth != 0 { return none }
+  text = concat([@rest, @buffer[@kept..@filled]])
+  collection = json.decode<Collection>(text) catch _ { return none }
+  collection.features.map(placeholder => placeholder.part)
+}
