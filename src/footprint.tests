@@ -103,10 +103,12 @@ test "a triangle has the area that its corners give" (
   expect (km2_where(footprint, _ => true) - footprint.km2).abs() < 0.000_001
 }
 
-// The two differ only by rounding.
+// The two differ only by rounding. That includes the last bits of each distance, which are all the
+// area that a line has if its corners differ on the way back.
 fn expect_plain_areas(rings: [Ring], grid: Grid) {
   (fast, plain) = (measure(rings, grid), plain_footprint.Footprint(rings, grid))
-  tolerance = plain.km2() * 1e-9 + 1e-20
+  farthest = rings.flatten().map(corner => corner.km).max() else 0.0
+  tolerance = plain.km2() * 1e-9 + 8.0 * F64.epsilon() * farthest * farthest
   expect (fast.km2 - plain.km2()).abs() <= tolerance and (fast.km2 == 0.0) == (plain.km2() == 0.0)
   var differences = copy fast.cells
   plain.each_piece((cell, km2) => { differences.get_or_insert(cell, 0.0) -= km2 })
@@ -140,6 +142,11 @@ test "so do shapes whose edges point at the radar or lie on each other" (
 ) {
   ring = corners.map(corner => point(F64(corner.0 / 4), F64(corner.1 / 4)))
   expect_plain_areas([ring], Grid { rays: Int(last_ray) + 1, gates: 5, gate_cm: 100_000 })
+}
+
+test "so does a line with more corners one way than the other" {
+  line = [point(1.0, 0.0), point(1.0, 1.0), point(1.0, 2.0), point(1.0, 0.0), point(0.0, 0.0)]
+  expect_plain_areas([line], Grid { rays: 1, gates: 5, gate_cm: 100_000 })
 }
 
 test "so do tiny islands that are far apart" {

@@ -1,4 +1,5 @@
 // Cuts each ray into thin slices, and finds where the middle line of each crosses a boundary.
+import hint
 import math { pi, tau }
 import ./geo { Outline, Polar, sine, small_angle }
 import ./sweep { RayCount }
@@ -44,6 +45,7 @@ inline fn edge_between(outline: Outline, first: Size, second: Size) -> Edge {
 const least_crossings = 4096
 
 fn slices_per_ray(outline: Outline, rays: RayCount) -> Int {
+  hint.no_inline()
   var radians = 0.0
   each_edge(outline, (first, second) => {
     radians += edge_between(outline, first, second).radians()
@@ -53,11 +55,14 @@ fn slices_per_ray(outline: Outline, rays: RayCount) -> Int {
   (tau / F64(rays) / wanted_radians).ceil().to_int_clamped(1, 1 << 30)
 }
 
+// There are under 2^46 slices in all, and bearings count them both ways from north.
+type Slice = Int where -(1 << 48) <= it <= 1 << 48
+
 // The first slice whose middle line is at or past each bearing.
 simd fn slices_after(bearings: [F64], slice_radians: F64) -> List<Int> {
   var slices = List.filled(bearings.size, 0)
   for index, bearing in bearings {
-    // Adding 1.5 * 2^52 leaves a whole number in the lowest bits, and there are under 2^46 slices.
+    // Adding 1.5 * 2^52 leaves a whole number in the lowest bits.
     rounder = 6_755_399_441_055_744.0
     slice = (bearing / slice_radians - 0.5).ceil()
     slices[index] = Int.wrap((slice + rounder).bits() -% rounder.bits())
@@ -66,50 +71,67 @@ simd fn slices_after(bearings: [F64], slice_radians: F64) -> List<Int> {
   slices
 }
 
-// The slices from `from` up to `to`, counted clockwise from north.
-data Fan { from: Int, to: Int }
+// The slices that an edge crosses, on one side of north. `start` is the first of them, counted
+// clockwise from north, until it's changed to that slice's place in the table. `middle` is where
+// the middle line of that slice is, counted as the edge's bearings are.
+data Fan { first: u32, second: u32, middle: F64, start: Slice, count: u32 }
 
-// Passes on each edge's corners, the fan of slices that it crosses, and the number of the first of
-// those as the edge's bearings count it. An edge that passes north has two fans.
-inline fn each_fan(outline: Outline, after: [Int], slices: Int, visit: fn(Size, Size, Fan, Int)) {
+fn fans_of(outline: Outline, slices: Slice, slice_radians: F64) -> List<Fan> {
+  after = slices_after(outline.bearings, slice_radians)
+  var fans = List<Fan>()
+  fans.reserve(after.size + 64)
   each_edge(outline, (first, second) => {
     // Both edges at a corner get the same slice for it, so none is crossed twice or missed there.
-    var from = after[first], to = after[second]
-    if edge_between(outline, first, second).passes_south() { (from, to) = (to, from + slices) }
-    var start = if from < 0 { from + slices } else if from >= slices { from - slices } else { from }
-    loop {
-      count = max(min(to - from, slices - start), 0)
-      visit(first, second, Fan { from: start, to: start + count }, from)
-      (from, start) = (from + count, 0)
-      if from >= to { break }
+    var from: Slice = after[first], to: Slice = after[second]
+    if outline.bearings[second] - outline.bearings[first] > pi { (from, to) = (to, from + slices) }
+    var start: Slice = if from < 0 { from + slices } else { from }
+    while start + (to - from) > slices {
+      fans.push(Fan {
+        first: u32(first),
+        second: u32(second),
+        middle: F64(from) + 0.5,
+        start,
+        count: u32(slices - start),
+      })
+
+      (from, start) = (from + slices - start, 0)
     }
+
+    fans.push(Fan {
+      first: u32(first),
+      second: u32(second),
+      middle: F64(from) + 0.5,
+      start,
+      count: u32(max(to - from, 0)),
+    })
   })
+
+  fans
 }
 
 // Groups of slices that the boundary crosses, one after another. Far-flung islands can have
 // billions of empty slices between them, so only these get a place in the table.
-data Arc { slices: Fan, first_place: Int }
+data Arc { from: Slice, to: Slice, first_place: Slice = 0 }
 
-fn arcs_of(outline: Outline, after: [Int], slices: Int) -> List<Arc> {
-  var fans = List<Fan>(), current = Fan { from: 0, to: 0 }
-  each_fan(outline, after, slices, (_, _, fan, _) => {
-    if fan.from > current.to or fan.to < current.from {
-      fans.push(current)
-      current = fan
+fn arcs_of(fans: [Fan]) -> List<Arc> {
+  var pieces = List<Arc>(), from: Slice = 0, to: Slice = 0
+  for fan in fans {
+    if fan.start > to or fan.start + fan.count < from {
+      pieces.push(Arc { from: from.round_down(8), to: to.round_up(8) })
+      (from, to) = (fan.start, fan.start)
     }
 
-    current = Fan { from: min(current.from, fan.from), to: max(current.to, fan.to) }
-  })
+    (from, to) = (min(from, fan.start), max(to, fan.start + fan.count))
+  }
 
-  fans.push(current)
-  fans.sort_by_int(fan => fan.from)
+  pieces.push(Arc { from: from.round_down(8), to: to.round_up(8) })
+  pieces.sort_by_int(piece => piece.from)
   var arcs = List<Arc>()
-  for fan in fans {
-    (from, to) = (fan.from.round_down(8), fan.to.round_up(8))
-    if edit arcs.last() is some(last) and from <= last.slices.to {
-      last.slices.to = max(last.slices.to, to)
+  for piece in pieces {
+    if edit arcs.last() is some(last) and piece.from <= last.to {
+      last.to = max(last.to, piece.to)
     } else {
-      arcs.push(Arc { slices: Fan { from, to }, first_place: places_in(arcs) })
+      arcs.push(Arc { ..piece, first_place: places_in(arcs) })
     }
   }
 
@@ -117,16 +139,24 @@ fn arcs_of(outline: Outline, after: [Int], slices: Int) -> List<Arc> {
 }
 
 fn places_in(arcs: [Arc]) -> Int {
-  arcs.last().map(arc => arc.first_place + arc.slices.to - arc.slices.from) else 0
+  arcs.last().map(arc => arc.first_place + arc.to - arc.from) else 0
 }
 
-// `near` is the arc of the fan before, which is nearly always this one's too.
-inline fn place_of(fan: Fan, arcs: [Arc], edit near: Arc) -> Int {
-  if fan.from < near.slices.from or fan.from > near.slices.to {
-    near = arcs[arcs.partition_point(arc => arc.slices.to < fan.from)]
+// Gives each fan its place, and returns how many more fans each place has than the one before it.
+fn place_fans(edit fans: [Fan], arcs: [Arc]) -> List<Int> {
+  hint.no_inline()
+  var changes = List.filled(places_in(arcs) + 1, 0), arc = copy arcs[0]
+  for edit fan in fans {
+    if fan.start < arc.from or fan.start > arc.to {
+      arc = arcs[arcs.partition_point(other => other.to < fan.start)]
+    }
+
+    fan.start += arc.first_place - arc.from
+    changes[fan.start] += 1
+    changes[fan.start + fan.count] -= 1
   }
 
-  near.first_place + fan.from - near.slices.from
+  changes
 }
 
 // Each group has an even number of rows, enough for all the crossings of any of its slices. The
@@ -143,17 +173,9 @@ pub fn Crossings.new(outline: Outline, rays: RayCount) -> Crossings {
   per_ray = slices_per_ray(outline, rays)
   slices = per_ray * rays
   slice_radians = tau / F64(slices)
-  after = slices_after(outline.bearings, slice_radians)
-  arcs = arcs_of(outline, after, slices)
-
-  // This first holds how many more crossings each slice has than the one before it.
-  var next_row = List.filled(places_in(arcs) + 1, 0), near = copy arcs[0]
-  each_fan(outline, after, slices, (_, _, fan, _) => {
-    place = place_of(fan, arcs, edit near)
-    next_row[place] += 1
-    next_row[place + fan.to - fan.from] -= 1
-  })
-
+  var fans = fans_of(outline, slices, slice_radians)
+  arcs = arcs_of(fans)
+  var next_row = place_fans(edit fans, arcs)
   var group_ends = List<Size>(), row_count: Size = 0, crossings = 0
   for group in 0..next_row.size / 8 {
     var most = 0
@@ -167,44 +189,88 @@ pub fn Crossings.new(outline: Outline, rays: RayCount) -> Crossings {
   }
 
   var rows = List.filled(row_count, [0.0; 8])
-  each_fan(outline, after, slices, (first, second, fan, first_slice) => {
-    edge = edge_between(outline, first, second)
-    place = place_of(fan, arcs, edit near)
-    edit next = next_row[place..place + fan.to - fan.from]
-    if edge.second.bearing - edge.first.bearing < small_angle {
-      cross(edge, true, first_slice, slice_radians, place, edit next, edit rows)
-    } else {
-      cross(edge, false, first_slice, slice_radians, place, edit next, edit rows)
-    }
-  })
-
+  cross_all(outline, fans, slice_radians, edit next_row, edit rows)
   Crossings { per_ray, slice_radians, arcs, group_ends, rows }
 }
 
-// Writes down how far the edge is from the radar, in each slice that it crosses.
-inline fn cross(
-  edge: Edge,
-  is_small: Bool,
-  first_slice: Int,
+// Crossings are worked out eight at a time and queued, and later moved to their rows. So no branch
+// depends on how many slices each edge crosses.
+const queue_size = 256
+
+simd fn cross_all(
+  outline: Outline,
+  fans: [Fan],
   slice_radians: F64,
-  first_place: Int,
   edit next_row: [Int],
   edit rows: [Row],
 ) {
+  var kms = [0.0; queue_size + 8], places = [0; queue_size + 8], queued: Size = 0
+  for fan in fans {
+    edge = edge_between(outline, fan.first, fan.second)
+    var done = 0
+    loop {
+      if queued > queue_size {
+        move_to_rows(kms[..queued], places[..queued], edit next_row, edit rows)
+        queued = 0
+      }
+
+      middle = fan.middle + F64(done)
+      if edge.second.bearing - edge.first.bearing < small_angle {
+        cross(edge, true, middle, slice_radians, edit kms[queued..queued + 8])
+      } else {
+        cross_wide(edge, middle, slice_radians, edit kms[queued..queued + 8])
+      }
+
+      first_place = fan.start + done
+      for lane in 0..8 { places[queued + lane] = first_place +% lane }
+      queued += min(fan.count - done, 8)
+      done += 8
+      if done >= fan.count { break }
+    }
+  }
+
+  move_to_rows(kms[..queued], places[..queued], edit next_row, edit rows)
+}
+
+fn move_to_rows(kms: [F64], places: [Int], edit next_row: [Int], edit rows: [Row]) {
+  require kms.size == places.size
+
+  hint.no_inline()
+
+  for index, place in places {
+    edit row = next_row[place]
+    rows[row][place & 7] = kms[index]
+    row += 1
+  }
+}
+
+simd fn cross_wide(edge: Edge, middle: F64, slice_radians: F64, edit kms: [F64]) {
+  require kms.size == 8
+
+  hint.no_inline()  // Otherwise its first sine is worked out for every edge.
+  cross(edge, false, middle, slice_radians, edit kms)
+}
+
+const lanes: Row = [0.0, 1.0, 2.0, 3.0, 4.0, 5.0, 6.0, 7.0]
+
+// Finds how far the edge is from the radar in eight slices, from the one at `middle` on.
+inline fn cross(edge: Edge, is_small: Bool, middle: F64, slice_radians: F64, edit kms: [F64]) {
+  require kms.size == 8
+
   (a, b) = (edge.first, edge.second)
   twice_area = (a.km * b.km * sine(b.bearing - a.bearing, is_small)).abs()
   farthest = if twice_area == 0.0 { 0.0 } else { larger(a.km, b.km) }
-  var middle = F64(first_slice) + 0.5
-  for index, edit row in next_row {
-    bearing = middle * slice_radians
+  var row: Row = [0.0; 8]
+  for lane in 0..8 {
+    bearing = (middle + lanes[lane]) * slice_radians
     width = (a.km * sine(bearing - a.bearing, is_small)).abs()
       + (b.km * sine(b.bearing - bearing, is_small)).abs()
 
     // Rounding can throw this far out, for an edge that points almost straight at the radar.
-    rows[row][(first_place + index) & 7] = smaller(twice_area / width, farthest)
-    row += 1
-    middle += 1.0
+    row[lane] = smaller(twice_area / width, farthest)
   }
+
+  for lane in 0..8 { kms[lane] = row[lane] }
 }
 
 // Unlike `min` and `max`, these take one instruction. They return `b` if `a` isn't a number.
@@ -221,8 +287,8 @@ pub inline fn larger(a: F64, b: F64) -> F64 {
 pub inline fn Crossings.each_group(edit self, visit: fn(Int, [Row])) {
   var start: Size = 0
   for arc in @arcs {
-    for slice in arc.slices.from..arc.slices.to by 8 {
-      end = @group_ends[(arc.first_place + slice - arc.slices.from) / 8]
+    for slice in arc.from..arc.to by 8 {
+      end = @group_ends[(arc.first_place + slice - arc.from) / 8]
       if start < end {
         sort_lanes(edit @rows[start..end])
         visit(slice, @rows[start..end])
