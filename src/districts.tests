@@ -65,7 +65,10 @@ fn described(corner_km: F64, classes: [Class], seconds: u32) -> Text {
   areas = GateAreas(grid)
   ground = Footprint(square, areas)
   var sums = Sums {}
-  ground.each_piece(areas, 0, 4, (cell, km2) => sums.add_cell(rays[cell.ray], km2))
+  for ray, totals in rays {
+    ground.each_piece(areas, ray, (_, km2) => sums.add_cell(totals, km2))
+  }
+
   found = rainfall(ground.km2, sums, Period { from: 0, length: 3600 }) else return "no area"
   shares = [found.observed, found.set_aside, found.unseen].map(share => share.to_fixed(3))
   "{found.mm?.to_fixed(2) else "no"} mm, {shares.join(" ")}"

@@ -3,7 +3,7 @@
 // Each ray is cut into thin slices. Where the middle line of a slice crosses the boundary, it goes
 // into or out of the district, and each stretch inside is a strip. Lengths along the slice are
 // exact, so even a district that's smaller than a cell gets its true area.
-import ./geo { Cell, Outline, earth_radius_km, sine, small_angle }
+import ./geo { Outline, earth_radius_km, sine, small_angle }
 import ./slices { Crossings, Row, larger, smaller }
 import ./sweep { Grid }
 
@@ -161,22 +161,20 @@ fn Footprint.add_ray(edit self, ray: u16, areas: GateAreas, edit tallies: Tallie
   found[gates] = Tally {}
 }
 
-// Passes on each cell that has some of the ground, with that area, in the rays from `from` up to
-// `to`.
-pub inline fn Footprint.each_piece(
-  self,
-  areas: GateAreas,
-  from: Int,
-  to: Int,
-  visit: fn(Cell, F64),
-) {
-  for run in @runs[@runs.partition_point(run => run.ray < from)..] {
-    if run.ray >= to { break }
+// Passes on each gate of a ray that has some of the ground, with that area.
+pub inline fn Footprint.each_piece(self, areas: GateAreas, ray: Int, visit: fn(Size, F64)) {
+  for run in @runs[@runs.partition_point(run => run.ray < ray)..] {
+    if run.ray != ray { break }
     for gate in Int(run.from)..run.to {
-      visit(Cell { ray: run.ray, gate }, match run.cover {
+      visit(gate, match run.cover {
         :whole(count) => F64(count) * @slice_radians * areas.of_gate(gate)
         :listed(first) => @listed_km2[Int(first) + gate - run.from]
       })
     }
   }
+}
+
+// The rays from the first that has some of the ground to the last, or an empty range.
+pub fn Footprint.rays(self) -> (Int, Int) {
+  (@runs.first().map(run => Int(run.ray)) else 0, @runs.last().map(run => Int(run.ray) + 1) else 0)
 }

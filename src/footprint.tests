@@ -1,6 +1,6 @@
 import math { pi, tau }
 import random
-import ./geo { Polar }
+import ./geo { Cell, Polar }
 import ./plain_footprint { Ring }
 
 // The northeast, southeast, southwest and northwest, out to 30 km.
@@ -26,13 +26,12 @@ fn measure(rings: [Ring], grid: Grid) -> Measured {
 
   areas = GateAreas(grid)
   footprint = Footprint(outline, areas)
-
-  // The rays are asked for in two bands.
+  (first, end) = footprint.rays()
   var cells = Map<Cell, F64>()
-  for (from, to) in [(0, grid.rays / 2), (grid.rays / 2, grid.rays)] {
-    footprint.each_piece(areas, from, to, (cell, km2) => {
-      expect km2 >= 0.0 and not cells.has(cell)
-      cells[cell] = km2
+  for ray in first..end {
+    footprint.each_piece(areas, ray, (gate, km2) => {
+      expect km2 >= 0.0 and not cells.has(Cell { ray, gate })
+      cells[Cell { ray, gate }] = km2
     })
   }
 

@@ -135,13 +135,21 @@ pub fn open_sweeps(files: [cli.File]) -> List<SweepFile> {
 // Some neighboring rays, which are read and worked on together.
 pub data Band { first_ray: u16, rays: sweep.RayCount }
 
-// A band of this many cells stays in one core's cache, along with its totals.
-const band_cells = 16_384
+// A band of this many cells stays in one core's cache, along with its totals. A smaller one would
+// take more reads.
+const band_cells = 32_768
 
-pub fn bands(grid: Grid, cells: Size = band_cells) -> List<Band> {
-  rays = max(cells / grid.gates, 1)
-  List.filled_by(grid.rays.ceil_div(rays), index => {
-    Band { first_ray: u16(index * rays), rays: min(rays, grid.rays - index * rays) }
+// Shares out the rays evenly, in a number of bands that `workers` divides if there are enough rays.
+pub fn bands(grid: Grid, workers: Size = 1, cells: Size = band_cells) -> List<Band> {
+  require workers > 0
+
+  // The totals take whole blocks of 32 gates.
+  most_rays = max(cells / grid.gates.round_up(32), 1)
+  needed = grid.rays.ceil_div(most_rays)
+  count = if needed == 1 { 1 } else { min(needed.round_up(workers), grid.rays) }
+  List.filled_by(count, index => {
+    (from, to) = (index * grid.rays / count, (index + 1) * grid.rays / count)
+    Band { first_ray: u16(from), rays: to - from }
   })
 }
 
@@ -166,9 +174,9 @@ fn SweepFile.read_at(self, at: Int, edit into: [u8]) -> Int {
   io.open(@file.path()).read_at(at, edit into)
 }
 
-test "the bands hold every ray once" (grid: Grid, cells: u16) {
+test "the bands hold every ray once" (grid: Grid, others: u8, cells: u16) {
   var next = 0
-  for band in bands(grid, cells) {
+  for band in bands(grid, Int(others) + 1, cells) {
     expect band.first_ray == next
     next += band.rays
   }

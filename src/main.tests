@@ -279,7 +279,7 @@ test "gauges says what became of each gauge" with scenarios {
 
 test "a gauge is compared with its own cell, in whichever band that is" with scenarios {
   with_tool(() => {
-    write_file("halves", sweep_file(start, fine, (ray, _) => if ray < 10 {
+    write_file("halves", sweep_file(start, fine, (ray, _) => if ray < 20 {
       shower
     } else {
       downpour
@@ -299,14 +299,14 @@ test "a gauge that's listed twice is refused" with scenarios {
   })
 }
 
-// Rays of 18 degrees out to 20 km, which make two bands.
-const fine = Grid { rays: 20, gates: 1000, gate_cm: 2000 }
+// Rays of 9 degrees out to 20 km, which make more than one band.
+const fine = Grid { rays: 40, gates: 1000, gate_cm: 2000 }
 
 type Bearing = Int where 0 <= it < 360
 
 fn is_hidden(ray: Int, gate: Int, from: Bearing, width: Int, meters: Int) -> Bool {
   if (gate + 1) * 20 <= meters { return false }
-  for degree in 18 * ray..18 * (ray + 1) {
+  for degree in 9 * ray..9 * (ray + 1) {
     if (degree - from).floor_mod(360) < width { return true }
   }
 
@@ -338,7 +338,7 @@ test "totals matches the plain version" (seed: u16, from: Bearing, turn: u8, has
 
       classes.push(class)
       if class is :unseen { continue }
-      weight = math.pi * 0.02 * 0.02 * F64(2 * gate + 1) / 20.0 * seconds / 900.0
+      weight = math.pi * 0.02 * 0.02 * F64(2 * gate + 1) / 40.0 * seconds / 900.0
       if plain.rate(formulas, echo) is some(rate) {
         water += weight * rate / 4.0
         observed += weight
@@ -356,7 +356,7 @@ test "totals matches the plain version" (seed: u16, from: Bearing, turn: u8, has
     write_file("b", sweep_file(start + 200, fine, (ray, gate) => sweeps[1][1000 * ray + gate]))
     result = totals("b a")
     counts = Class.all.map(wanted => "{classes.count(class => class == wanted)} {wanted.name}")
-    expect result.stderr.lines()[0] == "2 of 2 sweeps used, 40000 cells: {counts.join(", ")}"
+    expect result.stderr.lines()[0] == "2 of 2 sweeps used, 80000 cells: {counts.join(", ")}"
 
     // The district is 44.478 km square.
     (mm, percent) = (water / observed, 100.0 / (44.478 * 44.478))

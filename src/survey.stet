@@ -103,8 +103,10 @@ fn add_up_band(site: Site, schedule: Schedule, band: Band) -> BandTotals {
 // have an item for each that was asked about.
 pub data Survey { sweeps: Size, counts: Counts, cells: List<CellTotals?>, districts: List<Sums> }
 
-// All that's kept of a band's totals. Each cell comes with its place in the survey's list.
-data Findings { counts: Counts, cells: List<(Size, CellTotals)>, districts: List<Sums> }
+// All that's kept of a band's totals. Each item comes with its place in the survey's list. A
+// district has one for each ray, so that its sum doesn't depend on how the cores shared out the
+// rays.
+data Findings { counts: Counts, cells: List<(Size, CellTotals)>, districts: List<(Size, Sums)> }
 
 fn findings_in(
   totals: BandTotals,
@@ -121,14 +123,19 @@ fn findings_in(
     }
   }
 
-  districts = footprints.map(footprint => {
-    var sums = Sums {}
-    footprint.each_piece(areas, from, to, (cell, km2) => {
-      sums.add_cell(totals.cell(cell.ray - from, cell.gate), km2)
-    })
-
-    sums
-  })
+  var districts = List<(Size, Sums)>()
+  for index, footprint in footprints {
+    (first, end) = footprint.rays()
+    for ray in max(from, first)..min(to, end) {
+      var sums = Sums {}
+      footprint.each_piece(
+        areas,
+        ray,
+        (gate, km2) => sums.add_cell(totals.cell(ray - from, gate), km2),
+      )
+      if sums != Sums {} { districts.push((index, sums)) }
+    }
+  }
 
   Findings { counts: totals.counts, cells: found, districts }
 }
@@ -136,7 +143,7 @@ fn findings_in(
 fn Survey.add(edit self, findings: Findings) {
   @counts.add(findings.counts)
   for (index, totals) in findings.cells { @cells[index] = totals }
-  for index, sums in findings.districts { @districts[index].add(sums) }
+  for (index, sums) in findings.districts { @districts[index].add(sums) }
 }
 
 // Each core holds the totals of one band at a time, so memory doesn't grow with the grid.
@@ -150,7 +157,7 @@ pub fn add_up(site: Site, schedule: Schedule, cells: [Cell?], footprints: [Footp
   }
 
   found = cores.fold(
-    inputs.bands(schedule.grid),
+    inputs.bands(schedule.grid, cores.count()),
     :in_order,
     empty,
     band => findings_in(add_up_band(site, schedule, band), band, cells, footprints, areas),
