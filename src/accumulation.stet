@@ -145,7 +145,7 @@ simd fn score(
     counts.unseen += unseen.count_ones()
     set_aside = if converter.has_hail_formula { clutter } else { clutter | hail }
     add_seconds(edit missed[block].set_aside, set_aside, seconds)
-    add_seconds(edit missed[block].unmeasured, unseen, seconds)
+    if unseen != 0 { add_seconds(edit missed[block].unmeasured, unseen, seconds) }
   })
 
   counts

@@ -10,6 +10,7 @@ pub data Coordinates { boundary: Boundary, is_multi: Bool, end: Size }
 // Reads those of a polygon or a multipolygon, which begin at `start` or after spaces there.
 pub fn read(text: [u8], start: Size) -> Coordinates? {
   var boundary = Boundary {}
+  boundary.reserve(brackets_in(text[start..]))
   third = try after('[', text, try after('[', text, try after('[', text, start)))
   is_multi = after('[', text, third) is not none
   end = try if is_multi {
@@ -20,6 +21,8 @@ pub fn read(text: [u8], start: Size) -> Coordinates? {
 
   Coordinates { boundary, is_multi, end }
 }
+
+simd fn brackets_in(text: [u8]) -> Size { text.count(byte => byte == '[') }
 
 // Each of the functions below returns the place after what it has read.
 

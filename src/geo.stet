@@ -29,6 +29,12 @@ pub data Boundary {
   ring_ends: List<Size> = [],
 }
 
+// This leaves room for `seen_from` to fill its last group.
+pub fn Boundary.reserve(edit self, corners: Size) {
+  @longitudes.reserve(corners + 8)
+  @latitudes.reserve(corners + 8)
+}
+
 pub fn Boundary.add_ring(edit self, corners: [Place]) {
   for corner in corners {
     @longitudes.push(corner.longitude)

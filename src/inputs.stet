@@ -68,14 +68,7 @@ fn measure_as_read(file: cli.File, radar: Place, areas: GateAreas) -> List<Groun
     (edit source) => source.next_part(opened),
     :in_order,
     List<Ground?>(),
-    (take text) => {
-      if districts.parse_feature(text) is some(district) {
-        return ground_of(district, radar, areas)
-      }
-
-      _ = json.decode<AnyObject>(text)
-      none
-    },
+    (take text) => ground_in(text, radar, areas),
     (edit found, take ground) => found.push(ground),
   )
 
@@ -83,6 +76,17 @@ fn measure_as_read(file: cli.File, radar: Place, areas: GateAreas) -> List<Groun
   var unused = parts, grounds = List<Ground>()
   for part in try (take source.splitter).features() { grounds.push(try unused[part].take()) }
   grounds
+}
+
+fn ground_in(take text: List<u8>, radar: Place, areas: GateAreas) -> Ground? {
+  ground_of(try district_in(text), radar, areas)
+}
+
+// This takes the text so that its memory is free for measuring the district.
+fn district_in(take text: List<u8>) -> District? {
+  if districts.parse_feature(text) is some(district) { return district }
+  _ = json.decode<AnyObject>(text)
+  none
 }
 
 // `at` is how much of the file the splitter has had.
