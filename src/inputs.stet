@@ -38,18 +38,16 @@ fn ground_of(take district: District, radar: Place, areas: GateAreas) -> Ground 
   Ground { name, footprint: Footprint(boundary.seen_from(radar), areas) }
 }
 
-// A pipe can only be read once, and only the whole text shows where a mistake is. So in those cases
-// the file is read whole.
-pub fn measure_districts(file: cli.File, radar: Place, grid: Grid) -> Grounds {
-  areas = GateAreas(grid)
-  all = (measure_as_read(file, radar, areas) catch _ { none })
-    else cores.map(read_districts(file), district => ground_of(copy district, radar, areas))
-  var grounds = Grounds {}
-  for ground in take all {
-    grounds.names.push(take ground.name)
-    grounds.footprints.push(take ground.footprint)
-  }
+fn Grounds.add(edit self, take ground: Ground) {
+  @names.push(take ground.name)
+  @footprints.push(take ground.footprint)
+}
 
+pub fn measure_whole(file: cli.File, radar: Place, grid: Grid) -> Grounds {
+  areas = GateAreas(grid)
+  all = cores.map(read_districts(file), district => ground_of(copy district, radar, areas))
+  var grounds = Grounds {}
+  for ground in take all { grounds.add(ground) }
   grounds
 }
 
@@ -57,12 +55,13 @@ pub fn measure_districts(file: cli.File, radar: Place, grid: Grid) -> Grounds {
 data AnyObject {}
 AnyObject is json.Json
 
-// Each core holds the text and the corners of one district at a time. Returns none or fails if the
-// file has to be read whole.
-fn measure_as_read(file: cli.File, radar: Place, areas: GateAreas) -> List<Ground>? {
+// Each core holds the text and the corners of one district at a time. A pipe can only be read once,
+// and only the whole text shows where a mistake is. So in those cases this returns none or fails,
+// and the file has to be read whole.
+pub fn measure_as_read(file: cli.File, radar: Place, grid: Grid) -> Grounds? {
   before = try io.stat(file.path())
   if before.kind is not :file { return none }
-  opened = io.open(file.path())
+  (opened, areas) = (io.open(file.path()), GateAreas(grid))
   (parts, source) = cores.fold_stream(
     Source { splitter: Splitter(), at: 0 },
     (edit source) => source.next_part(opened),
@@ -73,8 +72,8 @@ fn measure_as_read(file: cli.File, radar: Place, areas: GateAreas) -> List<Groun
   )
 
   if opened.stat() != before { return none }
-  var unused = parts, grounds = List<Ground>()
-  for part in try (take source.splitter).features() { grounds.push(try unused[part].take()) }
+  var unused = parts, grounds = Grounds {}
+  for part in try (take source.splitter).features() { grounds.add(try unused[part].take()) }
   grounds
 }
 

@@ -3,12 +3,13 @@ import cli
 import cores
 import io
 import system
+import tasks
 import time { Timestamp }
 import ./bias { Bias }
 import ./districts
 import ./footprint { Footprint }
 import ./gauges { Comparison, Gauge }
-import ./inputs { BadInput }
+import ./inputs { BadInput, Grounds }
 import ./rates
 import ./site { Site }
 import ./survey { Schedule, Survey }
@@ -82,17 +83,34 @@ fn read_any_gauges(given: cli.File?) -> List<Gauge> {
   given.map(file => inputs.read_gauges(file)) else []
 }
 
+// Measures the districts while the sweeps are being opened, on the guess that the period has the
+// first sweep's grid. There are no grounds if that was wrong, or if their file has to be read
+// whole.
+fn prepare(site: Site, sweeps: Sweeps, period: Period, file: cli.File) -> (Schedule, Grounds?) {
+  guess = inputs.open_sweep(sweeps[0]).header.grid
+  (grounds, schedule) = tasks.all(
+    () => inputs.measure_as_read(file, site.radar, guess) catch _ { none },
+    () => {
+      _ = tasks.sleep(0s)  // This lets the other cores start first.
+      schedule_of(site, sweeps, period)
+    },
+  )
+
+  is_right = schedule.grid == guess
+  (schedule, if is_right { grounds } else { none })
+}
+
 fn print_totals(sweeps: Sweeps, options: TotalsOptions) {
   period = period_between(options.from, options.to)
   site = inputs.read_site(options.site)
-  schedule = schedule_of(site, sweeps, period) catch e {
-    // The districts can't be measured without the grid, but their mistakes are reported first.
+  (schedule, early) = prepare(site, sweeps, period, options.districts) catch e {
+    // A mistake in one of these is reported before one in a sweep.
     _ = inputs.read_districts(options.districts)
     _ = read_any_gauges(options.gauges)
     fail e
   }
 
-  grounds = inputs.measure_districts(options.districts, site.radar, schedule.grid)
+  grounds = early else inputs.measure_whole(options.districts, site.radar, schedule.grid)
   (names, footprints) = (grounds.names, grounds.footprints)
   readings = read_any_gauges(options.gauges)
   checked = check(site, schedule, readings, footprints)

@@ -168,6 +168,13 @@ test "a period with no sweep in it has no totals" with scenarios {
   })
 }
 
+test "a sweep from outside the period may have another grid, even if it's first" with scenarios {
+  with_tool(() => {
+    write_file("late", sweep_file(start + 900, Grid { ..quarters, rays: 1 }, (_, _) => shower))
+    expect totals("late wet dry").stdout == totals("wet dry").stdout
+  })
+}
+
 test "sweeps that can't be added up are refused" with scenarios {
   with_tool(() => {
     write_file("finer", sweep_file(start + 60, Grid { ..quarters, gate_cm: 5 }, (_, _) => gap))

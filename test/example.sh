@@ -10,3 +10,8 @@ python3 "$top/example/make_sweeps.py" sweeps
 
 sed -n '/^district,km2/,/^correction/p' "$top/README.md" > expected
 cat out err | diff expected -
+
+# The districts may come from a pipe.
+cat "$top/example/districts.geojson" | "$PROGRAM" totals --site "$top/example/site.json" \
+  --districts /dev/stdin --gauges "$top/example/gauges.csv" \
+  --from 2027-07-01T06:00:00Z --to 2027-07-01T07:00:00Z sweeps/* 2> err | diff out -
