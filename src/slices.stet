@@ -45,7 +45,6 @@ inline fn edge_between(outline: Outline, first: Size, second: Size) -> Edge {
 const least_crossings = 4096
 
 fn slices_per_ray(outline: Outline, rays: RayCount) -> Int {
-  hint.no_inline()
   var radians = 0.0
   each_edge(outline, (first, second) => {
     radians += edge_between(outline, first, second).radians()
@@ -83,27 +82,15 @@ fn fans_of(outline: Outline, slices: Slice, slice_radians: F64) -> List<Fan> {
   each_edge(outline, (first, second) => {
     // Both edges at a corner get the same slice for it, so none is crossed twice or missed there.
     var from: Slice = after[first], to: Slice = after[second]
-    if outline.bearings[second] - outline.bearings[first] > pi { (from, to) = (to, from + slices) }
+    if edge_between(outline, first, second).passes_south() { (from, to) = (to, from + slices) }
     var start: Slice = if from < 0 { from + slices } else { from }
-    while start + (to - from) > slices {
-      fans.push(Fan {
-        first: u32(first),
-        second: u32(second),
-        middle: F64(from) + 0.5,
-        start,
-        count: u32(slices - start),
-      })
-
-      (from, start) = (from + slices - start, 0)
+    loop {
+      count = max(min(to - from, slices - start), 0)
+      middle = F64(from) + 0.5
+      fans.push(Fan { first: u32(first), second: u32(second), middle, start, count: u32(count) })
+      (from, start) = (from + count, 0)
+      if from >= to { break }
     }
-
-    fans.push(Fan {
-      first: u32(first),
-      second: u32(second),
-      middle: F64(from) + 0.5,
-      start,
-      count: u32(max(to - from, 0)),
-    })
   })
 
   fans
@@ -144,7 +131,6 @@ fn places_in(arcs: [Arc]) -> Int {
 
 // Gives each fan its place, and returns how many more fans each place has than the one before it.
 fn place_fans(edit fans: [Fan], arcs: [Arc]) -> List<Int> {
-  hint.no_inline()
   var changes = List.filled(places_in(arcs) + 1, 0), arc = copy arcs[0]
   for edit fan in fans {
     if fan.start < arc.from or fan.start > arc.to {
@@ -175,6 +161,8 @@ pub fn Crossings.new(outline: Outline, rays: RayCount) -> Crossings {
   slice_radians = tau / F64(slices)
   var fans = fans_of(outline, slices, slice_radians)
   arcs = arcs_of(fans)
+
+  // Each place's change in the count gives way to the row that its next crossing goes in.
   var next_row = place_fans(edit fans, arcs)
   var group_ends = List<Size>(), row_count: Size = 0, crossings = 0
   for group in 0..next_row.size / 8 {
@@ -207,7 +195,7 @@ simd fn cross_all(
   var kms = [0.0; queue_size + 8], places = [0; queue_size + 8], queued: Size = 0
   for fan in fans {
     edge = edge_between(outline, fan.first, fan.second)
-    var done = 0
+    var done: u32 = 0
     loop {
       if queued > queue_size {
         move_to_rows(kms[..queued], places[..queued], edit next_row, edit rows)
@@ -222,9 +210,10 @@ simd fn cross_all(
       }
 
       first_place = fan.start + done
-      for lane in 0..8 { places[queued + lane] = first_place +% lane }
-      queued += min(fan.count - done, 8)
-      done += 8
+      for lane in 0..8 { places[queued + lane] = first_place + lane }
+      count = min(fan.count - done, 8)
+      queued += count
+      done += count
       if done >= fan.count { break }
     }
   }
@@ -235,8 +224,7 @@ simd fn cross_all(
 fn move_to_rows(kms: [F64], places: [Int], edit next_row: [Int], edit rows: [Row]) {
   require kms.size == places.size
 
-  hint.no_inline()
-
+  hint.no_inline()  // It's seldom called, and would take registers from the caller's loop.
   for index, place in places {
     edit row = next_row[place]
     rows[row][place & 7] = kms[index]

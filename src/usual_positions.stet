@@ -5,7 +5,7 @@ import masks
 import ./geo { Boundary }
 
 // The places of up to 64 points, and the bytes on each side of them.
-data Points { at: [u64; 64] = [0; 64], before: [u64; 64] = [0; 64], after: [u64; 64] = [0; 64] }
+data Points { at: [Size; 64] = [0; 64], before: [u64; 64] = [0; 64], after: [u64; 64] = [0; 64] }
 
 // `start` is the place after a position's closing bracket, and so is the result.
 pub simd fn read(text: [u8], start: Size, edit boundary: Boundary) -> Size {
@@ -13,19 +13,19 @@ pub simd fn read(text: [u8], start: Size, edit boundary: Boundary) -> Size {
   var points = Points {}, numbers = [0.0; 64], fractions = [u64(0); 64]
 
   // `ends[index]` is where the number before that one ends.
-  var ends = [u64(0); 65], bracket = start - 1
+  var ends = [0; 65], bracket = start - 1
   loop {
     found = find_points(text, bracket, edit points)
-    ends[0] = u64(bracket)
+    ends[0] = bracket
     for index in 0..64 {
       (fraction, places) = eight_places(points.after[index])
       fractions[index] = fraction
-      ends[index + 1] = points.at[index] +% 1 +% places
+      ends[index + 1] = points.at[index] + 1 + Int(places)
     }
 
     for index in 0..64 {
-      has_places = ends[index + 1] != points.at[index] +% 1
-      length = points.at[index] -% ends[index]
+      has_places = ends[index + 1] != points.at[index] + 1
+      length = u64.wrap(points.at[index] -% ends[index])
       number = number_of(points.before[index], length, fractions[index], index % 2 == 0)
       numbers[index] = if has_places { number } else { unusual }
     }
@@ -56,7 +56,7 @@ inline fn find_points(text: [u8], start: Size, edit points: Points) -> Size {
       if count >= 64 { return 64 }
       point = masks.first_set_bit(left)
       left = masks.clear_first_set_bit(left)
-      points.at[count] = u64(at + point)
+      points.at[count] = at + point
       points.before[count] = bytes.load_le64(point)
       points.after[count] = bytes.load_le64(point + 9)
       count += 1
@@ -103,7 +103,8 @@ inline fn Unread.without(self, mark: u64) -> Unread {
 }
 
 // The last `length` bytes of `before` are all that's between the number before and this one's
-// point.
+// point. Every lane is worked out, even one that holds nonsense, so the arithmetic has to wrap.
+// `is_usual` then throws those out.
 inline fn number_of(before: u64, length: u64, fraction: u64, is_longitude: Bool) -> F64 {
   gap = Unread { bytes: before >> Int(((0 -% length) <<% 3) & 63), length }
   comma = gap.without(']')
