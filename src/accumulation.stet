@@ -4,7 +4,7 @@
 // take turns on a batch of 64 blocks. The first loop looks at every block, and each of the others
 // only visits those that need it, so no branch depends on the weather.
 import masks { Lane32, Lane64, bitmask_x32, bitmask_x64 }
-import ./classes
+import ./classes { Class }
 import ./counts { Counts }
 import ./rates { Converter }
 import ./sweep { GateCount, Rays }
@@ -28,19 +28,28 @@ data Missed { set_aside: [Seconds; 32], unmeasured: [Seconds; 32] }
 // What a sweep has in a batch. `flat` says which gates would take the formula for flat drops.
 data Found { dry: Gates, rain: Gates, flat: Gates, hail: Gates }
 
-// The totals of some neighboring rays.
+// The totals of some neighboring rays. `open_gates` says how far the beam gets along each.
 pub type BandTotals {
   gates: GateCount,
-  closed_cells: Size,
+  open_gates: List<Size>,
   batches: List<Batch>,
   mm: List<Depths>,
   missed: List<[Missed; 64]>,
   pub readonly elapsed: Seconds = 0,
   pub readonly counts: Counts = Counts {},
 }
+  claim @open_gates.all(open => open <= @gates)
+  claim @batches == batches_of(@gates, @open_gates)
+  claim @mm.size == @batches.size and @missed.size == @batches.size
+  tested claim every index, batch in @batches {
+    every block in 0..64, lane in 0..32 {
+      missed = @missed[index][block]
+      open_seconds = if has_bit(batch.open[block], lane) { @elapsed } else { 0 }
+      missed.set_aside[lane] + missed.unmeasured[lane] <= open_seconds
+    }
+  }
 
-// `open_gates` says how far the beam gets along each ray.
-pub fn BandTotals.new(gates: GateCount, open_gates: [Size]) -> BandTotals {
+fn batches_of(gates: GateCount, open_gates: [Size]) -> List<Batch> {
   per_ray = gates.ceil_div(32)
   blocks = open_gates.size * per_ray
   var batches = List.filled(blocks.ceil_div(64), Batch { at: [0; 64], open: [0; 64], blocks: 0 })
@@ -52,9 +61,16 @@ pub fn BandTotals.new(gates: GateCount, open_gates: [Size]) -> BandTotals {
     batch.blocks = block % 64 + 1
   }
 
+  batches
+}
+
+pub fn BandTotals.new(gates: GateCount, take open_gates: List<Size>) -> BandTotals {
+  require open_gates.all(open => open <= gates)
+
+  batches = batches_of(gates, open_gates)
   BandTotals {
     gates,
-    closed_cells: open_gates.sum(open => gates - open),
+    open_gates,
     mm: List.filled(batches.size, [[0.0; 32]; 64]),
     missed: List.filled(batches.size, [Missed { set_aside: [0; 32], unmeasured: [0; 32] }; 64]),
     batches,
@@ -65,6 +81,8 @@ inline fn has(gates: u32, lane: Lane32) -> Bool { (gates >> lane) & 1 != 0 }
 
 // `ray` is counted from the first of the band.
 pub inline fn BandTotals.cell(self, ray: Size, gate: Size) -> CellTotals {
+  claim result.observed + result.set_aside <= @elapsed
+
   number = ray * @gates.ceil_div(32) + gate / 32
   (batch, block, lane) = (number / 64, number % 64, gate % 32)
   missed = @missed[batch][block]
@@ -76,9 +94,29 @@ pub inline fn BandTotals.cell(self, ray: Size, gate: Size) -> CellTotals {
   }
 }
 
+spec fn BandTotals.class_in(self, rays: Rays, ray: Size, gate: Size) -> Class {
+  if gate < @open_gates[ray] { classes.class_of(rays.ray(u16(ray)).echo(gate)) } else { :unseen }
+}
+
 // Adds the band's rays from one sweep, which stands for `seconds`.
 pub fn BandTotals.add(edit self, converter: Converter, rays: Rays, seconds: Seconds) {
-  require rays.gates == @gates, Int(@elapsed) + seconds <= u32.max_value()
+  require rays.gates == @gates,
+    rays.count() >= @open_gates.size,
+    Int(@elapsed) + seconds <= u32.max_value()
+  claim @elapsed == old @elapsed + seconds
+  tested claim @counts.total() == (old @counts).total() + @open_gates.size * @gates
+  tested claim every ray in 0..@open_gates.size {
+    every gate in 0..@gates {
+      (was, now) = ((old self).cell(ray, gate), @cell(ray, gate))
+      gained = Int(now.observed) - was.observed
+      match @class_in(rays, ray, gate) {
+        :rain => gained == seconds
+        :dry => gained == seconds and now.mm == was.mm
+        :hail if converter.has_hail_formula => gained == seconds
+        :hail | :clutter | :unseen => gained == 0 and now.mm == was.mm
+      }
+    }
+  }
 
   hours = F64(seconds) / 3600.0
   var found = Found { dry: [0; 64], rain: [0; 64], flat: [0; 64], hail: [0; 64] }
@@ -95,7 +133,7 @@ pub fn BandTotals.add(edit self, converter: Converter, rays: Rays, seconds: Seco
     @counts.add(add_rain(converter, rays, batch, found, hours, edit @mm[index]))
   }
 
-  @counts.unseen += @closed_cells
+  @counts.unseen += @open_gates.sum(open => @gates - open)
   @elapsed += seconds
 }
 

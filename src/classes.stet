@@ -135,6 +135,18 @@ pub inline fn class_of(echo: Echo) -> Class {
 pub data Scored { rain: u32, hail: u32, clutter: u32 }
 
 pub inline fn score_block(echoes: Echoes) -> Scored {
+  claim every lane in 0..32 {
+    has_bit(result.rain, lane) == (class_of(echoes.echo(lane)) is :rain)
+  }
+
+  claim every lane in 0..32 {
+    has_bit(result.hail, lane) == (class_of(echoes.echo(lane)) is :hail)
+  }
+
+  claim every lane in 0..32 {
+    has_bit(result.clutter, lane) == (class_of(echoes.echo(lane)) is :clutter)
+  }
+
   scored = bitmask_x32(lane => is_scored(echoes.echo(lane)))
   clutter = bitmask_x32(lane => scores_of(echoes.echo(lane)).is_clutter())
   hail = bitmask_x32(lane => scores_of(echoes.echo(lane)).prefers_hail())
@@ -143,6 +155,8 @@ pub inline fn score_block(echoes: Echoes) -> Scored {
 }
 
 pub inline fn is_dry(echo: Echo) -> Bool {
+  claim result == (-32_768 < echo.strength < 500)
+
   is_between(echo.strength, not_measured + 1, weakest_echo - 1)
 }
 

@@ -97,6 +97,8 @@ pub fn Rays.new(gates: GateCount, bytes: [u8]) -> Rays {
   Rays { gates, bytes, last_block: bytes.size - 4 * gates - spare_bytes }
 }
 
+pub fn Rays.count(self) -> Int { (@last_block + 4 * @gates) / (6 * @gates) }
+
 pub fn Rays.ray(self, index: u16) -> Ray {
   require 6 * @gates * (index + 1) <= @last_block + 4 * @gates
 
