@@ -37,9 +37,12 @@ each cell's class, formula and rate.
     tmp/rainfall classes --site example/site.json tmp/sweeps/*
     tmp/rainfall cells --site example/site.json tmp/sweeps/0600.sweep > tmp/cells.csv
 
-Bad input exits with 2. The program writes no files. `totals` takes about 0.1 s on four cores for a
-day of cached sweeps (288 of 360 by 1,000 cells, 622 MB), and needs about 18 bytes for each cell of
-one sweep.
+Bad input exits with 2. The program writes no files.
+
+`totals` takes about 30 ms and 8 MB on four cores with AVX-512 for a monsoon day of cached sweeps
+(288 of 360 by 1,000 cells, 622 MB) and 64 districts of 5,000 corners. Reading the sweeps is nearly
+half of that. `python3 bench/make_monsoon.py FOLDER` writes such a day. Districts from a pipe are
+read whole, which takes longer and needs about four times their size in memory.
 
 ## What you supply
 **The site** is JSON, as in example/site.json. A setting with a value here may be left out.
@@ -96,11 +99,13 @@ two thirds of them are within a factor of `spread` of it.
 
 ## What's proved, and what isn't
 Proved, for every input:
-- Each cell of a ray gets one class, and the ray's counts are right and total its cells.
-- No point behind a blocked sector is in a gate that's taken to be open, and every closed gate is
-  unseen. Only a strength that was measured, and is below 5 dBZ, is dry.
-- Clutter gets no rate, and nor does hail without a formula. Time that a cell spent as one of those,
-  or unseen, isn't added to its observed time.
+- In `classes` and `cells`, each cell of a ray gets one class, and the ray's counts are right and
+  total its cells. Every gate that's taken to be closed is unseen.
+- No point behind a blocked sector is in a gate that's taken to be open. Only a strength that was
+  measured, and is below 5 dBZ, is dry.
+- In `cells`, clutter gets no rate, and nor does hail without a formula.
+- `totals` and `gauges` have quicker tests for dry, rain, hail and clutter. What those pick out has
+  the same class in `cells`. Adding up what they find is only tested.
 - With too few wet gauges there's no correction factor, and without one an amount is left as it is.
   Finding which gauges the radar observed, and the factor's value, are only tested.
 - The time that the sweeps stand for never adds up to more than the period.
@@ -109,6 +114,11 @@ Proved, for every input:
 
 Checked on every run of `totals`, `gauges` and `classes`: the class counts total the sweeps.
 
-Only tested: that classes equal the plain version's and rates are within 0.01% of it, that each
-second goes to one sweep, the map geometry, and the code that joins these steps and prints them.
+Only tested:
+- That `totals` and `gauges` count each cell once in its class, and add no rain or observed time for
+  a cell that's blocked, unseen, clutter, or hail without a formula.
+- That classes equal the plain version's and rates are within 0.01% of it.
+- That each second goes to one sweep.
+- The map geometry, reading the districts, and the code that joins these steps and prints them.
+
 All the test data is made up. The profiles haven't been tried on a real radar.
