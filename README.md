@@ -42,7 +42,7 @@ Bad input exits with 2. The program writes no files.
 `totals` takes about 30 ms and 8 MB on four cores with AVX-512 for a monsoon day of cached sweeps
 (288 of 360 by 1,000 cells, 622 MB) and 64 districts of 5,000 corners. Reading the sweeps is nearly
 half of that. `python3 bench/make_monsoon.py FOLDER` writes such a day. Districts from a pipe are
-read whole, which takes longer and needs about four times their size in memory.
+read whole, which takes longer and needs about five times their size in memory.
 
 ## What you supply
 **The site** is JSON, as in example/site.json. A setting with a value here may be left out.

@@ -21,7 +21,8 @@ fn expect_as_library_reads(number: Str) {
 }
 
 test "numbers are read or refused just as the library would" {
-  numbers = "0 -0 -0.0 73 73.5 -179.99999999 90.0 90.00000001 180.0 180.000001 1000.5 0.1e2 1.5E+1 1.12345678e1 1e999 "
+  numbers = "0 -0 -0.0 73 73.5 -179.99999999 90.0 90.00000001 180.0 180.000001 1000.5 0.1e2 1.5E+1 "
+    + "1.12345678e1 1e999 "
     + "72.12345678901234 72.123456789012345 72.1234567890123456789 0.00000001 "
     + "01.5 -01.5 00.5 1. .5 -.5 +1.5 - --1.0 1.5.5 1.e1 1.5e 1.5- 0x1 NaN 1.5é 1.1234567: 1./"
   for number in numbers.words() { expect_as_library_reads(number) }
@@ -48,9 +49,8 @@ test "rings are read with any spaces, and with heights" {
 }
 
 test "anything else is left to the library" {
-  for text in "[] [[]] [[[]]] [[[1]]] [[[1,91]]] [[[1,2],]] [[[1,2][3,4]]] [[[1,2]] [[[[[1,2]]]]]".words() {
-    expect read(text, 0) is none
-  }
+  texts = "[] [[]] [[[]]] [[[1]]] [[[1,91]]] [[[1,2],]] [[[1,2][3,4]]] [[[1,2]] [[[[[1,2]]]]]"
+  for text in texts.words() { expect read(text, 0) is none }
 }
 
 fn any_usual_number(most: Int) -> Text {

@@ -1,5 +1,4 @@
 // Cuts each ray into thin slices, and finds where the middle line of each crosses a boundary.
-import hint
 import math { pi, tau }
 import ./geo { Outline, Polar, sine, small_angle }
 import ./sweep { RayCount }
@@ -177,24 +176,52 @@ pub fn Crossings.new(outline: Outline, rays: RayCount) -> Crossings {
   }
 
   var rows = List.filled(row_count, [0.0; 8])
-  cross_all(outline, fans, slice_radians, edit next_row, edit rows)
+  if cross_narrow(outline, fans, slice_radians, edit next_row, edit rows) < fans.size {
+    _ = cross_wide(outline, fans, slice_radians, edit next_row, edit rows)
+  }
+
   Crossings { per_ray, slice_radians, arcs, group_ends, rows }
+}
+
+// Narrow and wide edges have a function each, or the wide ones' sine would be worked out for all.
+simd fn cross_narrow(
+  outline: Outline,
+  fans: [Fan],
+  slice_radians: F64,
+  edit next_row: [Int],
+  edit rows: [Row],
+) -> Size {
+  cross_all(outline, fans, true, slice_radians, edit next_row, edit rows)
+}
+
+simd fn cross_wide(
+  outline: Outline,
+  fans: [Fan],
+  slice_radians: F64,
+  edit next_row: [Int],
+  edit rows: [Row],
+) -> Size {
+  cross_all(outline, fans, false, slice_radians, edit next_row, edit rows)
 }
 
 // Crossings are worked out eight at a time and queued, and later moved to their rows. So no branch
 // depends on how many slices each edge crosses.
 const queue_size = 256
 
-simd fn cross_all(
+// Takes only the fans of narrow edges, or only those of wide ones, and returns how many that was.
+inline fn cross_all(
   outline: Outline,
   fans: [Fan],
+  is_small: Bool,
   slice_radians: F64,
   edit next_row: [Int],
   edit rows: [Row],
-) {
-  var kms = [0.0; queue_size + 8], places = [0; queue_size + 8], queued: Size = 0
+) -> Size {
+  var kms = [0.0; queue_size + 8], places = [0; queue_size + 8], queued: Size = 0, taken: Size = 0
   for fan in fans {
     edge = edge_between(outline, fan.first, fan.second)
+    if (edge.second.bearing - edge.first.bearing < small_angle) != is_small { continue }
+    taken += 1
     var done: u32 = 0
     loop {
       if queued > queue_size {
@@ -202,41 +229,28 @@ simd fn cross_all(
         queued = 0
       }
 
-      middle = fan.middle + F64(done)
-      if edge.second.bearing - edge.first.bearing < small_angle {
-        cross(edge, true, middle, slice_radians, edit kms[queued..queued + 8])
-      } else {
-        cross_wide(edge, middle, slice_radians, edit kms[queued..queued + 8])
-      }
-
+      cross(edge, is_small, fan.middle + F64(done), slice_radians, edit kms[queued..queued + 8])
       first_place = fan.start + done
       for lane in 0..8 { places[queued + lane] = first_place + lane }
       count = min(fan.count - done, 8)
       queued += count
       done += count
-      if done >= fan.count { break }
+      if done == fan.count { break }
     }
   }
 
   move_to_rows(kms[..queued], places[..queued], edit next_row, edit rows)
+  taken
 }
 
 fn move_to_rows(kms: [F64], places: [Int], edit next_row: [Int], edit rows: [Row]) {
   require kms.size == places.size
 
-  hint.no_inline()  // It's seldom called, and would take registers from the caller's loop.
   for index, place in places {
     edit row = next_row[place]
     rows[row][place & 7] = kms[index]
     row += 1
   }
-}
-
-simd fn cross_wide(edge: Edge, middle: F64, slice_radians: F64, edit kms: [F64]) {
-  require kms.size == 8
-
-  hint.no_inline()  // Otherwise its first sine is worked out for every edge.
-  cross(edge, false, middle, slice_radians, edit kms)
 }
 
 const lanes: Row = [0.0, 1.0, 2.0, 3.0, 4.0, 5.0, 6.0, 7.0]
