@@ -32,6 +32,13 @@ pub table Damage | message: LogLine {
 
 // Reads the first bytes of a file that has `file_size` bytes in all.
 pub fn read_header(bytes: [u8], file_size: Size) -> Header {
+  claim if succeeds {
+    bytes.size >= 20
+      and result.grid.rays == little_endian(bytes[4..6])
+      and result.grid.gates == little_endian(bytes[6..8])
+      and result.grid.gate_cm == little_endian(bytes[8..12])
+  }
+
   // No memory is ever set aside for cells that the file doesn't have.
   claim if succeeds { file_size == 20 + 6 * result.grid.rays * result.grid.gates }
 
@@ -57,6 +64,22 @@ pub data Echo {
 // This is stored as 0, so a stretch of a file that was never written can't pass for clear air.
 pub const not_measured: i16 = -32_768
 
+// The measurement that's stored at a place, as README.md describes it.
+spec fn stored(bytes: [u8], at: Int) -> i16 {
+  i16(Int(bytes.get(at) else 0) + 256 * Int(bytes.get(at + 1) else 0) - 32_768)
+}
+
+// The echo whose strength is stored at `at`, in a ray of this many gates.
+pub spec fn echo_at(bytes: [u8], gates: Int, at: Int) -> Echo {
+  opaque
+
+  Echo {
+    strength: stored(bytes, at),
+    flatness: stored(bytes, at + 2 * gates),
+    uniformity: stored(bytes, at + 4 * gates),
+  }
+}
+
 // One ray's three rows of measurements, as they are in the file.
 pub type Ray { pub readonly gates: GateCount, pub readonly bytes: [u8] }
   where bytes.size == 6 * gates
@@ -71,6 +94,7 @@ pub fn ray_of(band: [u8], gates: GateCount, index: u16) -> Ray {
 
 pub inline fn Ray.echo(self, gate: Size) -> Echo {
   require gate < @gates
+  claim result == echo_at(@bytes, @gates, 2 * gate)
 
   Echo {
     strength: measurement(@bytes, gate),
@@ -82,14 +106,19 @@ pub inline fn Ray.echo(self, gate: Size) -> Echo {
 // A measurement is stored with 32,768 added to it.
 inline fn measurement(bytes: [u8], index: Size) -> i16 {
   require 2 * index + 2 <= bytes.size
+  claim result == stored(bytes, 2 * index)
 
+  proof loads_16(bytes, 2 * index)
   i16.wrap(bytes.load_le16(2 * index) ^ 0x8000)
 }
 
 // Whole rays, one after another, as they are in the file. `spare_bytes` of anything follow them, so
 // that a block of 32 gates can be read at the end of the last one.
-pub type Rays { pub readonly gates: GateCount, bytes: [u8], pub readonly last_block: Int }
-  where last_block == bytes.size - 4 * gates - spare_bytes
+pub type Rays {
+  pub readonly gates: GateCount,
+  pub readonly bytes: [u8],
+  pub readonly last_block: Int,
+} where last_block == bytes.size - 4 * gates - spare_bytes
 
 pub const spare_bytes = 64
 
@@ -99,8 +128,15 @@ pub fn Rays.new(gates: GateCount, bytes: [u8]) -> Rays {
 
 pub fn Rays.count(self) -> Int { (@last_block + 4 * @gates) / (6 * @gates) }
 
+// `ray` is counted from the first of these.
+pub spec fn Rays.echo(self, ray: Int, gate: Int) -> Echo {
+  echo_at(@bytes, @gates, 6 * @gates * ray + 2 * gate)
+}
+
 pub fn Rays.ray(self, index: u16) -> Ray {
   require 6 * @gates * (index + 1) <= @last_block + 4 * @gates
+  claim result.gates == @gates
+  claim every gate in 0..@gates { result.echo(gate) == @echo(index, gate) }
 
   ray_of(@bytes, @gates, index)
 }
@@ -112,6 +148,7 @@ pub type Echoes { strengths: [u8], flatnesses: [u8], uniformities: [u8] }
 // `at` is the place of the first gate's strength.
 pub inline fn Rays.block(self, at: Size) -> Echoes {
   require at <= @last_block
+  claim every lane in 0..32 { result.echo(lane) == echo_at(@bytes, @gates, at + 2 * lane) }
 
   row = 2 * @gates
   Echoes {
