@@ -3,15 +3,26 @@
 // The loops take 32 gates at a time, which is a block, and keep a bit for each gate in a mask. They
 // take turns on a batch of 64 blocks. The first loop looks at every block, and each of the others
 // only visits those that need it, so no branch depends on the weather.
+part proofs/accumulation
+
 import masks { Lane32, Lane64, bitmask_x32, bitmask_x64 }
 import ./classes { Class }
 import ./counts { Counts }
 import ./rates { Converter }
-import ./sweep { GateCount, Rays }
+import ./sweep { Echo, GateCount, Rays }
 import ./timeline { Seconds }
 
 // One cell's totals. For the rest of the period it was unseen.
 pub data CellTotals { mm: F64, observed: Seconds, set_aside: Seconds }
+
+// The radar observes a cell if it can say how hard it rained there, even if that's not at all.
+pub spec fn is_observed(class: Class, converter: Converter) -> Bool {
+  class is :rain | :dry or (class is :hail and converter.has_hail_formula)
+}
+
+pub spec fn is_set_aside(class: Class, converter: Converter) -> Bool {
+  class is :clutter or (class is :hail and not converter.has_hail_formula)
+}
 
 // A mask of gates for each block of a batch.
 type Gates = [u32; 64]
@@ -30,8 +41,8 @@ data Found { dry: Gates, rain: Gates, flat: Gates, hail: Gates }
 
 // The totals of some neighboring rays. `open_gates` says how far the beam gets along each.
 pub type BandTotals {
-  gates: GateCount,
-  open_gates: List<Size>,
+  pub readonly gates: GateCount,
+  pub readonly open_gates: List<Size>,
   batches: List<Batch>,
   mm: List<Depths>,
   missed: List<[Missed; 64]>,
@@ -39,33 +50,56 @@ pub type BandTotals {
   pub readonly counts: Counts = Counts {},
 }
   claim @open_gates.all(open => open <= @gates)
-  claim @batches == batches_of(@gates, @open_gates)
+  claim is_layout(@batches, @gates, @open_gates)
   claim @mm.size == @batches.size and @missed.size == @batches.size
-  tested claim every index, batch in @batches {
-    every block in 0..64, lane in 0..32 {
-      missed = @missed[index][block]
-      open_seconds = if has_bit(batch.open[block], lane) { @elapsed } else { 0 }
-      missed.set_aside[lane] + missed.unmeasured[lane] <= open_seconds
-    }
-  }
+  claim every index, batch in @batches { batch.bounds(@missed[index], @elapsed) }
 
 fn batches_of(gates: GateCount, open_gates: [Size]) -> List<Batch> {
+  claim is_layout(result, gates, open_gates)
+
   per_ray = gates.ceil_div(32)
   blocks = open_gates.size * per_ray
   var batches = List.filled(blocks.ceil_div(64), Batch { at: [0; 64], open: [0; 64], blocks: 0 })
   for block in 0..blocks {
+    invariant batches.size == blocks.ceil_div(64)
+    invariant every index, batch in batches { batch.blocks == (block - 64 * index).clamp(0, 64) }
+    invariant every number in 0..block { is_laid_out(batches, gates, open_gates, number) }
+    invariant every number in block..64 * batches.size {
+      batches[number / 64].open[number % 64] == 0
+    }
+
     (ray, gate) = (block / per_ray, block % per_ray * 32)
     edit batch = batches[block / 64]
     batch.at[block % 64] = u32(6 * gates * ray + 2 * gate)
-    batch.open[block % 64] = u32((1 << (open_gates[ray] - gate).clamp(0, 32)) - 1)
+    batch.open[block % 64] = first_lanes((open_gates[ray] - gate).clamp(0, 32))
     batch.blocks = block % 64 + 1
+  }
+
+  prove every index in 0..batches.size, block in 0..64 {
+    if block >= batches[index].blocks {
+      batches[(64 * index + block) / 64].open[(64 * index + block) % 64] == 0
+    }
   }
 
   batches
 }
 
+fn first_lanes(count: Int) -> u32 {
+  require 0 <= count <= 32
+  claim every lane in 0..32 { has_bit(result, lane) == (lane < count) }
+
+  u32((1 << count) - 1)
+}
+
 pub fn BandTotals.new(gates: GateCount, take open_gates: List<Size>) -> BandTotals {
   require open_gates.all(open => open <= gates)
+  claim result.gates == gates and result.open_gates == open_gates
+  claim result.elapsed == 0 and result.counts == Counts {}
+  claim every ray in 0..open_gates.size {
+    every gate in 0..gates {
+      identical(result.cell(ray, gate), CellTotals { mm: 0.0, observed: 0, set_aside: 0 })
+    }
+  }
 
   batches = batches_of(gates, open_gates)
   BandTotals {
@@ -77,12 +111,19 @@ pub fn BandTotals.new(gates: GateCount, take open_gates: List<Size>) -> BandTota
   }
 }
 
-inline fn has(gates: u32, lane: Lane32) -> Bool { (gates >> lane) & 1 != 0 }
+inline fn has(gates: u32, lane: Lane32) -> Bool {
+  claim result == has_bit(gates, lane)
+
+  (gates >> lane) & 1 != 0
+}
 
 // `ray` is counted from the first of the band.
 pub inline fn BandTotals.cell(self, ray: Size, gate: Size) -> CellTotals {
+  require ray < @open_gates.size, gate < @gates
+  claim never panics
   claim result.observed + result.set_aside <= @elapsed
 
+  proof place_of(@batches, @gates, @open_gates, ray, gate)
   number = ray * @gates.ceil_div(32) + gate / 32
   (batch, block, lane) = (number / 64, number % 64, gate % 32)
   missed = @missed[batch][block]
@@ -94,8 +135,9 @@ pub inline fn BandTotals.cell(self, ray: Size, gate: Size) -> CellTotals {
   }
 }
 
-spec fn BandTotals.class_in(self, rays: Rays, ray: Size, gate: Size) -> Class {
-  if gate < @open_gates[ray] { classes.class_of(rays.ray(u16(ray)).echo(gate)) } else { :unseen }
+// The beam reaches only the first `open_gates` of the ray.
+pub spec fn class_in(rays: Rays, open_gates: Int, ray: Int, gate: Int) -> Class {
+  if gate < open_gates { classes.class_of(rays.echo(ray, gate)) } else { :unseen }
 }
 
 // Adds the band's rays from one sweep, which stands for `seconds`.
@@ -105,41 +147,92 @@ pub fn BandTotals.add(edit self, converter: Converter, rays: Rays, seconds: Seco
     Int(@elapsed) + seconds <= u32.max_value()
   claim @elapsed == old @elapsed + seconds
   tested claim @counts.total() == (old @counts).total() + @open_gates.size * @gates
-  tested claim every ray in 0..@open_gates.size {
+  claim @gates == old @gates and @open_gates == old @open_gates
+
+  // A cell's time is observed, or set aside, or else left unseen.
+  claim every ray in 0..@open_gates.size {
     every gate in 0..@gates {
       (was, now) = ((old self).cell(ray, gate), @cell(ray, gate))
-      gained = Int(now.observed) - was.observed
-      match @class_in(rays, ray, gate) {
-        :rain => gained == seconds
-        :dry => gained == seconds and now.mm == was.mm
-        :hail if converter.has_hail_formula => gained == seconds
-        :hail | :clutter | :unseen => gained == 0 and now.mm == was.mm
+      class = class_in(rays, @open_gates[ray], ray, gate)
+      now.observed == was.observed + (if is_observed(class, converter) { seconds } else { 0 })
+        and now.set_aside
+          == was.set_aside + (if is_set_aside(class, converter) { seconds } else { 0 })
+    }
+  } by {
+    place_of(@batches, @gates, @open_gates, ray, gate)
+  }
+
+  tested claim every ray in 0..@open_gates.size {
+    every gate in 0..@gates {
+      class = class_in(rays, @open_gates[ray], ray, gate)
+      if class is :dry or not is_observed(class, converter) {
+        @cell(ray, gate).mm == (old self).cell(ray, gate).mm
       }
     }
   }
 
-  hours = F64(seconds) / 3600.0
   var found = Found { dry: [0; 64], rain: [0; 64], flat: [0; 64], hail: [0; 64] }
   for index, batch in @batches {
-    mixed = sift(converter, rays, batch, edit found)
-    if mixed != 0 {
-      counts = score(converter, rays, batch, mixed, edit found, seconds, edit @missed[index])
-      @counts.add(counts)
-      if converter.has_hail_formula and counts.hail > 0 {
-        add_hail(converter, rays, batch, mixed, found, hours, edit @mm[index])
-      }
+    invariant @mm.size == @batches.size and @missed.size == @batches.size
+    invariant every done in 0..index { @batches[done].bounds(@missed[done], @elapsed + seconds) }
+    invariant every done in 0..index, block in 0..64 {
+      @batches[done].has_missed(
+        converter,
+        rays,
+        block,
+        seconds,
+        (old @missed)[done][block],
+        @missed[done][block],
+      )
     }
 
-    @counts.add(add_rain(converter, rays, batch, found, hours, edit @mm[index]))
+    invariant every left in index..@batches.size { @missed[left] == (old @missed)[left] }
+
+    counts =
+      add_batch(converter, rays, batch, seconds, edit found, edit @mm[index], edit @missed[index])
+    @counts.add(counts)
   }
 
   @counts.unseen += @open_gates.sum(open => @gates - open)
   @elapsed += seconds
 }
 
-inline fn each_block(blocks: u64, visit: fn(Lane64)) {
+// `found` is scratch space. Returns the counts of the open gates.
+inline fn add_batch(
+  converter: Converter,
+  rays: Rays,
+  batch: Batch,
+  seconds: Seconds,
+  edit found: Found,
+  edit mm: Depths,
+  edit missed: [Missed; 64],
+) -> Counts {
+  proved require batch.is_padded(), batch.bounds(missed, u32.max_value() - seconds)
+  claim every block in 0..64 {
+    batch.has_missed(converter, rays, block, seconds, (old missed)[block], missed[block])
+  }
+
+  hours = F64(seconds) / 3600.0
+  var counts = Counts {}
+  mixed = sift(converter, rays, batch, edit found)
+  if mixed != 0 {
+    counts = score(converter, rays, batch, mixed, edit found, seconds, edit missed)
+    if converter.has_hail_formula and counts.hail > 0 {
+      add_hail(converter, rays, batch, mixed, found, hours, edit mm)
+    }
+  }
+
+  counts.add(add_rain(converter, rays, batch, found, hours, edit mm))
+  counts
+}
+
+inline fn each_block(blocks: u64, visit: fn(Int)) {
   var left = blocks
   while left != 0 {
+    invariant every block in 0..64 {
+      has_bit(left, block) == (has_bit(blocks, block) and block >= masks.first_set_bit(left))
+    }
+
     visit(masks.first_set_bit(left))
     left = masks.clear_first_set_bit(left)
   }
@@ -147,15 +240,49 @@ inline fn each_block(blocks: u64, visit: fn(Lane64)) {
 
 // Finds the gates that are dry or have plain rain, and returns the blocks that have any others.
 simd fn sift(converter: Converter, rays: Rays, batch: Batch, edit found: Found) -> u64 {
+  proved require batch.is_padded()
+  claim every block in 0..64 { batch.marks(rays, block, :dry, found.dry[block]) }
+  claim every block in 0..64 { batch.marks_flat(converter, rays, block, found.flat[block]) }
+  claim every block in 0..64 {
+    if not has_bit(result, block) {
+      batch.is_plain(rays, block) and batch.marks(rays, block, :rain, found.rain[block])
+    }
+  }
+
   for block in 0..batch.blocks {
+    invariant every done in 0..block {
+      batch.is_sifted(converter, rays, done, found.dry[done], found.rain[done], found.flat[done])
+    }
+
     echoes = rays.block(batch.at[block])
     found.dry[block] = bitmask_x32(lane => classes.is_dry(echoes.echo(lane)))
     found.rain[block] = bitmask_x32(lane => classes.is_plain_rain(echoes.echo(lane)))
     found.flat[block] = bitmask_x32(lane => converter.is_flat(echoes.echo(lane)))
   }
 
+  spec all = found
   for block in 0..64 { found.dry[block] &= batch.open[block] }
   for block in 0..64 { found.rain[block] &= batch.open[block] }
+  prove every block in 0..64 { found.dry[block] == all.dry[block] & batch.open[block] }
+  prove every block in 0..64 { found.rain[block] == all.rain[block] & batch.open[block] }
+  prove every block in 0..64 {
+    batch.marks(rays, block, :dry, found.dry[block])
+      and batch.marks_flat(converter, rays, block, found.flat[block])
+      and if found.dry[block] | found.rain[block] == batch.open[block] {
+        batch.is_plain(rays, block) and batch.marks(rays, block, :rain, found.rain[block])
+      }
+  } by {
+    sifted_open_gates(
+      converter,
+      rays,
+      batch,
+      block,
+      all.dry[block],
+      all.rain[block],
+      all.flat[block],
+    )
+  }
+
   bitmask_x64(block => found.dry[block] | found.rain[block] != batch.open[block])
 }
 
@@ -170,12 +297,39 @@ simd fn score(
   seconds: Seconds,
   edit missed: [Missed; 64],
 ) -> Counts {
+  proved require batch.bounds(missed, u32.max_value() - seconds)
+  proved require every block in 0..64 { batch.marks(rays, block, :dry, found.dry[block]) }
+  claim found.dry == old found.dry and found.flat == old found.flat
+  claim every block in 0..64 {
+    if has_bit(blocks, block) {
+      batch.marks(rays, block, :rain, found.rain[block])
+        and batch.marks(rays, block, :hail, found.hail[block])
+        and batch.has_missed(converter, rays, block, seconds, (old missed)[block], missed[block])
+    } else {
+      found.rain[block] == (old found).rain[block] and missed[block] == (old missed)[block]
+    }
+  }
+
   var counts = Counts {}
   each_block(blocks, block => {
+    invariant every other in 0..64 {
+      if has_bit(blocks, other) and other < block {
+        batch.marks(rays, other, :rain, found.rain[other])
+          and batch.marks(rays, other, :hail, found.hail[other])
+          and batch.has_missed(converter, rays, other, seconds, (old missed)[other], missed[other])
+      } else {
+        found.rain[other] == (old found).rain[other] and missed[other] == (old missed)[other]
+      }
+    }
+
     scored = classes.score_block(rays.block(batch.at[block]))
     open = batch.open[block]
     (rain, hail, clutter) = (open & scored.rain, open & scored.hail, open & scored.clutter)
     unseen = open & ~(found.dry[block] | rain | hail | clutter)
+    prove batch.marks(rays, block, :rain, rain)
+    prove batch.marks(rays, block, :hail, hail)
+    prove batch.marks(rays, block, :clutter, clutter)
+    prove batch.marks(rays, block, :unseen, unseen)
     found.rain[block] = rain
     found.hail[block] = hail
     counts.hail += hail.count_ones()
@@ -184,13 +338,19 @@ simd fn score(
     set_aside = if converter.has_hail_formula { clutter } else { clutter | hail }
     add_seconds(edit missed[block].set_aside, set_aside, seconds)
     if unseen != 0 { add_seconds(edit missed[block].unmeasured, unseen, seconds) }
+    prove batch.has_missed(converter, rays, block, seconds, (old missed)[block], missed[block])
   })
 
   counts
 }
 
-// No cell has had more time than `elapsed`, so these sums never wrap. A guard would slow them.
+// A guard would slow these sums, so callers have to prove that they never wrap.
 inline fn add_seconds(edit times: [Seconds; 32], gates: u32, seconds: Seconds) {
+  proved require every lane in 0..32 { times[lane] + seconds <= u32.max_value() }
+  claim every lane in 0..32 {
+    times[lane] == (old times)[lane] + if has_bit(gates, lane) { seconds } else { 0 }
+  }
+
   for lane in 0..32 {
     times[lane] = times[lane] +% if has(gates, lane) { seconds } else { 0 }
   }
@@ -198,12 +358,11 @@ inline fn add_seconds(edit times: [Seconds; 32], gates: u32, seconds: Seconds) {
 
 inline fn add_rates(edit mm: [F64; 32], gates: u32, hours: F64, rate_at: fn(Lane32) -> F32) {
   var rates = [F32(0); 32]
+  for lane in 0..32 { rates[lane] = rate_at(lane) }
   for lane in 0..32 {
-    rate = rate_at(lane)
-    rates[lane] = if has(gates, lane) { rate } else { 0.0 }
+    more = F64(rates[lane]).mul_add(hours, mm[lane])
+    mm[lane] = if has(gates, lane) { more } else { mm[lane] }
   }
-
-  for lane in 0..32 { mm[lane] = F64(rates[lane]).mul_add(hours, mm[lane]) }
 }
 
 simd fn add_hail(
