@@ -24,6 +24,24 @@ pub spec fn is_set_aside(class: Class, converter: Converter) -> Bool {
   class is :clutter or (class is :hail and not converter.has_hail_formula)
 }
 
+// A cell's depth after a sweep that stands for `seconds`. Only rain adds to it, and hail that has a
+// formula, by the rate that `cells` prints.
+pub spec fn mm_after(
+  mm: F64,
+  converter: Converter,
+  class: Class,
+  echo: Echo,
+  seconds: Seconds,
+) -> F64 {
+  opaque
+
+  if class is :rain or (class is :hail and converter.has_hail_formula) {
+    F64(converter.rate(class, echo)).mul_add(F64(seconds) / 3600.0, mm)
+  } else {
+    mm
+  }
+}
+
 // A mask of gates for each block of a batch.
 type Gates = [u32; 64]
 
@@ -137,6 +155,8 @@ pub inline fn BandTotals.cell(self, ray: Size, gate: Size) -> CellTotals {
 
 // The beam reaches only the first `open_gates` of the ray.
 pub spec fn class_in(rays: Rays, open_gates: Int, ray: Int, gate: Int) -> Class {
+  opaque
+
   if gate < open_gates { classes.class_of(rays.echo(ray, gate)) } else { :unseen }
 }
 
@@ -159,16 +179,17 @@ pub fn BandTotals.add(edit self, converter: Converter, rays: Rays, seconds: Seco
           == was.set_aside + (if is_set_aside(class, converter) { seconds } else { 0 })
     }
   } by {
-    place_of(@batches, @gates, @open_gates, ray, gate)
+    echo_in_place(@batches, rays, @open_gates, ray, gate)
   }
 
-  tested claim every ray in 0..@open_gates.size {
+  claim every ray in 0..@open_gates.size {
     every gate in 0..@gates {
+      (was, now) = ((old self).cell(ray, gate), @cell(ray, gate))
       class = class_in(rays, @open_gates[ray], ray, gate)
-      if class is :dry or not is_observed(class, converter) {
-        @cell(ray, gate).mm == (old self).cell(ray, gate).mm
-      }
+      identical(now.mm, mm_after(was.mm, converter, class, rays.echo(ray, gate), seconds))
     }
+  } by {
+    echo_in_place(@batches, rays, @open_gates, ray, gate)
   }
 
   var found = Found { dry: [0; 64], rain: [0; 64], flat: [0; 64], hail: [0; 64] }
@@ -186,7 +207,20 @@ pub fn BandTotals.add(edit self, converter: Converter, rays: Rays, seconds: Seco
       )
     }
 
-    invariant every left in index..@batches.size { @missed[left] == (old @missed)[left] }
+    invariant every done in 0..index, block in 0..64 {
+      @batches[done].has_added(
+        converter,
+        rays,
+        block,
+        seconds,
+        (old @mm)[done][block],
+        @mm[done][block],
+      )
+    }
+
+    invariant every left in index..@batches.size {
+      @missed[left] == (old @missed)[left] and identical(@mm[left], (old @mm)[left])
+    }
 
     counts =
       add_batch(converter, rays, batch, seconds, edit found, edit @mm[index], edit @missed[index])
@@ -212,6 +246,10 @@ inline fn add_batch(
     batch.has_missed(converter, rays, block, seconds, (old missed)[block], missed[block])
   }
 
+  claim every block in 0..64 {
+    batch.has_added(converter, rays, block, seconds, (old mm)[block], mm[block])
+  }
+
   hours = F64(seconds) / 3600.0
   var counts = Counts {}
   mixed = sift(converter, rays, batch, edit found)
@@ -219,6 +257,14 @@ inline fn add_batch(
     counts = score(converter, rays, batch, mixed, edit found, seconds, edit missed)
     if converter.has_hail_formula and counts.hail > 0 {
       add_hail(converter, rays, batch, mixed, found, hours, edit mm)
+    }
+  }
+
+  prove every block in 0..64 {
+    if converter.has_hail_formula {
+      batch.has_added_class(converter, rays, block, :hail, hours, (old mm)[block], mm[block])
+    } else {
+      identical(mm[block], (old mm)[block])
     }
   }
 
@@ -310,8 +356,20 @@ simd fn score(
     }
   }
 
+  claim if result.hail == 0 {
+    every block in 0..64 {
+      if has_bit(blocks, block) { found.hail[block] == 0 }
+    }
+  }
+
   var counts = Counts {}
   each_block(blocks, block => {
+    invariant if counts.hail == 0 {
+      every other in 0..64 {
+        if has_bit(blocks, other) and other < block { found.hail[other] == 0 }
+      }
+    }
+
     invariant every other in 0..64 {
       if has_bit(blocks, other) and other < block {
         batch.marks(rays, other, :rain, found.rain[other])
@@ -357,6 +415,14 @@ inline fn add_seconds(edit times: [Seconds; 32], gates: u32, seconds: Seconds) {
 }
 
 inline fn add_rates(edit mm: [F64; 32], gates: u32, hours: F64, rate_at: fn(Lane32) -> F32) {
+  claim every lane in 0..32 {
+    was = (old mm)[lane]
+    identical(
+      mm[lane],
+      if has_bit(gates, lane) { F64(rate_at(lane)).mul_add(hours, was) } else { was },
+    )
+  }
+
   var rates = [F32(0); 32]
   for lane in 0..32 { rates[lane] = rate_at(lane) }
   for lane in 0..32 {
@@ -374,7 +440,29 @@ simd fn add_hail(
   hours: F64,
   edit mm: Depths,
 ) {
-  each_block(scored & bitmask_x64(block => found.hail[block] != 0), block => {
+  proved require converter.has_hail_formula
+  proved require every block in 0..64 {
+    if has_bit(scored, block) {
+      batch.marks(rays, block, :hail, found.hail[block])
+    } else {
+      batch.is_plain(rays, block)
+    }
+  }
+
+  claim every block in 0..64 {
+    batch.has_added_class(converter, rays, block, :hail, hours, (old mm)[block], mm[block])
+  }
+
+  icy = scored & bitmask_x64(block => found.hail[block] != 0)
+  each_block(icy, block => {
+    invariant every other in 0..64 {
+      if has_bit(icy, other) and other < block {
+        batch.has_added_class(converter, rays, other, :hail, hours, (old mm)[other], mm[other])
+      } else {
+        identical(mm[other], (old mm)[other])
+      }
+    }
+
     echoes = rays.block(batch.at[block])
     add_rates(edit mm[block], found.hail[block], hours, lane => {
       converter.hail_rate(echoes.echo(lane))
@@ -391,9 +479,27 @@ simd fn add_rain(
   hours: F64,
   edit mm: Depths,
 ) -> Counts {
+  proved require every block in 0..64 { batch.marks(rays, block, :rain, found.rain[block]) }
+  proved require every block in 0..64 {
+    batch.marks_flat(converter, rays, block, found.flat[block])
+  }
+
+  claim every block in 0..64 {
+    batch.has_added_class(converter, rays, block, :rain, hours, (old mm)[block], mm[block])
+  }
+
   wet = bitmask_x64(block => found.rain[block] != 0)
   flat = bitmask_x64(block => found.rain[block] & found.flat[block] != 0)
-  each_block(wet & ~flat, block => {
+  round = wet & ~flat
+  each_block(round, block => {
+    invariant every other in 0..64 {
+      if has_bit(round, other) and other < block {
+        batch.has_added_class(converter, rays, other, :rain, hours, (old mm)[other], mm[other])
+      } else {
+        identical(mm[other], (old mm)[other])
+      }
+    }
+
     echoes = rays.block(batch.at[block])
     add_rates(edit mm[block], found.rain[block], hours, lane => {
       converter.rain_rate(echoes.echo(lane), false)
@@ -401,6 +507,14 @@ simd fn add_rain(
   })
 
   each_block(flat, block => {
+    invariant every other in 0..64 {
+      if has_bit(round, other) or (has_bit(flat, other) and other < block) {
+        batch.has_added_class(converter, rays, other, :rain, hours, (old mm)[other], mm[other])
+      } else {
+        identical(mm[other], (old mm)[other])
+      }
+    }
+
     echoes = rays.block(batch.at[block])
     add_rates(edit mm[block], found.rain[block], hours, lane => {
       converter.rain_rate(echoes.echo(lane), has(found.flat[block], lane))

@@ -123,7 +123,15 @@ pub inline fn Converter.rain_rate(self, echo: Echo, is_flat: Bool) -> F32 {
 
 pub inline fn Converter.hail_rate(self, echo: Echo) -> F32 { power_of_two(@hail_exponent(echo)) }
 
-inline fn Converter.rate(self, class: Class, echo: Echo) -> F32 {
+// A cell's rate in millimeters an hour, or 0 if it has no formula. Every command's rates are proved
+// to be this one.
+pub inline fn Converter.rate(self, class: Class, echo: Echo) -> F32 {
+  claim identical(result, match class {
+    :rain => @rain_rate(echo, @is_flat(echo))
+    :hail if @has_hail_formula => @hail_rate(echo)
+    :hail | :clutter | :dry | :unseen => 0.0
+  })
+
   (hail, rain) = (@hail_exponent(echo), @rain_exponent(echo, @is_flat(echo)))
   rate = power_of_two(if class is :hail { hail } else { rain })
   if @has_formula(class) { rate } else { 0.0 }
@@ -133,6 +141,7 @@ inline fn Converter.rate(self, class: Class, echo: Echo) -> F32 {
 // `observes` before you take a 0 to mean dry.
 pub simd fn Converter.convert(self, ray: Ray, classes: [Class], edit rates: [F32]) {
   require classes.size == ray.gates, rates.size == ray.gates
+  claim every gate in 0..ray.gates { identical(rates[gate], @rate(classes[gate], ray.echo(gate))) }
   claim every gate in 0..ray.gates {
     if classes[gate] is :clutter | :dry | :unseen { rates[gate] == 0.0 }
   }

@@ -86,10 +86,49 @@ spec fn Batch.has_missed(
 ) -> Bool {
   every lane in 0..32 {
     class = @class(rays, block, lane)
-    is_set_aside = class == :clutter or (class == :hail and not converter.has_hail_formula)
-    now.set_aside[lane] == was.set_aside[lane] + (if is_set_aside { seconds } else { 0 })
+    is_aside = is_set_aside(class else :unseen, converter)
+    now.set_aside[lane] == was.set_aside[lane] + (if is_aside { seconds } else { 0 })
       and now.unmeasured[lane]
         == was.unmeasured[lane] + (if class == :unseen { seconds } else { 0 })
+  }
+}
+
+// The block's depths have grown by what a sweep has of one class.
+spec fn Batch.has_added_class(
+  self,
+  converter: Converter,
+  rays: Rays,
+  block: Lane64,
+  class: Class,
+  hours: F64,
+  was: [F64; 32],
+  now: [F64; 32],
+) -> Bool {
+  every lane in 0..32 {
+    if @class(rays, block, lane) == class {
+      identical(
+        now[lane],
+        F64(converter.rate(class, @echo(rays, block, lane))).mul_add(hours, was[lane]),
+      )
+    } else {
+      identical(now[lane], was[lane])
+    }
+  }
+}
+
+// The block's depths have grown by all that a sweep has.
+spec fn Batch.has_added(
+  self,
+  converter: Converter,
+  rays: Rays,
+  block: Lane64,
+  seconds: Seconds,
+  was: [F64; 32],
+  now: [F64; 32],
+) -> Bool {
+  every lane in 0..32 {
+    class = @class(rays, block, lane) else :unseen
+    identical(now[lane], mm_after(was[lane], converter, class, @echo(rays, block, lane), seconds))
   }
 }
 
@@ -138,4 +177,19 @@ proof fn place_of(batches: [Batch], gates: GateCount, open_gates: [Size], ray: I
   prove number < open_gates.size * gates.ceil_div(32)
   prove number / gates.ceil_div(32) == ray and number % gates.ceil_div(32) == gate / 32
   prove is_laid_out(batches, gates, open_gates, number)
+}
+
+// The loops find a cell's own echo and class where the cell is kept.
+proof fn echo_in_place(batches: [Batch], rays: Rays, open_gates: [Size], ray: Int, gate: Int) {
+  spec number = ray * rays.gates.ceil_div(32) + gate / 32
+
+  require is_layout(batches, rays.gates, open_gates)
+  require 0 <= ray < open_gates.size, 0 <= gate < rays.gates
+
+  claim 0 <= number < 64 * batches.size
+  claim batches[number / 64].echo(rays, number % 64, gate % 32) == rays.echo(ray, gate)
+  claim (batches[number / 64].class(rays, number % 64, gate % 32) else :unseen)
+    == class_in(rays, open_gates[ray], ray, gate)
+
+  place_of(batches, rays.gates, open_gates, ray, gate)
 }
