@@ -3,7 +3,7 @@
 // The loops take 32 gates at a time, which is a block, and keep a bit for each gate in a mask. They
 // take turns on a batch of 64 blocks. The first loop looks at every block, and each of the others
 // only visits those that need it, so no branch depends on the weather.
-part proofs/accumulation
+part proofs/accumulation, proofs/accumulation_counts
 
 import masks { Lane32, Lane64, bitmask_x32, bitmask_x64 }
 import ./classes { Class }
@@ -160,14 +160,37 @@ pub spec fn class_in(rays: Rays, open_gates: Int, ray: Int, gate: Int) -> Class 
   if gate < open_gates { classes.class_of(rays.echo(ray, gate)) } else { :unseen }
 }
 
+// How many of a band's cells have this class.
+pub spec fn cells_of(class: Class, rays: Rays, open_gates: [Size]) -> Int {
+  ray = open_gates.size - 1
+  if ray < 0 { return 0 }
+  cells_of(class, rays, open_gates[..ray])
+    + range_list(0, rays.gates).count(gate => class_in(rays, open_gates[ray], ray, gate) == class)
+}
+
 // Adds the band's rays from one sweep, which stands for `seconds`.
 pub fn BandTotals.add(edit self, converter: Converter, rays: Rays, seconds: Seconds) {
   require rays.gates == @gates,
     rays.count() >= @open_gates.size,
     Int(@elapsed) + seconds <= u32.max_value()
   claim @elapsed == old @elapsed + seconds
-  tested claim @counts.total() == (old @counts).total() + @open_gates.size * @gates
   claim @gates == old @gates and @open_gates == old @open_gates
+
+  // Each cell is counted once, and in its own class.
+  claim every class: Class {
+    @counts.of(class) == (old @counts).of(class) + cells_of(class, rays, @open_gates)
+  } by {
+    batches_are_the_band(@batches, rays, @open_gates, class)
+  }
+
+  claim @counts.total() == (old @counts).total() + @open_gates.size * @gates by {
+    each_cell_has_one_class(rays, @open_gates)
+    batches_are_the_band(@batches, rays, @open_gates, :rain)
+    batches_are_the_band(@batches, rays, @open_gates, :hail)
+    batches_are_the_band(@batches, rays, @open_gates, :clutter)
+    batches_are_the_band(@batches, rays, @open_gates, :dry)
+    batches_are_the_band(@batches, rays, @open_gates, :unseen)
+  }
 
   // A cell's time is observed, or set aside, or else left unseen.
   claim every ray in 0..@open_gates.size {
@@ -218,12 +241,24 @@ pub fn BandTotals.add(edit self, converter: Converter, rays: Rays, seconds: Seco
       )
     }
 
+    invariant every class: Class {
+      @counts.of(class)
+        == (old @counts).of(class) + count_in_blocks(@batches, rays, class, 64 * index)
+    }
+
     invariant every left in index..@batches.size {
       @missed[left] == (old @missed)[left] and identical(@mm[left], (old @mm)[left])
     }
 
     counts =
       add_batch(converter, rays, batch, seconds, edit found, edit @mm[index], edit @missed[index])
+    prove every class: Class {
+      count_in_blocks(@batches, rays, class, 64 * index + 64)
+        == count_in_blocks(@batches, rays, class, 64 * index) + counts.of(class)
+    } by {
+      batch_is_blocks(@batches, rays, class, index, 64)
+    }
+
     @counts.add(counts)
   }
 
@@ -242,6 +277,7 @@ inline fn add_batch(
   edit missed: [Missed; 64],
 ) -> Counts {
   proved require batch.is_padded(), batch.bounds(missed, u32.max_value() - seconds)
+  claim every class: Class { result.of(class) == batch.count(rays, class, 64) }
   claim every block in 0..64 {
     batch.has_missed(converter, rays, block, seconds, (old missed)[block], missed[block])
   }
@@ -253,6 +289,7 @@ inline fn add_batch(
   hours = F64(seconds) / 3600.0
   var counts = Counts {}
   mixed = sift(converter, rays, batch, edit found)
+  proof if mixed == 0 { plain_blocks_add_nothing(batch, rays, 0, 64) }
   if mixed != 0 {
     counts = score(converter, rays, batch, mixed, edit found, seconds, edit missed)
     if converter.has_hail_formula and counts.hail > 0 {
@@ -345,6 +382,11 @@ simd fn score(
 ) -> Counts {
   proved require batch.bounds(missed, u32.max_value() - seconds)
   proved require every block in 0..64 { batch.marks(rays, block, :dry, found.dry[block]) }
+  proved require every block in 0..64 { has_bit(blocks, block) or batch.is_plain(rays, block) }
+  claim result.rain == 0 and result.dry == 0
+  claim result.hail == batch.count(rays, :hail, 64)
+    and result.clutter == batch.count(rays, :clutter, 64)
+    and result.unseen == batch.count(rays, :unseen, 64)
   claim found.dry == old found.dry and found.flat == old found.flat
   claim every block in 0..64 {
     if has_bit(blocks, block) {
@@ -363,7 +405,14 @@ simd fn score(
   }
 
   var counts = Counts {}
+  spec var counted = 0
   each_block(blocks, block => {
+    invariant 0 <= counted <= block <= 64
+      and every other in counted..block { not has_bit(blocks, other) }
+    invariant counts.rain == 0 and counts.dry == 0
+    invariant counts.hail == batch.count(rays, :hail, counted)
+      and counts.clutter == batch.count(rays, :clutter, counted)
+      and counts.unseen == batch.count(rays, :unseen, counted)
     invariant if counts.hail == 0 {
       every other in 0..64 {
         if has_bit(blocks, other) and other < block { found.hail[other] == 0 }
@@ -385,9 +434,14 @@ simd fn score(
     (rain, hail, clutter) = (open & scored.rain, open & scored.hail, open & scored.clutter)
     unseen = open & ~(found.dry[block] | rain | hail | clutter)
     prove batch.marks(rays, block, :rain, rain)
-    prove batch.marks(rays, block, :hail, hail)
-    prove batch.marks(rays, block, :clutter, clutter)
-    prove batch.marks(rays, block, :unseen, unseen)
+    proof {
+      plain_blocks_add_nothing(batch, rays, counted, block)
+      mask_counts(batch, rays, block, :hail, hail)
+      mask_counts(batch, rays, block, :clutter, clutter)
+      mask_counts(batch, rays, block, :unseen, unseen)
+    }
+
+    spec counted = block + 1
     found.rain[block] = rain
     found.hail[block] = hail
     counts.hail += hail.count_ones()
@@ -399,6 +453,7 @@ simd fn score(
     prove batch.has_missed(converter, rays, block, seconds, (old missed)[block], missed[block])
   })
 
+  proof plain_blocks_add_nothing(batch, rays, counted, 64)
   counts
 }
 
@@ -480,6 +535,9 @@ simd fn add_rain(
   edit mm: Depths,
 ) -> Counts {
   proved require every block in 0..64 { batch.marks(rays, block, :rain, found.rain[block]) }
+  proved require every block in 0..64 { batch.marks(rays, block, :dry, found.dry[block]) }
+  claim result.rain == batch.count(rays, :rain, 64) and result.dry == batch.count(rays, :dry, 64)
+  claim result.hail == 0 and result.clutter == 0 and result.unseen == 0
   proved require every block in 0..64 {
     batch.marks_flat(converter, rays, block, found.flat[block])
   }
@@ -521,10 +579,14 @@ simd fn add_rain(
     })
   })
 
+  proof masks_count(batch, rays, :rain, found.rain, 64)
+  proof masks_count(batch, rays, :dry, found.dry, 64)
   Counts { rain: count(found.rain), dry: count(found.dry) }
 }
 
 inline fn count(gates: Gates) -> Size {
+  claim result == gates.sum(mask => mask.count_ones())
+
   var total: u32 = 0
   for block in 0..64 { total += u32(gates[block].count_ones()) }
   total

@@ -11,7 +11,18 @@ pub data Counts {
 
 pub fn Counts.total(self) -> Int { @rain + @hail + @clutter + @dry + @unseen }
 
+pub spec fn Counts.of(self, class: Class) -> Int {
+  match class {
+    :rain => @rain
+    :hail => @hail
+    :clutter => @clutter
+    :dry => @dry
+    :unseen => @unseen
+  }
+}
+
 pub fn Counts.add(edit self, other: Counts) {
+  claim every class: Class { @of(class) == (old self).of(class) + other.of(class) }
   claim @total() == (old self).total() + other.total()
 
   @rain += other.rain
