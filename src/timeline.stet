@@ -6,11 +6,65 @@ pub type Seconds = u32
 // The time that the totals and the gauge readings are for. `from` is in seconds since 1970.
 pub data Period { from: Int, length: Seconds } where length > 0
 
+// Whether a second goes to this sweep: it's the latest by then, and is less than `longest` old.
+pub spec fn stands_for(times: [Int], index: Int, second: Int, longest: Seconds) -> Bool {
+  0 <= index < times.size
+    and times[index] <= second < times[index] + longest
+    and (index + 1 == times.size or second < times[index + 1])
+}
+
+// How many of the period's seconds go to a sweep.
+pub spec fn share_of(times: [Int], index: Int, period: Period, longest: Seconds) -> Int {
+  opaque
+
+  range_list(period.from, period.from + period.length)
+    .count(second => stands_for(times, index, second, longest))
+}
+
+pub proof fn no_second_goes_to_two_sweeps(
+  times: [Int],
+  a: Int,
+  b: Int,
+  second: Int,
+  longest: Seconds,
+) {
+  require times.is_sorted()
+  claim if stands_for(times, a, second, longest) and stands_for(times, b, second, longest) {
+    a == b
+  }
+}
+
+// A second is only left out if no sweep is recent enough.
+pub proof fn no_second_is_lost(times: [Int], recent: Int, second: Int, longest: Seconds) {
+  require times.is_sorted(), 0 <= recent < times.size
+  require times[recent] <= second < times[recent] + longest
+  decreases times.size - recent
+  claim any index in 0..times.size { stands_for(times, index, second, longest) }
+
+  if not stands_for(times, recent, second, longest) {
+    no_second_is_lost(times, recent + 1, second, longest)
+  }
+}
+
+// A sweep's seconds are all in one stretch.
+proof fn seconds_between(times: [Int], index: Int, longest: Seconds, from: Int, end: Int) {
+  spec next = times.get(index + 1) else end
+
+  require 0 <= index < times.size, from <= end
+  decreases end - from
+
+  claim range_list(from, end).count(second => stands_for(times, index, second, longest))
+    == max(min(times[index] + longest, min(next, end)) - max(times[index], from), 0)
+
+  if from < end { seconds_between(times, index, longest, from, end - 1) }
+}
+
 // Returns how much of the period each sweep stands for, given their times in order. A sweep holds
 // until the next one, but for no more than `longest`, so an outage is left as a gap.
 pub fn shares(times: [Int], period: Period, longest: Seconds) -> List<Seconds> {
   require times.is_sorted()
   claim result.size == times.size
+  claim every index, share in result { share == share_of(times, index, period, longest) }
   claim result.sum() <= period.length
   claim every share in result { share <= longest }
 
@@ -21,7 +75,9 @@ pub fn shares(times: [Int], period: Period, longest: Seconds) -> List<Seconds> {
   var shares = List<Seconds>()
   for index, time in times {
     invariant shares.sum() <= max(min(times.get(index) else end, end) - period.from, 0)
+    invariant every done, share in shares { share == share_of(times, done, period, longest) }
 
+    proof seconds_between(times, index, longest, period.from, end)
     next = times.get(index + 1) else end
     from = max(time, period.from)
     to = min(time + longest, min(next, end))
