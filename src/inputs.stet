@@ -117,6 +117,9 @@ pub type SweepFile { file: cli.File, pub readonly header: Header, held: io.File?
 
 pub fn SweepFile.name(self) -> Str { @file.text() }
 
+// In seconds since 1970.
+pub fn SweepFile.time(self) -> Int { @header.time.seconds() }
+
 pub fn open_sweep(file: cli.File, holds_open: Bool = true) -> SweepFile {
   opened = io.open(file.path())
   start = opened.read_exact(0, sweep.header_size) else []
@@ -142,9 +145,21 @@ pub data Band { first_ray: u16, rays: sweep.RayCount }
 // take more reads.
 const band_cells = 32_768
 
+pub spec fn Band.end(self) -> Int { @first_ray + @rays }
+
+// Each band begins where the one before it ends, from the first ray to the last.
+pub spec fn holds_each_ray_once(bands: [Band], grid: Grid) -> Bool {
+  bands.size > 0
+    and bands[0].first_ray == 0
+    and bands[bands.size - 1].end() == grid.rays
+    and (every index in 1..bands.size { bands[index].first_ray == bands[index - 1].end() })
+    and every band in bands { band.end() <= grid.rays }
+}
+
 // Shares out the rays evenly, in a number of bands that `workers` divides if there are enough rays.
 pub fn bands(grid: Grid, workers: Size = 1, cells: Size = band_cells) -> List<Band> {
   require workers > 0
+  claim holds_each_ray_once(result, grid)
 
   // The totals take whole blocks of 32 gates.
   most_rays = max(cells / grid.gates.round_up(32), 1)

@@ -39,43 +39,57 @@ pub fn count_classes(site: Site, file: SweepFile) -> Counts {
   found
 }
 
-// A sweep's place in the schedule's files, and how much of the period it stands for.
-data Turn { file: Size, seconds: Seconds }
-
-// The sweeps that have a share of a period, in order. They all have the same grid.
+// The sweeps in order of time, and how much of the period each stands for.
 pub type Schedule {
   pub readonly period: Period,
+  pub readonly longest: Seconds,
   pub readonly grid: Grid,
-  files: List<SweepFile>,
-  turns: List<Turn>,
+  pub readonly files: List<SweepFile>,
+  pub readonly shares: List<Seconds>,
 }
+  claim @shares.size == @files.size and @shares.sum() <= @period.length
+  claim every index in 1..@files.size { @files[index - 1].time() < @files[index].time() }
+  claim every index, share in @shares {
+    share == timeline.share_of(@files.map(file => file.time()), index, @period, @longest)
+  }
+
+  claim every index, share in @shares { share == 0 or @files[index].header.grid == @grid }
 
 pub fn Schedule.new(site: Site, take files: List<SweepFile>, period: Period) -> Schedule {
   require not files.is_empty()
+  claim if succeeds {
+    result.period == period
+      and result.longest == site.sweep_holds_seconds
+      and is_permutation(result.files, files)
+  }
 
-  var grid = files[0].header.grid, in_order = files, turns = List<Turn>()
-  in_order.sort_by(file => file.header.time)
-  times = in_order.map(file => file.header.time.seconds())
+  var grid = files[0].header.grid, in_order = files, first: Size? = none
+  in_order.sort_by(file => file.time())
+  times = in_order.map(file => file.time())
 
   // allow(slow-guard): the order is tested once in a run.
-  for index, seconds in timeline.shares(times, period, site.sweep_holds_seconds) {
-    file = in_order[index]
+  shares = timeline.shares(times, period, site.sweep_holds_seconds)
+  for index, file in in_order {
+    invariant every done in 1..index { times[done - 1] < times[done] }
+    invariant every done in 0..index {
+      shares[done] == 0 or (first is not none and in_order[done].header.grid == grid)
+    }
+
     if index > 0 and times[index - 1] == times[index] {
       fail BadInput { message: "{in_order[index - 1].name()} and {file.name()} have the same time" }
     }
 
-    if seconds == 0 { continue }
-    if turns.first() is some(first) and file.header.grid != grid {
+    if shares[index] == 0 { continue }
+    if first is some(other) and file.header.grid != grid {
       fail BadInput {
-        message: "{in_order[first.file].name()} and {file.name()} have different rays or gates",
+        message: "{in_order[other].name()} and {file.name()} have different rays or gates",
       }
     }
 
-    grid = file.header.grid
-    turns.push(Turn { file: index, seconds })
+    (first, grid) = (first else index, file.header.grid)
   }
 
-  Schedule { period, grid, files: in_order, turns }
+  Schedule { period, longest: site.sweep_holds_seconds, grid, files: in_order, shares }
 }
 
 // Takes one band through every sweep, so its totals never leave the cache. Each cell's sum is in
@@ -88,12 +102,9 @@ fn add_up_band(site: Site, schedule: Schedule, band: Band) -> BandTotals {
   })
 
   var totals = BandTotals(grid.gates, open_gates), buffer = List<u8>()
-  for turn in schedule.turns {
-    schedule.files[turn.file].read(
-      band,
-      edit buffer,
-      rays => totals.add(converter, rays, turn.seconds),
-    )
+  for index, seconds in schedule.shares {
+    if seconds == 0 { continue }
+    schedule.files[index].read(band, edit buffer, rays => totals.add(converter, rays, seconds))
   }
 
   totals
@@ -150,7 +161,7 @@ fn Survey.add(edit self, findings: Findings) {
 pub fn add_up(site: Site, schedule: Schedule, cells: [Cell?], footprints: [Footprint]) -> Survey {
   areas = GateAreas(schedule.grid)
   empty = Survey {
-    sweeps: schedule.turns.size,
+    sweeps: schedule.shares.count(seconds => seconds > 0),
     counts: Counts {},
     cells: List.filled(cells.size, none),
     districts: List.filled(footprints.size, Sums {}),
