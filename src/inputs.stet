@@ -11,7 +11,7 @@ import ./gauges { Gauge }
 import ./geo { Place }
 import ./site { Site }
 import ./splitter { Splitter }
-import ./sweep { Grid, Header, Rays }
+import ./sweep { Grid, Header }
 
 // Why a run can't go on, in words for the user.
 pub data BadInput { message: Text }
@@ -114,6 +114,12 @@ pub fn read_gauges(file: cli.File) -> List<Gauge> {
 
 // A sweep file whose header has been checked. If it isn't `held` open, each read opens it again.
 pub type SweepFile { file: cli.File, pub readonly header: Header, held: io.File? }
+  claim if @held is some(opened) { opened.name == @file.path().display() }
+
+// Every read of the file so far has found these contents.
+pub spec fn SweepFile.holds(self, contents: [u8]) -> Bool {
+  io.holds(@file.path().display(), contents)
+}
 
 pub fn SweepFile.name(self) -> Str { @file.text() }
 
@@ -171,8 +177,37 @@ pub fn bands(grid: Grid, workers: Size = 1, cells: Size = band_cells) -> List<Ba
   })
 }
 
-// Passes on the band's rays. `buffer` is scratch space, for reuse.
-pub fn SweepFile.read<E>(self, band: Band, edit buffer: List<u8>, visit: fn(Rays) fails E) {
+// The bytes begin with the band's rays from this file.
+pub spec fn Band.is_copied(self, bytes: [u8], contents: [u8], grid: Grid) -> Bool {
+  every ray in 0..@rays, gate in 0..grid.gates {
+    sweep.echo_at(bytes, grid.gates, 6 * grid.gates * ray + 2 * gate)
+      == sweep.echo_in_file(contents, grid, @first_ray + ray, gate)
+  }
+}
+
+proof fn bytes_are_echoes(band: Band, bytes: [u8], contents: [u8], grid: Grid) {
+  spec (at, size) = (20 + band.first_ray * 6 * grid.gates, band.rays * 6 * grid.gates)
+
+  require size <= bytes.size, at + size <= contents.size, bytes[..size] == contents[at..at + size]
+
+  claim band.is_copied(bytes, contents, grid)
+
+  prove every ray in 0..band.rays, gate in 0..grid.gates {
+    sweep.echo_at(bytes, grid.gates, 6 * grid.gates * ray + 2 * gate)
+      == sweep.echo_in_file(contents, grid, band.first_ray + ray, gate)
+  } by {
+    sweep.echo_is_copied(bytes, contents, at, size, grid.gates, 6 * grid.gates * ray + 2 * gate)
+  }
+}
+
+// Returns where the band's rays begin in `buffer`, which is for reuse.
+pub fn SweepFile.read(self, band: Band, edit buffer: List<u8>) -> Size {
+  claim never uses files except [files.read]
+  claim if succeeds { result <= buffer.size }
+  claim every contents: List<u8> {
+    if succeeds and @holds(contents) { band.is_copied(buffer[result..], contents, @header.grid) }
+  }
+
   grid = @header.grid
   size = band.rays * grid.ray_size()
   at = sweep.header_size + band.first_ray * grid.ray_size()
@@ -184,10 +219,16 @@ pub fn SweepFile.read<E>(self, band: Band, edit buffer: List<u8>, visit: fn(Rays
     fail bad_file(@file, "it was cut short while it was being read")
   }
 
-  visit(Rays(grid.gates, buffer[extra..]))
+  prove every contents: List<u8> {
+    if @holds(contents) { band.is_copied(buffer[extra..], contents, grid) }
+  } by {
+    if @holds(contents) { bytes_are_echoes(band, buffer[extra..], contents, grid) }
+  }
+
+  extra
 }
 
-fn SweepFile.read_at(self, at: Int, edit into: [u8]) -> Int {
+inline fn SweepFile.read_at(self, at: Int, edit into: [u8]) -> Int {
   if @held is some(opened) { return opened.read_at(at, edit into) }
   io.open(@file.path()).read_at(at, edit into)
 }

@@ -1,4 +1,6 @@
 // Runs the vector loops over whole sweep files.
+part proofs/survey
+
 import cores
 import ./accumulation { BandTotals, CellTotals }
 import ./blockage
@@ -8,9 +10,10 @@ import ./districts { Sums }
 import ./footprint { Footprint, GateAreas }
 import ./geo { Cell }
 import ./inputs { BadInput, Band, SweepFile }
+import ./model { Model }
 import ./rates { Converter }
 import ./site { Site }
-import ./sweep { Grid }
+import ./sweep { Grid, Rays }
 import ./timeline { Period, Seconds }
 
 // Passes on each ray of the sweep in order, with its number and its cells' classes.
@@ -22,13 +25,13 @@ pub fn each_classified_ray<E>(
   grid = file.header.grid
   var buffer = List<u8>(), row = List.filled(grid.gates, Class.unseen)
   for band in inputs.bands(grid) {
-    file.read(band, edit buffer, rays => {
-      for index in 0..band.rays {
-        (number, ray) = (band.first_ray + u16(index), rays.ray(u16(index)))
-        classes.classify(ray, blockage.open_gates(site.blocked, grid, number), edit row)
-        visit(number, ray, row)
-      }
-    })
+    start = file.read(band, edit buffer)
+    rays = Rays(grid.gates, buffer[start..])
+    for index in 0..band.rays {
+      (number, ray) = (band.first_ray + u16(index), rays.ray(u16(index)))
+      classes.classify(ray, blockage.open_gates(site.blocked, grid, number), edit row)
+      visit(number, ray, row)
+    }
   }
 }
 
@@ -92,9 +95,40 @@ pub fn Schedule.new(site: Site, take files: List<SweepFile>, period: Period) -> 
   Schedule { period, longest: site.sweep_holds_seconds, grid, files: in_order, shares }
 }
 
+// The model is of this site and schedule, and has what every read of the files has found so far.
+pub spec fn Schedule.fits(self, site: Site, model: Model) -> Bool {
+  model.blocked == site.blocked
+    and identical(model.converter, Converter(site.formulas))
+    and model.grid == @grid
+    and model.shares == @shares
+    and model.sweeps.size == @files.size
+    and every index, file in @files { file.holds(model.sweeps[index]) }
+}
+
+// The band's totals are the model's, over the sweeps before `end`.
+spec fn has_totals(totals: BandTotals, model: Model, band: Band, end: Int) -> Bool {
+  totals.gates == model.grid.gates
+    and are_open_gates(model, band, totals.open_gates)
+    and (every ray in 0..band.rays, gate in 0..totals.gates {
+      model.totals(band.first_ray + ray, gate, end).are(totals.cell(ray, gate))
+    })
+    and every class: Class {
+      totals.counts.of(class)
+        == model.count(class, band.end(), end) - model.count(class, band.first_ray, end)
+    }
+}
+
 // Takes one band through every sweep, so its totals never leave the cache. Each cell's sum is in
 // order of time, and so is the same on any number of cores.
 fn add_up_band(site: Site, schedule: Schedule, band: Band) -> BandTotals {
+  require band.first_ray + band.rays <= schedule.grid.rays
+  claim never uses files except [files.read]
+  claim every model: Model {
+    if succeeds and schedule.fits(site, model) {
+      has_totals(result, model, band, model.shares.size)
+    }
+  }
+
   grid = schedule.grid
   converter = Converter(site.formulas)
   open_gates = List.filled_by(band.rays, index => {
@@ -103,8 +137,27 @@ fn add_up_band(site: Site, schedule: Schedule, band: Band) -> BandTotals {
 
   var totals = BandTotals(grid.gates, open_gates), buffer = List<u8>()
   for index, seconds in schedule.shares {
+    invariant every model: Model {
+      if schedule.fits(site, model) { has_totals(totals, model, band, index) }
+    }
+
     if seconds == 0 { continue }
-    schedule.files[index].read(band, edit buffer, rays => totals.add(converter, rays, seconds))
+    start = schedule.files[index].read(band, edit buffer)
+    rays = Rays(grid.gates, buffer[start..])
+    prove every model: Model {
+      if schedule.fits(site, model) { is_band_of(model, index, band, rays) }
+    }
+
+    prove every model: Model {
+      if schedule.fits(site, model) { is_counted(model, index, band, rays, totals.open_gates) }
+    } by {
+      if schedule.fits(site, model) { band_is_counted(model, index, band, rays, totals.open_gates) }
+    }
+
+    totals.add(converter, rays, seconds)
+    prove every model: Model {
+      if schedule.fits(site, model) { has_totals(totals, model, band, index + 1) }
+    }
   }
 
   totals

@@ -80,6 +80,26 @@ pub spec fn echo_at(bytes: [u8], gates: Int, at: Int) -> Echo {
   }
 }
 
+pub spec fn echo_in_file(contents: [u8], grid: Grid, ray: Int, gate: Int) -> Echo {
+  echo_at(contents, grid.gates, 20 + 6 * grid.gates * ray + 2 * gate)
+}
+
+// An echo is the same in a copy of some of the bytes.
+pub proof fn echo_is_copied(
+  bytes: [u8],
+  contents: [u8],
+  from: Int,
+  size: Int,
+  gates: Int,
+  at: Int,
+) {
+  require 0 <= from, 0 <= at, 0 <= gates, at + 4 * gates + 2 <= size
+  require size <= bytes.size,
+    from + size <= contents.size,
+    bytes[..size] == contents[from..from + size]
+  claim echo_at(bytes, gates, at) == echo_at(contents, gates, from + at)
+}
+
 // One ray's three rows of measurements, as they are in the file.
 pub type Ray { pub readonly gates: GateCount, pub readonly bytes: [u8] }
   where bytes.size == 6 * gates

@@ -1,0 +1,67 @@
+// Why the bands of survey.stet add up to the model's whole grid.
+part of survey
+
+// The rays are the band's, from one of the model's sweeps.
+spec fn is_band_of(model: Model, index: Int, band: Band, rays: Rays) -> Bool {
+  rays.gates == model.grid.gates and every ray in 0..band.rays, gate in 0..rays.gates {
+    rays.echo(ray, gate) == model.echo(index, band.first_ray + ray, gate)
+  }
+}
+
+spec fn are_open_gates(model: Model, band: Band, open_gates: [Size]) -> Bool {
+  open_gates.size == band.rays
+    and every ray, open in open_gates { open == model.open_gates(band.first_ray + ray) }
+}
+
+proof fn band_counts(
+  model: Model,
+  index: Int,
+  band: Band,
+  rays: Rays,
+  open_gates: [Size],
+  class: Class,
+  end: Int,
+) {
+  require is_band_of(model, index, band, rays), are_open_gates(model, band, open_gates)
+  require 0 <= end <= band.rays
+  decreases end
+  claim accumulation.cells_of(class, rays, open_gates[..end])
+    == model.count_in(index, class, band.first_ray + end)
+      - model.count_in(index, class, band.first_ray)
+
+  if end > 0 {
+    band_counts(model, index, band, rays, open_gates, class, end - 1)
+    prove open_gates[..end][..end - 1] == open_gates[..end - 1]
+    count_same(
+      range_list(0, rays.gates),
+      gate => accumulation.class_in(rays, open_gates[end - 1], end - 1, gate) == class,
+      gate => model.class(index, band.first_ray + end - 1, gate) == class,
+    )
+  }
+}
+
+// What `BandTotals.add` finds in the rays is what the model does in the sweep.
+spec fn is_counted(model: Model, index: Int, band: Band, rays: Rays, open_gates: [Size]) -> Bool {
+  (every class: Class {
+    accumulation.cells_of(class, rays, open_gates)
+      == model.count_in(index, class, band.end()) - model.count_in(index, class, band.first_ray)
+  })
+    and every ray, open in open_gates {
+      every gate in 0..rays.gates {
+        accumulation.class_in(rays, open, ray, gate)
+          == model.class(index, band.first_ray + ray, gate)
+      }
+    }
+}
+
+proof fn band_is_counted(model: Model, index: Int, band: Band, rays: Rays, open_gates: [Size]) {
+  require is_band_of(model, index, band, rays), are_open_gates(model, band, open_gates)
+  claim is_counted(model, index, band, rays, open_gates)
+
+  prove every class: Class {
+    accumulation.cells_of(class, rays, open_gates)
+      == model.count_in(index, class, band.end()) - model.count_in(index, class, band.first_ray)
+  } by {
+    band_counts(model, index, band, rays, open_gates, class, band.rays)
+  }
+}
