@@ -61,6 +61,8 @@ pub spec fn Model.count_in(self, index: Int, class: Class, rays: Int) -> Int {
 
 // The same over the sweeps before `end` that have a share of the period.
 pub spec fn Model.count(self, class: Class, rays: Int, end: Int) -> Int {
+  claim if rays == 0 { result == 0 }
+
   if end <= 0 { return 0 }
   is_used = (@shares.get(end - 1) else 0) > 0
   @count(class, rays, end - 1) + if is_used { @count_in(end - 1, class, rays) } else { 0 }

@@ -172,6 +172,31 @@ pub data Survey { sweeps: Size, counts: Counts, cells: List<CellTotals?>, distri
 // rays.
 data Findings { counts: Counts, cells: List<(Size, CellTotals)>, districts: List<(Size, Sums)> }
 
+// Returns the totals of those cells that are in the band.
+fn cells_in(totals: BandTotals, band: Band, cells: [Cell?]) -> List<(Size, CellTotals)> {
+  claim every model: Model {
+    if has_totals(totals, model, band, model.shares.size) {
+      lists_cells(result, model, band, cells)
+    }
+  }
+
+  (from, to) = (Int(band.first_ray), band.first_ray + band.rays)
+  var found = List<(Size, CellTotals)>()
+  for index, wanted in cells {
+    invariant every model: Model {
+      if has_totals(totals, model, band, model.shares.size) {
+        lists_cells(found, model, band, cells[..index])
+      }
+    }
+
+    if wanted is some(cell) and from <= cell.ray < to {
+      found.push((index, totals.cell(cell.ray - from, cell.gate)))
+    }
+  }
+
+  found
+}
+
 fn findings_in(
   totals: BandTotals,
   band: Band,
@@ -179,14 +204,11 @@ fn findings_in(
   footprints: [Footprint],
   areas: GateAreas,
 ) -> Findings {
-  (from, to) = (Int(band.first_ray), band.first_ray + band.rays)
-  var found = List<(Size, CellTotals)>()
-  for index, wanted in cells {
-    if wanted is some(cell) and from <= cell.ray < to {
-      found.push((index, totals.cell(cell.ray - from, cell.gate)))
-    }
+  claim every model: Model {
+    if has_totals(totals, model, band, model.shares.size) { result.are_of(model, band, cells) }
   }
 
+  (from, to) = (Int(band.first_ray), band.first_ray + band.rays)
   var districts = List<(Size, Sums)>()
   for index, footprint in footprints {
     (first, end) = footprint.rays()
@@ -201,32 +223,96 @@ fn findings_in(
     }
   }
 
-  Findings { counts: totals.counts, cells: found, districts }
+  Findings { counts: totals.counts, cells: cells_in(totals, band, cells), districts }
+}
+
+fn survey_band(
+  site: Site,
+  schedule: Schedule,
+  band: Band,
+  cells: [Cell?],
+  footprints: [Footprint],
+  areas: GateAreas,
+) -> Findings {
+  claim every model: Model {
+    if succeeds and schedule.fits(site, model) { result.are_of(model, band, cells) }
+  }
+
+  findings_in(add_up_band(site, schedule, band), band, cells, footprints, areas)
 }
 
 fn Survey.add(edit self, findings: Findings) {
+  claim @sweeps == old @sweeps and @cells.size == old @cells.size
+  claim every class: Class {
+    @counts.of(class) == (old @counts).of(class) + findings.counts.of(class)
+  }
+
+  claim every index in 0..@cells.size {
+    has_taken(findings.cells, index, (old @cells)[index], @cells[index])
+  }
+
   @counts.add(findings.counts)
-  for (index, totals) in findings.cells { @cells[index] = totals }
+  for done, (index, totals) in findings.cells {
+    invariant @cells.size == old @cells.size
+    invariant every other in 0..@cells.size {
+      has_taken(findings.cells[..done], other, (old @cells)[other], @cells[other])
+    }
+
+    @cells[index] = totals
+  }
+
   for (index, sums) in findings.districts { @districts[index].add(sums) }
+}
+
+// The survey has what the model finds in the grid's first `rays`, over all the sweeps.
+pub spec fn Survey.agrees_with(self, model: Model, cells: [Cell?], rays: Int) -> Bool {
+  end = model.shares.size
+  @cells.size == cells.size
+    and (every class: Class { @counts.of(class) == model.count(class, rays, end) })
+    and every index, wanted in cells {
+      if wanted is some(cell) and cell.ray < rays {
+        @cells[index] is some(found) and model.totals(cell.ray, cell.gate, end).are(found)
+      } else {
+        @cells[index] is none
+      }
+    }
 }
 
 // Each core holds the totals of one band at a time, so memory doesn't grow with the grid.
 pub fn add_up(site: Site, schedule: Schedule, cells: [Cell?], footprints: [Footprint]) -> Survey {
+  claim never uses files except [files.read]
+  claim every model: Model {
+    if succeeds and schedule.fits(site, model) {
+      result.agrees_with(model, cells, schedule.grid.rays)
+    }
+  }
+
   areas = GateAreas(schedule.grid)
-  empty = Survey {
+  bands = inputs.bands(schedule.grid, cores.count())
+  all = cores.map(bands, band => survey_band(site, schedule, band, cells, footprints, areas))
+  prove every model: Model {
+    if schedule.fits(site, model) {
+      every index, band in bands { all[index].are_of(model, band, cells) }
+    }
+  }
+
+  var found = Survey {
     sweeps: schedule.shares.count(seconds => seconds > 0),
     counts: Counts {},
     cells: List.filled(cells.size, none),
     districts: List.filled(footprints.size, Sums {}),
   }
 
-  found = cores.fold(
-    inputs.bands(schedule.grid, cores.count()),
-    :in_order,
-    empty,
-    band => findings_in(add_up_band(site, schedule, band), band, cells, footprints, areas),
-    (edit so_far, take findings) => so_far.add(findings),
-  )
+  spec var rays = 0
+  for index, findings in all {
+    invariant rays == if index == 0 { 0 } else { bands[index - 1].end() }
+    invariant every model: Model {
+      if schedule.fits(site, model) { found.agrees_with(model, cells, rays) }
+    }
+
+    found.add(findings)
+    spec rays = bands[index].end()
+  }
 
   if found.counts.total() != found.sweeps * schedule.grid.cells() {
     panic("every cell is counted once")

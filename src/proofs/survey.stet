@@ -65,3 +65,36 @@ proof fn band_is_counted(model: Model, index: Int, band: Band, rays: Rays, open_
     band_counts(model, index, band, rays, open_gates, class, band.rays)
   }
 }
+
+// The list has the model's totals for each of the cells that are in the band, and nothing else.
+spec fn lists_cells(found: [(Size, CellTotals)], model: Model, band: Band, cells: [Cell?]) -> Bool {
+  (every item in found {
+    cells.get(item.0) is some(some(cell))
+      and band.first_ray <= cell.ray < band.end()
+      and model.totals(cell.ray, cell.gate, model.shares.size).are(item.1)
+  })
+    and every index, wanted in cells {
+      if wanted is some(cell) and band.first_ray <= cell.ray < band.end() {
+        any item in found { item.0 == index }
+      }
+    }
+}
+
+spec fn Findings.are_of(self, model: Model, band: Band, cells: [Cell?]) -> Bool {
+  end = model.shares.size
+  lists_cells(@cells, model, band, cells) and every class: Class {
+    @counts.of(class)
+      == model.count(class, band.end(), end) - model.count(class, band.first_ray, end)
+  }
+}
+
+// A cell of the survey has taken its totals from the list, if they're there.
+spec fn has_taken(
+  found: [(Size, CellTotals)],
+  index: Int,
+  was: CellTotals?,
+  now: CellTotals?,
+) -> Bool {
+  (identical(now, was) and every item in found { item.0 != index })
+    or (now is some(totals) and any item in found { item.0 == index and identical(item.1, totals) })
+}
