@@ -30,7 +30,7 @@ fn Sector.touches(self, grid: Grid, ray: u16) -> Bool {
 }
 
 // Whether a point, at a bearing in thousandths of a degree, is behind the sector's obstacle.
-spec fn Sector.hides(self, bearing: Int, meters: Int) -> Bool {
+pub spec fn Sector.hides(self, bearing: Int, meters: Int) -> Bool {
   (from, to) = (@from_deg.units, @to_deg.units)
   is_between = if from < to { from <= bearing < to } else { bearing >= from or bearing < to }
   0 <= bearing < 360_000 and is_between and meters >= @beyond_km.units

@@ -3,6 +3,7 @@
 import ./accumulation { CellTotals, is_observed, is_set_aside, mm_after }
 import ./blockage { Sector }
 import ./classes { Class }
+import ./counts
 import ./rates { Converter }
 import ./sweep { Grid }
 import ./timeline { Seconds }
@@ -66,4 +67,87 @@ pub spec fn Model.count(self, class: Class, rays: Int, end: Int) -> Int {
   if end <= 0 { return 0 }
   is_used = (@shares.get(end - 1) else 0) > 0
   @count(class, rays, end - 1) + if is_used { @count_in(end - 1, class, rays) } else { 0 }
+}
+
+// If any point of a cell is behind a blocked sector, the cell is unseen in every sweep, whatever
+// its echoes. The bearing is in thousandths of a degree.
+pub proof fn hidden_cells_are_unseen(
+  model: Model,
+  sector: Sector,
+  bearing: Int,
+  meters: Int,
+  end: Int,
+) {
+  spec (ray, gate) = (bearing * model.grid.rays / 360_000, meters * 100 / model.grid.gate_cm)
+
+  require model.blocked.has(sector), sector.hides(bearing, meters), meters <= Int.max_value()
+  decreases end
+
+  claim every index in 0..end { model.class(index, ray, gate) is :unseen }
+  claim model.totals(ray, gate, end).are(CellTotals { mm: 0.0, observed: 0, set_aside: 0 })
+
+  prove 0 <= ray < model.grid.rays
+  prove model.open_gates(ray) * model.grid.gate_cm <= meters * 100
+  prove gate >= model.open_gates(ray)
+  if end > 0 {
+    hidden_cells_are_unseen(model, sector, bearing, meters, end - 1)
+  }
+}
+
+// Insects, ground echoes and hail without a formula never make a cell wet.
+pub proof fn only_weather_adds_rain(model: Model, ray: Int, gate: Int, end: Int) {
+  require every index in 0..end {
+    class = model.class(index, ray, gate)
+    class is not :rain and (class is not :hail or not model.converter.has_hail_formula)
+  }
+
+  decreases end
+  claim identical(model.totals(ray, gate, end).mm, 0.0)
+
+  if end > 0 { only_weather_adds_rain(model, ray, gate, end - 1) }
+}
+
+// No cell has more time than the sweeps stand for, and a Schedule keeps that within the period.
+pub proof fn no_time_is_made_up(model: Model, ray: Int, gate: Int, end: Int) {
+  spec found = model.totals(ray, gate, end)
+
+  require 0 <= end <= model.shares.size
+  decreases end
+
+  claim found.observed + found.set_aside <= model.shares[..end].sum()
+
+  if end > 0 { no_time_is_made_up(model, ray, gate, end - 1) }
+}
+
+// The class counts total the sweeps that were used.
+pub proof fn counts_total_the_sweeps(model: Model, rays: Int, end: Int) {
+  require 0 <= end <= model.shares.size, rays >= 0
+  decreases end
+  claim model.count(:rain, rays, end)
+      + model.count(:hail, rays, end)
+      + model.count(:clutter, rays, end)
+      + model.count(:dry, rays, end)
+      + model.count(:unseen, rays, end)
+    == model.shares[..end].count(seconds => seconds > 0) * rays * model.grid.gates
+
+  if end > 0 {
+    counts_total_the_sweeps(model, rays, end - 1)
+    counts_total_a_sweep(model, end - 1, rays)
+  }
+}
+
+proof fn counts_total_a_sweep(model: Model, index: Int, rays: Int) {
+  require rays >= 0
+  decreases rays
+  claim model.count_in(index, :rain, rays)
+      + model.count_in(index, :hail, rays)
+      + model.count_in(index, :clutter, rays)
+      + model.count_in(index, :dry, rays)
+      + model.count_in(index, :unseen, rays)
+    == rays * model.grid.gates
+
+  if rays > 0 {
+    counts_total_a_sweep(model, index, rays - 1)
+    counts.each_gate_has_one_class(model.grid.gates, gate => model.class(index, rays - 1, gate))
+  }
 }

@@ -13,24 +13,59 @@ import ./inputs { BadInput, Band, SweepFile }
 import ./model { Model }
 import ./rates { Converter }
 import ./site { Site }
-import ./sweep { Grid, Rays }
+import ./sweep { Grid, Ray, Rays }
 import ./timeline { Period, Seconds }
 
-// Passes on each ray of the sweep in order, with its number and its cells' classes.
-pub fn each_classified_ray<E>(
+// The ray has the file's echoes, and each of its cells has the right class.
+spec fn is_classified(
   site: Site,
-  file: SweepFile,
-  visit: fn(u16, sweep.Ray, [Class]) fails E,
-) {
+  grid: Grid,
+  contents: [u8],
+  number: u16,
+  ray: Ray,
+  row: [Class],
+) -> Bool {
+  ray.gates == grid.gates and row.size == grid.gates and every gate, class in row {
+    is_open = gate < blockage.open_gates(site.blocked, grid, number)
+    ray.echo(gate) == sweep.echo_in_file(contents, grid, number, gate)
+      and class == if is_open { classes.class_of(ray.echo(gate)) } else { :unseen }
+  }
+}
+
+// A claim can't name a callback's calls, so they go through here.
+fn pass_on<E>(number: u16, ray: Ray, row: [Class], visit: fn(u16, Ray, [Class]) fails E) {
+  visit(number, ray, row)
+}
+
+// Passes on each ray of the sweep in order, with its number and its cells' classes.
+pub fn each_classified_ray<E>(site: Site, file: SweepFile, visit: fn(u16, Ray, [Class]) fails E) {
+  claim if succeeds { pass_on.calls.size == file.header.grid.rays }
+  claim before pass_on(number, _, _, _) { number == pass_on.calls.size }
+  claim before pass_on(number, ray, row, _) {
+    every contents: List<u8> {
+      if file.holds(contents) {
+        is_classified(site, file.header.grid, contents, number, ray, row)
+      }
+    }
+  }
+
   grid = file.header.grid
   var buffer = List<u8>(), row = List.filled(grid.gates, Class.unseen)
-  for band in inputs.bands(grid) {
+  bands = inputs.bands(grid)
+  for done, band in bands {
+    invariant pass_on.calls.size == if done == 0 { 0 } else { bands[done - 1].end() }
+
     start = file.read(band, edit buffer)
     rays = Rays(grid.gates, buffer[start..])
     for index in 0..band.rays {
+      invariant pass_on.calls.size == band.first_ray + index
+      invariant every contents: List<u8> {
+        if file.holds(contents) { band.is_copied(rays.bytes, contents, grid) }
+      }
+
       (number, ray) = (band.first_ray + u16(index), rays.ray(u16(index)))
       classes.classify(ray, blockage.open_gates(site.blocked, grid, number), edit row)
-      visit(number, ray, row)
+      pass_on(number, ray, row, visit)
     }
   }
 }

@@ -221,22 +221,6 @@ proof fn batches_are_the_band(batches: [Batch], rays: Rays, open_gates: [Size], 
   padding_adds_nothing(batches, rays, open_gates, class, 64 * batches.size)
 }
 
-proof fn each_gate_has_one_class(rays: Rays, open_gates: Int, ray: Int, end: Int) {
-  spec gates = range_list(0, end)
-
-  require end >= 0
-  decreases end
-
-  claim gates.count(gate => class_in(rays, open_gates, ray, gate) == :rain)
-      + gates.count(gate => class_in(rays, open_gates, ray, gate) == :hail)
-      + gates.count(gate => class_in(rays, open_gates, ray, gate) == :clutter)
-      + gates.count(gate => class_in(rays, open_gates, ray, gate) == :dry)
-      + gates.count(gate => class_in(rays, open_gates, ray, gate) == :unseen)
-    == end
-
-  if end > 0 { each_gate_has_one_class(rays, open_gates, ray, end - 1) }
-}
-
 proof fn each_cell_has_one_class(rays: Rays, open_gates: [Size]) {
   decreases open_gates.size
   claim cells_of(:rain, rays, open_gates)
@@ -249,6 +233,7 @@ proof fn each_cell_has_one_class(rays: Rays, open_gates: [Size]) {
   last = open_gates.size - 1
   if last >= 0 {
     each_cell_has_one_class(rays, open_gates[..last])
-    each_gate_has_one_class(rays, open_gates[last], last, rays.gates)
+    open = open_gates[last]
+    counts.each_gate_has_one_class(rays.gates, gate => class_in(rays, open, last, gate))
   }
 }
