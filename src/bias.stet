@@ -34,6 +34,18 @@ fn median(sorted: [F64]) -> F64 {
   if sorted.size % 2 == 1 { sorted[middle] } else { (sorted[middle - 1] * sorted[middle]).sqrt() }
 }
 
+// The wet gauges' ratios, from the least to the greatest.
+fn ratios_in_order(pairs: [Pair], settings: Settings) -> List<F64> {
+  spec wet =
+    pairs.filter(pair => pair.gauge_mm >= settings.wet_mm and pair.radar_mm >= settings.wet_mm)
+  claim is_permutation(result, wet.map(pair => pair.gauge_mm / pair.radar_mm))
+  claim every index in 1..result.size { not (result[index - 1] > result[index]) }
+
+  var ratios = pairs.filter(pair => pair.is_wet(settings)).map(pair => pair.ratio())
+  ratios.sort_by(ratio => ratio)
+  ratios
+}
+
 // The median ratio is the factor, so a few blocked or leaking gauges can't move it far.
 pub fn judge(pairs: [Pair], settings: Settings) -> Bias {
   claim result.wet == pairs.count(pair => {
@@ -45,13 +57,24 @@ pub fn judge(pairs: [Pair], settings: Settings) -> Bias {
     (result.verdict is :steady(_)) == (3 * result.agreeing >= 2 * result.wet)
   }
 
+  // The factor is the middle ratio, or the geometric mean of the middle two.
+  spec in_order = ratios_in_order(pairs, settings)
+  claim if result.verdict is :steady(factor) {
+    (low, high) = (in_order[(in_order.size - 1) / 2], in_order[in_order.size / 2])
+    identical(factor, if in_order.size % 2 == 1 { high } else { (low * high).sqrt() })
+  }
+
+  claim if result.verdict is :steady(factor) {
+    result.agreeing
+      == in_order.count(ratio => factor / settings.spread <= ratio <= factor * settings.spread)
+  }
+
   // Whatever the settings, gauges that caught nothing can't change a total.
   claim if result.verdict is :steady(_) { pairs.any(pair => pair.gauge_mm > 0.0) }
 
-  var ratios = pairs.filter(pair => pair.is_wet(settings)).map(pair => pair.ratio())
+  ratios = ratios_in_order(pairs, settings)
   wet = ratios.size
   if wet < settings.least_wet_gauges { return Bias { wet, agreeing: 0, verdict: :too_few } }
-  ratios.sort_by(ratio => ratio)
   factor = median(ratios)
   agreeing = ratios.count(ratio => factor / settings.spread <= ratio <= factor * settings.spread)
   Bias { wet, agreeing, verdict: if 3 * agreeing >= 2 * wet { :steady(factor) } else { :unsteady } }

@@ -97,7 +97,17 @@ pub inline fn Sums.add_cell(edit self, found: CellTotals, km2: F64) {
   @set_aside += km2 * F64(found.set_aside)
 }
 
+pub spec fn Sums.plus(self, other: Sums) -> Sums {
+  Sums {
+    water: @water + other.water,
+    observed: @observed + other.observed,
+    set_aside: @set_aside + other.set_aside,
+  }
+}
+
 pub fn Sums.add(edit self, other: Sums) {
+  claim identical(self, (old self).plus(other))
+
   @water += other.water
   @observed += other.observed
   @set_aside += other.set_aside
@@ -113,6 +123,41 @@ const least_observed = 0.000_1
 pub fn rainfall(km2: F64, sums: Sums, period: Period) -> Rainfall? {
   // Nothing is said of a district that wasn't observed.
   claim if result is some(found) { (found.mm is not none) == (found.observed >= 0.000_1) }
+
+  claim (result is none) == (km2 == 0.0)
+  spec whole_km2_seconds = km2 * F64(period.length)
+  claim if result is some(found) {
+    identical(found.km2, km2)
+      and identical(found.observed, sums.observed / whole_km2_seconds)
+      and identical(found.set_aside, sums.set_aside / whole_km2_seconds)
+  }
+
+  claim if result is some(found) and found.mm is some(mm) {
+    identical(mm, sums.water / km2 / found.observed)
+  }
+
+  // The rest are for a district from a square millimeter to the whole earth, whose pieces don't
+  // add up to more than it.
+  spec is_real = 1e-12 <= km2 <= 1e9
+    and 0.0 <= sums.water <= 1e30
+    and 0.0 <= sums.observed <= 1e20
+    and 0.0 <= sums.set_aside <= 1e20
+    and sums.observed + sums.set_aside <= whole_km2_seconds * 1.000_001
+
+  // The shares add up to 1.
+  claim if is_real and result is some(found) {
+    found.unseen >= 0.0
+      and (found.observed + found.set_aside + found.unseen - 1.0).abs() <= 0.000_002
+  }
+
+  // Without any observed ground there's no total, not even 0.
+  claim if is_real and result is some(found) and sums.observed == 0.0 { found.mm is none }
+
+  // The total, over just the observed share, makes up the water that was found. So the rest isn't
+  // taken to be dry.
+  claim if is_real and sums.water >= 1e-20 and result is some(found) and found.mm is some(mm) {
+    (mm * found.observed * km2 - sums.water).abs() <= 1e-12 * sums.water
+  }
 
   if km2 == 0.0 { return none }
   whole = km2 * F64(period.length)

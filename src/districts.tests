@@ -66,7 +66,7 @@ fn described(corner_km: F64, classes: [Class], seconds: u32) -> Text {
   ground = Footprint(square, areas)
   var sums = Sums {}
   for ray, totals in rays {
-    ground.each_piece(areas, ray, (_, km2) => sums.add_cell(totals, km2))
+    for run in ground.runs_in(ray) { sums.add_cell(totals, ground.km2_in(areas, run, 0)) }
   }
 
   found = rainfall(ground.km2, sums, Period { from: 0, length: 3600 }) else return "no area"

@@ -28,16 +28,19 @@ inline fn GateAreas.of_gate(self, gate: Size) -> F64 { @within[gate + 1] - @with
 
 // Some neighboring gates of a ray. Either the same slices cover them all from end to end, or the
 // boundary runs through each, and their areas are listed.
-data Run { ray: u16, from: u16, to: u16, cover: Cover }
-type Cover = whole(slices: u32) | listed(first: u32)
+pub data Run { ray: u16, from: u16, to: u16, cover: Cover }
+pub type Cover = whole(slices: u32) | listed(first: u32)
 
 // `km2` is the whole area, including what's out of the radar's range.
 pub type Footprint {
   pub readonly km2: F64,
   slice_radians: F64,
-  runs: List<Run>,
+  pub readonly runs: List<Run>,
   listed_km2: List<F64>,
 }
+  claim every later in 0..@runs.size {
+    every earlier in 0..later { @runs[earlier].ray <= @runs[later].ray }
+  }
 
 // What the crossings in one gate come to: how many more go in than come out, and the sum of the
 // areas within them, where going in counts as negative.
@@ -60,8 +63,12 @@ pub fn Footprint.new(outline: Outline, areas: GateAreas) -> Footprint {
 
   var ray = 0
   crossings.each_group((first_slice, rows) => {
+    invariant every run in footprint.runs { run.ray <= ray }
+
     var from = first_slice
     while from < min(first_slice + 8, per_ray * areas.grid.rays) {
+      invariant every run in footprint.runs { run.ray <= ray }
+
       if from >= (ray + 1) * per_ray {
         footprint.add_ray(u16(ray), areas, edit tallies)
         ray = from / per_ray
@@ -128,6 +135,9 @@ inline fn gate_at(km: F64, gates_per_km: F64, gates: F64) -> u32 {
 
 // Turns the tallies into runs, and clears them.
 fn Footprint.add_ray(edit self, ray: u16, areas: GateAreas, edit tallies: Tallies) {
+  proved require every run in @runs { run.ray <= ray }
+  claim every run in @runs { run.ray <= ray }
+
   (gates_per_km, gates) = (1.0 / areas.grid.gate_km(), areas.grid.gates)
   nearest = gate_at(tallies.nearest_km.min() else 0.0, gates_per_km, F64(gates))
   farthest = gate_at(tallies.farthest_km.max() else 0.0, gates_per_km, F64(gates))
@@ -161,20 +171,45 @@ fn Footprint.add_ray(edit self, ray: u16, areas: GateAreas, edit tallies: Tallie
   found[gates] = Tally {}
 }
 
-// Passes on each gate of a ray that has some of the ground, with that area.
-pub inline fn Footprint.each_piece(self, areas: GateAreas, ray: Int, visit: fn(Size, F64)) {
-  for run in @runs[@runs.partition_point(run => run.ray < ray)..] {
-    if run.ray != ray { break }
-    for gate in Int(run.from)..run.to {
-      visit(gate, match run.cover {
-        :whole(count) => F64(count) * @slice_radians * areas.of_gate(gate)
-        :listed(first) => @listed_km2[Int(first) + gate - run.from]
-      })
-    }
+// The gates of a ray that have some of the ground.
+pub fn Footprint.runs_in(self, ray: Int) -> [Run] {
+  claim result == @runs.filter(run => run.ray == ray)
+
+  from = @runs.partition_point(run => run.ray < ray)
+  var to = from
+  while to < @runs.size and @runs[to].ray == ray {
+    invariant @runs[from..to] == @runs[..to].filter(run => run.ray == ray)
+
+    to += 1
+  }
+
+  @runs[from..to]
+}
+
+// How much of the ground is in one gate of a run.
+pub spec fn Footprint.piece(self, areas: GateAreas, run: Run, gate: Int) -> F64 {
+  opaque
+
+  match run.cover {
+    :whole(count) if 0 <= gate < areas.within.size - 1 =>
+      F64(count) * @slice_radians * (areas.within[gate + 1] - areas.within[gate])
+    :whole(_) => 0.0
+    :listed(first) => @listed_km2.get(first + gate - run.from) else 0.0
+  }
+}
+
+pub inline fn Footprint.km2_in(self, areas: GateAreas, run: Run, gate: Size) -> F64 {
+  claim identical(result, @piece(areas, run, gate))
+
+  match run.cover {
+    :whole(count) => F64(count) * @slice_radians * areas.of_gate(gate)
+    :listed(first) => @listed_km2[Int(first) + gate - run.from]
   }
 }
 
 // The rays from the first that has some of the ground to the last, or an empty range.
 pub fn Footprint.rays(self) -> (Int, Int) {
+  claim every run in @runs { result.0 <= run.ray < result.1 }
+
   (@runs.first().map(run => Int(run.ray)) else 0, @runs.last().map(run => Int(run.ray) + 1) else 0)
 }

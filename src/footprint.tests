@@ -29,10 +29,13 @@ fn measure(rings: [Ring], grid: Grid) -> Measured {
   (first, end) = footprint.rays()
   var cells = Map<Cell, F64>()
   for ray in first..end {
-    footprint.each_piece(areas, ray, (gate, km2) => {
-      expect km2 >= 0.0 and not cells.has(Cell { ray, gate })
-      cells[Cell { ray, gate }] = km2
-    })
+    for run in footprint.runs_in(ray) {
+      for gate in Int(run.from)..run.to {
+        km2 = footprint.km2_in(areas, run, gate)
+        expect km2 >= 0.0 and not cells.has(Cell { ray, gate })
+        cells[Cell { ray, gate }] = km2
+      }
+    }
   }
 
   Measured { km2: footprint.km2, cells }

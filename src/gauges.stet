@@ -37,6 +37,23 @@ pub fn Gauge.cell(self, radar: Place, grid: Grid) -> Cell? {
 // `above` has the totals of that cell. They're only fair to compare if the radar missed no more
 // than a tenth of the period.
 pub fn Gauge.compare(self, above: CellTotals?, period: Period) -> Comparison {
+  claim match (@mm, above) {
+    (none, _) => result is :no_reading
+    (some(_), none) => result is :out_of_range
+    (some(_), some(found)) if 100 * found.observed < 90 * period.length => result is :unobserved
+    (some(mm), some(found)) => result is :paired(pair)
+      and identical(pair.gauge_mm, mm)
+      and identical(pair.radar_mm, found.mm * F64(period.length) / F64(found.observed))
+  }
+
+  // Making up for missed time never lowers the radar's amount, or raises it by more than a ninth.
+  claim if result is :paired(pair)
+      and above is some(found)
+      and found.observed <= period.length
+      and 1e-9 <= found.mm <= 1e30 {
+    0.999_999 * found.mm <= pair.radar_mm <= 1.111_112 * found.mm
+  }
+
   gauge_mm = @mm else return :no_reading
   found = above else return :out_of_range
   if 10 * Int(found.observed) < 9 * Int(period.length) { return :unobserved }
@@ -44,5 +61,15 @@ pub fn Gauge.compare(self, above: CellTotals?, period: Period) -> Comparison {
 }
 
 pub fn pairs_of(comparisons: [Comparison]) -> List<Pair> {
+  claim result.size == comparisons.count(comparison => comparison is :paired(_))
+  claim every settings: bias.Settings {
+    result.count(pair => pair.is_wet(settings))
+      == comparisons.count(comparison => comparison is :paired(pair) and pair.is_wet(settings))
+  }
+
+  claim every pair in result {
+    any comparison in comparisons { identical(comparison, :paired(pair)) }
+  }
+
   comparisons.filter_map(comparison => if comparison is :paired(pair) { pair } else { none })
 }

@@ -4,6 +4,8 @@ import ./accumulation { CellTotals, is_observed, is_set_aside, mm_after }
 import ./blockage { Sector }
 import ./classes { Class }
 import ./counts
+import ./districts { Sums }
+import ./footprint { Footprint, GateAreas, Run }
 import ./rates { Converter }
 import ./sweep { Grid }
 import ./timeline { Seconds }
@@ -41,6 +43,9 @@ pub spec fn Model.class(self, index: Int, ray: Int, gate: Int) -> Class {
 
 // A cell's totals over the sweeps before `end`.
 pub spec fn Model.totals(self, ray: Int, gate: Int, end: Int) -> Totals {
+  claim result.observed >= 0 and result.set_aside >= 0
+  claim result.observed + result.set_aside <= max(end, 0) * u32.max_value()
+
   if end <= 0 { return Totals { mm: 0.0, observed: 0, set_aside: 0 } }
   was = @totals(ray, gate, end - 1)
   seconds = @shares.get(end - 1) else 0
@@ -67,6 +72,38 @@ pub spec fn Model.count(self, class: Class, rays: Int, end: Int) -> Int {
   if end <= 0 { return 0 }
   is_used = (@shares.get(end - 1) else 0) > 0
   @count(class, rays, end - 1) + if is_used { @count_in(end - 1, class, rays) } else { 0 }
+}
+
+// Adds the gates of a run before `end`. Each cell's totals count for the district's area in it.
+pub spec fn Model.with_run(
+  self,
+  sums: Sums,
+  ground: Footprint,
+  areas: GateAreas,
+  run: Run,
+  end: Int,
+) -> Sums {
+  if end <= run.from { return sums }
+  was = @with_run(sums, ground, areas, run, end - 1)
+  (cell, km2) = (@totals(run.ray, end - 1, @shares.size), ground.piece(areas, run, end - 1))
+  Sums {
+    water: was.water + km2 * cell.mm,
+    observed: was.observed + km2 * F64(cell.observed),
+    set_aside: was.set_aside + km2 * F64(cell.set_aside),
+  }
+}
+
+pub spec fn Model.sums_of(self, ground: Footprint, areas: GateAreas, runs: [Run]) -> Sums {
+  run = runs.last() else return Sums {}
+  @with_run(@sums_of(ground, areas, runs[..runs.size - 1]), ground, areas, run, run.to)
+}
+
+// A district's sums over the grid's first rays.
+pub spec fn Model.sums(self, ground: Footprint, areas: GateAreas, rays: Int) -> Sums {
+  if rays <= 0 { return Sums {} }
+  was = @sums(ground, areas, rays - 1)
+  more = @sums_of(ground, areas, ground.runs.filter(run => run.ray == rays - 1))
+  if more == Sums {} { was } else { was.plus(more) }
 }
 
 // If any point of a cell is behind a blocked sector, the cell is unseen in every sweep, whatever

@@ -147,7 +147,7 @@ fn place_fans(edit fans: [Fan], arcs: [Arc]) -> List<Int> {
 // Each group has an even number of rows, enough for all the crossings of any of its slices. The
 // spare places are 0, as if the slice crossed the boundary at the radar.
 pub type Crossings {
-  pub readonly per_ray: Int,
+  pub readonly per_ray: Int where it >= 1,
   pub readonly slice_radians: F64,
   arcs: List<Arc>,
   group_ends: List<Size>,

@@ -232,36 +232,128 @@ fn cells_in(totals: BandTotals, band: Band, cells: [Cell?]) -> List<(Size, CellT
   found
 }
 
-fn findings_in(
+// A district's sums in one of the band's rays.
+inline fn sums_in(
   totals: BandTotals,
   band: Band,
-  cells: [Cell?],
-  footprints: [Footprint],
+  ground: Footprint,
   areas: GateAreas,
-) -> Findings {
+  ray: Int,
+) -> Sums {
+  require band.first_ray <= ray < band.first_ray + band.rays
   claim every model: Model {
-    if has_totals(totals, model, band, model.shares.size) { result.are_of(model, band, cells) }
-  }
-
-  (from, to) = (Int(band.first_ray), band.first_ray + band.rays)
-  var districts = List<(Size, Sums)>()
-  for index, footprint in footprints {
-    (first, end) = footprint.rays()
-    for ray in max(from, first)..min(to, end) {
-      var sums = Sums {}
-      footprint.each_piece(
-        areas,
-        ray,
-        (gate, km2) => sums.add_cell(totals.cell(ray - from, gate), km2),
-      )
-      if sums != Sums {} { districts.push((index, sums)) }
+    if has_totals(totals, model, band, model.shares.size) {
+      identical(result, model.sums_of(ground, areas, ground.runs.filter(run => run.ray == ray)))
     }
   }
 
-  Findings { counts: totals.counts, cells: cells_in(totals, band, cells), districts }
+  runs = ground.runs_in(ray)
+  var sums = Sums {}
+  for index, run in runs {
+    invariant every model: Model {
+      if has_totals(totals, model, band, model.shares.size) {
+        identical(sums, model.sums_of(ground, areas, runs[..index]))
+      }
+    }
+
+    spec before = sums
+    prove run.ray == ray and runs[..index + 1][..index] == runs[..index]
+    for gate in Int(run.from)..run.to {
+      invariant every model: Model {
+        if has_totals(totals, model, band, model.shares.size) {
+          identical(sums, model.with_run(before, ground, areas, run, gate))
+        }
+      }
+
+      sums.add_cell(totals.cell(ray - band.first_ray, gate), ground.km2_in(areas, run, gate))
+    }
+  }
+
+  sums
 }
 
-fn survey_band(
+// Lists one district's sums in each of the band's rays, as number `index`.
+fn add_district(
+  edit found: List<(Size, Sums)>,
+  index: Size,
+  totals: BandTotals,
+  band: Band,
+  ground: Footprint,
+  areas: GateAreas,
+) {
+  claim every other: Size, start: Sums {
+    other == index or identical(with_all(start, found, other), with_all(start, old found, other))
+  }
+
+  claim every model: Model, start: Sums {
+    if has_totals(totals, model, band, model.shares.size)
+        and identical(
+          with_all(start, old found, index),
+          model.sums(ground, areas, band.first_ray),
+        ) {
+      identical(with_all(start, found, index), model.sums(ground, areas, band.end()))
+    }
+  }
+
+  (first, end) = ground.rays()
+  from = first.clamp(band.first_ray, band.first_ray + band.rays)
+  to = end.clamp(from, band.first_ray + band.rays)
+  prove every model: Model {
+    identical(model.sums(ground, areas, from), model.sums(ground, areas, band.first_ray))
+      and identical(model.sums(ground, areas, band.end()), model.sums(ground, areas, to))
+  } by {
+    empty_rays_add_nothing(model, ground, areas, band.first_ray, from)
+    empty_rays_add_nothing(model, ground, areas, to, band.end())
+  }
+
+  for ray in from..to {
+    invariant every other: Size, start: Sums {
+      other == index or identical(with_all(start, found, other), with_all(start, old found, other))
+    }
+
+    invariant every model: Model, start: Sums {
+      if has_totals(totals, model, band, model.shares.size)
+          and identical(with_all(start, old found, index), model.sums(ground, areas, from)) {
+        identical(with_all(start, found, index), model.sums(ground, areas, ray))
+      }
+    }
+
+    sums = sums_in(totals, band, ground, areas, ray)
+    if sums != Sums {} { found.push((index, sums)) }
+  }
+}
+
+fn districts_in(
+  totals: BandTotals,
+  band: Band,
+  footprints: [Footprint],
+  areas: GateAreas,
+) -> List<(Size, Sums)> {
+  claim every model: Model {
+    if has_totals(totals, model, band, model.shares.size) {
+      lists_sums(result, model, band, footprints, areas)
+    }
+  }
+
+  var found = List<(Size, Sums)>()
+  for index, ground in footprints {
+    invariant every later: Size, start: Sums {
+      later < index or identical(with_all(start, found, later), start)
+    }
+
+    invariant every model: Model {
+      if has_totals(totals, model, band, model.shares.size) {
+        lists_sums(found, model, band, footprints[..index], areas)
+      }
+    }
+
+    add_district(edit found, index, totals, band, ground, areas)
+  }
+
+  found
+}
+
+fn findings_in(
   site: Site,
   schedule: Schedule,
   band: Band,
@@ -270,10 +362,17 @@ fn survey_band(
   areas: GateAreas,
 ) -> Findings {
   claim every model: Model {
-    if succeeds and schedule.fits(site, model) { result.are_of(model, band, cells) }
+    if succeeds and schedule.fits(site, model) {
+      result.are_of(model, band, cells, footprints, areas)
+    }
   }
 
-  findings_in(add_up_band(site, schedule, band), band, cells, footprints, areas)
+  totals = add_up_band(site, schedule, band)
+  Findings {
+    counts: totals.counts,
+    cells: cells_in(totals, band, cells),
+    districts: districts_in(totals, band, footprints, areas),
+  }
 }
 
 fn Survey.add(edit self, findings: Findings) {
@@ -286,6 +385,10 @@ fn Survey.add(edit self, findings: Findings) {
     has_taken(findings.cells, index, (old @cells)[index], @cells[index])
   }
 
+  claim @districts.size == old @districts.size and every index, sums in @districts {
+    identical(sums, with_all((old @districts)[index], findings.districts, index))
+  }
+
   @counts.add(findings.counts)
   for done, (index, totals) in findings.cells {
     invariant @cells.size == old @cells.size
@@ -296,13 +399,29 @@ fn Survey.add(edit self, findings: Findings) {
     @cells[index] = totals
   }
 
-  for (index, sums) in findings.districts { @districts[index].add(sums) }
+  for done, (index, more) in findings.districts {
+    invariant @districts.size == old @districts.size and every other, sums in @districts {
+      identical(sums, with_all((old @districts)[other], findings.districts[..done], other))
+    }
+
+    @districts[index].add(more)
+  }
 }
 
 // The survey has what the model finds in the grid's first `rays`, over all the sweeps.
-pub spec fn Survey.agrees_with(self, model: Model, cells: [Cell?], rays: Int) -> Bool {
+pub spec fn Survey.agrees_with(
+  self,
+  model: Model,
+  cells: [Cell?],
+  footprints: [Footprint],
+  rays: Int,
+) -> Bool {
   end = model.shares.size
   @cells.size == cells.size
+    and @districts.size == footprints.size
+    and (every index, ground in footprints {
+      identical(@districts[index], model.sums(ground, GateAreas(model.grid), rays))
+    })
     and (every class: Class { @counts.of(class) == model.count(class, rays, end) })
     and every index, wanted in cells {
       if wanted is some(cell) and cell.ray < rays {
@@ -318,16 +437,16 @@ pub fn add_up(site: Site, schedule: Schedule, cells: [Cell?], footprints: [Footp
   claim never uses files except [files.read]
   claim every model: Model {
     if succeeds and schedule.fits(site, model) {
-      result.agrees_with(model, cells, schedule.grid.rays)
+      result.agrees_with(model, cells, footprints, schedule.grid.rays)
     }
   }
 
   areas = GateAreas(schedule.grid)
   bands = inputs.bands(schedule.grid, cores.count())
-  all = cores.map(bands, band => survey_band(site, schedule, band, cells, footprints, areas))
+  all = cores.map(bands, band => findings_in(site, schedule, band, cells, footprints, areas))
   prove every model: Model {
     if schedule.fits(site, model) {
-      every index, band in bands { all[index].are_of(model, band, cells) }
+      every index, band in bands { all[index].are_of(model, band, cells, footprints, areas) }
     }
   }
 
@@ -342,7 +461,7 @@ pub fn add_up(site: Site, schedule: Schedule, cells: [Cell?], footprints: [Footp
   for index, findings in all {
     invariant rays == if index == 0 { 0 } else { bands[index - 1].end() }
     invariant every model: Model {
-      if schedule.fits(site, model) { found.agrees_with(model, cells, rays) }
+      if schedule.fits(site, model) { found.agrees_with(model, cells, footprints, rays) }
     }
 
     found.add(findings)

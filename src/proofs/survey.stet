@@ -80,12 +80,21 @@ spec fn lists_cells(found: [(Size, CellTotals)], model: Model, band: Band, cells
     }
 }
 
-spec fn Findings.are_of(self, model: Model, band: Band, cells: [Cell?]) -> Bool {
+spec fn Findings.are_of(
+  self,
+  model: Model,
+  band: Band,
+  cells: [Cell?],
+  footprints: [Footprint],
+  areas: GateAreas,
+) -> Bool {
   end = model.shares.size
-  lists_cells(@cells, model, band, cells) and every class: Class {
-    @counts.of(class)
-      == model.count(class, band.end(), end) - model.count(class, band.first_ray, end)
-  }
+  lists_cells(@cells, model, band, cells)
+    and lists_sums(@districts, model, band, footprints, areas)
+    and every class: Class {
+      @counts.of(class)
+        == model.count(class, band.end(), end) - model.count(class, band.first_ray, end)
+    }
 }
 
 // A cell of the survey has taken its totals from the list, if they're there.
@@ -97,4 +106,44 @@ spec fn has_taken(
 ) -> Bool {
   (identical(now, was) and every item in found { item.0 != index })
     or (now is some(totals) and any item in found { item.0 == index and identical(item.1, totals) })
+}
+
+// Adds the list's items for one district, in order.
+spec fn with_all(start: Sums, found: [(Size, Sums)], index: Int) -> Sums {
+  (owner, more) = found.last() else return start
+  was = with_all(start, found[..found.size - 1], index)
+  if owner == index { was.plus(more) } else { was }
+}
+
+// The list takes each district's sums from the band's first ray to its end.
+spec fn lists_sums(
+  found: [(Size, Sums)],
+  model: Model,
+  band: Band,
+  footprints: [Footprint],
+  areas: GateAreas,
+) -> Bool {
+  every index, ground in footprints {
+    identical(
+      with_all(model.sums(ground, areas, band.first_ray), found, index),
+      model.sums(ground, areas, band.end()),
+    )
+  }
+}
+
+proof fn empty_rays_add_nothing(
+  model: Model,
+  ground: Footprint,
+  areas: GateAreas,
+  from: Int,
+  to: Int,
+) {
+  require 0 <= from <= to, every run in ground.runs { run.ray < from or run.ray >= to }
+  decreases to - from
+  claim identical(model.sums(ground, areas, to), model.sums(ground, areas, from))
+
+  if from < to {
+    empty_rays_add_nothing(model, ground, areas, from, to - 1)
+    prove ground.runs.filter(run => run.ray == to - 1).size == 0
+  }
 }
