@@ -73,3 +73,40 @@ pub fn pairs_of(comparisons: [Comparison]) -> List<Pair> {
 
   comparisons.filter_map(comparison => if comparison is :paired(pair) { pair } else { none })
 }
+
+pub spec fn Gauge.is_wet_and_watched(
+  self,
+  above: CellTotals?,
+  period: Period,
+  settings: bias.Settings,
+) -> Bool {
+  @mm is some(mm)
+    and mm >= settings.wet_mm
+    and above is some(found)
+    and 10 * found.observed >= 9 * period.length
+}
+
+pub proof fn wet_gauges_were_watched(
+  gauges: [Gauge],
+  cells: [CellTotals?],
+  period: Period,
+  comparisons: [Comparison],
+  settings: bias.Settings,
+  end: Int,
+) {
+  require 0 <= end <= gauges.size, cells.size == gauges.size, comparisons.size == gauges.size
+  require every index, gauge in gauges {
+    identical(comparisons[index], gauge.compare(cells[index], period))
+  }
+
+  decreases end
+  claim comparisons[..end].count(
+    comparison => comparison is :paired(pair) and pair.is_wet(settings)
+  )
+    <= range_list(0, end)
+      .count(index => gauges[index].is_wet_and_watched(cells[index], period, settings))
+
+  if end > 0 {
+    wet_gauges_were_watched(gauges, cells, period, comparisons, settings, end - 1)
+  }
+}

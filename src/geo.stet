@@ -110,6 +110,8 @@ pub data Cell { ray: Size, gate: Size }
 
 // Returns none beyond the last gate.
 pub fn Polar.cell(self, grid: Grid) -> Cell? {
+  claim if result is some(cell) { cell.ray < grid.rays and cell.gate < grid.gates }
+
   gate = try (@km / grid.gate_km()).floor().to_int(0, grid.gates - 1)
   ray = (@bearing / tau * F64(grid.rays)).floor().to_int() else panic("a bearing is finite")
   Cell { ray: ray.floor_mod(grid.rays), gate }

@@ -10,6 +10,7 @@ import ./districts
 import ./footprint { Footprint }
 import ./gauges { Comparison, Gauge }
 import ./inputs { BadInput, Grounds }
+import ./model { Model }
 import ./rates
 import ./site { Site }
 import ./survey { Schedule, Survey }
@@ -61,16 +62,50 @@ fn period_between(from: Timestamp, to: Timestamp) -> Period {
 data Checked { survey: Survey, comparisons: List<Comparison>, bias: Bias }
 
 fn schedule_of(site: Site, sweeps: Sweeps, period: Period) -> Schedule {
+  claim if succeeds { result.period == period }
+
   Schedule(site, inputs.open_sweeps(sweeps), period)
 }
 
 fn check(site: Site, schedule: Schedule, readings: [Gauge], footprints: [Footprint]) -> Checked {
+  claim never uses files except [files.read]
+  claim every model: Model {
+    if succeeds and schedule.fits(site, model) {
+      gauge_cells = readings.map(gauge => gauge.cell(site.radar, schedule.grid))
+      result.survey.agrees_with(model, gauge_cells, footprints, schedule.grid.rays)
+    }
+  }
+
+  // Each gauge is compared with its own cell, and those comparisons alone decide the correction.
+  claim if succeeds {
+    result.comparisons.size == readings.size
+      and result.survey.cells.size == readings.size
+      and result.survey.districts.size == footprints.size
+      and (every index, gauge in readings {
+        identical(
+          result.comparisons[index],
+          gauge.compare(result.survey.cells[index], schedule.period),
+        )
+      })
+      and identical(result.bias, bias.judge(gauges.pairs_of(result.comparisons), site.bias))
+  }
+
+  // There's no correction unless enough gauges caught rain where the radar was watching.
+  claim if succeeds and result.bias.verdict is :steady(_) {
+    site.bias.least_wet_gauges <= range_list(0, readings.size).count(index => {
+      readings[index].is_wet_and_watched(result.survey.cells[index], schedule.period, site.bias)
+    })
+  }
+
   cells = readings.map(gauge => gauge.cell(site.radar, schedule.grid))
   found = survey.add_up(site, schedule, cells, footprints)
   comparisons = List.filled_by(readings.size, index => {
     readings[index].compare(found.cells[index], schedule.period)
   })
 
+  proof gauges.wet_gauges_were_watched(
+    readings, found.cells, schedule.period, comparisons, site.bias, readings.size,
+  )
   Checked { bias: bias.judge(gauges.pairs_of(comparisons), site.bias), survey: found, comparisons }
 }
 
@@ -87,6 +122,8 @@ fn read_any_gauges(given: cli.File?) -> List<Gauge> {
 // first sweep's grid. There are no grounds if that was wrong, or if their file has to be read
 // whole.
 fn prepare(site: Site, sweeps: Sweeps, period: Period, file: cli.File) -> (Schedule, Grounds?) {
+  claim if succeeds { result.0.period == period }
+
   guess = inputs.open_sweep(sweeps[0]).header.grid
   (grounds, schedule) = tasks.all(
     () => inputs.measure_as_read(file, site.radar, guess) catch _ { none },
@@ -101,6 +138,21 @@ fn prepare(site: Site, sweeps: Sweeps, period: Period, file: cli.File) -> (Sched
 }
 
 fn print_totals(sweeps: Sweeps, options: TotalsOptions) {
+  // The table has each district's own sums, and the correction that the gauges gave.
+  claim before tables.district_totals(_, shown, correction) {
+    any check(_, used, _, grounds_used) returned made {
+      identical(correction, made.bias)
+        and shown.size == grounds_used.size
+        and made.survey.districts.size == shown.size
+        and every index, ground in grounds_used {
+          identical(
+            some(shown[index]),
+            districts.rainfall(ground.km2, made.survey.districts[index], used.period),
+          )
+        }
+    }
+  }
+
   period = period_between(options.from, options.to)
   site = inputs.read_site(options.site)
   (schedule, early) = prepare(site, sweeps, period, options.districts) catch e {

@@ -435,6 +435,10 @@ pub spec fn Survey.agrees_with(
 // Each core holds the totals of one band at a time, so memory doesn't grow with the grid.
 pub fn add_up(site: Site, schedule: Schedule, cells: [Cell?], footprints: [Footprint]) -> Survey {
   claim never uses files except [files.read]
+  claim if succeeds {
+    result.cells.size == cells.size and result.districts.size == footprints.size
+  }
+
   claim every model: Model {
     if succeeds and schedule.fits(site, model) {
       result.agrees_with(model, cells, footprints, schedule.grid.rays)
