@@ -1,4 +1,6 @@
 // Turns classified echoes into rain rates, by the forecasters' own power laws.
+part proofs/rates
+
 import json { Json }
 import ./classes { Class, stretch }
 import ./sweep { Echo, Ray }
@@ -34,9 +36,10 @@ pub type Formula = round_drops | flat_drops | hail
 // takes two multiplications and one power of 2.
 data Line { start: F32, per_strength: F32, per_flatness: F32 }
 
+// Ten times as much is 1,000 hundredths of a decibel more.
+const per_unit = F64(10).log2() / 1000.0
+
 fn Line.new(a: F64, b: F64, c: F64) -> Line {
-  // Ten times as much is 1,000 hundredths of a decibel more.
-  per_unit = F64(10).log2() / 1000.0
   Line { start: F32(a.log2()), per_strength: F32(b * per_unit), per_flatness: F32(c * per_unit) }
 }
 
@@ -87,8 +90,9 @@ pub fn Converter.formula(self, class: Class, echo: Echo) -> Formula? {
   if class is :hail { :hail } else if @is_flat(echo) { :flat_drops } else { :round_drops }
 }
 
-// Within 3 parts in a million, for x from -126 to 127.
-inline fn power_of_two(x: F32) -> F32 {
+// Within 3 parts in a million, for x from -126 to 127. test/every_exponent.stet tries each x
+// that a rate can have.
+pub inline fn power_of_two(x: F32) -> F32 {
   // Adding 1.5 * 2^23 rounds x to a whole number, in the lowest bits. 127 is an exponent's bias.
   rounder: F32 = 12_582_912.0 + 127.0
   rounded = x + rounder
@@ -163,4 +167,63 @@ pub simd fn Converter.convert(self, ray: Ray, classes: [Class], edit rates: [F32
 
     start = end
   }
+}
+
+// The base-2 logarithm of a * Z^b * Zdr^c, for an echo in hundredths of a decibel.
+spec fn log_of_law(log_a: F64, b: F64, c: F64, strength: i16, flatness: i16) -> F64 {
+  log_a + (b * F64(strength) + c * F64(flatness)) / 1000.0 * 3.321_928_094_887_362
+}
+
+// `a` is from 0.000001 to 10, so its logarithm is in this range. The prover can't follow `log2`.
+spec fn has_usual_log(a: F64) -> Bool { -19.94 <= a.log2() <= 3.33 }
+
+// Raising 2 to an exponent that's this close is less than 0.0014% out.
+spec fn is_close(exponent: F32, exact: F64) -> Bool {
+  (F64(exponent) - exact).abs() <= 0.000_02 and exponent.abs() <= 64.0
+}
+
+// Rain takes the law for its kind of drops, with any coefficients that a site may have.
+pub proof fn rain_exponents_are_close(formulas: Formulas, echo: Echo) {
+  spec (round, flat) = (formulas.round_drops, formulas.flat_drops)
+  spec converter = Converter(formulas)
+  spec is_flat = echo.strength >= flat.from_dbz.units and echo.flatness >= flat.from_db.units
+
+  require classes.class_of(echo) is :rain, has_usual_log(round.a), has_usual_log(flat.a)
+
+  claim identical(converter.rate(:rain, echo), power_of_two(converter.rain_exponent(echo, is_flat)))
+  claim if is_flat {
+    is_close(
+      converter.rain_exponent(echo, true),
+      log_of_law(flat.a.log2(), flat.b, flat.c, echo.strength, echo.flatness),
+    )
+  } else {
+    is_close(
+      converter.rain_exponent(echo, false),
+      log_of_law(round.a.log2(), round.b, 0.0, echo.strength, 0),
+    )
+  }
+
+  round_line_is_close(converter.round_drops, round.a.log2(), round.b, echo.strength)
+  flat_line_is_close(
+    converter.flat_drops,
+    flat.a.log2(),
+    flat.b,
+    flat.c,
+    echo.strength,
+    echo.flatness,
+  )
+}
+
+pub proof fn hail_exponents_are_close(formulas: Formulas, hail: Hail, echo: Echo) {
+  spec converter = Converter(formulas)
+  spec capped = i16(min(echo.strength, hail.cap_dbz.units))
+
+  require classes.class_of(echo) is :hail,
+    identical(formulas.hail, some(hail)),
+    has_usual_log(hail.a)
+
+  claim identical(converter.rate(:hail, echo), power_of_two(converter.hail_exponent(echo)))
+  claim is_close(converter.hail_exponent(echo), log_of_law(hail.a.log2(), hail.b, 0.0, capped, 0))
+
+  round_line_is_close(converter.hail, hail.a.log2(), hail.b, capped)
 }

@@ -80,6 +80,10 @@ test "one echo in a ray of clear air gets its rate" {
   }
 }
 
+test "every scale has a logarithm in the range that the proofs of the exponents take" (a: Scale) {
+  for scale in [a, 0.000_001, 10.0] { expect -19.94 <= scale.log2() <= 3.33 }
+}
+
 test "a law that wasn't turned round is refused" {
   text = json.encode(formulas)
   expect json.try_decode<Formulas>(text) == formulas
