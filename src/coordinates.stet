@@ -14,7 +14,7 @@ pub fn read(text: [u8], start: Size) -> Coordinates? {
   third = try after('[', text, try after('[', text, try after('[', text, start)))
   is_multi = after('[', text, third) is not none
   end = try if is_multi {
-    read_list(text, start, at => read_rings(text, at, edit boundary))
+    read_polygons(text, start, edit boundary)
   } else {
     read_rings(text, start, edit boundary)
   }
@@ -26,28 +26,45 @@ simd fn brackets_in(text: [u8]) -> Size { text.count(byte => byte == '[') }
 
 // Each of the functions below returns the place after what it has read.
 
-fn read_rings(text: [u8], start: Size, edit boundary: Boundary) -> Size? {
-  read_list(text, start, ring => {
-    // If the positions aren't usual, trying the quick way at each would only slow them.
-    var next_try = ring
-    end = read_list(text, ring, at => {
-      closed = try read_position(text, at, edit boundary)
-      if closed < next_try { return closed }
-      farther = usual_positions.read(text, closed, edit boundary)
-      if farther == closed { next_try = closed + 1024 }
-      farther
-    })
+fn read_polygons(text: [u8], start: Size, edit boundary: Boundary) -> Size? {
+  proved require boundary.longitudes.size == boundary.latitudes.size
 
-    boundary.ring_ends.push(boundary.longitudes.size)
-    end
-  })
-}
-
-inline fn read_list(text: [u8], start: Size, read_item: fn(Size) -> Size?) -> Size? {
   var at = try after('[', text, start)
   loop {
-    end = try read_item(at)
+    end = try read_rings(text, at, edit boundary)
     at = after(',', text, end) else return after(']', text, end)
+  }
+}
+
+fn read_rings(text: [u8], start: Size, edit boundary: Boundary) -> Size? {
+  proved require boundary.longitudes.size == boundary.latitudes.size
+  claim boundary.longitudes.size == boundary.latitudes.size
+
+  var at = try after('[', text, start)
+  loop {
+    end = try read_ring(text, at, edit boundary)
+    at = after(',', text, end) else return after(']', text, end)
+  }
+}
+
+fn read_ring(text: [u8], start: Size, edit boundary: Boundary) -> Size? {
+  proved require boundary.longitudes.size == boundary.latitudes.size
+  claim boundary.longitudes.size == boundary.latitudes.size
+
+  // If the positions aren't usual, trying the quick way at each would only slow them.
+  var at = try after('[', text, start), next_try = start
+  loop {
+    closed = try read_position(text, at, edit boundary)
+    var end = closed
+    if closed >= next_try {
+      end = usual_positions.read(text, closed, edit boundary)
+      if end == closed { next_try = closed + 1024 }
+    }
+
+    at = after(',', text, end) else {
+      boundary.ring_ends.push(boundary.longitudes.size)
+      return after(']', text, end)
+    }
   }
 }
 
