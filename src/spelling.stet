@@ -125,3 +125,60 @@ pub spec fn has_run(was: Boundary, now: Boundary, text: [u8], start: Int, end: I
       is_in_run(text, start, index - had, now.longitudes[index], now.latitudes[index])
     }
 }
+
+// The first position of the ring, the polygon or the multipolygon at `start`, by how deep it lies.
+pub spec fn opened(text: [u8], start: Int?, depth: Int) -> Int? {
+  if depth <= 0 { start } else { opened(text, after('[', text, start), depth - 1) }
+}
+
+// The place after that many closing brackets.
+pub spec fn closed(text: [u8], start: Int?, depth: Int) -> Int? {
+  if depth <= 0 { start } else { after(']', text, closed(text, start, depth - 1)) }
+}
+
+// The position after the one that ends here: in the same ring, the next ring or the next polygon.
+pub spec fn next_position(text: [u8], end: Int?) -> Int? {
+  opaque
+
+  after(',', text, end)
+    else opened(text, after(',', text, closed(text, end, 1)), 1)
+    else opened(text, after(',', text, closed(text, end, 2)), 2)
+}
+
+// Where a corner is, counted from 0 at `first`.
+pub spec fn corner(text: [u8], first: Int, index: Int) -> Int? {
+  if index <= 0 {
+    first
+  } else {
+    next_position(text, position_end(text, corner(text, first, index - 1)))
+  }
+}
+
+pub spec fn corners_end(text: [u8], first: Int, count: Int) -> Int? {
+  if count <= 0 { none } else { position_end(text, corner(text, first, count - 1)) }
+}
+
+// A ring ends at each of the first corners that has no comma after it.
+pub spec fn ring_ends(text: [u8], first: Int, count: Int) -> [Int] {
+  if count <= 0 { return [] }
+  earlier = ring_ends(text, first, count - 1)
+  if after(',', text, corners_end(text, first, count)) is none {
+    earlier + [count]
+  } else {
+    earlier
+  }
+}
+
+// The boundary's corners are the text's, from `first` on and in order.
+pub spec fn has_corners(boundary: Boundary, text: [u8], first: Int) -> Bool {
+  boundary.longitudes.size == boundary.latitudes.size
+    and every index, longitude in boundary.longitudes {
+      is_position(text, corner(text, first, index), longitude, boundary.latitudes[index])
+    }
+}
+
+// So are its rings.
+pub spec fn has_rings(boundary: Boundary, text: [u8], first: Int) -> Bool {
+  has_corners(boundary, text, first)
+    and boundary.ring_ends == ring_ends(text, first, boundary.longitudes.size)
+}
