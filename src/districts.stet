@@ -53,6 +53,12 @@ pub fn parse_feature(text: [u8]) -> District? {
 
 // The library still checks all the rest of the feature, with [] in place of its coordinates.
 fn parse_feature_quickly(text: [u8]) -> District? {
+  claim if result is some(district) {
+    find_coordinates(text) is some(start)
+      and coordinates.read(text, start) is some(found)
+      and identical(district.boundary, found.boundary)
+  }
+
   start = try find_coordinates(text)
   found = try coordinates.read(text, start)
   rest = try concat([text[..start], "[]", text[found.end..]]).into_text()

@@ -14,12 +14,22 @@ pub type Splitter {
   depth: Int = 0,
   is_in_string: Bool = false,
 }
+  claim @kept <= @at and @kept <= @filled <= @buffer.size
+
+// The text that has arrived, and is neither in `rest` nor in a part yet.
+spec fn Splitter.pending(self) -> [u8] { @buffer[@kept..@filled] }
 
 pub fn Splitter.new() -> Splitter { Splitter {} }
 
 // Adds up to `size` more bytes of the text, and returns how many. `read` writes them and counts
 // them.
 pub fn Splitter.fill<E>(edit self, size: Size, read: fn(edit [u8]) -> Int fails E) -> Int {
+  claim @rest == old @rest and @parts == old @parts
+  claim if succeeds {
+    (old self).pending().is_prefix_of(@pending())
+      and @pending().size == (old self).pending().size + result
+  }
+
   if @kept > 0 {
     @buffer.copy_items(@kept, 0, @filled - @kept)
     (@kept, @at, @filled) = (0, @at - @kept, @filled - @kept)
@@ -27,6 +37,7 @@ pub fn Splitter.fill<E>(edit self, size: Size, read: fn(edit [u8]) -> Int fails 
 
   @buffer.grow_to(@filled + size, 0)
   count = read(edit @buffer[@filled..@filled + size])
+  if not 0 <= count <= size { panic("a read fits its room") }
   @filled += count
   count
 }
@@ -36,7 +47,21 @@ const string_stops = ascii_set(`"\`)
 
 // Returns the next object, or none if that needs more of the text.
 pub fn Splitter.next_part(edit self) -> List<u8>? {
+  // No byte is lost, changed or repeated, and a part's number takes its place.
+  spec text = old @rest + (old self).pending()
+  claim if result is some(part) {
+    start = text.size - @pending().size - part.size
+    start >= 0
+      and text[start..] == part + @pending()
+      and @rest == text[..start] + "\{\"part\": {old @parts}}"
+      and @parts == old @parts + 1
+  } else {
+    @rest + @pending() == text and @parts == old @parts
+  }
+
   while @at < @filled {
+    invariant @rest + @pending() == text and @parts == old @parts
+
     unread = @buffer[@at..@filled]
     @at += if @is_in_string {
       unread.find_in_or_end(string_stops)
@@ -63,11 +88,18 @@ pub fn Splitter.next_part(edit self) -> List<u8>? {
 }
 
 fn Splitter.keep_as_rest(edit self, end: Size) {
+  proved require @kept <= end <= min(@at, @filled)
+  claim @rest + @pending() == old @rest + (old self).pending()
+
   @rest.extend(@buffer[@kept..end])
   @kept = end
 }
 
 fn Splitter.cut_part(edit self) -> List<u8> {
+  proved require @at <= @filled
+  claim result + @pending() == (old self).pending()
+  claim @rest == old @rest + "\{\"part\": {old @parts}}" and @parts == old @parts + 1
+
   part = copy @buffer[@kept..@at]
   @rest.extend("\{\"part\": {@parts}}")
   (@parts, @kept) = (@parts + 1, @at)
