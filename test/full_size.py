@@ -1,6 +1,8 @@
 #!/usr/bin/env python3
 """Runs the built program, whose loops use real vector instructions, on sweeps of full size."""
 import csv
+import json
+import math
 import os
 import random
 import resource
@@ -9,8 +11,8 @@ import subprocess
 
 EXAMPLE = os.path.join(os.path.dirname(os.path.abspath(__file__)), "..", "example")
 SITE = ["--site", os.path.join(EXAMPLE, "site.json")]
-TOTALS = [*SITE, "--districts", os.path.join(EXAMPLE, "districts.geojson")]
-TOTALS += ["--from", "1970-01-01T00:00:00Z", "--to", "1970-01-01T02:00:00Z"]
+PERIOD = ["--from", "1970-01-01T00:00:00Z", "--to", "1970-01-01T02:00:00Z"]
+TOTALS = [*SITE, *PERIOD, "--districts", os.path.join(EXAMPLE, "districts.geojson")]
 
 # As in README.md, in the file's units, and in the order in which they win a tie.
 PROFILES = [
@@ -110,7 +112,39 @@ def check_more_sweeps_than_descriptors():
     assert limited == run("totals", *TOTALS, *files)
 
 
+def ragged_ring(noise, longitude, latitude, size):
+    corners, places = noise.choice([3, 40, 3000]), noise.choice([[4], [8], [3, 6, 8, 8, 8, 9, 15]])
+    ring = []
+    for index in range(corners):
+        angle, reach = math.tau * index / corners, size * noise.uniform(0.7, 1)
+        position = [longitude + reach * math.sin(angle), latitude + reach * math.cos(angle)]
+        height = [12.5] * (noise.random() < 0.002)
+        ring.append([round(degrees, noise.choice(places)) for degrees in position] + height)
+    return ring
+
+
+def check_quick_districts():
+    """A file goes through the quick readers, and a pipe through the JSON library alone."""
+    noise = random.Random(2)
+    files = write_sweeps([random_ray(noise) for _ in range(90)], 25000, 24)
+    features = []
+    for index in range(40):
+        places = [(noise.uniform(72, 74), noise.uniform(18, 20)) for _ in range(noise.choice([1, 1, 3]))]
+        polygons = [[ragged_ring(noise, *place, size) for size in [0.4, 0.1]] for place in places]
+        kind, coordinates = ("Polygon", polygons[0]) if len(polygons) == 1 else ("MultiPolygon", polygons)
+        properties = {"name": f'{{"{index}\\', "coordinates": [[[1.5, 2.5]]]}
+        features.append({"properties": properties, "geometry": {"type": kind, "coordinates": coordinates}})
+    for style in [{}, {"separators": (",", ":")}, {"indent": 1}]:
+        text = json.dumps({"crs": {"type": "name"}, "features": features}, **style)
+        with open("districts.geojson", "w") as file:
+            file.write(text)
+        quick = run("totals", *SITE, *PERIOD, "--districts", "districts.geojson", *files)
+        assert len(quick) == 40
+        assert quick == run("totals", *SITE, *PERIOD, "--districts", "/dev/stdin", *files, input=text)
+
+
 check_every_cell()
+check_quick_districts()
 check_more_sweeps_than_descriptors()
 check_steady_rain(rays=65535, gates=2, gate_cm=3000000)
 check_steady_rain(rays=2, gates=65535, gate_cm=100)
