@@ -1,6 +1,8 @@
 // Gives each cell its class, by scoring its echo against what rain, hail and clutter look like.
 must not panic
 
+part proofs/classes
+
 import masks { bitmask_x32 }
 import ./sweep { Echo, Echoes, Ray, not_measured }
 

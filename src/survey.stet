@@ -445,6 +445,10 @@ pub fn add_up(site: Site, schedule: Schedule, cells: [Cell?], footprints: [Footp
     }
   }
 
+  claim if succeeds {
+    result.sweeps == schedule.shares.count(seconds => seconds > 0)
+  }
+
   areas = GateAreas(schedule.grid)
   bands = inputs.bands(schedule.grid, cores.count())
   all = cores.map(bands, band => findings_in(site, schedule, band, cells, footprints, areas))

@@ -37,6 +37,7 @@ pub fn read_header(bytes: [u8], file_size: Size) -> Header {
       and result.grid.rays == little_endian(bytes[4..6])
       and result.grid.gates == little_endian(bytes[6..8])
       and result.grid.gate_cm == little_endian(bytes[8..12])
+      and result.time.seconds() == Int.wrap(bytes.load_le64(12))
   }
 
   // No memory is ever set aside for cells that the file doesn't have.
