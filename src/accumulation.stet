@@ -141,6 +141,7 @@ pub inline fn BandTotals.cell(self, ray: Size, gate: Size) -> CellTotals {
   claim never panics
   claim result.observed + result.set_aside <= @elapsed
 
+  // The layout has a block for this cell.
   proof place_of(@batches, @gates, @open_gates, ray, gate)
   number = ray * @gates.ceil_div(32) + gate / 32
   (batch, block, lane) = (number / 64, number % 64, gate % 32)
@@ -185,11 +186,6 @@ pub fn BandTotals.add(edit self, converter: Converter, rays: Rays, seconds: Seco
 
   claim @counts.total() == (old @counts).total() + @open_gates.size * @gates by {
     each_cell_has_one_class(rays, @open_gates)
-    batches_are_the_band(@batches, rays, @open_gates, :rain)
-    batches_are_the_band(@batches, rays, @open_gates, :hail)
-    batches_are_the_band(@batches, rays, @open_gates, :clutter)
-    batches_are_the_band(@batches, rays, @open_gates, :dry)
-    batches_are_the_band(@batches, rays, @open_gates, :unseen)
   }
 
   // A cell's time is observed, or set aside, or else left unseen.
@@ -241,13 +237,10 @@ pub fn BandTotals.add(edit self, converter: Converter, rays: Rays, seconds: Seco
       )
     }
 
+    // The counts so far are those of the blocks before this batch.
     invariant every class: Class {
       @counts.of(class)
         == (old @counts).of(class) + count_in_blocks(@batches, rays, class, 64 * index)
-    }
-
-    invariant every left in index..@batches.size {
-      @missed[left] == (old @missed)[left] and identical(@mm[left], (old @mm)[left])
     }
 
     counts =
@@ -346,8 +339,6 @@ simd fn sift(converter: Converter, rays: Rays, batch: Batch, edit found: Found) 
   spec all = found
   for block in 0..64 { found.dry[block] &= batch.open[block] }
   for block in 0..64 { found.rain[block] &= batch.open[block] }
-  prove every block in 0..64 { found.dry[block] == all.dry[block] & batch.open[block] }
-  prove every block in 0..64 { found.rain[block] == all.rain[block] & batch.open[block] }
   prove every block in 0..64 {
     batch.marks(rays, block, :dry, found.dry[block])
       and batch.marks_flat(converter, rays, block, found.flat[block])
@@ -409,7 +400,6 @@ simd fn score(
   each_block(blocks, block => {
     invariant 0 <= counted <= block <= 64
       and every other in counted..block { not has_bit(blocks, other) }
-    invariant counts.rain == 0 and counts.dry == 0
     invariant counts.hail == batch.count(rays, :hail, counted)
       and counts.clutter == batch.count(rays, :clutter, counted)
       and counts.unseen == batch.count(rays, :unseen, counted)

@@ -29,8 +29,6 @@ pub fn read(text: [u8], start: Size) -> Coordinates? {
   boundary.reserve(brackets_in(text[start..]))
   third = try after('[', text, try after('[', text, try after('[', text, start)))
   is_multi = after('[', text, third) is not none
-  spec first = spelling.opened(text, start, if is_multi { 3 } else { 2 }) else 0
-  prove is_before(boundary, text, first, spelling.opened(text, start, if is_multi { 3 } else { 2 }))
   end = try if is_multi {
     read_polygons(text, start, edit boundary)
   } else {
@@ -55,7 +53,6 @@ fn read_polygons(text: [u8], start: Size, edit boundary: Boundary) -> Size? {
 
   var at = try after('[', text, start)
   loop {
-    invariant boundary.longitudes.size == boundary.latitudes.size
     invariant every first: Int {
       if is_before(old boundary, text, first, spelling.opened(text, start, 3)) {
         is_before(boundary, text, first, spelling.opened(text, at, 2))
@@ -87,7 +84,6 @@ fn read_rings(text: [u8], start: Size, edit boundary: Boundary) -> Size? {
 
   var at = try after('[', text, start)
   loop {
-    invariant boundary.longitudes.size == boundary.latitudes.size
     invariant every first: Int {
       if is_before(old boundary, text, first, spelling.opened(text, start, 2)) {
         is_before(boundary, text, first, spelling.opened(text, at, 1))
@@ -120,7 +116,6 @@ fn read_ring(text: [u8], start: Size, edit boundary: Boundary) -> Size? {
   // If the positions aren't usual, trying the quick way at each would only slow them.
   var at = try after('[', text, start), next_try = start
   loop {
-    invariant boundary.longitudes.size == boundary.latitudes.size
     invariant every first: Int {
       if is_before(old boundary, text, first, spelling.opened(text, start, 1)) {
         is_before(boundary, text, first, at)

@@ -32,22 +32,6 @@ pub fn Counts.add(edit self, other: Counts) {
   @unseen += other.unseen
 }
 
-pub proof fn each_gate_has_one_class(end: Int, class_of: fn(Int) -> Class) {
-  spec gates = range_list(0, end)
-
-  require end >= 0
-  decreases end
-
-  claim gates.count(gate => class_of(gate) == :rain)
-      + gates.count(gate => class_of(gate) == :hail)
-      + gates.count(gate => class_of(gate) == :clutter)
-      + gates.count(gate => class_of(gate) == :dry)
-      + gates.count(gate => class_of(gate) == :unseen)
-    == end
-
-  if end > 0 { each_gate_has_one_class(end - 1, class_of) }
-}
-
 // Counts one ray, which is short enough for 16-bit lanes.
 pub simd fn of_ray(ray: [Class]) -> Counts {
   require ray.size <= 65_535

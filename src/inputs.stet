@@ -191,13 +191,6 @@ proof fn bytes_are_echoes(band: Band, bytes: [u8], contents: [u8], grid: Grid) {
   require size <= bytes.size, at + size <= contents.size, bytes[..size] == contents[at..at + size]
 
   claim band.is_copied(bytes, contents, grid)
-
-  prove every ray in 0..band.rays, gate in 0..grid.gates {
-    sweep.echo_at(bytes, grid.gates, 6 * grid.gates * ray + 2 * gate)
-      == sweep.echo_in_file(contents, grid, band.first_ray + ray, gate)
-  } by {
-    sweep.echo_is_copied(bytes, contents, at, size, grid.gates, 6 * grid.gates * ray + 2 * gate)
-  }
 }
 
 // Returns where the band's rays begin in `buffer`, which is for reuse.

@@ -3,7 +3,6 @@
 import ./accumulation { CellTotals, is_observed, is_set_aside, mm_after }
 import ./blockage { Sector }
 import ./classes { Class }
-import ./counts
 import ./districts { Sums }
 import ./footprint { Footprint, GateAreas, Run }
 import ./rates { Converter }
@@ -123,9 +122,6 @@ pub proof fn hidden_cells_are_unseen(
   claim every index in 0..end { model.class(index, ray, gate) is :unseen }
   claim model.totals(ray, gate, end).are(CellTotals { mm: 0.0, observed: 0, set_aside: 0 })
 
-  prove 0 <= ray < model.grid.rays
-  prove model.open_gates(ray) * model.grid.gate_cm <= meters * 100
-  prove gate >= model.open_gates(ray)
   if end > 0 {
     hidden_cells_are_unseen(model, sector, bearing, meters, end - 1)
   }
@@ -183,8 +179,5 @@ proof fn counts_total_a_sweep(model: Model, index: Int, rays: Int) {
       + model.count_in(index, :unseen, rays)
     == rays * model.grid.gates
 
-  if rays > 0 {
-    counts_total_a_sweep(model, index, rays - 1)
-    counts.each_gate_has_one_class(model.grid.gates, gate => model.class(index, rays - 1, gate))
-  }
+  if rays > 0 { counts_total_a_sweep(model, index, rays - 1) }
 }

@@ -60,8 +60,6 @@ pub fn Splitter.next_part(edit self) -> List<u8>? {
   }
 
   while @at < @filled {
-    invariant @rest + @pending() == text and @parts == old @parts
-
     unread = @buffer[@at..@filled]
     @at += if @is_in_string {
       unread.find_in_or_end(string_stops)

@@ -59,9 +59,6 @@ pub fn each_classified_ray<E>(site: Site, file: SweepFile, visit: fn(u16, Ray, [
     rays = Rays(grid.gates, buffer[start..])
     for index in 0..band.rays {
       invariant pass_on.calls.size == band.first_ray + index
-      invariant every contents: List<u8> {
-        if file.holds(contents) { band.is_copied(rays.bytes, contents, grid) }
-      }
 
       (number, ray) = (band.first_ray + u16(index), rays.ray(u16(index)))
       classes.classify(ray, blockage.open_gates(site.blocked, grid, number), edit row)
@@ -108,7 +105,6 @@ pub fn Schedule.new(site: Site, take files: List<SweepFile>, period: Period) -> 
   // allow(slow-guard): the order is tested once in a run.
   shares = timeline.shares(times, period, site.sweep_holds_seconds)
   for index, file in in_order {
-    invariant every done in 1..index { times[done - 1] < times[done] }
     invariant every done in 0..index {
       shares[done] == 0 or (first is not none and in_order[done].header.grid == grid)
     }
@@ -138,19 +134,6 @@ pub spec fn Schedule.fits(self, site: Site, model: Model) -> Bool {
     and model.shares == @shares
     and model.sweeps.size == @files.size
     and every index, file in @files { file.holds(model.sweeps[index]) }
-}
-
-// The band's totals are the model's, over the sweeps before `end`.
-spec fn has_totals(totals: BandTotals, model: Model, band: Band, end: Int) -> Bool {
-  totals.gates == model.grid.gates
-    and are_open_gates(model, band, totals.open_gates)
-    and (every ray in 0..band.rays, gate in 0..totals.gates {
-      model.totals(band.first_ray + ray, gate, end).are(totals.cell(ray, gate))
-    })
-    and every class: Class {
-      totals.counts.of(class)
-        == model.count(class, band.end(), end) - model.count(class, band.first_ray, end)
-    }
 }
 
 // Takes one band through every sweep, so its totals never leave the cache. Each cell's sum is in
@@ -218,12 +201,6 @@ fn cells_in(totals: BandTotals, band: Band, cells: [Cell?]) -> List<(Size, CellT
   (from, to) = (Int(band.first_ray), band.first_ray + band.rays)
   var found = List<(Size, CellTotals)>()
   for index, wanted in cells {
-    invariant every model: Model {
-      if has_totals(totals, model, band, model.shares.size) {
-        lists_cells(found, model, band, cells[..index])
-      }
-    }
-
     if wanted is some(cell) and from <= cell.ray < to {
       found.push((index, totals.cell(cell.ray - from, cell.gate)))
     }
@@ -250,6 +227,7 @@ inline fn sums_in(
   runs = ground.runs_in(ray)
   var sums = Sums {}
   for index, run in runs {
+    // The sums are the model's for the runs so far, and then for this one's gates so far.
     invariant every model: Model {
       if has_totals(totals, model, band, model.shares.size) {
         identical(sums, model.sums_of(ground, areas, runs[..index]))
@@ -257,7 +235,6 @@ inline fn sums_in(
     }
 
     spec before = sums
-    prove run.ray == ray and runs[..index + 1][..index] == runs[..index]
     for gate in Int(run.from)..run.to {
       invariant every model: Model {
         if has_totals(totals, model, band, model.shares.size) {
@@ -307,10 +284,6 @@ fn add_district(
   }
 
   for ray in from..to {
-    invariant every other: Size, start: Sums {
-      other == index or identical(with_all(start, found, other), with_all(start, old found, other))
-    }
-
     invariant every model: Model, start: Sums {
       if has_totals(totals, model, band, model.shares.size)
           and identical(with_all(start, old found, index), model.sums(ground, areas, from)) {
@@ -390,22 +363,8 @@ fn Survey.add(edit self, findings: Findings) {
   }
 
   @counts.add(findings.counts)
-  for done, (index, totals) in findings.cells {
-    invariant @cells.size == old @cells.size
-    invariant every other in 0..@cells.size {
-      has_taken(findings.cells[..done], other, (old @cells)[other], @cells[other])
-    }
-
-    @cells[index] = totals
-  }
-
-  for done, (index, more) in findings.districts {
-    invariant @districts.size == old @districts.size and every other, sums in @districts {
-      identical(sums, with_all((old @districts)[other], findings.districts[..done], other))
-    }
-
-    @districts[index].add(more)
-  }
+  for (index, totals) in findings.cells { @cells[index] = totals }
+  for (index, more) in findings.districts { @districts[index].add(more) }
 }
 
 // The survey has what the model finds in the grid's first `rays`, over all the sweeps.
@@ -432,7 +391,7 @@ pub spec fn Survey.agrees_with(
     }
 }
 
-// Each core holds the totals of one band at a time, so memory doesn't grow with the grid.
+// Each core holds the totals of one band at a time, and only their findings are kept.
 pub fn add_up(site: Site, schedule: Schedule, cells: [Cell?], footprints: [Footprint]) -> Survey {
   claim never uses files except [files.read]
   claim if succeeds {

@@ -85,22 +85,6 @@ pub spec fn echo_in_file(contents: [u8], grid: Grid, ray: Int, gate: Int) -> Ech
   echo_at(contents, grid.gates, 20 + 6 * grid.gates * ray + 2 * gate)
 }
 
-// An echo is the same in a copy of some of the bytes.
-pub proof fn echo_is_copied(
-  bytes: [u8],
-  contents: [u8],
-  from: Int,
-  size: Int,
-  gates: Int,
-  at: Int,
-) {
-  require 0 <= from, 0 <= at, 0 <= gates, at + 4 * gates + 2 <= size
-  require size <= bytes.size,
-    from + size <= contents.size,
-    bytes[..size] == contents[from..from + size]
-  claim echo_at(bytes, gates, at) == echo_at(contents, gates, from + at)
-}
-
 // One ray's three rows of measurements, as they are in the file.
 pub type Ray { pub readonly gates: GateCount, pub readonly bytes: [u8] }
   where bytes.size == 6 * gates
@@ -129,7 +113,6 @@ inline fn measurement(bytes: [u8], index: Size) -> i16 {
   require 2 * index + 2 <= bytes.size
   claim result == stored(bytes, 2 * index)
 
-  proof loads_16(bytes, 2 * index)
   i16.wrap(bytes.load_le16(2 * index) ^ 0x8000)
 }
 

@@ -75,7 +75,6 @@ pub fn shares(times: [Int], period: Period, longest: Seconds) -> List<Seconds> {
   var shares = List<Seconds>()
   for index, time in times {
     invariant shares.sum() <= max(min(times.get(index) else end, end) - period.from, 0)
-    invariant every done, share in shares { share == share_of(times, done, period, longest) }
 
     proof seconds_between(times, index, longest, period.from, end)
     next = times.get(index + 1) else end

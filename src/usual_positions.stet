@@ -74,15 +74,9 @@ pub simd fn read(text: [u8], start: Size, edit boundary: Boundary) -> Size {
     positions = max(min(usual, found) - 1, 0) / 2
     spec was = boundary
     spec (had, done) = (was.longitudes.size, was.longitudes.size - old boundary.longitudes.size)
-    prove are_usual(text, points.at, ends, numbers, min(usual, found))
     proof pairs_are_a_run(text, start, done, points.at, ends, numbers, positions)
     for pair in 0..positions { boundary.longitudes.push(numbers[2 * pair]) }
     for pair in 0..positions { boundary.latitudes.push(numbers[2 * pair + 1]) }
-    prove boundary.longitudes.size == had + positions and boundary.latitudes.size == had + positions
-    prove every index in 0..had {
-      identical(boundary.longitudes[index], was.longitudes[index])
-        and identical(boundary.latitudes[index], was.latitudes[index])
-    }
 
     prove every index in had..had + positions {
       identical(boundary.longitudes[index], numbers[2 * (index - had)])
@@ -105,13 +99,13 @@ inline fn find_points(text: [u8], start: Size, edit points: Points) -> Size {
 
   var count: Size = 0
   for at in start..text.size - 72 by 64 {
+    // A point that's missed only makes the next number look unusual, so this needn't say "all".
     invariant count <= 64 and every index in 0..count { points.is_of(text, index) }
 
     bytes = text[at - 8..at + 73]
     var left = masks.bitmask_x64(k => bytes[8 + k] == '.')
     if left == 0 { break }
     while left != 0 {
-      invariant count <= 64 and every index in 0..count { points.is_of(text, index) }
       invariant every k in 0..64 {
         if has_bit(left, k) { bytes[8 + k] == '.' }
       }
@@ -122,7 +116,6 @@ inline fn find_points(text: [u8], start: Size, edit points: Points) -> Size {
       points.at[count] = at + point
       points.before[count] = bytes.load_le64(point)
       points.after[count] = bytes.load_le64(point + 9)
-      proof loads_word(bytes, point)
       proof loads_word(bytes, point + 9)
       prove points.is_of(text, count)
       count += 1
@@ -168,7 +161,6 @@ inline fn eight_places(bytes: u64) -> (u64, u64) {
   others = above_nine(bytes ^ zeros)
   kept = (others -% 1) & ~others
   places = ((kept & 0x0101_0101_0101_0101) *% 0x0101_0101_0101_0101) >> 56
-  prove places <= 8 and are_digits(bytes, 0, Int(places)) by bits
   prove every index in 0..8 {
     byte_of((bytes ^ zeros) & kept, index) == digit_of(bytes, index, 0, Int(places))
   } by bits

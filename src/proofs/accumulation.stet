@@ -174,9 +174,7 @@ proof fn place_of(batches: [Batch], gates: GateCount, open_gates: [Size], ray: I
   claim batches[number / 64].at[number % 64] + 2 * (gate % 32) == 6 * gates * ray + 2 * gate
   claim has_bit(batches[number / 64].open[number % 64], gate % 32) == (gate < open_gates[ray])
 
-  prove number < open_gates.size * gates.ceil_div(32)
   prove number / gates.ceil_div(32) == ray and number % gates.ceil_div(32) == gate / 32
-  prove is_laid_out(batches, gates, open_gates, number)
 }
 
 // The loops find a cell's own echo and class where the cell is kept.

@@ -62,7 +62,6 @@ proof fn plain_blocks_add_nothing(batch: Batch, rays: Rays, from: Int, to: Int) 
     plain_blocks_add_nothing(batch, rays, from, to - 1)
     mask_counts(batch, rays, to - 1, :hail, 0)
     mask_counts(batch, rays, to - 1, :clutter, 0)
-    mask_counts(batch, rays, to - 1, :unseen, 0)
   }
 }
 
@@ -107,10 +106,6 @@ proof fn lanes_are_gates(
 
   if end > 0 {
     lanes_are_gates(batch, rays, block, open_gates, ray, first, class, end - 1)
-    prove batch.echo(rays, block, end - 1) == rays.echo(ray, first + end - 1)
-    prove batch.lanes_of(rays, block, class, end)
-      == batch.lanes_of(rays, block, class, end - 1)
-        + Int(batch.class(rays, block, end - 1) == class)
   }
 }
 
@@ -134,12 +129,10 @@ proof fn blocks_are_a_ray(
     == count_in_blocks(batches, rays, class, ray * per_ray)
       + count_if_open(rays, open_gates[ray], ray, class, 32 * end)
 
-  prove ray * per_ray + per_ray <= open_gates.size * per_ray
   if end > 0 {
     blocks_are_a_ray(batches, rays, open_gates, class, ray, end - 1)
     number = ray * per_ray + end - 1
     prove number / per_ray == ray and number % per_ray == end - 1
-    prove is_laid_out(batches, rays.gates, open_gates, number)
     lanes_are_gates(
       batches[number / 64],
       rays,
@@ -184,8 +177,6 @@ proof fn blocks_are_rays(batches: [Batch], rays: Rays, open_gates: [Size], class
     blocks_are_a_ray(batches, rays, open_gates, class, end - 1, per_ray)
     closed_gates_are_unseen(rays, open_gates[end - 1], end - 1, class, rays.gates)
     closed_gates_are_unseen(rays, open_gates[end - 1], end - 1, class, 32 * per_ray)
-    prove (end - 1) * per_ray + per_ray == end * per_ray
-    prove open_gates[..end][..end - 1] == open_gates[..end - 1]
   }
 }
 
@@ -205,8 +196,6 @@ proof fn padding_adds_nothing(
 
   if end > blocks {
     padding_adds_nothing(batches, rays, open_gates, class, end - 1)
-    prove is_laid_out(batches, rays.gates, open_gates, end - 1)
-    prove (end - 1) / rays.gates.ceil_div(32) >= open_gates.size
     mask_counts(batches[(end - 1) / 64], rays, (end - 1) % 64, class, 0)
   }
 }
@@ -231,9 +220,5 @@ proof fn each_cell_has_one_class(rays: Rays, open_gates: [Size]) {
     == open_gates.size * rays.gates
 
   last = open_gates.size - 1
-  if last >= 0 {
-    each_cell_has_one_class(rays, open_gates[..last])
-    open = open_gates[last]
-    counts.each_gate_has_one_class(rays.gates, gate => class_in(rays, open, last, gate))
-  }
+  if last >= 0 { each_cell_has_one_class(rays, open_gates[..last]) }
 }

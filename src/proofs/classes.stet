@@ -50,7 +50,6 @@ pub proof fn classes_follow_the_profiles(echo: Echo) {
       :rain
     }
 
-  prove scores_of(echo).rain == rain
   prove scores_of(echo).hail == hail
   prove scores_of(echo).clutter == clutter
 }

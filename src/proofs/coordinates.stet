@@ -64,9 +64,4 @@ proof fn comma_leads_on(boundary: Boundary, text: [u8], first: Int, depth: Int, 
     first,
     spelling.opened(text, spelling.after(',', text, end), depth),
   )
-
-  last = spelling.corners_end(text, first, boundary.longitudes.size)
-  prove spelling.after(',', text, last) is none
-  prove depth == 1 or spelling.after(',', text, spelling.closed(text, last, 1)) is none
-  cases depth
 }

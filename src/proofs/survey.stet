@@ -13,6 +13,19 @@ spec fn are_open_gates(model: Model, band: Band, open_gates: [Size]) -> Bool {
     and every ray, open in open_gates { open == model.open_gates(band.first_ray + ray) }
 }
 
+// The band's totals are the model's, over the sweeps before `end`.
+spec fn has_totals(totals: BandTotals, model: Model, band: Band, end: Int) -> Bool {
+  totals.gates == model.grid.gates
+    and are_open_gates(model, band, totals.open_gates)
+    and (every ray in 0..band.rays, gate in 0..totals.gates {
+      model.totals(band.first_ray + ray, gate, end).are(totals.cell(ray, gate))
+    })
+    and every class: Class {
+      totals.counts.of(class)
+        == model.count(class, band.end(), end) - model.count(class, band.first_ray, end)
+    }
+}
+
 proof fn band_counts(
   model: Model,
   index: Int,
@@ -31,7 +44,6 @@ proof fn band_counts(
 
   if end > 0 {
     band_counts(model, index, band, rays, open_gates, class, end - 1)
-    prove open_gates[..end][..end - 1] == open_gates[..end - 1]
     count_same(
       range_list(0, rays.gates),
       gate => accumulation.class_in(rays, open_gates[end - 1], end - 1, gate) == class,
@@ -142,8 +154,5 @@ proof fn empty_rays_add_nothing(
   decreases to - from
   claim identical(model.sums(ground, areas, to), model.sums(ground, areas, from))
 
-  if from < to {
-    empty_rays_add_nothing(model, ground, areas, from, to - 1)
-    prove ground.runs.filter(run => run.ray == to - 1).size == 0
-  }
+  if from < to { empty_rays_add_nothing(model, ground, areas, from, to - 1) }
 }

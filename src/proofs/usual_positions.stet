@@ -59,8 +59,6 @@ proof fn mark_is_skipped(unread: Unread, word: u64, mark: u64) {
   claim unread.starts_with(mark) == (byte_of(word, 8 - Int(unread.length)) == mark)
   claim unread.without(mark).is_end_of(word)
   claim unread.without(mark).length == unread.length - Int(unread.starts_with(mark))
-
-  cases unread.length
 }
 
 proof fn last_bytes_are_digits(word: u64, length: u64) {
@@ -107,10 +105,7 @@ proof fn loads_word(text: [u8], at: Int) {
 
 proof fn word_has_digits(word: u64, text: [u8], at: Int, from: Int, to: Int) {
   require is_word(word, text, at), 0 <= from <= to <= 8
-  claim digits_of(word, from, to) == spelling.digits_value(text, at + from, at + 8, at + to) by {
-    cases from
-    unfold spelling.digits_value(text, at + from, at + 8, at + to) 9
-  }
+  claim digits_of(word, from, to) == spelling.digits_value(text, at + from, at + 8, at + to)
 }
 
 spec fn Points.is_of(self, text: [u8], index: Lane64) -> Bool {
@@ -139,18 +134,8 @@ proof fn lane_is_right(
   prove fraction < 100_000_000 and length == point - from
   first = first_digit_in(before, length, is_longitude)
   start = point - 8 + start_in(before, length, is_longitude)
-  word_has_digits(before, text, point - 8, first, 8)
   word_has_digits(after, text, point + 1, 0, places)
-  prove start
-    == from + 1 + 2 * Int(is_longitude) + Int(text.get(from + Int(is_longitude) + 1) == ' ')
   prove point - 8 + first == start + Int(text.get(start) == '-')
-  prove every at in point - 8 + first..point {
-    text[at] == byte_of(before, at - point + 8) and text[at] is '0'..='9'
-  }
-
-  prove every at in point + 1..point + 1 + places {
-    text[at] == byte_of(after, at - point - 1) and text[at] is '0'..='9'
-  }
 
   prove spelling.is_decimal(text, start, point, point + 1 + places, value)
 }
@@ -162,12 +147,6 @@ proof fn decimal_is_number(text: [u8], before: Int, start: Int, point: Int, end:
   require start == before or (start == before + 1 and text.get(before) == ' ')
   claim spelling.number_after(text, before) is some(span) and span.1 == end
   claim spelling.is_number(text, spelling.number_after(text, before), value)
-
-  prove text[start] is '-' | '0'..='9'
-  prove every at in start..end { text[at] is '-' | '.' | '0'..='9' }
-
-  skip_is(text, before, spelling.spaces, start)
-  skip_is(text, start, spelling.number_marks, end)
 }
 
 proof fn mark_is_next(mark: u8, text: [u8], from: Int, at: Int) {
@@ -175,8 +154,6 @@ proof fn mark_is_next(mark: u8, text: [u8], from: Int, at: Int) {
   require at == from or (at == from + 1 and text.get(from) == ' ')
   claim spelling.after(mark, text, from) is some(end) and end == at + 1
   claim every other: u8 { other == mark or spelling.after(other, text, from) is none }
-
-  skip_is(text, from, spelling.spaces, at)
 }
 
 proof fn pair_is_position(
@@ -197,7 +174,6 @@ proof fn pair_is_position(
   claim spelling.position_end(text, position) is some(next) and next == end + 1
 
   opening = bracket + 2 + Int(text.get(bracket + 2) == ' ')
-  mark_is_next(',', text, bracket + 1, bracket + 1)
   mark_is_next('[', text, bracket + 2, opening)
   decimal_is_number(text, opening + 1, opening + 1, points.0, middle, longitude)
   mark_is_next(',', text, middle, middle)
@@ -209,7 +185,6 @@ proof fn pair_is_position(
     end,
     latitude,
   )
-  mark_is_next(']', text, end, end)
 }
 
 // The first `count` of these numbers are usual, and follow one another in the text.
@@ -254,14 +229,6 @@ proof fn pairs_are_a_run(
   if pairs > 0 {
     last = 2 * pairs - 2
     pairs_are_a_run(text, start, done, points, ends, numbers, pairs - 1)
-    prove is_usual_number(
-      text,
-      ends[last + 2],
-      points[last + 2],
-      ends[last + 3],
-      true,
-      numbers[last + 2],
-    )
     pair_is_position(
       text,
       ends[last],
