@@ -59,14 +59,12 @@ pub fn judge(pairs: [Pair], settings: Settings) -> Bias {
 
   // The factor is the middle ratio, or the geometric mean of the middle two.
   spec in_order = ratios_in_order(pairs, settings)
-  claim if result.verdict is :steady(factor) {
+  claim if result.verdict is not :too_few {
     (low, high) = (in_order[(in_order.size - 1) / 2], in_order[in_order.size / 2])
-    identical(factor, if in_order.size % 2 == 1 { high } else { (low * high).sqrt() })
-  }
-
-  claim if result.verdict is :steady(factor) {
+    middle = if in_order.size % 2 == 1 { high } else { (low * high).sqrt() }
     result.agreeing
-      == in_order.count(ratio => factor / settings.spread <= ratio <= factor * settings.spread)
+        == in_order.count(ratio => middle / settings.spread <= ratio <= middle * settings.spread)
+      and if result.verdict is :steady(factor) { identical(factor, middle) }
   }
 
   // Whatever the settings, gauges that caught nothing can't change a total.

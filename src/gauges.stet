@@ -67,9 +67,8 @@ pub fn pairs_of(comparisons: [Comparison]) -> List<Pair> {
       == comparisons.count(comparison => comparison is :paired(pair) and pair.is_wet(settings))
   }
 
-  claim every pair in result {
-    any comparison in comparisons { identical(comparison, :paired(pair)) }
-  }
+  spec paired = comparisons.filter(comparison => comparison is :paired(_))
+  claim every index, pair in result { identical(paired[index], :paired(pair)) }
 
   comparisons.filter_map(comparison => if comparison is :paired(pair) { pair } else { none })
 }
