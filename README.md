@@ -98,27 +98,55 @@ With `least_wet_gauges` of them, the median of gauge over radar corrects every t
 two thirds of them are within a factor of `spread` of it.
 
 ## What's proved, and what isn't
-Proved, for every input:
-- In `classes` and `cells`, each cell of a ray gets one class, and the ray's counts are right and
-  total its cells. Every gate that's taken to be closed is unseen.
-- No point behind a blocked sector is in a gate that's taken to be open. Only a strength that was
-  measured, and is below 5 dBZ, is dry.
-- In `cells`, clutter gets no rate, and nor does hail without a formula.
-- `totals` and `gauges` have quicker tests for dry, rain, hail and clutter. What those pick out has
-  the same class in `cells`. Adding up what they find is only tested.
-- With too few wet gauges there's no correction factor, and without one an amount is left as it is.
-  Finding which gauges the radar observed, and the factor's value, are only tested.
-- The time that the sweeps stand for never adds up to more than the period.
-- A district has a total exactly when its observed share is at least 0.01%. Working out the share
-  and the total is only tested.
+The proofs are of the code that runs, for every input. They cover runs that succeed, and suppose
+that no sweep file changes while it's being read.
 
-Checked on every run of `totals`, `gauges` and `classes`: the class counts total the sweeps.
+**Cells.** Proved:
+- Every echo gets the class that the table above gives it, from its own bytes in the file. A cell
+  that's even partly behind a blocked sector is unseen, whatever its echo.
+- `totals` and `gauges` count each cell of each sweep that they use once, in its own class.
+- Rain, and hail with a formula, add to a cell's depth just the rate that `cells` finds, times the
+  sweep's time. No other cell adds anything.
+- A cell's time is observed for those and for dry air, set aside for clutter and for hail without a
+  formula, and otherwise unseen. The sums of time never wrap.
+- `classes` and `cells` take each ray once and in order. A ray's counts are right, and in `cells`,
+  clutter gets no rate, and nor does hail without a formula.
+
+**Time.** Proved: each second of the period goes to the latest sweep, if that's recent enough, and
+to no other. So no cell has more time than the period.
+
+**Rates.** A rate is worked out as a power of 2. Its exponent is proved to be that of the right
+formula to within 0.00002, for any coefficients. That takes the library's logarithm of `a` on trust.
+The power itself isn't proved, but a script tries every exponent that there can be. Together they
+put a rate within 0.002% of its formula's. Rounding in the sums over sweeps and cells has no proved
+bound.
+
+**Gauges.** Proved:
+- A gauge is compared exactly when it has a reading and its cell was observed for 90% of the period.
+  It's compared with that cell's depth, scaled up for the time that was missed.
+- There's no correction without enough wet gauges among those, and without one an amount is left as
+  it is. With enough, there's one exactly when two thirds agree, and its factor is their median
+  ratio.
+
+**Districts.** Proved:
+- A district's sums take each of its pieces once, with the totals of the cell that the piece is in.
+- Its observed and set-aside shares are those sums over its whole area and period. It has a total
+  exactly when its observed share is at least 0.01%.
+- The total takes what wasn't observed to be like the rest, and the three shares add up to 100%, to
+  within rounding. Those two suppose a real size, and pieces that don't add up to more than it.
+- Whatever the quick readers take from a feature's coordinates has just the corners and rings that
+  the text spells there, in order. The proof stops at the last step of a number, where its digits
+  are divided by 100,000,000. Cutting the text into features loses and changes no byte.
+
+Checked on every run of `classes`: the rays' counts total the sweep. `totals` and `gauges` check
+that too, though there it's also proved.
 
 Only tested:
-- That `totals` and `gauges` count each cell once in its class, and add no rain or observed time for
-  a cell that's blocked, unseen, clutter, or hail without a formula.
-- That classes equal the plain version's and rates are within 0.01% of it.
-- That each second goes to one sweep.
-- The map geometry, reading the districts, and the code that joins these steps and prints them.
+- The map geometry: which cell is above a gauge, and a district's area and its pieces.
+- That the quick readers take in the whole file, cut it in the right places, find the geometry's own
+  "coordinates", round a number as the JSON library does, and take ordinary files without giving up.
+- Reading the command line, the site and the gauges, opening the sweeps, and that valid input is
+  accepted.
+- Adding up the rays in `classes`, and printing the tables, including each name beside its figures.
 
 All the test data is made up. The profiles haven't been tried on a real radar.
