@@ -1,6 +1,7 @@
 // These tests run the real main on a simulated machine.
 import json
 import math
+import sim
 import server/scenarios { CommandResult, run_command, write_file }
 import ./blockage { Sector }
 import ./classes { Class }
@@ -180,6 +181,21 @@ test "sweeps that can't be added up are refused" with scenarios {
     write_file("finer", sweep_file(start + 60, Grid { ..quarters, gate_cm: 5 }, (_, _) => gap))
     expect totals("wet dry mixed") == refused("wet and mixed have the same time")
     expect totals("wet finer") == refused("wet and finer have different rays or gates")
+  })
+}
+
+test "tomorrow's sweep isn't taken for today's, if it's written during the run" with scenarios {
+  with_tool(() => {
+    wanted = totals("wet")
+    tomorrow = sweep_file(start + 86_400, quarters, (_, _) => clear_air)
+    (result, _) = sim.pause_at_file_operation(
+      each(1..=30),
+      1m,
+      () => totals("wet"),
+      _ => write_file("wet", tomorrow),
+    )
+
+    expect result == wanted or result == totals("wet") or result.exit_code == 2
   })
 }
 
