@@ -325,6 +325,54 @@ test "a gauge that's listed twice is refused" with scenarios {
 // Rays of 9 degrees out to 20 km, which make more than one band.
 const fine = Grid { rays: 40, gates: 1000, gate_cm: 2000 }
 
+// Another version of an input file, of the same size. This sweep has two bands.
+fn next_version(name: Str) -> List<u8> {
+  if name == "sweep" { return sweep_file(start + 60, fine, (_, _) => downpour) }
+  text = scenarios.read_file(name) else panic("it was just written")
+  text.replace("0.01", "0.03").replace("0.02", "0.04").into_bytes()
+}
+
+test "a file that changes during a run is read as one version, or refused" with scenarios {
+  set_time_limit(120s)
+  all_totals = "totals {quarter_hour} --districts districts --gauges gauges sweep"
+  (command, name) = each(
+    (all_totals, "site"),
+    (all_totals, "districts"),
+    (all_totals, "gauges"),
+    (all_totals, "sweep"),
+    ("gauges {quarter_hour} --gauges gauges sweep", "sweep"),
+    ("classes --site site sweep", "sweep"),
+  )
+
+  with_tool(() => {
+    write_gauges([2.0; 5])
+    write_file("sweep", sweep_file(start, fine, (_, _) => insects))
+    first = scenarios.read_file_bytes(name) else panic("it was just written")
+    second = next_version(name)
+    var allowed: List<CommandResult> = [refused("{name}: it changed while it was being read")]
+    for version in [second, first] {
+      write_file(name, version)
+      allowed.push(run_command(command))
+    }
+
+    // This changes the file before each of the run's file operations in turn.
+    var operation = 1
+    loop {
+      (result, change) = sim.pause_at_file_operation(
+        operation,
+        1m,
+        () => run_command(command),
+        _ => write_file(name, second),
+      )
+
+      expect allowed.has(result)
+      if change is none { break }
+      write_file(name, first)
+      operation += 1
+    }
+  })
+}
+
 type Bearing = Int where 0 <= it < 360
 
 fn is_hidden(ray: Int, gate: Int, from: Bearing, width: Int, meters: Int) -> Bool {
