@@ -30,7 +30,8 @@
 - A sweep from just before the period counts for its time inside it. With no sweep in the period,
   every district is unseen, and the run still succeeds.
 - A period is in whole seconds, and at most 136 years. A sweep is dated in the years 0 to 9999.
-- Sweeps have to be files, and not pipes.
+- Sweeps have to be files, and not pipes. A run is refused if one that it's using is rewritten, as
+  far as the file's size and modification time show. `cells` may have printed some rows by then.
 - A coefficient is refused unless `a` is from 0.000001 to 10, `b` is above 0 and at most 2, and `c`
   is from -10 to 10. An unknown name in the site file is refused.
 - A blocked sector has up to three decimal places, and crosses north if `from_deg` is the larger.

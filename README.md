@@ -99,7 +99,7 @@ two thirds of them are within a factor of `spread` of it.
 
 ## What's proved, and what isn't
 The proofs are of the code that runs, for every input. They cover runs that succeed, and suppose
-that no sweep file changes while it's being read.
+that no sweep file changes while it's being read. That a run is refused if one does is only tested.
 
 **Cells.** Proved:
 - Every echo gets the class that the table above gives it, from its own bytes in the file. A cell

@@ -113,7 +113,8 @@ pub fn read_gauges(file: cli.File) -> List<Gauge> {
 }
 
 // A sweep file whose header has been checked. If it isn't `held` open, each read opens it again.
-pub type SweepFile { file: cli.File, pub readonly header: Header, held: io.File? }
+// `stat` is from just before the header was read.
+pub type SweepFile { file: cli.File, stat: io.Stat, pub readonly header: Header, held: io.File? }
   claim if @held is some(opened) { opened.name == @file.path().display() }
 
 // Every read of the file so far has found these contents.
@@ -128,12 +129,13 @@ pub fn SweepFile.time(self) -> Int { @header.time.seconds() }
 
 pub fn open_sweep(file: cli.File, holds_open: Bool = true) -> SweepFile {
   opened = io.open(file.path())
+  stat = opened.stat()
   start = opened.read_exact(0, sweep.header_size) else []
   header = sweep.read_header(start, opened.size()) catch sweep.Damage(damage) {
     fail bad_file(file, "{damage.message}")
   }
 
-  SweepFile { file, header, held: if holds_open { opened } else { none } }
+  SweepFile { file, stat, header, held: if holds_open { opened } else { none } }
 }
 
 // Opening a file takes about as long as reading a band of it. So as many are held open as leave
@@ -208,8 +210,9 @@ pub fn SweepFile.read(self, band: Band, edit buffer: List<u8>) -> Size {
   // The system copies a fifth faster from the start of a cache line.
   extra = at % 64
   buffer.grow_to(extra + size + sweep.spare_bytes, 0)
-  if @read_at(at - extra, edit buffer[..extra + size]) < extra + size {
-    fail bad_file(@file, "it was cut short while it was being read")
+  (count, stat) = @read_at(at - extra, edit buffer[..extra + size])
+  if count < extra + size or stat != @stat {
+    fail bad_file(@file, "it changed while it was being read")
   }
 
   prove every contents: List<u8> {
@@ -221,9 +224,11 @@ pub fn SweepFile.read(self, band: Band, edit buffer: List<u8>) -> Size {
   extra
 }
 
-inline fn SweepFile.read_at(self, at: Int, edit into: [u8]) -> Int {
-  if @held is some(opened) { return opened.read_at(at, edit into) }
-  io.open(@file.path()).read_at(at, edit into)
+// Returns how many bytes it read, and what the file was like just afterward.
+inline fn SweepFile.read_at(self, at: Int, edit into: [u8]) -> (Int, io.Stat) {
+  if @held is some(opened) { return (opened.read_at(at, edit into), opened.stat()) }
+  reopened = io.open(@file.path())
+  (reopened.read_at(at, edit into), reopened.stat())
 }
 
 test "the bands hold every ray once" (grid: Grid, others: u8, cells: u16) {
