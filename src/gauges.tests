@@ -16,6 +16,11 @@ test "a gauge can't be listed twice" {
   expect parse(header + "a,0,0,1\nb,0,0,1\na ,0,0,1\n") fails ListedTwice { name: "a" }
 }
 
+test "nor can it with its name typed another way" {
+  again = each("PONDICHÉRY", "Pondiche\u{301}ry", "Pondichéry\u{a0}")
+  expect parse(header + "Pondichéry,0,0,1\n{again},0,0,1\n") fails ListedTwice { .. }
+}
+
 // One cell out to 30 km, with rain at 8 mm an hour for some of an hour, and hail for the rest.
 fn compared(latitude: F64, mm: Reading?, rain_seconds: u32) -> Comparison {
   found = CellTotals {
