@@ -36,6 +36,7 @@
   is from -10 to 10. An unknown name in the site file is refused.
 - A blocked sector has up to three decimal places, and crosses north if `from_deg` is the larger.
 - A negative gauge reading, one over a kilometer, and a gauge name that's listed twice are refused.
+  Names that differ only in case, in spaces at the ends or in how an accent is typed are the same.
 - A gauge is compared with the one cell above it, whose total is scaled up for any time it missed.
 - The correction factor has no limit. With an even number of wet gauges, it's the geometric mean of
   the middle two ratios. Without `--gauges` there's no correction. `cells` is never corrected.

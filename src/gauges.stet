@@ -1,5 +1,6 @@
 // Rain gauges, and what the radar found above each.
 import csv
+import unicode
 import ./accumulation { CellTotals }
 import ./bias { Pair }
 import ./geo { Cell, Place }
@@ -20,8 +21,7 @@ pub fn parse(text: Str) -> List<Gauge> {
   gauges = csv.decode<Gauge>(text, ',', csv.RecordOptions { trim_cells: true })
   var names = Set<Text>()
   for gauge in gauges {
-    if names.has(gauge.name) { fail ListedTwice { name: gauge.name } }
-    names.add(gauge.name)
+    if not names.add(unicode.name_key(gauge.name)) { fail ListedTwice { name: gauge.name } }
   }
 
   gauges
