@@ -199,6 +199,14 @@ test "tomorrow's sweep isn't taken for today's, if it's written during the run" 
   })
 }
 
+test "a long border stays on its parallel, and so out of range" with scenarios {
+  with_tool(() => {
+    write_file("site", site_file.replace(`"latitude": 0`, `"latitude": 19`))
+    write_file("districts", district_file([district("South", -5.0, 18.0, 5.0, 18.7)]))
+    expect totals("wet dry").stdout.lines()[1].ends_with(",,,0.00,0.00,100.00")
+  })
+}
+
 test "a district with no area is refused" with scenarios {
   with_tool(() => {
     write_file("districts", district_file([district("Dot", 0.1, 0.1, 0.1, 0.1)]))
