@@ -42,6 +42,8 @@
   the middle two ratios. Without `--gauges` there's no correction. `cells` is never corrected.
 - Districts are printed in the file's order, and may overlap or share a name. One with no area is
   refused.
+- A border runs straight in longitude and latitude from corner to corner, to within a few meters. It
+  goes the short way round, so it may cross the date line.
 - A figure that's exactly halfway between two printed ones, such as 3.125%, may be rounded either
   way. It's the same on every run, and on any number of cores.
 - A name that a spreadsheet would run as a formula is printed with a ' before it.

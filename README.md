@@ -15,7 +15,7 @@ Build it with `stet build -o tmp/rainfall`. Then make an hour of sweeps, and add
 district,km2,mm,uncorrected_mm,observed_percent,set_aside_percent,unseen_percent
 Coast,2805.7,0.00,0.00,100.00,0.00,0.00
 City,1052.2,0.46,0.37,27.43,72.57,0.00
-East Plain,1578.2,7.40,6.07,100.00,0.00,0.00
+East Plain,1578.2,7.40,6.06,100.00,0.00,0.00
 South Valley,1229.7,35.08,28.75,81.56,18.44,0.00
 Behind the Hill,227.2,,,0.00,0.00,100.00
 Border,2455.0,0.04,0.03,49.53,0.00,50.47

@@ -44,11 +44,69 @@ pub fn Boundary.add_ring(edit self, corners: [Place]) {
   @ring_ends.push(@longitudes.size)
 }
 
+// GeoJSON's edges are straight in longitude and latitude, and an outline's are straight on the flat
+// map. Over this many degrees, the two are within a few meters.
+const longest_edge = 0.1
+
+// In degrees east and north. An edge goes the short way round, which may be over the date line.
+inline fn Boundary.edge(self, from: Size, to: Size) -> (F64, F64) {
+  east = @longitudes[to] - @longitudes[from]
+  (
+    if east.abs() > 180.0 { east - 360.0.copysign(east) } else { east },
+    @latitudes[to] - @latitudes[from],
+  )
+}
+
+inline fn Boundary.degrees_between(self, from: Size, to: Size) -> F64 {
+  (east, north) = @edge(from, to)
+  max(east.abs(), north.abs())
+}
+
+simd fn Boundary.has_long_edge(self) -> Bool {
+  var start: Size = 0, long_edges = 0
+  for end in @ring_ends {
+    if start == end { continue }
+    for from in start..end - 1 {
+      long_edges += Int(@degrees_between(from, from + 1) > longest_edge)
+    }
+
+    long_edges += Int(@degrees_between(end - 1, start) > longest_edge)
+    start = end
+  }
+
+  long_edges > 0
+}
+
+fn Boundary.with_short_edges(self) -> Boundary {
+  var cut = Boundary {}, start: Size = 0
+  for end in @ring_ends {
+    for from in start..end {
+      to = if from + 1 == end { start } else { from + 1 }
+      (east, north) = @edge(from, to)
+      pieces = max((@degrees_between(from, to) / longest_edge).ceil(), 1.0)
+      for piece in 0..(pieces.to_int() else panic("a corner is finite")) {
+        along = F64(piece) / pieces
+        cut.longitudes.push(@longitudes[from] + along * east)
+        cut.latitudes.push(@latitudes[from] + along * north)
+      }
+    }
+
+    cut.ring_ends.push(cut.longitudes.size)
+    start = end
+  }
+
+  cut
+}
+
 // A boundary on the flat map.
 pub data Outline { bearings: List<F64>, kms: List<F64>, ring_ends: List<Size> }
 
-// Gives each corner exactly what `Place.seen_from` does, and reuses the lists.
 pub fn Boundary.seen_from(take self, radar: Place) -> Outline {
+  if @has_long_edge() { @with_short_edges().projected(radar) } else { @projected(radar) }
+}
+
+// Gives each corner exactly what `Place.seen_from` does, and reuses the lists.
+fn Boundary.projected(take self, radar: Place) -> Outline {
   var xs = take @longitudes, ys = take @latitudes
   corners = xs.size
   xs.grow_to(corners.round_up(8), 0.0)
