@@ -207,6 +207,25 @@ test "a long border stays on its parallel, and so out of range" with scenarios {
   })
 }
 
+test "a storm still counts where two parts of a district overlap" with scenarios {
+  with_tool(() => {
+    write_file(
+      "storm",
+      sweep_file(start, quarters, (_, gate) => [downpour, clear_air][min(gate, 1)]),
+    )
+    whole = district("Town", 0.0, -0.07, 0.2, 0.1)
+    write_file("districts", district_file([whole]))
+    wanted = totals("storm")
+    part = "[[[0, -0.07], [0.1, -0.07], [0.1, 0.1], [0, 0.1]]]"
+    both = whole
+      .replace("Polygon", "MultiPolygon")
+      .replace("[[[", "[{part}, [[[")
+      .replace("]]]}", "]]]]}")
+    write_file("districts", district_file([both]))
+    expect totals("storm").stdout == wanted.stdout
+  })
+}
+
 test "a district with no area is refused" with scenarios {
   with_tool(() => {
     write_file("districts", district_file([district("Dot", 0.1, 0.1, 0.1, 0.1)]))
