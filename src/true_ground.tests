@@ -62,3 +62,45 @@ test "a district of any size has its true area" (
   found = measure([[ring]], (middle.0 + F64(radar.0), middle.1 + F64(radar.1)))
   expect_close(found.km2, true_km2(ring))
 }
+
+// A box on a lattice of squares, perhaps with a hole that leaves a rim one square wide.
+type Step = Int where 0 <= it <= 4
+data Plot { west: Step, south: Step, inner_width: Step, inner_height: Step, has_hole: Bool }
+
+fn Plot.covers(self, x: Int, y: Int) -> Bool {
+  (east, north) = (x - @west, y - @south)
+  is_inner = 1 <= east <= @inner_width and 1 <= north <= @inner_height
+  0 <= east <= @inner_width + 1 and 0 <= north <= @inner_height + 1 and not (@has_hole and is_inner)
+}
+
+fn box(x: Int, y: Int, width: Int, height: Int) -> List<Corner> {
+  [(x, y), (x + width, y), (x + width, y + height), (x, y + height)].map(
+    at => (0.1 * F64(at.0), 0.1 * F64(at.1))
+  )
+}
+
+fn Plot.rings(self) -> List<List<Corner>> {
+  outer = box(@west, @south, @inner_width + 2, @inner_height + 2)
+  if @has_hole {
+    [outer, box(@west + 1, @south + 1, @inner_width, @inner_height)]
+  } else {
+    [outer]
+  }
+}
+
+test "a district has all the ground that's in any of its polygons, once" (
+  plots: [Plot; 4],
+  left_out: Step,
+  radar: (Offset, Offset),
+) {
+  used = plots[left_out..]
+  var wanted = 0.0
+  for x in 0..10 {
+    for y in 0..10 {
+      if used.any(plot => plot.covers(x, y)) { wanted += true_km2(box(x, y, 1, 1)) }
+    }
+  }
+
+  found = measure(used.map(plot => plot.rings()), (F64(radar.0) / 25.0, F64(radar.1) / 25.0))
+  expect_close(found.km2, wanted)
+}
