@@ -134,9 +134,9 @@ bound.
   exactly when its observed share is at least 0.01%.
 - The total takes what wasn't observed to be like the rest, and the three shares add up to 100%, to
   within rounding. Those two suppose a real size, and pieces that don't add up to more than it.
-- Whatever the quick readers take from a feature's coordinates has just the corners and rings that
-  the text spells there, in order. The proof stops at the last step of a number, where its digits
-  are divided by 100,000,000. Cutting the text into features loses and changes no byte.
+- Whatever the quick readers take from a feature's coordinates has just the corners, rings and
+  polygons that the text spells there, in order. The proof stops at the last step of a number, where
+  its digits are divided by 100,000,000. Cutting the text into features loses and changes no byte.
 
 Checked on every run of `classes`: the rays' counts total the sweep. `totals` and `gauges` check
 that too, though there it's also proved.

@@ -12,11 +12,14 @@ pub data Coordinates { boundary: Boundary, is_multi: Bool, end: Size }
 
 // Reads those of a polygon or a multipolygon, which begin at `start` or after spaces there.
 pub fn read(text: [u8], start: Size) -> Coordinates? {
-  // The corners and the rings are just those that the text spells, up to its closing brackets.
+  // The corners, rings and polygons are just those that the text spells, up to its closing
+  // brackets.
   claim if result is some(found) {
     depth = if found.is_multi { 3 } else { 2 }
     spelling.opened(text, start, depth) is some(first)
       and spelling.has_rings(found.boundary, text, first)
+      and found.boundary.polygon_ends
+        == spelling.polygon_ends(text, first, found.boundary.longitudes.size)
       and spelling.closed(
         text,
         spelling.corners_end(text, first, found.boundary.longitudes.size),
@@ -99,7 +102,10 @@ fn read_rings(text: [u8], start: Size, edit boundary: Boundary) -> Size? {
       if is_closed(boundary, text, first, 1, end) { comma_leads_on(boundary, text, first, 1, end) }
     }
 
-    at = after(',', text, end) else return after(']', text, end)
+    at = after(',', text, end) else {
+      boundary.end_polygon()
+      return after(']', text, end)
+    }
   }
 }
 

@@ -42,6 +42,7 @@ test "rings are read with any spaces, and with heights" {
     longitudes: [1.5, 3.0, 5.0],
     latitudes: [2.5, -4.25, 6.0],
     ring_ends: [2, 3],
+    polygon_ends: [3],
   }
 
   expect read(polygon + "}", 0) == Coordinates { boundary, is_multi: false, end: polygon.size }

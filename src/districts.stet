@@ -33,17 +33,21 @@ pub fn parse(bytes: [u8]) -> List<District> {
 }
 
 fn Feature.district(self) -> District {
-  rings = match @geometry {
-    :polygon(polygon) => polygon.coordinates
-    :multi_polygon(polygons) => polygons.coordinates.flat_map(polygon => polygon)
+  var boundary = Boundary {}
+  match @geometry {
+    :polygon(polygon) => add_polygon(edit boundary, polygon.coordinates)
+    :multi_polygon(multi) => for rings in multi.coordinates { add_polygon(edit boundary, rings) }
   }
 
-  var boundary = Boundary {}
+  District { name: @properties.name, boundary }
+}
+
+fn add_polygon(edit boundary: Boundary, rings: [List<Position>]) {
   for ring in rings {
     boundary.add_ring(ring.map(at => Place { longitude: at[0], latitude: at[1] }))
   }
 
-  District { name: @properties.name, boundary }
+  boundary.end_polygon()
 }
 
 // Reads one feature of a collection as `parse` would, or returns none if it isn't one.

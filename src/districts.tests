@@ -12,22 +12,26 @@ fn collection(geometry: Str) -> Text {
 
 fn place(longitude: F64, latitude: F64) -> Place { Place { latitude, longitude } }
 
-fn boundary_of(rings: [List<Place>]) -> Boundary {
+fn boundary_of(polygons: [List<List<Place>>]) -> Boundary {
   var boundary = Boundary {}
-  for ring in rings { boundary.add_ring(ring) }
+  for rings in polygons {
+    for ring in rings { boundary.add_ring(ring) }
+    boundary.end_polygon()
+  }
+
   boundary
 }
 
 test "a polygon's positions are a longitude, a latitude and perhaps a height" {
   text = collection(`{"coordinates": [[[73, 19], [74, 19, 5], [73, 20.5]]], "type": "Polygon"}`)
   ring: List<Place> = [place(73.0, 19.0), place(74.0, 19.0), place(73.0, 20.5)]
-  expect parse(text) == [District { name: "Thane", boundary: boundary_of([ring]) }]
+  expect parse(text) == [District { name: "Thane", boundary: boundary_of([[ring]]) }]
 }
 
-test "a multipolygon keeps all its rings" {
+test "a multipolygon keeps all its rings, in their polygons" {
   text = collection(`{"type": "MultiPolygon", "coordinates": [[[[1, 2]], [[3, 4]]], [[[5, 6]]]]}`)
   expect parse(text)[0].boundary
-    == boundary_of([[place(1.0, 2.0)], [place(3.0, 4.0)], [place(5.0, 6.0)]])
+    == boundary_of([[[place(1.0, 2.0)], [place(3.0, 4.0)]], [[place(5.0, 6.0)]]])
 }
 
 test "other shapes, and positions that aren't in degrees, are refused" {
@@ -41,7 +45,7 @@ test "other shapes, and positions that aren't in degrees, are refused" {
 test "a district has the same area wherever the radar is" {
   ring: List<Place> = [place(20.0, 0.0), place(21.0, 0.0), place(21.0, 1.0), place(20.0, 1.0)]
   radar = place(each(0.0, 19.0, 20.5), 0.5)
-  km2 = Footprint(boundary_of([ring]).seen_from(radar), GateAreas(grid)).km2
+  km2 = Footprint(boundary_of([[ring]]).seen_from(radar), GateAreas(grid)).km2
   expect (km2 - 12_364.0).abs() < 10.0  // A degree is 111.195 km.
 }
 

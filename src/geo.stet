@@ -22,11 +22,12 @@ pub fn Place.seen_from(self, radar: Place) -> Polar {
 }
 
 // Closed lines, with all their corners in one pair of lists. `ring_ends` says where each line's
-// corners end. A ring that's inside another is a hole.
+// corners end, and `polygon_ends` where each polygon's do.
 pub data Boundary {
   longitudes: List<F64> = [],
   latitudes: List<F64> = [],
   ring_ends: List<Size> = [],
+  polygon_ends: List<Size> = [],
 }
 
 // This leaves room for `seen_from` to fill its last group.
@@ -43,6 +44,8 @@ pub fn Boundary.add_ring(edit self, corners: [Place]) {
 
   @ring_ends.push(@longitudes.size)
 }
+
+pub inline fn Boundary.end_polygon(edit self) { @polygon_ends.push(@longitudes.size) }
 
 // GeoJSON's edges are straight in longitude and latitude, and an outline's are straight on the flat
 // map. Over this many degrees, the two are within a few meters.

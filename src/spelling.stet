@@ -116,6 +116,7 @@ pub spec fn has_run(was: Boundary, now: Boundary, text: [u8], start: Int, end: I
     and was.latitudes.size == had
     and now.latitudes.size == had + count
     and now.ring_ends == was.ring_ends
+    and now.polygon_ends == was.polygon_ends
     and (run_end(text, start, count) is some(last) and last == end)
     and (every index in 0..had {
       identical(now.longitudes[index], was.longitudes[index])
@@ -163,6 +164,17 @@ pub spec fn ring_ends(text: [u8], first: Int, count: Int) -> [Int] {
   if count <= 0 { return [] }
   earlier = ring_ends(text, first, count - 1)
   if after(',', text, corners_end(text, first, count)) is none {
+    earlier + [count]
+  } else {
+    earlier
+  }
+}
+
+// A polygon ends with each of those rings that has no comma after it.
+pub spec fn polygon_ends(text: [u8], first: Int, count: Int) -> [Int] {
+  if count <= 0 { return [] }
+  (earlier, end) = (polygon_ends(text, first, count - 1), corners_end(text, first, count))
+  if after(',', text, end) is none and after(',', text, after(']', text, end)) is none {
     earlier + [count]
   } else {
     earlier

@@ -4,13 +4,18 @@ part of coordinates
 // The boundary has all that comes before the position at `at`.
 spec fn is_before(boundary: Boundary, text: [u8], first: Int, at: Int?) -> Bool {
   spelling.has_rings(boundary, text, first)
+    and (at is none
+      or boundary.polygon_ends == spelling.polygon_ends(text, first, boundary.longitudes.size))
     and (at is none or spelling.corner(text, first, boundary.longitudes.size) == at)
 }
 
 // The boundary has all that comes before `end`, which is after `depth` closing brackets.
 spec fn is_closed(boundary: Boundary, text: [u8], first: Int, depth: Int, end: Int) -> Bool {
-  last = spelling.corners_end(text, first, boundary.longitudes.size)
+  count = boundary.longitudes.size
+  last = spelling.corners_end(text, first, count)
   spelling.has_rings(boundary, text, first)
+    and boundary.polygon_ends
+      == spelling.polygon_ends(text, first, if depth == 1 { count - 1 } else { count })
     and spelling.closed(text, last, depth) is some(at)
     and at == end
 }
@@ -20,6 +25,7 @@ spec fn is_in_ring(boundary: Boundary, text: [u8], first: Int, end: Int) -> Bool
   count = boundary.longitudes.size
   spelling.has_corners(boundary, text, first)
     and boundary.ring_ends == spelling.ring_ends(text, first, count - 1)
+    and boundary.polygon_ends == spelling.polygon_ends(text, first, count - 1)
     and spelling.corners_end(text, first, count) is some(at)
     and at == end
 }
@@ -30,6 +36,8 @@ proof fn run_is_corners(text: [u8], first: Int, had: Int, start: Int, count: Int
   decreases count
   claim spelling.corners_end(text, first, had + count) == spelling.run_end(text, start, count)
   claim spelling.ring_ends(text, first, had + count - 1) == spelling.ring_ends(text, first, had - 1)
+  claim spelling.polygon_ends(text, first, had + count - 1)
+    == spelling.polygon_ends(text, first, had - 1)
   claim every index in had..had + count {
     spelling.corner(text, first, index)
       == spelling.after(',', text, spelling.run_end(text, start, index - had))
