@@ -42,6 +42,8 @@
   the middle two ratios. Without `--gauges` there's no correction. `cells` is never corrected.
 - Districts are printed in the file's order, and may overlap or share a name. One with no area is
   refused.
+- A district has the ground that's in any of its polygons, once. A polygon has the ground that's
+  inside an odd number of its rings, in whatever order and direction they come.
 - A border runs straight in longitude and latitude from corner to corner, to within a few meters. It
   goes the short way round, so it may cross the date line.
 - A figure that's exactly halfway between two printed ones, such as 3.125%, may be rounded either

@@ -67,7 +67,7 @@ fn described(corner_km: F64, classes: [Class], seconds: u32) -> Text {
   }
 
   areas = GateAreas(grid)
-  ground = Footprint(square, areas)
+  ground = Footprint([square], areas)
   var sums = Sums {}
   for ray, totals in rays {
     for run in ground.runs_in(ray) { sums.add_cell(totals, ground.km2_in(areas, run, 0)) }

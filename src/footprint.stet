@@ -50,8 +50,8 @@ data Tally { entries: Int = 0, km2: F64 = 0.0 }
 // the rays so far, lane by lane.
 data Tallies { gates: List<Tally>, nearest_km: Row, farthest_km: Row, km2: Row }
 
-pub fn Footprint.new(outline: Outline, areas: GateAreas) -> Footprint {
-  var crossings = Crossings(outline, areas.grid.rays)
+pub fn Footprint.new(polygons: [Outline], areas: GateAreas) -> Footprint {
+  crossings = Crossings(polygons, areas.grid.rays)
   (per_ray, slice_radians) = (crossings.per_ray, crossings.slice_radians)
   var footprint = Footprint { km2: 0.0, slice_radians, runs: [], listed_km2: [] }
   var tallies = Tallies {

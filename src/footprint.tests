@@ -16,7 +16,7 @@ fn box(west: F64, south: F64, east: F64, north: F64) -> Ring {
 
 data Measured { km2: F64, cells: Map<Cell, F64> }
 
-fn measure(rings: [Ring], grid: Grid) -> Measured {
+fn outline_of(rings: [Ring]) -> Outline {
   var outline = Outline { bearings: [], kms: [], ring_ends: [] }
   for ring in rings {
     outline.bearings.append(ring.map(corner => corner.bearing))
@@ -24,8 +24,14 @@ fn measure(rings: [Ring], grid: Grid) -> Measured {
     outline.ring_ends.push(outline.kms.size)
   }
 
+  outline
+}
+
+fn measure(rings: [Ring], grid: Grid) -> Measured { measure_all([copy rings], grid) }
+
+fn measure_all(polygons: [List<Ring>], grid: Grid) -> Measured {
   areas = GateAreas(grid)
-  footprint = Footprint(outline, areas)
+  footprint = Footprint(polygons.map(rings => outline_of(rings)), areas)
   (first, end) = footprint.rays()
   var cells = Map<Cell, F64>()
   for ray in first..end {
@@ -107,9 +113,9 @@ test "a triangle has the area that its corners give" (
 
 // The two differ only by rounding. That includes the last bits of each distance, which are all the
 // area that a line has if its corners differ on the way back.
-fn expect_plain_areas(rings: [Ring], grid: Grid) {
-  (fast, plain) = (measure(rings, grid), plain_footprint.Footprint(rings, grid))
-  farthest = rings.flatten().map(corner => corner.km).max() else 0.0
+fn expect_plain_areas(polygons: [List<Ring>], grid: Grid) {
+  (fast, plain) = (measure_all(polygons, grid), plain_footprint.Footprint(polygons, grid))
+  farthest = polygons.flatten().flatten().map(corner => corner.km).max() else 0.0
   tolerance = plain.km2() * 1e-9 + 8.0 * F64.epsilon() * farthest * farthest
   expect (fast.km2 - plain.km2()).abs() <= tolerance and (fast.km2 == 0.0) == (plain.km2() == 0.0)
   var differences = copy fast.cells
@@ -135,7 +141,9 @@ fn ragged_ring(edit rng: random.Rng) -> Ring {
 test "ragged districts have the plain version's area in every cell" (seed: u32, last_ray: u8) {
   var rng = random.new(seed), rings = List<Ring>()
   for _ in 0..=rng.below(3) { rings.push(ragged_ring(edit rng)) }
-  expect_plain_areas(rings, Grid { rays: Int(last_ray) + 1, gates: 12, gate_cm: 250_000 })
+  grid = Grid { rays: Int(last_ray) + 1, gates: 12, gate_cm: 250_000 }
+  expect_plain_areas([rings], grid)
+  if rings.size > 1 { expect_plain_areas(rings.map(ring => [ring]), grid) }
 }
 
 test "so do shapes whose edges point at the radar or lie on each other" (
@@ -143,12 +151,12 @@ test "so do shapes whose edges point at the radar or lie on each other" (
   last_ray: u8,
 ) {
   ring = corners.map(corner => point(F64(corner.0 / 4), F64(corner.1 / 4)))
-  expect_plain_areas([ring], Grid { rays: Int(last_ray) + 1, gates: 5, gate_cm: 100_000 })
+  expect_plain_areas([[ring]], Grid { rays: Int(last_ray) + 1, gates: 5, gate_cm: 100_000 })
 }
 
 test "so does a line with more corners one way than the other" {
   line = [point(1.0, 0.0), point(1.0, 1.0), point(1.0, 2.0), point(1.0, 0.0), point(0.0, 0.0)]
-  expect_plain_areas([line], Grid { rays: 1, gates: 5, gate_cm: 100_000 })
+  expect_plain_areas([[line]], Grid { rays: 1, gates: 5, gate_cm: 100_000 })
 }
 
 test "so do tiny islands that are far apart" {
@@ -156,10 +164,12 @@ test "so do tiny islands that are far apart" {
     box(east, north, east + 0.01, north + 0.01)
   })
 
-  expect_plain_areas(islands, Grid { ..quarters, rays: each(1, 65_535) })
+  grid = Grid { ..quarters, rays: each(1, 65_535) }
+  expect_plain_areas([islands], grid)
+  expect_plain_areas(islands.map(ring => [ring]), grid)
 }
 
 test "so does a comb, which a slice crosses hundreds of times" {
   teeth = List.filled_by(300, tooth => point(F64(tooth % 2) * 6.0 - 3.0, 5.0 + F64(tooth) / 10.0))
-  expect_plain_areas([teeth], quarters)
+  expect_plain_areas([[teeth]], quarters)
 }

@@ -30,7 +30,7 @@ pub data Boundary {
   polygon_ends: List<Size> = [],
 }
 
-// This leaves room for `seen_from` to fill its last group.
+// This leaves room for `projected` to fill its last group.
 pub fn Boundary.reserve(edit self, corners: Size) {
   @longitudes.reserve(corners + 8)
   @latitudes.reserve(corners + 8)
@@ -47,12 +47,42 @@ pub fn Boundary.add_ring(edit self, corners: [Place]) {
 
 pub inline fn Boundary.end_polygon(edit self) { @polygon_ends.push(@longitudes.size) }
 
+// One of a boundary's polygons. A ring that's inside another is a hole.
+data Polygon { longitudes: List<F64> = [], latitudes: List<F64> = [], ring_ends: List<Size> = [] }
+
+fn Boundary.polygons(take self) -> List<Polygon> {
+  if @polygon_ends.size == 1 {
+    return [
+      Polygon {
+        longitudes: take @longitudes,
+        latitudes: take @latitudes,
+        ring_ends: take @ring_ends,
+      },
+    ]
+  }
+
+  var polygons = List<Polygon>(), start: Size = 0
+  for end in @polygon_ends {
+    first = @ring_ends.partition_point(at => at <= start)
+    rings = @ring_ends[first..@ring_ends.partition_point(at => at <= end)]
+    polygons.push(Polygon {
+      longitudes: copy @longitudes[start..end],
+      latitudes: copy @latitudes[start..end],
+      ring_ends: rings.map(at => Size(at - start)),
+    })
+
+    start = end
+  }
+
+  polygons
+}
+
 // GeoJSON's edges are straight in longitude and latitude, and an outline's are straight on the flat
 // map. Over this many degrees, the two are within a few meters.
 const longest_edge = 0.1
 
 // In degrees east and north. An edge goes the short way round, which may be over the date line.
-inline fn Boundary.edge(self, from: Size, to: Size) -> (F64, F64) {
+inline fn Polygon.edge(self, from: Size, to: Size) -> (F64, F64) {
   east = @longitudes[to] - @longitudes[from]
   (
     if east.abs() > 180.0 { east - 360.0.copysign(east) } else { east },
@@ -60,12 +90,12 @@ inline fn Boundary.edge(self, from: Size, to: Size) -> (F64, F64) {
   )
 }
 
-inline fn Boundary.degrees_between(self, from: Size, to: Size) -> F64 {
+inline fn Polygon.degrees_between(self, from: Size, to: Size) -> F64 {
   (east, north) = @edge(from, to)
   max(east.abs(), north.abs())
 }
 
-simd fn Boundary.has_long_edge(self) -> Bool {
+simd fn Polygon.has_long_edge(self) -> Bool {
   var start: Size = 0, long_edges = 0
   for end in @ring_ends {
     if start == end { continue }
@@ -80,8 +110,8 @@ simd fn Boundary.has_long_edge(self) -> Bool {
   long_edges > 0
 }
 
-fn Boundary.with_short_edges(self) -> Boundary {
-  var cut = Boundary {}, start: Size = 0
+fn Polygon.with_short_edges(self) -> Polygon {
+  var cut = Polygon {}, start: Size = 0
   for end in @ring_ends {
     for from in start..end {
       to = if from + 1 == end { start } else { from + 1 }
@@ -101,15 +131,21 @@ fn Boundary.with_short_edges(self) -> Boundary {
   cut
 }
 
-// A boundary on the flat map.
+// A polygon on the flat map.
 pub data Outline { bearings: List<F64>, kms: List<F64>, ring_ends: List<Size> }
 
-pub fn Boundary.seen_from(take self, radar: Place) -> Outline {
-  if @has_long_edge() { @with_short_edges().projected(radar) } else { @projected(radar) }
+pub fn Boundary.seen_from(take self, radar: Place) -> List<Outline> {
+  var outlines = List<Outline>()
+  for polygon in take @polygons() {
+    short = if polygon.has_long_edge() { polygon.with_short_edges() } else { polygon }
+    outlines.push(short.projected(radar))
+  }
+
+  outlines
 }
 
 // Gives each corner exactly what `Place.seen_from` does, and reuses the lists.
-fn Boundary.projected(take self, radar: Place) -> Outline {
+fn Polygon.projected(take self, radar: Place) -> Outline {
   var xs = take @longitudes, ys = take @latitudes
   corners = xs.size
   xs.grow_to(corners.round_up(8), 0.0)

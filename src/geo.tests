@@ -35,7 +35,8 @@ test "any place has a bearing and a distance" (place: Place, radar: Place) {
 fn expect_same_corners(corners: [Place], radar: Place) {
   var boundary = Boundary {}
   boundary.add_ring(corners)
-  outline = boundary.projected(radar)
+  boundary.end_polygon()
+  outline = boundary.polygons()[0].projected(radar)
   expect outline.bearings == corners.map(corner => corner.seen_from(radar).bearing)
   expect outline.kms == corners.map(corner => corner.seen_from(radar).km)
 }

@@ -6,9 +6,9 @@ import ./sweep { Grid }
 
 pub type Ring = List<Polar>
 
-data Strip { ray: Size, near_km: F64, far_km: F64 }
+data Strip { slice: Int, near_km: F64, far_km: F64 }
 
-pub type Footprint { grid: Grid, slice_radians: F64, strips: List<Strip> }
+pub type Footprint { grid: Grid, per_ray: Int, slice_radians: F64, strips: List<Strip> }
 
 // `first` has the lower bearing.
 data Edge { first: Polar, second: Polar }
@@ -58,12 +58,27 @@ fn slices_per_ray(edges: [Edge], grid: Grid) -> Int {
   (tau / F64(grid.rays) / wanted_radians).ceil().to_int_clamped(1, 1 << 30)
 }
 
-pub fn Footprint.new(rings: [Ring], grid: Grid) -> Footprint {
-  edges = edges_of(rings)
-  per_ray = slices_per_ray(edges, grid)
+pub fn Footprint.new(polygons: [List<Ring>], grid: Grid) -> Footprint {
+  per_ray = slices_per_ray(edges_of(polygons.flatten()), grid)
   slices = per_ray * grid.rays
-  slice_radians = tau / F64(slices)
+  all = polygons.flat_map(rings => strips_of(edges_of(rings), slices))
+  var strips = List<Strip>()
+  for strip in all.sorted_by(strip => (strip.slice, strip.near_km)) {
+    if edit strips.last() is some(last)
+        and last.slice == strip.slice
+        and strip.near_km < last.far_km {
+      last.far_km = max(last.far_km, strip.far_km)
+    } else {
+      strips.push(strip)
+    }
+  }
 
+  Footprint { grid, per_ray, slice_radians: tau / F64(slices), strips }
+}
+
+// The strips of one polygon.
+fn strips_of(edges: [Edge], slices: Int) -> List<Strip> {
+  slice_radians = tau / F64(slices)
   var crossings = List<(Int, F64)>()
   for edge in edges {
     // Both edges at a corner get the same slice for it, so none is crossed twice or missed there.
@@ -82,11 +97,11 @@ pub fn Footprint.new(rings: [Ring], grid: Grid) -> Footprint {
     for far in reverse 0..line.size {
       if (line.size - far) % 2 == 0 { continue }
       near_km = if far == 0 { 0.0 } else { line[far - 1].1 }
-      strips.push(Strip { ray: line[far].0 / per_ray, near_km, far_km: line[far].1 })
+      strips.push(Strip { slice: line[far].0, near_km, far_km: line[far].1 })
     }
   }
 
-  Footprint { grid, slice_radians, strips }
+  strips
 }
 
 // The first slice whose middle line is at or past a bearing.
@@ -122,7 +137,7 @@ pub fn Footprint.each_piece(self, visit: fn(Cell, F64)) {
       if near_km >= far_km { continue }
       is_whole = near_km == inner and far_km == outer
       km2 = if is_whole { whole_km2[gate] } else { @km2_between(near_km, far_km) }
-      visit(Cell { ray: strip.ray, gate }, km2)
+      visit(Cell { ray: strip.slice / @per_ray, gate }, km2)
     }
   }
 }

@@ -43,13 +43,16 @@ inline fn edge_between(outline: Outline, first: Size, second: Size) -> Edge {
 // Slices are made thin enough to cross the boundary about this often, and twice more for each edge.
 const least_crossings = 4096
 
-fn slices_per_ray(outline: Outline, rays: RayCount) -> Int {
+fn slices_per_ray(polygons: [Outline], rays: RayCount) -> Int {
   var radians = 0.0
-  each_edge(outline, (first, second) => {
-    radians += edge_between(outline, first, second).radians()
-  })
+  for outline in polygons {
+    each_edge(outline, (first, second) => {
+      radians += edge_between(outline, first, second).radians()
+    })
+  }
 
-  wanted_radians = radians / F64(least_crossings + 2 * outline.kms.size)
+  edges = polygons.sum(outline => outline.kms.size)
+  wanted_radians = radians / F64(least_crossings + 2 * edges)
   (tau / F64(rays) / wanted_radians).ceil().to_int_clamped(1, 1 << 30)
 }
 
@@ -144,19 +147,74 @@ fn place_fans(edit fans: [Fan], arcs: [Arc]) -> List<Int> {
   changes
 }
 
-// Each group has an even number of rows, enough for all the crossings of any of its slices. The
-// spare places are 0, as if the slice crossed the boundary at the radar.
+// A group that's crossed. Its rows run from the end of the one before it.
+data Group { first_slice: Slice, end: Size }
+
+// Each group has an even number of rows, enough for all the crossings of any of its slices, from
+// the nearest to the farthest. The spare places are 0, as if the slice crossed the boundary at the
+// radar.
+type Table { groups: List<Group> = [], rows: List<Row> = [] }
+
 pub type Crossings {
   pub readonly per_ray: Int where it >= 1,
   pub readonly slice_radians: F64,
-  arcs: List<Arc>,
-  group_ends: List<Size>,
-  rows: List<Row>,
+  table: Table,
 }
 
-pub fn Crossings.new(outline: Outline, rays: RayCount) -> Crossings {
-  per_ray = slices_per_ray(outline, rays)
-  slices = per_ray * rays
+pub fn Crossings.new(polygons: [Outline], rays: RayCount) -> Crossings {
+  per_ray = slices_per_ray(polygons, rays)
+  slices: Slice = per_ray * rays
+  table = if polygons is [only] { table_of(only, slices) } else { union_of(polygons, slices) }
+  Crossings { per_ray, slice_radians: tau / F64(slices), table }
+}
+
+// Passes on each group that's crossed, clockwise from north: its first slice, and its rows. Each
+// pair of rows goes into the district and out again.
+pub inline fn Crossings.each_group(self, visit: fn(Int, [Row])) { @table.each_group(visit) }
+
+inline fn Table.each_group(self, visit: fn(Int, [Row])) {
+  var start: Size = 0
+  for group in @groups {
+    visit(group.first_slice, @rows[start..group.end])
+    start = group.end
+  }
+}
+
+// Where a group's slices go into a polygon, and come out again.
+data Strips { first_slice: Slice, near: Row, far: Row }
+
+// Polygons may overlap, and then their ground counts once.
+fn union_of(polygons: [Outline], slices: Slice) -> Table {
+  var all = List<Strips>(), union = Table {}
+  for outline in polygons {
+    table_of(outline, slices).each_group((first_slice, rows) => {
+      for pair in rows.chunks(2) {
+        all.push(Strips { first_slice, near: pair[0], far: pair[1] })
+      }
+    })
+  }
+
+  all.sort_by_int(strips => strips.first_slice)
+  for group in all.chunks_by(strips => strips.first_slice) {
+    // Strips cover the same ground however their ends are paired. So pair them in order, and then
+    // begin each no nearer than the last one ended.
+    var nears = group.map(strips => strips.near), fars = group.map(strips => strips.far)
+    sort_lanes(edit nears)
+    sort_lanes(edit fars)
+    for index in 1..group.size {
+      for lane in 0..8 {
+        nears[index][lane] = larger(nears[index][lane], fars[index - 1][lane])
+      }
+    }
+
+    for index, near in nears { union.rows.extend([near, fars[index]]) }
+    union.groups.push(Group { first_slice: group[0].first_slice, end: union.rows.size })
+  }
+
+  union
+}
+
+fn table_of(outline: Outline, slices: Slice) -> Table {
   slice_radians = tau / F64(slices)
   var fans = fans_of(outline, slices, slice_radians)
   arcs = arcs_of(fans)
@@ -180,7 +238,20 @@ pub fn Crossings.new(outline: Outline, rays: RayCount) -> Crossings {
     _ = cross_wide(outline, fans, slice_radians, edit next_row, edit rows)
   }
 
-  Crossings { per_ray, slice_radians, arcs, group_ends, rows }
+  var groups = List<Group>(), start: Size = 0
+  for arc in arcs {
+    for first_slice in arc.from..arc.to by 8 {
+      end = group_ends[(arc.first_place + first_slice - arc.from) / 8]
+      if start < end {
+        sort_lanes(edit rows[start..end])
+        groups.push(Group { first_slice, end })
+      }
+
+      start = end
+    }
+  }
+
+  Table { groups, rows }
 }
 
 // Narrow and wide edges have a function each, or the wide ones' sine would be worked out for all.
@@ -282,23 +353,6 @@ pub inline fn smaller(a: F64, b: F64) -> F64 {
 
 pub inline fn larger(a: F64, b: F64) -> F64 {
   if a > b { a } else { b }
-}
-
-// Passes on each group that's crossed, clockwise from north: its first slice, and its crossings
-// from the nearest to the farthest. So each pair of rows goes into the district and out again.
-pub inline fn Crossings.each_group(edit self, visit: fn(Int, [Row])) {
-  var start: Size = 0
-  for arc in @arcs {
-    for slice in arc.from..arc.to by 8 {
-      end = @group_ends[(arc.first_place + slice - arc.from) / 8]
-      if start < end {
-        sort_lanes(edit @rows[start..end])
-        visit(slice, @rows[start..end])
-      }
-
-      start = end
-    }
-  }
 }
 
 // Up to this many rows are quicker to sort by inserting each into all eight lanes at once.
