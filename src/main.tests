@@ -226,6 +226,14 @@ test "a storm still counts where two parts of a district overlap" with scenarios
   })
 }
 
+test "a district on the other side of the earth is unseen" with scenarios {
+  with_tool(() => {
+    write_file("wide", sweep_file(start, Grid { ..quarters, gates: 25 }, (_, _) => shower))
+    write_file("districts", district_file([district("Opposite", 179.9, -0.1, -179.9, 0.1)]))
+    expect totals("wide").stdout.lines()[1] == "Opposite,494.6,,,0.00,0.00,100.00"
+  })
+}
+
 test "a district with no area is refused" with scenarios {
   with_tool(() => {
     write_file("districts", district_file([district("Dot", 0.1, 0.1, 0.1, 0.1)]))
