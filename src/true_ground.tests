@@ -104,3 +104,23 @@ test "a district has all the ground that's in any of its polygons, once" (
   found = measure(used.map(plot => plot.rings()), (F64(radar.0) / 25.0, F64(radar.1) / 25.0))
   expect_close(found.km2, wanted)
 }
+
+test "wherever the radar is, it sees none of a polygon that's far away" (
+  longitude: i16,
+  latitude: Latitude,
+  size: u8,
+  turn: u8,
+  offset: (Offset, Offset),
+  closeness: Step,
+) {
+  // This is anywhere from the point that's opposite the radar to 120 degrees east or west of it.
+  radar = (F64(longitude % 360), F64(latitude))
+  scale = [0.0, 0.001, 0.1, 1.0, 4.0][closeness]
+  middle = (radar.0 + 180.0 + scale * F64(offset.0), -radar.1 + min(scale, 0.1) * F64(offset.1))
+  (near, far) =
+    (diamond(radar, 0.5, turn), diamond(middle, min(sizes[size % sizes.size], 8.0), turn))
+  alone = measure([[far]], radar)
+  expect alone.runs.is_empty()
+  expect_close(alone.km2, true_km2(far))
+  expect_close(measure([[near], [far]], radar).km2, true_km2(near) + true_km2(far))
+}
