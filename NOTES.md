@@ -45,7 +45,8 @@
 - A district has the ground that's in any of its polygons, once. A polygon has the ground that's
   inside an odd number of its rings, in whatever order and direction they come.
 - A border runs straight in longitude and latitude from corner to corner, to within a few meters. It
-  goes the short way round, so it may cross the date line.
+  goes the short way round, so it may cross the date line. A polygon that starts over 10,000 km from
+  the radar is unseen, and one that's over 10,000 km across may be measured wrongly.
 - A figure that's exactly halfway between two printed ones, such as 3.125%, may be rounded either
   way. It's the same on every run, and on any number of cores.
 - A name that a spreadsheet would run as a formula is printed with a ' before it.

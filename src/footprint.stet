@@ -50,7 +50,19 @@ data Tally { entries: Int = 0, km2: F64 = 0.0 }
 // the rays so far, lane by lane.
 data Tallies { gates: List<Tally>, nearest_km: Row, farthest_km: Row, km2: Row }
 
-pub fn Footprint.new(polygons: [Outline], areas: GateAreas) -> Footprint {
+pub fn Footprint.new(take polygons: List<Outline>, areas: GateAreas) -> Footprint {
+  far = polygons
+    .filter(outline => outline.is_on_far_side())
+    .map(outline => outline.seen_from_far_side())
+  polygons.retain(outline => not outline.is_on_far_side())
+  var footprint = sliced(polygons, areas)
+
+  // No radar sees the far side of the earth, so only the area of that ground is needed.
+  if not far.is_empty() { footprint.km2 += sliced(far, areas).km2 }
+  footprint
+}
+
+fn sliced(polygons: [Outline], areas: GateAreas) -> Footprint {
   crossings = Crossings(polygons, areas.grid.rays)
   (per_ray, slice_radians) = (crossings.per_ray, crossings.slice_radians)
   var footprint = Footprint { km2: 0.0, slice_radians, runs: [], listed_km2: [] }

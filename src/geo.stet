@@ -1,5 +1,5 @@
 // Places on the earth, and where they lie from the radar.
-import math { tau }
+import math { pi, tau }
 import ./sweep { Grid }
 
 pub type Latitude = F64 where -90.0 <= it <= 90.0
@@ -133,6 +133,19 @@ fn Polygon.with_short_edges(self) -> Polygon {
 
 // A polygon on the flat map.
 pub data Outline { bearings: List<F64>, kms: List<F64>, ring_ends: List<Size> }
+
+// From the radar to the point that's opposite it.
+const half_way_round_km = pi * earth_radius_km
+
+pub fn Outline.is_on_far_side(self) -> Bool {
+  @kms.first() is some(km) and km > half_way_round_km / 2.0
+}
+
+// The map stretches that point into its whole rim, and would turn a polygon round it inside out.
+// This gives the polygon's mirror image, on a map with that point in the middle.
+pub fn Outline.seen_from_far_side(self) -> Outline {
+  Outline { ..self, kms: @kms.map(km => max(half_way_round_km - km, 0.0)) }
+}
 
 pub fn Boundary.seen_from(take self, radar: Place) -> List<Outline> {
   var outlines = List<Outline>()
