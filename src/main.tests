@@ -234,6 +234,16 @@ test "a district on the other side of the earth is unseen" with scenarios {
   })
 }
 
+test "a river that runs past the radar and out of range is mostly unseen" with scenarios {
+  with_tool(() => {
+    // It's 56 m wide and 100 km long, and 31.1 km of it are in range.
+    write_file("districts", district_file([district("River", -0.01, -0.000_25, 0.89, 0.000_25)]))
+    cells = totals("wet dry").stdout.lines()[1].split(',').map(cell => Text(cell))
+    expect cells[1] == "5.6"
+    expect cells[4].to_float() is some(observed) and (observed - 31.1).abs() < 0.2
+  })
+}
+
 test "a district with no area is refused" with scenarios {
   with_tool(() => {
     write_file("districts", district_file([district("Dot", 0.1, 0.1, 0.1, 0.1)]))
