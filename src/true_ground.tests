@@ -124,3 +124,30 @@ test "wherever the radar is, it sees none of a polygon that's far away" (
   expect_close(alone.km2, true_km2(far))
   expect_close(measure([[near], [far]], radar).km2, true_km2(near) + true_km2(far))
 }
+
+test "a thin district has its true area, even if it passes by the radar" (
+  turn: u8,
+  length: Step,
+  width: Step,
+  radar: (Offset, Offset),
+) {
+  set_time_limit(120s)
+  (east, north) = ((F64(turn) * 1.41).to_radians().sin(), (F64(turn) * 1.41).to_radians().cos())
+  half = [0.04, 0.1, 0.2, 0.4, 0.6][length]
+  side = half / [200.0, 100.0, 50.0, 20.0, 5.0][width]
+  ring = [(-half, -side), (half, -side), (half, side), (-half, side)].map(
+    ((along, aside)) => (along * east + aside * north, along * north - aside * east)
+  )
+  (along, aside) = (half * F64(radar.0) / 25.0, side * F64(radar.1) / 10.0)
+  found = measure([[ring]], (along * east + aside * north, along * north - aside * east))
+  expect_close(found.km2, true_km2(ring))
+}
+
+test "so has a small island that's far from a small town round the radar" (turn: u8, far: Step) {
+  set_time_limit(120s)
+  angle = (F64(turn) * 1.41).to_radians()
+  degrees = 0.4 * F64(far + 1)
+  town = diamond((0.0, 0.0), 0.01, 0)
+  island = diamond((degrees * angle.sin(), degrees * angle.cos()), 0.005, turn)
+  expect_close(measure([[town], [island]], (0.0, 0.0)).km2, true_km2(town) + true_km2(island))
+}
