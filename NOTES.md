@@ -40,8 +40,10 @@
 - A gauge is compared with the one cell above it, whose total is scaled up for any time it missed.
 - The correction factor has no limit. With an even number of wet gauges, it's the geometric mean of
   the middle two ratios. Without `--gauges` there's no correction. `cells` is never corrected.
-- Districts are printed in the file's order, and may overlap or share a name. One with no area is
-  refused.
+- Districts are printed in the file's order, and may overlap or share a name.
+- A district's area and shares are good to about 0.2%, or 2% if it's very thin. One that can't be
+  measured that well is refused, such as a point, or a strip 10 m by 100 km past the radar. Corners
+  that are all on one slanting line may pass for a sliver of 0.0 km2.
 - A district has the ground that's in any of its polygons, once. A polygon has the ground that's
   inside an odd number of its rings, in whatever order and direction they come.
 - A border runs straight in longitude and latitude from corner to corner, to within a few meters. It

@@ -2,7 +2,8 @@
 //
 // Each ray is cut into thin slices. Where the middle line of a slice crosses the boundary, it goes
 // into or out of the district, and each stretch inside is a strip. Lengths along the slice are
-// exact, so even a district that's smaller than a cell gets its true area.
+// exact, and the slices are cut to suit the district, so even one that's smaller than a cell gets
+// its true area.
 import ./geo { Outline, earth_radius_km, sine, small_angle }
 import ./slices { Crossings, Row, larger, smaller }
 import ./sweep { Grid }
@@ -50,20 +51,51 @@ data Tally { entries: Int = 0, km2: F64 = 0.0 }
 // the rays so far, lane by lane.
 data Tallies { gates: List<Tally>, nearest_km: Row, farthest_km: Row, km2: Row }
 
+// A district that's too thin to measure has no area, and no runs.
 pub fn Footprint.new(take polygons: List<Outline>, areas: GateAreas) -> Footprint {
   far = polygons
     .filter(outline => outline.is_on_far_side())
     .map(outline => outline.seen_from_far_side())
   polygons.retain(outline => not outline.is_on_far_side())
-  var footprint = sliced(polygons, areas)
+  nothing = Footprint { km2: 0.0, slice_radians: 0.0, runs: [], listed_km2: [] }
+  var footprint = measured(polygons, areas) else return nothing
 
   // No radar sees the far side of the earth, so only the area of that ground is needed.
-  if not far.is_empty() { footprint.km2 += sliced(far, areas).km2 }
+  if not far.is_empty() {
+    footprint.km2 += (measured(far, areas) else return nothing).km2
+  }
+
   footprint
 }
 
-fn sliced(polygons: [Outline], areas: GateAreas) -> Footprint {
-  crossings = Crossings(polygons, areas.grid.rays)
+// The most crossings take about 25 MB.
+const fewest_crossings = 1 << 12
+const most_crossings = 1 << 20
+
+// Only a slice's middle line is measured, so a border that runs along it can gain or lose the whole
+// slice. This cuts thinner ones until that's a 500th of the area, and gives up if it stays over a
+// 50th.
+fn measured(polygons: [Outline], areas: GateAreas) -> Footprint? {
+  spans = polygons.map(outline => {
+    (nearest, farthest) = slices.reach_of(outline)
+    km2_within(farthest, false) - km2_within(nearest, false)
+  })
+
+  var crossings = fewest_crossings
+  loop {
+    footprint = sliced(polygons, areas, crossings)
+    slice_km2 = footprint.slice_radians * (spans.max() else 0.0)
+    if slice_km2 <= footprint.km2 / 500.0 { return footprint }
+    if crossings >= most_crossings {
+      return if slice_km2 <= footprint.km2 / 50.0 { footprint } else { none }
+    }
+
+    crossings *= 4
+  }
+}
+
+fn sliced(polygons: [Outline], areas: GateAreas, least_crossings: Int) -> Footprint {
+  crossings = Crossings(polygons, areas.grid.rays, least_crossings)
   (per_ray, slice_radians) = (crossings.per_ray, crossings.slice_radians)
   var footprint = Footprint { km2: 0.0, slice_radians, runs: [], listed_km2: [] }
   var tallies = Tallies {

@@ -27,11 +27,12 @@ fn outline_of(rings: [Ring]) -> Outline {
   outline
 }
 
-fn measure(rings: [Ring], grid: Grid) -> Measured { measure_all([copy rings], grid) }
-
-fn measure_all(polygons: [List<Ring>], grid: Grid) -> Measured {
+fn measure(rings: [Ring], grid: Grid) -> Measured {
   areas = GateAreas(grid)
-  footprint = Footprint(polygons.map(rings => outline_of(rings)), areas)
+  cells_of(Footprint([outline_of(rings)], areas), areas)
+}
+
+fn cells_of(footprint: Footprint, areas: GateAreas) -> Measured {
   (first, end) = footprint.rays()
   var cells = Map<Cell, F64>()
   for ray in first..end {
@@ -106,15 +107,17 @@ test "a triangle has the area that its corners give" (
   ring = corners.map(corner => point(F64(corner.0), F64(corner.1)))
   footprint = measure([ring], Grid { ..quarters, rays: Int(rays) + 1 })
 
-  // An edge that points at the radar can be off by half a slice, which is up to 0.4 km2 here.
-  expect (footprint.km2 - wanted).abs() <= wanted * 0.001 + 0.8
+  // Two edges that point at the radar can each be off by half a slice.
+  expect (footprint.km2 - wanted).abs() <= min(wanted * 0.001 + 0.8, wanted * 0.003)
   expect (km2_where(footprint, _ => true) - footprint.km2).abs() < 0.000_001
 }
 
-// The two differ only by rounding. That includes the last bits of each distance, which are all the
-// area that a line has if its corners differ on the way back.
+// In the same slices, the two differ only by rounding. That includes the last bits of each
+// distance, which are all the area that a line has if its corners differ on the way back.
 fn expect_plain_areas(polygons: [List<Ring>], grid: Grid) {
-  (fast, plain) = (measure_all(polygons, grid), plain_footprint.Footprint(polygons, grid))
+  (outlines, areas) = (polygons.map(rings => outline_of(rings)), GateAreas(grid))
+  fast = cells_of(sliced(outlines, areas, fewest_crossings), areas)
+  plain = plain_footprint.Footprint(polygons, grid)
   farthest = polygons.flatten().flatten().map(corner => corner.km).max() else 0.0
   tolerance = plain.km2() * 1e-9 + 8.0 * F64.epsilon() * farthest * farthest
   expect (fast.km2 - plain.km2()).abs() <= tolerance and (fast.km2 == 0.0) == (plain.km2() == 0.0)

@@ -168,7 +168,7 @@ fn print_totals(sweeps: Sweeps, options: TotalsOptions) {
   checked = check(site, schedule, readings, footprints)
   rainfalls = List.filled_by(footprints.size, index => {
     districts.rainfall(footprints[index].km2, checked.survey.districts[index], period)
-      else fail BadInput { message: "the district {names[index]} has no area" }
+      else fail BadInput { message: "the district {names[index]} has no area that can be measured" }
   })
 
   io.with_stdout(add => add(tables.district_totals(names, rainfalls, checked.bias)))

@@ -247,7 +247,14 @@ test "a river that runs past the radar and out of range is mostly unseen" with s
 test "a district with no area is refused" with scenarios {
   with_tool(() => {
     write_file("districts", district_file([district("Dot", 0.1, 0.1, 0.1, 0.1)]))
-    expect totals("wet") == refused("the district Dot has no area")
+    expect totals("wet") == refused("the district Dot has no area that can be measured")
+  })
+}
+
+test "so is one that's too thin to measure" with scenarios {
+  with_tool(() => {
+    write_file("districts", district_file([district("Wire", -0.01, -0.000_01, 0.89, 0.000_01)]))
+    expect totals("wet") == refused("the district Wire has no area that can be measured")
   })
 }
 

@@ -40,10 +40,21 @@ inline fn edge_between(outline: Outline, first: Size, second: Size) -> Edge {
   }
 }
 
-// Slices are made thin enough to cross the boundary about this often, and twice more for each edge.
-const least_crossings = 4096
+// Returns two distances from the radar that the whole of a polygon's boundary lies between.
+pub fn reach_of(outline: Outline) -> (F64, F64) {
+  var nearest = F64.infinity(), farthest = 0.0, widest = 0.0
+  each_edge(outline, (first, second) => {
+    edge = edge_between(outline, first, second)
+    nearest = smaller(smaller(edge.first.km, edge.second.km), nearest)
+    farthest = larger(larger(edge.first.km, edge.second.km), farthest)
+    widest = larger(edge.radians(), widest)
+  })
 
-fn slices_per_ray(polygons: [Outline], rays: RayCount) -> Int {
+  // The middle of an edge can be nearer than its ends.
+  (smaller(nearest, farthest) * (widest / 2.0).cos(), farthest)
+}
+
+fn slices_per_ray(polygons: [Outline], rays: RayCount, least_crossings: Int) -> Int {
   var radians = 0.0
   for outline in polygons {
     each_edge(outline, (first, second) => {
@@ -161,8 +172,10 @@ pub type Crossings {
   table: Table,
 }
 
-pub fn Crossings.new(polygons: [Outline], rays: RayCount) -> Crossings {
-  per_ray = slices_per_ray(polygons, rays)
+// The slices are thin enough to cross the boundary about `least_crossings` times, and twice more
+// for each edge.
+pub fn Crossings.new(polygons: [Outline], rays: RayCount, least_crossings: Int) -> Crossings {
+  per_ray = slices_per_ray(polygons, rays, least_crossings)
   slices: Slice = per_ray * rays
   table = if polygons is [only] { table_of(only, slices) } else { union_of(polygons, slices) }
   Crossings { per_ray, slice_radians: tau / F64(slices), table }
