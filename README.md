@@ -103,7 +103,7 @@ that no sweep file changes while it's being read. That a run is refused if one d
 
 **Cells.** Proved:
 - Every echo gets the class that the table above gives it, from its own bytes in the file. A cell
-  that's even partly behind a blocked sector is unseen, whatever its echo.
+  that's even partly behind a blocked sector is unseen, whatever its echo, and no other is blocked.
 - `totals` and `gauges` count each cell of each sweep that they use once, in its own class.
 - Rain, and hail with a formula, add to a cell's depth just the rate that `cells` finds, times the
   sweep's time. No other cell adds anything.

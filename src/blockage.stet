@@ -20,6 +20,8 @@ const full_turn = 360_000
 
 // Both sides are multiplied by the number of rays, so that nothing is rounded.
 fn Sector.touches(self, grid: Grid, ray: u16) -> Bool {
+  claim if ray < grid.rays { result == @is_in(grid, ray) }
+
   starts_before_end = @from_deg.units * grid.rays < (Int(ray) + 1) * full_turn
   ends_after_start = @to_deg.units * grid.rays > Int(ray) * full_turn
   if @from_deg < @to_deg {
@@ -36,6 +38,12 @@ pub spec fn Sector.hides(self, bearing: Int, meters: Int) -> Bool {
   0 <= bearing < 360_000 and is_between and meters >= @beyond_km.units
 }
 
+// The sector either hides the start of the ray, or begins inside it.
+spec fn Sector.is_in(self, grid: Grid, ray: u16) -> Bool {
+  @hides(Int(ray) * 360_000 / grid.rays, @beyond_km.units)
+    or @from_deg.units * grid.rays / 360_000 == ray
+}
+
 // Returns how many of a ray's gates the beam reaches. A cell that's even partly hidden isn't one.
 pub fn open_gates(sectors: [Sector], grid: Grid, ray: u16) -> Size {
   claim result <= grid.gates
@@ -49,9 +57,9 @@ pub fn open_gates(sectors: [Sector], grid: Grid, ray: u16) -> Size {
     }
   }
 
-  // A gate is closed only by a sector that touches its ray and begins before the gate ends.
-  claim result == grid.gates or any sector in sectors {
-    sector.touches(grid, ray) and sector.beyond_km.units * 100 < (result + 1) * grid.gate_cm
+  // A gate is closed only by a sector that's in its ray and begins before the gate ends.
+  claim ray >= grid.rays or result == grid.gates or any sector in sectors {
+    sector.is_in(grid, ray) and sector.beyond_km.units * 100 < (result + 1) * grid.gate_cm
   }
 
   var open: Size = grid.gates
