@@ -141,6 +141,8 @@ pub fn open_sweep(file: cli.File, holds_open: Bool = true) -> SweepFile {
 // Opening a file takes about as long as reading a band of it. So as many are held open as leave
 // plenty of descriptors for the runtime, and for opening the rest on every core.
 pub fn open_sweeps(files: [cli.File]) -> List<SweepFile> {
+  claim if succeeds { result.size == files.size }
+
   allowed = if Process.resource_limit(:files) is :ok(soft, _) { soft } else { 0 }
   to_hold = allowed / 2 - 8 * cores.count()
   List.filled_by(files.size, index => open_sweep(files[index], index < to_hold))

@@ -62,7 +62,11 @@ fn period_between(from: Timestamp, to: Timestamp) -> Period {
 data Checked { survey: Survey, comparisons: List<Comparison>, bias: Bias }
 
 fn schedule_of(site: Site, sweeps: Sweeps, period: Period) -> Schedule {
-  claim if succeeds { result.period == period }
+  claim if succeeds {
+    result.period == period
+      and result.longest == site.sweep_holds_seconds
+      and result.files.size == sweeps.size
+  }
 
   Schedule(site, inputs.open_sweeps(sweeps), period)
 }

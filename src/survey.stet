@@ -83,9 +83,10 @@ pub type Schedule {
   pub readonly shares: List<Seconds>,
 }
   claim @shares.size == @files.size and @shares.sum() <= @period.length
-  claim every index in 1..@files.size { @files[index - 1].time() < @files[index].time() }
+  claim every index in 1..@files.size { @files[index - 1].header.time < @files[index].header.time }
   claim every index, share in @shares {
-    share == timeline.share_of(@files.map(file => file.time()), index, @period, @longest)
+    share
+      == timeline.share_of(@files.map(file => file.header.time.seconds()), index, @period, @longest)
   }
 
   claim every index, share in @shares { share == 0 or @files[index].header.grid == @grid }
