@@ -171,7 +171,12 @@ test "a period with no sweep in it has no totals" with scenarios {
 
 test "a sweep from outside the period may have another grid, even if it's first" with scenarios {
   with_tool(() => {
-    write_file("late", sweep_file(start + 900, Grid { ..quarters, rays: 1 }, (_, _) => shower))
+    other = each(
+      Grid { ..quarters, rays: 1 },
+      Grid { ..quarters, gates: 1 },
+      Grid { ..quarters, gate_cm: 100 },
+    )
+    write_file("late", sweep_file(start + 900, other, (_, _) => shower))
     expect totals("late wet dry").stdout == totals("wet dry").stdout
   })
 }

@@ -111,6 +111,17 @@ def check_more_sweeps_than_descriptors():
     limited = run("totals", *TOTALS, *files, preexec_fn=few, env={**os.environ, "STET_CORES": "2"})
     assert limited == run("totals", *TOTALS, *files)
 
+    # One that isn't held open is replaced. The gauges are read after the sweeps' headers are.
+    os.mkfifo("gauges.csv")
+    command = [os.environ["PROGRAM"], "totals", *TOTALS, "--gauges", "gauges.csv", *files]
+    pipes = {"stdout": subprocess.PIPE, "stderr": subprocess.PIPE, "text": True}
+    process = subprocess.Popen(command, preexec_fn=few, env={**os.environ, "STET_CORES": "2"}, **pipes)
+    with open("gauges.csv", "w") as gauges:
+        os.replace(files[0], "0.sweep")
+        gauges.write("name,latitude,longitude,mm\n")
+    assert process.communicate() == ("", "rainfall: 0.sweep: it changed while it was being read\n")
+    assert process.returncode == 2
+
 
 def ragged_ring(noise, longitude, latitude, size):
     corners, places = noise.choice([3, 40, 3000]), noise.choice([[4], [8], [3, 6, 8, 8, 8, 9, 15]])
