@@ -10,9 +10,20 @@
 - **What are "enough wet gauges" and a "steady" bias?** Unless the site says otherwise, 5 gauges
   where both the gauge and the radar had 1 mm, two thirds of them within a factor of 1.5 of their
   median ratio.
+- **Should the correction factor have a limit?** It has none, so five gauges that report 9999 for
+  "missing" can multiply every total by 800. The alternative is no correction beyond a set factor.
+- **Are gauges at one place separate gauges?** They are if their names differ, so five in one yard
+  are "enough". The alternative is to count each cell once.
+- **How much of a district has to be observed for it to have a total?** 0.01%. So one that's 99.96%
+  behind a hill prints 0.00 mm beside that share, if its visible corner was dry. The alternative is
+  to leave `mm` blank below a larger share.
+- **Should a gauge under hail be compared?** It is if the hail lasted under a tenth of the period.
+  The gauge caught that storm and the radar set it aside, which raises its ratio. The alternative is
+  to leave such gauges out.
 - **Which radar is it?** SPEC.md names no file format or band. The format is this program's own, and
   the profiles are fixed, with values that suit S band. Nothing corrects for attenuation, and a
-  ground echo that's as uniform as rain is taken for rain.
+  ground echo that's as uniform as rain is taken for rain, unless it's in a blocked sector. The
+  alternative is a map of the site's ground echoes.
 - **What is the tolerance?** 0.01% of the plain version's rate.
 
 ## Rules that must always hold
@@ -38,8 +49,8 @@
 - A negative gauge reading, one over a kilometer, and a gauge name that's listed twice are refused.
   Names that differ only in case, in spaces at the ends or in how an accent is typed are the same.
 - A gauge is compared with the one cell above it, whose total is scaled up for any time it missed.
-- The correction factor has no limit. With an even number of wet gauges, it's the geometric mean of
-  the middle two ratios. Without `--gauges` there's no correction. `cells` is never corrected.
+- With an even number of wet gauges, the correction factor is the geometric mean of the middle two
+  ratios. Without `--gauges` there's no correction. `cells` is never corrected.
 - Districts are printed in the file's order, and may overlap or share a name.
 - A district's area and shares are good to about 0.2%, or 2% if it's very thin. One that can't be
   measured that well is refused, such as a point, or a strip 10 m by 100 km past the radar. Corners
@@ -51,4 +62,5 @@
   the radar is unseen, and one that's over 10,000 km across may be measured wrongly.
 - A figure that's exactly halfway between two printed ones, such as 3.125%, may be rounded either
   way. It's the same on every run, and on any number of cores.
+- Output that can't be written exits with 2, as bad input does, or with 141 for a closed pipe.
 - A name that a spreadsheet would run as a formula is printed with a ' before it.

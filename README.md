@@ -147,6 +147,8 @@ Only tested:
   "coordinates", round a number as the JSON library does, and take ordinary files without giving up.
 - Reading the command line, the site and the gauges, opening the sweeps, and that valid input is
   accepted.
-- Adding up the rays in `classes`, and printing the tables, including each name beside its figures.
+- That each command hands on all the gauges, districts and rays that it read.
+- Adding up the rays in `classes`, and printing the tables. That includes each name beside its
+  figures, the formula that `cells` names, and leaving a blank where nothing was observed.
 
 All the test data is made up. The profiles haven't been tried on a real radar.

@@ -68,9 +68,8 @@ pub fn Footprint.new(take polygons: List<Outline>, areas: GateAreas) -> Footprin
   footprint
 }
 
-// The most crossings take about 25 MB.
 const fewest_crossings = 1 << 12
-const most_crossings = 1 << 20
+const most_crossings = 1 << 20  // These take about 30 MB.
 
 // Only a slice's middle line is measured, so a border that runs along it can gain or lose the whole
 // slice. This cuts thinner ones until that's a 500th of the area, and gives up if it stays over a
