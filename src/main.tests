@@ -379,6 +379,67 @@ test "a gauge that's listed twice is refused" with scenarios {
   })
 }
 
+// One ray of six 10 km gates, where it rains at 7.84 mm an hour.
+const rings = Grid { rays: 1, gates: 6, gate_cm: 1_000_000 }
+const steady_rain = samples.echo(4050, 200, 990)
+
+// `settings` are more members of the site, each with a comma before it.
+fn write_plain_site(settings: Str) {
+  write_file("site", concat([
+    `{"radar": {"latitude": 19, "longitude": 73}, "blocked": [],`,
+    `"formulas": {"round_drops": {"a": 0.017, "b": 0.714},`,
+    `"flat_drops": {"a": 0.0067, "b": 0.927, "c": -3.43}}`,
+    settings,
+    "}",
+  ]))
+}
+
+// An hour of steady rain on a plain, from the one sweep "rain".
+fn with_plain(scene: fn()) {
+  scenarios.run(main, autostart: false, () => {
+    write_plain_site(`, "sweep_holds_seconds": 3600`)
+    write_file("districts", district_file([district("Plain", 73.1, 18.9, 73.3, 19.1)]))
+    write_file("rain", sweep_file(start, rings, (_, _) => steady_rain))
+    scene()
+  })
+}
+
+fn write_bias(settings: Str) {
+  write_plain_site(`, "sweep_holds_seconds": 3600, "bias": {` + settings + "}")
+}
+
+// Each reading has the gate that its gauge is in. No two gauges are at quite the same place.
+fn write_readings(readings: [(Int, F64)]) {
+  var text = "name,latitude,longitude,mm\n"
+  for index, (gate, mm) in readings {
+    text.add("gauge {index},{19.0 + 0.000_1 * F64(index)},{73.048 + 0.095 * F64(gate)},{mm}\n")
+  }
+
+  write_file("gauges", text)
+}
+
+fn write_five_apart(mm: F64) { write_readings(List.filled_by(5, gate => (gate, mm))) }
+
+const hour = "--site site --from 2027-07-01T06:00:00Z --to 2027-07-01T07:00:00Z"
+
+// Returns the plain's row, and the summary's line on the correction.
+fn plain_totals(rest: Str) -> (Text, Text) {
+  result = run_command("totals {hour} --districts districts {rest}")
+  expect result.exit_code == 0
+  (result.stdout.lines()[1], result.stderr.lines()[1])
+}
+
+const uncorrected = "Plain,467.6,7.84,7.84,100.00,0.00,0.00"
+
+test "gauges that agree on a wild factor correct nothing" with scenarios {
+  with_plain(() => {
+    (mm, factor) = each((9999.0, "1275.064"), (2.0, "0.255"))
+    write_five_apart(mm)
+    expect plain_totals("--gauges gauges rain")
+      == (uncorrected, "no correction: a factor of {factor} is beyond the limit of 3.000")
+  })
+}
+
 // Rays of 9 degrees out to 20 km, which make more than one band.
 const fine = Grid { rays: 40, gates: 1000, gate_cm: 2000 }
 
