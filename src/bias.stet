@@ -7,6 +7,9 @@ pub data Settings {
 
   // A gauge agrees if its ratio is within this factor of the median.
   spread: F64 where it >= 1.0 = 1.5,
+
+  // No total is multiplied or divided by more than this.
+  most_factor: F64 where it >= 1.0 = 3.0,
 }
 
 pub Settings is Json
@@ -65,6 +68,11 @@ pub fn judge(pairs: [Pair], settings: Settings) -> Bias {
     result.agreeing
         == in_order.count(ratio => middle / settings.spread <= ratio <= middle * settings.spread)
       and if result.verdict is :steady(factor) { identical(factor, middle) }
+  }
+
+  // Whatever the gauges say, no total is raised or lowered by more than the site's limit.
+  claim if result.verdict is :steady(factor) {
+    1.0 / settings.most_factor <= factor <= settings.most_factor
   }
 
   // Whatever the settings, gauges that caught nothing can't change a total.

@@ -49,3 +49,10 @@ test "a correction lies among the ratios, in whatever order they come" (amounts:
       and pairs.any(pair => pair.ratio() >= factor)
   }
 }
+
+test "no amount is corrected by more than the limit" (amounts: List<u16>, tenths: u8) {
+  most_factor = 1.0 + F64(tenths) / 10.0
+  pairs = against_ten(amounts.map(amount => F64(amount)))
+  mm = judge(pairs, Settings { least_wet_gauges: 1, most_factor }).correct(8.0)
+  expect 8.0 / most_factor <= mm <= 8.0 * most_factor
+}
