@@ -54,7 +54,7 @@ read whole, which takes longer and needs about five times their size in memory.
 | `formulas.round_drops` | `a` and `b` of R = a Z^b, with R in mm an hour and Z in mm^6/m^3 |
 | `formulas.flat_drops` | `a`, `b` and `c` of R = a Z^b Zdr^c, with Zdr as a ratio and not in dB. It's for rain of at least `from_dbz` (30) and `from_db` (0.5) |
 | `formulas.hail` (none) | `a` and `b`, with Z capped at `cap_dbz` (53). Without it, hail is set aside |
-| `bias` | `least_wet_gauges` (5), `wet_mm` (1) and `spread` (1.5), as described below |
+| `bias` | `least_wet_gauges` (5), `wet_mm` (1), `spread` (1.5) and `most_factor` (3, and at least 1), as described below |
 | `sweep_holds_seconds` (600) | A sweep stands for the time until the next one, up to this long |
 
 **Districts** are a GeoJSON collection of polygons or multipolygons, each with a `name` property.
@@ -95,7 +95,8 @@ row, so an echo that fits nothing is clutter.
 
 A gauge is **wet** if the radar observed its cell for 90% of the period, and both found `wet_mm`.
 With `least_wet_gauges` of them, the median of gauge over radar corrects every total, as long as
-two thirds of them are within a factor of `spread` of it.
+two thirds of them are within a factor of `spread` of it. If that median is above `most_factor`, or
+below 1 over it, there's no correction at all. The summary gives the first of those three reasons.
 
 ## What's proved, and what isn't
 The proofs are of the code that runs, for every input. They cover runs that succeed, and suppose
@@ -125,8 +126,8 @@ bound.
 - A gauge is compared exactly when it has a reading and its cell was observed for 90% of the period.
   It's compared with that cell's depth, scaled up for the time that was missed.
 - There's no correction without enough wet gauges among those, and without one an amount is left as
-  it is. With enough, there's one exactly when two thirds agree, and its factor is their median
-  ratio.
+  it is. With enough, there's one exactly when two thirds agree and their median ratio is within
+  `most_factor`, either way. Its factor is that median.
 
 **Districts.** Proved:
 - A district's sums take each of its pieces once, with the totals of the cell that the piece is in.

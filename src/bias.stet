@@ -24,7 +24,7 @@ pub fn Pair.is_wet(self, settings: Settings) -> Bool {
 
 pub fn Pair.ratio(self) -> F64 { @gauge_mm / @radar_mm }
 
-pub type Verdict = too_few | unsteady | steady(factor: F64)
+pub type Verdict = too_few | unsteady | beyond_limit(factor: F64) | steady(factor: F64)
 
 // Only `judge` can make one, so no correction can get round it.
 pub type Bias { pub readonly wet: Size, pub readonly agreeing: Size, pub readonly verdict: Verdict }
@@ -57,7 +57,7 @@ pub fn judge(pairs: [Pair], settings: Settings) -> Bias {
 
   claim (result.verdict is :too_few) == (result.wet < settings.least_wet_gauges)
   claim if result.verdict is not :too_few {
-    (result.verdict is :steady(_)) == (3 * result.agreeing >= 2 * result.wet)
+    (result.verdict is :unsteady) == (3 * result.agreeing < 2 * result.wet)
   }
 
   // The factor is the middle ratio, or the geometric mean of the middle two.
@@ -67,7 +67,12 @@ pub fn judge(pairs: [Pair], settings: Settings) -> Bias {
     middle = if in_order.size % 2 == 1 { high } else { (low * high).sqrt() }
     result.agreeing
         == in_order.count(ratio => middle / settings.spread <= ratio <= middle * settings.spread)
-      and if result.verdict is :steady(factor) { identical(factor, middle) }
+      and if result.verdict is :steady(factor) | :beyond_limit(factor) { identical(factor, middle) }
+  }
+
+  // A factor that's exactly at the limit is applied.
+  claim if result.verdict is :beyond_limit(factor) {
+    not (1.0 / settings.most_factor <= factor <= settings.most_factor)
   }
 
   // Whatever the gauges say, no total is raised or lowered by more than the site's limit.
@@ -83,7 +88,9 @@ pub fn judge(pairs: [Pair], settings: Settings) -> Bias {
   if wet < settings.least_wet_gauges { return Bias { wet, agreeing: 0, verdict: :too_few } }
   factor = median(ratios)
   agreeing = ratios.count(ratio => factor / settings.spread <= ratio <= factor * settings.spread)
-  Bias { wet, agreeing, verdict: if 3 * agreeing >= 2 * wet { :steady(factor) } else { :unsteady } }
+  if 3 * agreeing < 2 * wet { return Bias { wet, agreeing, verdict: :unsteady } }
+  is_within = 1.0 / settings.most_factor <= factor <= settings.most_factor
+  Bias { wet, agreeing, verdict: if is_within { :steady(factor) } else { :beyond_limit(factor) } }
 }
 
 pub fn Bias.correct(self, mm: F64) -> F64 {

@@ -39,9 +39,25 @@ test "two camps of gauges aren't a steady bias" {
   expect verdict_on([5.0, 5.0, 5.0, 20.0, 20.0, 20.0]) == :unsteady
 }
 
+test "a factor at the limit is applied, and one beyond it isn't" {
+  (gauge_mm, radar_mm, verdict) = each(
+    (30.0, 10.0, Verdict.steady(3.0)),
+    (10.0, 30.0, :steady(1.0 / 3.0)),
+    (30.01, 10.0, :beyond_limit(30.01 / 10.0)),
+    (10.0, 30.01, :beyond_limit(10.0 / 30.01)),
+  )
+
+  expect judge(List.filled(each(5, 6), Pair { gauge_mm, radar_mm }), Settings {}).verdict == verdict
+}
+
+test "too few gauges, and then too little agreement, come before the limit" {
+  expect verdict_on([9999.0; 4]) == :too_few
+  expect verdict_on([100.0, 200.0, 400.0, 800.0, 1600.0]) == :unsteady
+}
+
 test "a correction lies among the ratios, in whatever order they come" (amounts: List<u8>) {
   pairs = against_ten(amounts.map(amount => F64(amount)))
-  settings = Settings { least_wet_gauges: 2 }
+  settings = Settings { least_wet_gauges: 2, most_factor: 100.0 }
   bias = judge(pairs, settings)
   expect judge(pairs.reversed(), settings) == bias
   if bias.verdict is :steady(factor) {

@@ -440,6 +440,24 @@ test "gauges that agree on a wild factor correct nothing" with scenarios {
   })
 }
 
+test "the site says how large a factor may be" with scenarios {
+  with_plain(() => {
+    write_five_apart(30.0)
+    write_bias(`"most_factor": 4`)
+    expect plain_totals("--gauges gauges rain")
+      == (
+        "Plain,467.6,30.00,7.84,100.00,0.00,0.00",
+        "correction factor 3.826: 5 of 5 wet gauges in agreement",
+      )
+    write_bias(`"most_factor": 1`)
+    expect plain_totals("--gauges gauges rain")
+      == (uncorrected, "no correction: a factor of 3.826 is beyond the limit of 1.000")
+    write_bias(`"most_factor": 0.999`)
+    expect run_command("totals {hour} --districts districts rain")
+      == refused(`site: "bias.most_factor": must be at least 1.0`)
+  })
+}
+
 // Rays of 9 degrees out to 20 km, which make more than one band.
 const fine = Grid { rays: 40, gates: 1000, gate_cm: 2000 }
 

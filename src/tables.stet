@@ -109,6 +109,8 @@ pub fn bias_summary(found: Bias, settings: bias.Settings) -> Text {
   match found.verdict {
     :too_few => "no correction: {wet}, of the {settings.least_wet_gauges} needed"
     :unsteady => "no correction: only {found.agreeing} of {wet} in agreement"
+    :beyond_limit(factor) => "no correction: a factor of {factor.to_fixed(3)} "
+      + "is beyond the limit of {settings.most_factor.to_fixed(3)}"
     :steady(factor) =>
       "correction factor {factor.to_fixed(3)}: {found.agreeing} of {wet} in agreement"
   }
