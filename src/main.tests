@@ -458,6 +458,33 @@ test "the site says how large a factor may be" with scenarios {
   })
 }
 
+test "five gauges in one yard aren't enough" with scenarios {
+  with_plain(() => {
+    write_readings([(2, 12.0); 5])
+    expect plain_totals("--gauges gauges rain")
+      == (uncorrected, "no correction: 1 wet gauge, of the 5 needed")
+  })
+}
+
+test "gauges that share a cell have one say, and are each still listed" with scenarios {
+  with_plain(() => {
+    write_bias(`"least_wet_gauges": 3`)
+    write_readings([(2, 20.0), (1, 10.0), (2, 11.0), (3, 9.0), (2, 12.0)])
+    expect plain_totals("--gauges gauges rain")
+      == (
+        "Plain,467.6,10.00,7.84,100.00,0.00,0.00",
+        "correction factor 1.275: 3 of 3 wet gauges in agreement",
+      )
+    expect run_command("gauges {hour} --gauges gauges rain").stdout.lines()[1..] == [
+      "gauge 0,20.00,7.84,2.550,wet",
+      "gauge 1,10.00,7.84,1.275,wet",
+      "gauge 2,11.00,7.84,1.403,wet",
+      "gauge 3,9.00,7.84,1.148,wet",
+      "gauge 4,12.00,7.84,1.530,wet",
+    ]
+  })
+}
+
 // Rays of 9 degrees out to 20 km, which make more than one band.
 const fine = Grid { rays: 40, gates: 1000, gate_cm: 2000 }
 
