@@ -9,6 +9,7 @@ import ./bias { Bias }
 import ./districts
 import ./footprint { Footprint }
 import ./gauges { Comparison, Gauge }
+import ./geo { Cell }
 import ./inputs { BadInput, Grounds }
 import ./model { Model }
 import ./rates
@@ -94,11 +95,19 @@ fn check(site: Site, schedule: Schedule, readings: [Gauge], footprints: [Footpri
       and identical(result.bias, bias.judge(gauges.pairs_of(result.comparisons), site.bias))
   }
 
-  // There's no correction unless enough gauges caught rain where the radar was watching.
+  // There's no correction unless gauges caught rain in enough different cells, while the radar was
+  // watching.
   claim if succeeds and result.bias.verdict is :steady(_) {
-    site.bias.least_wet_gauges <= range_list(0, readings.size).count(index => {
-      readings[index].is_wet_and_watched(result.survey.cells[index], schedule.period, site.bias)
-    })
+    any wet_cells: List<Cell> {
+      wet_cells.size >= site.bias.least_wet_gauges
+        and wet_cells.all_distinct(cell => cell)
+        and every cell in wet_cells {
+          any index, gauge in readings {
+            gauge.cell(site.radar, schedule.grid) == cell
+              and gauge.is_wet_and_watched(result.survey.cells[index], schedule.period, site.bias)
+          }
+        }
+    }
   }
 
   cells = readings.map(gauge => gauge.cell(site.radar, schedule.grid))

@@ -485,6 +485,31 @@ test "gauges that share a cell have one say, and are each still listed" with sce
   })
 }
 
+type Gate = Int where 0 <= it < 6
+type Least = Int where 1 <= it <= 5
+
+// These are tenths of primes, so no ratio is right on the edge of agreeing.
+const catches = [0.7, 2.3, 7.1, 8.3, 9.7, 11.3, 13.1, 29.3]
+
+test "gauges in any cells give the plain version's correction" (
+  drawn: List<(Gate, u8)>,
+  least: Least,
+) with scenarios {
+  readings = drawn.map(((gate, choice)) => (Int(gate), catches[choice % catches.size]))
+  caught = List.filled_by(6, gate => readings.filter(each => each.0 == gate).map(each => each.1))
+  wanted = plain.correction(caught, 7.842, least)
+  with_plain(() => {
+    write_bias(`"least_wet_gauges": ` + "{least}")
+    write_readings(readings)
+    (row, summary) = plain_totals("--gauges gauges rain")
+    mm = (7.842 * (wanted.factor else 1.0)).to_fixed(2)
+    expect row == "Plain,467.6,{mm},7.84,100.00,0.00,0.00"
+    counts = if wanted.wet < least { "{wanted.wet}" } else { "{wanted.agreeing} of {wanted.wet}" }
+    expect summary.contains(" {counts} wet gauge")
+      or (wanted.factor is none and summary.contains("beyond the limit"))
+  })
+}
+
 // Rays of 9 degrees out to 20 km, which make more than one band.
 const fine = Grid { rays: 40, gates: 1000, gate_cm: 2000 }
 

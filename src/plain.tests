@@ -64,3 +64,30 @@ pub fn rate(formulas: Formulas, echo: Echo) -> F64? {
 pub fn is_within_tolerance(fast: F64, plain: F64) -> Bool {
   (fast - plain).abs() <= plain * 0.000_1
 }
+
+fn median(values: [F64]) -> F64 {
+  in_order = values.sorted_by(value => value)
+  (in_order[(values.size - 1) / 2] * in_order[values.size / 2]).sqrt()
+}
+
+// How many wet gauges are counted, how many of them agree, and the factor if there's a correction.
+pub data Correction { wet: Int, agreeing: Int, factor: F64? }
+
+// `caught` has the readings in each cell, all of which had `radar_mm`. Every setting but
+// `least_wet_gauges` has its default.
+pub fn correction(caught: [List<F64>], radar_mm: F64, least_wet_gauges: Int) -> Correction {
+  var ratios = List<F64>()
+  for readings in caught {
+    wet = readings.filter(mm => mm >= 1.0 and radar_mm >= 1.0)
+    if not wet.is_empty() { ratios.push(median(wet) / radar_mm) }
+  }
+
+  if ratios.size < least_wet_gauges {
+    return Correction { wet: ratios.size, agreeing: 0, factor: none }
+  }
+
+  factor = median(ratios)
+  agreeing = ratios.count(ratio => max(ratio / factor, factor / ratio) <= 1.5)
+  is_applied = 3 * agreeing >= 2 * ratios.size and max(factor, 1.0 / factor) <= 3.0
+  Correction { wet: ratios.size, agreeing, factor: if is_applied { factor } else { none } }
+}
