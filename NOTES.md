@@ -10,8 +10,6 @@
 - **What are "enough wet gauges" and a "steady" bias?** Unless the site says otherwise, 5 gauges
   where both the gauge and the radar had 1 mm, two thirds of them within a factor of 1.5 of their
   median ratio.
-- **Are gauges at one place separate gauges?** They are if their names differ, so five in one yard
-  are "enough". The alternative is to count each cell once.
 - **How much of a district has to be observed for it to have a total?** 0.01%. So one that's 99.96%
   behind a hill prints 0.00 mm beside that share, if its visible corner was dry. The alternative is
   to leave `mm` blank below a larger share.
@@ -32,7 +30,7 @@
 5. Insects and ground echoes never add to my rainfall, and hail does only by my formula for it.
 6. Ground or time that the radar didn't observe never counts as observed, or as having had no rain.
 7. No minute of rain is counted twice.
-8. No total is corrected by more than my limit.
+8. No total is corrected by more than my limit, or with wet gauges in fewer cells than I asked for.
 
 ## Other rules
 - Sweeps may be named in any order. Two with the same time are refused, and so are two in the

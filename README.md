@@ -98,6 +98,10 @@ With `least_wet_gauges` of them, the median of gauge over radar corrects every t
 two thirds of them are within a factor of `spread` of it. If that median is above `most_factor`, or
 below 1 over it, there's no correction at all. The summary gives the first of those three reasons.
 
+Wet gauges that share a cell count as one wet gauge, whose ratio is the median of theirs, though
+`gauges` lists each with its own. Close neighbors in different cells count separately, even if
+they're only a step apart.
+
 ## What's proved, and what isn't
 The proofs are of the code that runs, for every input. They cover runs that succeed, and suppose
 that no sweep file changes while it's being read. That a run is refused if one does is only tested.
@@ -125,9 +129,10 @@ bound.
 **Gauges.** Proved:
 - A gauge is compared exactly when it has a reading and its cell was observed for 90% of the period.
   It's compared with that cell's depth, scaled up for the time that was missed.
-- There's no correction without enough wet gauges among those, and without one an amount is left as
-  it is. With enough, there's one exactly when two thirds agree and their median ratio is within
-  `most_factor`, either way. Its factor is that median.
+- The wet gauges among those count once for each cell, with the median of their ratios.
+- There's no correction without wet gauges in enough different cells, and without one an amount is
+  left as it is. With enough, there's one exactly when two thirds agree and their median ratio is
+  within `most_factor`, either way. Its factor is that median.
 
 **Districts.** Proved:
 - A district's sums take each of its pieces once, with the totals of the cell that the piece is in.

@@ -1,5 +1,6 @@
 // Decides whether the radar has a steady bias against the gauges.
 import json { Json }
+import ./geo { Cell }
 
 pub data Settings {
   least_wet_gauges: Int where it >= 1 = 5,
@@ -14,8 +15,8 @@ pub data Settings {
 
 pub Settings is Json
 
-// What a gauge caught in the period, and what the radar found above it.
-pub data Pair { gauge_mm: F64, radar_mm: F64 }
+// What a gauge caught in the period, and what the radar found in the cell above it.
+pub data Pair { cell: Cell, gauge_mm: F64, radar_mm: F64 }
 
 // The ratio of two small amounts is mostly noise, so both have to be wet.
 pub fn Pair.is_wet(self, settings: Settings) -> Bool {
@@ -26,47 +27,65 @@ pub fn Pair.ratio(self) -> F64 { @gauge_mm / @radar_mm }
 
 pub type Verdict = too_few | unsteady | beyond_limit(factor: F64) | steady(factor: F64)
 
-// Only `judge` can make one, so no correction can get round it.
+// Only `judge` can make one, so no correction can get round it. The counts are of cells.
 pub type Bias { pub readonly wet: Size, pub readonly agreeing: Size, pub readonly verdict: Verdict }
+
+fn in_order(take ratios: List<F64>) -> List<F64> {
+  claim is_permutation(result, ratios)
+  claim every index in 1..result.size { not (result[index - 1] > result[index]) }
+
+  var sorted = ratios
+  sorted.sort_by(ratio => ratio)
+  sorted
+}
 
 // With an even count, this is the geometric mean of the middle two, as suits ratios.
 fn median(sorted: [F64]) -> F64 {
   require not sorted.is_empty()
+  spec low = sorted[(sorted.size - 1) / 2]
+  spec high = sorted[sorted.size / 2]
+  claim identical(result, if sorted.size % 2 == 1 { high } else { (low * high).sqrt() })
 
   middle = sorted.size / 2
   if sorted.size % 2 == 1 { sorted[middle] } else { (sorted[middle - 1] * sorted[middle]).sqrt() }
 }
 
-// The wet gauges' ratios, from the least to the greatest.
-fn ratios_in_order(pairs: [Pair], settings: Settings) -> List<F64> {
+// The wet gauges in each cell that has any.
+fn wet_by_cell(pairs: [Pair], settings: Settings) -> Map<Cell, List<Pair>> {
   spec wet =
     pairs.filter(pair => pair.gauge_mm >= settings.wet_mm and pair.radar_mm >= settings.wet_mm)
-  claim is_permutation(result, wet.map(pair => pair.gauge_mm / pair.radar_mm))
-  claim every index in 1..result.size { not (result[index - 1] > result[index]) }
+  claim every pair in wet { result.has(pair.cell) }
+  claim every cell, sharing in result {
+    sharing.size > 0 and identical(sharing, wet.filter(pair => pair.cell == cell))
+  }
 
-  var ratios = pairs.filter(pair => pair.is_wet(settings)).map(pair => pair.ratio())
-  ratios.sort_by(ratio => ratio)
-  ratios
+  pairs.filter(pair => pair.is_wet(settings)).group_by(pair => pair.cell)
+}
+
+// Gauges that share a cell all test the same figure of the radar's, so they count as one.
+fn cell_ratios(cells: [List<Pair>]) -> List<F64> {
+  require cells.all(sharing => not sharing.is_empty())
+  claim result.size == cells.size and every index, sharing in cells {
+    identical(result[index], median(in_order(sharing.map(pair => pair.gauge_mm / pair.radar_mm))))
+  }
+
+  cells.map(sharing => median(in_order(sharing.map(pair => pair.ratio()))))
 }
 
 // The median ratio is the factor, so a few blocked or leaking gauges can't move it far.
 pub fn judge(pairs: [Pair], settings: Settings) -> Bias {
-  claim result.wet == pairs.count(pair => {
-    pair.gauge_mm >= settings.wet_mm and pair.radar_mm >= settings.wet_mm
-  })
-
+  claim result.wet == wet_by_cell(pairs, settings).size
   claim (result.verdict is :too_few) == (result.wet < settings.least_wet_gauges)
   claim if result.verdict is not :too_few {
     (result.verdict is :unsteady) == (3 * result.agreeing < 2 * result.wet)
   }
 
-  // The factor is the middle ratio, or the geometric mean of the middle two.
-  spec in_order = ratios_in_order(pairs, settings)
+  // The factor is the median of the cells' ratios.
   claim if result.verdict is not :too_few {
-    (low, high) = (in_order[(in_order.size - 1) / 2], in_order[in_order.size / 2])
-    middle = if in_order.size % 2 == 1 { high } else { (low * high).sqrt() }
+    sorted = in_order(cell_ratios(wet_by_cell(pairs, settings).values()))
+    middle = median(sorted)
     result.agreeing
-        == in_order.count(ratio => middle / settings.spread <= ratio <= middle * settings.spread)
+        == sorted.count(ratio => middle / settings.spread <= ratio <= middle * settings.spread)
       and if result.verdict is :steady(factor) | :beyond_limit(factor) { identical(factor, middle) }
   }
 
@@ -80,10 +99,28 @@ pub fn judge(pairs: [Pair], settings: Settings) -> Bias {
     1.0 / settings.most_factor <= factor <= settings.most_factor
   }
 
+  // However many gauges there are, they have to be wet in enough different cells.
+  claim if result.verdict is :steady(_) {
+    any cells: List<Cell> {
+      cells.size >= settings.least_wet_gauges
+        and cells.all_distinct(cell => cell)
+        and every cell in cells {
+          any pair in pairs { pair.cell == cell and pair.is_wet(settings) }
+        }
+    }
+  }
+
   // Whatever the settings, gauges that caught nothing can't change a total.
   claim if result.verdict is :steady(_) { pairs.any(pair => pair.gauge_mm > 0.0) }
 
-  ratios = ratios_in_order(pairs, settings)
+  by_cell = wet_by_cell(pairs, settings)
+  spec counted = by_cell.keys()
+  prove counted.all_distinct(cell => cell)
+  prove every cell in counted {
+    any pair in pairs { pair.cell == cell and pair.is_wet(settings) }
+  }
+
+  ratios = in_order(cell_ratios(by_cell.values()))
   wet = ratios.size
   if wet < settings.least_wet_gauges { return Bias { wet, agreeing: 0, verdict: :too_few } }
   factor = median(ratios)

@@ -1,6 +1,10 @@
-// Gauges that caught these amounts where the radar found 10 mm.
+fn pair_in(gate: Size, gauge_mm: F64, radar_mm: F64) -> Pair {
+  Pair { cell: Cell { ray: 0, gate }, gauge_mm, radar_mm }
+}
+
+// Gauges that caught these amounts, each in a cell of its own where the radar found 10 mm.
 fn against_ten(amounts: [F64]) -> List<Pair> {
-  amounts.map(gauge_mm => Pair { gauge_mm, radar_mm: 10.0 })
+  List.filled_by(amounts.size, gate => pair_in(gate, amounts[gate], 10.0))
 }
 
 fn verdict_on(amounts: [F64]) -> Verdict { judge(against_ten(amounts), Settings {}).verdict }
@@ -12,7 +16,7 @@ test "five wet gauges that agree give their median ratio" {
 }
 
 test "four are too few, however many dry ones there are" {
-  dry: List<Pair> = [Pair { gauge_mm: 0.99, radar_mm: 1.0 }, Pair { gauge_mm: 9.0, radar_mm: 0.0 }]
+  dry: List<Pair> = [pair_in(4, 0.99, 1.0), pair_in(5, 9.0, 0.0)]
   bias = judge(against_ten([20.0; 4]) + dry, Settings {})
   expect bias == Bias { wet: 4, agreeing: 0, verdict: :too_few }
   expect bias.correct(8.0) == 8.0
@@ -20,7 +24,7 @@ test "four are too few, however many dry ones there are" {
 }
 
 test "a gauge is wet from exactly wet_mm" {
-  pairs = [Pair { gauge_mm: 1.0, radar_mm: 1.0 }]
+  pairs = [pair_in(0, 1.0, 1.0)]
   expect judge(pairs, Settings { least_wet_gauges: 1 }).verdict == :steady(1.0)
 }
 
@@ -39,6 +43,27 @@ test "two camps of gauges aren't a steady bias" {
   expect verdict_on([5.0, 5.0, 5.0, 20.0, 20.0, 20.0]) == :unsteady
 }
 
+test "the wet gauges in a cell count as one, with their median ratio" {
+  (amounts, factor): (List<F64>, F64) =
+    each(([90.0, 10.0, 20.0], 2.0), ([40.0, 5.0, 900.0, 10.0], 2.0), ([0.0, 0.5, 25.0], 2.5))
+
+  pairs = amounts.map(mm => pair_in(0, mm, 10.0))
+  expect judge(pairs, Settings { least_wet_gauges: 1 })
+    == Bias { wet: 1, agreeing: 1, verdict: :steady(factor) }
+}
+
+test "cells in different rays count separately" {
+  pairs = List.filled_by(5, ray => Pair { ..pair_in(0, 20.0, 10.0), cell: Cell { ray, gate: 0 } })
+  expect judge(pairs, Settings {}).verdict == :steady(2.0)
+}
+
+test "a crowded cell can't outvote the others, or make them agree" {
+  crowd = List.filled(20, pair_in(9, 25.0, 10.0))
+  expect judge(against_ten([12.5; 4]) + crowd, Settings {})
+    == Bias { wet: 5, agreeing: 4, verdict: :steady(1.25) }
+  expect judge(against_ten([3.0, 6.0, 12.0, 48.0]) + crowd, Settings {}).verdict == :unsteady
+}
+
 test "a factor at the limit is applied, and one beyond it isn't" {
   (gauge_mm, radar_mm, verdict) = each(
     (30.0, 10.0, Verdict.steady(3.0)),
@@ -47,7 +72,8 @@ test "a factor at the limit is applied, and one beyond it isn't" {
     (10.0, 30.01, :beyond_limit(10.0 / 30.01)),
   )
 
-  expect judge(List.filled(each(5, 6), Pair { gauge_mm, radar_mm }), Settings {}).verdict == verdict
+  pairs = List.filled_by(each(5, 6), gate => pair_in(gate, gauge_mm, radar_mm))
+  expect judge(pairs, Settings {}).verdict == verdict
 }
 
 test "too few gauges, and then too little agreement, come before the limit" {

@@ -34,14 +34,15 @@ pub fn Gauge.cell(self, radar: Place, grid: Grid) -> Cell? {
   Place { latitude: @latitude, longitude: @longitude }.seen_from(radar).cell(grid)
 }
 
-// `above` has the totals of that cell. They're only fair to compare if the radar missed no more
-// than a tenth of the period.
-pub fn Gauge.compare(self, above: CellTotals?, period: Period) -> Comparison {
-  claim match (@mm, above) {
-    (none, _) => result is :no_reading
-    (some(_), none) => result is :out_of_range
-    (some(_), some(found)) if 100 * found.observed < 90 * period.length => result is :unobserved
-    (some(mm), some(found)) => result is :paired(pair)
+// `above` has the totals of the gauge's cell. They're only fair to compare if the radar missed no
+// more than a tenth of the period.
+pub fn Gauge.compare(self, cell: Cell?, above: CellTotals?, period: Period) -> Comparison {
+  claim match (@mm, cell, above) {
+    (none, _, _) => result is :no_reading
+    (some(_), none, _) | (some(_), _, none) => result is :out_of_range
+    (some(_), _, some(found)) if 100 * found.observed < 90 * period.length => result is :unobserved
+    (some(mm), some(own), some(found)) => result is :paired(pair)
+      and pair.cell == own
       and identical(pair.gauge_mm, mm)
       and identical(pair.radar_mm, found.mm * F64(period.length) / F64(found.observed))
   }
@@ -55,9 +56,10 @@ pub fn Gauge.compare(self, above: CellTotals?, period: Period) -> Comparison {
   }
 
   gauge_mm = @mm else return :no_reading
-  found = above else return :out_of_range
+  (some(own), some(found)) = (cell, above) else return :out_of_range
   if 10 * Int(found.observed) < 9 * Int(period.length) { return :unobserved }
-  :paired(Pair { gauge_mm, radar_mm: found.mm * F64(period.length) / F64(found.observed) })
+  radar_mm = found.mm * F64(period.length) / F64(found.observed)
+  :paired(Pair { cell: own, gauge_mm, radar_mm })
 }
 
 pub fn pairs_of(comparisons: [Comparison]) -> List<Pair> {
@@ -83,29 +85,4 @@ pub spec fn Gauge.is_wet_and_watched(
     and mm >= settings.wet_mm
     and above is some(found)
     and 10 * found.observed >= 9 * period.length
-}
-
-pub proof fn wet_gauges_were_watched(
-  gauges: [Gauge],
-  cells: [CellTotals?],
-  period: Period,
-  comparisons: [Comparison],
-  settings: bias.Settings,
-  end: Int,
-) {
-  require 0 <= end <= gauges.size, cells.size == gauges.size, comparisons.size == gauges.size
-  require every index, gauge in gauges {
-    identical(comparisons[index], gauge.compare(cells[index], period))
-  }
-
-  decreases end
-  claim comparisons[..end].count(
-    comparison => comparison is :paired(pair) and pair.is_wet(settings)
-  )
-    <= range_list(0, end)
-      .count(index => gauges[index].is_wet_and_watched(cells[index], period, settings))
-
-  if end > 0 {
-    wet_gauges_were_watched(gauges, cells, period, comparisons, settings, end - 1)
-  }
 }

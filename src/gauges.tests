@@ -32,11 +32,12 @@ fn compared(latitude: F64, mm: Reading?, rain_seconds: u32) -> Comparison {
   grid = Grid { rays: 1, gates: 1, gate_cm: 3_000_000 }
   gauge = Gauge { name: "a", latitude, longitude: 0.0, mm }
   cell = gauge.cell(Place { latitude: 0.0, longitude: 0.0 }, grid)
-  gauge.compare(cell.map(_ => found), Period { from: 0, length: 3600 })
+  gauge.compare(cell, cell.map(_ => found), Period { from: 0, length: 3600 })
 }
 
 test "a gauge is paired only if it has a reading, and the radar watched it" {
-  expect compared(0.1, 9.0, each(3240, 3600)) == :paired(Pair { gauge_mm: 9.0, radar_mm: 8.0 })
+  pair = Pair { cell: Cell { ray: 0, gate: 0 }, gauge_mm: 9.0, radar_mm: 8.0 }
+  expect compared(0.1, 9.0, each(3240, 3600)) == :paired(pair)
   expect compared(0.1, 9.0, each(0, 3239)) == :unobserved
   expect compared(0.3, 9.0, 3600) == :out_of_range
   expect compared(0.1, none, 3600) == :no_reading

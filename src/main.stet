@@ -89,7 +89,11 @@ fn check(site: Site, schedule: Schedule, readings: [Gauge], footprints: [Footpri
       and (every index, gauge in readings {
         identical(
           result.comparisons[index],
-          gauge.compare(result.survey.cells[index], schedule.period),
+          gauge.compare(
+            gauge.cell(site.radar, schedule.grid),
+            result.survey.cells[index],
+            schedule.period,
+          ),
         )
       })
       and identical(result.bias, bias.judge(gauges.pairs_of(result.comparisons), site.bias))
@@ -113,13 +117,24 @@ fn check(site: Site, schedule: Schedule, readings: [Gauge], footprints: [Footpri
   cells = readings.map(gauge => gauge.cell(site.radar, schedule.grid))
   found = survey.add_up(site, schedule, cells, footprints)
   comparisons = List.filled_by(readings.size, index => {
-    readings[index].compare(found.cells[index], schedule.period)
+    readings[index].compare(cells[index], found.cells[index], schedule.period)
   })
 
-  proof gauges.wet_gauges_were_watched(
-    readings, found.cells, schedule.period, comparisons, site.bias, readings.size,
-  )
-  Checked { bias: bias.judge(gauges.pairs_of(comparisons), site.bias), survey: found, comparisons }
+  pairs = gauges.pairs_of(comparisons)
+  prove every pair in pairs {
+    any index in 0..readings.size { identical(comparisons[index], :paired(pair)) }
+  }
+
+  prove every pair in pairs {
+    if pair.is_wet(site.bias) {
+      any index, gauge in readings {
+        gauge.cell(site.radar, schedule.grid) == pair.cell
+          and gauge.is_wet_and_watched(found.cells[index], schedule.period, site.bias)
+      }
+    }
+  }
+
+  Checked { bias: bias.judge(pairs, site.bias), survey: found, comparisons }
 }
 
 fn print_summary(checked: Checked, site: Site, sweeps: Sweeps) {

@@ -297,13 +297,15 @@ test "a period has to run forward, in whole seconds" with scenarios {
   })
 }
 
-// Gauges in the town, where the radar finds 1.02 mm, followed by some that can't be used.
+// Up to five gauges, each in a cell of its own where the radar finds 1.02 mm, followed by some that
+// can't be used.
 fn write_gauges(amounts: [F64]) {
+  places = ["0.02,0.02", "-0.02,0.02", "-0.02,-0.02", "0.02,-0.02", "0.1,0.1"]
   var text = "name,latitude,longitude,mm\n"
-  for index, mm in amounts { text.add("town {index},0.02,0.02,{mm}\n") }
+  for index, mm in amounts { text.add("town {index},{places[index]},{mm}\n") }
   write_file(
     "gauges",
-    text + "hidden,0.12,-0.12,5\nfar,1,1,5\nbroken,0.02,0.02,\n=dry,0.02,0.02,0\n",
+    text + "hidden,0.12,-0.12,5\nfar,1,1,5\nbroken,-0.1,0.1,\n=dry,-0.1,-0.1,0\n",
   )
 }
 
