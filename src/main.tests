@@ -8,7 +8,7 @@ import ./classes { Class }
 import ./geo { Place }
 import ./plain
 import ./samples { clear_air, downpour, gap, hailstones, insects, shower, sweep_file }
-import ./sweep { Grid }
+import ./sweep { Echo, Grid }
 
 // 2027-07-01T06:00:00Z
 const start = 1_814_421_600
@@ -509,6 +509,49 @@ test "gauges in any cells give the plain version's correction" (
     counts = if wanted.wet < least { "{wanted.wet}" } else { "{wanted.agreeing} of {wanted.wet}" }
     expect summary.contains(" {counts} wet gauge")
       or (wanted.factor is none and summary.contains("beyond the limit"))
+  })
+}
+
+// The sweeps "rain", "spell" and "after". The rain is broken by a spell of other echoes.
+fn write_spell(rain: Echo, seconds: Int, echoes: [Echo]) {
+  write_file("rain", sweep_file(start, rings, (_, _) => rain))
+  write_file("spell", sweep_file(start + 1200, rings, (_, gate) => echoes[gate]))
+  write_file("after", sweep_file(start + 1200 + seconds, rings, (_, _) => rain))
+}
+
+test "hail that was set aside isn't taken for a bias" with scenarios {
+  with_plain(() => {
+    write_spell(samples.echo(3500, 0, 990), 300, [hailstones; 6])
+    write_five_apart(13.5)
+    expect plain_totals("--gauges gauges rain spell after")
+      == ("Plain,467.6,5.36,5.36,91.67,8.33,0.00", "no correction: 0 wet gauges, of the 5 needed")
+  })
+}
+
+test "gauges says which gauges were under hail" with scenarios {
+  with_plain(() => {
+    (hail, bugs) = (samples.echo(6100, 200, 990), samples.echo(1500, 450, 450))
+    write_spell(steady_rain, 300, [steady_rain, hail, bugs, hail, steady_rain, steady_rain])
+    write_file(
+      "gauges",
+      """
+        name,latitude,longitude,mm
+        Airport,19.0000,73.048,8
+        Mill,19.0001,73.143,16
+        School,19.0002,73.238,9
+        Dam,19.0003,73.333,
+        Farm,19.0004,73.428,8
+        """,
+    )
+    result = run_command("gauges {hour} --gauges gauges rain spell after")
+    expect result.stdout.lines()[1..] == [
+      "Airport,8.00,7.84,1.020,wet",
+      "Mill,16.00,,,under_hail",
+      "School,9.00,7.84,1.148,wet",
+      "Dam,,,,no_reading",
+      "Farm,8.00,7.84,1.020,wet",
+    ]
+    expect result.stderr.lines()[1] == "no correction: 3 wet gauges, of the 5 needed"
   })
 }
 
