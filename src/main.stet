@@ -99,6 +99,18 @@ fn check(site: Site, schedule: Schedule, readings: [Gauge], footprints: [Footpri
       and identical(result.bias, bias.judge(gauges.pairs_of(result.comparisons), site.bias))
   }
 
+  // A gauge under hail that was set aside isn't paired, and so has no say in the correction.
+  claim every model: Model {
+    if succeeds and schedule.fits(site, model) {
+      every index, gauge in readings {
+        if gauge.cell(site.radar, schedule.grid) is some(cell)
+            and model.sets_hail_aside(cell.ray, cell.gate, model.shares.size) {
+          result.comparisons[index] is not :paired(_)
+        }
+      }
+    }
+  }
+
   // There's no correction unless gauges caught rain in enough different cells, while the radar was
   // watching.
   claim if succeeds and result.bias.verdict is :steady(_) {

@@ -555,6 +555,62 @@ test "gauges says which gauges were under hail" with scenarios {
   })
 }
 
+// Other echoes over each gate, at the start of the hour, in its middle or at its end.
+data Spell { classes: [Class; 6], is_in_period: Bool }
+
+fn Spell.write(self, name: Str, time: Int) {
+  write_file(name, sweep_file(time, rings, (_, gate) => match @classes[gate] {
+    :rain => steady_rain
+    :hail => hailstones
+    :clutter => insects
+    :dry => clear_air
+    :unseen => gap
+  }))
+}
+
+test "a gauge has no say if hail over it was set aside for even a second" (
+  first: Spell,
+  middle: [Class; 6],
+  last: Spell,
+  is_long: Bool,
+  has_formula: Bool,
+) with scenarios {
+  // Two spells can add up to just over a tenth of the hour.
+  seconds = [Int(first.is_in_period), if is_long { 360 } else { 1 }, Int(last.is_in_period)]
+  wanted = List.filled_by(6, gate => {
+    var missed = 0, had_hail = false
+    for index, class in [first.classes[gate], middle[gate], last.classes[gate]] {
+      is_hail_aside = class is :hail and not has_formula
+      if is_hail_aside or class is :clutter | :unseen { missed += seconds[index] }
+      if is_hail_aside and seconds[index] > 0 { had_hail = true }
+    }
+
+    Text(if missed > 360 { "unobserved" } else if had_hail { "under_hail" } else { "wet" })
+  })
+
+  with_plain(() => {
+    write_bias(`"least_wet_gauges": 2`)
+    if has_formula {
+      site = scenarios.read_file("site") else panic("it was just written")
+      write_file("site", site.replace(`"round`, `"hail": {"a": 0.01, "b": 0.714}, "round`))
+    }
+
+    first.write("first", start - 60)
+    write_file("rain", sweep_file(start + seconds[0], rings, (_, _) => steady_rain))
+    Spell { classes: middle, is_in_period: true }.write("middle", start + 1200)
+    write_file("after", sweep_file(start + 1200 + seconds[1], rings, (_, _) => steady_rain))
+    last.write("last", start + 3600 - seconds[2])
+    files = "--gauges gauges first rain middle after last"
+    readings = List.filled_by(6, gate => (gate, 10.0 + F64(gate)))
+    write_readings(readings)
+    rows = run_command("gauges {hour} {files}").stdout
+    expect rows.lines()[1..].map(row => Text(row.cut_last(',').1 else "")) == wanted
+    with_all = plain_totals(files)
+    write_readings(readings.filter(reading => wanted[reading.0] == "wet"))
+    expect plain_totals(files) == with_all
+  })
+}
+
 // Rays of 9 degrees out to 20 km, which make more than one band.
 const fine = Grid { rays: 40, gates: 1000, gate_cm: 2000 }
 

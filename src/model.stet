@@ -57,6 +57,13 @@ pub spec fn Model.totals(self, ray: Int, gate: Int, end: Int) -> Totals {
   }
 }
 
+// Whether a sweep before `end` that has a share of the period had hail in a cell, with no formula.
+pub spec fn Model.sets_hail_aside(self, ray: Int, gate: Int, end: Int) -> Bool {
+  not @converter.has_hail_formula and any index in 0..end {
+    (@shares.get(index) else 0) > 0 and @class(index, ray, gate) is :hail
+  }
+}
+
 // How many cells of a sweep's first rays have this class.
 pub spec fn Model.count_in(self, index: Int, class: Class, rays: Int) -> Int {
   if rays <= 0 { return 0 }
