@@ -13,9 +13,6 @@
 - **How much of a district has to be observed for it to have a total?** 0.01%. So one that's 99.96%
   behind a hill prints 0.00 mm beside that share, if its visible corner was dry. The alternative is
   to leave `mm` blank below a larger share.
-- **Should a gauge under hail be compared?** It is if the hail lasted under a tenth of the period.
-  The gauge caught that storm and the radar set it aside, which raises its ratio. The alternative is
-  to leave such gauges out.
 - **Which radar is it?** SPEC.md names no file format or band. The format is this program's own, and
   the profiles are fixed, with values that suit S band. Nothing corrects for attenuation, and a
   ground echo that's as uniform as rain is taken for rain, unless it's in a blocked sector. The
@@ -31,6 +28,7 @@
 6. Ground or time that the radar didn't observe never counts as observed, or as having had no rain.
 7. No minute of rain is counted twice.
 8. No total is corrected by more than my limit, or with wet gauges in fewer cells than I asked for.
+9. A gauge under hail that was set aside has no say in the correction.
 
 ## Other rules
 - Sweeps may be named in any order. Two with the same time are refused, and so are two in the

@@ -93,7 +93,12 @@ from the third to 0 at the fourth.
 A profile's score is the lowest of its three, and the best profile wins. A tie goes to the higher
 row, so an echo that fits nothing is clutter.
 
-A gauge is **wet** if the radar observed its cell for 90% of the period, and both found `wet_mm`.
+A gauge is compared if the radar observed its cell for 90% of the period, and set no hail aside
+there for any second of it. If it isn't, `gauges` gives the first reason of `no_reading`,
+`out_of_range`, `unobserved` and `under_hail`. Clutter only counts against the 90%, and hail with a
+formula isn't set aside.
+
+A gauge that's compared is **wet** if it and the radar both found `wet_mm`, or else `too_little`.
 With `least_wet_gauges` of them, the median of gauge over radar corrects every total, as long as
 two thirds of them are within a factor of `spread` of it. If that median is above `most_factor`, or
 below 1 over it, there's no correction at all. The summary gives the first of those three reasons.
@@ -127,8 +132,9 @@ put a rate within 0.002% of its formula's. Rounding in the sums over sweeps and 
 bound.
 
 **Gauges.** Proved:
-- A gauge is compared exactly when it has a reading and its cell was observed for 90% of the period.
-  It's compared with that cell's depth, scaled up for the time that was missed.
+- A gauge is compared exactly when it has a reading, and its cell was observed for 90% of the period
+  and had no hail set aside in it. It's compared with that cell's depth, scaled up for the time that
+  was missed. No other gauge has a say in the correction.
 - The wet gauges among those count once for each cell, with the median of their ratios.
 - There's no correction without wet gauges in enough different cells, and without one an amount is
   left as it is. With enough, there's one exactly when two thirds agree and their median ratio is

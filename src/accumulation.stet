@@ -12,8 +12,9 @@ import ./rates { Converter }
 import ./sweep { Echo, GateCount, Rays }
 import ./timeline { Seconds }
 
-// One cell's totals. For the rest of the period it was unseen.
-pub data CellTotals { mm: F64, observed: Seconds, set_aside: Seconds }
+// One cell's totals. For the rest of the period it was unseen. `lost_hail` says whether any of what
+// was set aside was hail.
+pub data CellTotals { mm: F64, observed: Seconds, set_aside: Seconds, lost_hail: Bool = false }
 
 // The radar observes a cell if it can say how hard it rained there, even if that's not at all.
 pub spec fn is_observed(class: Class, converter: Converter) -> Bool {
@@ -22,6 +23,10 @@ pub spec fn is_observed(class: Class, converter: Converter) -> Bool {
 
 pub spec fn is_set_aside(class: Class, converter: Converter) -> Bool {
   class is :clutter or (class is :hail and not converter.has_hail_formula)
+}
+
+pub spec fn is_lost_hail(class: Class, converter: Converter) -> Bool {
+  class is :hail and not converter.has_hail_formula
 }
 
 // A cell's depth after a sweep that stands for `seconds`. Only rain adds to it, and hail that has a
@@ -51,8 +56,9 @@ data Batch { at: [u32; 64], open: Gates, blocks: Int where 0 <= it <= 64 }
 
 type Depths = [[F64; 32]; 64]
 
-// Most cells are observed most of the time, so it's the other time that's added up.
-data Missed { set_aside: [Seconds; 32], unmeasured: [Seconds; 32] }
+// Most cells are observed most of the time, so it's the other time that's added up. `hail` has
+// the gates where any hail was set aside.
+data Missed { set_aside: [Seconds; 32], unmeasured: [Seconds; 32], hail: u32 }
 
 // What a sweep has in a batch. `flat` says which gates would take the formula for flat drops.
 data Found { dry: Gates, rain: Gates, flat: Gates, hail: Gates }
@@ -124,7 +130,10 @@ pub fn BandTotals.new(gates: GateCount, take open_gates: List<Size>) -> BandTota
     gates,
     open_gates,
     mm: List.filled(batches.size, [[0.0; 32]; 64]),
-    missed: List.filled(batches.size, [Missed { set_aside: [0; 32], unmeasured: [0; 32] }; 64]),
+    missed: List.filled(
+      batches.size,
+      [Missed { set_aside: [0; 32], unmeasured: [0; 32], hail: 0 }; 64],
+    ),
     batches,
   }
 }
@@ -151,6 +160,7 @@ pub inline fn BandTotals.cell(self, ray: Size, gate: Size) -> CellTotals {
     mm: @mm[batch][block][lane],
     observed: open_seconds - missed.set_aside[lane] - missed.unmeasured[lane],
     set_aside: missed.set_aside[lane],
+    lost_hail: has(missed.hail, lane),
   }
 }
 
@@ -196,6 +206,7 @@ pub fn BandTotals.add(edit self, converter: Converter, rays: Rays, seconds: Seco
       now.observed == was.observed + (if is_observed(class, converter) { seconds } else { 0 })
         and now.set_aside
           == was.set_aside + (if is_set_aside(class, converter) { seconds } else { 0 })
+        and now.lost_hail == (was.lost_hail or is_lost_hail(class, converter))
     }
   } by {
     echo_in_place(@batches, rays, @open_gates, ray, gate)
@@ -437,8 +448,9 @@ simd fn score(
     counts.hail += hail.count_ones()
     counts.clutter += clutter.count_ones()
     counts.unseen += unseen.count_ones()
-    set_aside = if converter.has_hail_formula { clutter } else { clutter | hail }
-    add_seconds(edit missed[block].set_aside, set_aside, seconds)
+    lost_hail = if converter.has_hail_formula { 0 } else { hail }
+    missed[block].hail |= lost_hail
+    add_seconds(edit missed[block].set_aside, clutter | lost_hail, seconds)
     if unseen != 0 { add_seconds(edit missed[block].unmeasured, unseen, seconds) }
     prove batch.has_missed(converter, rays, block, seconds, (old missed)[block], missed[block])
   })

@@ -76,6 +76,7 @@ fn add_plainly(
       cell.observed += seconds
     } else if row[gate] is not :unseen {
       cell.set_aside += seconds
+      if row[gate] is :hail { cell.lost_hail = true }
     }
   }
 

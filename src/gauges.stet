@@ -27,7 +27,7 @@ pub fn parse(text: Str) -> List<Gauge> {
   gauges
 }
 
-pub type Comparison = no_reading | out_of_range | unobserved | paired(Pair)
+pub type Comparison = no_reading | out_of_range | unobserved | under_hail | paired(Pair)
 
 // Returns none if the gauge is out of range.
 pub fn Gauge.cell(self, radar: Place, grid: Grid) -> Cell? {
@@ -35,12 +35,13 @@ pub fn Gauge.cell(self, radar: Place, grid: Grid) -> Cell? {
 }
 
 // `above` has the totals of the gauge's cell. They're only fair to compare if the radar missed no
-// more than a tenth of the period.
+// more than a tenth of the period, and left out no hail, which the gauge will have caught.
 pub fn Gauge.compare(self, cell: Cell?, above: CellTotals?, period: Period) -> Comparison {
   claim match (@mm, cell, above) {
     (none, _, _) => result is :no_reading
     (some(_), none, _) | (some(_), _, none) => result is :out_of_range
     (some(_), _, some(found)) if 100 * found.observed < 90 * period.length => result is :unobserved
+    (some(_), _, some(found)) if found.lost_hail => result is :under_hail
     (some(mm), some(own), some(found)) => result is :paired(pair)
       and pair.cell == own
       and identical(pair.gauge_mm, mm)
@@ -58,6 +59,7 @@ pub fn Gauge.compare(self, cell: Cell?, above: CellTotals?, period: Period) -> C
   gauge_mm = @mm else return :no_reading
   (some(own), some(found)) = (cell, above) else return :out_of_range
   if 10 * Int(found.observed) < 9 * Int(period.length) { return :unobserved }
+  if found.lost_hail { return :under_hail }
   radar_mm = found.mm * F64(period.length) / F64(found.observed)
   :paired(Pair { cell: own, gauge_mm, radar_mm })
 }
@@ -85,4 +87,5 @@ pub spec fn Gauge.is_wet_and_watched(
     and mm >= settings.wet_mm
     and above is some(found)
     and 10 * found.observed >= 9 * period.length
+    and not found.lost_hail
 }

@@ -21,12 +21,13 @@ test "nor can it with its name typed another way" {
   expect parse(header + "Pondichéry,0,0,1\n{again},0,0,1\n") fails ListedTwice { .. }
 }
 
-// One cell out to 30 km, with rain at 8 mm an hour for some of an hour, and hail for the rest.
-fn compared(latitude: F64, mm: Reading?, rain_seconds: u32) -> Comparison {
+// One cell out to 30 km, with rain at 8 mm an hour for some of an hour, and the rest set aside.
+fn compared(latitude: F64, mm: Reading?, rain_seconds: u32, lost_hail: Bool = false) -> Comparison {
   found = CellTotals {
     mm: 8.0 * F64(rain_seconds) / 3600.0,
     observed: rain_seconds,
     set_aside: 3600 - rain_seconds,
+    lost_hail,
   }
 
   grid = Grid { rays: 1, gates: 1, gate_cm: 3_000_000 }
@@ -41,4 +42,11 @@ test "a gauge is paired only if it has a reading, and the radar watched it" {
   expect compared(0.1, 9.0, each(0, 3239)) == :unobserved
   expect compared(0.3, 9.0, 3600) == :out_of_range
   expect compared(0.1, none, 3600) == :no_reading
+}
+
+test "a gauge is under hail only if nothing else rules it out" {
+  expect compared(0.1, each(0.0, 9.0), each(3240, 3599), lost_hail: true) == :under_hail
+  expect compared(0.1, 9.0, 3239, lost_hail: true) == :unobserved
+  expect compared(0.3, 9.0, 3599, lost_hail: true) == :out_of_range
+  expect compared(0.1, none, 3599, lost_hail: true) == :no_reading
 }

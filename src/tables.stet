@@ -88,6 +88,7 @@ pub fn gauge_checks(gauges: [Gauge], comparisons: [Comparison], settings: bias.S
       :no_reading => (none, none, "no_reading")
       :out_of_range => (none, none, "out_of_range")
       :unobserved => (none, none, "unobserved")
+      :under_hail => (none, none, "under_hail")
       :paired(pair) if pair.is_wet(settings) => (pair.radar_mm, pair.ratio(), "wet")
       :paired(pair) => (pair.radar_mm, none, "too_little")
     }

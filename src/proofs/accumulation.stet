@@ -90,6 +90,8 @@ spec fn Batch.has_missed(
     now.set_aside[lane] == was.set_aside[lane] + (if is_aside { seconds } else { 0 })
       and now.unmeasured[lane]
         == was.unmeasured[lane] + (if class == :unseen { seconds } else { 0 })
+      and has_bit(now.hail, lane)
+        == (has_bit(was.hail, lane) or is_lost_hail(class else :unseen, converter))
   }
 }
 
