@@ -611,6 +611,27 @@ test "a gauge has no say if hail over it was set aside for even a second" (
   })
 }
 
+test "one sweep doesn't give a day's total" with scenarios {
+  with_plain(() => {
+    write_plain_site("")
+    write_file("rain", sweep_file(start, rings, (_, _) => samples.echo(3500, 0, 990)))
+    day = "--from 2027-07-01T06:00:00Z --to 2027-07-02T06:00:00Z"
+    result = run_command("totals --site site --districts districts {day} rain")
+    expect result.exit_code == 0 and result.stdout.lines()[1] == "Plain,467.6,,,0.69,0.00,99.31"
+    expect plain_totals("rain").0 == "Plain,467.6,,,16.67,0.00,83.33"
+  })
+}
+
+test "a district behind a hill isn't dry because one corner of it is" with scenarios {
+  with_plain(() => {
+    site = scenarios.read_file("site") else panic("it was just written")
+    write_file("site", site.replace("[]", `[{"from_deg": 0, "to_deg": 360, "beyond_km": 10}]`))
+    write_file("districts", district_file([district("Valley", 73.094_2, 18.9, 73.3, 19.1)]))
+    write_file("dry", sweep_file(start, rings, (_, _) => clear_air))
+    expect plain_totals("dry").0 == "Valley,481.2,,,0.04,0.00,99.96"
+  })
+}
+
 // Rays of 9 degrees out to 20 km, which make more than one band.
 const fine = Grid { rays: 40, gates: 1000, gate_cm: 2000 }
 
