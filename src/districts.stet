@@ -126,6 +126,9 @@ pub fn Sums.add(edit self, other: Sums) {
 // The three shares are of the district's whole area over the whole period, and add up to 1.
 pub data Rainfall { km2: F64, mm: F64?, observed: F64, set_aside: F64, unseen: F64 }
 
+pub type Percent = Decimal(2)
+pub type LeastObserved = Percent where 0.01 <= it <= 100
+
 // The least share that shows in a report. A sliver below it mustn't make a district look dry.
 const least_observed = 0.000_1
 

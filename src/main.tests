@@ -632,6 +632,40 @@ test "a district behind a hill isn't dry because one corner of it is" with scena
   })
 }
 
+// The period has 20,000 seconds, so an odd number of them is halfway between two printed shares.
+type Held = Int where 1 <= it <= 20_000
+
+// Returns the district's printed share.
+fn expect_total_from(least: districts.LeastObserved, held: Held) -> districts.Percent {
+  write_plain_site(", \"sweep_holds_seconds\": {held}, \"least_observed_percent\": {least}")
+  period = "--from 2027-07-01T06:00:00Z --to 2027-07-01T11:33:20Z"
+  result = run_command("totals --site site --districts districts {period} rain")
+  expect result.exit_code == 0
+  cells = result.stdout.lines()[1].split(',').list()
+  shown = districts.Percent.read(cells[4]) else panic("{cells[4]} isn't a percentage")
+  expect (cells[2] != "", cells[3] != "") == (shown >= least, shown >= least)
+  shown
+}
+
+test "a district has a total exactly when its printed share reaches the setting" (
+  held: Held,
+  drawn: districts.LeastObserved,
+  is_partly_out_of_range: Bool,
+) with scenarios {
+  with_plain(() => {
+    if is_partly_out_of_range {
+      write_file("districts", district_file([district("Plain", 73.1, 18.9, 73.7, 19.1)]))
+    }
+
+    shown = expect_total_from(drawn, held)
+    for step in -1..=1 {
+      if districts.LeastObserved.of(shown + districts.Percent.units(step)) is some(least) {
+        expect expect_total_from(least, held) == shown
+      }
+    }
+  })
+}
+
 // Rays of 9 degrees out to 20 km, which make more than one band.
 const fine = Grid { rays: 40, gates: 1000, gate_cm: 2000 }
 

@@ -2,6 +2,7 @@
 import json { Json }
 import ./bias
 import ./blockage
+import ./districts
 import ./geo
 import ./rates
 import ./timeline
@@ -16,6 +17,9 @@ pub data Site {
 
   // The longest that one sweep may stand for.
   sweep_holds_seconds: timeline.Seconds where it > 0 = 600,
+
+  // A district that was observed less than this has no total.
+  least_observed_percent: districts.LeastObserved = 25,
 }
 
 pub Site is Json
