@@ -10,9 +10,6 @@
 - **What are "enough wet gauges" and a "steady" bias?** Unless the site says otherwise, 5 gauges
   where both the gauge and the radar had 1 mm, two thirds of them within a factor of 1.5 of their
   median ratio.
-- **How much of a district has to be observed for it to have a total?** 0.01%. So one that's 99.96%
-  behind a hill prints 0.00 mm beside that share, if its visible corner was dry. The alternative is
-  to leave `mm` blank below a larger share.
 - **Which radar is it?** SPEC.md names no file format or band. The format is this program's own, and
   the profiles are fixed, with values that suit S band. Nothing corrects for attenuation, and a
   ground echo that's as uniform as rain is taken for rain, unless it's in a blocked sector. The
@@ -29,6 +26,7 @@
 7. No minute of rain is counted twice.
 8. No total is corrected by more than my limit, or with wet gauges in fewer cells than I asked for.
 9. A gauge under hail that was set aside has no say in the correction.
+10. A district has a total exactly when its printed observed share reaches my setting.
 
 ## Other rules
 - Sweeps may be named in any order. Two with the same time are refused, and so are two in the

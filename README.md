@@ -27,7 +27,8 @@ The last two lines go to standard error. The city is under insects, the valley h
 of the border is out of range.
 
 **Read `mm` with `observed_percent`.** It's the mean depth over the period, if the ground and time
-that weren't observed were like those that were. It's blank if nothing was observed.
+that weren't observed were like those that were. It's blank, as `uncorrected_mm` is, if the printed
+`observed_percent` is below the site's `least_observed_percent`.
 
 Three more commands show the working: each gauge against the radar, each sweep's class counts, and
 each cell's class, formula and rate.
@@ -56,6 +57,7 @@ read whole, which takes longer and needs about five times their size in memory.
 | `formulas.hail` (none) | `a` and `b`, with Z capped at `cap_dbz` (53). Without it, hail is set aside |
 | `bias` | `least_wet_gauges` (5), `wet_mm` (1), `spread` (1.5) and `most_factor` (3, and at least 1), as described below |
 | `sweep_holds_seconds` (600) | A sweep stands for the time until the next one, up to this long |
+| `least_observed_percent` (25) | A district that was observed less than this has no total. It's from 0.01 to 100, with two decimals at most |
 
 **Districts** are a GeoJSON collection of polygons or multipolygons, each with a `name` property.
 
@@ -143,7 +145,7 @@ bound.
 **Districts.** Proved:
 - A district's sums take each of its pieces once, with the totals of the cell that the piece is in.
 - Its observed and set-aside shares are those sums over its whole area and period. It has a total
-  exactly when its observed share is at least 0.01%.
+  exactly when its observed share, rounded to the nearest 0.01%, reaches `least_observed_percent`.
 - The total takes what wasn't observed to be like the rest, and the three shares add up to 100%, to
   within rounding. Those two suppose a real size, and pieces that don't add up to more than it.
 - Whatever the quick readers take from a feature's coordinates has just the corners, rings and
@@ -161,6 +163,7 @@ Only tested:
   accepted.
 - That each command hands on all the gauges, districts and rays that it read.
 - Adding up the rays in `classes`, and printing the tables. That includes each name beside its
-  figures, the formula that `cells` names, and leaving a blank where nothing was observed.
+  figures, the formula that `cells` names, that the share which is printed is the one that was
+  compared with the setting, and leaving a blank where there's no figure.
 
 All the test data is made up. The profiles haven't been tried on a real radar.

@@ -129,13 +129,38 @@ pub data Rainfall { km2: F64, mm: F64?, observed: F64, set_aside: F64, unseen: F
 pub type Percent = Decimal(2)
 pub type LeastObserved = Percent where 0.01 <= it <= 100
 
-// The least share that shows in a report. A sliver below it mustn't make a district look dry.
-const least_observed = 0.000_1
+// A share as it's printed. Returns none for what can't be a share, such as NaN.
+pub fn percent(share: F64) -> Percent? {
+  claim if 0.0 <= share <= 2.0 {
+    result is some(shown) and (F64(shown.units) - 10_000.0 * share).abs() <= 0.500_001
+  }
+
+  unrounded = 100.0 * share
+  nearest = (100.0 * unrounded).round()
+
+  // That product can be rounded up to a half, and then up again. `mul_add` is exact enough to tell.
+  is_too_high = unrounded.mul_add(100.0, 0.5 - nearest) < 0.0
+  hundredths = try nearest.to_int(low: 0)
+  prove if 0.0 <= share <= 2.0 { F64(hundredths) == nearest }
+  prove if 0.0 <= share <= 2.0 { (nearest - 10_000.0 * share).abs() <= 0.500_000_1 }
+  prove if 0.0 <= share <= 2.0 {
+    (unrounded.mul_add(100.0, 0.5 - nearest) - (10_000.0 * share + 0.5 - nearest)).abs() <= 1e-8
+  }
+
+  prove if 0.0 <= share <= 2.0 and is_too_high { nearest - 10_000.0 * share >= 0.499_999_9 }
+  prove if 0.0 <= share <= 2.0 and is_too_high {
+    (F64(hundredths - 1) - 10_000.0 * share).abs() <= 0.500_000_2
+  }
+
+  Percent.units(if is_too_high { hundredths - 1 } else { hundredths })
+}
 
 // Returns none for a district that has no area.
-pub fn rainfall(km2: F64, sums: Sums, period: Period) -> Rainfall? {
-  // Nothing is said of a district that wasn't observed.
-  claim if result is some(found) { (found.mm is not none) == (found.observed >= 0.000_1) }
+pub fn rainfall(km2: F64, sums: Sums, period: Period, least: LeastObserved) -> Rainfall? {
+  // Nothing is said of a district that was observed too little.
+  claim if result is some(found) {
+    (found.mm is not none) == (percent(found.observed) is some(shown) and shown >= least)
+  }
 
   claim (result is none) == (km2 == 0.0)
   spec whole_km2_seconds = km2 * F64(period.length)
@@ -175,10 +200,11 @@ pub fn rainfall(km2: F64, sums: Sums, period: Period) -> Rainfall? {
   if km2 == 0.0 { return none }
   whole = km2 * F64(period.length)
   (observed, set_aside) = (sums.observed / whole, sums.set_aside / whole)
+  is_enough = percent(observed) is some(shown) and shown >= least
   Rainfall {
     km2,
     // Dividing by the observed share takes the rest to be like it, and not to be dry.
-    mm: if observed >= least_observed { sums.water / km2 / observed } else { none },
+    mm: if is_enough { sums.water / km2 / observed } else { none },
     observed,
     set_aside,
     unseen: max(1.0 - observed - set_aside, 0.0),  // Rounding can take this a hair below 0.

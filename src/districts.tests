@@ -53,7 +53,7 @@ test "a district has the same area wherever the radar is" {
 const grid = Grid { rays: 4, gates: 1, gate_cm: 3_000_000 }
 
 // A square around the radar, over an hour, where it rains at 8 mm an hour in each cell of rain.
-fn described(corner_km: F64, classes: [Class], seconds: u32) -> Text {
+fn described(corner_km: F64, classes: [Class], seconds: u32, least: LeastObserved = 0.01) -> Text {
   rays = classes.map(class => CellTotals {
     mm: if class is :rain { 8.0 * F64(seconds) / 3600.0 } else { 0.0 },
     observed: if class is :rain | :dry { seconds } else { 0 },
@@ -73,7 +73,7 @@ fn described(corner_km: F64, classes: [Class], seconds: u32) -> Text {
     for run in ground.runs_in(ray) { sums.add_cell(totals, ground.km2_in(areas, run, 0)) }
   }
 
-  found = rainfall(ground.km2, sums, Period { from: 0, length: 3600 }) else return "no area"
+  found = rainfall(ground.km2, sums, Period { from: 0, length: 3600 }, least) else return "no area"
   shares = [found.observed, found.set_aside, found.unseen].map(share => share.to_fixed(3))
   "{found.mm?.to_fixed(2) else "no"} mm, {shares.join(" ")}"
 }
@@ -95,7 +95,20 @@ test "nor does time without a sweep, or ground that's out of range" {
 
 test "a district that wasn't observed has no total" {
   expect described(20.0, [:unseen, :unseen, :unseen, :clutter], 3600) == "no mm, 0.000 0.250 0.750"
-  expect described(20.0, [:unseen, :unseen, :unseen, :dry], 1) == "no mm, 0.000 0.000 1.000"
+
+  // This is 0.007%, which is printed as 0.01.
+  glimpse = [Class.unseen, :unseen, :unseen, :dry]
+  expect described(20.0, glimpse, 1, least: 0.02) == "no mm, 0.000 0.000 1.000"
+  expect described(20.0, glimpse, 1, least: 0.01) == "0.00 mm, 0.000 0.000 1.000"
+}
+
+test "a share is rounded as the library would print it, even at a half" {
+  for halves in 0..=20_000 {
+    half = F64(halves) / 20_000.0
+    for share in [half * (1.0 - F64.epsilon()), half, half * (1.0 + F64.epsilon())] {
+      expect percent(share)?.text() == (100.0 * share).to_fixed(2)
+    }
+  }
 }
 
 test "a point isn't a district" { expect described(0.0, [Class.rain; 4], 3600) == "no area" }

@@ -180,14 +180,19 @@ fn prepare(site: Site, sweeps: Sweeps, period: Period, file: cli.File) -> (Sched
 fn print_totals(sweeps: Sweeps, options: TotalsOptions) {
   // The table has each district's own sums, and the correction that the gauges gave.
   claim before tables.district_totals(_, shown, correction) {
-    any check(_, used, _, grounds_used) returned made {
+    any check(site_used, used, _, grounds_used) returned made {
       identical(correction, made.bias)
         and shown.size == grounds_used.size
         and made.survey.districts.size == shown.size
         and every index, ground in grounds_used {
           identical(
             some(shown[index]),
-            districts.rainfall(ground.km2, made.survey.districts[index], used.period),
+            districts.rainfall(
+              ground.km2,
+              made.survey.districts[index],
+              used.period,
+              site_used.least_observed_percent,
+            ),
           )
         }
     }
@@ -207,7 +212,8 @@ fn print_totals(sweeps: Sweeps, options: TotalsOptions) {
   readings = read_any_gauges(options.gauges)
   checked = check(site, schedule, readings, footprints)
   rainfalls = List.filled_by(footprints.size, index => {
-    districts.rainfall(footprints[index].km2, checked.survey.districts[index], period)
+    sums = checked.survey.districts[index]
+    districts.rainfall(footprints[index].km2, sums, period, site.least_observed_percent)
       else fail BadInput { message: "the district {names[index]} has no area that can be measured" }
   })
 

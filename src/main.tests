@@ -632,6 +632,30 @@ test "a district behind a hill isn't dry because one corner of it is" with scena
   })
 }
 
+test "a quarter has to be observed, unless the site says otherwise" with scenarios {
+  with_plain(() => {
+    (settings, row) = each(
+      (`"sweep_holds_seconds": 899`, ",,24.97,0.00,75.03"),
+      (`"sweep_holds_seconds": 900`, "7.84,7.84,25.00,0.00,75.00"),
+      (`"least_observed_percent": 16.67`, "7.84,7.84,16.67,0.00,83.33"),
+      (`"least_observed_percent": 16.68`, ",,16.67,0.00,83.33"),
+      (`"least_observed_percent": 100, "sweep_holds_seconds": 3600`, "7.84,7.84,100.00,0.00,0.00"),
+    )
+
+    write_plain_site(", {settings}")
+    expect plain_totals("rain").0 == "Plain,467.6,{row}"
+  })
+}
+
+test "that setting is from 0.01 to 100, with two decimals at most" with scenarios {
+  with_plain(() => {
+    write_plain_site(`, "least_observed_percent": ` + each("0", "-1", "0.009", "100.01", "16.667"))
+    result = run_command("totals {hour} --districts districts rain")
+    expect result.exit_code == 2 and result.stdout == ""
+    expect result.stderr.starts_with(`rainfall: site: "least_observed_percent": `)
+  })
+}
+
 // The period has 20,000 seconds, so an odd number of them is halfway between two printed shares.
 type Held = Int where 1 <= it <= 20_000
 
@@ -765,7 +789,8 @@ test "totals matches the plain version" (seed: u16, from: Bearing, turn: u8, has
 
   with_tool(() => {
     radar = Place { latitude: 0.0, longitude: 0.0 }
-    write_file("site", json.encode(Site { radar, blocked: [sector], formulas }))
+    site = Site { radar, blocked: [sector], formulas, least_observed_percent: 0.01 }
+    write_file("site", json.encode(site))
     write_file("districts", district_file([district("All", -0.2, -0.2, 0.2, 0.2)]))
     write_file("a", sweep_file(start - 50, fine, (ray, gate) => sweeps[0][1000 * ray + gate]))
     write_file("b", sweep_file(start + 200, fine, (ray, gate) => sweeps[1][1000 * ray + gate]))

@@ -58,7 +58,9 @@ pub fn cell_rows(
   rows
 }
 
-fn percent(share: F64) -> Text { (100.0 * share).to_fixed(2) }
+fn percent(share: F64) -> Text {
+  districts.percent(share)?.text() else panic("it's a real share")
+}
 
 // An amount that isn't known is left blank.
 fn millimeters(mm: F64?) -> Text { mm?.to_fixed(2) else "" }
