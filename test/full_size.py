@@ -1,6 +1,7 @@
 #!/usr/bin/env python3
 """Runs the built program, whose loops use real vector instructions, on sweeps of full size."""
 import csv
+import itertools
 import json
 import math
 import os
@@ -97,6 +98,29 @@ def check_every_cell():
     assert run("totals", *TOTALS, *files) == alone
 
 
+def check_a_gauge_in_every_cell():
+    """Two hours of steady rain have five minutes of any echoes. Every cell has two gauges."""
+    noise = random.Random(3)
+    spell = [random_ray(noise) for _ in range(360)]
+    files = write_sweeps([[(3500, 0, 990)] * 1000] * 360, 25000, 24)
+    write_sweeps(spell, 25000, 1)
+    wanted, north = [], math.radians(19)
+    with open("network.csv", "w") as file:
+        file.write("name,latitude,longitude,mm\n")
+        for ray, gate in itertools.product(range(360), range(1000)):
+            bearing, arc = math.radians(ray + 0.5), (gate + 0.5) / 4 / 6371
+            sine = math.sin(north) * math.cos(arc) + math.cos(north) * math.sin(arc) * math.cos(bearing)
+            east = math.atan2(math.sin(bearing) * math.sin(arc) * math.cos(north), math.cos(arc) - math.sin(north) * sine)
+            status = "under_hail" if plain_class(spell[ray][gate]) == "hail" else "wet"
+            for mm in [12, 14]:
+                file.write(f"{len(wanted)},{math.degrees(math.asin(sine))},{73 + math.degrees(east)},{mm}\n")
+                wanted.append("unobserved" if 15 <= ray < 40 and gate >= 120 else status)
+    command = [os.environ["PROGRAM"], "gauges", *SITE, *PERIOD, "--gauges", "network.csv", *files]
+    done = subprocess.run(command, capture_output=True, text=True, check=True)
+    assert [row.rpartition(",")[2] for row in done.stdout.splitlines()[1:]] == wanted
+    assert done.stderr.endswith(f" of {wanted.count('wet') // 2:,} wet gauges in agreement\n"), done.stderr
+
+
 def check_steady_rain(rays, gates, gate_cm):
     files = write_sweeps([[(3500, 0, 990)] * gates] * rays, gate_cm, 24)
     assert len(run("cells", *SITE, files[0])) == rays * gates
@@ -155,6 +179,7 @@ def check_quick_districts():
 
 
 check_every_cell()
+check_a_gauge_in_every_cell()
 check_quick_districts()
 check_more_sweeps_than_descriptors()
 check_steady_rain(rays=65535, gates=2, gate_cm=3000000)
