@@ -1,27 +1,15 @@
 # Notes
 
 ## Open questions
-- **Does hail get a formula?** SPEC.md both sets hail aside and selects a formula for each class.
-  Here hail is set aside, unless the site gives a formula for it. Without one, a district's total
-  leaves out the cores of its storms, and its observed share falls to show that.
-- **How does the program learn that a beam is blocked?** Not from the echoes, since a shadow looks
-  just like clear air. The site lists its blocked sectors, and a sweep can mark any cell as not
-  measured.
-- **What are "enough wet gauges" and a "steady" bias?** Unless the site says otherwise, 5 gauges
-  where both the gauge and the radar had 1 mm, two thirds of them within a factor of 1.5 of their
-  median ratio.
-- **Which radar is it?** SPEC.md names no file format or band. The format is this program's own, and
-  the profiles are fixed, with values that suit S band. Nothing corrects for attenuation, and a
-  ground echo that's as uniform as rain is taken for rain, unless it's in a blocked sector. The
-  alternative is a map of the site's ground echoes.
-- **What is the tolerance?** 0.01% of the plain version's rate.
+None.
 
 ## Rules that must always hold
 1. Every cell gets exactly one class, and the class counts total the sweep.
 2. A cell behind a blocked beam is reported as unseen, and never as dry.
 3. No bias correction is applied without enough wet gauges.
 4. Every rate is within 0.01% of the plain version's.
-5. Insects and ground echoes never add to my rainfall, and hail does only by my formula for it.
+5. Insects and ground echoes that are classed as clutter never add to my rainfall, and hail does
+   only by my formula for it.
 6. Ground or time that the radar didn't observe never counts as observed, or as having had no rain.
 7. No minute of rain is counted twice.
 8. No total is corrected by more than my limit, or with wet gauges in fewer cells than I asked for.
@@ -42,8 +30,8 @@
 - A negative gauge reading, one over a kilometer, and a gauge name that's listed twice are refused.
   Names that differ only in case, in spaces at the ends or in how an accent is typed are the same.
 - A gauge is compared with the one cell above it, whose total is scaled up for any time it missed.
-- With an even number of wet gauges, the correction factor is the geometric mean of the middle two
-  ratios. Without `--gauges` there's no correction. `cells` is never corrected.
+- The median of an even number of ratios, in one cell or over all, is the geometric mean of the
+  middle two. Without `--gauges` there's no correction. `cells` is never corrected.
 - Districts are printed in the file's order, and may overlap or share a name.
 - A district's area and shares are good to about 0.2%, or 2% if it's very thin. One that can't be
   measured that well is refused, such as a point, or a strip 10 m by 100 km past the radar. Corners

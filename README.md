@@ -54,7 +54,7 @@ read whole, which takes longer and needs about five times their size in memory.
 | `blocked` | Sectors, clockwise `from_deg` `to_deg`, that are hidden `beyond_km`. Write `[]` for none |
 | `formulas.round_drops` | `a` and `b` of R = a Z^b, with R in mm an hour and Z in mm^6/m^3 |
 | `formulas.flat_drops` | `a`, `b` and `c` of R = a Z^b Zdr^c, with Zdr as a ratio and not in dB. It's for rain of at least `from_dbz` (30) and `from_db` (0.5) |
-| `formulas.hail` (none) | `a` and `b`, with Z capped at `cap_dbz` (53). Without it, hail is set aside |
+| `formulas.hail` (none) | `a` and `b`, with Z capped at `cap_dbz` (53). Without it, hail is set aside, so totals leave out the cores of storms |
 | `bias` | `least_wet_gauges` (5), `wet_mm` (1), `spread` (1.5) and `most_factor` (3, and at least 1), as described below |
 | `sweep_holds_seconds` (600) | A sweep stands for the time until the next one, up to this long |
 | `least_observed_percent` (25) | A district that was observed less than this has no total. It's from 0.01 to 100, with two decimals at most |
@@ -93,7 +93,12 @@ from the third to 0 at the fourth.
 | **rain** | | 0, 5, 50, 60 | -1.5, -0.5, 4, 6 | 0.85, 0.95, 1.05, 1.1 |
 
 A profile's score is the lowest of its three, and the best profile wins. A tie goes to the higher
-row, so an echo that fits nothing is clutter.
+row, so an echo that fits nothing is clutter. The profiles are fixed, and suit S band. Nothing
+corrects for attenuation.
+
+**A ground echo that's as uniform as rain is taken for rain,** since one cell's three measurements
+can't tell them apart. List such ground as `blocked`. The program can't find a blocked beam by
+itself either, since a shadow looks just like clear air.
 
 A gauge is compared if the radar observed its cell for 90% of the period, and set no hail aside
 there for any second of it. If it isn't, `gauges` gives the first reason of `no_reading`,

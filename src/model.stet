@@ -142,7 +142,7 @@ pub proof fn hidden_cells_are_unseen(
   }
 }
 
-// Insects, ground echoes and hail without a formula never make a cell wet.
+// Clutter and hail without a formula never make a cell wet.
 pub proof fn only_weather_adds_rain(model: Model, ray: Int, gate: Int, end: Int) {
   require every index in 0..end {
     class = model.class(index, ray, gate)
