@@ -224,7 +224,7 @@ pub fn BandTotals.add(edit self, converter: Converter, rays: Rays, seconds: Seco
 
   var found = Found { dry: [0; 64], rain: [0; 64], flat: [0; 64], hail: [0; 64] }
   for index, batch in @batches {
-    invariant @mm.size == @batches.size and @missed.size == @batches.size
+    // The batches before this one have taken the sweep's time and its rain.
     invariant every done in 0..index { @batches[done].bounds(@missed[done], @elapsed + seconds) }
     invariant every done in 0..index, block in 0..64 {
       @batches[done].has_missed(

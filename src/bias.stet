@@ -114,6 +114,8 @@ pub fn judge(pairs: [Pair], settings: Settings) -> Bias {
   claim if result.verdict is :steady(_) { pairs.any(pair => pair.gauge_mm > 0.0) }
 
   by_cell = wet_by_cell(pairs, settings)
+
+  // These are the different cells that the claim asks for.
   spec counted = by_cell.keys()
   prove counted.all_distinct(cell => cell)
   prove every cell in counted {

@@ -106,12 +106,8 @@ fn sliced(polygons: [Outline], areas: GateAreas, least_crossings: Int) -> Footpr
 
   var ray = 0
   crossings.each_group((first_slice, rows) => {
-    invariant every run in footprint.runs { run.ray <= ray }
-
     var from = first_slice
     while from < min(first_slice + 8, per_ray * areas.grid.rays) {
-      invariant every run in footprint.runs { run.ray <= ray }
-
       if from >= (ray + 1) * per_ray {
         footprint.add_ray(u16(ray), areas, edit tallies)
         ray = from / per_ray

@@ -133,6 +133,8 @@ fn check(site: Site, schedule: Schedule, readings: [Gauge], footprints: [Footpri
   })
 
   pairs = gauges.pairs_of(comparisons)
+
+  // Each wet pair leads back to a gauge in its cell.
   prove every pair in pairs {
     any index in 0..readings.size { identical(comparisons[index], :paired(pair)) }
   }

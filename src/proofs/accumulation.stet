@@ -175,8 +175,6 @@ proof fn place_of(batches: [Batch], gates: GateCount, open_gates: [Size], ray: I
   claim 0 <= number < 64 * batches.size
   claim batches[number / 64].at[number % 64] + 2 * (gate % 32) == 6 * gates * ray + 2 * gate
   claim has_bit(batches[number / 64].open[number % 64], gate % 32) == (gate < open_gates[ray])
-
-  prove number / gates.ceil_div(32) == ray and number % gates.ceil_div(32) == gate / 32
 }
 
 // The loops find a cell's own echo and class where the cell is kept.

@@ -61,7 +61,6 @@ proof fn plain_blocks_add_nothing(batch: Batch, rays: Rays, from: Int, to: Int) 
   if from < to {
     plain_blocks_add_nothing(batch, rays, from, to - 1)
     mask_counts(batch, rays, to - 1, :hail, 0)
-    mask_counts(batch, rays, to - 1, :clutter, 0)
   }
 }
 
@@ -210,6 +209,7 @@ proof fn batches_are_the_band(batches: [Batch], rays: Rays, open_gates: [Size], 
   padding_adds_nothing(batches, rays, open_gates, class, 64 * batches.size)
 }
 
+// This is why a band's counts total its cells.
 proof fn each_cell_has_one_class(rays: Rays, open_gates: [Size]) {
   decreases open_gates.size
   claim cells_of(:rain, rays, open_gates)

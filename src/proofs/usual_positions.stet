@@ -131,11 +131,8 @@ proof fn lane_is_right(
 
   claim is_usual_number(text, from, point, point + 1 + places, is_longitude, value)
 
-  prove fraction < 100_000_000 and length == point - from
-  first = first_digit_in(before, length, is_longitude)
   start = point - 8 + start_in(before, length, is_longitude)
   word_has_digits(after, text, point + 1, 0, places)
-  prove point - 8 + first == start + Int(text.get(start) == '-')
 
   prove spelling.is_decimal(text, start, point, point + 1 + places, value)
 }
