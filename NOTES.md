@@ -15,6 +15,10 @@ None.
 8. No total is corrected by more than my limit, or with wet gauges in fewer cells than I asked for.
 9. A gauge under hail that was set aside has no say in the correction.
 10. A district has a total exactly when its printed observed share reaches my setting.
+11. Ground is over exactly when the rain measured there in some window reaches my threshold,
+    wherever that window starts.
+12. No district is called under while any of its ground went unobserved for over a tenth of any
+    window, or had hail set aside.
 
 ## Other rules
 - Sweeps may be named in any order. Two with the same time are refused, and so are two in the
@@ -41,6 +45,8 @@ None.
 - A border runs straight in longitude and latitude from corner to corner, to within a few meters. It
   goes the short way round, so it may cross the date line. A polygon that starts over 10,000 km from
   the radar is unseen, and one that's over 10,000 km across may be measured wrongly.
+- In `peaks`, a district has ground in every cell that its border runs through, even if that's too
+  little to measure. A border that only runs along a cell's side, or the end of the range, doesn't.
 - A figure that's exactly halfway between two printed ones, such as 3.125%, may be rounded either
   way. It's the same on every run, and on any number of cores.
 - Output that can't be written exits with 2, as bad input does, or with 141 for a closed pipe.
