@@ -85,3 +85,40 @@ pub fn shares(times: [Int], period: Period, longest: Seconds) -> List<Seconds> {
 
   shares
 }
+
+// The sweep that a second goes to, if any, and the first later second that may go to another.
+// That's `end` at the latest.
+fn sweep_from(times: [Int], second: Int, end: Int, longest: Seconds) -> (Size?, Int) {
+  later = times.partition_point(time => time <= second)
+  next = min(times.get(later) else end, end)
+  if later == 0 or second >= times[later - 1] + longest { return (none, next) }
+  (later - 1, min(times[later - 1] + longest, next))
+}
+
+// A window's end moves on `from` one second of the period `to` another. All the time that it gains
+// is one sweep's or no sweep's, and so is all that it loses.
+pub data Slide { from: Seconds, to: Seconds, gained: Size?, lost: Size? } where from < to
+
+// Takes a window's end through the whole period, given the sweeps' times in order. The window never
+// reaches back before the period, so it loses nothing until it has grown to its full length.
+pub fn slides(times: [Int], period: Period, longest: Seconds, window: Seconds) -> List<Slide> {
+  require times.is_sorted()
+
+  end = period.from + period.length
+  var slides = List<Slide>(), from: Seconds = 0
+  while from < period.length {
+    now = period.from + from
+    (gained, gained_until) = sweep_from(times, now, end, longest)
+    (lost, lost_until): (Size?, Int) = if from < window {
+      (none, period.from)
+    } else {
+      sweep_from(times, now - window, end, longest)
+    }
+
+    to = u32(min(gained_until, lost_until + window) - period.from)
+    slides.push(Slide { from, to, gained, lost })
+    from = to
+  }
+
+  slides
+}
