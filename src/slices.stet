@@ -18,7 +18,7 @@ inline fn Edge.radians(self) -> F64 {
 }
 
 // Passes on each edge's two corners, the one with the lower bearing first.
-inline fn each_edge(outline: Outline, visit: fn(Size, Size)) {
+pub inline fn each_edge(outline: Outline, visit: fn(Size, Size)) {
   var start: Size = 0
   for end in outline.ring_ends {
     for a in start..end {
