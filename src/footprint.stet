@@ -4,7 +4,7 @@
 // into or out of the district, and each stretch inside is a strip. Lengths along the slice are
 // exact, and the slices are cut to suit the district, so even one that's smaller than a cell gets
 // its true area.
-import ./geo { Outline, earth_radius_km, sine, small_angle }
+import ./geo { Cell, Outline, earth_radius_km, sine, small_angle }
 import ./slices { Crossings, Row, larger, smaller }
 import ./sweep { Grid }
 
@@ -251,4 +251,22 @@ pub fn Footprint.rays(self) -> (Int, Int) {
   claim every run in @runs { result.0 <= run.ray < result.1 }
 
   (@runs.first().map(run => Int(run.ray)) else 0, @runs.last().map(run => Int(run.ray) + 1) else 0)
+}
+
+// How much of a district's ground is in a cell.
+pub data Piece { cell: Cell, km2: F64 }
+
+// A run can list a gate that turned out to have none of the ground, and that's left out.
+pub fn Footprint.pieces(self, areas: GateAreas) -> List<Piece> {
+  var pieces = List<Piece>()
+  for run in @runs {
+    for gate in Int(run.from)..run.to {
+      km2 = @km2_in(areas, run, gate)
+      if km2 > 0.0 {
+        pieces.push(Piece { cell: Cell { ray: run.ray, gate }, km2 })
+      }
+    }
+  }
+
+  pieces
 }

@@ -1,0 +1,61 @@
+import ./geo { Outline }
+import ./sweep { Grid }
+
+// The northeast, southeast, southwest and northwest, out to 30 km.
+const quarters = Grid { rays: 4, gates: 3, gate_cm: 1_000_000 }
+
+const dry = Peak { hundredths: 0, verdict: :under }
+const unseen = Peak { hundredths: 0, verdict: :unknown }
+
+fn over(hundredths: Int, reached: u32) -> Peak { Peak { hundredths, verdict: :over(reached) } }
+
+// Each quarter has the same peak all the way out. The sides are in kilometers from the radar.
+fn of_box(rays: [Peak; 4], west: F64, south: F64, east: F64, north: F64) -> DistrictPeak {
+  corners = [(west, south), (east, south), (east, north), (west, north)]
+  outline = Outline {
+    bearings: corners.map(((x, y)) => x.atan2(y)),
+    kms: corners.map(((x, y)) => x.hypot(y)),
+    ring_ends: [4],
+  }
+
+  (peaks, areas) = (Peaks { rays: rays.map(peak => List.filled(3, peak)) }, GateAreas(quarters))
+  of_district(peaks, Footprint([outline], areas), Border([outline], quarters), areas)
+}
+
+fn areas_of(found: DistrictPeak) -> Text {
+  [found.over_km2, found.under_km2, found.unknown_km2].map(km2 => km2.to_fixed(1)).join(" ")
+}
+
+test "the areas are the district's own ground in each kind of cell" {
+  found = of_box([over(9000, 5), dry, unseen, dry], -1.0, -2.0, 4.0, 3.0)
+  expect areas_of(found) == "12.0 11.0 2.0" and found.verdict == :over(5)
+}
+
+test "the first cell to reach the threshold needn't be the wettest" {
+  found = of_box([over(9000, 7), over(8000, 5), dry, over(9001, 9)], -1.0, -2.0, 4.0, 3.0)
+  expect found.verdict == :over(5) and found.wettest == Cell { ray: 3, gate: 0 }
+}
+
+test "a tie goes to the first ray, and then to the first gate" {
+  damp = Peak { hundredths: 1, verdict: :unknown }
+  expect of_box([dry, damp, damp, damp], -9.0, -25.0, 9.0, -12.0).wettest
+    == Cell { ray: 1, gate: 1 }
+}
+
+test "a district that's dry all over is under, and has no wettest cell" {
+  found = of_box([dry, unseen, over(9000, 5), unseen], 0.0, 0.0, 4.0, 3.0)
+  expect found.verdict is :under and found.wettest is none and areas_of(found) == "0.0 12.0 0.0"
+}
+
+test "a strip that's too thin to measure still decides the verdict" {
+  (beside, verdict) = each((over(9000, 5), Verdict.over(5)), (unseen, Verdict.unknown))
+  found = of_box([dry, dry, dry, beside], -0.000_1, 12.0, 4.0, 15.0)
+  expect found.verdict == verdict and areas_of(found) == "0.0 12.0 0.0"
+}
+
+test "ground that's out of range is unknown, however little" {
+  expect of_box([dry; 4], 12.0, 20.0, 18.0, 24.0).verdict is :under
+  expect of_box([dry; 4], 12.0, 20.0, 18.0, 24.001).verdict is :unknown
+  far = of_box([over(9000, 5); 4], 30.0, 30.0, 32.0, 33.0)
+  expect far.verdict is :unknown and far.wettest is none and areas_of(far) == "0.0 0.0 6.0"
+}
