@@ -226,3 +226,28 @@ pub fn Polar.cell(self, grid: Grid) -> Cell? {
   ray = (@bearing / tau * F64(grid.rays)).floor().to_int() else panic("a bearing is finite")
   Cell { ray: ray.floor_mod(grid.rays), gate }
 }
+
+// Undoes `Place.seen_from`.
+pub fn Polar.place(self, radar: Place) -> Place {
+  (from, arc) = (radar.latitude.to_radians(), @km / earth_radius_km)
+  (east, north) = (arc.sin() * @bearing.sin(), arc.sin() * @bearing.cos())
+  to_pole = from.sin() * arc.cos() + from.cos() * north
+  to_equator = from.cos() * arc.cos() - from.sin() * north
+  longitude = radar.longitude + east.atan2(to_equator).to_degrees()
+  Place {
+    latitude: to_pole.atan2(east.hypot(to_equator)).to_degrees(),
+    longitude: if longitude.abs() > 180.0 {
+      longitude - 360.0.copysign(longitude)
+    } else {
+      longitude
+    },
+  }
+}
+
+pub fn Cell.middle(self, grid: Grid) -> Polar {
+  turns = (F64(@ray) + 0.5) / F64(grid.rays)
+  Polar {
+    bearing: tau * if turns > 0.5 { turns - 1.0 } else { turns },
+    km: (F64(@gate) + 0.5) * grid.gate_km(),
+  }
+}

@@ -57,3 +57,23 @@ test "the short series is as good as the sine" (step: i16) {
   angle = small_angle * F64(step) / 32_768.0
   expect (sine(angle, true) - angle.sin()).abs() <= 2.0 * F64.epsilon() * angle.abs()
 }
+
+test "a place is found again from its bearing and distance" (place: Place, radar: Place) {
+  expect place.seen_from(radar).place(radar).seen_from(place).km < 0.000_001
+}
+
+test "so is a pole, and a place across the date line" {
+  radar = Place { latitude: each(89.0, -89.0, 90.0, 0.0), longitude: each(179.9, -180.0) }
+  place = Place { latitude: each(90.0, -90.0, 1.0), longitude: each(-179.9, 179.0) }
+  expect place.seen_from(radar).place(radar).seen_from(place).km < 0.000_001
+}
+
+test "a cell's middle is in that cell" (grid: Grid, ray: u16, gate: u16) {
+  cell = Cell { ray: ray % grid.rays, gate: gate % grid.gates }
+  expect cell.middle(grid).cell(grid) == cell
+}
+
+test "and is half way across it and along it" {
+  middle = Cell { ray: 3, gate: 1 }.middle(Grid { rays: 4, gates: 3, gate_cm: 1_000_000 })
+  expect described(middle.place(mumbai), mumbai) == "-45.0 degrees, 15.0 km"
+}
