@@ -179,6 +179,27 @@ fn prepare(site: Site, sweeps: Sweeps, period: Period, file: cli.File) -> (Sched
   (schedule, if is_right { grounds } else { none })
 }
 
+data Given { site: Site, schedule: Schedule, grounds: Grounds, readings: List<Gauge> }
+
+fn read_given(sweeps: Sweeps, options: TotalsOptions, period: Period) -> Given {
+  claim if succeeds { result.schedule.period == period }
+
+  site = inputs.read_site(options.site)
+  (schedule, early) = prepare(site, sweeps, period, options.districts) catch e {
+    // A mistake in one of these is reported before one in a sweep.
+    _ = inputs.read_districts(options.districts)
+    _ = read_any_gauges(options.gauges)
+    fail e
+  }
+
+  grounds = early else inputs.measure_whole(options.districts, site.radar, schedule.grid)
+  Given { site, schedule, grounds, readings: read_any_gauges(options.gauges) }
+}
+
+fn no_area(name: Str) -> BadInput {
+  BadInput { message: "the district {name} has no area that can be measured" }
+}
+
 fn print_totals(sweeps: Sweeps, options: TotalsOptions) {
   // The table has each district's own sums, and the correction that the gauges gave.
   claim before tables.district_totals(_, shown, correction) {
@@ -201,22 +222,13 @@ fn print_totals(sweeps: Sweeps, options: TotalsOptions) {
   }
 
   period = period_between(options.from, options.to)
-  site = inputs.read_site(options.site)
-  (schedule, early) = prepare(site, sweeps, period, options.districts) catch e {
-    // A mistake in one of these is reported before one in a sweep.
-    _ = inputs.read_districts(options.districts)
-    _ = read_any_gauges(options.gauges)
-    fail e
-  }
-
-  grounds = early else inputs.measure_whole(options.districts, site.radar, schedule.grid)
+  Given { site, schedule, grounds, readings } = read_given(sweeps, options, period)
   (names, footprints) = (grounds.names, grounds.footprints)
-  readings = read_any_gauges(options.gauges)
   checked = check(site, schedule, readings, footprints)
   rainfalls = List.filled_by(footprints.size, index => {
     sums = checked.survey.districts[index]
     districts.rainfall(footprints[index].km2, sums, period, site.least_observed_percent)
-      else fail BadInput { message: "the district {names[index]} has no area that can be measured" }
+      else fail no_area(names[index])
   })
 
   io.with_stdout(add => add(tables.district_totals(names, rainfalls, checked.bias)))
