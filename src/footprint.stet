@@ -18,7 +18,7 @@ inline fn km2_within(km: F64, is_near: Bool) -> F64 {
 }
 
 // `within` has that area at the start of each gate, and at the end of the last.
-pub type GateAreas { grid: Grid, within: List<F64> }
+pub type GateAreas { pub readonly grid: Grid, within: List<F64> }
 
 pub fn GateAreas.new(grid: Grid) -> GateAreas {
   within = List.filled_by(grid.gates + 1, gate => km2_within(F64(gate) * grid.gate_km(), false))

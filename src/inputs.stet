@@ -5,6 +5,7 @@ import csv
 import io
 import json
 import unix { Process }
+import ./border { Border }
 import ./districts { District }
 import ./footprint { Footprint, GateAreas }
 import ./gauges { Gauge }
@@ -28,24 +29,34 @@ pub fn read_districts(file: cli.File) -> List<District> {
   districts.parse(io.read(file.path())) catch json.Error(e) { fail bad_file(file, "{e}") }
 }
 
-// Every district's name and footprint, in the file's order.
-pub data Grounds { names: List<Text> = [], footprints: List<Footprint> = [] }
+// Every district's name and footprint, in the file's order, and its border if those were asked for.
+pub data Grounds {
+  names: List<Text> = [],
+  footprints: List<Footprint> = [],
+  borders: List<Border> = [],
+}
 
-data Ground { name: Text, footprint: Footprint }
+data Ground { name: Text, footprint: Footprint, border: Border? }
 
-fn ground_of(take district: District, radar: Place, areas: GateAreas) -> Ground {
+fn ground_of(take district: District, radar: Place, areas: GateAreas, with_border: Bool) -> Ground {
   District { name, boundary } = take district
-  Ground { name, footprint: Footprint(boundary.seen_from(radar), areas) }
+  polygons = boundary.seen_from(radar)
+  traced: Border? = if with_border { Border(polygons, areas.grid) } else { none }
+  Ground { name, footprint: Footprint(polygons, areas), border: traced }
 }
 
 fn Grounds.add(edit self, take ground: Ground) {
   @names.push(take ground.name)
   @footprints.push(take ground.footprint)
+  if take ground.border is some(traced) { @borders.push(traced) }
 }
 
-pub fn measure_whole(file: cli.File, radar: Place, grid: Grid) -> Grounds {
+pub fn measure_whole(file: cli.File, radar: Place, grid: Grid, with_borders: Bool) -> Grounds {
   areas = GateAreas(grid)
-  all = cores.map(read_districts(file), district => ground_of(copy district, radar, areas))
+  all = cores.map(
+    read_districts(file),
+    district => ground_of(copy district, radar, areas, with_borders),
+  )
   var grounds = Grounds {}
   for ground in take all { grounds.add(ground) }
   grounds
@@ -58,7 +69,7 @@ AnyObject is json.Json
 // Each core holds the text and the corners of one district at a time. A pipe can only be read once,
 // and only the whole text shows where a mistake is. So in those cases this returns none or fails,
 // and the file has to be read whole.
-pub fn measure_as_read(file: cli.File, radar: Place, grid: Grid) -> Grounds? {
+pub fn measure_as_read(file: cli.File, radar: Place, grid: Grid, with_borders: Bool) -> Grounds? {
   before = try io.stat(file.path())
   if before.kind is not :file { return none }
   (opened, areas) = (io.open(file.path()), GateAreas(grid))
@@ -67,7 +78,7 @@ pub fn measure_as_read(file: cli.File, radar: Place, grid: Grid) -> Grounds? {
     (edit source) => source.next_part(opened),
     :in_order,
     List<Ground?>(),
-    (take text) => ground_in(text, radar, areas),
+    (take text) => ground_in(text, radar, areas, with_borders),
     (edit found, take ground) => found.push(ground),
   )
 
@@ -77,8 +88,8 @@ pub fn measure_as_read(file: cli.File, radar: Place, grid: Grid) -> Grounds? {
   grounds
 }
 
-fn ground_in(take text: List<u8>, radar: Place, areas: GateAreas) -> Ground? {
-  ground_of(try district_in(text), radar, areas)
+fn ground_in(take text: List<u8>, radar: Place, areas: GateAreas, with_border: Bool) -> Ground? {
+  ground_of(try district_in(text), radar, areas, with_border)
 }
 
 // This takes the text so that its memory is free for measuring the district.

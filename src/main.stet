@@ -7,20 +7,24 @@ import tasks
 import time { Timestamp }
 import ./bias { Bias }
 import ./districts
-import ./footprint { Footprint }
+import ./footprint { Footprint, GateAreas }
 import ./gauges { Comparison, Gauge }
 import ./geo { Cell }
 import ./inputs { BadInput, Grounds }
 import ./model { Model }
+import ./peaks
 import ./rates
 import ./site { Site }
 import ./survey { Schedule, Survey }
 import ./tables
 import ./timeline { Period }
+import ./watching
+import ./windows { Threshold, Warning }
 
 // Turns weather radar sweeps into rainfall.
 type Command =
   | totals(sweeps: Sweeps, TotalsOptions)  // write each district's rainfall
+  | peaks(sweeps: Sweeps, PeaksOptions)    // write where and when heavy rain fell on each district
   | gauges(sweeps: Sweeps, GaugesOptions)  // compare each gauge with the radar
   | classes(sweeps: Sweeps, SiteOption)    // count each sweep's cells by class
   | cells(sweep: cli.File, SiteOption)     // list one sweep's cells, with their classes and rates
@@ -39,6 +43,18 @@ data TotalsOptions {
   to: Timestamp,        // when it ends
 }
 
+data PeaksOptions {
+  site: cli.File,       // the radar's settings, as JSON
+  districts: cli.File,  // their boundaries, as GeoJSON
+  gauges: cli.File?,    // their readings for the period, as CSV
+  from: Timestamp,      // when the period starts, as in 2027-07-01T08:30:00+05:30
+  to: Timestamp,        // when it ends
+  mm: Threshold,        // the depth of rain to look for
+  minutes: Minutes?,    // how long it may take to fall, or else the whole period
+}
+
+type Minutes = Int where it >= 1
+
 data GaugesOptions {
   site: cli.File,    // the radar's settings, as JSON
   gauges: cli.File,  // their readings for the period, as CSV
@@ -49,6 +65,7 @@ data GaugesOptions {
 Command is cli.Cli
 GaugesOptions is cli.Cli
 TotalsOptions is cli.Cli
+PeaksOptions is cli.Cli
 SiteOption is cli.Cli
 
 fn period_between(from: Timestamp, to: Timestamp) -> Period {
@@ -57,6 +74,15 @@ fn period_between(from: Timestamp, to: Timestamp) -> Period {
   if end <= start { fail BadInput { message: "--to must be after --from" } }
   length = u32.of(end - start) else fail BadInput { message: "a period can't be over 136 years" }
   Period { from: start, length }
+}
+
+fn warning_of(mm: Threshold, minutes: Minutes?, period: Period) -> Warning {
+  count = minutes else return Warning { mm, window: period.length }
+  if count > period.length / 60 {
+    fail BadInput { message: "--minutes can't be longer than the period" }
+  }
+
+  Warning { mm, window: u32(60 * count) }
 }
 
 // The radar's totals for a period, and how they compare with the gauges.
@@ -163,12 +189,18 @@ fn read_any_gauges(given: cli.File?) -> List<Gauge> {
 // Measures the districts while the sweeps are being opened, on the guess that the period has the
 // first sweep's grid. There are no grounds if that was wrong, or if their file has to be read
 // whole.
-fn prepare(site: Site, sweeps: Sweeps, period: Period, file: cli.File) -> (Schedule, Grounds?) {
+fn prepare(
+  site: Site,
+  sweeps: Sweeps,
+  period: Period,
+  file: cli.File,
+  with_borders: Bool,
+) -> (Schedule, Grounds?) {
   claim if succeeds { result.0.period == period }
 
   guess = inputs.open_sweep(sweeps[0]).header.grid
   (grounds, schedule) = tasks.all(
-    () => inputs.measure_as_read(file, site.radar, guess) catch _ { none },
+    () => inputs.measure_as_read(file, site.radar, guess, with_borders) catch _ { none },
     () => {
       _ = tasks.sleep(0s)  // This lets the other cores start first.
       schedule_of(site, sweeps, period)
@@ -181,18 +213,19 @@ fn prepare(site: Site, sweeps: Sweeps, period: Period, file: cli.File) -> (Sched
 
 data Given { site: Site, schedule: Schedule, grounds: Grounds, readings: List<Gauge> }
 
-fn read_given(sweeps: Sweeps, options: TotalsOptions, period: Period) -> Given {
+fn read_given(sweeps: Sweeps, options: TotalsOptions, period: Period, with_borders: Bool) -> Given {
   claim if succeeds { result.schedule.period == period }
 
   site = inputs.read_site(options.site)
-  (schedule, early) = prepare(site, sweeps, period, options.districts) catch e {
+  (schedule, early) = prepare(site, sweeps, period, options.districts, with_borders) catch e {
     // A mistake in one of these is reported before one in a sweep.
     _ = inputs.read_districts(options.districts)
     _ = read_any_gauges(options.gauges)
     fail e
   }
 
-  grounds = early else inputs.measure_whole(options.districts, site.radar, schedule.grid)
+  grounds =
+    early else inputs.measure_whole(options.districts, site.radar, schedule.grid, with_borders)
   Given { site, schedule, grounds, readings: read_any_gauges(options.gauges) }
 }
 
@@ -222,7 +255,8 @@ fn print_totals(sweeps: Sweeps, options: TotalsOptions) {
   }
 
   period = period_between(options.from, options.to)
-  Given { site, schedule, grounds, readings } = read_given(sweeps, options, period)
+  Given { site, schedule, grounds, readings } =
+    read_given(sweeps, options, period, with_borders: false)
   (names, footprints) = (grounds.names, grounds.footprints)
   checked = check(site, schedule, readings, footprints)
   rainfalls = List.filled_by(footprints.size, index => {
@@ -232,6 +266,35 @@ fn print_totals(sweeps: Sweeps, options: TotalsOptions) {
   })
 
   io.with_stdout(add => add(tables.district_totals(names, rainfalls, checked.bias)))
+  print_summary(checked, site, sweeps)
+}
+
+fn print_peaks(sweeps: Sweeps, options: PeaksOptions) {
+  period = period_between(options.from, options.to)
+  warning = warning_of(options.mm, options.minutes, period)
+  files = TotalsOptions {
+    site: options.site,
+    districts: options.districts,
+    gauges: options.gauges,
+    from: options.from,
+    to: options.to,
+  }
+
+  Given { site, schedule, grounds, readings } =
+    read_given(sweeps, files, period, with_borders: true)
+  checked = check(site, schedule, readings, [])
+  if grounds.footprints.find_where(ground => ground.km2 == 0.0) is some(index) {
+    fail no_area(grounds.names[index])
+  }
+
+  cells = watching.find_peaks(site, schedule, checked.bias, warning)
+  areas = GateAreas(schedule.grid)
+  found = List.filled_by(grounds.footprints.size, index => {
+    peaks.of_district(cells, grounds.footprints[index], grounds.borders[index], areas)
+  })
+
+  table = tables.district_peaks(grounds.names, found, site.radar, schedule.grid, period)
+  io.with_stdout(add => add(table))
   print_summary(checked, site, sweeps)
 }
 
@@ -266,6 +329,7 @@ fn print_cells(sweep: cli.File, options: SiteOption) {
 fn run(command: Command) {
   match command {
     :totals(sweeps, options) => print_totals(sweeps, options)
+    :peaks(sweeps, options) => print_peaks(sweeps, options)
     :gauges(sweeps, options) => print_gauges(sweeps, options)
     :classes(sweeps, options) => print_classes(sweeps, options)
     :cells(sweep, options) => print_cells(sweep, options)

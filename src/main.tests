@@ -833,3 +833,148 @@ test "a damaged input file is refused or read, and never panics" (position: u16,
     }
   })
 }
+
+// These have 123.10 mm an hour, and no rain.
+const cloudburst = samples.echo(5340, 200, 990)
+const calm = clear_air
+
+// A sweep of two rays, some seconds after the start.
+fn write_halves(name: Str, seconds: Int, east: [Echo], west: [Echo]) {
+  grid = Grid { rays: 2, gates: east.size, gate_cm: 1_000_000 }
+  write_file(name, sweep_file(start + seconds, grid, (ray, gate) => {
+    if ray == 0 { east[gate] } else { west[gate] }
+  }))
+}
+
+// "Both" is half in each ray's second gate. "West" is in one of those, and the others are in the
+// east's first, second and third gates.
+fn with_halves(names: [Str], scene: fn()) {
+  with_plain(() => {
+    write_file("districts", district_file(names.map(name => match name {
+      "Both" => district(name, 72.93, 19.11, 73.07, 19.16)
+      "West" => district(name, 72.83, 18.97, 72.89, 19.03)
+      "Near" => district(name, 73.02, 18.97, 73.08, 19.03)
+      "East" => district(name, 73.11, 18.97, 73.17, 19.03)
+      else => district(name, 73.21, 18.97, 73.27, 19.03)
+    })))
+
+    scene()
+  })
+}
+
+// The period is from 06:00 until a later time of that day.
+fn run_peaks(until: Str, rest: Str) -> CommandResult {
+  period = "--from 2027-07-01T06:00:00Z --to 2027-07-01T{until}Z"
+  run_command("peaks --site site --districts districts {period} {rest}")
+}
+
+fn peak_rows(until: Str, rest: Str) -> List<Text> {
+  result = run_peaks(until, rest)
+  expect result.exit_code == 0
+  expect result.stdout.lines()[0]
+    == "district,km2,verdict,over_km2,under_km2,unknown_km2,"
+      + "peak_mm,peak_latitude,peak_longitude,reached_at"
+  result.stdout.lines()[1..].map(row => Text(row))
+}
+
+test "peaks finds a storm that straddles the hour, if the window is long enough" with scenarios {
+  with_halves(["Both", "West", "Near"], () => {
+    write_halves("a", 0, [calm, calm], [calm, calm])
+    write_halves("b", 1800, [calm, cloudburst], [calm, steady_rain])
+    write_halves("c", 5400, [calm, calm], [calm, calm])
+    expect peak_rows("08:00:00", "--mm 100 --minutes 60 a b c") == [
+      "Both,81.8,over,40.9,40.9,0.0,123.10,19.000,73.143,2027-07-01T07:18:45Z",
+      "West,42.1,under,0.0,42.1,0.0,7.84,19.000,72.857,",
+      "Near,42.1,under,0.0,42.1,0.0,,,,",
+    ]
+    expect peak_rows("08:00:00", "--mm 100 --minutes 30 c a b") == [
+      "Both,81.8,under,0.0,81.8,0.0,61.55,19.000,73.143,",
+      "West,42.1,under,0.0,42.1,0.0,3.92,19.000,72.857,",
+      "Near,42.1,under,0.0,42.1,0.0,,,,",
+    ]
+  })
+}
+
+test "peaks compares depths as they're printed, and counts no rain before --from" with scenarios {
+  with_halves(["Both", "West"], () => {
+    write_halves("a", -1200, [calm, steady_rain], [calm, steady_rain])
+    expect peak_rows("06:25:00", "--mm 3.27 a") == [
+      "Both,81.8,over,81.8,0.0,0.0,3.27,19.000,73.143,2027-07-01T06:24:59Z",
+      "West,42.1,over,42.1,0.0,0.0,3.27,19.000,72.857,2027-07-01T06:24:59Z",
+    ]
+  })
+}
+
+test "ground isn't under if it missed too much, or might be over with the rest" with scenarios {
+  with_halves(["Near", "East", "West", "Far"], () => {
+    bugs = samples.echo(1500, 450, 450)
+    write_halves("a", 0, [calm, steady_rain, calm], [calm, calm, calm])
+    write_halves("b", 1500, [bugs, bugs, calm], [calm, bugs, calm])
+    write_halves("c", 1860, [calm, steady_rain, calm], [calm, bugs, calm])
+    write_halves("d", 1861, [calm, steady_rain, calm], [calm, calm, calm])
+    expect peak_rows("07:00:00", "--mm 7.5 a b c d") == [
+      "Near,42.1,under,0.0,42.1,0.0,,,,",
+      "East,42.1,unknown,0.0,0.0,42.1,7.06,19.000,73.143,",
+      "West,42.1,unknown,0.0,0.0,42.1,,,,",
+      "Far,42.1,under,0.0,42.1,0.0,,,,",
+    ]
+  })
+}
+
+test "a short outage leaves an hour's peak unknown, unless it's over" with scenarios {
+  with_halves(["Both", "West"], () => {
+    write_plain_site(`, "sweep_holds_seconds": 6600`)
+    write_halves("a", 0, [calm, calm], [calm, calm])
+    write_halves("b", 7200, [calm, cloudburst], [calm, calm])
+    expect peak_rows("09:00:00", "--mm 100 --minutes 60 a b") == [
+      "Both,81.8,over,40.9,0.0,40.9,123.10,19.000,73.143,2027-07-01T08:48:45Z",
+      "West,42.1,unknown,0.0,0.0,42.1,,,,",
+    ]
+  })
+}
+
+test "ground that had hail, or is blocked or out of range, is never under" with scenarios {
+  with_halves(["Near", "Both", "West", "Far"], () => {
+    site = scenarios.read_file("site") else panic("it was just written")
+    write_file("site", site.replace("[]", `[{"from_deg": 180, "to_deg": 360, "beyond_km": 10}]`))
+    write_halves("a", 0, [calm, cloudburst], [calm, calm])
+    write_halves("b", 1200, [samples.echo(6100, 200, 990); 2], [calm, calm])
+    write_halves("c", 1500, [calm, cloudburst], [calm, calm])
+    expect peak_rows("07:00:00", "--mm 100 a b c") == [
+      "Near,42.1,unknown,0.0,0.0,42.1,,,,",
+      "Both,81.8,over,40.9,0.0,40.9,112.84,19.000,73.143,2027-07-01T06:53:45Z",
+      "West,42.1,unknown,0.0,0.0,42.1,,,,",
+      "Far,42.1,unknown,0.0,0.0,42.1,,,,",
+    ]
+  })
+}
+
+test "peaks takes the whole period's correction, and gives the summary of totals" with scenarios {
+  with_halves(["Both"], () => {
+    write_halves("a", 0, [steady_rain; 5], [calm; 5])
+    write_five_apart(12.0)
+    options = "--gauges gauges --mm 5 --minutes 30 a"
+    expect peak_rows("07:00:00", options)
+      == ["Both,81.8,over,40.9,40.9,0.0,6.00,19.000,73.143,2027-07-01T06:24:59Z"]
+    summary = run_peaks("07:00:00", options).stderr
+    expect summary.contains("correction factor 1.530")
+    expect summary == run_command("totals {hour} --districts districts --gauges gauges a").stderr
+  })
+}
+
+test "--mm and --minutes have their ranges" with scenarios {
+  with_plain(() => {
+    for minutes in ["61", "0", "-1", "1.5", "soon", "9223372036854775807", "99999999999999999999"] {
+      result = run_peaks("07:00:59", "--mm 5 --minutes {minutes} rain")
+      expect result.exit_code == 2 and result.stdout == "" and result.stderr.contains("--minutes")
+    }
+
+    for mm in ["--mm 0", "--mm -1", "--mm 0.015", "--mm 10000.01", "--mm nan", ""] {
+      result = run_peaks("07:00:00", "rain {mm}")
+      expect result.exit_code == 2 and result.stdout == "" and result.stderr.contains("--mm")
+    }
+
+    expect peak_rows("07:00:00", "--mm 0.01 --minutes 1 rain")[0].contains(",over,")
+    expect peak_rows("07:00:00", "--mm 10000 --minutes 60 rain")[0].contains(",under,")
+  })
+}

@@ -9,6 +9,8 @@ pub data Peaks { rays: List<List<Peak>> }
 
 pub fn Peaks.at(self, cell: Cell) -> Peak { @rays[cell.ray][cell.gate] }
 
+pub data Wettest { cell: Cell, hundredths: i128 }
+
 // `wettest` is none if no cell's depth would be printed as more than 0.00.
 pub data DistrictPeak {
   km2: F64,
@@ -16,7 +18,7 @@ pub data DistrictPeak {
   over_km2: F64,
   under_km2: F64,
   unknown_km2: F64,
-  wettest: Cell?,
+  wettest: Wettest?,
 }
 
 // `cells` are those that have any of the ground, and `leaves_range` says whether there's more.
@@ -28,9 +30,10 @@ fn verdict_of(peaks: Peaks, cells: [Cell], leaves_range: Bool) -> Verdict {
 }
 
 // A tie goes to the lowest ray, and then to the lowest gate.
-fn wettest_of(peaks: Peaks, cells: [Cell]) -> Cell? {
-  wettest = try cells.min_by(cell => (-peaks.at(cell).hundredths, cell.ray, cell.gate))
-  if peaks.at(wettest).hundredths > 0 { wettest } else { none }
+fn wettest_of(peaks: Peaks, cells: [Cell]) -> Wettest? {
+  best = try cells.min_by(cell => (-peaks.at(cell).hundredths, cell.ray, cell.gate))
+  hundredths = peaks.at(best).hundredths
+  if hundredths > 0 { Wettest { cell: best, hundredths } } else { none }
 }
 
 fn km2_where(peaks: Peaks, pieces: [Piece], is_wanted: fn(Verdict) -> Bool) -> F64 {

@@ -33,13 +33,14 @@ test "the areas are the district's own ground in each kind of cell" {
 
 test "the first cell to reach the threshold needn't be the wettest" {
   found = of_box([over(9000, 7), over(8000, 5), dry, over(9001, 9)], -1.0, -2.0, 4.0, 3.0)
-  expect found.verdict == :over(5) and found.wettest == Cell { ray: 3, gate: 0 }
+  expect found.verdict == :over(5)
+    and found.wettest == Wettest { cell: Cell { ray: 3, gate: 0 }, hundredths: 9001 }
 }
 
 test "a tie goes to the first ray, and then to the first gate" {
   damp = Peak { hundredths: 1, verdict: :unknown }
   expect of_box([dry, damp, damp, damp], -9.0, -25.0, 9.0, -12.0).wettest
-    == Cell { ray: 1, gate: 1 }
+    == Wettest { cell: Cell { ray: 1, gate: 1 }, hundredths: 1 }
 }
 
 test "a district that's dry all over is under, and has no wettest cell" {

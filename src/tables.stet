@@ -6,10 +6,13 @@ import ./classes { Class }
 import ./counts { Counts }
 import ./districts { Rainfall }
 import ./gauges { Comparison, Gauge }
+import ./geo { Place }
 import ./inputs { SweepFile }
+import ./peaks { DistrictPeak }
 import ./rates { Converter }
 import ./survey { Survey }
 import ./sweep { Grid, Ray }
+import ./timeline { Period }
 
 // Names come from other people's files, so they're marked if a spreadsheet would run them.
 fn table_with(header: Str) -> csv.Writer {
@@ -77,6 +80,50 @@ pub fn district_totals(names: [Text], rainfalls: [Rainfall], correction: Bias) -
       percent(rainfall.observed),
       percent(rainfall.set_aside),
       percent(rainfall.unseen),
+    ])
+  }
+
+  out.take_text()
+}
+
+fn hundredths(count: i128) -> Text { "{count / 100}.{Int(count % 100).zero_pad(2)}" }
+
+fn degrees(angle: F64) -> Text {
+  text = angle.to_fixed(3)
+  if text == "-0.000" { "0.000" } else { text }
+}
+
+pub fn district_peaks(
+  names: [Text],
+  found: [DistrictPeak],
+  radar: Place,
+  grid: Grid,
+  period: Period,
+) -> Text {
+  var out = table_with(
+    "district,km2,verdict,over_km2,under_km2,unknown_km2,"
+      + "peak_mm,peak_latitude,peak_longitude,reached_at"
+  )
+
+  for index, district in found {
+    (verdict, reached_at): (Str, Text) = match district.verdict {
+      :over(reached) => ("over", "{time.Timestamp.of(Moment.from_seconds(period.from + reached))}")
+      :under => ("under", "")
+      :unknown => ("unknown", "")
+    }
+
+    place = district.wettest?.cell.middle(grid).place(radar)
+    out.write_row([
+      names[index],
+      district.km2.to_fixed(1),
+      verdict,
+      district.over_km2.to_fixed(1),
+      district.under_km2.to_fixed(1),
+      district.unknown_km2.to_fixed(1),
+      district.wettest.map(wettest => hundredths(wettest.hundredths)) else "",
+      place.map(middle => degrees(middle.latitude)) else "",
+      place.map(middle => degrees(middle.longitude)) else "",
+      reached_at,
     ])
   }
 
