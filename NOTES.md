@@ -46,7 +46,9 @@ None.
   goes the short way round, so it may cross the date line. A polygon that starts over 10,000 km from
   the radar is unseen, and one that's over 10,000 km across may be measured wrongly.
 - In `peaks`, a district has ground in every cell that its border runs through, even if that's too
-  little to measure. A border that only runs along a cell's side, or the end of the range, doesn't.
+  little to measure. It has to get a centimeter past the cell's side, or past the end of the range.
+- `peaks` refuses a corrected rate of 3.7e19 mm an hour or more. That takes both an absurd formula
+  and a `most_factor` above 3.
 - A figure that's exactly halfway between two printed ones, such as 3.125%, may be rounded either
   way. It's the same on every run, and on any number of cores.
 - Output that can't be written exits with 2, as bad input does, or with 141 for a closed pipe.

@@ -256,13 +256,16 @@ pub fn Footprint.rays(self) -> (Int, Int) {
 // How much of a district's ground is in a cell.
 pub data Piece { cell: Cell, km2: F64 }
 
-// A run can list a gate that turned out to have none of the ground, and that's left out.
+// A square centimeter. Rounding lists far less than this for a cell that the border only touches,
+// as one that passes through the radar touches every first gate.
+const rounding_km2 = 1e-10
+
 pub fn Footprint.pieces(self, areas: GateAreas) -> List<Piece> {
   var pieces = List<Piece>()
   for run in @runs {
     for gate in Int(run.from)..run.to {
       km2 = @km2_in(areas, run, gate)
-      if km2 > 0.0 {
+      if run.cover is :whole(_) or km2 > rounding_km2 {
         pieces.push(Piece { cell: Cell { ray: run.ray, gate }, km2 })
       }
     }

@@ -1,6 +1,8 @@
 // These tests run the real main on a simulated machine.
+import arrays
 import json
 import math
+import random
 import sim
 import server/scenarios { CommandResult, run_command, write_file }
 import ./blockage { Sector }
@@ -9,6 +11,7 @@ import ./geo { Place }
 import ./plain
 import ./samples { clear_air, downpour, gap, hailstones, insects, shower, sweep_file }
 import ./sweep { Echo, Grid }
+import ./windows { Peak }
 
 // 2027-07-01T06:00:00Z
 const start = 1_814_421_600
@@ -710,6 +713,7 @@ test "a file that changes during a run is read as one version, or refused" with 
     (all_totals, "sweep"),
     ("gauges {quarter_hour} --gauges gauges sweep", "sweep"),
     ("classes --site site sweep", "sweep"),
+    ("peaks {quarter_hour} --districts districts --mm 1 --minutes 5 sweep", "sweep"),
   )
 
   with_tool(() => {
@@ -976,5 +980,164 @@ test "--mm and --minutes have their ranges" with scenarios {
 
     expect peak_rows("07:00:00", "--mm 0.01 --minutes 1 rain")[0].contains(",over,")
     expect peak_rows("07:00:00", "--mm 10000 --minutes 60 rain")[0].contains(",under,")
+  })
+}
+
+// Each sweep's time from the start, and its echoes in the east's two gates and then the west's.
+type Drawn = (Int, [Echo; 4])
+
+fn plain_seconds(sweeps: [Drawn], cell: Int, holds: Int, has_hail: Bool) -> List<plain.Second> {
+  converter = rates.Converter(if has_hail { samples.formulas_with_hail } else { samples.formulas })
+  List.filled_by(300, second => {
+    latest = sweeps.last_where(sweep => sweep.0 <= second < sweep.0 + holds)
+    echo = latest.map(sweep => sweep.1[cell]) else gap
+    class = plain.class(echo)
+    is_observed = class is :rain | :dry or (class is :hail and has_hail)
+    plain.Second {
+      rate: if is_observed { F64(converter.rate(class, echo)) } else { none },
+      is_lost_hail: class is :hail and not has_hail,
+    }
+  })
+}
+
+test "peaks matches the plain version" (seed: u32, has_hail: Bool) with scenarios {
+  set_time_limit(120s)
+  var rng = random.new(seed), sweeps = List<Drawn>(), time = -rng.below(90)
+  echoes = [calm, steady_rain, shower, downpour, cloudburst]
+  others = [hailstones, insects, gap]
+  while time < 320 {
+    // Only the short sweeps have cells that may not be observed, so that some ground is under.
+    is_short = rng.below(4) == 0
+    sweeps.push(
+      (
+        time,
+        arrays.map([0; 4], _ => {
+          if is_short and rng.below(3) == 0 { others[rng.below(3)] } else { echoes[rng.below(5)] }
+        }),
+      )
+    )
+
+    time += 1 + rng.below(if is_short { 9 } else { 70 })
+  }
+
+  (holds, minutes) = (55 + rng.below(30), 1 + rng.below(5))
+  threshold = 1 + rng.below(200 * minutes)
+  wanted = [1, 3].map(cell => {
+    plain.peak(plain_seconds(sweeps, cell, holds, has_hail), threshold, 60 * minutes)
+  })
+
+  with_halves(["East", "West", "Both"], () => {
+    write_plain_site(`, "sweep_holds_seconds": ` + "{holds}")
+    if has_hail {
+      site = scenarios.read_file("site") else panic("it was just written")
+      write_file("site", site.replace(`"round`, `"hail": {"a": 0.01, "b": 0.714}, "round`))
+    }
+
+    for index, (at, found) in sweeps { write_halves("s{index}", at, found[..2], found[2..]) }
+    files = List.filled_by(sweeps.size, index => "s{index}").join(" ")
+    rows = peak_rows("06:05:00", "--mm {Threshold.units(threshold)} --minutes {minutes} {files}")
+    expect rows == [
+      plain_row("East,42.1", [(wanted[0], 42.12, "73.143")]),
+      plain_row("West,42.1", [(wanted[1], 42.12, "72.857")]),
+      plain_row("Both,81.8", [(wanted[0], 40.9, "73.143"), (wanted[1], 40.9, "72.857")]),
+    ]
+  })
+}
+
+// Each cell comes with the district's area in it, and the longitude of its middle.
+fn plain_row(name_and_km2: Str, cells: [(Peak, F64, Str)]) -> Text {
+  var km2 = [0.0; 3], most = 0, peak = ",,", first: u32? = none
+  for (found, area, longitude) in cells {
+    km2[
+      match found.verdict {
+        :over(_) => 0
+        :under => 1
+        :unknown => 2
+      }
+    ] += area
+    if found.verdict is :over(at) { first = min(first else at, at) }
+    if found.hundredths > most {
+      most = Int(found.hundredths)
+      peak = "{Threshold.units(most)},19.000,{longitude}"
+    }
+  }
+
+  verdict = if km2[0] > 0.0 { "over" } else if km2[2] > 0.0 { "unknown" } else { "under" }
+  reached = first.map(at => "2027-07-01T06:0{at / 60}:{Int(at % 60).zero_pad(2)}Z") else ""
+  "{name_and_km2},{verdict},{km2.map(area => area.to_fixed(1)).join(",")},{peak},{reached}"
+}
+
+test "a cloudburst counts in the only corner that was seen, however small" with scenarios {
+  with_halves([], () => {
+    // This reaches 10 cm into the east.
+    write_file("districts", district_file([district("Edge", 72.93, 19.11, 73.000_001, 19.16)]))
+    write_halves("a", 0, [calm, cloudburst], [gap, gap])
+    expect peak_rows("07:00:00", "--mm 100 a")
+      == ["Edge,40.9,over,0.0,0.0,40.9,123.10,19.000,73.143,2027-07-01T06:48:45Z"]
+    write_halves("a", 0, [gap, gap], [calm, calm])
+    expect peak_rows("07:00:00", "--mm 100 a") == ["Edge,40.9,unknown,0.0,40.9,0.0,,,,"]
+  })
+}
+
+test "a border along the side of a cell has no ground in it" with scenarios {
+  with_halves([], () => {
+    write_file("districts", district_file([district("Half", 72.9, 18.9, 73.0, 19.1)]))
+    write_halves("a", 0, [cloudburst, gap], [calm, calm])
+    expect peak_rows("07:00:00", "--mm 100 a") == ["Half,233.8,under,0.0,233.8,0.0,,,,"]
+  })
+}
+
+test "a place may be negative, but never -0.000, and a name is written as in totals"
+    with scenarios {
+  with_tool(() => {
+    names = ["West", "West, far", "=West"]
+    write_file(
+      "districts",
+      district_file(names.map(name => district(name, -0.05, -0.01, -0.01, 0.01))),
+    )
+    write_halves("a", 0, [calm], [shower])
+    write_file("site", site_file.replace(`"latitude": 0`, `"latitude": -0.0001`))
+    expect peak_rows("06:05:00", "--mm 5 a") == [
+      "West,9.9,under,0.0,9.9,0.0,1.02,0.000,-0.045,",
+      `"West, far",9.9,under,0.0,9.9,0.0,1.02,0.000,-0.045,`,
+      `"'=West","9.9","under","0.0","9.9","0.0","1.02","0.000","-0.045",""`,
+    ]
+  })
+}
+
+test "with no sweep in the period, all the ground is unknown" with scenarios {
+  with_halves(["Both"], () => {
+    write_halves("late", 3600, [cloudburst; 2], [cloudburst; 2])
+    expect peak_rows("07:00:00", "--mm 1 late") == ["Both,81.8,unknown,0.0,0.0,81.8,,,,"]
+  })
+}
+
+test "peaks refuses what totals does" with scenarios {
+  with_tool(() => {
+    write_file("finer", sweep_file(start + 60, Grid { ..quarters, gate_cm: 5 }, (_, _) => gap))
+    write_file("dot", district_file([district("Dot", 0.1, 0.1, 0.1, 0.1)]))
+    for rest in [
+      "--districts districts wet mixed",
+      "--districts districts wet finer",
+      "--districts districts --gauges site wet",
+      "--districts dot wet",
+      "--districts site lost",
+    ] {
+      wanted = run_command("totals {quarter_hour} {rest}")
+      expect wanted.exit_code == 2 and run_command("peaks {quarter_hour} --mm 1 {rest}") == wanted
+    }
+  })
+}
+
+test "a corrected rate that's too large to count is refused" with scenarios {
+  with_halves(["East"], () => {
+    write_bias(`"least_wet_gauges": 1, "most_factor": 1000`)
+    site = scenarios.read_file("site") else panic("it was just written")
+    write_file("site", site.replace(`0.0067, "b": 0.927, "c": -3.43`, `10, "b": 2, "c": 10`))
+    write_halves("a", 0, [shower, samples.echo(5500, 590, 990)], [calm, calm])
+    expect peak_rows("07:00:00", "--mm 100 a")[0].ends_with(",2027-07-01T06:00:01Z")
+    write_readings([(0, 1220.0)])
+    expect run_peaks("07:00:00", "--mm 100 --gauges gauges a")
+      == refused("a corrected rate is over 10^19 mm an hour")
   })
 }

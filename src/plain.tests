@@ -3,6 +3,7 @@
 import ./classes { Class }
 import ./rates { Formulas }
 import ./sweep { Echo }
+import ./windows { Peak }
 
 data Profile { class: Class, strength: [Int; 4], flatness: [Int; 4], uniformity: [Int; 4] }
 
@@ -90,4 +91,26 @@ pub fn correction(caught: [List<F64>], radar_mm: F64, least_wet_gauges: Int) -> 
   agreeing = ratios.count(ratio => max(ratio / factor, factor / ratio) <= 1.5)
   is_applied = 3 * agreeing >= 2 * ratios.size and max(factor, 1.0 / factor) <= 3.0
   Correction { wet: ratios.size, agreeing, factor: if is_applied { factor } else { none } }
+}
+
+// One second of a cell. `rate` is none if it wasn't observed.
+pub data Second { rate: F64?, is_lost_hail: Bool }
+
+// Tries one window after another. Depths are in hundredths, and a rate of 36 gives one a second.
+pub fn peak(seconds: [Second], threshold: Int, window: Int) -> Peak {
+  var most = 0.0, reached: u32? = none, is_under = not seconds.any(each => each.is_lost_hail)
+  for end in 1..=seconds.size {
+    rates = seconds[max(end - window, 0)..end].filter_map(each => each.rate)
+    depth = (rates.sum() / 36.0).round()
+    if reached is none and depth >= F64(threshold) { reached = u32(end) }
+    if end < window { continue }
+    most = max(most, depth)
+    scaled = (rates.sum() * F64(window) / F64(36 * rates.size)).round()
+    if 100 * rates.size < 90 * window or scaled >= F64(threshold) { is_under = false }
+  }
+
+  Peak {
+    hundredths: most.to_int() else panic("it's a real depth"),
+    verdict: if reached is some(at) { :over(at) } else if is_under { :under } else { :unknown },
+  }
 }

@@ -15,8 +15,10 @@ import ./sweep { Grid, Ray }
 import ./timeline { Period }
 
 // Names come from other people's files, so they're marked if a spreadsheet would run them.
+fn writer() -> csv.Writer { csv.Writer.for_people(',', line_ending: :lf) }
+
 fn table_with(header: Str) -> csv.Writer {
-  var out = csv.Writer.for_people(',', line_ending: :lf)
+  var out = writer()
   out.write_row(header.split(',').map(name => Text(name)))
   out
 }
@@ -93,6 +95,16 @@ fn degrees(angle: F64) -> Text {
   if text == "-0.000" { "0.000" } else { text }
 }
 
+// The writer would quote every cell of a row that has a place south or west of 0. Here that's left
+// to the name, as it is in `totals`.
+fn named_row(name: Text, figures: List<Text>) -> Text {
+  var out = writer()
+  out.write_row([name, "0"])
+  if out.take_text().strip_suffix(",0\n") is some(start) { return "{start},{figures.join(",")}\n" }
+  out.write_row([name] + figures)
+  out.take_text()
+}
+
 pub fn district_peaks(
   names: [Text],
   found: [DistrictPeak],
@@ -100,11 +112,8 @@ pub fn district_peaks(
   grid: Grid,
   period: Period,
 ) -> Text {
-  var out = table_with(
-    "district,km2,verdict,over_km2,under_km2,unknown_km2,"
-      + "peak_mm,peak_latitude,peak_longitude,reached_at"
-  )
-
+  var rows = "district,km2,verdict,over_km2,under_km2,unknown_km2,"
+    + "peak_mm,peak_latitude,peak_longitude,reached_at\n"
   for index, district in found {
     (verdict, reached_at): (Str, Text) = match district.verdict {
       :over(reached) => ("over", "{time.Timestamp.of(Moment.from_seconds(period.from + reached))}")
@@ -113,8 +122,7 @@ pub fn district_peaks(
     }
 
     place = district.wettest?.cell.middle(grid).place(radar)
-    out.write_row([
-      names[index],
+    rows.add(named_row(names[index], [
       district.km2.to_fixed(1),
       verdict,
       district.over_km2.to_fixed(1),
@@ -124,10 +132,10 @@ pub fn district_peaks(
       place.map(middle => degrees(middle.latitude)) else "",
       place.map(middle => degrees(middle.longitude)) else "",
       reached_at,
-    ])
+    ]))
   }
 
-  out.take_text()
+  rows
 }
 
 pub fn gauge_checks(gauges: [Gauge], comparisons: [Comparison], settings: bias.Settings) -> Text {

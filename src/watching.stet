@@ -76,7 +76,8 @@ fn peaks_in(
   band: Band,
 ) -> List<List<Peak>> {
   var buffer = List<u8>(), gained_from: Size? = none, lost_from: Size? = none
-  var gained = samples_in(site, schedule, correction, band, none, edit buffer), lost = copy gained
+  var gained = samples_in(site, schedule, correction, band, none, edit buffer)
+  var lost = samples_in(site, schedule, correction, band, none, edit buffer)
   var watches = List.filled(band.rays, List.filled(schedule.grid.gates, Watch()))
   for slide in slides {
     if slide.gained != gained_from {

@@ -1,3 +1,4 @@
+import ./plain
 import ./timeline { Period }
 
 fn rain(mm_per_hour: F64) -> Sample {
@@ -64,27 +65,6 @@ test "the heaviest rain there can be fits, for the longest period" {
   expect rate_of(3.7e19) is none
 }
 
-// The ticket's words, for one window after another. A rate of 36 is 0.01 mm a second.
-fn plain_peak(seconds: [Sample], mm: Threshold, window: Int) -> Peak {
-  var most = 0.0, reached: Seconds? = none, is_under = not seconds.any(each => each.is_lost_hail)
-  for end in 1..=seconds.size {
-    inside = seconds[max(end - window, 0)..end]
-    rates = inside.sum(each => Int(each.rate >> 30))
-    depth = (F64(rates) / 36.0).round()
-    if reached is none and depth >= F64(mm.units) { reached = u32(end) }
-    if end < window { continue }
-    most = max(most, depth)
-    observed = inside.count(each => each.is_observed)
-    scaled = (F64(rates * window) / F64(36 * observed)).round()
-    if 100 * observed < 90 * window or scaled >= F64(mm.units) { is_under = false }
-  }
-
-  Peak {
-    hundredths: most.to_int() else panic("it's a real depth"),
-    verdict: if reached is some(at) { :over(at) } else if is_under { :under } else { :unknown },
-  }
-}
-
 test "a cell's peak is the plain version's" (first: u8, drawn: [(u8, u8); 8], size: u8) {
   // Outages are short and hail is rare, so that cells of all three kinds turn up.
   spells = [(Int(first) + 1, rain(20.0))] + drawn[..].map(((length, kind)) => match kind {
@@ -93,11 +73,15 @@ test "a cell's peak is the plain version's" (first: u8, drawn: [(u8, u8); 8], si
     else => (Int(length % 64) + 1, rain(F64(kind % 64)))
   })
 
-  seconds = spells.flat_map(((length, sample)) => List.filled(length, sample))
+  seconds = spells.flat_map(((length, sample)) => List.filled(length, plain.Second {
+    rate: if sample.is_observed { F64(Int(sample.rate >> 30)) } else { none },
+    is_lost_hail: sample.is_lost_hail,
+  }))
+
   window = size % seconds.size + 1
-  most = Int(plain_peak(seconds, 1, window).hundredths)
+  most = Int(plain.peak(seconds, 1, window).hundredths)
   for hundredths in [most / 2, most, most + 1, most + most / 20, 2 * most] {
     mm = Threshold.units(max(hundredths, 1))
-    expect peak_of(spells, mm, u32(window)) == plain_peak(seconds, mm, window)
+    expect peak_of(spells, mm, u32(window)) == plain.peak(seconds, mm.units, window)
   }
 }
