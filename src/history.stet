@@ -1,7 +1,58 @@
 // What `peaks` should find in a cell, by trying every window. Only claims use this.
 //
 // A cell's history has its sample for each second of the period.
+import ./accumulation { is_lost_hail, is_observed }
+import ./bias { Bias }
+import ./classes { Class }
+import ./model { Model }
+import ./peaks { Peaks }
+import ./rates { Converter }
+import ./survey { Schedule }
+import ./sweep { Echo }
+import ./timeline
 import ./windows { Peak, Sample, Warning }
+
+// An echo has the rate that `cells` gives it, with the correction.
+pub spec fn sample_of(converter: Converter, correction: Bias, class: Class, echo: Echo) -> Sample {
+  opaque
+
+  Sample {
+    rate: windows.rate_of(correction.correct(F64(converter.rate(class, echo)))) else 0,
+    is_observed: is_observed(class, converter),
+    is_lost_hail: is_lost_hail(class, converter),
+  }
+}
+
+pub spec fn sample_in(model: Model, correction: Bias, index: Int, ray: Int, gate: Int) -> Sample {
+  sample_of(
+    model.converter,
+    correction,
+    model.class(index, ray, gate),
+    model.echo(index, ray, gate),
+  )
+}
+
+// A second that goes to no sweep is unseen.
+pub spec fn of_cell(
+  model: Model,
+  schedule: Schedule,
+  correction: Bias,
+  ray: Int,
+  gate: Int,
+) -> [Sample] {
+  opaque
+
+  claim result.size == schedule.period.length
+
+  (period, times) = (schedule.period, schedule.files.map(file => file.header.time.seconds()))
+  range_list(0, period.length).map(second => {
+    if timeline.sweep_at(times, period.from + second, schedule.longest) is some(index) {
+      sample_in(model, correction, index, ray, gate)
+    } else {
+      Sample {}
+    }
+  })
+}
 
 // The last seconds before `end`. Early in the period there are fewer of them than a window has.
 pub spec fn latest(history: [Sample], window: Int, end: Int) -> [Sample] {
@@ -57,4 +108,19 @@ pub spec fn has_peak(history: [Sample], warning: Warning, peak: Peak) -> Bool {
     and (peak.verdict is :under) == is_under(history, warning)
     and (if peak.verdict is :over(at) { is_first_reached(history, warning, at) })
     and is_greatest_depth(history, warning.window, peak.hundredths)
+}
+
+// Every cell of the grid has the peak of its own history.
+pub spec fn has_peaks(
+  model: Model,
+  schedule: Schedule,
+  correction: Bias,
+  warning: Warning,
+  peaks: Peaks,
+) -> Bool {
+  peaks.rays.size == schedule.grid.rays and every ray, row in peaks.rays {
+    row.size == schedule.grid.gates and every gate, peak in row {
+      has_peak(of_cell(model, schedule, correction, ray, gate), warning, peak)
+    }
+  }
 }

@@ -46,6 +46,20 @@ pub proof fn no_second_is_lost(times: [Int], recent: Int, second: Int, longest: 
   }
 }
 
+pub proof fn a_second_is_a_share(
+  times: [Int],
+  index: Int,
+  second: Int,
+  period: Period,
+  longest: Seconds,
+) {
+  require period.from <= second < period.from + period.length,
+    stands_for(times, index, second, longest)
+  claim share_of(times, index, period, longest) > 0
+
+  seconds_between(times, index, longest, period.from, period.from + period.length)
+}
+
 // A sweep's seconds are all in one stretch.
 proof fn seconds_between(times: [Int], index: Int, longest: Seconds, from: Int, end: Int) {
   spec next = times.get(index + 1) else end
@@ -86,9 +100,34 @@ pub fn shares(times: [Int], period: Period, longest: Seconds) -> List<Seconds> {
   shares
 }
 
+pub spec fn sweep_at(times: [Int], second: Int, longest: Seconds) -> Int? {
+  opaque
+
+  claim if result is some(index) {
+    stands_for(times, index, second, longest)
+  } else {
+    every index in 0..times.size { not stands_for(times, index, second, longest) }
+  }
+
+  range_list(0, times.size).find_where(index => stands_for(times, index, second, longest))
+}
+
+spec fn goes_to(times: [Int], second: Int, longest: Seconds, sweep: Size?) -> Bool {
+  if sweep is some(index) {
+    sweep_at(times, second, longest) is some(found) and found == index
+  } else {
+    sweep_at(times, second, longest) is none
+  }
+}
+
 // The sweep that a second goes to, if any, and the first later second that may go to another.
 // That's `end` at the latest.
 fn sweep_from(times: [Int], second: Int, end: Int, longest: Seconds) -> (Size?, Int) {
+  claim result.1 <= end and if second < end { second < result.1 }
+  claim if times.is_sorted() {
+    every other in second..result.1 { goes_to(times, other, longest, result.0) }
+  }
+
   later = times.partition_point(time => time <= second)
   next = min(times.get(later) else end, end)
   if later == 0 or second >= times[later - 1] + longest { return (none, next) }
@@ -99,14 +138,41 @@ fn sweep_from(times: [Int], second: Int, end: Int, longest: Seconds) -> (Size?, 
 // is one sweep's or no sweep's, and so is all that it loses.
 pub data Slide { from: Seconds, to: Seconds, gained: Size?, lost: Size? } where from < to
 
+pub spec fn Slide.is_true_to(
+  self,
+  times: [Int],
+  period: Period,
+  longest: Seconds,
+  window: Seconds,
+) -> Bool {
+  @to <= period.length
+    and (@from >= window or (@to <= window and @lost is none))
+    and every second in period.from + @from..period.from + @to {
+      goes_to(times, second, longest, @gained)
+        and (@from < window or goes_to(times, second - window, longest, @lost))
+    }
+}
+
+// Each slide begins where the one before it ends, from the start of the period to `end`.
+pub spec fn lead_up_to(slides: [Slide], end: Int) -> Bool {
+  (slides.last().map(slide => Int(slide.to)) else 0) == end and every index, slide in slides {
+    slide.from == if index == 0 { 0 } else { slides[index - 1].to }
+  }
+}
+
 // Takes a window's end through the whole period, given the sweeps' times in order. The window never
 // reaches back before the period, so it loses nothing until it has grown to its full length.
 pub fn slides(times: [Int], period: Period, longest: Seconds, window: Seconds) -> List<Slide> {
   require times.is_sorted()
+  claim lead_up_to(result, period.length)
+  claim every slide in result { slide.is_true_to(times, period, longest, window) }
 
   end = period.from + period.length
   var slides = List<Slide>(), from: Seconds = 0
   while from < period.length {
+    invariant from <= period.length and lead_up_to(slides, from)
+    invariant every slide in slides { slide.is_true_to(times, period, longest, window) }
+
     now = period.from + from
     (gained, gained_until) = sweep_from(times, now, end, longest)
     (lost, lost_until): (Size?, Int) = if from < window {
