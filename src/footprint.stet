@@ -261,6 +261,22 @@ pub data Piece { cell: Cell, km2: F64 }
 const rounding_km2 = 1e-10
 
 pub fn Footprint.pieces(self, areas: GateAreas) -> List<Piece> {
+  claim every run in @runs {
+    every gate in Int(run.from)..run.to {
+      if run.cover is :whole(_) or @piece(areas, run, gate) > 1e-10 {
+        any found in result { found.cell.ray == run.ray and found.cell.gate == gate }
+      }
+    }
+  }
+
+  claim every found in result {
+    any run in @runs {
+      run.ray == found.cell.ray
+        and run.from <= found.cell.gate < run.to
+        and identical(found.km2, @piece(areas, run, found.cell.gate))
+    }
+  }
+
   var pieces = List<Piece>()
   for run in @runs {
     for gate in Int(run.from)..run.to {

@@ -92,6 +92,32 @@ pub spec fn is_under(history: [Sample], warning: Warning) -> Bool {
     }
 }
 
+// No hail was set aside, and no window went unobserved for over a tenth of its length.
+pub spec fn was_watched(history: [Sample], window: Int) -> Bool {
+  not history.any(second => second.is_lost_hail) and every start in 0..history.size {
+    if 0 < window <= history.size - start {
+      10 * history[start..start + window].count(second => not second.is_observed) <= window
+    }
+  }
+}
+
+pub proof fn under_was_watched(history: [Sample], warning: Warning) {
+  about is_under(history, warning)
+  claim if is_under(history, warning) { was_watched(history, warning.window) }
+
+  if is_under(history, warning) {
+    prove every start in 0..history.size - warning.window + 1 {
+      10 * history[start..start + warning.window].count(second => not second.is_observed)
+        <= warning.window
+    } by {
+      prove is_surely_below(
+        latest(history, warning.window, start + warning.window),
+        warning.mm.units,
+      )
+    }
+  }
+}
+
 pub spec fn is_first_reached(history: [Sample], warning: Warning, at: Int) -> Bool {
   depth_in(latest(history, warning.window, at)) >= warning.mm.units and every end in 0..at {
     depth_in(latest(history, warning.window, end)) < warning.mm.units

@@ -10,9 +10,10 @@ import ./districts
 import ./footprint { Footprint, GateAreas }
 import ./gauges { Comparison, Gauge }
 import ./geo { Cell }
+import ./history
 import ./inputs { BadInput, Grounds }
 import ./model { Model }
-import ./peaks
+import ./peaks { DistrictPeak }
 import ./rates
 import ./site { Site }
 import ./survey { Schedule, Survey }
@@ -269,7 +270,81 @@ fn print_totals(sweeps: Sweeps, options: TotalsOptions) {
   print_summary(checked, site, sweeps)
 }
 
+fn district_peaks(
+  site: Site,
+  schedule: Schedule,
+  correction: Bias,
+  warning: Warning,
+  grounds: Grounds,
+) -> List<DistrictPeak> {
+  require warning.window <= schedule.period.length, grounds.borders.size == grounds.footprints.size
+  spec areas = GateAreas(schedule.grid)
+  claim never uses files except [files.read]
+  claim if succeeds { result.size == grounds.footprints.size }
+
+  // Each district has the verdict and the wettest cell that its own cells' true peaks give.
+  claim if succeeds {
+    any watching.find_peaks(_, _, _, _) returned all {
+      (every model: Model {
+        if schedule.fits(site, model) {
+          history.has_peaks(model, schedule, correction, warning, all)
+        }
+      })
+        and every index, found in result {
+          border = grounds.borders[index]
+          cells = peaks.cells_of(grounds.footprints[index].pieces(areas), border)
+          all.give_verdict(cells, border.leaves_range, found.verdict)
+            and all.give_wettest(cells, found.wettest)
+        }
+    }
+  }
+
+  // No cloudburst is missed or made up, and no district is called safe on poor evidence.
+  claim every model: Model {
+    if succeeds and schedule.fits(site, model) {
+      every index, found in result {
+        border = grounds.borders[index]
+        cells = peaks.cells_of(grounds.footprints[index].pieces(areas), border)
+        (found.verdict is :over(_)) == (any cell in cells {
+          history.is_over(
+            history.of_cell(model, schedule, correction, cell.ray, cell.gate),
+            warning,
+          )
+        })
+          and if found.verdict is :under {
+            not border.leaves_range and every cell in cells {
+              history.was_watched(
+                history.of_cell(model, schedule, correction, cell.ray, cell.gate),
+                warning.window,
+              )
+            }
+          }
+      }
+    }
+  }
+
+  all = watching.find_peaks(site, schedule, correction, warning)
+  gate_areas = GateAreas(schedule.grid)
+  List.filled_by(grounds.footprints.size, index => {
+    peaks.of_district(all, grounds.footprints[index], grounds.borders[index], gate_areas)
+  })
+}
+
 fn print_peaks(sweeps: Sweeps, options: PeaksOptions) {
+  // The table has the peaks for the depth and the window that were asked for, with the correction
+  // that the gauges gave for the whole period.
+  claim before tables.district_peaks(_, shown, _, _, _) {
+    any district_peaks(_, used, correction, asked, _) returned made {
+      identical(shown, made)
+        and asked.mm == options.mm
+        and asked.window
+          == (if options.minutes is some(count) { 60 * count } else { used.period.length })
+        and any check(_, checked_on, _, _) returned gauged {
+          identical(correction, gauged.bias) and checked_on.period == used.period
+        }
+    }
+  }
+
   period = period_between(options.from, options.to)
   warning = warning_of(options.mm, options.minutes, period)
   files = TotalsOptions {
@@ -287,12 +362,7 @@ fn print_peaks(sweeps: Sweeps, options: PeaksOptions) {
     fail no_area(grounds.names[index])
   }
 
-  cells = watching.find_peaks(site, schedule, checked.bias, warning)
-  areas = GateAreas(schedule.grid)
-  found = List.filled_by(grounds.footprints.size, index => {
-    peaks.of_district(cells, grounds.footprints[index], grounds.borders[index], areas)
-  })
-
+  found = district_peaks(site, schedule, checked.bias, warning, grounds)
   table = tables.district_peaks(grounds.names, found, site.radar, schedule.grid, period)
   io.with_stdout(add => add(table))
   print_summary(checked, site, sweeps)

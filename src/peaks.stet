@@ -7,7 +7,16 @@ import ./windows { Peak, Verdict }
 // Every cell's peak, ray by ray.
 pub data Peaks { rays: List<List<Peak>> }
 
-pub fn Peaks.at(self, cell: Cell) -> Peak { @rays[cell.ray][cell.gate] }
+fn Peaks.at(self, cell: Cell) -> Peak {
+  require @has(cell)
+  claim never panics
+
+  @rays[cell.ray][cell.gate]
+}
+
+fn Peaks.has(self, cell: Cell) -> Bool {
+  cell.ray < @rays.size and cell.gate < @rays[cell.ray].size
+}
 
 pub data Wettest { cell: Cell, hundredths: i128 }
 
@@ -22,7 +31,24 @@ pub data DistrictPeak {
 }
 
 // `cells` are those that have any of the ground, and `leaves_range` says whether there's more.
+pub spec fn Peaks.give_verdict(self, cells: [Cell], leaves_range: Bool, verdict: Verdict) -> Bool {
+  (every cell in cells { @has(cell) })
+    and (verdict is :over(_)) == (any cell in cells { @at(cell).verdict is :over(_) })
+    and (verdict is :under)
+      == (not leaves_range
+        and cells.size > 0
+        and every cell in cells { @at(cell).verdict is :under })
+    and if verdict is :over(first) {
+      (any cell in cells { @at(cell).verdict == verdict }) and every cell in cells {
+        if @at(cell).verdict is :over(at) { first <= at }
+      }
+    }
+}
+
 fn verdict_of(peaks: Peaks, cells: [Cell], leaves_range: Bool) -> Verdict {
+  require cells.all(cell => peaks.has(cell))
+  claim peaks.give_verdict(cells, leaves_range, result)
+
   times = cells.filter_map(cell => if peaks.at(cell).verdict is :over(at) { at } else { none })
   if times.min() is some(first) { return :over(first) }
   if leaves_range or cells.is_empty() { return :unknown }
@@ -30,7 +56,27 @@ fn verdict_of(peaks: Peaks, cells: [Cell], leaves_range: Bool) -> Verdict {
 }
 
 // A tie goes to the lowest ray, and then to the lowest gate.
+pub spec fn Peaks.give_wettest(self, cells: [Cell], wettest: Wettest?) -> Bool {
+  (every cell in cells { @has(cell) })
+    and if wettest is some(found) {
+      cells.has(found.cell)
+        and found.hundredths == @at(found.cell).hundredths
+        and found.hundredths > 0
+        and every cell in cells {
+          depth = @at(cell).hundredths
+          depth < found.hundredths
+            or (depth == found.hundredths
+              and (found.cell.ray, found.cell.gate) <= (cell.ray, cell.gate))
+        }
+    } else {
+      every cell in cells { @at(cell).hundredths <= 0 }
+    }
+}
+
 fn wettest_of(peaks: Peaks, cells: [Cell]) -> Wettest? {
+  require cells.all(cell => peaks.has(cell))
+  claim peaks.give_wettest(cells, result)
+
   best = try cells.min_by(cell => (-peaks.at(cell).hundredths, cell.ray, cell.gate))
   hundredths = peaks.at(best).hundredths
   if hundredths > 0 { Wettest { cell: best, hundredths } } else { none }
@@ -40,14 +86,30 @@ fn km2_where(peaks: Peaks, pieces: [Piece], is_wanted: fn(Verdict) -> Bool) -> F
   pieces.sum(piece => if is_wanted(peaks.at(piece.cell).verdict) { piece.km2 } else { 0.0 })
 }
 
+// The cells that have any of a district's ground. One may be listed twice.
+pub fn cells_of(pieces: [Piece], border: Border) -> List<Cell> {
+  claim every cell: Cell {
+    result.has(cell) == (border.cells.has(cell) or any piece in pieces { piece.cell == cell })
+  }
+
+  pieces.map(piece => piece.cell) + border.cells.keys()
+}
+
 pub fn of_district(
   peaks: Peaks,
   ground: Footprint,
   border: Border,
   areas: GateAreas,
 ) -> DistrictPeak {
+  claim peaks.give_verdict(
+    cells_of(ground.pieces(areas), border),
+    border.leaves_range,
+    result.verdict,
+  )
+  claim peaks.give_wettest(cells_of(ground.pieces(areas), border), result.wettest)
+
   pieces = ground.pieces(areas)
-  cells = pieces.map(piece => piece.cell) + border.cells.keys()
+  cells = cells_of(pieces, border)
   over_km2 = km2_where(peaks, pieces, verdict => verdict is :over(_))
   under_km2 = km2_where(peaks, pieces, verdict => verdict is :under)
   DistrictPeak {
