@@ -98,27 +98,92 @@ def check_every_cell():
     assert run("totals", *TOTALS, *files) == alone
 
 
+def middle_of(ray, gate):
+    """The latitude and longitude of a cell's middle, in a sweep of 360 rays and 250 m gates."""
+    north, bearing, arc = math.radians(19), math.radians(ray + 0.5), (gate + 0.5) / 4 / 6371.0088
+    sine = math.sin(north) * math.cos(arc) + math.cos(north) * math.sin(arc) * math.cos(bearing)
+    east = math.atan2(math.sin(bearing) * math.sin(arc) * math.cos(north), math.cos(arc) - math.sin(north) * sine)
+    return math.degrees(math.asin(sine)), 73 + math.degrees(east)
+
+
 def check_a_gauge_in_every_cell():
     """Two hours of steady rain have five minutes of any echoes. Every cell has two gauges."""
     noise = random.Random(3)
     spell = [random_ray(noise) for _ in range(360)]
     files = write_sweeps([[(3500, 0, 990)] * 1000] * 360, 25000, 24)
     write_sweeps(spell, 25000, 1)
-    wanted, north = [], math.radians(19)
+    wanted = []
     with open("network.csv", "w") as file:
         file.write("name,latitude,longitude,mm\n")
         for ray, gate in itertools.product(range(360), range(1000)):
-            bearing, arc = math.radians(ray + 0.5), (gate + 0.5) / 4 / 6371
-            sine = math.sin(north) * math.cos(arc) + math.cos(north) * math.sin(arc) * math.cos(bearing)
-            east = math.atan2(math.sin(bearing) * math.sin(arc) * math.cos(north), math.cos(arc) - math.sin(north) * sine)
+            latitude, longitude = middle_of(ray, gate)
             status = "under_hail" if plain_class(spell[ray][gate]) == "hail" else "wet"
             for mm in [12, 14]:
-                file.write(f"{len(wanted)},{math.degrees(math.asin(sine))},{73 + math.degrees(east)},{mm}\n")
+                file.write(f"{len(wanted)},{latitude},{longitude},{mm}\n")
                 wanted.append("unobserved" if 15 <= ray < 40 and gate >= 120 else status)
     command = [os.environ["PROGRAM"], "gauges", *SITE, *PERIOD, "--gauges", "network.csv", *files]
     done = subprocess.run(command, capture_output=True, text=True, check=True)
     assert [row.rpartition(",")[2] for row in done.stdout.splitlines()[1:]] == wanted
     assert done.stderr.endswith(f" of {wanted.count('wet') // 2:,} wet gauges in agreement\n"), done.stderr
+
+
+def plain_peak(echoes, mm, window):
+    """The verdict, the peak and the second that it was reached, given the echo of every second."""
+    classes = {echo: plain_class(echo) for echo in set(echoes)}
+    rates = {echo: plain_rate(echo) if name == "rain" else 0 for echo, name in classes.items()}
+    rain = [0, *itertools.accumulate(rates[echo] / 3600 for echo in echoes)]
+    seen = [0, *itertools.accumulate(classes[echo] in ("rain", "dry") for echo in echoes)]
+    depths = [rain[end] - rain[max(end - window, 0)] for end in range(len(rain))]
+    reached = next((end for end, depth in enumerate(depths) if round(depth, 2) >= mm), None)
+    shares = [(depths[end], seen[end] - seen[end - window]) for end in range(window, len(rain))]
+    is_under = "hail" not in classes.values() and all(
+        10 * seconds >= 9 * window and round(depth * window / seconds, 2) < mm for depth, seconds in shares
+    )
+    return "over" if reached else "under" if is_under else "unknown", max(depths), reached
+
+
+def check_peaks():
+    """Sweeps come at uneven times, and every ray has a small district in one of its cells."""
+    noise = random.Random(4)
+    gap = (NOT_MEASURED,) * 3
+    others = [gap, (1500, 600, 500), (6200, 0, 930)]
+    times = list(itertools.accumulate([noise.randrange(100, 640) for _ in range(23)], initial=-200))
+
+    def any_echo():
+        return noise.choice(others) if noise.random() < 0.03 else (noise.randrange(4600), 0, 990)
+
+    # Each ray takes 1,000 of these echoes, from a place of its own.
+    pools = [[any_echo() for _ in range(1360)] for _ in times]
+    files = [f"{index}.sweep" for index in range(len(times))]
+    for name, time, pool in zip(files, times, pools):
+        rows = [struct.pack("<1360H", *(echo[row] + 32768 for echo in pool)) for row in range(3)]
+        with open(name, "wb") as file:
+            file.write(struct.pack("<4sHHIq", b"RSW1", 360, 1000, 25000, time))
+            file.writelines(row[2 * ray : 2 * ray + 2000] for ray in range(360) for row in rows)
+    cells, features = [(ray, noise.randrange(20, 1000)) for ray in range(360)], []
+    for cell in cells:
+        y, x = middle_of(*cell)
+        geometry = {"type": "Polygon", "coordinates": [[[x, y], [x + 1e-4, y], [x, y + 1e-4]]]}
+        features.append({"properties": {"name": "Farm"}, "geometry": geometry})
+    with open("farms.geojson", "w") as file:
+        json.dump({"features": features}, file)
+
+    owners = [max((i for i, time in enumerate(times) if time <= second < time + 600), default=None) for second in range(7200)]
+    command = ["peaks", *SITE, *PERIOD, "--districts", "farms.geojson", *files]
+    for mm, minutes in [(4, 13), (9, 60), (12, 120)]:
+        rows = run(*command, "--mm", str(mm), "--minutes", str(minutes))
+        assert {row["verdict"] for row in rows} == {"over", "under", "unknown"} and len(rows) == 360
+        for (ray, gate), row in zip(cells, rows):
+            is_hidden = 15 <= ray < 40 and gate >= 120
+            echoes = [gap if is_hidden or owner is None else pools[owner][ray + gate] for owner in owners]
+            verdict, peak, reached = plain_peak(echoes, mm, 60 * minutes)
+            assert row["verdict"] == verdict, (row, verdict)
+            assert abs(float(row["peak_mm"] or 0) - peak) <= 0.005 + peak / 10000, (row, peak)
+            clock = reached and f"1970-01-01T{reached // 3600:02}:{reached // 60 % 60:02}:{reached % 60:02}Z"
+            assert row["reached_at"] == (clock or ""), (row, clock)
+            place = [f"{degrees:.3f}" if row["peak_mm"] else "" for degrees in middle_of(ray, gate)]
+            assert [row["peak_latitude"], row["peak_longitude"]] == place, (row, place)
+    assert rows == run(*command, "--mm", "12", env={**os.environ, "STET_CORES": "1"})
 
 
 def check_steady_rain(rays, gates, gate_cm):
@@ -127,6 +192,10 @@ def check_steady_rain(rays, gates, gate_cm):
     totals = {row["district"]: row for row in run("totals", *TOTALS, *files)}
     assert totals["City"]["mm"] == "10.73", totals  # two hours at 5.3635 mm an hour
     assert totals["Behind the Hill"]["mm"] == "", totals
+    peaks = {row["district"]: row for row in run("peaks", *TOTALS, "--mm", "4", "--minutes", "47", *files)}
+    assert (peaks["City"]["peak_mm"], peaks["City"]["reached_at"]) == ("4.20", "1970-01-01T00:44:42Z"), peaks
+    assert peaks["City"]["over_km2"] == totals["City"]["km2"], peaks
+    assert peaks["Behind the Hill"]["verdict"] == "unknown", peaks
 
 
 def check_more_sweeps_than_descriptors():
@@ -176,10 +245,13 @@ def check_quick_districts():
         quick = run("totals", *SITE, *PERIOD, "--districts", "districts.geojson", *files)
         assert len(quick) == 40
         assert quick == run("totals", *SITE, *PERIOD, "--districts", "/dev/stdin", *files, input=text)
+    peaks = ["peaks", *SITE, *PERIOD, "--mm", "20", *files, "--districts"]
+    assert run(*peaks, "districts.geojson") == run(*peaks, "/dev/stdin", input=text)
 
 
 check_every_cell()
 check_a_gauge_in_every_cell()
+check_peaks()
 check_quick_districts()
 check_more_sweeps_than_descriptors()
 check_steady_rain(rays=65535, gates=2, gate_cm=3000000)
