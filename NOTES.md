@@ -46,7 +46,8 @@ None.
   goes the short way round, so it may cross the date line. A polygon that starts over 10,000 km from
   the radar is unseen, and one that's over 10,000 km across may be measured wrongly.
 - In `peaks`, a district has ground in every cell that its border runs through, even if that's too
-  little to measure. It has to get a centimeter past the cell's side, or past the end of the range.
+  little to measure. The border has to get a centimeter past the cell's side, or past the end of the
+  range. An edge that's drawn twice in a polygon has no ground, but other lines with no width may.
 - `peaks` refuses a corrected rate of 3.7e19 mm an hour or more. That takes both an absurd formula
   and a `most_factor` above 3.
 - A figure that's exactly halfway between two printed ones, such as 3.125%, may be rounded either

@@ -2,7 +2,8 @@
 
 Turns weather radar sweeps into district rainfall. It classes every cell, sets aside hail, insects
 and ground echoes, picks one of your power laws for the rest, checks the result against your
-gauges, and says how much of each district the radar really observed.
+gauges, and says how much of each district the radar really observed. It also finds where and when
+heavy rain fell.
 
 ## Try it
 Build it with `stet build -o tmp/rainfall`. Then make an hour of sweeps, and add them up:
@@ -30,6 +31,26 @@ of the border is out of range.
 that weren't observed were like those that were. It's blank, as `uncorrected_mm` is, if the printed
 `observed_percent` is below the site's `least_observed_percent`.
 
+A mean hides a cloudburst, so `peaks` looks for one. This asks where 50 mm fell within any 30
+minutes:
+
+    tmp/rainfall peaks --site example/site.json --districts example/districts.geojson \
+      --gauges example/gauges.csv --from 2027-07-01T06:00:00Z --to 2027-07-01T07:00:00Z \
+      --mm 50 --minutes 30 tmp/sweeps/*
+
+```text
+district,km2,verdict,over_km2,under_km2,unknown_km2,peak_mm,peak_latitude,peak_longitude,reached_at
+Coast,2805.7,under,0.0,2805.7,0.0,,,,
+City,1052.2,unknown,0.0,69.6,982.5,1.22,19.078,73.153,
+East Plain,1578.2,unknown,0.0,1578.0,0.2,14.46,18.848,73.283,
+South Valley,1229.7,over,110.3,704.3,415.1,90.76,18.651,73.303,2027-07-01T06:15:08Z
+Behind the Hill,227.2,unknown,0.0,0.0,227.2,,,,
+Border,2455.0,unknown,0.0,1216.0,1239.1,1.16,19.145,73.597,
+```
+
+**`peak_mm` is only what was measured, so more may have fallen.** Nothing is added for time that
+was missed, or for hail that was set aside. "Peaks" below explains the columns.
+
 Three more commands show the working: each gauge against the radar, each sweep's class counts, and
 each cell's class, formula and rate.
 
@@ -44,6 +65,9 @@ Bad input exits with 2. The program writes no files.
 (288 of 360 by 1,000 cells, 622 MB) and 64 districts of 5,000 corners. Reading the sweeps is nearly
 half of that. `python3 bench/make_monsoon.py FOLDER` writes such a day. Districts from a pipe are
 read whole, which takes longer and needs about five times their size in memory.
+
+`peaks` takes up to 0.6 s and 25 MB for that day, whatever the window. It keeps 32 bytes for each
+cell of the grid, and about as much again for each cell of the district that it's working on.
 
 ## What you supply
 **The site** is JSON, as in example/site.json. A setting with a value here may be left out.
@@ -114,6 +138,26 @@ Wet gauges that share a cell count as one wet gauge, whose ratio is the median o
 `gauges` lists each with its own. Close neighbors in different cells count separately, even if
 they're only a step apart.
 
+### Peaks
+A window is any `--minutes` inside the period, starting on any whole second, or without that option
+the whole period. A cell's depth in a window is the rain that was measured there, times the
+correction that `totals` would make. Depths are compared as they'd be printed. `--mm` is from 0.01
+to 10000, with two decimals at most.
+
+| A cell is | If |
+|-|-|
+| `over` | Its depth reaches `--mm` in some window, however much else was missed |
+| `under` | It had no hail set aside, and in every window it was observed for 90% of the time, and is still below `--mm` when scaled up for the rest |
+| `unknown` | It's neither. So is all ground that's out of range |
+
+A district is `over` if any of its ground is, however little, and `under` if all of it is. So one
+with an `unknown_km2` of 0.0 can still be `unknown`. `least_observed_percent` has no say.
+
+`peak_mm` is the greatest depth in any cell that the district has ground in, and the latitude and
+longitude are of that cell's middle. A tie goes to the cell that `cells` lists first, and all three
+are blank if the peak is 0.00. `reached_at` is the first second by which one of those cells had
+`--mm` within the last `--minutes`, counting no rain from before `--from`.
+
 ## What's proved, and what isn't
 The proofs are of the code that runs, for every input. They cover runs that succeed, and suppose
 that no sweep file changes while it's being read. That a run is refused if one does is only tested.
@@ -157,11 +201,24 @@ bound.
   polygons that the text spells there, in order. The proof stops at the last step of a number, where
   its digits are divided by 100,000,000. Cutting the text into features loses and changes no byte.
 
-Checked on every run of `classes`: the rays' counts total the sweep. `totals` and `gauges` check
-that too, though there it's also proved.
+**Peaks.** Proved:
+- Each cell has the verdict, the greatest depth and the time that trying every window would give it,
+  from its own bytes in the files. The depth and the window are those that were asked for.
+- Each rate is the one that `cells` finds, times the gauges' correction. It's then rounded by at
+  most 0.000000002 mm an hour, and the sums after that are exact. Above a kilometer an hour, that
+  rounding is only tested.
+- A district is over exactly when the rain in some window reaches `--mm` in one of its cells. It's
+  never under if one of them missed over a tenth of any window or had hail set aside, or if it was
+  found to leave the range. Its peak and its time are the greatest and the first of its cells'.
+  Finding its cells, and whether it leaves the range, is only tested.
+
+Checked on every run of `classes`: the rays' counts total the sweep. `totals`, `peaks` and
+`gauges` check that too, though there it's also proved.
 
 Only tested:
-- The map geometry: which cell is above a gauge, and a district's area and its pieces.
+- The map geometry: which cell is above a gauge, a district's area and its pieces, the cells that
+  its border runs through, and where a cell's middle is.
+- Adding up the three areas in `peaks`.
 - That the quick readers take in the whole file, cut it in the right places, find the geometry's own
   "coordinates", round a number as the JSON library does, and take ordinary files without giving up.
 - Reading the command line, the site and the gauges, opening the sweeps, and that valid input is

@@ -8,10 +8,17 @@ python3 "$top/example/make_sweeps.py" sweeps
   --gauges "$top/example/gauges.csv" --from 2027-07-01T06:00:00Z --to 2027-07-01T07:00:00Z \
   sweeps/* > out 2> err
 
-sed -n '/^district,km2/,/^correction/p' "$top/README.md" > expected
+sed -n '/^district,km2,mm/,/^correction/p' "$top/README.md" > expected
 cat out err | diff expected -
 
 # The districts may come from a pipe.
 cat "$top/example/districts.geojson" | "$PROGRAM" totals --site "$top/example/site.json" \
   --districts /dev/stdin --gauges "$top/example/gauges.csv" \
   --from 2027-07-01T06:00:00Z --to 2027-07-01T07:00:00Z sweeps/* 2> err | diff out -
+
+"$PROGRAM" peaks --site "$top/example/site.json" --districts "$top/example/districts.geojson" \
+  --gauges "$top/example/gauges.csv" --from 2027-07-01T06:00:00Z --to 2027-07-01T07:00:00Z \
+  --mm 50 --minutes 30 sweeps/* > out 2> peaks_err
+
+sed -n '/^district,km2,verdict/,/^Border/p' "$top/README.md" | diff - out
+diff err peaks_err
