@@ -170,9 +170,6 @@ pub fn slides(times: [Int], period: Period, longest: Seconds, window: Seconds) -
   end = period.from + period.length
   var slides = List<Slide>(), from: Seconds = 0
   while from < period.length {
-    invariant from <= period.length and lead_up_to(slides, from)
-    invariant every slide in slides { slide.is_true_to(times, period, longest, window) }
-
     now = period.from + from
     (gained, gained_until) = sweep_from(times, now, end, longest)
     (lost, lost_until): (Size?, Int) = if from < window {

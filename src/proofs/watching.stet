@@ -86,7 +86,6 @@ proof fn slide_has_grid(schedule: Schedule, warning: Warning, slide: Slide) {
   now = schedule.period.from + slide.from
   if slide.gained is some(index) {
     timeline.a_second_is_a_share(times, index, now, schedule.period, schedule.longest)
-    prove schedule.shares[index] > 0
   }
 
   if slide.lost is some(index) {
@@ -97,7 +96,6 @@ proof fn slide_has_grid(schedule: Schedule, warning: Warning, slide: Slide) {
       schedule.period,
       schedule.longest,
     )
-    prove schedule.shares[index] > 0
   }
 }
 

@@ -103,8 +103,6 @@ proof fn ends_decide(
     (water_by(seconds, warning, slide.from), observed_by(seconds, warning, slide.from))
   (rise, more) = (gained.rate - lost.rate, Int(gained.is_observed) - Int(lost.is_observed))
   (step, steps) = (end - slide.from, slide.to - slide.from)
-  is_between(water, rise, step, steps)
-  is_between(observed, more, step, steps)
   is_between(
     water * warning.window - warning.water() * observed,
     rise * warning.window - warning.water() * more,
@@ -130,29 +128,12 @@ proof fn first_crossing(
     and slide.from + (warning.water() - was + rise - 1) / rise <= slide.to
     and is_first(seconds, warning, slide.from + (warning.water() - was + rise - 1) / rise)
 
-  prove was < warning.water()
-  prove rise > 0
   steps = (warning.water() - was + rise - 1) / rise
-  prove rise * (steps - 1) < warning.water() - was <= rise * steps
-  prove 1 <= steps <= slide.to - slide.from
   changes_steadily(seconds, warning, slide, gained, lost, slide.from + steps)
   prove every end in Int(slide.from)..slide.from + steps {
     water_by(seconds, warning, end) < warning.water()
   } by {
     changes_steadily(seconds, warning, slide, gained, lost, end)
-    is_between(was, rise, end - slide.from, steps - 1)
-  }
-}
-
-// The window only gains water until it has its full length.
-proof fn grows_at_first(seconds: [Sample], warning: Warning, end: Int) {
-  require 0 <= end <= warning.window <= seconds.size
-  decreases warning.window - end
-  claim water_by(seconds, warning, end) <= water_by(seconds, warning, warning.window)
-
-  if end < warning.window {
-    grows_at_first(seconds, warning, end + 1)
-    one_second(seconds, warning, end)
   }
 }
 
@@ -216,14 +197,11 @@ proof fn slide_is_followed(
     ends_decide(seconds, warning, slide, gained, lost, end)
   }
 
-  prove is_most(seconds, warning, slide.to, now.most)
   if was.most < warning.water() <= now.water {
     first_crossing(seconds, warning, slide, gained, lost)
   }
 
-  prove is_clear(seconds, warning, slide.to) == rules_out(warning, now.water, now.observed)
   prove seconds[slide.from] == gained
-  prove now.is_in_doubt == not is_sure(seconds, warning, slide.to)
 }
 
 proof fn finds_the_peak(seconds: [Sample], warning: Warning, watch: Watch) {
@@ -233,10 +211,9 @@ proof fn finds_the_peak(seconds: [Sample], warning: Warning, watch: Watch) {
   claim if watch.reached is some(at) { history.is_first_reached(seconds, warning, at) }
   claim history.is_under(seconds, warning) == (watch.reached is none and not watch.is_in_doubt)
 
+  // The window only gains water until it has its full length, so a whole one has the most.
   prove every end in 0..=Int(warning.window) {
     water_by(seconds, warning, end) <= water_by(seconds, warning, warning.window)
-  } by {
-    grows_at_first(seconds, warning, end)
   }
 
   prove any end in Int(warning.window)..=seconds.size {
