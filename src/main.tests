@@ -1,5 +1,4 @@
 // These tests run the real main on a simulated machine.
-import arrays
 import json
 import math
 import random
@@ -984,7 +983,7 @@ test "--mm and --minutes have their ranges" with scenarios {
 }
 
 // Each sweep's time from the start, and its echoes in the east's two gates and then the west's.
-type Drawn = (Int, [Echo; 4])
+type Drawn = (Int, List<Echo>)
 
 fn plain_seconds(sweeps: [Drawn], cell: Int, holds: Int, has_hail: Bool) -> List<plain.Second> {
   converter = rates.Converter(if has_hail { samples.formulas_with_hail } else { samples.formulas })
@@ -1011,7 +1010,7 @@ test "peaks matches the plain version" (seed: u32, has_hail: Bool) with scenario
     sweeps.push(
       (
         time,
-        arrays.map([0; 4], _ => {
+        List.filled_by(4, _ => {
           if is_short and rng.below(3) == 0 { others[rng.below(3)] } else { echoes[rng.below(5)] }
         }),
       )
