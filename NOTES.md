@@ -1,7 +1,9 @@
 # Notes
 
 ## Open questions
-None.
+- May a district be `under` if its speck had hail set aside, or was missed for over a tenth of a
+  window? The ticket for `--least-km2` takes a speck's ground to be under, but rule 12 forbids that
+  verdict, and the ticket doesn't lift it. So rule 12 is kept, and such a district is `unknown`.
 
 ## Rules that must always hold
 1. Every cell gets exactly one class, and the class counts total the sweep.
@@ -19,6 +21,9 @@ None.
     wherever that window starts.
 12. No district is called under while any of its ground went unobserved for over a tenth of any
     window, or had hail set aside.
+13. A district whose over ground is more than a speck is always called over, and one with only a
+    speck never is. Without `--least-km2`, nothing is a speck.
+14. `--least-km2` changes nothing but `verdict` and `reached_at`.
 
 ## Other rules
 - Sweeps may be named in any order. Two with the same time are refused, and so are two in the
@@ -48,6 +53,8 @@ None.
 - In `peaks`, a district has ground in every cell that its border runs through, even if that's too
   little to measure. The border has to get a centimeter past the cell's side, or past the end of the
   range. An edge that's drawn twice in a polygon has no ground, but other lines with no width may.
+- Over ground that's too little to measure is a speck, unless the district's own `km2` is 0.0.
+- An option's decimals are counted without zeros at the end, so `--least-km2 4.70` is 4.7.
 - `peaks` refuses a corrected rate of 3.7e19 mm an hour or more. That takes both an absurd formula
   and a `most_factor` above 3.
 - A figure that's exactly halfway between two printed ones, such as 3.125%, may be rounded either
