@@ -4,10 +4,12 @@ import ./sweep { Grid }
 // The northeast, southeast, southwest and northwest, out to 30 km.
 const quarters = Grid { rays: 4, gates: 3, gate_cm: 1_000_000 }
 
-const dry = Peak { hundredths: 0, verdict: :under }
-const unseen = Peak { hundredths: 0, verdict: :unknown }
+const dry = Peak { hundredths: 0, verdict: :under, has_gap: false }
+const unseen = Peak { hundredths: 0, verdict: :unknown, has_gap: true }
 
-fn over(hundredths: Int, reached: u32) -> Peak { Peak { hundredths, verdict: :over(reached) } }
+fn over(hundredths: Int, reached: u32) -> Peak {
+  Peak { hundredths, verdict: :over(reached), has_gap: false }
+}
 
 // Each quarter has the same peak all the way out. The sides are in kilometers from the radar.
 fn of_box(rays: [Peak; 4], west: F64, south: F64, east: F64, north: F64) -> DistrictPeak {
@@ -38,7 +40,7 @@ test "the first cell to reach the threshold needn't be the wettest" {
 }
 
 test "a tie goes to the first ray, and then to the first gate" {
-  damp = Peak { hundredths: 1, verdict: :unknown }
+  damp = Peak { hundredths: 1, verdict: :unknown, has_gap: false }
   expect of_box([dry, damp, damp, damp], -9.0, -25.0, 9.0, -12.0).wettest
     == Wettest { cell: Cell { ray: 1, gate: 1 }, hundredths: 1 }
 }

@@ -99,6 +99,7 @@ pub data Second { rate: F64?, is_lost_hail: Bool }
 // Tries one window after another. Depths are in hundredths, and a rate of 36 gives one a second.
 pub fn peak(seconds: [Second], threshold: Int, window: Int) -> Peak {
   var most = 0.0, reached: u32? = none, is_under = not seconds.any(each => each.is_lost_hail)
+  var has_gap = seconds.any(each => each.is_lost_hail)
   for end in 1..=seconds.size {
     rates = seconds[max(end - window, 0)..end].filter_map(each => each.rate)
     depth = (rates.sum() / 36.0).round()
@@ -107,10 +108,12 @@ pub fn peak(seconds: [Second], threshold: Int, window: Int) -> Peak {
     most = max(most, depth)
     scaled = (rates.sum() * F64(window) / F64(36 * rates.size)).round()
     if 100 * rates.size < 90 * window or scaled >= F64(threshold) { is_under = false }
+    if 10 * (window - rates.size) > window { has_gap = true }
   }
 
   Peak {
     hundredths: most.to_int() else panic("it's a real depth"),
     verdict: if reached is some(at) { :over(at) } else if is_under { :under } else { :unknown },
+    has_gap,
   }
 }

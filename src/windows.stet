@@ -36,20 +36,23 @@ pub data Warning { mm: Threshold, window: Seconds } where window > 0
 // The least water that's printed as the threshold.
 inline fn Warning.water(self) -> Int { @mm.units * hundredth - hundredth / 2 }
 
+inline fn Warning.is_watched(self, observed: Seconds) -> Bool {
+  10 * Int(observed) >= 9 * Int(@window)
+}
+
 // Whether the radar saw enough of a window to rule the threshold out.
 inline fn Warning.is_ruled_out(self, water: i128, observed: Seconds) -> Bool {
   claim if observed <= @window { result == rules_out(self, water, observed) }
 
-  10 * Int(observed) >= 9 * Int(@window)
-    and water < @water()
-    and water * @window < i128(@water()) * observed
+  @is_watched(observed) and water < @water() and water * @window < i128(@water()) * observed
 }
 
 // `reached` is in seconds from the start of the period.
 pub type Verdict = over(reached: Seconds) | under | unknown
 
-// `hundredths` is the greatest depth in any window, in the 0.01 mm that are printed.
-pub data Peak { hundredths: i128, verdict: Verdict }
+// `hundredths` is the greatest depth in any window, in the 0.01 mm that are printed. A cell
+// `has_gap` if it had hail set aside, or went unobserved for over a tenth of any window.
+pub data Peak { hundredths: i128, verdict: Verdict, has_gap: Bool }
 
 // `water` and `observed` are for the latest window, and the rest is for all of them so far.
 pub type Watch {
@@ -58,6 +61,7 @@ pub type Watch {
   most: i128 = 0,
   reached: Seconds? = none,
   is_in_doubt: Bool = false,
+  has_gap: Bool = false,
 }
 
 // The watch has been through every window of a cell's history that ends by `now`.
@@ -122,6 +126,7 @@ pub inline fn Watch.slide(edit self, warning: Warning, slide: Slide, gained: Sam
   is_whole = slide.to >= warning.window
   if gained.is_lost_hail or (is_whole and not warning.is_ruled_out(@water, @observed)) {
     @is_in_doubt = true
+    if gained.is_lost_hail or not warning.is_watched(@observed) { @has_gap = true }
   }
 }
 
@@ -145,5 +150,6 @@ pub fn Watch.peak(self) -> Peak {
     } else {
       :under
     },
+    has_gap: @has_gap,
   }
 }

@@ -25,19 +25,21 @@ fn peak_of(spells: [(Int, Sample)], mm: Threshold, window: Seconds) -> Peak {
 test "a storm is found whole, wherever it starts" {
   before = each(1, 1799, 3599, 3601)
   expect peak_of([(before, rain(0.0)), (3600, rain(120.0)), (900, rain(0.0))], 120, 3600)
-    == Peak { hundredths: 12_000, verdict: :over(u32(before + 3600)) }
+    == Peak { hundredths: 12_000, verdict: :over(u32(before + 3600)), has_gap: false }
 }
 
 test "rain that has left the window doesn't count" {
   spells = [(600, rain(60.0)), (3000, rain(0.0)), (600, rain(60.0))]
-  expect peak_of(spells, 10.01, 3600) == Peak { hundredths: 1000, verdict: :under }
-  expect peak_of(spells, 10.01, 3601) == Peak { hundredths: 1002, verdict: :over(3601) }
+  expect peak_of(spells, 10.01, 3600) == Peak { hundredths: 1000, verdict: :under, has_gap: false }
+  expect peak_of(spells, 10.01, 3601)
+    == Peak { hundredths: 1002, verdict: :over(3601), has_gap: false }
 }
 
 test "a depth is compared as it's printed" {
   expect peak_of([(3600, rain(9.995_1))], 10, 3600)
-    == Peak { hundredths: 1000, verdict: :over(3600) }
-  expect peak_of([(3600, rain(9.994_9))], 10, 3600) == Peak { hundredths: 999, verdict: :under }
+    == Peak { hundredths: 1000, verdict: :over(3600), has_gap: false }
+  expect peak_of([(3600, rain(9.994_9))], 10, 3600)
+    == Peak { hundredths: 999, verdict: :under, has_gap: false }
 }
 
 test "a tenth of a window may be missed, and no more" {
@@ -49,13 +51,21 @@ test "a tenth of a window may be missed, and no more" {
 
 test "missed time counts against under, but never toward over" {
   spells = [(3240, rain(10.0)), (360, unseen)]
-  expect peak_of(spells, 10, 3600) == Peak { hundredths: 900, verdict: :unknown }
+  expect peak_of(spells, 10, 3600) == Peak { hundredths: 900, verdict: :unknown, has_gap: false }
   expect peak_of(spells, 10.01, 3600).verdict is :under
 }
 
 test "a second of hail leaves a cell unknown, unless it's over" {
   expect peak_of([(1, hail), (7200, rain(1.0))], 10, 3600).verdict is :unknown
   expect peak_of([(7000, hail), (200, rain(180.0))], 10, 3600).verdict == :over(7200)
+}
+
+test "a cell that's over still has a gap, after hail or over a tenth of a window missed" {
+  (seconds, sample, has_gap) = each((360, unseen, false), (361, unseen, true), (1, hail, true))
+  var spells: List<(Int, Sample)> = [(5000, rain(0.0)), (600, rain(120.0)), (5000, rain(0.0))]
+  spells.insert(each(0..=3), (seconds, sample))
+  peak = peak_of(spells, 10, 3600)
+  expect peak.verdict is :over(_) and peak.has_gap == has_gap
 }
 
 test "the heaviest rain there can be fits, for the longest period" {
