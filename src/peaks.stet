@@ -20,13 +20,19 @@ fn Peaks.has(self, cell: Cell) -> Bool {
 
 pub data Wettest { cell: Cell, hundredths: i128 }
 
+// An area as it's printed.
+pub type Km2 = Decimal(1)
+
+// This goes through the digits, since `from_float` would round 0.15 up, though it's a hair below.
+fn as_printed(km2: F64) -> Km2 { Km2.read(km2.to_fixed(1)) else panic("it's a real area") }
+
 // `wettest` is none if no cell's depth would be printed as more than 0.00.
 pub data DistrictPeak {
-  km2: F64,
+  km2: Km2,
   verdict: Verdict,
-  over_km2: F64,
-  under_km2: F64,
-  unknown_km2: F64,
+  over_km2: Km2,
+  under_km2: Km2,
+  unknown_km2: Km2,
   wettest: Wettest?,
 }
 
@@ -112,12 +118,13 @@ pub fn of_district(
   cells = cells_of(pieces, border)
   over_km2 = km2_where(peaks, pieces, verdict => verdict is :over(_))
   under_km2 = km2_where(peaks, pieces, verdict => verdict is :under)
+  unknown_km2 = max(ground.km2 - over_km2 - under_km2, 0.0)  // Rounding can take this below 0.
   DistrictPeak {
-    km2: ground.km2,
+    km2: as_printed(ground.km2),
     verdict: verdict_of(peaks, cells, border.leaves_range),
-    over_km2,
-    under_km2,
-    unknown_km2: max(ground.km2 - over_km2 - under_km2, 0.0),  // Rounding can take this below 0.
+    over_km2: as_printed(over_km2),
+    under_km2: as_printed(under_km2),
+    unknown_km2: as_printed(unknown_km2),
     wettest: wettest_of(peaks, cells),
   }
 }

@@ -25,12 +25,18 @@ fn of_box(rays: [Peak; 4], west: F64, south: F64, east: F64, north: F64) -> Dist
 }
 
 fn areas_of(found: DistrictPeak) -> Text {
-  [found.over_km2, found.under_km2, found.unknown_km2].map(km2 => km2.to_fixed(1)).join(" ")
+  [found.over_km2, found.under_km2, found.unknown_km2].map(km2 => km2.text()).join(" ")
 }
 
 test "the areas are the district's own ground in each kind of cell" {
   found = of_box([over(9000, 5), dry, unseen, dry], -1.0, -2.0, 4.0, 3.0)
   expect areas_of(found) == "12.0 11.0 2.0" and found.verdict == :over(5)
+}
+
+test "an area is rounded as `totals` prints it" (twentieths: u32) {
+  for km2 in [0.0, 0.15, 0.25, 4.65, 510_000_000.05, F64(twentieths) / 20.0] {
+    expect as_printed(km2).text() == km2.to_fixed(1)
+  }
 }
 
 test "the first cell to reach the threshold needn't be the wettest" {

@@ -123,11 +123,11 @@ pub fn district_peaks(
 
     place = district.wettest?.cell.middle(grid).place(radar)
     rows.add(named_row(names[index], [
-      district.km2.to_fixed(1),
+      district.km2.text(),
       verdict,
-      district.over_km2.to_fixed(1),
-      district.under_km2.to_fixed(1),
-      district.unknown_km2.to_fixed(1),
+      district.over_km2.text(),
+      district.under_km2.text(),
+      district.unknown_km2.text(),
       district.wettest.map(wettest => hundredths(wettest.hundredths)) else "",
       place.map(middle => degrees(middle.latitude)) else "",
       place.map(middle => degrees(middle.longitude)) else "",
