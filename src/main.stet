@@ -13,7 +13,7 @@ import ./geo { Cell }
 import ./history
 import ./inputs { BadInput, Grounds }
 import ./model { Model }
-import ./peaks { DistrictPeak }
+import ./peaks { DistrictPeak, LeastKm2 }
 import ./rates
 import ./site { Site }
 import ./survey { Schedule, Survey }
@@ -45,13 +45,14 @@ data TotalsOptions {
 }
 
 data PeaksOptions {
-  site: cli.File,       // the radar's settings, as JSON
-  districts: cli.File,  // their boundaries, as GeoJSON
-  gauges: cli.File?,    // their readings for the period, as CSV
-  from: Timestamp,      // when the period starts, as in 2027-07-01T08:30:00+05:30
-  to: Timestamp,        // when it ends
-  mm: Threshold,        // the depth of rain to look for
-  minutes: Minutes?,    // how long it may take to fall, or else the whole period
+  site: cli.File,        // the radar's settings, as JSON
+  districts: cli.File,   // their boundaries, as GeoJSON
+  gauges: cli.File?,     // their readings for the period, as CSV
+  from: Timestamp,       // when the period starts, as in 2027-07-01T08:30:00+05:30
+  to: Timestamp,         // when it ends
+  mm: Threshold,         // the depth of rain to look for
+  minutes: Minutes?,     // how long it may take to fall, or else the whole period
+  least_km2: LeastKm2?,  // the area it takes to call a district over, or half of it if that's less
 }
 
 type Minutes = Int where it >= 1
@@ -276,6 +277,7 @@ fn district_peaks(
   correction: Bias,
   warning: Warning,
   grounds: Grounds,
+  least: LeastKm2?,
 ) -> List<DistrictPeak> {
   require warning.window <= schedule.period.length, grounds.borders.size == grounds.footprints.size
   spec areas = GateAreas(schedule.grid)
@@ -326,16 +328,17 @@ fn district_peaks(
   all = watching.find_peaks(site, schedule, correction, warning)
   gate_areas = GateAreas(schedule.grid)
   List.filled_by(grounds.footprints.size, index => {
-    peaks.of_district(all, grounds.footprints[index], grounds.borders[index], gate_areas)
+    peaks.of_district(all, grounds.footprints[index], grounds.borders[index], gate_areas, least)
   })
 }
 
 fn print_peaks(sweeps: Sweeps, options: PeaksOptions) {
-  // The table has the peaks for the depth and the window that were asked for, with the correction
-  // that the gauges gave for the whole period.
+  // The table has the peaks for the depth, the window and the least area that were asked for, with
+  // the correction that the gauges gave for the whole period.
   claim before tables.district_peaks(_, shown, _, _, _) {
-    any district_peaks(_, used, correction, asked, _) returned made {
+    any district_peaks(_, used, correction, asked, _, least) returned made {
       identical(shown, made)
+        and least == options.least_km2
         and asked.mm == options.mm
         and asked.window
           == (if options.minutes is some(count) { 60 * count } else { used.period.length })
@@ -362,7 +365,7 @@ fn print_peaks(sweeps: Sweeps, options: PeaksOptions) {
     fail no_area(grounds.names[index])
   }
 
-  found = district_peaks(site, schedule, checked.bias, warning, grounds)
+  found = district_peaks(site, schedule, checked.bias, warning, grounds, options.least_km2)
   table = tables.district_peaks(grounds.names, found, site.radar, schedule.grid, period)
   io.with_stdout(add => add(table))
   print_summary(checked, site, sweeps)

@@ -850,11 +850,15 @@ fn write_halves(name: Str, seconds: Int, east: [Echo], west: [Echo]) {
 }
 
 // "Both" is half in each ray's second gate. "West" is in one of those, and the others are in the
-// east's first, second and third gates.
+// east's first, second and third gates. "Most" is "Both" with less of the east. "Edge" has a little
+// of the east's second gate beside its first, and "Rim" has a little of it beside its third.
 fn with_halves(names: [Str], scene: fn()) {
   with_plain(() => {
     write_file("districts", district_file(names.map(name => match name {
       "Both" => district(name, 72.93, 19.11, 73.07, 19.16)
+      "Most" => district(name, 72.93, 19.11, 73.05, 19.16)
+      "Edge" => district(name, 73.02, 18.97, 73.1, 19.03)
+      "Rim" => district(name, 73.1855, 18.97, 73.27, 19.03)
       "West" => district(name, 72.83, 18.97, 72.89, 19.03)
       "Near" => district(name, 73.02, 18.97, 73.08, 19.03)
       "East" => district(name, 73.11, 18.97, 73.17, 19.03)
@@ -979,6 +983,89 @@ test "--mm and --minutes have their ranges" with scenarios {
 
     expect peak_rows("07:00:00", "--mm 0.01 --minutes 1 rain")[0].contains(",over,")
     expect peak_rows("07:00:00", "--mm 10000 --minutes 60 rain")[0].contains(",under,")
+  })
+}
+
+// An hour of cloudburst in the east's second gate, with steady rain all round it.
+fn write_cloudburst() {
+  write_halves("a", 0, [steady_rain, cloudburst, steady_rain], [steady_rain; 3])
+}
+
+test "--least-km2 doesn't flag a district for a speck, which can still be seen" with scenarios {
+  with_halves(["Edge", "East", "West"], () => {
+    write_cloudburst()
+    others: List<Text> = [
+      "East,42.1,over,42.1,0.0,0.0,123.10,19.000,73.143,2027-07-01T06:48:45Z",
+      "West,42.1,under,0.0,42.1,0.0,7.84,19.000,72.857,",
+    ]
+
+    expect peak_rows("07:00:00", "--mm 100 --least-km2 5 a")
+      == ["Edge,56.1,under,4.7,51.4,0.0,123.10,19.000,73.143,"] + others
+    expect peak_rows("07:00:00", "--mm 100 a")
+      == ["Edge,56.1,over,4.7,51.4,0.0,123.10,19.000,73.143,2027-07-01T06:48:45Z"] + others
+  })
+}
+
+test "exactly --least-km2 is no speck" with scenarios {
+  with_halves(["Edge"], () => {
+    write_cloudburst()
+    expect peak_rows("07:00:00", "--mm 50 --minutes 30 --least-km2 4.7 a")
+      == ["Edge,56.1,over,4.7,51.4,0.0,61.55,19.000,73.143,2027-07-01T06:24:23Z"]
+    expect peak_rows("07:00:00", "--mm 50 --minutes 30 --least-km2 4.8 a")
+      == ["Edge,56.1,under,4.7,51.4,0.0,61.55,19.000,73.143,"]
+  })
+}
+
+test "half of a district is no speck" with scenarios {
+  with_halves(["East", "Both", "Most"], () => {
+    write_cloudburst()
+    expect peak_rows("07:00:00", "--mm 100 --minutes 60 --least-km2 50 a") == [
+      "East,42.1,over,42.1,0.0,0.0,123.10,19.000,73.143,2027-07-01T06:48:45Z",
+      "Both,81.8,over,40.9,40.9,0.0,123.10,19.000,73.143,2027-07-01T06:48:45Z",
+      "Most,70.1,under,29.2,40.9,0.0,123.10,19.000,73.143,",
+    ]
+  })
+}
+
+test "a district with a speck is unknown if the rest of it is" with scenarios {
+  with_halves(["Edge", "Rim"], () => {
+    bugs = samples.echo(1500, 450, 450)
+    write_halves("a", 0, [steady_rain, cloudburst, bugs], [steady_rain; 3])
+    expect peak_rows("07:00:00", "--mm 100 --least-km2 5 a") == [
+      "Edge,56.1,under,4.7,51.4,0.0,123.10,19.000,73.143,",
+      "Rim,59.3,unknown,2.7,0.0,56.6,123.10,19.000,73.143,",
+    ]
+  })
+}
+
+test "a speck that had hail set aside, or was missed too long, isn't called under" with scenarios {
+  (echo, seconds, verdict) =
+    each((hailstones, 1, "unknown"), (gap, 361, "unknown"), (gap, 360, "under"))
+  with_halves(["Edge"], () => {
+    write_halves("a", 0, [calm, cloudburst], [calm, calm])
+    write_halves("b", 1800, [calm, echo], [calm, calm])
+    write_halves("c", 1800 + seconds, [calm, calm], [calm, calm])
+    expect peak_rows("07:00:00", "--mm 50 --least-km2 5 a b c")
+      == ["Edge,56.1,{verdict},4.7,51.4,0.0,61.55,19.000,73.143,"]
+  })
+}
+
+test "--least-km2 has its range, and is only for peaks" with scenarios {
+  with_plain(() => {
+    for km2 in ["0", "2.25", "0.09", "-1", "100000.1", "nan", "some", "99999999999999999999", ""] {
+      result = run_peaks("07:00:00", "--mm 5 rain --least-km2 {km2}")
+      expect result.exit_code == 2 and result.stdout == "" and result.stderr.contains("--least-km2")
+    }
+
+    for km2 in ["0.1", "4.70", "100000"] {
+      expect peak_rows("07:00:00", "--mm 5 --least-km2 {km2} rain")[0].contains(",over,")
+    }
+
+    expect run_command("peaks --help").stdout.contains("--least-km2 N")
+    for command in ["totals", "gauges", "classes", "cells"] {
+      result = run_command("{command} --least-km2 5 --site site rain")
+      expect result.exit_code == 2 and result.stderr.contains("--least-km2")
+    }
   })
 }
 

@@ -26,6 +26,13 @@ pub type Km2 = Decimal(1)
 // This goes through the digits, since `from_float` would round 0.15 up, though it's a hair below.
 fn as_printed(km2: F64) -> Km2 { Km2.read(km2.to_fixed(1)) else panic("it's a real area") }
 
+pub type LeastKm2 = Km2 where 0.1 <= it <= 100_000
+
+// The half is there so that a small district which was mostly hit is still flagged.
+fn is_speck(over_km2: Km2, km2: Km2, least: LeastKm2?) -> Bool {
+  least is some(limit) and over_km2 < limit and over_km2 * 2 < km2
+}
+
 // `wettest` is none if no cell's depth would be printed as more than 0.00.
 pub data DistrictPeak {
   km2: Km2,
@@ -51,14 +58,23 @@ pub spec fn Peaks.give_verdict(self, cells: [Cell], leaves_range: Bool, verdict:
     }
 }
 
-fn verdict_of(peaks: Peaks, cells: [Cell], leaves_range: Bool) -> Verdict {
+// A speck's ground counts as under, unless it had a gap. No district is called under with one.
+fn counts_as_under(peak: Peak) -> Bool {
+  match peak.verdict {
+    :over(_) => not peak.has_gap
+    :under => true
+    :unknown => false
+  }
+}
+
+fn verdict_of(peaks: Peaks, cells: [Cell], leaves_range: Bool, has_speck: Bool) -> Verdict {
   require cells.all(cell => peaks.has(cell))
   claim peaks.give_verdict(cells, leaves_range, result)
 
   times = cells.filter_map(cell => if peaks.at(cell).verdict is :over(at) { at } else { none })
-  if times.min() is some(first) { return :over(first) }
+  if not has_speck and times.min() is some(first) { return :over(first) }
   if leaves_range or cells.is_empty() { return :unknown }
-  if cells.all(cell => peaks.at(cell).verdict is :under) { :under } else { :unknown }
+  if cells.all(cell => counts_as_under(peaks.at(cell))) { :under } else { :unknown }
 }
 
 // A tie goes to the lowest ray, and then to the lowest gate.
@@ -106,6 +122,7 @@ pub fn of_district(
   ground: Footprint,
   border: Border,
   areas: GateAreas,
+  least: LeastKm2?,
 ) -> DistrictPeak {
   claim peaks.give_verdict(
     cells_of(ground.pieces(areas), border),
@@ -119,10 +136,11 @@ pub fn of_district(
   over_km2 = km2_where(peaks, pieces, verdict => verdict is :over(_))
   under_km2 = km2_where(peaks, pieces, verdict => verdict is :under)
   unknown_km2 = max(ground.km2 - over_km2 - under_km2, 0.0)  // Rounding can take this below 0.
+  (whole, over) = (as_printed(ground.km2), as_printed(over_km2))
   DistrictPeak {
-    km2: as_printed(ground.km2),
-    verdict: verdict_of(peaks, cells, border.leaves_range),
-    over_km2: as_printed(over_km2),
+    km2: whole,
+    verdict: verdict_of(peaks, cells, border.leaves_range, is_speck(over, whole, least)),
+    over_km2: over,
     under_km2: as_printed(under_km2),
     unknown_km2: as_printed(unknown_km2),
     wettest: wettest_of(peaks, cells),

@@ -12,7 +12,14 @@ fn over(hundredths: Int, reached: u32) -> Peak {
 }
 
 // Each quarter has the same peak all the way out. The sides are in kilometers from the radar.
-fn of_box(rays: [Peak; 4], west: F64, south: F64, east: F64, north: F64) -> DistrictPeak {
+fn of_box(
+  rays: [Peak; 4],
+  west: F64,
+  south: F64,
+  east: F64,
+  north: F64,
+  least: LeastKm2? = none,
+) -> DistrictPeak {
   corners = [(west, south), (east, south), (east, north), (west, north)]
   outline = Outline {
     bearings: corners.map(((x, y)) => x.atan2(y)),
@@ -21,7 +28,7 @@ fn of_box(rays: [Peak; 4], west: F64, south: F64, east: F64, north: F64) -> Dist
   }
 
   (peaks, areas) = (Peaks { rays: rays.map(peak => List.filled(3, peak)) }, GateAreas(quarters))
-  of_district(peaks, Footprint([outline], areas), Border([outline], quarters), areas)
+  of_district(peaks, Footprint([outline], areas), Border([outline], quarters), areas, least)
 }
 
 fn areas_of(found: DistrictPeak) -> Text {
@@ -67,4 +74,44 @@ test "ground that's out of range is unknown, however little" {
   expect of_box([dry; 4], 12.0, 20.0, 18.0, 24.001).verdict is :unknown
   far = of_box([over(9000, 5); 4], 30.0, 30.0, 32.0, 33.0)
   expect far.verdict is :unknown and far.wettest is none and areas_of(far) == "0.0 0.0 6.0"
+}
+
+test "over ground is added together, though it doesn't touch and went over at different times" {
+  rays = [over(9000, 7), dry, over(8000, 5), dry]
+  found = of_box(rays, -1.0, -4.0, 5.0, 1.0, least: 9.0)
+  expect areas_of(found) == "9.0 21.0 0.0" and found.verdict == :over(5)
+  expect of_box(rays, -1.0, -4.0, 5.0, 1.0, least: 9.1) == DistrictPeak { ..found, verdict: :under }
+}
+
+test "a speck is judged by the printed areas, and not by the exact ones" {
+  rays = [dry, dry, dry, over(9000, 5)]
+  expect of_box(rays, -0.96, 1.0, 4.0, 2.0, least: 1.0).verdict == :over(5)
+  expect of_box(rays, -0.94, 1.0, 4.0, 2.0, least: 1.0).verdict is :under
+
+  // These are printed as 1.0 of 2.0, and then as 1.0 of 2.1.
+  expect of_box(rays, -0.96, 1.0, 1.07, 2.0, least: 5.0).verdict == :over(5)
+  expect of_box(rays, -1.04, 1.0, 1.02, 2.0, least: 5.0).verdict is :under
+}
+
+test "a strip that's too thin to measure is a speck, unless the whole district is as small" {
+  rays = [dry, dry, dry, over(9000, 5)]
+  expect of_box(rays, -0.000_1, 12.0, 4.0, 15.0, least: 0.1).verdict is :under
+  farm = of_box(rays, -0.3, 12.0, -0.2, 12.1, least: 0.1)
+  expect farm.km2 == 0.0 and farm.verdict == :over(5)
+}
+
+test "a district with a speck is unknown if any ground is unknown or out of range, or had a gap" {
+  speck = over(9000, 5)
+  expect of_box([dry, dry, dry, speck], -1.0, -1.0, 4.0, 3.0, least: 5.0).verdict is :under
+  expect of_box([dry, dry, unseen, speck], -1.0, -1.0, 4.0, 3.0, least: 5.0).verdict is :unknown
+  expect of_box([dry, dry, dry, speck], -1.0, 28.0, 4.0, 30.0, least: 5.0).verdict is :unknown
+  west = each(-1.0, -0.000_1)
+  expect of_box(
+    [dry, dry, dry, Peak { ..speck, has_gap: true }],
+    west,
+    1.0,
+    4.0,
+    3.0,
+    least: 5.0,
+  ).verdict is :unknown
 }
