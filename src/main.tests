@@ -1112,7 +1112,9 @@ test "peaks matches the plain version" (seed: u32, has_hail: Bool) with scenario
     plain.peak(plain_seconds(sweeps, cell, holds, has_hail), threshold, 60 * minutes)
   })
 
-  with_halves(["East", "West", "Both"], () => {
+  // These are in tenths, and on both sides of the 29.2 km2 that "Most" has in the east.
+  least = [1, 292, 293, 1_000_000][rng.below(4)]
+  with_halves(["East", "West", "Both", "Most"], () => {
     write_plain_site(`, "sweep_holds_seconds": ` + "{holds}")
     if has_hail {
       site = scenarios.read_file("site") else panic("it was just written")
@@ -1121,18 +1123,28 @@ test "peaks matches the plain version" (seed: u32, has_hail: Bool) with scenario
 
     for index, (at, found) in sweeps { write_halves("s{index}", at, found[..2], found[2..]) }
     files = List.filled_by(sweeps.size, index => "s{index}").join(" ")
-    rows = peak_rows("06:05:00", "--mm {Threshold.units(threshold)} --minutes {minutes} {files}")
-    expect rows == [
-      plain_row("East,42.1", [(wanted[0], 42.12, "73.143")]),
-      plain_row("West,42.1", [(wanted[1], 42.12, "72.857")]),
-      plain_row("Both,81.8", [(wanted[0], 40.9, "73.143"), (wanted[1], 40.9, "72.857")]),
-    ]
+    rest = "--mm {Threshold.units(threshold)} --minutes {minutes} {files}"
+    expect peak_rows("06:05:00", rest) == plain_rows(wanted[0], wanted[1], 0)
+    expect peak_rows("06:05:00", "--least-km2 {tenths(least)} {rest}")
+      == plain_rows(wanted[0], wanted[1], least)
   })
 }
 
-// Each cell comes with the district's area in it, and the longitude of its middle.
-fn plain_row(name_and_km2: Str, cells: [(Peak, F64, Str)]) -> Text {
-  var km2 = [0.0; 3], most = 0, peak = ",,", first: u32? = none
+fn tenths(count: Int) -> Text { "{count / 10}.{count % 10}" }
+
+fn plain_rows(east: Peak, west: Peak, least: Int) -> List<Text> {
+  [
+    plain_row("East", [(east, 421, "73.143")], least),
+    plain_row("West", [(west, 421, "72.857")], least),
+    plain_row("Both", [(east, 409, "73.143"), (west, 409, "72.857")], least),
+    plain_row("Most", [(east, 292, "73.143"), (west, 409, "72.857")], least),
+  ]
+}
+
+// Each cell comes with the district's area in it, and the longitude of its middle. Areas are in
+// tenths of a km2.
+fn plain_row(name: Str, cells: [(Peak, Int, Str)], least: Int) -> Text {
+  var km2 = [0; 3], most = 0, peak = ",,", first: u32? = none
   for (found, area, longitude) in cells {
     km2[
       match found.verdict {
@@ -1148,9 +1160,12 @@ fn plain_row(name_and_km2: Str, cells: [(Peak, F64, Str)]) -> Text {
     }
   }
 
-  verdict = if km2[0] > 0.0 { "over" } else if km2[2] > 0.0 { "unknown" } else { "under" }
+  whole = cells.sum(cell => cell.1)
+  if km2[0] < least and 2 * km2[0] < whole { first = none }
+  is_unknown = km2[2] > 0 or cells.any(cell => cell.0.has_gap)
+  verdict = if first is not none { "over" } else if is_unknown { "unknown" } else { "under" }
   reached = first.map(at => "2027-07-01T06:0{at / 60}:{Int(at % 60).zero_pad(2)}Z") else ""
-  "{name_and_km2},{verdict},{km2.map(area => area.to_fixed(1)).join(",")},{peak},{reached}"
+  "{name},{tenths(whole)},{verdict},{km2.map(area => tenths(area)).join(",")},{peak},{reached}"
 }
 
 test "a cloudburst counts in the only corner that was seen, however small" with scenarios {

@@ -9,6 +9,7 @@ import random
 import resource
 import struct
 import subprocess
+from decimal import Decimal
 
 EXAMPLE = os.path.join(os.path.dirname(os.path.abspath(__file__)), "..", "example")
 SITE = ["--site", os.path.join(EXAMPLE, "site.json")]
@@ -186,6 +187,41 @@ def check_peaks():
     assert rows == run(*command, "--mm", "12", env={**os.environ, "STET_CORES": "1"})
 
 
+def check_specks():
+    """Each of 90 districts, 2 km square, has from 0 to 29 cells of cloudburst among its dry ones."""
+    dry, cloudburst, hail, gap = (-3200, 0, 990), (5340, 200, 990), (6200, 0, 930), (NOT_MEASURED,) * 3
+    # What those cells have in the first sweep, and the verdict that it leaves for a speck.
+    starts = [(dry, "under"), (hail, "unknown"), (gap, "unknown")]
+    storm, first = [[[dry] * 1000 for _ in range(360)] for _ in range(2)]
+    features, speck_verdicts = [], []
+    for index in range(90):
+        ray, (echo, verdict) = 60 + 3 * index, starts[index // 30]
+        near = sorted(itertools.product(range(-3, 4), repeat=2), key=lambda step: math.hypot(*step))
+        gate = 56 + 25 * (index % 5)
+        for across, along in near[: index % 30]:
+            storm[ray + across][gate + along], first[ray + across][gate + along] = cloudburst, echo
+        y, x = middle_of(ray, gate)
+        ring = [[x + 0.009 * east, y + 0.009 * north] for east, north in [(-1, -1), (1, -1), (1, 1), (-1, 1)]]
+        features.append({"properties": {"name": "Ward"}, "geometry": {"type": "Polygon", "coordinates": [ring]}})
+        speck_verdicts.append(verdict if index % 30 else "under")
+    with open("wards.geojson", "w") as file:
+        json.dump({"features": features}, file)
+    files = write_sweeps(storm, 25000, 24)
+    write_sweeps(first, 25000, 1)
+
+    command = ["peaks", *SITE, *PERIOD, "--districts", "wards.geojson", "--mm", "50", "--minutes", "30", *files]
+    without = run(*command)
+    for least in ["0.1", "1", "100000"]:
+        wanted = []
+        for row, verdict in zip(without, speck_verdicts):
+            over = Decimal(row["over_km2"])
+            is_speck = over < Decimal(least) and over < Decimal(row["km2"]) / 2
+            wanted.append({**row, "verdict": verdict, "reached_at": ""} if is_speck else row)
+        assert run(*command, "--least-km2", least) == wanted, least
+    changes = {(was["verdict"], now["verdict"]) for was, now in zip(without, wanted)}
+    assert changes == {("over", "over"), ("over", "under"), ("over", "unknown"), ("under", "under")}, changes
+
+
 def check_steady_rain(rays, gates, gate_cm):
     files = write_sweeps([[(3500, 0, 990)] * gates] * rays, gate_cm, 24)
     assert len(run("cells", *SITE, files[0])) == rays * gates
@@ -252,6 +288,7 @@ def check_quick_districts():
 check_every_cell()
 check_a_gauge_in_every_cell()
 check_peaks()
+check_specks()
 check_quick_districts()
 check_more_sweeps_than_descriptors()
 check_steady_rain(rays=65535, gates=2, gate_cm=3000000)
