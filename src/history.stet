@@ -134,6 +134,7 @@ pub spec fn has_peak(history: [Sample], warning: Warning, peak: Peak) -> Bool {
     and (peak.verdict is :under) == is_under(history, warning)
     and (if peak.verdict is :over(at) { is_first_reached(history, warning, at) })
     and is_greatest_depth(history, warning.window, peak.hundredths)
+    and peak.has_gap == not was_watched(history, warning.window)
 }
 
 // Every cell of the grid has the peak of its own history.

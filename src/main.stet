@@ -295,24 +295,26 @@ fn district_peaks(
         and every index, found in result {
           border = grounds.borders[index]
           cells = peaks.cells_of(grounds.footprints[index].pieces(areas), border)
-          all.give_verdict(cells, border.leaves_range, found.verdict)
+          all.give_verdict(cells, border.leaves_range, found.has_speck(least), found.verdict)
             and all.give_wettest(cells, found.wettest)
         }
     }
   }
 
-  // No cloudburst is missed or made up, and no district is called safe on poor evidence.
+  // No cloudburst is made up, none is missed unless it's a speck, and no district is called safe on
+  // poor evidence.
   claim every model: Model {
     if succeeds and schedule.fits(site, model) {
       every index, found in result {
         border = grounds.borders[index]
         cells = peaks.cells_of(grounds.footprints[index].pieces(areas), border)
-        (found.verdict is :over(_)) == (any cell in cells {
-          history.is_over(
-            history.of_cell(model, schedule, correction, cell.ray, cell.gate),
-            warning,
-          )
-        })
+        (found.verdict is :over(_))
+            == (not found.has_speck(least) and any cell in cells {
+              history.is_over(
+                history.of_cell(model, schedule, correction, cell.ray, cell.gate),
+                warning,
+              )
+            })
           and if found.verdict is :under {
             not border.leaves_range and every cell in cells {
               history.was_watched(

@@ -43,14 +43,29 @@ pub data DistrictPeak {
   wettest: Wettest?,
 }
 
+// The row's own `over_km2` is below the least, and is less than half of its `km2`.
+pub spec fn DistrictPeak.has_speck(self, least: LeastKm2?) -> Bool {
+  least is some(limit)
+    and @over_km2.units < limit.units
+    and @over_km2.units < @km2.units - @over_km2.units
+}
+
 // `cells` are those that have any of the ground, and `leaves_range` says whether there's more.
-pub spec fn Peaks.give_verdict(self, cells: [Cell], leaves_range: Bool, verdict: Verdict) -> Bool {
+pub spec fn Peaks.give_verdict(
+  self,
+  cells: [Cell],
+  leaves_range: Bool,
+  has_speck: Bool,
+  verdict: Verdict,
+) -> Bool {
   (every cell in cells { @has(cell) })
-    and (verdict is :over(_)) == (any cell in cells { @at(cell).verdict is :over(_) })
+    and (verdict is :over(_))
+      == (not has_speck and any cell in cells { @at(cell).verdict is :over(_) })
     and (verdict is :under)
-      == (not leaves_range
-        and cells.size > 0
-        and every cell in cells { @at(cell).verdict is :under })
+      == (not leaves_range and cells.size > 0 and every cell in cells {
+        @at(cell).verdict is :under
+          or (has_speck and @at(cell).verdict is :over(_) and not @at(cell).has_gap)
+      })
     and if verdict is :over(first) {
       (any cell in cells { @at(cell).verdict == verdict }) and every cell in cells {
         if @at(cell).verdict is :over(at) { first <= at }
@@ -69,7 +84,7 @@ fn counts_as_under(peak: Peak) -> Bool {
 
 fn verdict_of(peaks: Peaks, cells: [Cell], leaves_range: Bool, has_speck: Bool) -> Verdict {
   require cells.all(cell => peaks.has(cell))
-  claim peaks.give_verdict(cells, leaves_range, result)
+  claim peaks.give_verdict(cells, leaves_range, has_speck, result)
 
   times = cells.filter_map(cell => if peaks.at(cell).verdict is :over(at) { at } else { none })
   if not has_speck and times.min() is some(first) { return :over(first) }
@@ -127,6 +142,7 @@ pub fn of_district(
   claim peaks.give_verdict(
     cells_of(ground.pieces(areas), border),
     border.leaves_range,
+    result.has_speck(least),
     result.verdict,
   )
   claim peaks.give_wettest(cells_of(ground.pieces(areas), border), result.wettest)
@@ -144,5 +160,23 @@ pub fn of_district(
     under_km2: as_printed(under_km2),
     unknown_km2: as_printed(unknown_km2),
     wettest: wettest_of(peaks, cells),
+  }
+}
+
+// The option changes only the verdict, which has the time in it, and only for a district that was
+// over by a speck. So it raises no new alarm, and calls no unknown district safe.
+pub proof fn least_changes_only_the_verdict(
+  peaks: Peaks,
+  ground: Footprint,
+  border: Border,
+  areas: GateAreas,
+  least: LeastKm2,
+) {
+  claim if of_district(peaks, ground, border, areas, none) returns usual {
+    if of_district(peaks, ground, border, areas, least) returns found {
+      found == DistrictPeak { ..usual, verdict: found.verdict }
+        and (found.verdict == usual.verdict
+          or (usual.verdict is :over(_) and usual.has_speck(least)))
+    }
   }
 }

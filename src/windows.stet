@@ -74,6 +74,7 @@ pub spec fn Watch.has_followed(self, seconds: [Sample], warning: Warning, now: I
     and (@reached is none) == (@most < warning.water())
     and (if @reached is some(at) { is_first(seconds, warning, at) })
     and @is_in_doubt == not is_sure(seconds, warning, now)
+    and @has_gap == not has_no_gap(seconds, warning, now)
 }
 
 pub fn Watch.new() -> Watch {

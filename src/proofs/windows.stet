@@ -43,6 +43,15 @@ spec fn is_sure(seconds: [Sample], warning: Warning, now: Int) -> Bool {
   }) and every end in Int(warning.window)..=now { is_clear(seconds, warning, end) }
 }
 
+spec fn has_no_gap(seconds: [Sample], warning: Warning, now: Int) -> Bool {
+  (every second in 0..now {
+    not (seconds.get(second) is some(found) and found.is_lost_hail)
+  })
+    and every end in Int(warning.window)..=now {
+      10 * observed_by(seconds, warning, end) >= 9 * warning.window
+    }
+}
+
 proof fn one_second(seconds: [Sample], warning: Warning, end: Int) {
   spec lost = if end < warning.window { Sample {} } else { seconds[end - warning.window] }
 
@@ -93,6 +102,8 @@ proof fn ends_decide(
   require warning.slides_over(seconds, slide, gained, lost), slide.from <= end <= slide.to
   claim water_by(seconds, warning, end)
     <= max(water_by(seconds, warning, slide.from), water_by(seconds, warning, slide.to))
+  claim observed_by(seconds, warning, end)
+    >= min(observed_by(seconds, warning, slide.from), observed_by(seconds, warning, slide.to))
   claim if is_clear(seconds, warning, slide.from) and is_clear(seconds, warning, slide.to) {
     is_clear(seconds, warning, end)
   }
@@ -185,11 +196,17 @@ proof fn slide_is_followed(
         or (slide.to >= warning.window and not rules_out(warning, now.water, now.observed)))
   }
 
+  require now.has_gap
+    == (was.has_gap
+      or gained.is_lost_hail
+      or (slide.to >= warning.window and 10 * now.observed < 9 * warning.window))
+
   claim now.has_followed(seconds, warning, slide.to)
 
   changes_steadily(seconds, warning, slide, gained, lost, slide.to)
   prove every end in Int(slide.from)..=slide.to {
     water_by(seconds, warning, end) <= max(was.water, now.water)
+      and observed_by(seconds, warning, end) >= min(was.observed, now.observed)
       and if is_clear(seconds, warning, slide.from) and is_clear(seconds, warning, slide.to) {
         is_clear(seconds, warning, end)
       }
@@ -204,12 +221,29 @@ proof fn slide_is_followed(
   prove seconds[slide.from] == gained
 }
 
+proof fn no_gap_is_watched(seconds: [Sample], warning: Warning) {
+  claim has_no_gap(seconds, warning, seconds.size) == history.was_watched(seconds, warning.window)
+
+  prove every start in 0..seconds.size - warning.window + 1 {
+    seconds[start..start + warning.window].count(second => not second.is_observed)
+      == warning.window - observed_by(seconds, warning, start + warning.window)
+  }
+
+  prove every end in Int(warning.window)..=seconds.size {
+    seconds[end - warning.window..end].count(second => not second.is_observed)
+      == warning.window - observed_by(seconds, warning, end)
+  }
+}
+
 proof fn finds_the_peak(seconds: [Sample], warning: Warning, watch: Watch) {
   require warning.window <= seconds.size, watch.has_followed(seconds, warning, seconds.size)
   claim history.is_greatest_depth(seconds, warning.window, (watch.most + hundredth / 2) / hundredth)
   claim history.is_over(seconds, warning) == (watch.reached is not none)
   claim if watch.reached is some(at) { history.is_first_reached(seconds, warning, at) }
   claim history.is_under(seconds, warning) == (watch.reached is none and not watch.is_in_doubt)
+  claim history.was_watched(seconds, warning.window) == not watch.has_gap
+
+  no_gap_is_watched(seconds, warning)
 
   // The window only gains water until it has its full length, so a whole one has the most.
   prove every end in 0..=Int(warning.window) {
