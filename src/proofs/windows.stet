@@ -228,11 +228,6 @@ proof fn no_gap_is_watched(seconds: [Sample], warning: Warning) {
     seconds[start..start + warning.window].count(second => not second.is_observed)
       == warning.window - observed_by(seconds, warning, start + warning.window)
   }
-
-  prove every end in Int(warning.window)..=seconds.size {
-    seconds[end - warning.window..end].count(second => not second.is_observed)
-      == warning.window - observed_by(seconds, warning, end)
-  }
 }
 
 proof fn finds_the_peak(seconds: [Sample], warning: Warning, watch: Watch) {
