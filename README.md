@@ -150,13 +150,27 @@ to 10000, with two decimals at most.
 | `under` | It had no hail set aside, and in every window it was observed for 90% of the time, and is still below `--mm` when scaled up for the rest |
 | `unknown` | It's neither. So is all ground that's out of range |
 
-A district is `over` if any of its ground is, however little, and `under` if all of it is. So one
-with an `unknown_km2` of 0.0 can still be `unknown`. `least_observed_percent` has no say.
+Without `--least-km2`, a district is `over` if any of its ground is, however little, and `under` if
+all of it is. So one with an `unknown_km2` of 0.0 can still be `unknown`. `least_observed_percent`
+has no say.
 
 `peak_mm` is the greatest depth in any cell that the district has ground in, and the latitude and
 longitude are of that cell's middle. A tie goes to the cell that `cells` lists first, and all three
 are blank if the peak is 0.00. `reached_at` is the first second by which one of those cells had
 `--mm` within the last `--minutes`, counting no rain from before `--from`.
+
+**`--least-km2 N` keeps a speck from flagging its district.** N is from 0.1 to 100000, with one
+decimal at most. A district's over ground is a **speck** if its `over_km2` is below N, and is also
+less than half of its `km2`, so a small ward that was mostly hit is still flagged. Both figures are
+used as they're printed, and exactly N, or exactly half, is no speck. All the over ground is added
+together, whether or not it touches, and whenever it went over.
+
+A district with a speck gets the verdict that it would have if that ground were under, and a blank
+`reached_at`. But it's `unknown` if the speck itself had hail set aside, or went unobserved for over
+a tenth of any window, since no district with such ground is called `under`. Nothing else changes,
+so the speck still shows in `over_km2` and the peak. With `--least-km2 150`, the example has:
+
+    South Valley,1229.7,unknown,110.3,704.3,415.1,90.76,18.651,73.303,
 
 ## What's proved, and what isn't
 The proofs are of the code that runs, for every input. They cover runs that succeed, and suppose
@@ -207,10 +221,16 @@ bound.
 - Each rate is the one that `cells` finds, times the gauges' correction. It's then rounded by at
   most 0.000000002 mm an hour, and the sums after that are exact. Above a kilometer an hour, that
   rounding is only tested.
-- A district is over exactly when the rain in some window reaches `--mm` in one of its cells. It's
-  never under if one of them missed over a tenth of any window or had hail set aside, or if it was
-  found to leave the range. Its peak and its time are the greatest and the first of its cells'.
-  Finding its cells, and whether it leaves the range, is only tested.
+- A district is over exactly when the rain in some window reaches `--mm` in one of its cells, and
+  its own `over_km2` and `km2` don't make that a speck. Speck or not, it's never under if one of its
+  cells missed over a tenth of any window or had hail set aside, or if it was found to leave the
+  range. Its peak is the greatest of its cells', and if it's over, its time is the first of theirs.
+  Finding its cells, its areas and whether it leaves the range is only tested.
+- A district with a speck is under exactly when its other cells all are, it wasn't found to leave
+  the range, and the speck's own cells had no hail set aside and missed at most a tenth of each
+  window.
+- `--least-km2` changes nothing in a district's figures but its verdict and its time, and those only
+  if it was over by a speck. The N that's used is the one that was asked for.
 
 Checked on every run of `classes`: the rays' counts total the sweep. `totals`, `peaks` and
 `gauges` check that too, though there it's also proved.
@@ -218,7 +238,7 @@ Checked on every run of `classes`: the rays' counts total the sweep. `totals`, `
 Only tested:
 - The map geometry: which cell is above a gauge, a district's area and its pieces, the cells that
   its border runs through, and where a cell's middle is.
-- Adding up the three areas in `peaks`.
+- Adding up the three areas in `peaks`, and rounding them and `km2` as they're printed.
 - That the quick readers take in the whole file, cut it in the right places, find the geometry's own
   "coordinates", round a number as the JSON library does, and take ordinary files without giving up.
 - Reading the command line, the site and the gauges, opening the sweeps, and that valid input is

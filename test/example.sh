@@ -22,3 +22,11 @@ cat "$top/example/districts.geojson" | "$PROGRAM" totals --site "$top/example/si
 
 sed -n '/^district,km2,verdict/,/^Border/p' "$top/README.md" | diff - out
 diff err peaks_err
+
+"$PROGRAM" peaks --site "$top/example/site.json" --districts "$top/example/districts.geojson" \
+  --gauges "$top/example/gauges.csv" --from 2027-07-01T06:00:00Z --to 2027-07-01T07:00:00Z \
+  --mm 50 --minutes 30 --least-km2 150 sweeps/* > speck_out 2> peaks_err
+
+sed -n 's/^    South Valley,/South Valley,/p' "$top/README.md" > expected
+grep -vxFf out speck_out | diff expected -
+diff err peaks_err
