@@ -176,6 +176,12 @@ so the speck still shows in `over_km2` and the peak. With `--least-km2 150`, the
 The proofs are of the code that runs, for every input. They cover runs that succeed, and suppose
 that no sweep file changes while it's being read. That a run is refused if one does is only tested.
 
+**The map geometry is only tested.** That's which cell is above a gauge, which cells a district has
+ground in, its area in each and in all, whether it leaves the range, and where a cell's middle is.
+The rules below take those as they were measured, and measuring can miss narrow ground that points
+at the radar. Such ground is then left out of `km2`, the total, the shares and `over_km2`. So a
+district can look fully observed when it wasn't, or heavy rain can pass for a speck.
+
 **Cells.** Proved:
 - Every echo gets the class that the table above gives it, from its own bytes in the file. A cell
   that's even partly behind a blocked sector is unseen, whatever its echo, and no other is blocked.
@@ -183,37 +189,38 @@ that no sweep file changes while it's being read. That a run is refused if one d
 - Rain, and hail with a formula, add to a cell's depth just the rate that `cells` finds, times the
   sweep's time. No other cell adds anything.
 - A cell's time is observed for those and for dry air, set aside for clutter and for hail without a
-  formula, and otherwise unseen. The sums of time never wrap.
-- `classes` and `cells` take each ray once and in order. A ray's counts are right, and in `cells`,
-  clutter gets no rate, and nor does hail without a formula.
+  formula, and otherwise unseen. The sums of time never overflow.
+- `classes` and `cells` take each ray once and in order, and a ray's class counts are right.
+- In `cells`, clutter gets no rate, and nor does hail without a formula.
 
 **Time.** Proved: each second of the period goes to the latest sweep, if that's recent enough, and
 to no other. So no cell has more time than the period.
 
-**Rates.** A rate is worked out as a power of 2. Its exponent is proved to be that of the right
-formula to within 0.00002, for any coefficients. That takes the library's logarithm of `a` on trust.
-The power itself isn't proved, but a script tries every exponent that there can be. Together they
-put a rate within 0.002% of its formula's. Rounding in the sums over sweeps and cells has no proved
-bound.
+**Rates.** A rate is within 0.002% of the right formula's, for any coefficients. That's part proof
+and part test. A rate is worked out as a power of 2, whose exponent is proved to be within 0.00002,
+taking the library's logarithm of `a` on trust. The power itself isn't proved, but a script tries
+every exponent that there can be. Rounding in the sums over sweeps and cells has no proved bound.
 
 **Gauges.** Proved:
 - A gauge is compared exactly when it has a reading, and its cell was observed for 90% of the period
   and had no hail set aside in it. It's compared with that cell's depth, scaled up for the time that
   was missed. No other gauge has a say in the correction.
 - The wet gauges among those count once for each cell, with the median of their ratios.
-- There's no correction without wet gauges in enough different cells, and without one an amount is
-  left as it is. With enough, there's one exactly when two thirds agree and their median ratio is
-  within `most_factor`, either way. Its factor is that median.
+- There's no correction without wet gauges in enough different cells. With enough, there's one
+  exactly when two thirds agree and their median ratio is within `most_factor`, either way.
+- The correction's factor is that median. That `totals` multiplies `mm` by it, and leaves
+  `uncorrected_mm` alone, is only tested.
 
 **Districts.** Proved:
-- A district's sums take each of its pieces once, with the totals of the cell that the piece is in.
-- Its observed and set-aside shares are those sums over its whole area and period. It has a total
+- Each cell's rain and time count toward a district once, weighted by its area in that cell.
+- Its observed and set-aside shares are of its whole area and the whole period. It has a total
   exactly when its observed share, rounded to the nearest 0.01%, reaches `least_observed_percent`.
 - The total takes what wasn't observed to be like the rest, and the three shares add up to 100%, to
-  within rounding. Those two suppose a real size, and pieces that don't add up to more than it.
-- Whatever the quick readers take from a feature's coordinates has just the corners, rings and
-  polygons that the text spells there, in order. The proof stops at the last step of a number, where
-  its digits are divided by 100,000,000. Cutting the text into features loses and changes no byte.
+  within rounding. Both suppose that the district is at least a square millimeter, and that its
+  areas in the cells don't add up to more than its whole area.
+- The program has a quick reader of its own for ordinary GeoJSON. It loses and changes no byte in
+  cutting the text into features. The corners, rings and polygons that it takes from a feature's
+  coordinates are just those written there, in order. Rounding their numbers is only tested.
 
 **Peaks.** Proved:
 - Each cell has the verdict, the greatest depth and the time that trying every window would give it,
@@ -221,26 +228,24 @@ bound.
 - Each rate is the one that `cells` finds, times the gauges' correction. It's then rounded by at
   most 0.000000002 mm an hour, and the sums after that are exact. Above a kilometer an hour, that
   rounding is only tested.
-- A district is over exactly when the rain in some window reaches `--mm` in one of its cells, and
-  its own `over_km2` and `km2` don't make that a speck. Speck or not, it's never under if one of its
-  cells missed over a tenth of any window or had hail set aside, or if it was found to leave the
-  range. Its peak is the greatest of its cells', and if it's over, its time is the first of theirs.
-  Finding its cells, its areas and whether it leaves the range is only tested.
-- A district with a speck is under exactly when its other cells all are, it wasn't found to leave
-  the range, and the speck's own cells had no hail set aside and missed at most a tenth of each
-  window.
+- A district is over exactly when the rain in some window reaches `--mm` in one of its cells, unless
+  its `over_km2` and `km2` make that a speck.
+- A district is never under if it leaves the range, or if one of its cells had hail set aside or
+  missed over a tenth of any window. That holds for a speck's cells too. Otherwise, a district with
+  a speck is under exactly when all its other cells are.
+- A district's peak is the greatest of its cells', and if it's over, its time is the first of
+  theirs.
 - `--least-km2` changes nothing in a district's figures but its verdict and its time, and those only
   if it was over by a speck. The N that's used is the one that was asked for.
 
 Checked on every run of `classes`: the rays' counts total the sweep. `totals`, `peaks` and
 `gauges` check that too, though there it's also proved.
 
-Only tested:
-- The map geometry: which cell is above a gauge, a district's area and its pieces, the cells that
-  its border runs through, and where a cell's middle is.
-- Adding up the three areas in `peaks`, and rounding them and `km2` as they're printed.
-- That the quick readers take in the whole file, cut it in the right places, find the geometry's own
-  "coordinates", round a number as the JSON library does, and take ordinary files without giving up.
+Also only tested:
+- Adding up the three areas in `peaks`, and rounding them and `km2` as they're printed. Whether a
+  district has a speck rests on that.
+- That the quick reader takes in the whole file, cuts it in the right places, finds the geometry's
+  own "coordinates", and takes ordinary files without giving up.
 - Reading the command line, the site and the gauges, opening the sweeps, and that valid input is
   accepted.
 - That each command hands on all the gauges, districts and rays that it read.
