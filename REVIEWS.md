@@ -1,5 +1,98 @@
 # Reviews
 
+## 2027-01-09, second review, at 61b3b5a
+One new bug was found. Everything below was seen on the built program. The code hasn't changed since
+the first review, so that one's bug and questions, further down, are still open.
+
+### Bug: ground is up to a kilometer from where it really is, so it gets another place's rain
+GeoJSON's positions are on the WGS 84 ellipsoid, and README.md measures gates "along the ground".
+The program's answers are those for a sphere, which SPEC.md, README.md and NOTES.md never mention.
+The first review checked them against a sphere too. Here 123.10 mm falls in an hour from 220 to
+222 km out, and nowhere else. In an empty folder, with a copy of example/site.json:
+
+```python
+import json, struct
+row = lambda *parts: b"".join(struct.pack("<H", value + 32768) * count for value, count in parts)
+ray = row((-3200, 880), (5340, 8), (-3200, 112)) + row((200, 1000)) + row((990, 1000))
+open("storm.sweep", "wb").write(struct.pack("<4sHHIq", b"RSW1", 360, 1000, 25000, 0) + ray * 360)
+hill = {"from_deg": 45, "to_deg": 60, "beyond_km": 30}
+site = json.load(open("site.json")) | {"blocked": [hill], "sweep_holds_seconds": 3600}
+json.dump(site, open("s.json", "w"))
+def box(name, w, s, e, n):
+    geometry = {"type": "Polygon", "coordinates": [[[w, s], [e, s], [e, n], [w, n], [w, s]]]}
+    return {"properties": {"name": name}, "geometry": geometry}
+boxes = [box("Ward", 73.001, 20.997, 73.017, 21.003), box("Hamlet", 74.348, 20.265, 74.35, 20.267),
+         box("Degree", 72.5, 18.5, 73.5, 19.5)]
+json.dump({"features": boxes}, open("d.json", "w"))
+open("g.csv", "w").write("name,latitude,longitude,mm\nWard,21,73.009,123.1\n")
+```
+
+    A="--site s.json --from 1970-01-01T00:00:00Z --to 1970-01-01T01:00:00Z"
+    rainfall totals $A --districts d.json storm.sweep
+    rainfall peaks $A --districts d.json --mm 50 storm.sweep
+    rainfall gauges $A --gauges g.csv storm.sweep
+
+**The right answers** use Vincenty's distances and bearings, and the ellipsoid's exact area.
+- All of `Ward` is from 221.08 to 221.75 km out, under the storm. So it had 123.10 mm, and is `over`
+  by rule 11. Its gauge is `wet`, with a ratio of 1.
+- All of `Hamlet` is at bearings from 45.01 to 45.09, behind the hill. So it's unseen, and
+  `unknown`. SPEC.md and rules 2, 6 and 12 forbid calling it dry or `under`.
+- `Degree` is 11,654.8 km². NOTES.md says that an area is good to about 0.2%.
+
+**The program** exits with 0, gives no warning, and prints these rows among the rest:
+
+    Ward,1.1,0.00,0.00,100.00,0.00,0.00
+    Hamlet,0.0,0.00,0.00,100.00,0.00,0.00
+    Degree,11690.6,0.00,0.00,96.03,0.00,3.97
+
+    Ward,1.1,under,0.0,1.1,0.0,,,,
+    Hamlet,0.0,under,0.0,0.0,0.0,,,,
+
+    Ward,123.10,0.00,,too_little
+
+So a ward under a cloudburst, and a hamlet that the radar can't see, are both dry, fully observed
+and `under`. The area is 0.31% too large.
+
+- Due north, ground is put 0.44% too far out, which is four gates at 220 km. To the northeast its
+  bearing is 0.17 degrees out, which is 600 m at 200 km.
+- It matters for wards, gauges, and a district's edge. A large district's mean will hardly change.
+- A one-degree box round the radar is 0.45% too large at the equator, and 0.38% at 13 N. It's 0.14%
+  too large at 28.6 N, and 0.38% too small at 52 N.
+
+### More on the first review's bug
+A single polygon can be over 0.2% out too, though it took a made-up shape. One with 40 fingers that
+point at the radar, each 0.05 degrees wide and 50 km long, at whole degrees, gave 3066.9 km². On the
+sphere it's 3081.4, so that's 0.47% short.
+
+### For the owner to decide
+The documents allow each of these, but each could hurt a user. In the first two, the radar and five
+gauges are all exactly right, and the period is a day of hourly sweeps.
+1. **Should dry time that was missed at the gauges lower a peak?** 85.64 mm falls everywhere in an
+   hour. Eight hours later, insects are over the gauges for two hours. Scaling up for that time
+   gives a factor of 0.917. So with `--mm 80 --minutes 60`, a district that was observed all day is
+   `under`, at 78.50 mm. Without `--gauges` it's `over`.
+2. **Should wet time that was missed raise one?** It rains 15.53 mm an hour for three hours, and the
+   sweeps for two of them are missing. The gauges still count, and give a factor of 2.751. So with
+   `--mm 40 --minutes 60`, the district is `over`, at 42.71 mm. With every sweep it's `under`.
+   README.md says of `peak_mm` that "nothing is added for time that was missed".
+3. **Should gauges that caught nothing count against a correction?** The radar found 15.53 mm over
+   35 gauges, of which 30 read 0 and five read 40. Totals were multiplied by 2.576, with "5 of 5 wet
+   gauges in agreement". The summary doesn't mention the 30.
+4. **Should an option that's given twice be refused?** The last one is used, with no warning. So
+   `--gauges a.csv --gauges b.csv` leaves out all of a.csv, and `--mm 5 --mm 500` only looks for 500.
+
+### Tried, with nothing found
+- 6,000 single polygons like combs, with up to 100 teeth that run north. None was 0.1% from its area
+  on the sphere.
+- 400 sweeps on one, three and four cores, and with as few as 16 open files. The output was the same.
+- Times with offsets, a leap second, no zone, and the years 0 and 9999. A folder, a pipe and
+  redirected input as a sweep.
+- Site files with a repeated name, nulls, a misplaced formula, huge numbers and 3,600 sectors.
+- Gauge files with decimal commas, repeated or reordered columns, a second header, old Mac line
+  endings and "T" for a trace.
+- Grids of 65,535 rays or gates, and of 29 million cells, with 10,000 districts. None took 2 s.
+  640,000 districts with 300,000 gauges took 5 s.
+
 ## 2027-01-09, at 77bcc1d
 One bug was found. Everything below was seen on the built program.
 
