@@ -1242,3 +1242,47 @@ test "a corrected rate that's too large to count is refused" with scenarios {
       == refused("a corrected rate is over 10^19 mm an hour")
   })
 }
+
+// A day with no sweeps from 10 to 12 hours in. It rains on the east's five gauges then, and for the
+// next hour. The west has its one hour of rain later.
+test "an outage in the rain isn't taken for a bias" with scenarios {
+  with_halves([], () => {
+    write_plain_site(`, "sweep_holds_seconds": 36000`)
+    write_file("districts", district_file([district("West", 72.83, 18.97, 72.891_5, 19.03)]))
+    write_five_apart(23.53)
+    write_halves("a", 0, [calm; 5], [calm; 5])
+    write_halves("b", 12 * 3600, [steady_rain; 5], [calm; 5])
+    write_halves("c", 13 * 3600, [calm; 5], [calm; 5])
+    write_halves("d", 14 * 3600, [calm; 5], [steady_rain; 5])
+    write_halves("e", 15 * 3600, [calm; 5], [calm; 5])
+    day = "--site site --from 2027-07-01T06:00:00Z --to 2027-07-02T06:00:00Z"
+    rest = "{day} --districts districts --gauges gauges a b c d e"
+    (command, row) = each(
+      ("totals", "West,43.1,8.55,8.55,91.67,0.00,8.33"),
+      ("peaks --mm 20 --minutes 60", "West,43.1,unknown,0.0,0.0,43.1,7.84,19.000,72.857,"),
+    )
+
+    result = run_command("{command} {rest}")
+    expect result.stdout.lines()[1] == row
+    expect result.stderr.lines()[1] == "no correction: 0 wet gauges, of the 5 needed"
+  })
+}
+
+test "an outage may last a tenth as long as a wet gauge's rain, and no longer" with scenarios {
+  with_plain(() => {
+    // The outage is 360 seconds. The first cell has 3,600 of rain, and the second has one fewer.
+    write_plain_site(`, "sweep_holds_seconds": 3599`)
+    write_halves("a", 0, [steady_rain, calm, calm, calm], [calm; 4])
+    write_halves("b", 1, [steady_rain, steady_rain, calm, steady_rain], [calm; 4])
+    write_readings([(0, 10.0), (1, 10.0), (2, 10.0), (3, 0.0)])
+    period = "--from 2027-07-01T06:00:00Z --to 2027-07-01T07:06:00Z"
+    result = run_command("gauges --site site {period} --gauges gauges a b")
+    expect result.stdout.lines()[1..] == [
+      "gauge 0,10.00,8.63,1.159,wet",
+      "gauge 1,10.00,,,unobserved",
+      "gauge 2,10.00,0.00,,too_little",
+      "gauge 3,0.00,8.62,,too_little",
+    ]
+    expect result.stderr.lines()[1] == "no correction: 1 wet gauge, of the 5 needed"
+  })
+}
