@@ -139,6 +139,20 @@ fn check(site: Site, schedule: Schedule, readings: [Gauge], footprints: [Footpri
     }
   }
 
+  // Nor has a gauge any say if outages lasted over a tenth as long as its rain.
+  claim every model: Model {
+    if succeeds and schedule.fits(site, model) {
+      every index, gauge in readings {
+        if gauge.cell(site.radar, schedule.grid) is some(cell)
+            and result.comparisons[index] is :paired(pair)
+            and pair.is_wet(site.bias) {
+          10 * (schedule.period.length - model.shares.sum())
+            <= model.seconds_of_rain(cell.ray, cell.gate, model.shares.size)
+        }
+      }
+    }
+  }
+
   // There's no correction unless gauges caught rain in enough different cells, while the radar was
   // watching.
   claim if succeeds and result.bias.verdict is :steady(_) {

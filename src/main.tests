@@ -1286,3 +1286,48 @@ test "an outage may last a tenth as long as a wet gauge's rain, and no longer" w
     expect result.stderr.lines()[1] == "no correction: 1 wet gauge, of the 5 needed"
   })
 }
+
+// The radar has no bias, and the gauge catches all of the rain, whether or not a sweep saw it.
+test "rain that an outage hid moves no total by over a tenth, if it was like the rest" (
+  seed: u32,
+  has_formula: Bool,
+) with scenarios {
+  var rng = random.new(seed)
+  (rain_chance, outage_chance) = (1 + rng.below(10), rng.below(3))
+  wet = if has_formula { hailstones } else { steady_rain }
+  mm_an_hour = if has_formula { 60.84 } else { 7.842 }
+  with_plain(() => {
+    write_plain_site(`, "sweep_holds_seconds": 120, "bias": {"least_wet_gauges": 1}`)
+    if has_formula {
+      site = scenarios.read_file("site") else panic("it was just written")
+      write_file("site", site.replace(`"round`, `"hail": {"a": 0.01, "b": 0.714}, "round`))
+    }
+
+    // The hour is in 30 turns of two minutes. The sweep "rain" is from before it.
+    write_file("rain", sweep_file(start - 120, rings, (_, _) => wet))
+    var files = "--gauges gauges rain", seen = 0, hidden = 0, missed = 0
+    for turn in 0..30 {
+      is_raining = rng.below(10) < rain_chance
+      if rng.below(30) < outage_chance {
+        missed += 1
+        hidden += Int(is_raining)
+        continue
+      }
+
+      seen += Int(is_raining)
+      echo = if is_raining { wet } else { calm }
+      write_file("s{turn}", sweep_file(start + 120 * turn, rings, (_, _) => echo))
+      files.add(" s{turn}")
+    }
+
+    write_readings([(0, mm_an_hour * F64(seen + hidden) / 30.0)])
+    summary = plain_totals(files).1
+    is_wet = mm_an_hour * F64(seen) >= 30.0
+    if summary.strip_prefix("correction factor ") is some(rest) {
+      expect rest.cut(':').0.to_float() is some(factor) and 0.9 <= factor <= 1.1
+      expect 10 * missed <= seen
+    } else {
+      expect not is_wet or 10 * missed > seen
+    }
+  })
+}

@@ -72,6 +72,14 @@ pub spec fn Model.sets_hail_aside(self, ray: Int, gate: Int, end: Int) -> Bool {
   }
 }
 
+// How long a cell had rain, or hail with a formula, in the sweeps before `end`.
+pub spec fn Model.seconds_of_rain(self, ray: Int, gate: Int, end: Int) -> Int {
+  if end <= 0 { return 0 }
+  class = @class(end - 1, ray, gate)
+  is_wet = class is :rain or (class is :hail and @converter.has_hail_formula)
+  @seconds_of_rain(ray, gate, end - 1) + if is_wet { @shares.get(end - 1) else 0 } else { 0 }
+}
+
 // How many cells of a sweep's first rays have this class.
 pub spec fn Model.count_in(self, index: Int, class: Class, rays: Int) -> Int {
   if rays <= 0 { return 0 }
