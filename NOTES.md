@@ -24,6 +24,7 @@
 13. A district whose over ground is more than a speck is always called over, and one with only a
     speck never is. Without `--least-km2`, nothing is a speck.
 14. `--least-km2` changes nothing but `verdict` and `reached_at`.
+15. A gauge has no say in the correction if outages lasted over a tenth as long as its rain.
 
 ## Other rules
 - Sweeps may be named in any order. Two with the same time are refused, and so are two in the

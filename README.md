@@ -134,6 +134,12 @@ With `least_wet_gauges` of them, the median of gauge over radar corrects every t
 two thirds of them are within a factor of `spread` of it. If that median is above `most_factor`, or
 below 1 over it, there's no correction at all. The summary gives the first of those three reasons.
 
+Nobody can know what fell in an **outage**, which is the period's time that no sweep covers. So a
+gauge that would be wet is `unobserved`, and has no say, if outages lasted over a tenth as long as
+its cell had rain, or hail with a formula. Exactly a tenth is allowed. That rule has its limits. A
+short outage can still hide a downpour, which raises the factor. And a cell's depth is scaled up for
+all the time that it missed, so if that time was dry, the factor can be a tenth too low.
+
 Wet gauges that share a cell count as one wet gauge, whose ratio is the median of theirs, though
 `gauges` lists each with its own. Close neighbors in different cells count separately, even if
 they're only a step apart.
@@ -203,8 +209,9 @@ every exponent that there can be. Rounding in the sums over sweeps and cells has
 
 **Gauges.** Proved:
 - A gauge is compared exactly when it has a reading, and its cell was observed for 90% of the period
-  and had no hail set aside in it. It's compared with that cell's depth, scaled up for the time that
-  was missed. No other gauge has a say in the correction.
+  and had no hail set aside in it, unless it would be wet and outages lasted over a tenth as long as
+  its cell's rain. It's compared with that cell's depth, scaled up for the time that was missed. No
+  other gauge has a say in the correction.
 - The wet gauges among those count once for each cell, with the median of their ratios.
 - There's no correction without wet gauges in enough different cells. With enough, there's one
   exactly when two thirds agree and their median ratio is within `most_factor`, either way.

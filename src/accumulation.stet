@@ -13,12 +13,22 @@ import ./sweep { Echo, GateCount, Rays }
 import ./timeline { Seconds }
 
 // One cell's totals. For the rest of the period it was unseen. `lost_hail` says whether any of what
-// was set aside was hail.
-pub data CellTotals { mm: F64, observed: Seconds, set_aside: Seconds, lost_hail: Bool = false }
+// was set aside was hail. `raining` is the observed time that had rain, or hail with a formula.
+pub data CellTotals {
+  mm: F64,
+  observed: Seconds,
+  set_aside: Seconds,
+  lost_hail: Bool = false,
+  raining: Seconds = 0,
+}
 
 // The radar observes a cell if it can say how hard it rained there, even if that's not at all.
 pub spec fn is_observed(class: Class, converter: Converter) -> Bool {
   class is :rain | :dry or (class is :hail and converter.has_hail_formula)
+}
+
+pub spec fn is_raining(class: Class, converter: Converter) -> Bool {
+  class is :rain or (class is :hail and converter.has_hail_formula)
 }
 
 pub spec fn is_set_aside(class: Class, converter: Converter) -> Bool {
@@ -55,6 +65,7 @@ type Gates = [u32; 64]
 data Batch { at: [u32; 64], open: Gates, blocks: Int where 0 <= it <= 64 }
 
 type Depths = [[F64; 32]; 64]
+type Times = [[Seconds; 32]; 64]
 
 // Most cells are observed most of the time, so it's the other time that's added up. `hail` has
 // the gates where any hail was set aside.
@@ -70,6 +81,7 @@ pub type BandTotals {
   batches: List<Batch>,
   mm: List<Depths>,
   missed: List<[Missed; 64]>,
+  raining: List<Times>,
   pub readonly elapsed: Seconds = 0,
   pub readonly counts: Counts = Counts {},
 }
@@ -77,6 +89,7 @@ pub type BandTotals {
   claim is_layout(@batches, @gates, @open_gates)
   claim @mm.size == @batches.size and @missed.size == @batches.size
   claim every index, batch in @batches { batch.bounds(@missed[index], @elapsed) }
+  claim @raining.size == @batches.size and every times in @raining { are_within(times, @elapsed) }
 
 fn batches_of(gates: GateCount, open_gates: [Size]) -> List<Batch> {
   claim is_layout(result, gates, open_gates)
@@ -134,6 +147,7 @@ pub fn BandTotals.new(gates: GateCount, take open_gates: List<Size>) -> BandTota
       batches.size,
       [Missed { set_aside: [0; 32], unmeasured: [0; 32], hail: 0 }; 64],
     ),
+    raining: List.filled(batches.size, [[0; 32]; 64]),
     batches,
   }
 }
@@ -161,6 +175,7 @@ pub inline fn BandTotals.cell(self, ray: Size, gate: Size) -> CellTotals {
     observed: open_seconds - missed.set_aside[lane] - missed.unmeasured[lane],
     set_aside: missed.set_aside[lane],
     lost_hail: has(missed.hail, lane),
+    raining: @raining[batch][block][lane],
   }
 }
 
@@ -207,6 +222,7 @@ pub fn BandTotals.add(edit self, converter: Converter, rays: Rays, seconds: Seco
         and now.set_aside
           == was.set_aside + (if is_set_aside(class, converter) { seconds } else { 0 })
         and now.lost_hail == (was.lost_hail or is_lost_hail(class, converter))
+        and now.raining == was.raining + (if is_raining(class, converter) { seconds } else { 0 })
     }
   } by {
     echo_in_place(@batches, rays, @open_gates, ray, gate)
@@ -248,14 +264,34 @@ pub fn BandTotals.add(edit self, converter: Converter, rays: Rays, seconds: Seco
       )
     }
 
+    invariant every done in 0..index { are_within(@raining[done], @elapsed + seconds) }
+    invariant every done in 0..index, block in 0..64 {
+      @batches[done].has_timed(
+        converter,
+        rays,
+        block,
+        seconds,
+        (old @raining)[done][block],
+        @raining[done][block],
+      )
+    }
+
     // The counts so far are those of the blocks before this batch.
     invariant every class: Class {
       @counts.of(class)
         == (old @counts).of(class) + count_in_blocks(@batches, rays, class, 64 * index)
     }
 
-    counts =
-      add_batch(converter, rays, batch, seconds, edit found, edit @mm[index], edit @missed[index])
+    counts = add_batch(
+      converter,
+      rays,
+      batch,
+      seconds,
+      edit found,
+      edit @mm[index],
+      edit @missed[index],
+      edit @raining[index],
+    )
     prove every class: Class {
       count_in_blocks(@batches, rays, class, 64 * index + 64)
         == count_in_blocks(@batches, rays, class, 64 * index) + counts.of(class)
@@ -279,8 +315,10 @@ inline fn add_batch(
   edit found: Found,
   edit mm: Depths,
   edit missed: [Missed; 64],
+  edit raining: Times,
 ) -> Counts {
   proved require batch.is_padded(), batch.bounds(missed, u32.max_value() - seconds)
+  proved require are_within(raining, u32.max_value() - seconds)
   claim every class: Class { result.of(class) == batch.count(rays, class, 64) }
   claim every block in 0..64 {
     batch.has_missed(converter, rays, block, seconds, (old missed)[block], missed[block])
@@ -288,6 +326,10 @@ inline fn add_batch(
 
   claim every block in 0..64 {
     batch.has_added(converter, rays, block, seconds, (old mm)[block], mm[block])
+  }
+
+  claim every block in 0..64 {
+    batch.has_timed(converter, rays, block, seconds, (old raining)[block], raining[block])
   }
 
   hours = F64(seconds) / 3600.0
@@ -310,6 +352,7 @@ inline fn add_batch(
   }
 
   counts.add(add_rain(converter, rays, batch, found, hours, edit mm))
+  time_rain(converter, rays, batch, mixed, found, seconds, edit raining)
   counts
 }
 
@@ -584,6 +627,46 @@ simd fn add_rain(
   proof masks_count(batch, rays, :rain, found.rain, 64)
   proof masks_count(batch, rays, :dry, found.dry, 64)
   Counts { rain: count(found.rain), dry: count(found.dry) }
+}
+
+// Adds the time of the gates that have rain, or hail with a formula.
+simd fn time_rain(
+  converter: Converter,
+  rays: Rays,
+  batch: Batch,
+  scored: u64,
+  found: Found,
+  seconds: Seconds,
+  edit raining: Times,
+) {
+  proved require are_within(raining, u32.max_value() - seconds)
+  proved require every block in 0..64 { batch.marks(rays, block, :rain, found.rain[block]) }
+  proved require every block in 0..64 {
+    if has_bit(scored, block) {
+      batch.marks(rays, block, :hail, found.hail[block])
+    } else {
+      batch.is_plain(rays, block)
+    }
+  }
+
+  claim every block in 0..64 {
+    batch.has_timed(converter, rays, block, seconds, (old raining)[block], raining[block])
+  }
+
+  icy = if converter.has_hail_formula { scored } else { 0 }
+  wet = icy | bitmask_x64(block => found.rain[block] != 0)
+  each_block(wet, block => {
+    invariant every other in 0..64 {
+      if has_bit(wet, other) and other < block {
+        batch.has_timed(converter, rays, other, seconds, (old raining)[other], raining[other])
+      } else {
+        raining[other] == (old raining)[other]
+      }
+    }
+
+    hail = if (icy >> block) & 1 != 0 { found.hail[block] } else { 0 }
+    add_seconds(edit raining[block], found.rain[block] | hail, seconds)
+  })
 }
 
 inline fn count(gates: Gates) -> Size {

@@ -74,6 +74,7 @@ fn add_plainly(
     cell.mm = F64(found[gate]).mul_add(F64(seconds) / 3600.0, cell.mm)
     if converter.observes(row[gate]) {
       cell.observed += seconds
+      if row[gate] is not :dry { cell.raining += seconds }
     } else if row[gate] is not :unseen {
       cell.set_aside += seconds
       if row[gate] is :hail { cell.lost_hail = true }

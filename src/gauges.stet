@@ -5,7 +5,7 @@ import ./accumulation { CellTotals }
 import ./bias { Pair }
 import ./geo { Cell, Place }
 import ./sweep { Grid }
-import ./timeline { Period }
+import ./timeline { Period, Seconds }
 
 // No period's rain is a kilometer deep. A negative code for "missing" is refused too.
 type Reading = F64 where 0.0 <= it <= 1_000_000.0
@@ -35,13 +35,26 @@ pub fn Gauge.cell(self, radar: Place, grid: Grid) -> Cell? {
 }
 
 // `above` has the totals of the gauge's cell. They're only fair to compare if the radar missed no
-// more than a tenth of the period, and left out no hail, which the gauge will have caught.
-pub fn Gauge.compare(self, cell: Cell?, above: CellTotals?, period: Period) -> Comparison {
+// more than a tenth of the period, and left out no hail, which the gauge will have caught. A wet
+// gauge may have caught rain in the `outage` too, so that has to be short beside the rain itself.
+pub fn Gauge.compare(
+  self,
+  cell: Cell?,
+  above: CellTotals?,
+  period: Period,
+  outage: Seconds,
+  settings: bias.Settings,
+) -> Comparison {
   claim match (@mm, cell, above) {
     (none, _, _) => result is :no_reading
     (some(_), none, _) | (some(_), _, none) => result is :out_of_range
     (some(_), _, some(found)) if 100 * found.observed < 90 * period.length => result is :unobserved
     (some(_), _, some(found)) if found.lost_hail => result is :under_hail
+    (some(mm), _, some(found))
+      if 10 * outage > found.raining
+        and mm >= settings.wet_mm
+        and found.mm * F64(period.length) / F64(found.observed) >= settings.wet_mm =>
+          result is :unobserved
     (some(mm), some(own), some(found)) => result is :paired(pair)
       and pair.cell == own
       and identical(pair.gauge_mm, mm)
@@ -61,7 +74,9 @@ pub fn Gauge.compare(self, cell: Cell?, above: CellTotals?, period: Period) -> C
   if 10 * Int(found.observed) < 9 * Int(period.length) { return :unobserved }
   if found.lost_hail { return :under_hail }
   radar_mm = found.mm * F64(period.length) / F64(found.observed)
-  :paired(Pair { cell: own, gauge_mm, radar_mm })
+  pair = Pair { cell: own, gauge_mm, radar_mm }
+  if pair.is_wet(settings) and 10 * Int(outage) > found.raining { return :unobserved }
+  :paired(pair)
 }
 
 pub fn pairs_of(comparisons: [Comparison]) -> List<Pair> {

@@ -22,18 +22,31 @@ test "nor can it with its name typed another way" {
 }
 
 // One cell out to 30 km, with rain at 8 mm an hour for some of an hour, and the rest set aside.
-fn compared(latitude: F64, mm: Reading?, rain_seconds: u32, lost_hail: Bool = false) -> Comparison {
+fn compared(
+  latitude: F64,
+  mm: Reading?,
+  rain_seconds: u32,
+  lost_hail: Bool = false,
+  outage: Seconds = 0,
+) -> Comparison {
   found = CellTotals {
     mm: 8.0 * F64(rain_seconds) / 3600.0,
     observed: rain_seconds,
     set_aside: 3600 - rain_seconds,
     lost_hail,
+    raining: rain_seconds,
   }
 
   grid = Grid { rays: 1, gates: 1, gate_cm: 3_000_000 }
   gauge = Gauge { name: "a", latitude, longitude: 0.0, mm }
   cell = gauge.cell(Place { latitude: 0.0, longitude: 0.0 }, grid)
-  gauge.compare(cell, cell.map(_ => found), Period { from: 0, length: 3600 })
+  gauge.compare(
+    cell,
+    cell.map(_ => found),
+    Period { from: 0, length: 3600 },
+    outage,
+    bias.Settings {},
+  )
 }
 
 test "a gauge is paired only if it has a reading, and the radar watched it" {
@@ -49,4 +62,11 @@ test "a gauge is under hail only if nothing else rules it out" {
   expect compared(0.1, 9.0, 3239, lost_hail: true) == :unobserved
   expect compared(0.3, 9.0, 3599, lost_hail: true) == :out_of_range
   expect compared(0.1, none, 3599, lost_hail: true) == :no_reading
+}
+
+test "an outage rules out only a gauge that would be wet" {
+  expect compared(0.1, 9.0, 3270, outage: 327) is :paired(_)
+  expect compared(0.1, each(1.0, 9.0), 3270, outage: 328) == :unobserved
+  expect compared(0.1, 0.9, 3270, outage: 328) is :paired(_)
+  expect compared(0.1, 9.0, 3270, lost_hail: true, outage: 328) == :under_hail
 }

@@ -121,6 +121,8 @@ fn check(site: Site, schedule: Schedule, readings: [Gauge], footprints: [Footpri
             gauge.cell(site.radar, schedule.grid),
             result.survey.cells[index],
             schedule.period,
+            schedule.outage(),
+            site.bias,
           ),
         )
       })
@@ -170,8 +172,9 @@ fn check(site: Site, schedule: Schedule, readings: [Gauge], footprints: [Footpri
 
   cells = readings.map(gauge => gauge.cell(site.radar, schedule.grid))
   found = survey.add_up(site, schedule, cells, footprints)
+  outage = schedule.outage()
   comparisons = List.filled_by(readings.size, index => {
-    readings[index].compare(cells[index], found.cells[index], schedule.period)
+    readings[index].compare(cells[index], found.cells[index], schedule.period, outage, site.bias)
   })
 
   pairs = gauges.pairs_of(comparisons)

@@ -1,6 +1,6 @@
 // What `totals` and `gauges` should find, one cell and one sweep at a time, given the bytes of the
 // sweep files. Only claims use this.
-import ./accumulation { CellTotals, is_lost_hail, is_observed, is_set_aside, mm_after }
+import ./accumulation { CellTotals, is_lost_hail, is_observed, is_raining, is_set_aside, mm_after }
 import ./blockage { Sector }
 import ./classes { Class }
 import ./districts { Sums }
@@ -18,13 +18,14 @@ pub data Model {
   sweeps: List<List<u8>>,
 }
 
-pub spec data Totals { mm: F64, observed: Int, set_aside: Int, lost_hail: Bool }
+pub spec data Totals { mm: F64, observed: Int, set_aside: Int, lost_hail: Bool, raining: Int }
 
 pub spec fn Totals.are(self, found: CellTotals) -> Bool {
   identical(found.mm, @mm)
     and found.observed == @observed
     and found.set_aside == @set_aside
     and found.lost_hail == @lost_hail
+    and found.raining == @raining
 }
 
 pub spec fn Model.open_gates(self, ray: Int) -> Int {
@@ -48,9 +49,10 @@ pub spec fn Model.totals(self, ray: Int, gate: Int, end: Int) -> Totals {
   claim result.observed >= 0 and result.set_aside >= 0
   claim result.observed + result.set_aside <= max(end, 0) * u32.max_value()
   claim result.lost_hail == @sets_hail_aside(ray, gate, end)
+  claim result.raining == @seconds_of_rain(ray, gate, end)
 
   if end <= 0 {
-    return Totals { mm: 0.0, observed: 0, set_aside: 0, lost_hail: false }
+    return Totals { mm: 0.0, observed: 0, set_aside: 0, lost_hail: false, raining: 0 }
   }
 
   was = @totals(ray, gate, end - 1)
@@ -62,6 +64,7 @@ pub spec fn Model.totals(self, ray: Int, gate: Int, end: Int) -> Totals {
     observed: was.observed + if is_observed(class, @converter) { seconds } else { 0 },
     set_aside: was.set_aside + if is_set_aside(class, @converter) { seconds } else { 0 },
     lost_hail: was.lost_hail or is_lost_hail(class, @converter),
+    raining: was.raining + if is_raining(class, @converter) { seconds } else { 0 },
   }
 }
 

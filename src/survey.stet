@@ -127,6 +127,13 @@ pub fn Schedule.new(site: Site, take files: List<SweepFile>, period: Period) -> 
   Schedule { period, longest: site.sweep_holds_seconds, grid, files: in_order, shares }
 }
 
+// The period's time that no sweep covers.
+pub fn Schedule.outage(self) -> Seconds {
+  claim result == @period.length - @shares.sum()
+
+  @period.length - u32(@shares.sum())
+}
+
 // The model is of this site and schedule, and has what every read of the files has found so far.
 pub spec fn Schedule.fits(self, site: Site, model: Model) -> Bool {
   model.blocked == site.blocked

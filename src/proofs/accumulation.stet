@@ -95,6 +95,26 @@ spec fn Batch.has_missed(
   }
 }
 
+// The block's time of rain has grown by a sweep's.
+spec fn Batch.has_timed(
+  self,
+  converter: Converter,
+  rays: Rays,
+  block: Lane64,
+  seconds: Seconds,
+  was: [Seconds; 32],
+  now: [Seconds; 32],
+) -> Bool {
+  every lane in 0..32 {
+    class = @class(rays, block, lane) else :unseen
+    now[lane] == was[lane] + if is_raining(class, converter) { seconds } else { 0 }
+  }
+}
+
+spec fn are_within(times: Times, elapsed: Int) -> Bool {
+  every block in 0..64, lane in 0..32 { times[block][lane] <= elapsed }
+}
+
 // The block's depths have grown by what a sweep has of one class.
 spec fn Batch.has_added_class(
   self,
