@@ -1331,3 +1331,44 @@ test "rain that an outage hid moves no total by over a tenth, if it was like the
     }
   })
 }
+
+// Eight rays of 24 gates, with a cloudburst in some of each ray's gates.
+fn write_ring_of_rain(from_gate: Int, to_gate: Int) {
+  write_file("a", sweep_file(start, Grid { rays: 8, gates: 24, gate_cm: 1_000_000 }, (_, gate) => {
+    if from_gate <= gate < to_gate { cloudburst } else { calm }
+  }))
+}
+
+fn block(from_deg: Int, to_deg: Int, beyond_km: Int) {
+  site = scenarios.read_file("site") else panic("it was just written")
+  sector = "\{\"from_deg\": {from_deg}, \"to_deg\": {to_deg}, \"beyond_km\": {beyond_km}}"
+  write_file("site", site.replace("[]", "[{sector}]"))
+}
+
+test "far ground has its own rain, and its own blocked beam" with scenarios {
+  with_plain(() => {
+    write_ring_of_rain(22, 23)
+    block(45, 90, 30)
+    write_file("districts", district_file([
+      district("Ward", 73.001, 21.07, 73.018, 21.075_5),
+      district("Hamlet", 74.349_5, 20.264, 74.352_5, 20.267),
+    ]))
+    expect peak_rows("07:00:00", "--mm 50 a") == [
+      "Ward,1.1,over,1.1,0.0,0.0,123.10,20.876,73.827,2027-07-01T06:24:23Z",
+      "Hamlet,0.1,unknown,0.0,0.0,0.1,,,,",
+    ]
+    write_file(
+      "gauges",
+      "name,latitude,longitude,mm\nWard,21.073,73.009,123.1\nHamlet,20.2655,74.351,20\n",
+    )
+    expect run_command("gauges {hour} --gauges gauges a").stdout.lines()[1..]
+      == ["Ward,123.10,123.10,1.000,wet", "Hamlet,20.00,,,unobserved"]
+  })
+}
+
+test "a box of one degree has its area on the ellipsoid" with scenarios {
+  with_plain(() => {
+    write_file("districts", district_file([district("Degree", 72.5, 18.5, 73.5, 19.5)]))
+    expect plain_totals("rain").0.starts_with("Degree,11654.8,")
+  })
+}
