@@ -1,9 +1,10 @@
-// Holds the map geometry to areas that are worked out from the longitudes and latitudes alone. The
-// plain version can't do that, since it shares the flat map and the slices.
+// Holds the map geometry to places and areas that are worked out from the WGS 84 ellipsoid alone.
+// The plain version can't do that, since it shares the flat map.
 import json
+import math
 import ./districts
 import ./footprint { Footprint, GateAreas }
-import ./geo { Place }
+import ./geo { Place, Polar }
 import ./sweep { Grid }
 
 // A longitude and a latitude. The longitude may run on past the date line.
@@ -22,20 +23,101 @@ fn measure(polygons: [List<List<Corner>>], radar: Corner) -> Footprint {
   Footprint(district.boundary.seen_from(place), GateAreas(grid))
 }
 
-// Adds up the ground between each edge and the equator.
-fn true_km2(ring: [Corner]) -> F64 {
-  var steradians = 0.0
-  for index, a in ring {
-    b = ring[(index + 1) % ring.size]
-    (middle, half) = (((a.1 + b.1) / 2.0).to_radians(), ((b.1 - a.1) / 2.0).to_radians())
-    mean_sine = middle.sin() * if half == 0.0 { 1.0 } else { half.sin() / half }
-    steradians += (b.0 - a.0).to_radians() * mean_sine
-  }
+const equator_km = 6378.137
+const pole_km = 6356.752_314_245
 
-  steradians.abs() * 6371.008_8 * 6371.008_8
+// From the earth's middle, toward 0 E, 90 E and the north pole.
+data Vector { x: F64, y: F64, z: F64 }
+
+fn Vector.plus(self, times: F64, other: Vector) -> Vector {
+  Vector { x: @x + times * other.x, y: @y + times * other.y, z: @z + times * other.z }
 }
 
-fn expect_close(km2: F64, wanted: F64) { expect (km2 - wanted).abs() <= 0.005 * wanted }
+fn Vector.dot(self, other: Vector) -> F64 { @x * other.x + @y * other.y + @z * other.z }
+
+const zero = Vector { x: 0.0, y: 0.0, z: 0.0 }
+
+fn position_of(place: Place) -> Vector {
+  (north, east) = (place.latitude.to_radians(), place.longitude.to_radians())
+  (out, up) = (equator_km * north.cos(), pole_km * north.sin())
+  (from_axis, z) = (equator_km * out / out.hypot(up), pole_km * up / out.hypot(up))
+  Vector { x: from_axis * east.cos(), y: from_axis * east.sin(), z }
+}
+
+// How a path has to turn to stay on the ground, if it never turns left or right.
+fn turn_at(at: Vector, heading: Vector) -> Vector {
+  (wide, tall) = (equator_km * equator_km, pole_km * pole_km)
+  up = Vector { x: at.x / wide, y: at.y / wide, z: at.z / tall }
+  bend = (heading.x * heading.x + heading.y * heading.y) / wide + heading.z * heading.z / tall
+  zero.plus(-bend / up.dot(up), up)
+}
+
+// Walks straight ahead from the radar, in small steps of Runge and Kutta's.
+fn walk(radar: Place, polar: Polar) -> Vector {
+  (north, east) = (radar.latitude.to_radians(), radar.longitude.to_radians())
+  northward = Vector { x: -north.sin() * east.cos(), y: -north.sin() * east.sin(), z: north.cos() }
+  eastward = Vector { x: -east.sin(), y: east.cos(), z: 0.0 }
+  var at = position_of(radar)
+  var heading = zero.plus(polar.bearing.cos(), northward).plus(polar.bearing.sin(), eastward)
+  step = polar.km / 400.0
+  for _ in 0..400 {
+    first = turn_at(at, heading)
+    second_heading = heading.plus(step / 2.0, first)
+    second = turn_at(at.plus(step / 2.0, heading), second_heading)
+    third_heading = heading.plus(step / 2.0, second)
+    third = turn_at(at.plus(step / 2.0, second_heading), third_heading)
+    fourth = turn_at(at.plus(step, third_heading), heading.plus(step, third))
+    at = at.plus(step, heading).plus(step * step / 6.0, first.plus(1.0, second).plus(1.0, third))
+    heading = heading.plus(step / 6.0, first.plus(2.0, second).plus(2.0, third).plus(1.0, fourth))
+  }
+
+  at
+}
+
+fn meters_between(a: Vector, b: Vector) -> F64 {
+  gap = a.plus(-1.0, b)
+  1000.0 * gap.dot(gap).sqrt()
+}
+
+test "a place is where a walk from the radar ends, at any latitude" (
+  drawn: Place,
+  turn: i16,
+  share: u16,
+) {
+  radar = Place { ..drawn, latitude: each(drawn.latitude, F64(turn % 91), 90.0, -89.0, 0.0) }
+  (km, meters) = each((500.0, 0.01), (15_000.0, 10.0))
+  polar = Polar { bearing: math.pi * F64(turn) / 32_768.0, km: km * (1.0 - F64(share) / 65_535.0) }
+  place = polar.place(radar)
+  expect meters_between(walk(radar, polar), position_of(place)) <= meters
+  expect meters_between(walk(radar, place.seen_from(radar)), position_of(place)) <= meters
+}
+
+// The ground from the equator to a latitude, for each radian of longitude.
+fn km2_up_to(latitude: F64) -> F64 {
+  (sine, eccentricity) =
+    (latitude.to_radians().sin(), (1.0 - (pole_km / equator_km).powi(2)).sqrt())
+  lean = eccentricity * sine
+  pole_km * pole_km / 2.0 * (sine / (1.0 - lean * lean) + lean.atanh() / eccentricity)
+}
+
+// Adds up the ground between each edge and the first corner's parallel, by Simpson's rule.
+fn true_km2(ring: [Corner]) -> F64 {
+  var km2 = 0.0
+  for index, a in ring {
+    b = ring[(index + 1) % ring.size]
+    for step in 0..=16 {
+      weight = if step % 16 == 0 { 1.0 } else if step % 2 == 1 { 4.0 } else { 2.0 }
+      height = km2_up_to(a.1 + (b.1 - a.1) * F64(step) / 16.0) - km2_up_to(ring[0].1)
+      km2 += (b.0 - a.0).to_radians() * height * weight / 48.0
+    }
+  }
+
+  km2.abs()
+}
+
+expect true_km2([(72.5, 18.5), (73.5, 18.5), (73.5, 19.5), (72.5, 19.5)]).to_fixed(1) == "11654.8"
+
+fn expect_close(km2: F64, wanted: F64) { expect (km2 - wanted).abs() <= 0.002 * wanted }
 
 // Four corners round a middle, up to `degrees` from it.
 fn diamond(middle: Corner, degrees: F64, turn: u8) -> List<Corner> {
