@@ -25,6 +25,8 @@
     speck never is. Without `--least-km2`, nothing is a speck.
 14. `--least-km2` changes nothing but `verdict` and `reached_at`.
 15. A gauge has no say in the correction if outages lasted over a tenth as long as its rain.
+16. Ground behind a blocked beam is never called dry or under, wherever it lies and however it's
+    drawn.
 
 ## Other rules
 - Sweeps may be named in any order. Two with the same time are refused, and so are two in the

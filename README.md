@@ -14,14 +14,14 @@ Build it with `stet build -o tmp/rainfall`. Then make an hour of sweeps, and add
 
 ```text
 district,km2,mm,uncorrected_mm,observed_percent,set_aside_percent,unseen_percent
-Coast,2805.7,0.00,0.00,100.00,0.00,0.00
-City,1052.2,0.46,0.37,27.43,72.57,0.00
-East Plain,1578.2,7.40,6.06,100.00,0.00,0.00
-South Valley,1229.7,35.08,28.75,81.56,18.44,0.00
-Behind the Hill,227.2,,,0.00,0.00,100.00
-Border,2455.0,0.04,0.03,49.53,0.00,50.47
+Coast,2797.2,0.00,0.00,100.00,0.00,0.00
+City,1048.9,0.46,0.38,27.42,72.58,0.00
+East Plain,1573.4,7.44,6.05,100.00,0.00,0.00
+South Valley,1225.9,35.41,28.80,81.50,18.50,0.00
+Behind the Hill,226.6,,,0.00,0.00,100.00
+Border,2447.5,0.04,0.03,49.34,0.00,50.66
 12 of 12 sweeps used, 864000 cells: 243087 rain, 7182 hail, 140162 clutter, 431569 dry, 42000 unseen
-correction factor 1.220: 5 of 6 wet gauges in agreement
+correction factor 1.229: 5 of 6 wet gauges in agreement
 ```
 
 The last two lines go to standard error. The city is under insects, the valley had hail, and half
@@ -40,12 +40,12 @@ minutes:
 
 ```text
 district,km2,verdict,over_km2,under_km2,unknown_km2,peak_mm,peak_latitude,peak_longitude,reached_at
-Coast,2805.7,under,0.0,2805.7,0.0,,,,
-City,1052.2,unknown,0.0,69.6,982.5,1.22,19.078,73.153,
-East Plain,1578.2,unknown,0.0,1578.0,0.2,14.46,18.848,73.283,
-South Valley,1229.7,over,110.3,704.3,415.1,90.76,18.651,73.303,2027-07-01T06:15:08Z
-Behind the Hill,227.2,unknown,0.0,0.0,227.2,,,,
-Border,2455.0,unknown,0.0,1216.0,1239.1,1.16,19.145,73.597,
+Coast,2797.2,under,0.0,2797.2,0.0,,,,
+City,1048.9,unknown,0.0,69.2,979.8,1.23,19.079,73.152,
+East Plain,1573.4,unknown,0.0,1573.3,0.2,14.57,18.847,73.283,
+South Valley,1225.9,over,112.4,700.0,413.6,91.44,18.649,73.303,2027-07-01T06:14:59Z
+Behind the Hill,226.6,unknown,0.0,0.0,226.6,,,,
+Border,2447.5,unknown,0.0,1207.5,1240.0,1.16,19.147,73.600,
 ```
 
 **`peak_mm` is only what was measured, so more may have fallen.** Nothing is added for time that
@@ -87,6 +87,11 @@ cell of the grid, and about as much again for each cell of the district that it'
 
 **Gauges** are CSV with `name,latitude,longitude,mm`, where `mm` is the total from `--from` to
 `--to`, or blank.
+
+**Latitudes and longitudes** are in WGS 84, and distances, bearings and areas are those on its
+ellipsoid. Out to 500 km from the radar, at any latitude, a place is right to 10 m. That goes for
+borders, gauges and the peak's place, before it's rounded. A gauge or a corner is right to a
+centimeter there, and to 10 m out to 15,000 km. Beyond that, a gauge can be up to 150 km out.
 
 **A sweep** is a little-endian file. `write_sweep` in example/make_sweeps.py writes one.
 
@@ -176,7 +181,7 @@ A district with a speck gets the verdict that it would have if that ground were 
 a tenth of any window, since no district with such ground is called `under`. Nothing else changes,
 so the speck still shows in `over_km2` and the peak. With `--least-km2 150`, the example has:
 
-    South Valley,1229.7,unknown,110.3,704.3,415.1,90.76,18.651,73.303,
+    South Valley,1225.9,unknown,112.4,700.0,413.6,91.44,18.649,73.303,
 
 ## What's proved, and what isn't
 The proofs are of the code that runs, for every input. They cover runs that succeed, and suppose

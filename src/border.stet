@@ -109,7 +109,7 @@ fn Border.add(edit self, edge: Edge, grid: Grid) {
 pub fn Border.new(polygons: [Outline], grid: Grid) -> Border {
   var border = Border {}
   for outline in polygons {
-    if outline.is_on_far_side() {
+    if outline.is_on_far_side {
       border.leaves_range = true
       continue
     }

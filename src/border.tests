@@ -65,7 +65,7 @@ test "a border leaves the range if any corner is past its end" {
 }
 
 test "the far side of the earth is out of any range" {
-  outline = outline_of([box(15_000.0, 0.0, 15_001.0, 1.0)])
+  outline = Outline { ..outline_of([box(5000.0, 0.0, 5001.0, 1.0)]), is_on_far_side: true }
   expect Border([outline], Grid { ..quarters, gates: 2000 }) == Border { leaves_range: true }
 }
 

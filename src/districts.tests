@@ -46,7 +46,7 @@ test "a district has the same area wherever the radar is" {
   ring: List<Place> = [place(20.0, 0.0), place(21.0, 0.0), place(21.0, 1.0), place(20.0, 1.0)]
   radar = place(each(0.0, 19.0, 20.5), 0.5)
   km2 = Footprint(boundary_of([[ring]]).seen_from(radar), GateAreas(grid)).km2
-  expect (km2 - 12_364.0).abs() < 10.0  // A degree is 111.195 km.
+  expect (km2 - 12_308.5).abs() < 10.0  // It's about 111.32 km by 110.57.
 }
 
 // Four rays of one gate, which reaches 30 km.

@@ -53,10 +53,8 @@ data Tallies { gates: List<Tally>, nearest_km: Row, farthest_km: Row, km2: Row }
 
 // A district that's too thin to measure has no area, and no runs.
 pub fn Footprint.new(take polygons: List<Outline>, areas: GateAreas) -> Footprint {
-  far = polygons
-    .filter(outline => outline.is_on_far_side())
-    .map(outline => outline.seen_from_far_side())
-  polygons.retain(outline => not outline.is_on_far_side())
+  far = polygons.filter(outline => outline.is_on_far_side)
+  polygons.retain(outline => not outline.is_on_far_side)
   nothing = Footprint { km2: 0.0, slice_radians: 0.0, runs: [], listed_km2: [] }
   var footprint = measured(polygons, areas) else return nothing
 

@@ -1,5 +1,6 @@
-// Places on the earth, and where they lie from the radar.
+// Places on the WGS 84 ellipsoid, and where they lie from the radar.
 import math { pi, tau }
+import ./geodesic { Parallel, Sight, parallel_of, sight_of }
 import ./sweep { Grid }
 
 pub type Latitude = F64 where -90.0 <= it <= 90.0
@@ -10,15 +11,28 @@ pub data Place { latitude: Latitude, longitude: Longitude }
 // The bearing is in radians clockwise from north, from -pi to pi.
 pub data Polar { bearing: F64, km: F64 }
 
+// This is the mean radius. It's only for how much the flat map stretches ground that's far away.
 pub const earth_radius_km = 6371.008_8
 
 pub fn Place.seen_from(self, radar: Place) -> Polar {
-  (from, to) = (radar.latitude.to_radians(), @latitude.to_radians())
+  (from, to) = (parallel_of(radar.latitude), parallel_of(@latitude))
   across = (@longitude - radar.longitude).to_radians()
-  east = to.cos() * across.sin()
-  north = from.cos() * to.sin() - from.sin() * to.cos() * across.cos()
-  up = from.sin() * to.sin() + from.cos() * to.cos() * across.cos()
-  Polar { bearing: east.atan2(north), km: earth_radius_km * east.hypot(north).atan2(up) }
+  var lead = 0.0
+  for _ in 0..geodesic.rounds {
+    lead = sight_of(from, to, across + lead).arc(from, to).better_lead(lead, from, to)
+  }
+
+  sight = sight_of(from, to, across + lead)
+  Polar { bearing: sight.east.atan2(sight.north), km: sight.arc(from, to).km() }
+}
+
+// Takes a longitude that has run on past the date line back into range.
+fn wrapped(longitude: F64) -> F64 {
+  if longitude.abs() > 180.0 { longitude - 360.0.copysign(longitude) } else { longitude }
+}
+
+fn Place.opposite(self) -> Place {
+  Place { latitude: -@latitude, longitude: wrapped(@longitude + 180.0) }
 }
 
 // Closed lines, with all their corners in one pair of lists. `ring_ends` says where each line's
@@ -131,27 +145,28 @@ fn Polygon.with_short_edges(self) -> Polygon {
   cut
 }
 
-// A polygon on the flat map.
-pub data Outline { bearings: List<F64>, kms: List<F64>, ring_ends: List<Size> }
-
-// From the radar to the point that's opposite it.
-const half_way_round_km = pi * earth_radius_km
-
-pub fn Outline.is_on_far_side(self) -> Bool {
-  @kms.first() is some(km) and km > half_way_round_km / 2.0
+// A polygon on the flat map. The map stretches the point that's opposite the radar into its whole
+// rim, and would turn a polygon round that inside out. So one that's on the far side of the earth
+// is on a map with that point in the middle.
+pub data Outline {
+  bearings: List<F64>,
+  kms: List<F64>,
+  ring_ends: List<Size>,
+  is_on_far_side: Bool = false,
 }
 
-// The map stretches that point into its whole rim, and would turn a polygon round it inside out.
-// This gives the polygon's mirror image, on a map with that point in the middle.
-pub fn Outline.seen_from_far_side(self) -> Outline {
-  Outline { ..self, kms: @kms.map(km => max(half_way_round_km - km, 0.0)) }
+fn Polygon.is_on_far_side(self, radar: Place) -> Bool {
+  (some(longitude), some(latitude)) = (@longitudes.first(), @latitudes.first()) else return false
+  Place { latitude, longitude }.seen_from(radar).km > pi / 2.0 * earth_radius_km
 }
 
 pub fn Boundary.seen_from(take self, radar: Place) -> List<Outline> {
   var outlines = List<Outline>()
   for polygon in take @polygons() {
+    is_on_far_side = polygon.is_on_far_side(radar)
     short = if polygon.has_long_edge() { polygon.with_short_edges() } else { polygon }
-    outlines.push(short.projected(radar))
+    outline = short.projected(if is_on_far_side { radar.opposite() } else { radar })
+    outlines.push(Outline { ..outline, is_on_far_side })
   }
 
   outlines
@@ -180,28 +195,39 @@ const groups_at_once = 32
 simd fn project(radar: Place, edit xs: [F64], edit ys: [F64]) {
   require xs.size == ys.size, xs.size <= 8 * groups_at_once
 
-  (sin_from, cos_from) = (radar.latitude.to_radians().sin(), radar.latitude.to_radians().cos())
+  from = parallel_of(radar.latitude)
+  var sin = [[0.0; 8]; groups_at_once], cos = [[0.0; 8]; groups_at_once]
   var east = [[0.0; 8]; groups_at_once], north = [[0.0; 8]; groups_at_once]
-  var up = [[0.0; 8]; groups_at_once], level = [[0.0; 8]; groups_at_once]
+  var up = [[0.0; 8]; groups_at_once], lead = [[0.0; 8]; groups_at_once]
   for group in 0..xs.size / 8 {
     for k in 0..8 {
-      to = ys[8 * group + k].to_radians()
-      across = (xs[8 * group + k] - radar.longitude).to_radians()
-      east[group][k] = to.cos() * across.sin()
-      north[group][k] = cos_from * to.sin() - sin_from * to.cos() * across.cos()
-      up[group][k] = sin_from * to.sin() + cos_from * to.cos() * across.cos()
+      to = parallel_of(ys[8 * group + k])
+      (sin[group][k], cos[group][k]) = (to.sin, to.cos)
+    }
+  }
+
+  for _ in 0..=geodesic.rounds {
+    for group in 0..xs.size / 8 {
+      for k in 0..8 {
+        to = Parallel { sin: sin[group][k], cos: cos[group][k] }
+        across = (xs[8 * group + k] - radar.longitude).to_radians()
+        sight = sight_of(from, to, across + lead[group][k])
+        (east[group][k], north[group][k], up[group][k]) = (sight.east, sight.north, sight.up)
+      }
+    }
+
+    for group in 0..xs.size / 8 {
+      for k in 0..8 {
+        to = Parallel { sin: sin[group][k], cos: cos[group][k] }
+        arc = Sight { east: east[group][k], north: north[group][k], up: up[group][k] }.arc(from, to)
+        lead[group][k] = arc.better_lead(lead[group][k], from, to)
+        ys[8 * group + k] = arc.km()
+      }
     }
   }
 
   for group in 0..xs.size / 8 {
     for k in 0..8 { xs[8 * group + k] = east[group][k].atan2(north[group][k]) }
-    for k in 0..8 { level[group][k] = east[group][k].hypot(north[group][k]) }
-  }
-
-  for group in 0..xs.size / 8 {
-    for k in 0..8 {
-      ys[8 * group + k] = earth_radius_km * level[group][k].atan2(up[group][k])
-    }
   }
 }
 
@@ -229,19 +255,8 @@ pub fn Polar.cell(self, grid: Grid) -> Cell? {
 
 // Undoes `Place.seen_from`.
 pub fn Polar.place(self, radar: Place) -> Place {
-  (from, arc) = (radar.latitude.to_radians(), @km / earth_radius_km)
-  (east, north) = (arc.sin() * @bearing.sin(), arc.sin() * @bearing.cos())
-  to_pole = from.sin() * arc.cos() + from.cos() * north
-  to_equator = from.cos() * arc.cos() - from.sin() * north
-  longitude = radar.longitude + east.atan2(to_equator).to_degrees()
-  Place {
-    latitude: to_pole.atan2(east.hypot(to_equator)).to_degrees(),
-    longitude: if longitude.abs() > 180.0 {
-      longitude - 360.0.copysign(longitude)
-    } else {
-      longitude
-    },
-  }
+  (latitude, east) = geodesic.end_of(parallel_of(radar.latitude), @bearing, @km)
+  Place { latitude, longitude: wrapped(radar.longitude + east) }
 }
 
 pub fn Cell.middle(self, grid: Grid) -> Polar {

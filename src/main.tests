@@ -25,7 +25,7 @@ const site_file = """
                 "flat_drops": \{"a": 0.0067, "b": 0.927, "c": -3.43}}}
   """
 
-// A tenth of a degree is 11.12 km here.
+// A tenth of a degree is about 11.1 km here.
 fn district(name: Str, west: F64, south: F64, east: F64, north: F64) -> Text {
   ring = "[[{west}, {south}], [{east}, {south}], [{east}, {north}], [{west}, {north}]]"
   geometry = `{"type": "Polygon", "coordinates": [` + ring + "]}"
@@ -149,9 +149,9 @@ test "totals adds up sweeps in any order, and leaves hidden districts blank" wit
     expect result.exit_code == 0
     expect result.stdout.lines() == [
       totals_header,
-      "Town,19.8,1.02,1.02,100.00,0.00,0.00",  // 12.2 mm an hour, for five minutes
-      "Behind the hill,30.9,,,0.00,0.00,100.00",
-      `"Far, far away",247.3,,,0.00,0.00,100.00`,
+      "Town,19.7,1.02,1.02,100.00,0.00,0.00",  // 12.2 mm an hour, for five minutes
+      "Behind the hill,30.8,,,0.00,0.00,100.00",
+      `"Far, far away",246.2,,,0.00,0.00,100.00`,
     ]
     expect result.stderr.lines()[0]
       == "2 of 2 sweeps used, 24 cells: 10 rain, 0 hail, 0 clutter, 10 dry, 4 unseen"
@@ -159,14 +159,14 @@ test "totals adds up sweeps in any order, and leaves hidden districts blank" wit
 }
 
 test "an outage lowers the observed share, and isn't taken to be dry" with scenarios {
-  with_tool(() => expect totals("wet").stdout.lines()[1] == "Town,19.8,3.05,3.05,66.67,0.00,33.33")
+  with_tool(() => expect totals("wet").stdout.lines()[1] == "Town,19.7,3.05,3.05,66.67,0.00,33.33")
 }
 
 test "a period with no sweep in it has no totals" with scenarios {
   with_tool(() => {
     write_file("late", sweep_file(start + 900, quarters, (_, _) => shower))
     result = totals("late")
-    expect result.stdout.lines()[1] == "Town,19.8,,,0.00,0.00,100.00"
+    expect result.stdout.lines()[1] == "Town,19.7,,,0.00,0.00,100.00"
     expect result.stderr.starts_with("0 of 1 sweep used, 0 cells")
   })
 }
@@ -237,16 +237,16 @@ test "a district on the other side of the earth is unseen" with scenarios {
   with_tool(() => {
     write_file("wide", sweep_file(start, Grid { ..quarters, gates: 25 }, (_, _) => shower))
     write_file("districts", district_file([district("Opposite", 179.9, -0.1, -179.9, 0.1)]))
-    expect totals("wide").stdout.lines()[1] == "Opposite,494.6,,,0.00,0.00,100.00"
+    expect totals("wide").stdout.lines()[1] == "Opposite,492.4,,,0.00,0.00,100.00"
   })
 }
 
 test "a river that runs past the radar and out of range is mostly unseen" with scenarios {
   with_tool(() => {
-    // It's 56 m wide and 100 km long, and 31.1 km of it are in range.
+    // It's 55 m wide and 100 km long, and 31.1 km of it are in range.
     write_file("districts", district_file([district("River", -0.01, -0.000_25, 0.89, 0.000_25)]))
     cells = totals("wet dry").stdout.lines()[1].split(',').map(cell => Text(cell))
-    expect cells[1] == "5.6"
+    expect cells[1] == "5.5"
     expect cells[4].to_float() is some(observed) and (observed - 31.1).abs() < 0.2
   })
 }
@@ -271,7 +271,7 @@ test "the other members of a districts file are skipped, but have to be valid" w
     other = district("Not a district", 0.0, 0.0, 1.0, 1.0)
     text = `{"crs": {"type": "name"}, "other": ` + other + `, "features": [` + town + "]}"
     write_file("districts", text)
-    expect totals("wet dry").stdout.lines()[1..] == ["Town,19.8,1.02,1.02,100.00,0.00,0.00"]
+    expect totals("wet dry").stdout.lines()[1..] == ["Town,19.7,1.02,1.02,100.00,0.00,0.00"]
     write_file("districts", text.replace(`"name"}`, "name}"))
     expect totals("wet dry").exit_code == 2
   })
@@ -316,7 +316,7 @@ test "a steady bias is corrected, and hidden districts stay blank" with scenario
     write_gauges([1.9, 2.0, 2.034, 2.1, 9.0])
     result = totals("--gauges gauges wet dry")
     expect result.stdout.lines()[1..3]
-      == ["Town,19.8,2.03,1.02,100.00,0.00,0.00", "Behind the hill,30.9,,,0.00,0.00,100.00"]
+      == ["Town,19.7,2.03,1.02,100.00,0.00,0.00", "Behind the hill,30.8,,,0.00,0.00,100.00"]
     expect result.stderr.lines()[1] == "correction factor 2.000: 4 of 5 wet gauges in agreement"
   })
 }
@@ -334,7 +334,7 @@ test "the site says how many gauges are enough" with scenarios {
   with_tool(() => {
     write_gauges([2.034; 4])
     write_file("site", site_file.replace(`"blocked"`, `"bias": {"least_wet_gauges": 4}, "blocked"`))
-    expect totals("--gauges gauges wet dry").stdout.contains("Town,19.8,2.03,1.02,")
+    expect totals("--gauges gauges wet dry").stdout.contains("Town,19.7,2.03,1.02,")
   })
 }
 
@@ -433,7 +433,7 @@ fn plain_totals(rest: Str) -> (Text, Text) {
   (result.stdout.lines()[1], result.stderr.lines()[1])
 }
 
-const uncorrected = "Plain,467.6,7.84,7.84,100.00,0.00,0.00"
+const uncorrected = "Plain,466.2,7.84,7.84,100.00,0.00,0.00"
 
 test "gauges that agree on a wild factor correct nothing" with scenarios {
   with_plain(() => {
@@ -450,7 +450,7 @@ test "the site says how large a factor may be" with scenarios {
     write_bias(`"most_factor": 4`)
     expect plain_totals("--gauges gauges rain")
       == (
-        "Plain,467.6,30.00,7.84,100.00,0.00,0.00",
+        "Plain,466.2,30.00,7.84,100.00,0.00,0.00",
         "correction factor 3.826: 5 of 5 wet gauges in agreement",
       )
     write_bias(`"most_factor": 1`)
@@ -476,7 +476,7 @@ test "gauges that share a cell have one say, and are each still listed" with sce
     write_readings([(2, 20.0), (1, 10.0), (2, 11.0), (3, 9.0), (2, 12.0)])
     expect plain_totals("--gauges gauges rain")
       == (
-        "Plain,467.6,10.00,7.84,100.00,0.00,0.00",
+        "Plain,466.2,10.00,7.84,100.00,0.00,0.00",
         "correction factor 1.275: 3 of 3 wet gauges in agreement",
       )
     expect run_command("gauges {hour} --gauges gauges rain").stdout.lines()[1..] == [
@@ -507,7 +507,7 @@ test "gauges in any cells give the plain version's correction" (
     write_readings(readings)
     (row, summary) = plain_totals("--gauges gauges rain")
     mm = (7.842 * (wanted.factor else 1.0)).to_fixed(2)
-    expect row == "Plain,467.6,{mm},7.84,100.00,0.00,0.00"
+    expect row == "Plain,466.2,{mm},7.84,100.00,0.00,0.00"
     counts = if wanted.wet < least { "{wanted.wet}" } else { "{wanted.agreeing} of {wanted.wet}" }
     expect summary.contains(" {counts} wet gauge")
       or (wanted.factor is none and summary.contains("beyond the limit"))
@@ -526,7 +526,7 @@ test "hail that was set aside isn't taken for a bias" with scenarios {
     write_spell(samples.echo(3500, 0, 990), 300, [hailstones; 6])
     write_five_apart(13.5)
     expect plain_totals("--gauges gauges rain spell after")
-      == ("Plain,467.6,5.36,5.36,91.67,8.33,0.00", "no correction: 0 wet gauges, of the 5 needed")
+      == ("Plain,466.2,5.36,5.36,91.67,8.33,0.00", "no correction: 0 wet gauges, of the 5 needed")
   })
 }
 
@@ -619,8 +619,8 @@ test "one sweep doesn't give a day's total" with scenarios {
     write_file("rain", sweep_file(start, rings, (_, _) => samples.echo(3500, 0, 990)))
     day = "--from 2027-07-01T06:00:00Z --to 2027-07-02T06:00:00Z"
     result = run_command("totals --site site --districts districts {day} rain")
-    expect result.exit_code == 0 and result.stdout.lines()[1] == "Plain,467.6,,,0.69,0.00,99.31"
-    expect plain_totals("rain").0 == "Plain,467.6,,,16.67,0.00,83.33"
+    expect result.exit_code == 0 and result.stdout.lines()[1] == "Plain,466.2,,,0.69,0.00,99.31"
+    expect plain_totals("rain").0 == "Plain,466.2,,,16.67,0.00,83.33"
   })
 }
 
@@ -630,7 +630,7 @@ test "a district behind a hill isn't dry because one corner of it is" with scena
     write_file("site", site.replace("[]", `[{"from_deg": 0, "to_deg": 360, "beyond_km": 10}]`))
     write_file("districts", district_file([district("Valley", 73.094_2, 18.9, 73.3, 19.1)]))
     write_file("dry", sweep_file(start, rings, (_, _) => clear_air))
-    expect plain_totals("dry").0 == "Valley,481.2,,,0.04,0.00,99.96"
+    expect plain_totals("dry").0 == "Valley,479.7,,,0.03,0.00,99.97"
   })
 }
 
@@ -645,7 +645,7 @@ test "a quarter has to be observed, unless the site says otherwise" with scenari
     )
 
     write_plain_site(", {settings}")
-    expect plain_totals("rain").0 == "Plain,467.6,{row}"
+    expect plain_totals("rain").0 == "Plain,466.2,{row}"
   })
 }
 
@@ -801,8 +801,8 @@ test "totals matches the plain version" (seed: u16, from: Bearing, turn: u8, has
     counts = Class.all.map(wanted => "{classes.count(class => class == wanted)} {wanted.name}")
     expect result.stderr.lines()[0] == "2 of 2 sweeps used, 80000 cells: {counts.join(", ")}"
 
-    // The district is 44.478 km square.
-    (mm, percent) = (water / observed, 100.0 / (44.478 * 44.478))
+    // The district is 1,969.45 km2.
+    (mm, percent) = (water / observed, 100.0 / 1969.45)
     wanted = [
       mm,
       mm,
@@ -890,14 +890,14 @@ test "peaks finds a storm that straddles the hour, if the window is long enough"
     write_halves("b", 1800, [calm, cloudburst], [calm, steady_rain])
     write_halves("c", 5400, [calm, calm], [calm, calm])
     expect peak_rows("08:00:00", "--mm 100 --minutes 60 a b c") == [
-      "Both,81.8,over,40.9,40.9,0.0,123.10,19.000,73.143,2027-07-01T07:18:45Z",
-      "West,42.1,under,0.0,42.1,0.0,7.84,19.000,72.857,",
-      "Near,42.1,under,0.0,42.1,0.0,,,,",
+      "Both,81.5,over,40.8,40.8,0.0,123.10,19.000,73.142,2027-07-01T07:18:45Z",
+      "West,42.0,under,0.0,42.0,0.0,7.84,19.000,72.858,",
+      "Near,42.0,under,0.0,42.0,0.0,,,,",
     ]
     expect peak_rows("08:00:00", "--mm 100 --minutes 30 c a b") == [
-      "Both,81.8,under,0.0,81.8,0.0,61.55,19.000,73.143,",
-      "West,42.1,under,0.0,42.1,0.0,3.92,19.000,72.857,",
-      "Near,42.1,under,0.0,42.1,0.0,,,,",
+      "Both,81.5,under,0.0,81.5,0.0,61.55,19.000,73.142,",
+      "West,42.0,under,0.0,42.0,0.0,3.92,19.000,72.858,",
+      "Near,42.0,under,0.0,42.0,0.0,,,,",
     ]
   })
 }
@@ -906,8 +906,8 @@ test "peaks compares depths as they're printed, and counts no rain before --from
   with_halves(["Both", "West"], () => {
     write_halves("a", -1200, [calm, steady_rain], [calm, steady_rain])
     expect peak_rows("06:25:00", "--mm 3.27 a") == [
-      "Both,81.8,over,81.8,0.0,0.0,3.27,19.000,73.143,2027-07-01T06:24:59Z",
-      "West,42.1,over,42.1,0.0,0.0,3.27,19.000,72.857,2027-07-01T06:24:59Z",
+      "Both,81.5,over,81.5,0.0,0.0,3.27,19.000,73.142,2027-07-01T06:24:59Z",
+      "West,42.0,over,42.0,0.0,0.0,3.27,19.000,72.858,2027-07-01T06:24:59Z",
     ]
   })
 }
@@ -920,10 +920,10 @@ test "ground isn't under if it missed too much, or might be over with the rest" 
     write_halves("c", 1860, [calm, steady_rain, calm], [calm, bugs, calm])
     write_halves("d", 1861, [calm, steady_rain, calm], [calm, calm, calm])
     expect peak_rows("07:00:00", "--mm 7.5 a b c d") == [
-      "Near,42.1,under,0.0,42.1,0.0,,,,",
-      "East,42.1,unknown,0.0,0.0,42.1,7.06,19.000,73.143,",
-      "West,42.1,unknown,0.0,0.0,42.1,,,,",
-      "Far,42.1,under,0.0,42.1,0.0,,,,",
+      "Near,42.0,under,0.0,42.0,0.0,,,,",
+      "East,42.0,unknown,0.0,0.0,42.0,7.06,19.000,73.142,",
+      "West,42.0,unknown,0.0,0.0,42.0,,,,",
+      "Far,42.0,under,0.0,42.0,0.0,,,,",
     ]
   })
 }
@@ -934,8 +934,8 @@ test "a short outage leaves an hour's peak unknown, unless it's over" with scena
     write_halves("a", 0, [calm, calm], [calm, calm])
     write_halves("b", 7200, [calm, cloudburst], [calm, calm])
     expect peak_rows("09:00:00", "--mm 100 --minutes 60 a b") == [
-      "Both,81.8,over,40.9,0.0,40.9,123.10,19.000,73.143,2027-07-01T08:48:45Z",
-      "West,42.1,unknown,0.0,0.0,42.1,,,,",
+      "Both,81.5,over,40.8,0.0,40.8,123.10,19.000,73.142,2027-07-01T08:48:45Z",
+      "West,42.0,unknown,0.0,0.0,42.0,,,,",
     ]
   })
 }
@@ -948,10 +948,10 @@ test "ground that had hail, or is blocked or out of range, is never under" with 
     write_halves("b", 1200, [samples.echo(6100, 200, 990); 2], [calm, calm])
     write_halves("c", 1500, [calm, cloudburst], [calm, calm])
     expect peak_rows("07:00:00", "--mm 100 a b c") == [
-      "Near,42.1,unknown,0.0,0.0,42.1,,,,",
-      "Both,81.8,over,40.9,0.0,40.9,112.84,19.000,73.143,2027-07-01T06:53:45Z",
-      "West,42.1,unknown,0.0,0.0,42.1,,,,",
-      "Far,42.1,unknown,0.0,0.0,42.1,,,,",
+      "Near,42.0,unknown,0.0,0.0,42.0,,,,",
+      "Both,81.5,over,40.8,0.0,40.8,112.84,19.000,73.142,2027-07-01T06:53:45Z",
+      "West,42.0,unknown,0.0,0.0,42.0,,,,",
+      "Far,42.0,unknown,0.0,0.0,42.0,,,,",
     ]
   })
 }
@@ -962,7 +962,7 @@ test "peaks takes the whole period's correction, and gives the summary of totals
     write_five_apart(12.0)
     options = "--gauges gauges --mm 5 --minutes 30 a"
     expect peak_rows("07:00:00", options)
-      == ["Both,81.8,over,40.9,40.9,0.0,6.00,19.000,73.143,2027-07-01T06:24:59Z"]
+      == ["Both,81.5,over,40.8,40.8,0.0,6.00,19.000,73.142,2027-07-01T06:24:59Z"]
     summary = run_peaks("07:00:00", options).stderr
     expect summary.contains("correction factor 1.530")
     expect summary == run_command("totals {hour} --districts districts --gauges gauges a").stderr
@@ -995,24 +995,24 @@ test "--least-km2 doesn't flag a district for a speck, which can still be seen" 
   with_halves(["Edge", "East", "West"], () => {
     write_cloudburst()
     others: List<Text> = [
-      "East,42.1,over,42.1,0.0,0.0,123.10,19.000,73.143,2027-07-01T06:48:45Z",
-      "West,42.1,under,0.0,42.1,0.0,7.84,19.000,72.857,",
+      "East,42.0,over,42.0,0.0,0.0,123.10,19.000,73.142,2027-07-01T06:48:45Z",
+      "West,42.0,under,0.0,42.0,0.0,7.84,19.000,72.858,",
     ]
 
     expect peak_rows("07:00:00", "--mm 100 --least-km2 5 a")
-      == ["Edge,56.1,under,4.7,51.4,0.0,123.10,19.000,73.143,"] + others
+      == ["Edge,55.9,under,4.8,51.2,0.0,123.10,19.000,73.142,"] + others
     expect peak_rows("07:00:00", "--mm 100 a")
-      == ["Edge,56.1,over,4.7,51.4,0.0,123.10,19.000,73.143,2027-07-01T06:48:45Z"] + others
+      == ["Edge,55.9,over,4.8,51.2,0.0,123.10,19.000,73.142,2027-07-01T06:48:45Z"] + others
   })
 }
 
 test "exactly --least-km2 is no speck" with scenarios {
   with_halves(["Edge"], () => {
     write_cloudburst()
-    expect peak_rows("07:00:00", "--mm 50 --minutes 30 --least-km2 4.7 a")
-      == ["Edge,56.1,over,4.7,51.4,0.0,61.55,19.000,73.143,2027-07-01T06:24:23Z"]
     expect peak_rows("07:00:00", "--mm 50 --minutes 30 --least-km2 4.8 a")
-      == ["Edge,56.1,under,4.7,51.4,0.0,61.55,19.000,73.143,"]
+      == ["Edge,55.9,over,4.8,51.2,0.0,61.55,19.000,73.142,2027-07-01T06:24:23Z"]
+    expect peak_rows("07:00:00", "--mm 50 --minutes 30 --least-km2 4.9 a")
+      == ["Edge,55.9,under,4.8,51.2,0.0,61.55,19.000,73.142,"]
   })
 }
 
@@ -1020,9 +1020,9 @@ test "half of a district is no speck" with scenarios {
   with_halves(["East", "Both", "Most"], () => {
     write_cloudburst()
     expect peak_rows("07:00:00", "--mm 100 --minutes 60 --least-km2 50 a") == [
-      "East,42.1,over,42.1,0.0,0.0,123.10,19.000,73.143,2027-07-01T06:48:45Z",
-      "Both,81.8,over,40.9,40.9,0.0,123.10,19.000,73.143,2027-07-01T06:48:45Z",
-      "Most,70.1,under,29.2,40.9,0.0,123.10,19.000,73.143,",
+      "East,42.0,over,42.0,0.0,0.0,123.10,19.000,73.142,2027-07-01T06:48:45Z",
+      "Both,81.5,over,40.8,40.8,0.0,123.10,19.000,73.142,2027-07-01T06:48:45Z",
+      "Most,69.9,under,29.1,40.8,0.0,123.10,19.000,73.142,",
     ]
   })
 }
@@ -1032,8 +1032,8 @@ test "a district with a speck is unknown if the rest of it is" with scenarios {
     bugs = samples.echo(1500, 450, 450)
     write_halves("a", 0, [steady_rain, cloudburst, bugs], [steady_rain; 3])
     expect peak_rows("07:00:00", "--mm 100 --least-km2 5 a") == [
-      "Edge,56.1,under,4.7,51.4,0.0,123.10,19.000,73.143,",
-      "Rim,59.3,unknown,2.7,0.0,56.6,123.10,19.000,73.143,",
+      "Edge,55.9,under,4.8,51.2,0.0,123.10,19.000,73.142,",
+      "Rim,59.1,unknown,2.5,0.0,56.6,123.10,19.000,73.142,",
     ]
   })
 }
@@ -1046,7 +1046,7 @@ test "a speck that had hail set aside, or was missed too long, isn't called unde
     write_halves("b", 1800, [calm, echo], [calm, calm])
     write_halves("c", 1800 + seconds, [calm, calm], [calm, calm])
     expect peak_rows("07:00:00", "--mm 50 --least-km2 5 a b c")
-      == ["Edge,56.1,{verdict},4.7,51.4,0.0,61.55,19.000,73.143,"]
+      == ["Edge,55.9,{verdict},4.8,51.2,0.0,61.55,19.000,73.142,"]
   })
 }
 
@@ -1112,8 +1112,8 @@ test "peaks matches the plain version" (seed: u32, has_hail: Bool) with scenario
     plain.peak(plain_seconds(sweeps, cell, holds, has_hail), threshold, 60 * minutes)
   })
 
-  // These are in tenths, and on both sides of the 29.2 km2 that "Most" has in the east.
-  least = [1, 292, 293, 1_000_000][rng.below(4)]
+  // These are in tenths, and on both sides of the 29.1 km2 that "Most" has in the east.
+  least = [1, 291, 292, 1_000_000][rng.below(4)]
   with_halves(["East", "West", "Both", "Most"], () => {
     write_plain_site(`, "sweep_holds_seconds": ` + "{holds}")
     if has_hail {
@@ -1134,15 +1134,15 @@ fn tenths(count: Int) -> Text { "{count / 10}.{count % 10}" }
 
 fn plain_rows(east: Peak, west: Peak, least: Int) -> List<Text> {
   [
-    plain_row("East", [(east, 421, "73.143")], least),
-    plain_row("West", [(west, 421, "72.857")], least),
-    plain_row("Both", [(east, 409, "73.143"), (west, 409, "72.857")], least),
-    plain_row("Most", [(east, 292, "73.143"), (west, 409, "72.857")], least),
+    plain_row("East", [(east, 4196, "73.142")], least),
+    plain_row("West", [(west, 4196, "72.858")], least),
+    plain_row("Both", [(east, 4076, "73.142"), (west, 4076, "72.858")], least),
+    plain_row("Most", [(east, 2911, "73.142"), (west, 4076, "72.858")], least),
   ]
 }
 
-// Each cell comes with the district's area in it, and the longitude of its middle. Areas are in
-// tenths of a km2.
+// Each cell comes with the district's area in it, and the longitude of its middle. Those areas
+// are in hundredths of a km2, and `least` is in tenths.
 fn plain_row(name: Str, cells: [(Peak, Int, Str)], least: Int) -> Text {
   var km2 = [0; 3], most = 0, peak = ",,", first: u32? = none
   for (found, area, longitude) in cells {
@@ -1160,7 +1160,8 @@ fn plain_row(name: Str, cells: [(Peak, Int, Str)], least: Int) -> Text {
     }
   }
 
-  whole = cells.sum(cell => cell.1)
+  whole = (cells.sum(cell => cell.1) + 5) / 10
+  for edit area in km2 { area = (area + 5) / 10 }
   if km2[0] < least and 2 * km2[0] < whole { first = none }
   is_unknown = km2[2] > 0 or cells.any(cell => cell.0.has_gap)
   verdict = if first is not none { "over" } else if is_unknown { "unknown" } else { "under" }
@@ -1174,9 +1175,9 @@ test "a cloudburst counts in the only corner that was seen, however small" with 
     write_file("districts", district_file([district("Edge", 72.93, 19.11, 73.000_001, 19.16)]))
     write_halves("a", 0, [calm, cloudburst], [gap, gap])
     expect peak_rows("07:00:00", "--mm 100 a")
-      == ["Edge,40.9,over,0.0,0.0,40.9,123.10,19.000,73.143,2027-07-01T06:48:45Z"]
+      == ["Edge,40.8,over,0.0,0.0,40.8,123.10,19.000,73.142,2027-07-01T06:48:45Z"]
     write_halves("a", 0, [gap, gap], [calm, calm])
-    expect peak_rows("07:00:00", "--mm 100 a") == ["Edge,40.9,unknown,0.0,40.9,0.0,,,,"]
+    expect peak_rows("07:00:00", "--mm 100 a") == ["Edge,40.8,unknown,0.0,40.8,0.0,,,,"]
   })
 }
 
@@ -1184,7 +1185,7 @@ test "a border along the side of a cell has no ground in it" with scenarios {
   with_halves([], () => {
     write_file("districts", district_file([district("Half", 72.9, 18.9, 73.0, 19.1)]))
     write_halves("a", 0, [cloudburst, gap], [calm, calm])
-    expect peak_rows("07:00:00", "--mm 100 a") == ["Half,233.8,under,0.0,233.8,0.0,,,,"]
+    expect peak_rows("07:00:00", "--mm 100 a") == ["Half,233.1,under,0.0,233.1,0.0,,,,"]
   })
 }
 
@@ -1199,9 +1200,9 @@ test "a place may be negative, but never -0.000, and a name is written as in tot
     write_halves("a", 0, [calm], [shower])
     write_file("site", site_file.replace(`"latitude": 0`, `"latitude": -0.0001`))
     expect peak_rows("06:05:00", "--mm 5 a") == [
-      "West,9.9,under,0.0,9.9,0.0,1.02,0.000,-0.045,",
-      `"West, far",9.9,under,0.0,9.9,0.0,1.02,0.000,-0.045,`,
-      `"'=West","9.9","under","0.0","9.9","0.0","1.02","0.000","-0.045",""`,
+      "West,9.8,under,0.0,9.8,0.0,1.02,0.000,-0.045,",
+      `"West, far",9.8,under,0.0,9.8,0.0,1.02,0.000,-0.045,`,
+      `"'=West","9.8","under","0.0","9.8","0.0","1.02","0.000","-0.045",""`,
     ]
   })
 }
@@ -1209,7 +1210,7 @@ test "a place may be negative, but never -0.000, and a name is written as in tot
 test "with no sweep in the period, all the ground is unknown" with scenarios {
   with_halves(["Both"], () => {
     write_halves("late", 3600, [cloudburst; 2], [cloudburst; 2])
-    expect peak_rows("07:00:00", "--mm 1 late") == ["Both,81.8,unknown,0.0,0.0,81.8,,,,"]
+    expect peak_rows("07:00:00", "--mm 1 late") == ["Both,81.5,unknown,0.0,0.0,81.5,,,,"]
   })
 }
 
@@ -1258,8 +1259,8 @@ test "an outage in the rain isn't taken for a bias" with scenarios {
     day = "--site site --from 2027-07-01T06:00:00Z --to 2027-07-02T06:00:00Z"
     rest = "{day} --districts districts --gauges gauges a b c d e"
     (command, row) = each(
-      ("totals", "West,43.1,8.55,8.55,91.67,0.00,8.33"),
-      ("peaks --mm 20 --minutes 60", "West,43.1,unknown,0.0,0.0,43.1,7.84,19.000,72.857,"),
+      ("totals", "West,43.0,8.55,8.55,91.67,0.00,8.33"),
+      ("peaks --mm 20 --minutes 60", "West,43.0,unknown,0.0,0.0,43.0,7.84,19.000,72.858,"),
     )
 
     result = run_command("{command} {rest}")

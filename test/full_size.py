@@ -1,6 +1,7 @@
 #!/usr/bin/env python3
 """Runs the built program, whose loops use real vector instructions, on sweeps of full size."""
 import csv
+import functools
 import itertools
 import json
 import math
@@ -99,12 +100,26 @@ def check_every_cell():
     assert run("totals", *TOTALS, *files) == alone
 
 
+@functools.cache
+def middles_along(ray):
+    """Walks out along a ray on the WGS 84 ellipsoid, half a gate at a time."""
+
+    def slopes(north, _, bearing):
+        squashed = 1 - 0.00669437999014 * math.sin(north) ** 2
+        east = math.sin(bearing) * math.sqrt(squashed) / 6378.137 / math.cos(north)
+        return math.cos(bearing) * squashed**1.5 / 6335.4393273, east, east * math.sin(north)
+
+    at, places = [math.radians(degrees) for degrees in (19, 73, ray + 0.5)], []
+    for _ in range(2000):
+        half_way = [angle + slope / 16 for angle, slope in zip(at, slopes(*at))]
+        at = [angle + slope / 8 for angle, slope in zip(at, slopes(*half_way))]
+        places.append((math.degrees(at[0]), math.degrees(at[1])))
+    return places[::2]
+
+
 def middle_of(ray, gate):
     """The latitude and longitude of a cell's middle, in a sweep of 360 rays and 250 m gates."""
-    north, bearing, arc = math.radians(19), math.radians(ray + 0.5), (gate + 0.5) / 4 / 6371.0088
-    sine = math.sin(north) * math.cos(arc) + math.cos(north) * math.sin(arc) * math.cos(bearing)
-    east = math.atan2(math.sin(bearing) * math.sin(arc) * math.cos(north), math.cos(arc) - math.sin(north) * sine)
-    return math.degrees(math.asin(sine)), 73 + math.degrees(east)
+    return middles_along(ray)[gate]
 
 
 def check_a_gauge_in_every_cell():

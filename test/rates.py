@@ -16,7 +16,7 @@ import subprocess
 SECONDS = 4102444800
 PERIOD = ["--from", "1970-01-01T00:00:00Z", "--to", "2100-01-01T00:00:00Z"]
 GATES = 1500
-GATE_DEGREES = math.degrees(0.1 / 6371.0088)
+GATE_DEGREES = math.degrees(0.1 / 6378.137)  # east along the equator
 
 
 def any_echo(noise):
@@ -83,7 +83,7 @@ def check(formulas, cells):
 def main():
     with open("gauges.csv", "w") as file:
         file.write("name,latitude,longitude,mm\n")
-        file.writelines(f"g{gate},{(gate + 0.5) * GATE_DEGREES},0,0\n" for gate in range(GATES))
+        file.writelines(f"g{gate},0,{(gate + 0.5) * GATE_DEGREES},0\n" for gate in range(GATES))
     noise = random.Random(1)
     exact = [check(laws, [any_echo(noise) for _ in range(GATES)]) for laws in all_formulas(noise)]
     assert sum(exact) >= 0.75 * GATES * len(exact), exact
