@@ -1373,3 +1373,53 @@ test "a box of one degree has its area on the ellipsoid" with scenarios {
     expect plain_totals("rain").0.starts_with("Degree,11654.8,")
   })
 }
+
+// Each polygon is one ring of longitudes and latitudes.
+type Ring = List<(F64, F64)>
+
+fn ring_of(west: F64, south: F64, east: F64, north: F64) -> Ring {
+  [(west, south), (east, south), (east, north), (west, north)]
+}
+
+fn district_of(name: Str, polygons: [Ring]) -> Text {
+  coordinates = json.encode(polygons.map(ring => [ring]))
+  geometry = `{"type": "MultiPolygon", "coordinates": ` + coordinates + "}"
+  `{"properties": {"name": "` + name + `"}, "geometry": ` + geometry + "}"
+}
+
+test "a strip that points at the radar counts, in one polygon or in many" with scenarios {
+  parts = each(1, 50)
+  strip = List.filled_by(parts, part => {
+    (from, to) = (F64(part) / F64(parts), F64(part + 1) / F64(parts))
+    ring_of(72.999_29, 20.0 + from, 73.000_71, 20.0 + to)
+  })
+
+  with_plain(() => {
+    write_ring_of_rain(4, 24)
+    town = district_of("Town", strip + [ring_of(72.9, 18.9, 73.1, 19.1)])
+    write_file("districts", district_file([town]))
+    expect peak_rows("07:00:00", "--mm 50 --least-km2 10 a")
+      == ["Town,482.6,over,16.4,466.2,0.0,123.10,19.959,73.420,2027-07-01T06:24:23Z"]
+    block(315, 45, 40)
+    expect plain_totals("a").0 == "Town,482.6,0.00,0.00,96.60,0.00,3.40"
+  })
+}
+
+test "so does a large district's panhandle" with scenarios {
+  ring: Ring = [
+    (72.5, 19.5),
+    (72.5, 18.5),
+    (73.5, 18.5),
+    (73.5, 19.5),
+    (73.000_5, 19.5),
+    (73.000_5, 20.3),
+    (72.999_5, 20.3),
+    (72.999_5, 19.5),
+  ]
+
+  with_plain(() => {
+    write_ring_of_rain(8, 24)
+    write_file("districts", district_file([district_of("Pan", [ring])]))
+    expect peak_rows("07:00:00", "--mm 50 --least-km2 2 a")[0].starts_with("Pan,11664.1,over,6.7,")
+  })
+}
