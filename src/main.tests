@@ -1423,3 +1423,56 @@ test "so does a large district's panhandle" with scenarios {
     expect peak_rows("07:00:00", "--mm 50 --least-km2 2 a")[0].starts_with("Pan,11664.1,over,6.7,")
   })
 }
+
+type Step = Int where 0 <= it <= 3
+
+// The hidden ground starts 5 m inside the sector, and is one polygon or a row of them.
+test "ground behind a blocked beam is never dry or under, wherever it lies" (
+  radar: Place,
+  ray: u8,
+  distance: u8,
+  width: Step,
+  parts: Step,
+  is_beside_a_town: Bool,
+) with scenarios {
+  site_place = Place { ..radar, latitude: radar.latitude * 0.9 }
+  (from_deg, near_km) = (45 * (Int(ray) % 7), 40.0 + 1.7 * F64(distance))
+  (wide_km, count) = ([0.15, 0.05, 0.5, 2.0][width], [1, 2, 20, 50][parts])
+  var polygons = List.filled_by(count, part => {
+    [(part, 0.0), (part + 1, 0.0), (part + 1, wide_km), (part, wide_km)].map(((cut, aside)) => {
+      km = near_km + 2.0 * F64(cut) / F64(count)
+      bearing = F64(from_deg).to_radians() + (0.005 + aside) / km
+      place = geo.Polar { bearing, km }.place(site_place)
+      (F64(place.longitude), F64(place.latitude))
+    })
+  })
+
+  if is_beside_a_town {
+    polygons.push([0.0, 2.0, 4.0].map(bearing => {
+      place = geo.Polar { bearing, km: 10.0 }.place(site_place)
+      (F64(place.longitude), F64(place.latitude))
+    }))
+  }
+
+  with_plain(() => {
+    site = scenarios.read_file("site") else panic("it was just written")
+    moved = "\"latitude\": {site_place.latitude}, \"longitude\": {site_place.longitude}"
+    write_file("site", site.replace(`"latitude": 19, "longitude": 73`, moved))
+    block(from_deg, from_deg + 45, 30)
+    write_file(
+      "a",
+      sweep_file(start, Grid { rays: 8, gates: 50, gate_cm: 1_000_000 }, (_, _) => calm),
+    )
+    write_file("districts", district_file([district_of("Hidden", polygons)]))
+    expect peak_rows("07:00:00", "--mm 1 --least-km2 5 a")[0].contains(",unknown,")
+    row = plain_totals("a").0
+    if is_beside_a_town {
+      [_, some(km2), _, _, _, _, some(unseen)] =
+        row.split(',').map(cell => cell.to_float()) else panic("{row} lacks a figure")
+      wanted = 100.0 * 2.0 * wide_km / km2
+      expect (unseen - wanted).abs() <= 0.005 + 0.002 * wanted
+    } else {
+      expect row.ends_with(",,,0.00,0.00,100.00")
+    }
+  })
+}

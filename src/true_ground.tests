@@ -233,3 +233,80 @@ test "so has a small island that's far from a small town round the radar" (turn:
   island = diamond((degrees * angle.sin(), degrees * angle.cos()), 0.005, turn)
   expect_close(measure([[town], [island]], (0.0, 0.0)).km2, true_km2(town) + true_km2(island))
 }
+
+// A straight strip, from 0.6 to 1.9 degrees out from the radar. Its sides are `half` from its
+// middle.
+data Strip { radar: Corner, east: F64, north: F64, half: F64 }
+
+fn Strip.at(self, share: F64, aside: F64) -> Corner {
+  along = 0.6 + 1.3 * share
+  (@radar.0 + along * @east + aside * @north, @radar.1 + along * @north - aside * @east)
+}
+
+fn Strip.part(self, from: F64, to: F64) -> List<Corner> {
+  [@at(from, -@half), @at(to, -@half), @at(to, @half), @at(from, @half)]
+}
+
+// How much of its middle line is within `km` of the radar.
+fn Strip.share_within(self, km: F64) -> F64 {
+  var share = 0.0
+  for halvings in 1..30 {
+    (longitude, latitude) = @at(share + 0.5.powi(halvings), 0.0)
+    polar =
+      Place { longitude, latitude }.seen_from(Place { longitude: @radar.0, latitude: @radar.1 })
+    if polar.km < km { share += 0.5.powi(halvings) }
+  }
+
+  share
+}
+
+type Drawing = end_to_end | overlapping | side_by_side | with_corners_on_one_side
+
+fn Strip.drawn(self, drawing: Drawing, count: Int) -> List<List<Corner>> {
+  cuts = List.filled_by(count + 1, cut => F64(cut) / F64(count))
+  match drawing {
+    :end_to_end => List.filled_by(count, cut => @part(cuts[cut], cuts[cut + 1]))
+    :overlapping => List.filled_by(count, cut => @part(cuts[cut], cuts[min(cut + 3, count)]))
+    :side_by_side => List.filled_by(min(count, 3), cut => {
+      width = 2.0 * @half / F64(min(count, 3))
+      (left, right) = (F64(cut) * width - @half, F64(cut + 1) * width - @half)
+      [@at(0.0, left), @at(1.0, left), @at(1.0, right), @at(0.0, right)]
+    })
+    :with_corners_on_one_side => [
+      cuts.map(share => @at(share, -@half)) + [@at(1.0, @half), @at(0.0, @half)],
+    ]
+  }
+}
+
+// A storm may be over any of the gates, so each has to be as good as `over_km2` is, less the 0.05
+// that printing can add.
+test "narrow ground has its true area in every gate, however it's drawn" (
+  turn: u8,
+  latitude: Latitude,
+  width: Step,
+  drawing: Drawing,
+  parts: u8,
+  has_large_town: Bool,
+) {
+  set_time_limit(120s)
+  radar = (73.0, F64(latitude))
+  angle = (F64(turn) * 1.41).to_radians()
+  half = [0.000_7, 0.000_2, 0.000_5, 0.002, 0.001][width]
+  strip = Strip { radar, east: angle.sin(), north: angle.cos(), half }
+  town = diamond(radar, if has_large_town { 0.2 } else { 0.01 }, turn)
+  rings = strip.drawn(drawing, Int(parts) + 1) + [town]
+  found = measure(rings.map(ring => [ring]), radar)
+  expect_close(found.km2, true_km2(town) + true_km2(strip.part(0.0, 1.0)))
+
+  var wanted = List.filled(grid.gates, 0.0), got = List.filled(grid.gates, 0.0)
+  wanted[0] = true_km2(town)
+  for piece in found.pieces(GateAreas(grid)) { got[piece.cell.gate] += piece.km2 }
+  for gate in 1..grid.gates {
+    (from, to) = (grid.gate_km() * F64(gate), grid.gate_km() * F64(gate + 1))
+    wanted[gate] = true_km2(strip.part(strip.share_within(from), strip.share_within(to)))
+  }
+
+  for gate, km2 in wanted {
+    expect (got[gate] - km2).abs() <= max(0.02 * km2, 0.1) - 0.05
+  }
+}
