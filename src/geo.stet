@@ -155,6 +155,15 @@ pub data Outline {
   is_on_far_side: Bool = false,
 }
 
+// Passes on each edge's two corners.
+pub inline fn Outline.each_edge(self, visit: fn(Size, Size)) {
+  var start: Size = 0
+  for end in @ring_ends {
+    for from in start..end { visit(from, if from + 1 == end { start } else { from + 1 }) }
+    start = end
+  }
+}
+
 fn Polygon.is_on_far_side(self, radar: Place) -> Bool {
   (some(longitude), some(latitude)) = (@longitudes.first(), @latitudes.first()) else return false
   Place { latitude, longitude }.seen_from(radar).km > pi / 2.0 * earth_radius_km

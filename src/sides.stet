@@ -1,0 +1,205 @@
+// Finds a district's sides, which are the parts of its edges that have its ground on just one side.
+//
+// A beam turns clockwise from north, and keeps the edges that it meets in order, from the farthest
+// to the nearest. It stops at every corner and wherever two edges cross, so no ground is too narrow
+// for it. Rings may cross themselves or each other, and polygons may overlap.
+import ./edges { Edge, Line, Step }
+import ./geo { Outline }
+import ./lineup { Lineup, Slot, ends }
+import ./sweep { RayCount }
+
+// Polygons are joined this many at a time, so that most edges which others cover are dropped before
+// it's found where they all cross.
+const most_joined = 16
+
+// Each side `enters` or `leaves` the ground that's in any of the polygons. They're in the order in
+// which they start.
+pub fn sides_of(polygons: [Outline], rays: RayCount) -> List<Edge> {
+  if polygons is [only] {
+    return trace(edges.edges_of(only, rays), edges.slice_radians(rays))
+  }
+
+  var all = List<Edge>()
+  for some_of in polygons.chunks(max(polygons.size.ceil_div(most_joined), 1)) {
+    first = u32(all.size)
+    for side in sides_of(some_of, rays) {
+      all.push(Edge { ..side, next: side.next.map(next => first + next) })
+    }
+  }
+
+  trace(all, edges.slice_radians(rays))
+}
+
+// An edge that the beam is on. `depth` is how many polygons have the ground just nearer than it,
+// and `side` is the side that it's drawing. Both are out of date if it `has_moved`.
+data Met { edge: u32 = 0, line: Line, depth: Int = 0, side: u32? = none, has_moved: Bool = false }
+
+// Where an edge ends, or where one starts that carries on from no other.
+data Stop { slice: Int, edge: u32, is_start: Bool }
+
+// `met` is by slot, and `slots` is by edge. `crossings` says when to look at a slot and the next
+// again, and `unchecked` has those to look at now.
+type Beam {
+  slice_radians: F64,
+  now: Int = 0,
+  order: Lineup = Lineup(),
+  met: List<Met>,
+  slots: List<Slot>,
+  crossings: Heap<(Int, Slot)> = Heap(),
+  unchecked: List<Slot> = [],
+  moved: List<Slot> = [],
+  recounted: List<Slot> = [],
+  sides: List<Edge> = [],
+}
+
+fn stops_of(all: [Edge]) -> List<Stop> {
+  // At each bearing the ends come first, since the sort is stable.
+  var stops = List.filled_by(all.size, index => {
+    Stop { slice: all[index].line.to.slice, edge: u32(index), is_start: false }
+  })
+
+  for index, edge in all {
+    if edge.is_first {
+      stops.push(Stop { slice: edge.line.from.slice, edge: u32(index), is_start: true })
+    }
+  }
+
+  stops.sort_by_int(stop => stop.slice)
+  stops
+}
+
+fn trace(all: [Edge], slice_radians: F64) -> List<Edge> {
+  any_edge = all.first() else return []
+  var beam = Beam {
+    slice_radians,
+    met: [Met { line: any_edge.line }],
+    slots: List.filled(all.size, ends),
+  }
+
+  beam.sides.reserve(all.size)
+  stops = stops_of(all)
+  var done: Size = 0
+  while done < stops.size {
+    beam.now = stops[done].slice
+    if beam.crossings.peek() is some(crossing) { beam.now = min(beam.now, crossing.0) }
+    while done < stops.size and stops[done].slice == beam.now {
+      stop = stops[done]
+      if stop.is_start { beam.start(all, stop.edge) } else { beam.end(all, stop.edge) }
+      done += 1
+    }
+
+    beam.put_in_order()
+    beam.count_depths(all)
+    while beam.recounted.pop() is some(slot) { beam.draw(slot) }
+  }
+
+  take beam.sides
+}
+
+// Notes that a slot has another edge, or another just beyond it.
+inline fn Beam.touch(edit self, slot: Slot) {
+  @unchecked.push(@order.previous(slot))
+  if slot != ends and not replace(edit @met[slot].has_moved, true) { @moved.push(slot) }
+}
+
+inline fn Beam.start(edit self, all: [Edge], edge: u32) {
+  line = all[edge].line
+  beyond = @order.last_where(other => {
+    @met[other].line.first_nearer(line, @now, @slice_radians) != @now
+  })
+
+  slot = @order.add_after(beyond)
+  if slot == @met.size { @met.push(Met { edge, line }) } else { @met[slot] = Met { edge, line } }
+  @slots[edge] = slot
+  @touch(slot)
+  @unchecked.push(slot)
+}
+
+inline fn Beam.end(edit self, all: [Edge], edge: u32) {
+  slot = @slots[edge]
+  if all[edge].next is some(next) {
+    (@met[slot].edge, @met[slot].line, @slots[next]) = (next, all[next].line, slot)
+    @touch(slot)
+    @unchecked.push(slot)
+  } else {
+    nearer = @order.next(slot)
+    @order.remove(slot)
+    @met[slot].has_moved = false
+    @touch(nearer)
+  }
+}
+
+// A slot that was removed still has its last edge.
+inline fn Beam.is_on(self, slot: Slot) -> Bool { slot != ends and @met[slot].line.to.slice > @now }
+
+// Swaps any neighbors that are in the wrong order, and notes when others will be.
+inline fn Beam.put_in_order(edit self) {
+  while @crossings.peek() is some(crossing) and crossing.0 == @now {
+    @unchecked.push(crossing.1)
+    @crossings.pop((a, b) => a.0 < b.0)
+  }
+
+  while @unchecked.pop() is some(far) {
+    near = @order.next(far)
+    if not @is_on(far) or near == ends { continue }
+    slice = @met[far].line.first_nearer(@met[near].line, @now, @slice_radians) else continue
+    if slice > @now {
+      @crossings.push((slice, far), (a, b) => a.0 < b.0)
+      continue
+    }
+
+    (was_far, was_near) = (@met[far], @met[near])
+    @met[far] = Met { ..was_near, has_moved: was_far.has_moved }
+    @met[near] = Met { ..was_far, has_moved: was_near.has_moved }
+    (@slots[was_near.edge], @slots[was_far.edge]) = (far, near)
+    @touch(far)
+    @touch(near)
+    @unchecked.push(near)
+  }
+}
+
+// Counts the depths again, from each slot that has moved up to the first that's still right.
+inline fn Beam.count_depths(edit self, all: [Edge]) {
+  if @moved.size > 1 {
+    // In any other order, a depth that's out of date would be passed on to all the nearer slots.
+    @moved.retain(slot => not @met[@order.previous(slot)].has_moved)
+    @moved.sort_by(
+      slot => @met[slot].line.radius_at(min(@now, @met[slot].line.to.slice), @slice_radians)
+    )
+  }
+
+  while @moved.pop() is some(first) {
+    if not @is_on(first) { continue }
+    var slot = first, beyond = @met[@order.previous(first)].depth
+    while slot != ends {
+      depth = match all[@met[slot].edge].step {
+        :by_turns => 1 - beyond
+        :enters => beyond + 1
+        :leaves => beyond - 1
+      }
+
+      if not @met[slot].has_moved and depth == @met[slot].depth { break }
+      (@met[slot].depth, @met[slot].has_moved) = (depth, false)
+      @recounted.push(slot)
+      (slot, beyond) = (@order.next(slot), depth)
+    }
+  }
+}
+
+// Starts or stops a slot's side, as its depth says. A side is drawn to its edge's end, and cut
+// short if that turns out to be too far.
+inline fn Beam.draw(edit self, slot: Slot) {
+  (was_inside, is_inside) = (@met[@order.previous(slot)].depth > 0, @met[slot].depth > 0)
+  step: Step? = if was_inside == is_inside { none } else if is_inside { :enters } else { :leaves }
+  (line, last) = (@met[slot].line, @met[slot].side)
+  here = line.at(@now, @slice_radians)
+  if last is some(index) and @sides[index].line.to.slice > @now {
+    if step == @sides[index].step { return }
+    @sides[index].line.to = here
+  }
+
+  @met[slot].side = none
+  @sides.push(Edge { line: Line { from: here, to: line.to }, step: step else return })
+  @met[slot].side = u32(@sides.size - 1)
+  if last is some(index) { edges.link(edit @sides, index, @sides.size - 1) }
+}
