@@ -45,18 +45,19 @@
 - The median of an even number of ratios, in one cell or over all, is the geometric mean of the
   middle two. Without `--gauges` there's no correction. `cells` is never corrected.
 - Districts are printed in the file's order, and may overlap or share a name.
-- A district's area and shares are good to about 0.2%, or 2% if it's very thin. One that can't be
-  measured that well is refused, such as a point, or a strip 10 m by 100 km past the radar. Corners
-  that are all on one slanting line may pass for a sliver of 0.0 km2.
+- However a district is drawn, its area and shares are good to about 0.2%, or 2% if it's very thin.
+  `over_km2` is good to 2% of itself or 0.1 km², whichever is more. A district that can't be measured
+  that well is refused, such as a point, a line, or a long strip that's under about 3 m wide.
 - A district has the ground that's in any of its polygons, once. A polygon has the ground that's
   inside an odd number of its rings, in whatever order and direction they come.
-- A border runs straight in longitude and latitude from corner to corner, to within a few meters. It
+- A border runs straight in longitude and latitude from corner to corner, to within about 5 cm. It
   goes the short way round, so it may cross the date line. A polygon that starts over 10,000 km from
-  the radar is unseen, and one that's over 10,000 km across may be measured wrongly.
+  the radar is unseen, and one that's over 5,000 km across may be measured wrongly.
 - In `peaks`, a district has ground in every cell that its border runs through, even if that's too
-  little to measure. The border has to get a centimeter past the cell's side, or past the end of the
-  range. An edge that's drawn twice in a polygon has no ground, but other lines with no width may.
-- Over ground that's too little to measure is a speck, unless the district's own `km2` is 0.0.
+  little to show. The border has to get a centimeter past the end of the range. It has to get that
+  far past a cell's side too, or else take in a square centimeter of the cell. An edge that's drawn
+  twice in a polygon has no ground, but other lines with no width may.
+- Over ground that's printed as 0.0 is a speck, unless the district's own `km2` is 0.0.
 - An option's decimals are counted without zeros at the end, so `--least-km2 4.70` is 4.7.
 - `peaks` refuses a corrected rate of 3.7e19 mm an hour or more. That takes both an absurd formula
   and a `most_factor` above 3.

@@ -90,8 +90,9 @@ cell of the grid, and about as much again for each cell of the district that it'
 
 **Latitudes and longitudes** are in WGS 84, and distances, bearings and areas are those on its
 ellipsoid. Out to 500 km from the radar, at any latitude, a place is right to 10 m. That goes for
-borders, gauges and the peak's place, before it's rounded. A gauge or a corner is right to a
-centimeter there, and to 10 m out to 15,000 km. Beyond that, a gauge can be up to 150 km out.
+borders, gauges and the peak's place, before it's rounded. It stays that good out to 15,000 km, and
+beyond that a gauge can be up to 150 km out. An area is good to 0.2% out to 8,000 km, and to 1%
+beyond.
 
 **A sweep** is a little-endian file. `write_sweep` in example/make_sweeps.py writes one.
 
@@ -189,9 +190,9 @@ that no sweep file changes while it's being read. That a run is refused if one d
 
 **The map geometry is only tested.** That's which cell is above a gauge, which cells a district has
 ground in, its area in each and in all, whether it leaves the range, and where a cell's middle is.
-The rules below take those as they were measured, and measuring can miss narrow ground that points
-at the radar. Such ground is then left out of `km2`, the total, the shares and `over_km2`. So a
-district can look fully observed when it wasn't, or heavy rain can pass for a speck.
+The rules below take those as they were measured. Nothing is sampled, so narrow ground counts like
+any other. The tests hold places and areas to the ellipsoid's own, and each cell's area to a plain
+version's.
 
 **Cells.** Proved:
 - Every echo gets the class that the table above gives it, from its own bytes in the file. A cell

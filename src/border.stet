@@ -1,10 +1,9 @@
 // Finds the cells that a district's border runs through.
 //
-// A footprint only has the ground that the middle lines of its slices meet. That's enough for an
-// area, but it can miss a tip or an islet, and `peaks` has to know of any ground, however little.
+// A footprint can't tell a very small tip or islet from rounding, and doesn't say whether any
+// ground is out of range. But `peaks` has to know of any ground, however little.
 import math { pi, tau }
 import ./geo { Cell, Outline }
-import ./slices
 import ./sweep { Grid }
 
 // `leaves_range` says whether any of the ground is out of the radar's range.
@@ -28,7 +27,7 @@ fn corner_of(outline: Outline, index: Size) -> Corner {
 fn edges_of(outline: Outline) -> Set<(Corner, Corner)> {
   corners = List.filled_by(outline.kms.size, index => corner_of(outline, index))
   var edges = Set<(Corner, Corner)>()
-  slices.each_edge(outline, (first, second) => {
+  outline.each_edge((first, second) => {
     (a, b) = (corners[first], corners[second])
     edge = if a < b { (a, b) } else { (b, a) }
     if a != b and not edges.add(edge) { edges.swap_remove(edge) }

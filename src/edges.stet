@@ -3,8 +3,8 @@ import math { pi, tau }
 import ./geo { Outline, earth_radius_km, sine, small_angle }
 import ./sweep { RayCount }
 
-// Bearings are counted in whole slices, clockwise from north, so that widths add up exactly. A slice
-// is at most 10 nanometers wide at 100 km.
+// Bearings are counted in whole slices, clockwise from north, so that widths add up exactly. A
+// slice is at most 10 nanometers wide at 100 km.
 pub const slices_per_ray = 1 << 46
 
 pub fn slice_radians(rays: RayCount) -> F64 { tau / F64(rays * slices_per_ray) }
@@ -12,17 +12,21 @@ pub fn slice_radians(rays: RayCount) -> F64 { tau / F64(rays * slices_per_ray) }
 // `radius` is in kilometers on the map.
 pub data Point { slice: Int, radius: F64 }
 
-// The ground within `km` of the radar has the area of a flat disc with this radius. Using `km` itself
-// would make a district 2,000 km away 2% too large.
+// The ground within `km` of the radar has the area of a flat disc with this radius. Using `km`
+// itself would make a district 2,000 km away 2% too large.
 pub inline fn radius_of(km: F64) -> F64 {
   half_angle = smaller(km * (0.5 / earth_radius_km), pi / 2.0)
   2.0 * earth_radius_km * sine(half_angle, half_angle < small_angle)
 }
 
 // Unlike `min` and `max`, these take one instruction. They return `b` if `a` isn't a number.
-pub inline fn smaller(a: F64, b: F64) -> F64 { if a < b { a } else { b } }
+pub inline fn smaller(a: F64, b: F64) -> F64 {
+  if a < b { a } else { b }
+}
 
-pub inline fn larger(a: F64, b: F64) -> F64 { if a > b { a } else { b } }
+pub inline fn larger(a: F64, b: F64) -> F64 {
+  if a > b { a } else { b }
+}
 
 // It's straight on the map, and runs clockwise for less than half a turn, without passing north.
 pub data Line { from: Point, to: Point }
@@ -52,6 +56,12 @@ pub inline fn Line.least_radius(self, slice_radians: F64) -> F64 {
 
 pub inline fn Line.most_radius(self) -> F64 { larger(@from.radius, @to.radius) }
 
+// The line is no longer than this, and very nearly as long if it's narrow.
+pub inline fn Line.most_length(self, slice_radians: F64) -> F64 {
+  (a, b, radians) = (@from.radius, @to.radius, @radians(slice_radians))
+  ((b - a) * (b - a) + a * b * radians * radians).sqrt()
+}
+
 // The first slice from `now` on where this line is nearer than the other, while both last.
 //
 // The answer comes from the ends of the stretch that they share, which are the same whenever it's
@@ -69,7 +79,10 @@ pub inline fn Line.first_nearer(self, other: Line, now: Int, slice_radians: F64)
   radians = F64(end - start) * slice_radians
   past = (first_gap * radians.sin().abs()).atan2(last_gap + first_gap * radians.cos())
   crossing = start + ((past / slice_radians).round().to_int() else panic("no radius is 0"))
-  if a < b { return if now < crossing { now } else { none } }
+  if a < b {
+    return if now < crossing { now } else { none }
+  }
+
   if crossing < end { max(crossing, now) } else { none }
 }
 
@@ -110,7 +123,10 @@ pub fn edges_of(outline: Outline, rays: RayCount) -> List<Edge> {
   corners = List.filled_by(outline.kms.size, index => {
     slice = (outline.bearings[index] / tau * F64(slices)).round().to_int()
       else panic("a bearing is finite")
-    Point { slice: if slice < 0 { slice + slices } else { slice }, radius: radius_of(outline.kms[index]) }
+    Point {
+      slice: if slice < 0 { slice + slices } else { slice },
+      radius: radius_of(outline.kms[index]),
+    }
   })
 
   var edges = List<Edge>()

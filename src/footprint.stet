@@ -1,28 +1,28 @@
 // How much of a district's ground lies in each cell.
 //
-// Each ray is cut into thin slices. Where the middle line of a slice crosses the boundary, it goes
-// into or out of the district, and each stretch inside is a strip. Lengths along the slice are
-// exact, and the slices are cut to suit the district, so even one that's smaller than a cell gets
-// its true area.
-import ./geo { Cell, Outline, earth_radius_km, sine, small_angle }
-import ./slices { Crossings, Row, larger, smaller }
+// Each of the district's sides makes a triangle with the radar. Those of the sides that enter the
+// ground are added, and those of the sides that leave it are taken away. All that's exact, so
+// ground of any shape gets its true area in every cell, however narrow it is.
+import ./edges { Edge, Line, larger, slices_per_ray, smaller }
+import ./geo { Cell, Outline, sine, small_angle }
+import ./sides
 import ./sweep { Grid }
 
-const diameter = 2.0 * earth_radius_km
-
-// The area within `km` of the radar, for each radian of bearing. This is on the globe, since the
-// flat map would make a district 2,000 km away 2% too large.
-inline fn km2_within(km: F64, is_near: Bool) -> F64 {
-  half_chord = sine(km * (1.0 / diameter), is_near)
-  half_chord * half_chord * (diameter * earth_radius_km)
-}
-
-// `within` has that area at the start of each gate, and at the end of the last.
-pub type GateAreas { pub readonly grid: Grid, within: List<F64> }
+// `radii` has the start of each gate on the map, and the end of the last. `within` has the area
+// inside each of those, for each radian of bearing.
+pub type GateAreas { pub readonly grid: Grid, radii: List<F64>, within: List<F64> }
 
 pub fn GateAreas.new(grid: Grid) -> GateAreas {
-  within = List.filled_by(grid.gates + 1, gate => km2_within(F64(gate) * grid.gate_km(), false))
-  GateAreas { grid, within }
+  radii = List.filled_by(grid.gates + 1, gate => edges.radius_of(F64(gate) * grid.gate_km()))
+  GateAreas { grid, within: radii.map(radius => radius * radius / 2.0), radii }
+}
+
+// Everything that's out of range is in the gate after the last.
+inline fn GateAreas.gate_at(self, radius: F64) -> Size {
+  // A radius is a little less than its distance along the ground.
+  var gate: Size = (radius / @grid.gate_km()).to_int_clamped(0, @grid.gates)
+  while gate < @grid.gates and @radii[gate + 1] <= radius { gate += 1 }
+  gate
 }
 
 inline fn GateAreas.of_gate(self, gate: Size) -> F64 { @within[gate + 1] - @within[gate] }
@@ -30,7 +30,7 @@ inline fn GateAreas.of_gate(self, gate: Size) -> F64 { @within[gate + 1] - @with
 // Some neighboring gates of a ray. Either the same slices cover them all from end to end, or the
 // boundary runs through each, and their areas are listed.
 pub data Run { ray: u16, from: u16, to: u16, cover: Cover }
-pub type Cover = whole(slices: u32) | listed(first: u32)
+pub type Cover = whole(slices: Int) | listed(first: u32)
 
 // `km2` is the whole area, including what's out of the radar's range.
 pub type Footprint {
@@ -43,169 +43,177 @@ pub type Footprint {
     every earlier in 0..later { @runs[earlier].ray <= @runs[later].ray }
   }
 
-// What the crossings in one gate come to: how many more go in than come out, and the sum of the
-// areas within them, where going in counts as negative.
-data Tally { entries: Int = 0, km2: F64 = 0.0 }
+// What the sides that run through one gate come to. `km2` is their triangles' area in the gate.
+// `slices` is the width of those that come no nearer, and so cover all the gates before it.
+data Tally { slices: Int = 0, km2: F64 = 0.0 }
 
-// The tallies of the ray in hand, with one more for all that's out of range. The rest is for all
-// the rays so far, lane by lane.
-data Tallies { gates: List<Tally>, nearest_km: Row, farthest_km: Row, km2: Row }
+// The tallies of the ray in hand, which are all from `nearest` up to `end`. `slices` is their
+// total, along with the width of the sides that are out of range.
+data Tallies { gates: List<Tally>, nearest: Size, end: Size = 0, slices: Int = 0 }
 
 // A district that's too thin to measure has no area, and no runs.
 pub fn Footprint.new(take polygons: List<Outline>, areas: GateAreas) -> Footprint {
-  far = polygons.filter(outline => outline.is_on_far_side)
-  polygons.retain(outline => not outline.is_on_far_side)
-  nothing = Footprint { km2: 0.0, slice_radians: 0.0, runs: [], listed_km2: [] }
-  var footprint = measured(polygons, areas) else return nothing
+  (rays, slice_radians) = (areas.grid.rays, edges.slice_radians(areas.grid.rays))
 
   // No radar sees the far side of the earth, so only the area of that ground is needed.
-  if not far.is_empty() {
-    footprint.km2 += (measured(far, areas) else return nothing).km2
-  }
+  far = sides.sides_of(polygons.filter(outline => outline.is_on_far_side), rays)
+  polygons.retain(outline => not outline.is_on_far_side)
+  near = sides.sides_of(polygons, rays)
+  var footprint = measured(near, areas)
+  footprint.km2 += km2_inside(far, slice_radians)
 
-  footprint
-}
-
-const fewest_crossings = 1 << 12
-const most_crossings = 1 << 20  // These take about 30 MB.
-
-// Only a slice's middle line is measured, so a border that runs along it can gain or lose the whole
-// slice. This cuts thinner ones until that's a 500th of the area, and gives up if it stays over a
-// 50th.
-fn measured(polygons: [Outline], areas: GateAreas) -> Footprint? {
-  spans = polygons.map(outline => {
-    (nearest, farthest) = slices.reach_of(outline)
-    km2_within(farthest, false) - km2_within(nearest, false)
-  })
-
-  var crossings = fewest_crossings
-  loop {
-    footprint = sliced(polygons, areas, crossings)
-    slice_km2 = footprint.slice_radians * (spans.max() else 0.0)
-    if slice_km2 <= footprint.km2 / 500.0 { return footprint }
-    if crossings >= most_crossings {
-      return if slice_km2 <= footprint.km2 / 50.0 { footprint } else { none }
-    }
-
-    crossings *= 4
+  // The map's edges aren't quite the true ones, and that mustn't be a 50th of the area.
+  if footprint.km2 > 50.0 * (km2_astray(near, slice_radians) + km2_astray(far, slice_radians)) {
+    footprint
+  } else {
+    Footprint { km2: 0.0, slice_radians, runs: [], listed_km2: [] }
   }
 }
 
-fn sliced(polygons: [Outline], areas: GateAreas, least_crossings: Int) -> Footprint {
-  crossings = Crossings(polygons, areas.grid.rays, least_crossings)
-  (per_ray, slice_radians) = (crossings.per_ray, crossings.slice_radians)
+fn km2_inside(all: [Edge], slice_radians: F64) -> F64 {
+  all.sum(side => F64(sign_of(side)) * triangle_km2(side.line, slice_radians))
+}
+
+fn km2_astray(all: [Edge], slice_radians: F64) -> F64 {
+  all.sum(side => geo.most_km2_astray(side.line.most_length(slice_radians)))
+}
+
+inline fn sign_of(side: Edge) -> Int { 2 * Int(side.step is :enters) - 1 }
+
+inline fn triangle_km2(line: Line, slice_radians: F64) -> F64 {
+  radians = line.radians(slice_radians)
+  line.from.radius * line.to.radius * sine(radians, radians < small_angle).abs() / 2.0
+}
+
+// Takes the sides a ray at a time, in the order in which they start.
+fn measured(all: [Edge], areas: GateAreas) -> Footprint {
+  slice_radians = edges.slice_radians(areas.grid.rays)
   var footprint = Footprint { km2: 0.0, slice_radians, runs: [], listed_km2: [] }
   var tallies = Tallies {
-    gates: List.filled(areas.grid.gates + 1, Tally {}),
-    nearest_km: [F64.infinity(); 8],
-    farthest_km: [0.0; 8],
-    km2: [0.0; 8],
+    gates: List.filled(areas.grid.gates, Tally {}),
+    nearest: areas.grid.gates,
   }
 
-  var ray = 0
-  crossings.each_group((first_slice, rows) => {
-    var from = first_slice
-    while from < min(first_slice + 8, per_ray * areas.grid.rays) {
-      if from >= (ray + 1) * per_ray {
-        footprint.add_ray(u16(ray), areas, edit tallies)
-        ray = from / per_ray
+  var in_ray = List<Size>(), started: Size = 0, ray = 0
+  while started < all.size or not in_ray.is_empty() {
+    invariant every run in footprint.runs { run.ray <= ray }
+
+    if in_ray.is_empty() {
+      ray = max(ray, all[started].line.from.slice / slices_per_ray)
+    }
+
+    (start, end) = (ray * slices_per_ray, (ray + 1) * slices_per_ray)
+    while started < all.size and all[started].line.from.slice < end {
+      in_ray.push(started)
+      started += 1
+    }
+
+    for index in in_ray {
+      line = all[index].line
+      part = Line {
+        from: line.at(max(line.from.slice, start), slice_radians),
+        to: line.at(min(line.to.slice, end), slice_radians),
       }
 
-      to = min(first_slice + 8, (ray + 1) * per_ray)
-      tallies.add(rows, from - first_slice, to - first_slice, areas.grid)
-      from = to
+      tallies.add(part, sign_of(all[index]), slice_radians, areas)
     }
-  })
 
-  footprint.add_ray(u16(ray), areas, edit tallies)
-  footprint.km2 = tallies.km2.sum() * slice_radians
+    footprint.add_ray(u16(ray), areas, edit tallies)
+    in_ray.retain(index => all[index].line.to.slice > end)
+    ray += 1
+  }
 
   // The copies have no spare room, and every district's footprint is kept.
   Footprint {
-    ..footprint,
+    km2: km2_inside(all, slice_radians),
+    slice_radians,
     runs: copy footprint.runs[..],
     listed_km2: copy footprint.listed_km2[..],
   }
 }
 
-// Adds the strips in the lanes from `from` up to `to`.
-simd fn Tallies.add(edit self, rows: [Row], from: Int, to: Int, grid: Grid) {
-  require 0 <= from <= to <= 8, rows.size >= 2
-
-  last = rows[rows.size - 1]
-  for lane in 0..8 { @farthest_km[lane] = larger(last[lane], @farthest_km[lane]) }
-  var far_lanes = 0
-  for lane in 0..8 { far_lanes += Int(last[lane] >= small_angle * diameter) }
-  (gates_per_km, gates) = (1.0 / grid.gate_km(), F64(grid.gates))
-  for pair in 0..rows.size / 2 {
-    (near, far) = (rows[2 * pair], rows[2 * pair + 1])
-    var inner = [0.0; 8], outer = [0.0; 8], first = [u32(0); 8], final = [u32(0); 8]
-    if far_lanes == 0 {
-      for lane in 0..8 { inner[lane] = km2_within(near[lane], true) }
-      for lane in 0..8 { outer[lane] = km2_within(far[lane], true) }
-    } else {
-      for lane in 0..8 { inner[lane] = km2_within(near[lane], false) }
-      for lane in 0..8 { outer[lane] = km2_within(far[lane], false) }
-    }
-
-    for lane in 0..8 { first[lane] = gate_at(near[lane], gates_per_km, gates) }
-    for lane in 0..8 { final[lane] = gate_at(far[lane], gates_per_km, gates) }
-    for lane in 0..8 {
-      km = if near[lane] > 0.0 { near[lane] } else { far[lane] }
-      @nearest_km[lane] = smaller(if km > 0.0 { km } else { F64.infinity() }, @nearest_km[lane])
-      @km2[lane] += if (from <= lane) & (lane < to) { outer[lane] - inner[lane] } else { 0.0 }
-    }
-
-    for lane in from..to {
-      @gates[first[lane]].entries += 1
-      @gates[first[lane]].km2 -= inner[lane]
-      @gates[final[lane]].entries -= 1
-      @gates[final[lane]].km2 += outer[lane]
-    }
+// Adds the triangle of a line that's all in the ray, or takes it away.
+inline fn Tallies.add(edit self, line: Line, sign: Int, slice_radians: F64, areas: GateAreas) {
+  (width, radians) = (sign * (line.to.slice - line.from.slice), line.radians(slice_radians))
+  triangle = Triangle(line, slice_radians)
+  (first, last) = (areas.gate_at(triangle.least_radius), areas.gate_at(line.most_radius()))
+  @slices += width
+  if first == areas.grid.gates { return }
+  @gates[first].slices += width
+  (@nearest, @end) = (min(@nearest, first), max(@end, min(last + 1, areas.grid.gates)))
+  var within = radians * areas.within[first]
+  for gate in first..last {
+    more = triangle.km2_within(areas.radii[gate + 1])
+    @gates[gate].km2 += F64(sign) * (more - within)
+    within = more
   }
+
+  if last < areas.grid.gates { @gates[last].km2 += F64(sign) * (triangle.km2 - within) }
 }
 
-// Everything that's out of range is in the gate after the last.
-inline fn gate_at(km: F64, gates_per_km: F64, gates: F64) -> u32 {
-  u32(smaller(km * gates_per_km, gates).to_int_clamped(0, 65_535))
+// A line and the radar. The line passes `height` from the radar, and its ends are `from` and `to`
+// along it from there.
+data Triangle { km2: F64, height: F64, from: F64, to: F64, least_radius: F64 }
+
+inline fn Triangle.new(line: Line, slice_radians: F64) -> Triangle {
+  (a, b, radians) = (line.from.radius, line.to.radius, line.radians(slice_radians))
+  km2 = triangle_km2(line, slice_radians)
+  chord = 2.0 * sine(radians / 2.0, radians < small_angle)
+  length = ((b - a) * (b - a) + a * b * chord * chord).sqrt()
+  (height, from) = (2.0 * km2 / length, a * (b - a - b * chord * chord / 2.0) / length)
+  to = from + length
+  least_radius = smaller(if from < 0.0 < to { height } else { a }, smaller(a, b))
+  Triangle { km2, height, from, to, least_radius }
 }
+
+// For a circle that the line goes into. There that's a smaller triangle, and elsewhere it's
+// sectors.
+inline fn Triangle.km2_within(self, radius: F64) -> F64 {
+  reach = larger((radius - @height) * (radius + @height), 0.0).sqrt()
+  var radians = 0.0
+  if @from < -reach { radians += @radians_between(@from, -reach) }
+  if reach < @to { radians += @radians_between(reach, @to) }
+  (@height * (smaller(@to, reach) - larger(@from, -reach)) + radians * radius * radius) / 2.0
+}
+
+// Rounding would spoil this for a point that's almost at the radar, but none outside a circle is.
+inline fn Triangle.radians_between(self, from: F64, to: F64) -> F64 {
+  (@height * (to - from) / (@height * @height + from * to)).atan()
+}
+
+// Rounding can leave this between two sides that lie on each other. It's 0.1 micrometers at 100 km.
+const rounding_radians = 1e-12
 
 // Turns the tallies into runs, and clears them.
 fn Footprint.add_ray(edit self, ray: u16, areas: GateAreas, edit tallies: Tallies) {
   proved require every run in @runs { run.ray <= ray }
   claim every run in @runs { run.ray <= ray }
 
-  (gates_per_km, gates) = (1.0 / areas.grid.gate_km(), areas.grid.gates)
-  nearest = gate_at(tallies.nearest_km.min() else 0.0, gates_per_km, F64(gates))
-  farthest = gate_at(tallies.farthest_km.max() else 0.0, gates_per_km, F64(gates))
-  end = min(Int(farthest) + 1, gates)
+  (gates, end) = (areas.grid.gates, replace(edit tallies.end, 0))
+  var gate = replace(edit tallies.nearest, gates), inside = replace(edit tallies.slices, 0)
   edit found = tallies.gates
-
-  // The only crossings before the nearest are at the radar, where slices begin inside.
-  var gate = min(Int(nearest), end), inside = 0, from = 0
-  if gate > 0 { inside = replace(edit found[0], Tally {}).entries }
+  var from = 0
   while from < gates {
     while gate < end and found[gate] == Tally {} { gate += 1 }
-    if inside > 0 and from < gate {
-      @runs.push(Run { ray, from: u16(from), to: u16(gate), cover: :whole(u32(inside)) })
+    if gate >= end { gate = gates }
+    if from < gate and F64(inside) * @slice_radians > rounding_radians {
+      @runs.push(Run { ray, from: u16(from), to: u16(gate), cover: :whole(inside) })
     }
 
-    if gate == end { break }
+    if gate == gates { break }
     from = gate
     first = u32(@listed_km2.size)
     while gate < end and found[gate] != Tally {} {
       tally = replace(edit found[gate], Tally {})
-      inside += tally.entries
-      km2 = tally.km2 + F64(tally.entries) * areas.within[gate] + F64(inside) * areas.of_gate(gate)
-      @listed_km2.push(larger(km2, 0.0) * @slice_radians)  // Rounding can take it a hair below 0.
+      inside -= tally.slices
+      km2 = tally.km2 + F64(inside) * @slice_radians * areas.of_gate(gate)
+      @listed_km2.push(larger(km2, 0.0))  // Rounding can take it a hair below 0.
       gate += 1
     }
 
     @runs.push(Run { ray, from: u16(from), to: u16(gate), cover: :listed(first) })
     from = gate
   }
-
-  found[gates] = Tally {}
 }
 
 // The gates of a ray that have some of the ground.

@@ -107,22 +107,22 @@ test "a triangle has the area that its corners give" (
   ring = corners.map(corner => point(F64(corner.0), F64(corner.1)))
   footprint = measure([ring], Grid { ..quarters, rays: Int(rays) + 1 })
 
-  // Two edges that point at the radar can each be off by half a slice.
-  expect (footprint.km2 - wanted).abs() <= min(wanted * 0.001 + 0.8, wanted * 0.003)
+  // The earth's curve takes off a little.
+  expect (footprint.km2 - wanted).abs() <= wanted * 0.001
   expect (km2_where(footprint, _ => true) - footprint.km2).abs() < 0.000_001
 }
 
-// In the same slices, the two differ only by rounding. That includes the last bits of each
-// distance, which are all the area that a line has if its corners differ on the way back.
+// The two differ only by rounding. That includes the last bits of each distance, which are all the
+// area that a line has if its corners differ on the way back.
 fn expect_plain_areas(polygons: [List<Ring>], grid: Grid) {
   (outlines, areas) = (polygons.map(rings => outline_of(rings)), GateAreas(grid))
-  fast = cells_of(sliced(outlines, areas, fewest_crossings), areas)
+  fast = cells_of(measured(sides.sides_of(outlines, grid.rays), areas), areas)
   plain = plain_footprint.Footprint(polygons, grid)
   farthest = polygons.flatten().flatten().map(corner => corner.km).max() else 0.0
-  tolerance = plain.km2() * 1e-9 + 8.0 * F64.epsilon() * farthest * farthest
-  expect (fast.km2 - plain.km2()).abs() <= tolerance and (fast.km2 == 0.0) == (plain.km2() == 0.0)
+  tolerance = plain.km2 * 1e-9 + 8.0 * F64.epsilon() * farthest * farthest
+  expect (fast.km2 - plain.km2).abs() <= tolerance
   var differences = copy fast.cells
-  plain.each_piece((cell, km2) => { differences.get_or_insert(cell, 0.0) -= km2 })
+  for cell, km2 in plain.cells { differences.get_or_insert(cell, 0.0) -= km2 }
   for _, difference in differences { expect difference.abs() <= tolerance }
 }
 
@@ -160,6 +160,12 @@ test "so do shapes whose edges point at the radar or lie on each other" (
 test "so does a line with more corners one way than the other" {
   line = [point(1.0, 0.0), point(1.0, 1.0), point(1.0, 2.0), point(1.0, 0.0), point(0.0, 0.0)]
   expect_plain_areas([[line]], Grid { rays: 1, gates: 5, gate_cm: 100_000 })
+  expect measure([line], quarters).km2 == 0.0
+}
+
+test "so does an edge that misses the radar by a hair" {
+  line = [point(0.0, 0.0), point(-5.0, 4.0), point(5.0, -4.0)]
+  expect_plain_areas([[line]], Grid { rays: each(1..=100), gates: 5, gate_cm: 100_000 })
 }
 
 test "so do tiny islands that are far apart" {
@@ -172,7 +178,7 @@ test "so do tiny islands that are far apart" {
   expect_plain_areas(islands.map(ring => [ring]), grid)
 }
 
-test "so does a comb, which a slice crosses hundreds of times" {
+test "so does a comb, which a ray crosses hundreds of times" {
   teeth = List.filled_by(300, tooth => point(F64(tooth % 2) * 6.0 - 3.0, 5.0 + F64(tooth) / 10.0))
   expect_plain_areas([[teeth]], quarters)
 }

@@ -92,8 +92,13 @@ fn Boundary.polygons(take self) -> List<Polygon> {
 }
 
 // GeoJSON's edges are straight in longitude and latitude, and an outline's are straight on the flat
-// map. Over this many degrees, the two are within a few meters.
-const longest_edge = 0.1
+// map. Over this many degrees, the two are within 5 cm, and the edge is at most 1.6 km long.
+const longest_edge = 0.01
+
+// The most ground that can be between the two, for a length of an outline's border.
+pub inline fn most_km2_astray(km: F64) -> F64 {
+  0.000_03 * km * if km < 1.6 { km } else { 1.6 }
+}
 
 // In degrees east and north. An edge goes the short way round, which may be over the date line.
 inline fn Polygon.edge(self, from: Size, to: Size) -> (F64, F64) {
@@ -159,7 +164,10 @@ pub data Outline {
 pub inline fn Outline.each_edge(self, visit: fn(Size, Size)) {
   var start: Size = 0
   for end in @ring_ends {
-    for from in start..end { visit(from, if from + 1 == end { start } else { from + 1 }) }
+    for from in start..end {
+      visit(from, if from + 1 == end { start } else { from + 1 })
+    }
+
     start = end
   }
 }

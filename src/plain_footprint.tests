@@ -1,143 +1,133 @@
-// The plain version of footprint.stet, which the tests hold it to. It takes one crossing at a time,
-// sorts them all, and measures every strip in every gate.
+// The plain version of footprint.stet, which the tests hold it to. It cuts the turn into wedges at
+// every bearing where anything happens, so that no two lines cross in a wedge. Then it sorts the
+// edges in each, and measures every strip in every gate.
 import math { pi, tau }
-import ./geo { Cell, Polar, earth_radius_km }
+import ./geo { Cell, Polar }
 import ./sweep { Grid }
 
 pub type Ring = List<Polar>
 
-data Strip { slice: Int, near_km: F64, far_km: F64 }
+// `km2` is the whole area, including what's out of the radar's range.
+pub data Footprint { km2: F64 = 0.0, cells: Map<Cell, F64> = Map() }
 
-pub type Footprint { grid: Grid, per_ray: Int, slice_radians: F64, strips: List<Strip> }
+// This is on a map that keeps areas true.
+fn radius_of(km: F64) -> F64 { 2.0 * 6371.008_8 * (km / 2.0 / 6371.008_8).sin() }
 
-// `first` has the lower bearing.
-data Edge { first: Polar, second: Polar }
+data Point { east: F64, north: F64 }
 
-// An edge goes the short way round the radar, which may be through south, where bearings jump.
-fn Edge.passes_south(self) -> Bool { @second.bearing - @first.bearing > pi }
-
-fn Edge.radians(self) -> F64 {
-  between = @second.bearing - @first.bearing
-  if @passes_south() { tau - between } else { between }
+fn Point.new(bearing: F64, radius: F64) -> Point {
+  Point { east: radius * bearing.sin(), north: radius * bearing.cos() }
 }
 
-// How far the edge is from the radar, at a bearing between those of its ends.
-fn Edge.km_at(self, bearing: F64) -> F64 {
-  (a, b) = (@first, @second)
-  twice_area = (a.km * b.km * (b.bearing - a.bearing).sin()).abs()
-  if twice_area == 0.0 { return 0.0 }
-  width = (a.km * (bearing - a.bearing).sin()).abs() + (b.km * (b.bearing - bearing).sin()).abs()
+fn Point.cross(self, other: Point) -> F64 { @east * other.north - @north * other.east }
 
-  // Rounding can throw this far out, for an edge that points almost straight at the radar.
-  min(twice_area / width, max(a.km, b.km))
+fn Point.dot(self, other: Point) -> F64 { @east * other.east + @north * other.north }
+
+data Edge { polygon: Size, from: Point, along: Point }
+
+fn Edge.bearing_at(self, share: F64) -> F64 {
+  bearing = (@from.east + share * @along.east).atan2(@from.north + share * @along.north)
+  if bearing < 0.0 { bearing + tau } else { bearing }
 }
 
-fn edges_of(rings: [Ring]) -> List<Edge> {
+// How far along this edge its line meets the other's.
+fn Edge.share_at(self, other: Edge) -> F64 {
+  (other.from.cross(other.along) - @from.cross(other.along)) / @along.cross(other.along)
+}
+
+// How far the edge's line is from the radar, in a direction.
+fn Edge.radius_at(self, toward: Point) -> F64 { @from.cross(@along) / toward.cross(@along) }
+
+fn Edge.is_met(self, toward: Point) -> Bool {
+  0.0 < toward.cross(@from) / @along.cross(toward) < 1.0 and @radius_at(toward) > 1e-12
+}
+
+// Where it crosses or comes nearest to a circle.
+fn Edge.shares_at(self, radius: F64) -> List<F64> {
+  nearest = -@from.dot(@along) / @along.dot(@along)
+  reach = (
+    radius * radius / @along.dot(@along) - (@from.cross(@along) / @along.dot(@along)).powi(2)
+  ).sqrt()
+  [nearest - reach, nearest, nearest + reach]
+}
+
+// Each corner's bearing is rounded to a whole slice.
+fn edges_of(polygons: [List<Ring>], slice: F64) -> List<Edge> {
   var edges = List<Edge>()
-  for ring in rings {
-    for index, a in ring {
-      b = ring[(index + 1) % ring.size]
-      edges.push(
-        if a.bearing <= b.bearing {
-          Edge { first: a, second: b }
-        } else {
-          Edge { first: b, second: a }
-        }
-      )
+  for polygon, rings in polygons {
+    for ring in rings {
+      corners =
+        ring.map(corner => Point((corner.bearing / slice).round() * slice, radius_of(corner.km)))
+      for index, from in corners {
+        to = corners[(index + 1) % ring.size]
+        along = Point { east: to.east - from.east, north: to.north - from.north }
+        edges.push(Edge { polygon, from, along })
+      }
     }
   }
 
   edges
 }
 
-// Slices are made thin enough to cross the boundary about this often, and twice more for each edge.
-const least_crossings = 4096
+fn cuts_of(edges: [Edge], radii: [F64], grid: Grid) -> List<F64> {
+  var cuts = List.filled_by(grid.rays + 1, ray => tau * F64(ray) / F64(grid.rays))
+  cuts.extend([pi / 2.0, pi, 1.5 * pi])
+  for index, edge in edges {
+    var shares = radii.flat_map(radius => edge.shares_at(radius)) + [0.0]
+    for other in edges[..index] {
+      if 0.0 <= other.share_at(edge) <= 1.0 { shares.push(edge.share_at(other)) }
+    }
 
-fn slices_per_ray(edges: [Edge], grid: Grid) -> Int {
-  wanted_radians = edges.sum(edge => edge.radians()) / F64(least_crossings + 2 * edges.size)
-  (tau / F64(grid.rays) / wanted_radians).ceil().to_int_clamped(1, 1 << 30)
+    cuts.append(shares.filter(share => 0.0 <= share <= 1.0).map(share => edge.bearing_at(share)))
+  }
+
+  cuts.sorted_by(cut => cut)
+}
+
+// An edge that a wedge meets: its radius half way across, and the area between it and the radar.
+data Crossing { radius: F64, km2: F64 }
+
+// Returns the far end of each strip, and then its near end.
+fn strips_in(edges: [Edge], from: F64, to: F64) -> List<Crossing> {
+  middle = Point((from + to) / 2.0, 1.0)
+  var inside = Set<Size>(), ends = List<Crossing>()
+  for edge in edges.filter(edge => edge.is_met(middle)).sorted_by(edge => -edge.radius_at(middle)) {
+    was_outside = inside.is_empty()
+    if not inside.add(edge.polygon) { inside.swap_remove(edge.polygon) }
+    if was_outside == inside.is_empty() { continue }
+
+    // Rounding can throw these far out, for an edge that points almost straight at the radar.
+    most = edge.from.dot(edge.from).sqrt() + edge.along.dot(edge.along).sqrt()
+    [a, b] = [from, to].map(bearing => min(edge.radius_at(Point(bearing, 1.0)).abs(), most))
+      else panic("there are two")
+    ends.push(Crossing { radius: edge.radius_at(middle), km2: a * b * (to - from).sin() / 2.0 })
+  }
+
+  if ends.size % 2 == 1 { ends.push(Crossing { radius: 0.0, km2: 0.0 }) }
+  ends
 }
 
 pub fn Footprint.new(polygons: [List<Ring>], grid: Grid) -> Footprint {
-  per_ray = slices_per_ray(edges_of(polygons.flatten()), grid)
-  slices = per_ray * grid.rays
-  all = polygons.flat_map(rings => strips_of(edges_of(rings), slices))
-  var strips = List<Strip>()
-  for strip in all.sorted_by(strip => (strip.slice, strip.near_km)) {
-    if edit strips.last() is some(last)
-        and last.slice == strip.slice
-        and strip.near_km < last.far_km {
-      last.far_km = max(last.far_km, strip.far_km)
-    } else {
-      strips.push(strip)
+  radii = List.filled_by(grid.gates + 1, gate => radius_of(F64(gate) * grid.gate_km()))
+  edges = edges_of(polygons, tau / F64(grid.rays << 46))
+  cuts = cuts_of(edges, radii, grid)
+  var footprint = Footprint {}
+  for index in 1..cuts.size {
+    (from, to) = (cuts[index - 1], cuts[index])
+    if from == to { continue }
+    ray = ((from + to) / 2.0 / tau * F64(grid.rays)).to_int_clamped(0, grid.rays - 1)
+    for strip in strips_in(edges, from, to).chunks(2) {
+      (far, near) = (strip[0], strip[1])
+      footprint.km2 += far.km2 - near.km2
+      for gate in 0..grid.gates {
+        (inner, outer) = (radii[gate], radii[gate + 1])
+        if far.radius <= inner or near.radius >= outer { continue }
+        outside = if far.radius < outer { far.km2 } else { (to - from) * outer * outer / 2.0 }
+        inside = if near.radius > inner { near.km2 } else { (to - from) * inner * inner / 2.0 }
+        footprint.cells.get_or_insert(Cell { ray, gate }, 0.0) += outside - inside
+      }
     }
   }
 
-  Footprint { grid, per_ray, slice_radians: tau / F64(slices), strips }
-}
-
-// The strips of one polygon.
-fn strips_of(edges: [Edge], slices: Int) -> List<Strip> {
-  slice_radians = tau / F64(slices)
-  var crossings = List<(Int, F64)>()
-  for edge in edges {
-    // Both edges at a corner get the same slice for it, so none is crossed twice or missed there.
-    first = slice_after(edge.first.bearing, slice_radians)
-    second = slice_after(edge.second.bearing, slice_radians)
-    (from, to) = if edge.passes_south() { (second, first + slices) } else { (first, second) }
-    for slice in from..to {
-      crossings.push((slice.floor_mod(slices), edge.km_at((F64(slice) + 0.5) * slice_radians)))
-    }
-  }
-
-  crossings.sort_by(crossing => crossing)
-  var strips = List<Strip>()
-  for line in crossings.chunks_by(crossing => crossing.0) {
-    // A line ends outside, so pair its crossings from there. If one is left, it began inside.
-    for far in reverse 0..line.size {
-      if (line.size - far) % 2 == 0 { continue }
-      near_km = if far == 0 { 0.0 } else { line[far - 1].1 }
-      strips.push(Strip { slice: line[far].0, near_km, far_km: line[far].1 })
-    }
-  }
-
-  strips
-}
-
-// The first slice whose middle line is at or past a bearing.
-fn slice_after(bearing: F64, slice_radians: F64) -> Int {
-  (bearing / slice_radians - 0.5).ceil().to_int() else panic("a bearing is finite")
-}
-
-// This is the area on the globe. The flat map would make a district 2,000 km away 2% too large.
-fn Footprint.km2_between(self, near_km: F64, far_km: F64) -> F64 {
-  diameter = 2.0 * earth_radius_km
-  length = diameter * ((far_km - near_km) / diameter).sin()
-  length * @slice_radians * earth_radius_km * ((far_km + near_km) / diameter).sin()
-}
-
-// The whole area, including what's out of the radar's range.
-pub fn Footprint.km2(self) -> F64 {
-  @strips.sum(strip => @km2_between(strip.near_km, strip.far_km))
-}
-
-// Passes on each piece that's in range, with its cell and its area. A cell may have many pieces.
-pub fn Footprint.each_piece(self, visit: fn(Cell, F64)) {
-  gate_km = @grid.gate_km()
-  whole_km2 = List.filled_by(@grid.gates, gate => {
-    @km2_between(F64(gate) * gate_km, F64(gate + 1) * gate_km)
-  })
-
-  for strip in @strips {
-    first_gate = (strip.near_km / gate_km).floor().to_int(0, @grid.gates - 1) else continue
-    for gate in first_gate..@grid.gates {
-      (inner, outer) = (F64(gate) * gate_km, F64(gate + 1) * gate_km)
-      (near_km, far_km) = (max(strip.near_km, inner), min(strip.far_km, outer))
-      if near_km >= strip.far_km { break }
-      if near_km >= far_km { continue }
-      is_whole = near_km == inner and far_km == outer
-      km2 = if is_whole { whole_km2[gate] } else { @km2_between(near_km, far_km) }
-      visit(Cell { ray: strip.slice / @per_ray, gate }, km2)
-    }
-  }
+  footprint
 }
