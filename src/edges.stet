@@ -130,7 +130,7 @@ pub fn edges_of(outline: Outline, rays: RayCount) -> List<Edge> {
   })
 
   var edges = List<Edge>()
-  edges.reserve(corners.size)
+  edges.reserve(corners.size + corners.size / 4)
   outline.each_edge((a, b) => {
     // A ragged boundary turns at random, so this mustn't be a branch.
     flip = (b - a) * Int(corners[a].slice > corners[b].slice)

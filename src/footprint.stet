@@ -10,17 +10,27 @@ import ./sweep { Grid }
 
 // `radii` has the start of each gate on the map, and the end of the last. `within` has the area
 // inside each of those, for each radian of bearing.
-pub type GateAreas { pub readonly grid: Grid, radii: List<F64>, within: List<F64> }
+pub type GateAreas {
+  pub readonly grid: Grid,
+  gates_per_km: F64,
+  radii: List<F64>,
+  within: List<F64>,
+}
 
 pub fn GateAreas.new(grid: Grid) -> GateAreas {
   radii = List.filled_by(grid.gates + 1, gate => edges.radius_of(F64(gate) * grid.gate_km()))
-  GateAreas { grid, within: radii.map(radius => radius * radius / 2.0), radii }
+  GateAreas {
+    grid,
+    gates_per_km: 1.0 / grid.gate_km(),
+    within: radii.map(radius => radius * radius / 2.0),
+    radii,
+  }
 }
 
 // Everything that's out of range is in the gate after the last.
 inline fn GateAreas.gate_at(self, radius: F64) -> Size {
   // A radius is a little less than its distance along the ground.
-  var gate: Size = (radius / @grid.gate_km()).to_int_clamped(0, @grid.gates)
+  var gate: Size = (radius * @gates_per_km).to_int_clamped(0, @grid.gates)
   while gate < @grid.gates and @radii[gate + 1] <= radius { gate += 1 }
   gate
 }
@@ -47,8 +57,8 @@ pub type Footprint {
 // `slices` is the width of those that come no nearer, and so cover all the gates before it.
 data Tally { slices: Int = 0, km2: F64 = 0.0 }
 
-// The tallies of the ray in hand, which are all from `nearest` up to `end`. `slices` is their
-// total, along with the width of the sides that are out of range.
+// The tallies of the ray in hand, with one more for all that's out of range. Those in use are from
+// `nearest` up to `end`, and `slices` is their total.
 data Tallies { gates: List<Tally>, nearest: Size, end: Size = 0, slices: Int = 0 }
 
 // A district that's too thin to measure has no area, and no runs.
@@ -90,7 +100,7 @@ fn measured(all: [Edge], areas: GateAreas) -> Footprint {
   slice_radians = edges.slice_radians(areas.grid.rays)
   var footprint = Footprint { km2: 0.0, slice_radians, runs: [], listed_km2: [] }
   var tallies = Tallies {
-    gates: List.filled(areas.grid.gates, Tally {}),
+    gates: List.filled(areas.grid.gates + 1, Tally {}),
     nearest: areas.grid.gates,
   }
 
@@ -135,35 +145,37 @@ fn measured(all: [Edge], areas: GateAreas) -> Footprint {
 // Adds the triangle of a line that's all in the ray, or takes it away.
 inline fn Tallies.add(edit self, line: Line, sign: Int, slice_radians: F64, areas: GateAreas) {
   (width, radians) = (sign * (line.to.slice - line.from.slice), line.radians(slice_radians))
-  triangle = Triangle(line, slice_radians)
-  (first, last) = (areas.gate_at(triangle.least_radius), areas.gate_at(line.most_radius()))
-  @slices += width
-  if first == areas.grid.gates { return }
-  @gates[first].slices += width
-  (@nearest, @end) = (min(@nearest, first), max(@end, min(last + 1, areas.grid.gates)))
-  var within = radians * areas.within[first]
-  for gate in first..last {
-    more = triangle.km2_within(areas.radii[gate + 1])
-    @gates[gate].km2 += F64(sign) * (more - within)
-    within = more
+  (km2, last) = (triangle_km2(line, slice_radians), areas.gate_at(line.most_radius()))
+
+  // This works in from the farthest gate. `within` is the area that's nearer than the gate's end.
+  var gate = last, within = km2
+  if line.least_radius(slice_radians) < areas.radii[last] {
+    triangle = Triangle(line, km2, radians)
+    while triangle.least_radius < areas.radii[gate] {
+      nearer = triangle.km2_within(areas.radii[gate])
+      @gates[gate].km2 += F64(sign) * (within - nearer)
+      (gate, within) = (gate - 1, nearer)
+    }
   }
 
-  if last < areas.grid.gates { @gates[last].km2 += F64(sign) * (triangle.km2 - within) }
+  @gates[gate].km2 += F64(sign) * (within - radians * areas.within[gate])
+  @gates[gate].slices += width
+  @slices += width
+  (@nearest, @end) = (min(@nearest, gate), max(@end, last + 1))
 }
 
 // A line and the radar. The line passes `height` from the radar, and its ends are `from` and `to`
 // along it from there.
-data Triangle { km2: F64, height: F64, from: F64, to: F64, least_radius: F64 }
+data Triangle { height: F64, from: F64, to: F64, least_radius: F64 }
 
-inline fn Triangle.new(line: Line, slice_radians: F64) -> Triangle {
-  (a, b, radians) = (line.from.radius, line.to.radius, line.radians(slice_radians))
-  km2 = triangle_km2(line, slice_radians)
+inline fn Triangle.new(line: Line, km2: F64, radians: F64) -> Triangle {
+  (a, b) = (line.from.radius, line.to.radius)
   chord = 2.0 * sine(radians / 2.0, radians < small_angle)
   length = ((b - a) * (b - a) + a * b * chord * chord).sqrt()
   (height, from) = (2.0 * km2 / length, a * (b - a - b * chord * chord / 2.0) / length)
   to = from + length
   least_radius = smaller(if from < 0.0 < to { height } else { a }, smaller(a, b))
-  Triangle { km2, height, from, to, least_radius }
+  Triangle { height, from, to, least_radius }
 }
 
 // For a circle that the line goes into. There that's a smaller triangle, and elsewhere it's
@@ -178,7 +190,12 @@ inline fn Triangle.km2_within(self, radius: F64) -> F64 {
 
 // Rounding would spoil this for a point that's almost at the radar, but none outside a circle is.
 inline fn Triangle.radians_between(self, from: F64, to: F64) -> F64 {
-  (@height * (to - from) / (@height * @height + from * to)).atan()
+  tangent = @height * (to - from) / (@height * @height + from * to)
+  if tangent > 0.01 { return tangent.atan() }
+
+  // The terms that this series leaves out are too small for an F64 to hold.
+  square = tangent * tangent
+  tangent * (1.0 - square * (1.0 / 3.0 - square * (1.0 / 5.0 - square * (1.0 / 7.0))))
 }
 
 // Rounding can leave this between two sides that lie on each other. It's 0.1 micrometers at 100 km.
@@ -189,7 +206,8 @@ fn Footprint.add_ray(edit self, ray: u16, areas: GateAreas, edit tallies: Tallie
   proved require every run in @runs { run.ray <= ray }
   claim every run in @runs { run.ray <= ray }
 
-  (gates, end) = (areas.grid.gates, replace(edit tallies.end, 0))
+  gates = areas.grid.gates
+  end = min(replace(edit tallies.end, 0), gates)
   var gate = replace(edit tallies.nearest, gates), inside = replace(edit tallies.slices, 0)
   edit found = tallies.gates
   var from = 0
@@ -214,6 +232,8 @@ fn Footprint.add_ray(edit self, ray: u16, areas: GateAreas, edit tallies: Tallie
     @runs.push(Run { ray, from: u16(from), to: u16(gate), cover: :listed(first) })
     from = gate
   }
+
+  found[gates] = Tally {}
 }
 
 // The gates of a ray that have some of the ground.

@@ -1,6 +1,6 @@
 // Places on the WGS 84 ellipsoid, and where they lie from the radar.
 import math { pi, tau }
-import ./geodesic { Parallel, Sight, parallel_of, sight_of }
+import ./geodesic { Across, Parallel, Sight, across_of, parallel_of, sight_of }
 import ./sweep { Grid }
 
 pub type Latitude = F64 where -90.0 <= it <= 90.0
@@ -16,13 +16,13 @@ pub const earth_radius_km = 6371.008_8
 
 pub fn Place.seen_from(self, radar: Place) -> Polar {
   (from, to) = (parallel_of(radar.latitude), parallel_of(@latitude))
-  across = (@longitude - radar.longitude).to_radians()
+  across = across_of(@longitude - radar.longitude)
   var lead = 0.0
   for _ in 0..geodesic.rounds {
-    lead = sight_of(from, to, across + lead).arc(from, to).better_lead(lead, from, to)
+    lead = sight_of(from, to, across, lead).arc(from, to).better_lead(lead, from, to)
   }
 
-  sight = sight_of(from, to, across + lead)
+  sight = sight_of(from, to, across, lead)
   Polar { bearing: sight.east.atan2(sight.north), km: sight.arc(from, to).km() }
 }
 
@@ -214,6 +214,7 @@ simd fn project(radar: Place, edit xs: [F64], edit ys: [F64]) {
 
   from = parallel_of(radar.latitude)
   var sin = [[0.0; 8]; groups_at_once], cos = [[0.0; 8]; groups_at_once]
+  var across_sin = [[0.0; 8]; groups_at_once], across_cos = [[0.0; 8]; groups_at_once]
   var east = [[0.0; 8]; groups_at_once], north = [[0.0; 8]; groups_at_once]
   var up = [[0.0; 8]; groups_at_once], lead = [[0.0; 8]; groups_at_once]
   for group in 0..xs.size / 8 {
@@ -221,14 +222,19 @@ simd fn project(radar: Place, edit xs: [F64], edit ys: [F64]) {
       to = parallel_of(ys[8 * group + k])
       (sin[group][k], cos[group][k]) = (to.sin, to.cos)
     }
+
+    for k in 0..8 {
+      across = across_of(xs[8 * group + k] - radar.longitude)
+      (across_sin[group][k], across_cos[group][k]) = (across.sin, across.cos)
+    }
   }
 
   for _ in 0..=geodesic.rounds {
     for group in 0..xs.size / 8 {
       for k in 0..8 {
         to = Parallel { sin: sin[group][k], cos: cos[group][k] }
-        across = (xs[8 * group + k] - radar.longitude).to_radians()
-        sight = sight_of(from, to, across + lead[group][k])
+        across = Across { sin: across_sin[group][k], cos: across_cos[group][k] }
+        sight = sight_of(from, to, across, lead[group][k])
         (east[group][k], north[group][k], up[group][k]) = (sight.east, sight.north, sight.up)
       }
     }

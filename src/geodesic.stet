@@ -12,6 +12,13 @@ const bulge = 1.0 / ((1.0 - flattening) * (1.0 - flattening)) - 1.0
 // A latitude on the sphere.
 pub data Parallel { sin: F64, cos: F64 }
 
+// The longitude from one place to another.
+pub data Across { sin: F64, cos: F64 }
+
+pub inline fn across_of(degrees: F64) -> Across {
+  Across { sin: degrees.to_radians().sin(), cos: degrees.to_radians().cos() }
+}
+
 pub inline fn parallel_of(latitude: F64) -> Parallel {
   (up, out) = ((1.0 - flattening) * latitude.to_radians().sin(), latitude.to_radians().cos())
   scale = 1.0 / (up * up + out * out).sqrt()
@@ -21,12 +28,18 @@ pub inline fn parallel_of(latitude: F64) -> Parallel {
 // A point on the sphere, from its middle. The directions are those at the start of the arc.
 pub data Sight { east: F64, north: F64, up: F64 }
 
-// `across` is the longitude between them on the sphere, in radians.
-pub inline fn sight_of(from: Parallel, to: Parallel, across: F64) -> Sight {
+// The arc takes `lead` more radians of longitude than `across`. That's only about 0.01 at most, so
+// short series do for its sine and cosine.
+pub inline fn sight_of(from: Parallel, to: Parallel, across: Across, lead: F64) -> Sight {
+  square = lead * lead
+  lead_sin = lead * (1.0 - square * (1.0 / 6.0 - square * (1.0 / 120.0)))
+  lead_cos = 1.0 - square * (1.0 / 2.0 - square * (1.0 / 24.0))
+  sin = across.sin * lead_cos + across.cos * lead_sin
+  cos = across.cos * lead_cos - across.sin * lead_sin
   Sight {
-    east: to.cos * across.sin(),
-    north: from.cos * to.sin - from.sin * to.cos * across.cos(),
-    up: from.sin * to.sin + from.cos * to.cos * across.cos(),
+    east: to.cos * sin,
+    north: from.cos * to.sin - from.sin * to.cos * cos,
+    up: from.sin * to.sin + from.cos * to.cos * cos,
   }
 }
 

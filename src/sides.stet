@@ -31,14 +31,15 @@ pub fn sides_of(polygons: [Outline], rays: RayCount) -> List<Edge> {
 }
 
 // An edge that the beam is on. `depth` is how many polygons have the ground just nearer than it,
-// and `side` is the side that it's drawing. Both are out of date if it `has_moved`.
+// unless it `has_moved` since that was counted. `side` is the last side that was drawn for it.
 data Met { edge: u32 = 0, line: Line, depth: Int = 0, side: u32? = none, has_moved: Bool = false }
 
 // Where an edge ends, or where one starts that carries on from no other.
 data Stop { slice: Int, edge: u32, is_start: Bool }
 
 // `met` is by slot, and `slots` is by edge. `crossings` says when to look at a slot and the next
-// again, and `unchecked` has those to look at now.
+// again, and `unchecked` has those to look at now. `moved` has the slots whose depths may be out of
+// date, and `undrawn` those whose sides may be. `searched` is the last slot that took a search.
 type Beam {
   slice_radians: F64,
   now: Int = 0,
@@ -48,15 +49,18 @@ type Beam {
   crossings: Heap<(Int, Slot)> = Heap(),
   unchecked: List<Slot> = [],
   moved: List<Slot> = [],
-  recounted: List<Slot> = [],
+  undrawn: List<Slot> = [],
+  searched: Slot = ends,
   sides: List<Edge> = [],
 }
 
 fn stops_of(all: [Edge]) -> List<Stop> {
   // At each bearing the ends come first, since the sort is stable.
-  var stops = List.filled_by(all.size, index => {
-    Stop { slice: all[index].line.to.slice, edge: u32(index), is_start: false }
-  })
+  var stops = List<Stop>()
+  stops.reserve(2 * all.size)
+  for index, edge in all {
+    stops.push(Stop { slice: edge.line.to.slice, edge: u32(index), is_start: false })
+  }
 
   for index, edge in all {
     if edge.is_first {
@@ -76,7 +80,7 @@ fn trace(all: [Edge], slice_radians: F64) -> List<Edge> {
     slots: List.filled(all.size, ends),
   }
 
-  beam.sides.reserve(all.size)
+  beam.sides.reserve(all.size + all.size / 4)
   stops = stops_of(all)
   var done: Size = 0
   while done < stops.size {
@@ -90,7 +94,7 @@ fn trace(all: [Edge], slice_radians: F64) -> List<Edge> {
 
     beam.put_in_order()
     beam.count_depths(all)
-    while beam.recounted.pop() is some(slot) { beam.draw(slot) }
+    while beam.undrawn.pop() is some(slot) { beam.draw(slot) }
   }
 
   take beam.sides
@@ -104,13 +108,19 @@ inline fn Beam.touch(edit self, slot: Slot) {
 
 inline fn Beam.start(edit self, all: [Edge], edge: u32) {
   line = all[edge].line
-  beyond = @order.last_where(other => {
-    @met[other].line.first_nearer(line, @now, @slice_radians) != @now
-  })
+
+  // Where a ring turns back, two edges start together, and one search does for both.
+  is_twin = @searched != ends and @met[@searched].line.from == line.from
+  beyond = if is_twin {
+    @searched
+  } else {
+    @order.last_where(other => @met[other].line.first_nearer(line, @now, @slice_radians) != @now)
+  }
 
   slot = @order.add_after(beyond)
   if slot == @met.size { @met.push(Met { edge, line }) } else { @met[slot] = Met { edge, line } }
   @slots[edge] = slot
+  @searched = if is_twin { ends } else { slot }
   @touch(slot)
   @unchecked.push(slot)
 }
@@ -119,8 +129,9 @@ inline fn Beam.end(edit self, all: [Edge], edge: u32) {
   slot = @slots[edge]
   if all[edge].next is some(next) {
     (@met[slot].edge, @met[slot].line, @slots[next]) = (next, all[next].line, slot)
-    @touch(slot)
+    @unchecked.push(@order.previous(slot))
     @unchecked.push(slot)
+    @undrawn.push(slot)
   } else {
     nearer = @order.next(slot)
     @order.remove(slot)
@@ -161,8 +172,11 @@ inline fn Beam.put_in_order(edit self) {
 // Counts the depths again, from each slot that has moved up to the first that's still right.
 inline fn Beam.count_depths(edit self, all: [Edge]) {
   if @moved.size > 1 {
-    // In any other order, a depth that's out of date would be passed on to all the nearer slots.
     @moved.retain(slot => not @met[@order.previous(slot)].has_moved)
+  }
+
+  // In any other order, a depth that's out of date would be passed on to all the nearer slots.
+  if @moved.size > 1 {
     @moved.sort_by(
       slot => @met[slot].line.radius_at(min(@now, @met[slot].line.to.slice), @slice_radians)
     )
@@ -180,7 +194,7 @@ inline fn Beam.count_depths(edit self, all: [Edge]) {
 
       if not @met[slot].has_moved and depth == @met[slot].depth { break }
       (@met[slot].depth, @met[slot].has_moved) = (depth, false)
-      @recounted.push(slot)
+      @undrawn.push(slot)
       (slot, beyond) = (@order.next(slot), depth)
     }
   }
@@ -192,14 +206,14 @@ inline fn Beam.draw(edit self, slot: Slot) {
   (was_inside, is_inside) = (@met[@order.previous(slot)].depth > 0, @met[slot].depth > 0)
   step: Step? = if was_inside == is_inside { none } else if is_inside { :enters } else { :leaves }
   (line, last) = (@met[slot].line, @met[slot].side)
-  here = line.at(@now, @slice_radians)
   if last is some(index) and @sides[index].line.to.slice > @now {
     if step == @sides[index].step { return }
-    @sides[index].line.to = here
+    @sides[index].line.to = line.at(@now, @slice_radians)
   }
 
   @met[slot].side = none
-  @sides.push(Edge { line: Line { from: here, to: line.to }, step: step else return })
+  rest = Line { ..line, from: line.at(@now, @slice_radians) }
+  @sides.push(Edge { line: rest, step: step else return })
   @met[slot].side = u32(@sides.size - 1)
   if last is some(index) { edges.link(edit @sides, index, @sides.size - 1) }
 }
