@@ -1476,3 +1476,43 @@ test "ground behind a blocked beam is never dry or under, wherever it lies" (
     }
   })
 }
+
+test "an option that's given twice is refused, in every command" with scenarios {
+  period: List<Str> = [
+    "--from 2027-07-01T06:00:00Z",
+    "--to 2027-07-01T07:00:00Z",
+    "--gauges gauges",
+  ]
+  asked = ["--mm 5", "--minutes 30", "--least-km2 1"]
+  (command, others): (Str, List<Str>) = each(
+    ("totals", ["--districts districts"] + period),
+    ("peaks", ["--districts districts"] + period + asked),
+    ("gauges", period),
+    ("classes", []),
+    ("cells", []),
+  )
+
+  with_plain(() => {
+    write_five_apart(12.0)
+    options = others + ["--site site"]
+    line = "{command} {options.join(" ")} rain"
+    expect run_command(line).exit_code == 0
+    for option in options {
+      name = option.cut(' ').0
+      for again in [Text(option), option.replace(" ", "=")] {
+        result = run_command("{line} {again}")
+        expect result.exit_code == 2 and result.stdout == ""
+        expect result.stderr.contains("{name} was given twice")
+      }
+    }
+  })
+}
+
+test "a second file of gauges doesn't silently replace the first" with scenarios {
+  with_plain(() => {
+    write_five_apart(12.0)
+    write_file("more", "name,latitude,longitude,mm\nMill,19,73.143,12\n")
+    result = run_command("totals {hour} --districts districts --gauges gauges --gauges more rain")
+    expect result.exit_code == 2 and result.stdout == "" and result.stderr.contains("--gauges")
+  })
+}
