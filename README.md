@@ -59,7 +59,7 @@ each cell's class, formula and rate.
     tmp/rainfall classes --site example/site.json tmp/sweeps/*
     tmp/rainfall cells --site example/site.json tmp/sweeps/0600.sweep > tmp/cells.csv
 
-Bad input exits with 2. The program writes no files.
+Bad input exits with 2, and so does an option that's given twice. The program writes no files.
 
 `totals` takes about 30 ms and 8 MB on four cores with AVX-512 for a monsoon day of cached sweeps
 (288 of 360 by 1,000 cells, 622 MB) and 64 districts of 5,000 corners. Reading the sweeps is nearly

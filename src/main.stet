@@ -429,7 +429,7 @@ fn run(command: Command) {
 }
 
 fn main() -> u8 {
-  command = cli.read<Command>("rainfall") catch e { return cli.report(e) }
+  command = cli.read<Command>("rainfall", reject_repeats: true) catch e { return cli.report(e) }
   run(command) catch e {
     message = match e {
       BadInput(bad) => bad.message
