@@ -1,9 +1,7 @@
 # Notes
 
 ## Open questions
-- May a district be `under` if its speck had hail set aside, or was missed for over a tenth of a
-  window? The ticket for `--least-km2` takes a speck's ground to be under, but rule 12 forbids that
-  verdict, and the ticket doesn't lift it. So rule 12 is kept, and such a district is `unknown`.
+None.
 
 ## Rules that must always hold
 1. Every cell gets exactly one class, and the class counts total the sweep.
