@@ -4,7 +4,7 @@
 // ground are added, and those of the sides that leave it are taken away. All that's exact, so
 // ground of any shape gets its true area in every cell, however narrow it is.
 import ./edges { Edge, Line, larger, slices_per_ray, smaller }
-import ./geo { Cell, Outline, sine, small_angle }
+import ./geo { Cell, Cut, Outline, sine, small_angle }
 import ./sides
 import ./sweep { Grid }
 
@@ -62,7 +62,11 @@ data Tally { slices: Int = 0, km2: F64 = 0.0 }
 data Tallies { gates: List<Tally>, nearest: Size, end: Size = 0, slices: Int = 0 }
 
 // A district that's too thin to measure has no area, and no runs.
-pub fn Footprint.new(take polygons: List<Outline>, areas: GateAreas) -> Footprint {
+pub fn Footprint.new(
+  take polygons: List<Outline>,
+  areas: GateAreas,
+  cut: Cut = :usual,
+) -> Footprint {
   (rays, slice_radians) = (areas.grid.rays, edges.slice_radians(areas.grid.rays))
 
   // No radar sees the far side of the earth, so only the area of that ground is needed.
@@ -73,7 +77,8 @@ pub fn Footprint.new(take polygons: List<Outline>, areas: GateAreas) -> Footprin
   footprint.km2 += km2_inside(far, slice_radians)
 
   // The map's edges aren't quite the true ones, and that mustn't be a 50th of the area.
-  if footprint.km2 > 50.0 * (km2_astray(near, slice_radians) + km2_astray(far, slice_radians)) {
+  if footprint.km2
+      > 50.0 * (km2_astray(near, cut, slice_radians) + km2_astray(far, cut, slice_radians)) {
     footprint
   } else {
     Footprint { km2: 0.0, slice_radians, runs: [], listed_km2: [] }
@@ -84,8 +89,8 @@ fn km2_inside(all: [Edge], slice_radians: F64) -> F64 {
   all.sum(side => F64(sign_of(side)) * triangle_km2(side.line, slice_radians))
 }
 
-fn km2_astray(all: [Edge], slice_radians: F64) -> F64 {
-  all.sum(side => geo.most_km2_astray(side.line.most_length(slice_radians)))
+fn km2_astray(all: [Edge], cut: Cut, slice_radians: F64) -> F64 {
+  all.sum(side => cut.most_km2_astray(side.line.most_length(slice_radians)))
 }
 
 inline fn sign_of(side: Edge) -> Int { 2 * Int(side.step is :enters) - 1 }

@@ -92,12 +92,17 @@ fn Boundary.polygons(take self) -> List<Polygon> {
 }
 
 // GeoJSON's edges are straight in longitude and latitude, and an outline's are straight on the flat
-// map. Over this many degrees, the two are within 5 cm, and the edge is at most 1.6 km long.
-const longest_edge = 0.01
+// map. So long edges are cut into pieces, of at most this many degrees each way. The usual ones
+// stay within 5 cm of the true edge, and the fine ones within half a millimeter.
+pub table Cut | degrees: F64 {
+  usual       | 0.01
+  fine        | 0.001
+}
 
-// The most ground that can be between the two, for a length of an outline's border.
-pub inline fn most_km2_astray(km: F64) -> F64 {
-  0.000_03 * km * if km < 1.6 { km } else { 1.6 }
+// The most ground that can be between a piece of this length and the true edge.
+pub inline fn Cut.most_km2_astray(self, km: F64) -> F64 {
+  longest_km = 160.0 * @degrees
+  0.003 * @degrees * km * if km < longest_km { km } else { longest_km }
 }
 
 // In degrees east and north. An edge goes the short way round, which may be over the date line.
@@ -114,7 +119,7 @@ inline fn Polygon.degrees_between(self, from: Size, to: Size) -> F64 {
   max(east.abs(), north.abs())
 }
 
-simd fn Polygon.has_long_edge(self) -> Bool {
+simd fn Polygon.has_long_edge(self, longest_edge: F64) -> Bool {
   var start: Size = 0, long_edges = 0
   for end in @ring_ends {
     if start == end { continue }
@@ -129,7 +134,7 @@ simd fn Polygon.has_long_edge(self) -> Bool {
   long_edges > 0
 }
 
-fn Polygon.with_short_edges(self) -> Polygon {
+fn Polygon.with_short_edges(self, longest_edge: F64) -> Polygon {
   var cut = Polygon {}, start: Size = 0
   for end in @ring_ends {
     for from in start..end {
@@ -177,11 +182,16 @@ fn Polygon.is_on_far_side(self, radar: Place) -> Bool {
   Place { latitude, longitude }.seen_from(radar).km > pi / 2.0 * earth_radius_km
 }
 
-pub fn Boundary.seen_from(take self, radar: Place) -> List<Outline> {
+pub fn Boundary.seen_from(take self, radar: Place, cut: Cut = :usual) -> List<Outline> {
   var outlines = List<Outline>()
   for polygon in take @polygons() {
     is_on_far_side = polygon.is_on_far_side(radar)
-    short = if polygon.has_long_edge() { polygon.with_short_edges() } else { polygon }
+    short = if polygon.has_long_edge(cut.degrees) {
+      polygon.with_short_edges(cut.degrees)
+    } else {
+      polygon
+    }
+
     outline = short.projected(if is_on_far_side { radar.opposite() } else { radar })
     outlines.push(Outline { ..outline, is_on_far_side })
   }

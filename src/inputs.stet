@@ -9,7 +9,7 @@ import ./border { Border }
 import ./districts { District }
 import ./footprint { Footprint, GateAreas }
 import ./gauges { Gauge }
-import ./geo { Place }
+import ./geo { Boundary, Cut, Place }
 import ./site { Site }
 import ./splitter { Splitter }
 import ./sweep { Grid, Header }
@@ -40,9 +40,28 @@ data Ground { name: Text, footprint: Footprint, border: Border? }
 
 fn ground_of(take district: District, radar: Place, areas: GateAreas, with_border: Bool) -> Ground {
   District { name, boundary } = take district
-  polygons = boundary.seen_from(radar)
+  usual = measure(boundary, radar, areas, with_border, :usual)
+
+  // A district that's only a few meters wide needs a border that's truer than that.
+  (footprint, traced) = if usual.0.km2 > 0.0 {
+    usual
+  } else {
+    measure(boundary, radar, areas, with_border, :fine)
+  }
+
+  Ground { name, footprint, border: traced }
+}
+
+fn measure(
+  take boundary: Boundary,
+  radar: Place,
+  areas: GateAreas,
+  with_border: Bool,
+  cut: Cut,
+) -> (Footprint, Border?) {
+  polygons = boundary.seen_from(radar, cut)
   traced: Border? = if with_border { Border(polygons, areas.grid) } else { none }
-  Ground { name, footprint: Footprint(polygons, areas), border: traced }
+  (Footprint(polygons, areas, cut), traced)
 }
 
 fn Grounds.add(edit self, take ground: Ground) {

@@ -260,8 +260,22 @@ test "a district with no area is refused" with scenarios {
 
 test "so is one that's too thin to measure" with scenarios {
   with_tool(() => {
-    write_file("districts", district_file([district("Wire", -0.01, -0.000_01, 0.89, 0.000_01)]))
+    write_file("districts", district_file([district("Wire", -0.01, -1e-8, 0.89, 1e-8)]))
     expect totals("wet") == refused("the district Wire has no area that can be measured")
+  })
+}
+
+test "but a ditch isn't" with scenarios {
+  // It's 2.2 m or 22 cm wide, and 31 km of its 100 are in range.
+  (half, km2) = each((0.000_01, "0.2"), (0.000_001, "0.0"))
+  ring: Ring = [(-0.01, -half), (0.89, -half), (0.89, half), (-0.01, half)]
+  with_tool(() => {
+    write_file("site", site_file.replace(`"latitude": 0`, `"latitude": 45`))
+    moved = ring.map(((east, north)) => (east * 1.412, north + 45.0))
+    write_file("districts", district_file([district_of("Ditch", [moved])]))
+    cells = totals("wet dry").stdout.lines()[1].split(',').map(cell => Text(cell))
+    expect cells[1] == km2
+    expect cells[4].to_float() is some(observed) and (observed - 31.05).abs() < 0.2
   })
 }
 

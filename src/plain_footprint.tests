@@ -52,12 +52,16 @@ fn Edge.shares_at(self, radius: F64) -> List<F64> {
 }
 
 // Each corner's bearing is rounded to a whole slice.
-fn edges_of(polygons: [List<Ring>], slice: F64) -> List<Edge> {
+fn edges_of(polygons: [List<Ring>], slices: F64) -> List<Edge> {
   var edges = List<Edge>()
   for polygon, rings in polygons {
     for ring in rings {
-      corners =
-        ring.map(corner => Point((corner.bearing / slice).round() * slice, radius_of(corner.km)))
+      corners = ring.map(
+        corner => Point(
+          (corner.bearing / tau * slices).round() / slices * tau,
+          radius_of(corner.km),
+        )
+      )
       for index, from in corners {
         to = corners[(index + 1) % ring.size]
         along = Point { east: to.east - from.east, north: to.north - from.north }
@@ -109,7 +113,7 @@ fn strips_in(edges: [Edge], from: F64, to: F64) -> List<Crossing> {
 
 pub fn Footprint.new(polygons: [List<Ring>], grid: Grid) -> Footprint {
   radii = List.filled_by(grid.gates + 1, gate => radius_of(F64(gate) * grid.gate_km()))
-  edges = edges_of(polygons, tau / F64(grid.rays << 46))
+  edges = edges_of(polygons, F64(grid.rays << 46))
   cuts = cuts_of(edges, radii, grid)
   var footprint = Footprint {}
   for index in 1..cuts.size {

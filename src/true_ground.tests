@@ -4,7 +4,7 @@ import json
 import math
 import ./districts
 import ./footprint { Footprint, GateAreas }
-import ./geo { Place, Polar }
+import ./geo { Cut, Place, Polar }
 import ./sweep { Grid }
 
 // A longitude and a latitude. The longitude may run on past the date line.
@@ -14,13 +14,13 @@ const grid = Grid { rays: 36, gates: 10, gate_cm: 2_500_000 }
 
 fn wrapped(longitude: F64) -> F64 { longitude - 360.0 * (longitude / 360.0).round() }
 
-fn measure(polygons: [List<List<Corner>>], radar: Corner) -> Footprint {
+fn measure(polygons: [List<List<Corner>>], radar: Corner, cut: Cut = :usual) -> Footprint {
   coordinates = polygons.map(rings => rings.map(ring => ring.map(at => (wrapped(at.0), at.1))))
   geometry = `{"type": "MultiPolygon", "coordinates": ` + json.encode(coordinates) + "}"
   district = districts.parse_feature(`{"properties": {"name": ""}, "geometry": ` + geometry + "}")
     else panic("it's a valid feature")
   place = Place { longitude: wrapped(radar.0), latitude: radar.1 }
-  Footprint(district.boundary.seen_from(place), GateAreas(grid))
+  Footprint(district.boundary.seen_from(place, cut), GateAreas(grid), cut)
 }
 
 const equator_km = 6378.137
@@ -313,5 +313,28 @@ test "narrow ground has its true area in every gate, however it's drawn" (
 
   for gate, km2 in wanted {
     expect (got[gate] - km2).abs() <= max(0.02 * km2, 0.1) - 0.05
+  }
+}
+
+test "a ditch is good to 2%, or else too thin for its cut, however many corners one bank has" (
+  turn: u8,
+  latitude: i8,
+  width: u8,
+  is_toward_radar: Bool,
+) {
+  angle = (F64(turn) * 1.41).to_radians()
+  start = (73.0, F64(latitude) * 0.65)
+
+  // It's from 4 m wide down to 4 mm, where a degree is 111 km.
+  half = 0.000_02 * 0.001.pow(F64(width) / 255.0)
+  strip = Strip { radar: start, east: angle.sin(), north: angle.cos(), half }
+  bank = List.filled_by(501, corner => strip.at(F64(corner) / 10_000.0, -half))
+  ring = bank + [strip.at(0.05, half), strip.at(0.0, half)]
+  cut = each(Cut.all)
+  found = measure([[ring]], if is_toward_radar { start } else { (75.0, start.1 + 1.0) }, cut)
+  if found.km2 > 0.0 {
+    expect_close(found.km2, true_km2(strip.part(0.0, 0.05)), 0.02)
+  } else {
+    expect cut is :usual or half * start.1.to_radians().cos() < 0.000_000_25
   }
 }
