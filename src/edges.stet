@@ -107,9 +107,9 @@ pub inline fn link(edit edges: [Edge], first: Size, second: Size) {
 // A micrometer. A corner that's nearer than this is at the radar.
 const least_radius = 1e-9
 
-// A line that points at the radar, or runs through it, has no ground between it and the radar.
-inline fn add_line(edit edges: List<Edge>, line: Line, slices: Int) {
-  if not 0 < line.to.slice - line.from.slice < slices / 2 { return }
+// A line that points at the radar, or ends there, has no ground between it and the radar.
+inline fn add_line(edit edges: List<Edge>, line: Line) {
+  if line.from.slice == line.to.slice { return }
   if not (line.from.radius > least_radius and line.to.radius > least_radius) { return }
   edges.push(Edge { line, step: :by_turns })
   if edges.size < 2 { return }
@@ -135,13 +135,18 @@ pub fn edges_of(outline: Outline, rays: RayCount) -> List<Edge> {
     // A ragged boundary turns at random, so this mustn't be a branch.
     flip = (b - a) * Int(corners[a].slice > corners[b].slice)
     (low, high) = (corners[a + flip], corners[b - flip])
-    if high.slice - low.slice <= slices / 2 {
-      add_line(edit edges, Line { from: low, to: high }, slices)
+
+    // Rounding would spoil any radius along an edge that runs through the radar, or within a
+    // billionth of a turn of that. It has no ground before it either.
+    past_half = high.slice - low.slice - slices / 2
+    if past_half.abs() < slices >> 30 { return }
+    if past_half < 0 {
+      add_line(edit edges, Line { from: low, to: high })
     } else {
       whole = Line { from: high, to: Point { ..low, slice: low.slice + slices } }
       north = whole.at(slices, slice_radians(rays))
-      add_line(edit edges, Line { from: high, to: north }, slices)
-      add_line(edit edges, Line { from: Point { ..north, slice: 0 }, to: low }, slices)
+      add_line(edit edges, Line { from: high, to: north })
+      add_line(edit edges, Line { from: Point { ..north, slice: 0 }, to: low })
     }
   })
 

@@ -39,6 +39,9 @@ fn Edge.share_at(self, other: Edge) -> F64 {
 fn Edge.radius_at(self, toward: Point) -> F64 { @from.cross(@along) / toward.cross(@along) }
 
 fn Edge.is_met(self, toward: Point) -> Bool {
+  // Within a billionth of a turn, an edge is taken to run through the radar.
+  ends_dot = @from.dot(@from) + @from.dot(@along)
+  if @from.cross(@along).abs() < -ends_dot * tau / F64(1 << 30) { return false }
   0.0 < toward.cross(@from) / @along.cross(toward) < 1.0 and @radius_at(toward) > 1e-12
 }
 

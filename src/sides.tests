@@ -31,7 +31,7 @@ fn is_inside(rings: [Ring], east: F64, north: F64) -> Bool {
 
 // On a small lattice, edges lie on each other, point at the radar and run through it, and many meet
 // at one point.
-test "the sides go into just the ground that's in any polygon, once" (seed: u32, last_ray: u16) {
+fn expect_true_sides(seed: u32, last_ray: u16) {
   var rng = random.new(seed), polygons = List<List<Ring>>()
   (rays, reach) = (last_ray % 65_535 + 1, [1, 2, 5, 1000][rng.below(4)])
   for _ in 0..[1, 1, 2, 3, 20][rng.below(5)] {
@@ -55,4 +55,12 @@ test "the sides go into just the ground that's in any polygon, once" (seed: u32,
     is_ground = polygons.any(rings => is_inside(rings, km * bearing.sin(), km * bearing.cos()))
     expect beyond.sum(side => if side.step is :enters { 1 } else { -1 }) == Int(is_ground)
   }
+}
+
+test "the sides go into just the ground that's in any polygon, once" (seed: u32, last_ray: u16) {
+  expect_true_sides(seed, last_ray)
+}
+
+test "an edge that's a hair short of half a turn doesn't upset the others" {
+  expect_true_sides(3_538_536_541, 48_662)
 }
