@@ -237,6 +237,30 @@ def check_specks():
     assert changes == {("over", "over"), ("over", "under"), ("over", "unknown"), ("under", "under")}, changes
 
 
+def check_narrow_ground():
+    """A town has a strip about 150 m by 100 km that points at the radar, in 1, 50 or 20,000 polygons."""
+    files = write_sweeps([[(-3200, 0, 990)] * 160 + [(5340, 200, 990)] * 840] * 360, 25000, 24)
+    town, features = [[[72.9, 18.9], [73.1, 18.9], [73.1, 19.1], [72.9, 19.1]]], []
+    strip_km2 = {}
+    for ray, parts in itertools.product(range(0, 360, 25), [1, 50, 20000]):
+        (y, x), (far_y, far_x) = middle_of(ray, 400), middle_of(ray, 800)
+        east, north = far_x - x, far_y - y
+        strip_km2[str(ray)] = 15e-4 * (east**2 + north**2) * 110.7 * 111.36 * math.cos(math.radians(y + north / 2))
+        at = lambda cut, side: [x + cut / parts * east + side * north, y + cut / parts * north - side * east]
+        strip = [[[at(cut, -75e-5), at(cut + 1, -75e-5), at(cut + 1, 75e-5), at(cut, 75e-5)]] for cut in range(parts)]
+        geometry = {"type": "MultiPolygon", "coordinates": [town, *strip]}
+        features.append({"properties": {"name": str(ray)}, "geometry": geometry})
+    with open("strips.geojson", "w") as file:
+        json.dump({"features": features}, file)
+    given = [*SITE, *PERIOD, "--districts", "strips.geojson", *files]
+    totals, peaks = run("totals", *given), run("peaks", *given, "--mm", "50", "--least-km2", "10")
+    for rows in [totals, peaks]:
+        assert len(rows) == 45 and rows[0::3] == rows[1::3] == rows[2::3], rows
+    for row in peaks:
+        verdict, column = ("unknown", "unknown_km2") if row["district"] == "25" else ("over", "over_km2")
+        assert row["verdict"] == verdict and abs(float(row[column]) - strip_km2[row["district"]]) <= 0.1, row
+
+
 def check_steady_rain(rays, gates, gate_cm):
     files = write_sweeps([[(3500, 0, 990)] * gates] * rays, gate_cm, 24)
     assert len(run("cells", *SITE, files[0])) == rays * gates
@@ -304,6 +328,7 @@ check_every_cell()
 check_a_gauge_in_every_cell()
 check_peaks()
 check_specks()
+check_narrow_ground()
 check_quick_districts()
 check_more_sweeps_than_descriptors()
 check_steady_rain(rays=65535, gates=2, gate_cm=3000000)
