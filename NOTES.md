@@ -50,7 +50,8 @@ None.
   inside an odd number of its rings, in whatever order and direction they come.
 - A border runs straight in longitude and latitude from corner to corner, to within about 5 cm. It
   goes the short way round, so it may cross the date line. A polygon that starts over 10,000 km from
-  the radar is unseen, and one that's over 5,000 km across may be measured wrongly.
+  the radar is unseen, and any ground that it shares with a nearer one counts twice. One that's over
+  5,000 km across may be measured wrongly.
 - In `peaks`, a district has ground in every cell that its border runs through, even if that's too
   little to show. The border has to get a centimeter past the end of the range. It has to get that
   far past a cell's side too, or else take in a square centimeter of the cell. An edge that's drawn

@@ -61,10 +61,12 @@ each cell's class, formula and rate.
 
 Bad input exits with 2, and so does an option that's given twice. The program writes no files.
 
-`totals` takes about 30 ms and 8 MB on four cores with AVX-512 for a monsoon day of cached sweeps
-(288 of 360 by 1,000 cells, 622 MB) and 64 districts of 5,000 corners. Reading the sweeps is nearly
-half of that. `python3 bench/make_monsoon.py FOLDER` writes such a day. Districts from a pipe are
-read whole, which takes longer and needs about five times their size in memory.
+`totals` takes about 55 ms and 10 MB on four cores with AVX-512 for a monsoon day of cached sweeps
+(288 of 360 by 1,000 cells, 622 MB) and 64 districts of 5,000 corners. Reading the sweeps is over a
+third of that, and measuring the districts is a quarter. `python3 bench/make_monsoon.py FOLDER`
+writes such a day. Districts from a pipe are read whole, which takes longer and needs about five
+times their size in memory. A border that crosses itself millions of times, or is millions of
+kilometers long, takes many seconds and some gigabytes.
 
 `peaks` takes up to 0.6 s and 25 MB for that day, whatever the window. It keeps 32 bytes for each
 cell of the grid, and about as much again for each cell of the district that it's working on.
@@ -201,7 +203,8 @@ version's.
 - Rain, and hail with a formula, add to a cell's depth just the rate that `cells` finds, times the
   sweep's time. No other cell adds anything.
 - A cell's time is observed for those and for dry air, set aside for clutter and for hail without a
-  formula, and otherwise unseen. The sums of time never overflow.
+  formula, and otherwise unseen. Its time of rain is that of rain, and of hail with a formula. The
+  sums of time never overflow.
 - `classes` and `cells` take each ray once and in order, and a ray's class counts are right.
 - In `cells`, clutter gets no rate, and nor does hail without a formula.
 
