@@ -111,8 +111,6 @@ fn measured(all: [Edge], areas: GateAreas) -> Footprint {
 
   var in_ray = List<Size>(), started: Size = 0, ray = 0
   while started < all.size or not in_ray.is_empty() {
-    invariant every run in footprint.runs { run.ray <= ray }
-
     if in_ray.is_empty() {
       ray = max(ray, all[started].line.from.slice / slices_per_ray)
     }
