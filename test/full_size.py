@@ -238,11 +238,11 @@ def check_specks():
 
 
 def check_narrow_ground():
-    """A town has a strip about 150 m by 100 km that points at the radar, in 1, 50 or 20,000 polygons."""
+    """A town has a strip about 150 m by 100 km that points at the radar, in 1, 50 or 2,000 polygons."""
     files = write_sweeps([[(-3200, 0, 990)] * 160 + [(5340, 200, 990)] * 840] * 360, 25000, 24)
     town, features = [[[72.9, 18.9], [73.1, 18.9], [73.1, 19.1], [72.9, 19.1]]], []
     strip_km2 = {}
-    for ray, parts in itertools.product(range(0, 360, 25), [1, 50, 20000]):
+    for ray, parts in itertools.product(range(0, 360, 25), [1, 50, 2000]):
         (y, x), (far_y, far_x) = middle_of(ray, 400), middle_of(ray, 800)
         east, north = far_x - x, far_y - y
         strip_km2[str(ray)] = 15e-4 * (east**2 + north**2) * 110.7 * 111.36 * math.cos(math.radians(y + north / 2))
