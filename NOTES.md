@@ -44,8 +44,8 @@ None.
   middle two. Without `--gauges` there's no correction. `cells` is never corrected.
 - Districts are printed in the file's order, and may overlap or share a name.
 - However a district is drawn, its area and shares are good to about 0.2%, or 2% if it's very thin.
-  `over_km2` is good to 2% of itself or 0.1 km², whichever is more. A district that can't be measured
-  that well is refused, such as a point, a line, or a long strip that's under about 5 cm wide.
+  `over_km2` is good to 2% of itself or 0.1 km², whichever is more. A district that can't be
+  measured that well is refused, such as a point, a line, or a long strip under about 5 cm wide.
 - A district has the ground that's in any of its polygons, once. A polygon has the ground that's
   inside an odd number of its rings, in whatever order and direction they come.
 - A border runs straight in longitude and latitude from corner to corner, to within about 5 cm. It
