@@ -1,30 +1,25 @@
 # Notes
 
-## Open questions
-None.
-
 ## Rules that must always hold
 1. Every cell gets exactly one class, and the class counts total the sweep.
-2. A cell behind a blocked beam is reported as unseen, and never as dry.
-3. No bias correction is applied without enough wet gauges.
-4. Every rate is within 0.01% of the plain version's.
-5. Insects and ground echoes that are classed as clutter never add to my rainfall, and hail does
-   only by my formula for it.
-6. Ground or time that the radar didn't observe never counts as observed, or as having had no rain.
-7. No minute of rain is counted twice.
-8. No total is corrected by more than my limit, or with wet gauges in fewer cells than I asked for.
-9. A gauge under hail that was set aside has no say in the correction.
-10. A district has a total exactly when its printed observed share reaches my setting.
-11. Ground is over exactly when the rain measured there in some window reaches my threshold,
-    wherever that window starts.
-12. No district is called under while any of its ground went unobserved for over a tenth of any
+2. Ground or time that the radar didn't observe never counts as observed, or as having had no rain.
+   So ground behind a blocked beam is unseen, and is never called dry or under, wherever it lies and
+   however it's drawn.
+3. Every rate is within 0.01% of the plain version's.
+4. Insects and ground echoes that are classed as clutter never add to the rainfall, and hail does
+   only by the site's formula for it.
+5. No minute of rain is counted twice.
+6. No total is corrected by more than the site's limit, or with wet gauges in fewer cells than the
+   site asks for.
+7. A gauge has no say in the correction if hail over it was set aside, or if outages lasted over a
+   tenth as long as its rain.
+8. A district has a total exactly when its printed observed share reaches the site's setting.
+9. Ground is over exactly when the rain measured there in some window reaches the threshold,
+   wherever that window starts.
+10. No district is called under while any of its ground went unobserved for over a tenth of any
     window, or had hail set aside.
-13. A district whose over ground is more than a speck is always called over, and one with only a
-    speck never is. Without `--least-km2`, nothing is a speck.
-14. `--least-km2` changes nothing but `verdict` and `reached_at`.
-15. A gauge has no say in the correction if outages lasted over a tenth as long as its rain.
-16. Ground behind a blocked beam is never called dry or under, wherever it lies and however it's
-    drawn.
+11. A district is called over exactly when it has over ground that's more than a speck. Only
+    `--least-km2` makes a speck, and that decides just `verdict` and `reached_at`.
 
 ## Other rules
 - Sweeps may be named in any order. Two with the same time are refused, and so are two in the
@@ -39,7 +34,6 @@ None.
 - A blocked sector has up to three decimal places, and crosses north if `from_deg` is the larger.
 - A negative gauge reading, one over a kilometer, and a gauge name that's listed twice are refused.
   Names that differ only in case, in spaces at the ends or in how an accent is typed are the same.
-- A gauge is compared with the one cell above it, whose total is scaled up for any time it missed.
 - The median of an even number of ratios, in one cell or over all, is the geometric mean of the
   middle two. Without `--gauges` there's no correction. `cells` is never corrected.
 - Districts are printed in the file's order, and may overlap or share a name.
@@ -56,7 +50,6 @@ None.
   little to show. The border has to get a centimeter past the end of the range. It has to get that
   far past a cell's side too, or else take in a square centimeter of the cell. An edge that's drawn
   twice in a polygon has no ground, but other lines with no width may.
-- Over ground that's printed as 0.0 is a speck, unless the district's own `km2` is 0.0.
 - An option's decimals are counted without zeros at the end, so `--least-km2 4.70` is 4.7.
 - `peaks` refuses a corrected rate of 3.7e19 mm an hour or more. That takes both an absurd formula
   and a `most_factor` above 3.
