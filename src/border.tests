@@ -1,25 +1,5 @@
-import ./geo { Polar }
-
-// The northeast, southeast, southwest and northwest, out to 30 km.
-const quarters = Grid { rays: 4, gates: 3, gate_cm: 1_000_000 }
-
-// The corners are in kilometers east and north.
-type Ring = List<(F64, F64)>
-
-fn box(west: F64, south: F64, east: F64, north: F64) -> Ring {
-  [(west, south), (east, south), (east, north), (west, north)]
-}
-
-fn outline_of(rings: [Ring]) -> Outline {
-  var outline = Outline { bearings: [], kms: [], ring_ends: [] }
-  for ring in rings {
-    outline.bearings.append(ring.map(((east, north)) => east.atan2(north)))
-    outline.kms.append(ring.map(((east, north)) => east.hypot(north)))
-    outline.ring_ends.push(outline.kms.size)
-  }
-
-  outline
-}
+import ./samples { quarters }
+import ./shapes { Ring, box, outline_of, polar_of }
 
 // Each cell's ray and gate.
 fn cells_of(rings: [Ring], grid: Grid = quarters) -> List<(Size, Size)> {
@@ -109,6 +89,6 @@ test "a border has the cells of the points along it, and no others" (
 fn cells_around(east: F64, north: F64, km: F64, grid: Grid) -> List<Cell?> {
   List.filled_by(9, index => {
     (x, y) = (east + km * F64(index % 3 - 1), north + km * F64(index / 3 - 1))
-    Polar { bearing: x.atan2(y), km: x.hypot(y) }.cell(grid)
+    polar_of(x, y).cell(grid)
   })
 }

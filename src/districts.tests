@@ -1,6 +1,6 @@
 import ./classes { Class }
 import ./footprint { Footprint, GateAreas }
-import ./geo { Outline }
+import ./shapes { box, outline_of }
 import ./sweep { Grid }
 
 fn collection(geometry: Str) -> Text {
@@ -60,12 +60,8 @@ fn described(corner_km: F64, classes: [Class], seconds: u32, least: LeastObserve
     set_aside: if class is :hail | :clutter { seconds } else { 0 },
   })
 
-  square = Outline {
-    bearings: [-135.0, -45.0, 45.0, 135.0].map(degrees => degrees.to_radians()),
-    kms: List.filled(4, corner_km),
-    ring_ends: [4],
-  }
-
+  half = corner_km / 2.0.sqrt()
+  square = outline_of([box(-half, -half, half, half)])
   areas = GateAreas(grid)
   ground = Footprint([square], areas)
   var sums = Sums {}

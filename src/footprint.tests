@@ -1,31 +1,10 @@
 import math { pi, tau }
 import random
-import ./geo { Cell, Polar }
-import ./plain_footprint { Ring }
-
-// The northeast, southeast, southwest and northwest, out to 30 km.
-const quarters = Grid { rays: 4, gates: 3, gate_cm: 1_000_000 }
-
-fn point(east: F64, north: F64) -> Polar {
-  Polar { bearing: east.atan2(north), km: east.hypot(north) }
-}
-
-fn box(west: F64, south: F64, east: F64, north: F64) -> Ring {
-  [point(west, south), point(east, south), point(east, north), point(west, north)]
-}
+import ./plain_footprint
+import ./samples { quarters }
+import ./shapes { Ring, box, outline_of }
 
 data Measured { km2: F64, cells: Map<Cell, F64> }
-
-fn outline_of(rings: [Ring]) -> Outline {
-  var outline = Outline { bearings: [], kms: [], ring_ends: [] }
-  for ring in rings {
-    outline.bearings.append(ring.map(corner => corner.bearing))
-    outline.kms.append(ring.map(corner => corner.km))
-    outline.ring_ends.push(outline.kms.size)
-  }
-
-  outline
-}
 
 fn measure(rings: [Ring], grid: Grid) -> Measured {
   areas = GateAreas(grid)
@@ -104,7 +83,7 @@ test "a triangle has the area that its corners give" (
 ) {
   [a, b, c] = corners
   wanted = F64((b.0 - a.0) * (c.1 - a.1) - (c.0 - a.0) * (b.1 - a.1)).abs() / 2.0
-  ring = corners.map(corner => point(F64(corner.0), F64(corner.1)))
+  ring = corners.map(corner => (F64(corner.0), F64(corner.1)))
   footprint = measure([ring], Grid { ..quarters, rays: Int(rays) + 1 })
 
   // The earth's curve takes off a little.
@@ -118,7 +97,7 @@ fn expect_plain_areas(polygons: [List<Ring>], grid: Grid) {
   (outlines, areas) = (polygons.map(rings => outline_of(rings)), GateAreas(grid))
   fast = cells_of(measured(sides.sides_of(outlines, grid.rays), areas), areas)
   plain = plain_footprint.Footprint(polygons, grid)
-  farthest = polygons.flatten().flatten().map(corner => corner.km).max() else 0.0
+  farthest = polygons.flatten().flatten().map(((east, north)) => east.hypot(north)).max() else 0.0
   tolerance = plain.km2 * 1e-9 + 8.0 * F64.epsilon() * farthest * farthest
   expect (fast.km2 - plain.km2).abs() <= tolerance
   var differences = copy fast.cells
@@ -131,11 +110,11 @@ fn ragged_ring(edit rng: random.Rng) -> Ring {
   (radius, spread) = ([0.05, 3.0, 25.0, 900.0][rng.below(4)], [0.0, 20.0, 60.0][rng.below(3)])
   (east, north) = (spread * (rng.float() - 0.5), spread * (rng.float() - 0.5))
   (corners, wobble) = (rng.below(200), rng.float())
-  var ring = List<Polar>()
+  var ring: Ring = []
   for corner in 0..corners {
     angle = tau * (F64(corner) / F64(corners) + 0.1 * wobble * rng.float())
     km = radius * (1.0 - wobble * rng.float())
-    ring.push(point(east + km * angle.sin(), north + km * angle.cos()))
+    ring.push((east + km * angle.sin(), north + km * angle.cos()))
   }
 
   ring
@@ -153,18 +132,18 @@ test "so do shapes whose edges point at the radar or lie on each other" (
   corners: [(Coordinate, Coordinate); 5],
   last_ray: u8,
 ) {
-  ring = corners.map(corner => point(F64(corner.0 / 4), F64(corner.1 / 4)))
+  ring = corners.map(corner => (F64(corner.0 / 4), F64(corner.1 / 4)))
   expect_plain_areas([[ring]], Grid { rays: Int(last_ray) + 1, gates: 5, gate_cm: 100_000 })
 }
 
 test "so does a line with more corners one way than the other" {
-  line = [point(1.0, 0.0), point(1.0, 1.0), point(1.0, 2.0), point(1.0, 0.0), point(0.0, 0.0)]
+  line: Ring = [(1.0, 0.0), (1.0, 1.0), (1.0, 2.0), (1.0, 0.0), (0.0, 0.0)]
   expect_plain_areas([[line]], Grid { rays: 1, gates: 5, gate_cm: 100_000 })
   expect measure([line], quarters).km2 == 0.0
 }
 
 test "so does an edge that misses the radar by a hair" {
-  line = [point(0.0, 0.0), point(-5.0, 4.0), point(5.0, -4.0)]
+  line: Ring = [(0.0, 0.0), (-5.0, 4.0), (5.0, -4.0)]
   expect_plain_areas([[line]], Grid { rays: each(1..=100), gates: 5, gate_cm: 100_000 })
 }
 
@@ -179,6 +158,6 @@ test "so do tiny islands that are far apart" {
 }
 
 test "so does a comb, which a ray crosses hundreds of times" {
-  teeth = List.filled_by(300, tooth => point(F64(tooth % 2) * 6.0 - 3.0, 5.0 + F64(tooth) / 10.0))
+  teeth = List.filled_by(300, tooth => (F64(tooth % 2) * 6.0 - 3.0, 5.0 + F64(tooth) / 10.0))
   expect_plain_areas([[teeth]], quarters)
 }

@@ -1,3 +1,5 @@
+import ./samples { quarters }
+
 const mumbai = Place { latitude: 18.9, longitude: 72.81 }
 
 fn described(place: Place, radar: Place) -> Text {
@@ -20,11 +22,10 @@ test "the date line is no obstacle" {
 }
 
 test "a point is in one cell, or out of range" {
-  grid = Grid { rays: 4, gates: 3, gate_cm: 1_000_000 }
-  expect Polar { bearing: 0.0, km: 0.0 }.cell(grid) == Cell { ray: 0, gate: 0 }
-  expect Polar { bearing: 2.0, km: 10.0 }.cell(grid) == Cell { ray: 1, gate: 1 }
-  expect Polar { bearing: -0.001, km: 29.9 }.cell(grid) == Cell { ray: 3, gate: 2 }
-  expect Polar { bearing: 0.0, km: 30.0 }.cell(grid) is none
+  expect Polar { bearing: 0.0, km: 0.0 }.cell(quarters) == Cell { ray: 0, gate: 0 }
+  expect Polar { bearing: 2.0, km: 10.0 }.cell(quarters) == Cell { ray: 1, gate: 1 }
+  expect Polar { bearing: -0.001, km: 29.9 }.cell(quarters) == Cell { ray: 3, gate: 2 }
+  expect Polar { bearing: 0.0, km: 30.0 }.cell(quarters) is none
 }
 
 test "any place has a bearing and a distance" (place: Place, radar: Place) {
@@ -80,6 +81,6 @@ test "a cell's middle is in that cell" (grid: Grid, ray: u16, gate: u16) {
 }
 
 test "and is half way across it and along it" {
-  middle = Cell { ray: 3, gate: 1 }.middle(Grid { rays: 4, gates: 3, gate_cm: 1_000_000 })
+  middle = Cell { ray: 3, gate: 1 }.middle(quarters)
   expect described(middle.place(mumbai), mumbai) == "-45.0 degrees, 15.0 km"
 }

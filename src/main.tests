@@ -8,15 +8,13 @@ import ./blockage { Sector }
 import ./classes { Class }
 import ./geo { Place }
 import ./plain
-import ./samples { clear_air, downpour, gap, hailstones, insects, shower, sweep_file }
+import ./samples { clear_air, downpour, gap, hailstones, insects, quarters, shower, sweep_file }
+import ./shapes { Ring, box, district }
 import ./sweep { Echo, Grid }
 import ./windows { Peak }
 
 // 2027-07-01T06:00:00Z
 const start = 1_814_421_600
-
-// The northeast, southeast, southwest and northwest, out to 30 km.
-const quarters = Grid { rays: 4, gates: 3, gate_cm: 1_000_000 }
 
 const site_file = """
   \{"radar": \{"latitude": 0, "longitude": 0},
@@ -24,13 +22,6 @@ const site_file = """
    "formulas": \{"round_drops": \{"a": 0.017, "b": 0.714},
                 "flat_drops": \{"a": 0.0067, "b": 0.927, "c": -3.43}}}
   """
-
-// A tenth of a degree is about 11.1 km here.
-fn district(name: Str, west: F64, south: F64, east: F64, north: F64) -> Text {
-  ring = "[[{west}, {south}], [{east}, {south}], [{east}, {north}], [{west}, {north}]]"
-  geometry = `{"type": "Polygon", "coordinates": [` + ring + "]}"
-  `{"properties": {"name": "` + name + `"}, "geometry": ` + geometry + "}"
-}
 
 fn district_file(features: [Text]) -> Text { `{"features": [` + features.join(",") + "]}" }
 
@@ -51,9 +42,9 @@ fn with_tool(scene: fn()) {
     write_file("wet", sweep_file(start, quarters, (_, _) => shower))
     write_file("dry", sweep_file(start + 300, quarters, (_, _) => clear_air))
     write_file("districts", district_file([
-      district("Town", 0.01, 0.01, 0.05, 0.05),
-      district("Behind the hill", -0.15, 0.1, -0.1, 0.15),
-      district("Far, far away", 1.0, 0.0, 1.2, 0.1),
+      district("Town", [[box(0.01, 0.01, 0.05, 0.05)]]),
+      district("Behind the hill", [[box(-0.15, 0.1, -0.1, 0.15)]]),
+      district("Far, far away", [[box(1.0, 0.0, 1.2, 0.1)]]),
     ]))
     scene()
   })
@@ -209,7 +200,7 @@ test "tomorrow's sweep isn't taken for today's, if it's written during the run" 
 test "a long border stays on its parallel, and so out of range" with scenarios {
   with_tool(() => {
     write_file("site", site_file.replace(`"latitude": 0`, `"latitude": 19`))
-    write_file("districts", district_file([district("South", -5.0, 18.0, 5.0, 18.7)]))
+    write_file("districts", district_file([district("South", [[box(-5.0, 18.0, 5.0, 18.7)]])]))
     expect totals("wet dry").stdout.lines()[1].ends_with(",,,0.00,0.00,100.00")
   })
 }
@@ -220,23 +211,33 @@ test "a storm still counts where two parts of a district overlap" with scenarios
       "storm",
       sweep_file(start, quarters, (_, gate) => [downpour, clear_air][min(gate, 1)]),
     )
-    whole = district("Town", 0.0, -0.07, 0.2, 0.1)
-    write_file("districts", district_file([whole]))
+    whole = box(0.0, -0.07, 0.2, 0.1)
+    write_file("districts", district_file([district("Town", [[whole]])]))
     wanted = totals("storm")
-    part = "[[[0, -0.07], [0.1, -0.07], [0.1, 0.1], [0, 0.1]]]"
-    both = whole
-      .replace("Polygon", "MultiPolygon")
-      .replace("[[[", "[{part}, [[[")
-      .replace("]]]}", "]]]]}")
-    write_file("districts", district_file([both]))
+    write_file("districts", district_file([
+      district("Town", [[box(0.0, -0.07, 0.1, 0.1)], [whole]]),
+    ]))
     expect totals("storm").stdout == wanted.stdout
+  })
+}
+
+test "a multipolygon may have just one polygon" with scenarios {
+  with_tool(() => {
+    ring = "[[0.01, 0.01], [0.05, 0.01], [0.05, 0.05], [0.01, 0.05], [0.01, 0.01]]"
+    geometry = `{"type": "MultiPolygon", "coordinates": [[` + ring + "]]}"
+    write_file("districts", district_file([
+      `{"properties": {"name": "Town"}, "geometry": ` + geometry + "}",
+    ]))
+    expect totals("wet dry").stdout.lines()[1..] == ["Town,19.7,1.02,1.02,100.00,0.00,0.00"]
   })
 }
 
 test "a district on the other side of the earth is unseen" with scenarios {
   with_tool(() => {
     write_file("wide", sweep_file(start, Grid { ..quarters, gates: 25 }, (_, _) => shower))
-    write_file("districts", district_file([district("Opposite", 179.9, -0.1, -179.9, 0.1)]))
+    write_file("districts", district_file([
+      district("Opposite", [[box(179.9, -0.1, -179.9, 0.1)]]),
+    ]))
     expect totals("wide").stdout.lines()[1] == "Opposite,492.4,,,0.00,0.00,100.00"
   })
 }
@@ -244,7 +245,9 @@ test "a district on the other side of the earth is unseen" with scenarios {
 test "a river that runs past the radar and out of range is mostly unseen" with scenarios {
   with_tool(() => {
     // It's 55 m wide and 100 km long, and 31.1 km of it are in range.
-    write_file("districts", district_file([district("River", -0.01, -0.000_25, 0.89, 0.000_25)]))
+    write_file("districts", district_file([
+      district("River", [[box(-0.01, -0.000_25, 0.89, 0.000_25)]]),
+    ]))
     cells = totals("wet dry").stdout.lines()[1].split(',').map(cell => Text(cell))
     expect cells[1] == "5.5"
     expect cells[4].to_float() is some(observed) and (observed - 31.1).abs() < 0.2
@@ -253,14 +256,14 @@ test "a river that runs past the radar and out of range is mostly unseen" with s
 
 test "a district with no area is refused" with scenarios {
   with_tool(() => {
-    write_file("districts", district_file([district("Dot", 0.1, 0.1, 0.1, 0.1)]))
+    write_file("districts", district_file([district("Dot", [[box(0.1, 0.1, 0.1, 0.1)]])]))
     expect totals("wet") == refused("the district Dot has no area that can be measured")
   })
 }
 
 test "so is one that's too thin to measure" with scenarios {
   with_tool(() => {
-    write_file("districts", district_file([district("Wire", -0.01, -1e-8, 0.89, 1e-8)]))
+    write_file("districts", district_file([district("Wire", [[box(-0.01, -1e-8, 0.89, 1e-8)]])]))
     expect totals("wet") == refused("the district Wire has no area that can be measured")
   })
 }
@@ -268,11 +271,11 @@ test "so is one that's too thin to measure" with scenarios {
 test "but a ditch isn't" with scenarios {
   // It's 2.2 m or 22 cm wide, and 31 km of its 100 are in range.
   (half, km2) = each((0.000_01, "0.2"), (0.000_001, "0.0"))
-  ring: Ring = [(-0.01, -half), (0.89, -half), (0.89, half), (-0.01, half)]
+  ring = box(-0.01, -half, 0.89, half)
   with_tool(() => {
     write_file("site", site_file.replace(`"latitude": 0`, `"latitude": 45`))
     moved = ring.map(((east, north)) => (east * 1.412, north + 45.0))
-    write_file("districts", district_file([district_of("Ditch", [moved])]))
+    write_file("districts", district_file([district("Ditch", [[moved]])]))
     cells = totals("wet dry").stdout.lines()[1].split(',').map(cell => Text(cell))
     expect cells[1] == km2
     expect cells[4].to_float() is some(observed) and (observed - 31.05).abs() < 0.2
@@ -281,8 +284,8 @@ test "but a ditch isn't" with scenarios {
 
 test "the other members of a districts file are skipped, but have to be valid" with scenarios {
   with_tool(() => {
-    town = district("Town", 0.01, 0.01, 0.05, 0.05)
-    other = district("Not a district", 0.0, 0.0, 1.0, 1.0)
+    town = district("Town", [[box(0.01, 0.01, 0.05, 0.05)]])
+    other = district("Not a district", [[box(0.0, 0.0, 1.0, 1.0)]])
     text = `{"crs": {"type": "name"}, "other": ` + other + `, "features": [` + town + "]}"
     write_file("districts", text)
     expect totals("wet dry").stdout.lines()[1..] == ["Town,19.7,1.02,1.02,100.00,0.00,0.00"]
@@ -293,7 +296,10 @@ test "the other members of a districts file are skipped, but have to be valid" w
 
 test "a mistake in a district is reported with its place, before one in a sweep" with scenarios {
   with_tool(() => {
-    towns = [district("Town", 0.0, 0.0, 0.1, 0.1), district("Pole", 0.0, 0.0, 0.1, 91.0)]
+    towns = [
+      district("Town", [[box(0.0, 0.0, 0.1, 0.1)]]),
+      district("Pole", [[box(0.0, 0.0, 0.1, 91.0)]]),
+    ]
     write_file("districts", district_file(towns))
     expect totals(each("wet", "lost")) == refused(
       `districts: "features[1].geometry.coordinates[0][2]": `
@@ -416,7 +422,7 @@ fn write_plain_site(settings: Str) {
 fn with_plain(scene: fn()) {
   scenarios.run(main, autostart: false, () => {
     write_plain_site(`, "sweep_holds_seconds": 3600`)
-    write_file("districts", district_file([district("Plain", 73.1, 18.9, 73.3, 19.1)]))
+    write_file("districts", district_file([district("Plain", [[box(73.1, 18.9, 73.3, 19.1)]])]))
     write_file("rain", sweep_file(start, rings, (_, _) => steady_rain))
     scene()
   })
@@ -642,7 +648,9 @@ test "a district behind a hill isn't dry because one corner of it is" with scena
   with_plain(() => {
     site = scenarios.read_file("site") else panic("it was just written")
     write_file("site", site.replace("[]", `[{"from_deg": 0, "to_deg": 360, "beyond_km": 10}]`))
-    write_file("districts", district_file([district("Valley", 73.094_2, 18.9, 73.3, 19.1)]))
+    write_file("districts", district_file([
+      district("Valley", [[box(73.094_2, 18.9, 73.3, 19.1)]]),
+    ]))
     write_file("dry", sweep_file(start, rings, (_, _) => clear_air))
     expect plain_totals("dry").0 == "Valley,479.7,,,0.03,0.00,99.97"
   })
@@ -694,7 +702,7 @@ test "a district has a total exactly when its printed share reaches the setting"
 ) with scenarios {
   with_plain(() => {
     if is_partly_out_of_range {
-      write_file("districts", district_file([district("Plain", 73.1, 18.9, 73.7, 19.1)]))
+      write_file("districts", district_file([district("Plain", [[box(73.1, 18.9, 73.7, 19.1)]])]))
     }
 
     shown = expect_total_from(drawn, held)
@@ -808,7 +816,7 @@ test "totals matches the plain version" (seed: u16, from: Bearing, turn: u8, has
     radar = Place { latitude: 0.0, longitude: 0.0 }
     site = Site { radar, blocked: [sector], formulas, least_observed_percent: 0.01 }
     write_file("site", json.encode(site))
-    write_file("districts", district_file([district("All", -0.2, -0.2, 0.2, 0.2)]))
+    write_file("districts", district_file([district("All", [[box(-0.2, -0.2, 0.2, 0.2)]])]))
     write_file("a", sweep_file(start - 50, fine, (ray, gate) => sweeps[0][1000 * ray + gate]))
     write_file("b", sweep_file(start + 200, fine, (ray, gate) => sweeps[1][1000 * ray + gate]))
     result = totals("b a")
@@ -869,14 +877,14 @@ fn write_halves(name: Str, seconds: Int, east: [Echo], west: [Echo]) {
 fn with_halves(names: [Str], scene: fn()) {
   with_plain(() => {
     write_file("districts", district_file(names.map(name => match name {
-      "Both" => district(name, 72.93, 19.11, 73.07, 19.16)
-      "Most" => district(name, 72.93, 19.11, 73.05, 19.16)
-      "Edge" => district(name, 73.02, 18.97, 73.1, 19.03)
-      "Rim" => district(name, 73.1855, 18.97, 73.27, 19.03)
-      "West" => district(name, 72.83, 18.97, 72.89, 19.03)
-      "Near" => district(name, 73.02, 18.97, 73.08, 19.03)
-      "East" => district(name, 73.11, 18.97, 73.17, 19.03)
-      else => district(name, 73.21, 18.97, 73.27, 19.03)
+      "Both" => district(name, [[box(72.93, 19.11, 73.07, 19.16)]])
+      "Most" => district(name, [[box(72.93, 19.11, 73.05, 19.16)]])
+      "Edge" => district(name, [[box(73.02, 18.97, 73.1, 19.03)]])
+      "Rim" => district(name, [[box(73.1855, 18.97, 73.27, 19.03)]])
+      "West" => district(name, [[box(72.83, 18.97, 72.89, 19.03)]])
+      "Near" => district(name, [[box(73.02, 18.97, 73.08, 19.03)]])
+      "East" => district(name, [[box(73.11, 18.97, 73.17, 19.03)]])
+      else => district(name, [[box(73.21, 18.97, 73.27, 19.03)]])
     })))
 
     scene()
@@ -1186,7 +1194,9 @@ fn plain_row(name: Str, cells: [(Peak, Int, Str)], least: Int) -> Text {
 test "a cloudburst counts in the only corner that was seen, however small" with scenarios {
   with_halves([], () => {
     // This reaches 10 cm into the east.
-    write_file("districts", district_file([district("Edge", 72.93, 19.11, 73.000_001, 19.16)]))
+    write_file("districts", district_file([
+      district("Edge", [[box(72.93, 19.11, 73.000_001, 19.16)]]),
+    ]))
     write_halves("a", 0, [calm, cloudburst], [gap, gap])
     expect peak_rows("07:00:00", "--mm 100 a")
       == ["Edge,40.8,over,0.0,0.0,40.8,123.10,19.000,73.142,2027-07-01T06:48:45Z"]
@@ -1197,7 +1207,7 @@ test "a cloudburst counts in the only corner that was seen, however small" with 
 
 test "a border along the side of a cell has no ground in it" with scenarios {
   with_halves([], () => {
-    write_file("districts", district_file([district("Half", 72.9, 18.9, 73.0, 19.1)]))
+    write_file("districts", district_file([district("Half", [[box(72.9, 18.9, 73.0, 19.1)]])]))
     write_halves("a", 0, [cloudburst, gap], [calm, calm])
     expect peak_rows("07:00:00", "--mm 100 a") == ["Half,233.1,under,0.0,233.1,0.0,,,,"]
   })
@@ -1207,10 +1217,9 @@ test "a place may be negative, but never -0.000, and a name is written as in tot
     with scenarios {
   with_tool(() => {
     names = ["West", "West, far", "=West"]
-    write_file(
-      "districts",
-      district_file(names.map(name => district(name, -0.05, -0.01, -0.01, 0.01))),
-    )
+    write_file("districts", district_file(names.map(name => district(name, [
+      [box(-0.05, -0.01, -0.01, 0.01)],
+    ]))))
     write_halves("a", 0, [calm], [shower])
     write_file("site", site_file.replace(`"latitude": 0`, `"latitude": -0.0001`))
     expect peak_rows("06:05:00", "--mm 5 a") == [
@@ -1231,7 +1240,7 @@ test "with no sweep in the period, all the ground is unknown" with scenarios {
 test "peaks refuses what totals does" with scenarios {
   with_tool(() => {
     write_file("finer", sweep_file(start + 60, Grid { ..quarters, gate_cm: 5 }, (_, _) => gap))
-    write_file("dot", district_file([district("Dot", 0.1, 0.1, 0.1, 0.1)]))
+    write_file("dot", district_file([district("Dot", [[box(0.1, 0.1, 0.1, 0.1)]])]))
     for rest in [
       "--districts districts wet mixed",
       "--districts districts wet finer",
@@ -1263,7 +1272,9 @@ test "a corrected rate that's too large to count is refused" with scenarios {
 test "an outage in the rain isn't taken for a bias" with scenarios {
   with_halves([], () => {
     write_plain_site(`, "sweep_holds_seconds": 36000`)
-    write_file("districts", district_file([district("West", 72.83, 18.97, 72.891_5, 19.03)]))
+    write_file("districts", district_file([
+      district("West", [[box(72.83, 18.97, 72.891_5, 19.03)]]),
+    ]))
     write_five_apart(23.53)
     write_halves("a", 0, [calm; 5], [calm; 5])
     write_halves("b", 12 * 3600, [steady_rain; 5], [calm; 5])
@@ -1365,8 +1376,8 @@ test "far ground has its own rain, and its own blocked beam" with scenarios {
     write_ring_of_rain(22, 23)
     block(45, 90, 30)
     write_file("districts", district_file([
-      district("Ward", 73.001, 21.07, 73.018, 21.075_5),
-      district("Hamlet", 74.349_5, 20.264, 74.352_5, 20.267),
+      district("Ward", [[box(73.001, 21.07, 73.018, 21.075_5)]]),
+      district("Hamlet", [[box(74.349_5, 20.264, 74.352_5, 20.267)]]),
     ]))
     expect peak_rows("07:00:00", "--mm 50 a") == [
       "Ward,1.1,over,1.1,0.0,0.0,123.10,20.876,73.827,2027-07-01T06:24:23Z",
@@ -1383,34 +1394,21 @@ test "far ground has its own rain, and its own blocked beam" with scenarios {
 
 test "a box of one degree has its area on the ellipsoid" with scenarios {
   with_plain(() => {
-    write_file("districts", district_file([district("Degree", 72.5, 18.5, 73.5, 19.5)]))
+    write_file("districts", district_file([district("Degree", [[box(72.5, 18.5, 73.5, 19.5)]])]))
     expect plain_totals("rain").0.starts_with("Degree,11654.8,")
   })
 }
 
-// Each polygon is one ring of longitudes and latitudes.
-type Ring = List<(F64, F64)>
-
-fn ring_of(west: F64, south: F64, east: F64, north: F64) -> Ring {
-  [(west, south), (east, south), (east, north), (west, north)]
-}
-
-fn district_of(name: Str, polygons: [Ring]) -> Text {
-  coordinates = json.encode(polygons.map(ring => [ring]))
-  geometry = `{"type": "MultiPolygon", "coordinates": ` + coordinates + "}"
-  `{"properties": {"name": "` + name + `"}, "geometry": ` + geometry + "}"
-}
-
 test "a strip that points at the radar counts, in one polygon or in many" with scenarios {
   parts = each(1, 50)
-  strip = List.filled_by(parts, part => {
+  strip: List<List<Ring>> = List.filled_by(parts, part => {
     (from, to) = (F64(part) / F64(parts), F64(part + 1) / F64(parts))
-    ring_of(72.999_29, 20.0 + from, 73.000_71, 20.0 + to)
+    [box(72.999_29, 20.0 + from, 73.000_71, 20.0 + to)]
   })
 
   with_plain(() => {
     write_ring_of_rain(4, 24)
-    town = district_of("Town", strip + [ring_of(72.9, 18.9, 73.1, 19.1)])
+    town = district("Town", strip + [[box(72.9, 18.9, 73.1, 19.1)]])
     write_file("districts", district_file([town]))
     expect peak_rows("07:00:00", "--mm 50 --least-km2 10 a")
       == ["Town,482.6,over,16.4,466.2,0.0,123.10,19.959,73.420,2027-07-01T06:24:23Z"]
@@ -1433,7 +1431,7 @@ test "so does a large district's panhandle" with scenarios {
 
   with_plain(() => {
     write_ring_of_rain(8, 24)
-    write_file("districts", district_file([district_of("Pan", [ring])]))
+    write_file("districts", district_file([district("Pan", [[ring]])]))
     expect peak_rows("07:00:00", "--mm 50 --least-km2 2 a")[0].starts_with("Pan,11664.1,over,6.7,")
   })
 }
@@ -1477,7 +1475,7 @@ test "ground behind a blocked beam is never dry or under, wherever it lies" (
       "a",
       sweep_file(start, Grid { rays: 8, gates: 50, gate_cm: 1_000_000 }, (_, _) => calm),
     )
-    write_file("districts", district_file([district_of("Hidden", polygons)]))
+    write_file("districts", district_file([district("Hidden", polygons.map(ring => [ring]))]))
     expect peak_rows("07:00:00", "--mm 1 --least-km2 5 a")[0].contains(",unknown,")
     row = plain_totals("a").0
     if is_beside_a_town {

@@ -1,8 +1,5 @@
-import ./geo { Outline }
-import ./sweep { Grid }
-
-// The northeast, southeast, southwest and northwest, out to 30 km.
-const quarters = Grid { rays: 4, gates: 3, gate_cm: 1_000_000 }
+import ./samples { quarters }
+import ./shapes { box, outline_of }
 
 const dry = Peak { hundredths: 0, verdict: :under, has_gap: false }
 const unseen = Peak { hundredths: 0, verdict: :unknown, has_gap: true }
@@ -20,13 +17,7 @@ fn of_box(
   north: F64,
   least: LeastKm2? = none,
 ) -> DistrictPeak {
-  corners = [(west, south), (east, south), (east, north), (west, north)]
-  outline = Outline {
-    bearings: corners.map(((x, y)) => x.atan2(y)),
-    kms: corners.map(((x, y)) => x.hypot(y)),
-    ring_ends: [4],
-  }
-
+  outline = outline_of([box(west, south, east, north)])
   (peaks, areas) = (Peaks { rays: rays.map(peak => List.filled(3, peak)) }, GateAreas(quarters))
   of_district(peaks, Footprint([outline], areas), Border([outline], quarters), areas, least)
 }

@@ -2,10 +2,9 @@
 // every bearing where anything happens, so that no two lines cross in a wedge. Then it sorts the
 // edges in each, and measures every strip in every gate.
 import math { pi, tau }
-import ./geo { Cell, Polar }
+import ./geo { Cell }
+import ./shapes { Ring, polar_of }
 import ./sweep { Grid }
-
-pub type Ring = List<Polar>
 
 // `km2` is the whole area, including what's out of the radar's range.
 pub data Footprint { km2: F64 = 0.0, cells: Map<Cell, F64> = Map() }
@@ -59,12 +58,11 @@ fn edges_of(polygons: [List<Ring>], slices: F64) -> List<Edge> {
   var edges = List<Edge>()
   for polygon, rings in polygons {
     for ring in rings {
-      corners = ring.map(
-        corner => Point(
-          (corner.bearing / tau * slices).round() / slices * tau,
-          radius_of(corner.km),
-        )
-      )
+      corners = ring.map(((east, north)) => {
+        corner = polar_of(east, north)
+        Point((corner.bearing / tau * slices).round() / slices * tau, radius_of(corner.km))
+      })
+
       for index, from in corners {
         to = corners[(index + 1) % ring.size]
         along = Point { east: to.east - from.east, north: to.north - from.north }

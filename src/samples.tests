@@ -1,7 +1,7 @@
-// Echoes, formulas and sweep files for the tests.
+// Echoes, formulas, a grid and sweep files for the tests.
 import random
 import ./rates
-import ./sweep { Echo }
+import ./sweep { Echo, Grid }
 
 pub fn echo(strength: i16, flatness: i16, uniformity: i16) -> Echo {
   Echo { strength, flatness, uniformity }
@@ -23,6 +23,9 @@ pub const formulas = rates.Formulas {
 }
 
 pub const formulas_with_hail = rates.Formulas { ..formulas, hail: rates.Hail { a: 0.01, b: 0.714 } }
+
+// The northeast, southeast, southwest and northwest, out to 30 km.
+pub const quarters = Grid { rays: 4, gates: 3, gate_cm: 1_000_000 }
 
 // Echoes near the profiles' slopes, in stretches, with clear air and gaps between them.
 pub fn weather(seed: u32, count: Int) -> List<Echo> {
@@ -69,7 +72,7 @@ pub fn ray_bytes(echoes: [Echo]) -> List<u8> {
 }
 
 // `echo_at` is given a ray and a gate.
-pub fn sweep_file(seconds: Int, grid: sweep.Grid, echo_at: fn(Int, Int) -> Echo) -> List<u8> {
+pub fn sweep_file(seconds: Int, grid: Grid, echo_at: fn(Int, Int) -> Echo) -> List<u8> {
   var bytes = copy "RSW1".bytes
   bytes.put_le16(u16(grid.rays))
   bytes.put_le16(u16(grid.gates))

@@ -1,19 +1,6 @@
 import math { tau }
 import random
-
-// The corners are in kilometers east and north.
-type Ring = List<(F64, F64)>
-
-fn outline_of(rings: [Ring]) -> Outline {
-  var outline = Outline { bearings: [], kms: [], ring_ends: [] }
-  for ring in rings {
-    outline.bearings.append(ring.map(((east, north)) => east.atan2(north)))
-    outline.kms.append(ring.map(((east, north)) => east.hypot(north)))
-    outline.ring_ends.push(outline.kms.size)
-  }
-
-  outline
-}
+import ./shapes { Ring, outline_of }
 
 // Counts the edges that are due east of a point.
 fn is_inside(rings: [Ring], east: F64, north: F64) -> Bool {

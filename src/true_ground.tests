@@ -1,10 +1,10 @@
 // Holds the map geometry to places and areas that are worked out from the WGS 84 ellipsoid alone.
 // The plain version can't do that, since it shares the flat map.
-import json
 import math
 import ./districts
 import ./footprint { Footprint, GateAreas }
 import ./geo { Cut, Place, Polar }
+import ./shapes { Ring, box }
 import ./sweep { Grid }
 
 // A longitude and a latitude. The longitude may run on past the date line.
@@ -14,11 +14,10 @@ const grid = Grid { rays: 36, gates: 10, gate_cm: 2_500_000 }
 
 fn wrapped(longitude: F64) -> F64 { longitude - 360.0 * (longitude / 360.0).round() }
 
-fn measure(polygons: [List<List<Corner>>], radar: Corner, cut: Cut = :usual) -> Footprint {
+fn measure(polygons: [List<Ring>], radar: Corner, cut: Cut = :usual) -> Footprint {
   coordinates = polygons.map(rings => rings.map(ring => ring.map(at => (wrapped(at.0), at.1))))
-  geometry = `{"type": "MultiPolygon", "coordinates": ` + json.encode(coordinates) + "}"
-  district = districts.parse_feature(`{"properties": {"name": ""}, "geometry": ` + geometry + "}")
-    else panic("it's a valid feature")
+  district =
+    districts.parse_feature(shapes.district("", coordinates)) else panic("it's a valid feature")
   place = Place { longitude: wrapped(radar.0), latitude: radar.1 }
   Footprint(district.boundary.seen_from(place, cut), GateAreas(grid), cut)
 }
@@ -115,14 +114,14 @@ fn true_km2(ring: [Corner]) -> F64 {
   km2.abs()
 }
 
-expect true_km2([(72.5, 18.5), (73.5, 18.5), (73.5, 19.5), (72.5, 19.5)]).to_fixed(1) == "11654.8"
+expect true_km2(box(72.5, 18.5, 73.5, 19.5)).to_fixed(1) == "11654.8"
 
 fn expect_close(km2: F64, wanted: F64, share: F64 = 0.002) {
   expect (km2 - wanted).abs() <= share * wanted
 }
 
 // Four corners round a middle, up to `degrees` from it.
-fn diamond(middle: Corner, degrees: F64, turn: u8) -> List<Corner> {
+fn diamond(middle: Corner, degrees: F64, turn: u8) -> Ring {
   List.filled_by(4, index => {
     angle = (F64(turn) + 80.0 * F64(index)).to_radians()
     (middle.0 + degrees * angle.cos(), middle.1 + degrees * angle.sin())
@@ -157,16 +156,15 @@ fn Plot.covers(self, x: Int, y: Int) -> Bool {
   0 <= east <= @inner_width + 1 and 0 <= north <= @inner_height + 1 and not (@has_hole and is_inner)
 }
 
-fn box(x: Int, y: Int, width: Int, height: Int) -> List<Corner> {
-  [(x, y), (x + width, y), (x + width, y + height), (x, y + height)].map(
-    at => (0.1 * F64(at.0), 0.1 * F64(at.1))
-  )
+// The lattice's squares are a tenth of a degree wide.
+fn squares(x: Int, y: Int, width: Int, height: Int) -> Ring {
+  box(0.1 * F64(x), 0.1 * F64(y), 0.1 * F64(x + width), 0.1 * F64(y + height))
 }
 
-fn Plot.rings(self) -> List<List<Corner>> {
-  outer = box(@west, @south, @inner_width + 2, @inner_height + 2)
+fn Plot.rings(self) -> List<Ring> {
+  outer = squares(@west, @south, @inner_width + 2, @inner_height + 2)
   if @has_hole {
-    [outer, box(@west + 1, @south + 1, @inner_width, @inner_height)]
+    [outer, squares(@west + 1, @south + 1, @inner_width, @inner_height)]
   } else {
     [outer]
   }
@@ -181,7 +179,7 @@ test "a district has all the ground that's in any of its polygons, once" (
   var wanted = 0.0
   for x in 0..10 {
     for y in 0..10 {
-      if used.any(plot => plot.covers(x, y)) { wanted += true_km2(box(x, y, 1, 1)) }
+      if used.any(plot => plot.covers(x, y)) { wanted += true_km2(squares(x, y, 1, 1)) }
     }
   }
 
@@ -222,9 +220,8 @@ test "a thin district has its true area, even if it passes by the radar" (
   (east, north) = ((F64(turn) * 1.41).to_radians().sin(), (F64(turn) * 1.41).to_radians().cos())
   half = [0.04, 0.1, 0.2, 0.4, 0.6][length]
   side = half / [200.0, 100.0, 50.0, 20.0, 5.0][width]
-  ring = [(-half, -side), (half, -side), (half, side), (-half, side)].map(
-    ((along, aside)) => (along * east + aside * north, along * north - aside * east)
-  )
+  ring = box(-half, -side, half, side)
+    .map(((along, aside)) => (along * east + aside * north, along * north - aside * east))
   (along, aside) = (half * F64(radar.0) / 25.0, side * F64(radar.1) / 10.0)
   found = measure([[ring]], (along * east + aside * north, along * north - aside * east))
   expect_close(found.km2, true_km2(ring))
@@ -248,7 +245,7 @@ fn Strip.at(self, share: F64, aside: F64) -> Corner {
   (@radar.0 + along * @east + aside * @north, @radar.1 + along * @north - aside * @east)
 }
 
-fn Strip.part(self, from: F64, to: F64) -> List<Corner> {
+fn Strip.part(self, from: F64, to: F64) -> Ring {
   [@at(from, -@half), @at(to, -@half), @at(to, @half), @at(from, @half)]
 }
 
@@ -267,7 +264,7 @@ fn Strip.share_within(self, km: F64) -> F64 {
 
 type Drawing = end_to_end | overlapping | side_by_side | with_corners_on_one_side
 
-fn Strip.drawn(self, drawing: Drawing, count: Int) -> List<List<Corner>> {
+fn Strip.drawn(self, drawing: Drawing, count: Int) -> List<Ring> {
   cuts = List.filled_by(count + 1, cut => F64(cut) / F64(count))
   match drawing {
     :end_to_end => List.filled_by(count, cut => @part(cuts[cut], cuts[cut + 1]))
