@@ -16,6 +16,7 @@ EXAMPLE = os.path.join(os.path.dirname(os.path.abspath(__file__)), "..", "exampl
 SITE = ["--site", os.path.join(EXAMPLE, "site.json")]
 PERIOD = ["--from", "1970-01-01T00:00:00Z", "--to", "1970-01-01T02:00:00Z"]
 TOTALS = [*SITE, *PERIOD, "--districts", os.path.join(EXAMPLE, "districts.geojson")]
+DISTRICTS = ["--districts", "districts.geojson"]
 
 # As in README.md, in the file's units, and in the order in which they win a tie.
 PROFILES = [
@@ -46,6 +47,11 @@ def plain_rate(echo):
     return 0.0067 * z**0.927 * zdr**-3.43 if echo[0] >= 3000 and echo[1] >= 50 else 0.017 * z**0.714
 
 
+def is_blocked(ray, gate):
+    """Whether example/site.json hides a cell, in a sweep of 360 rays and 250 m gates."""
+    return 15 <= ray < 40 and gate >= 120
+
+
 def write_sweeps(rays, gate_cm, count):
     """Writes the same rays into `count` files, five minutes apart, and returns their names."""
     gates = len(rays[0])
@@ -55,6 +61,20 @@ def write_sweeps(rays, gate_cm, count):
         with open(f"{index}.sweep", "wb") as file:
             file.write(struct.pack("<4sHHIq", b"RSW1", len(rays), gates, gate_cm, 300 * index) + body)
     return [f"{index}.sweep" for index in range(count)]
+
+
+def district(name, polygons, **more_properties):
+    """A GeoJSON feature. Each polygon is a list of rings."""
+    kind, coordinates = ("Polygon", polygons[0]) if len(polygons) == 1 else ("MultiPolygon", polygons)
+    return {"properties": {"name": name, **more_properties}, "geometry": {"type": kind, "coordinates": coordinates}}
+
+
+def write_districts(features, **style):
+    """Writes the file that DISTRICTS names, in json.dumps's `style`, and returns its text."""
+    text = json.dumps({"crs": {"type": "name"}, "features": features}, **style)
+    with open("districts.geojson", "w") as file:
+        file.write(text)
+    return text
 
 
 def run(*args, **options):
@@ -82,7 +102,7 @@ def check_every_cell():
     counts = dict.fromkeys(["rain", "hail", "clutter", "dry", "unseen"], 0)
     for row in run("cells", *SITE, files[0]):
         ray, gate = int(row["ray"]), int(row["gate"])
-        wanted = "unseen" if 15 <= ray < 40 and gate >= 120 else plain_class(rays[ray][gate])
+        wanted = "unseen" if is_blocked(ray, gate) else plain_class(rays[ray][gate])
         assert row["class"] == wanted, row
         counts[wanted] += 1
         if wanted == "rain":
@@ -136,7 +156,7 @@ def check_a_gauge_in_every_cell():
             status = "under_hail" if plain_class(spell[ray][gate]) == "hail" else "wet"
             for mm in [12, 14]:
                 file.write(f"{len(wanted)},{latitude},{longitude},{mm}\n")
-                wanted.append("unobserved" if 15 <= ray < 40 and gate >= 120 else status)
+                wanted.append("unobserved" if is_blocked(ray, gate) else status)
     command = [os.environ["PROGRAM"], "gauges", *SITE, *PERIOD, "--gauges", "network.csv", *files]
     done = subprocess.run(command, capture_output=True, text=True, check=True)
     assert [row.rpartition(",")[2] for row in done.stdout.splitlines()[1:]] == wanted
@@ -179,19 +199,16 @@ def check_peaks():
     cells, features = [(ray, noise.randrange(20, 1000)) for ray in range(360)], []
     for cell in cells:
         y, x = middle_of(*cell)
-        geometry = {"type": "Polygon", "coordinates": [[[x, y], [x + 1e-4, y], [x, y + 1e-4]]]}
-        features.append({"properties": {"name": "Farm"}, "geometry": geometry})
-    with open("farms.geojson", "w") as file:
-        json.dump({"features": features}, file)
+        features.append(district("Farm", [[[[x, y], [x + 1e-4, y], [x, y + 1e-4]]]]))
+    write_districts(features)
 
     owners = [max((i for i, time in enumerate(times) if time <= second < time + 600), default=None) for second in range(7200)]
-    command = ["peaks", *SITE, *PERIOD, "--districts", "farms.geojson", *files]
+    command = ["peaks", *SITE, *PERIOD, *DISTRICTS, *files]
     for mm, minutes in [(4, 13), (9, 60), (12, 120)]:
         rows = run(*command, "--mm", str(mm), "--minutes", str(minutes))
         assert {row["verdict"] for row in rows} == {"over", "under", "unknown"} and len(rows) == 360
         for (ray, gate), row in zip(cells, rows):
-            is_hidden = 15 <= ray < 40 and gate >= 120
-            echoes = [gap if is_hidden or owner is None else pools[owner][ray + gate] for owner in owners]
+            echoes = [gap if is_blocked(ray, gate) or owner is None else pools[owner][ray + gate] for owner in owners]
             verdict, peak, reached = plain_peak(echoes, mm, 60 * minutes)
             assert row["verdict"] == verdict, (row, verdict)
             assert abs(float(row["peak_mm"] or 0) - peak) <= 0.005 + peak / 10000, (row, peak)
@@ -217,14 +234,13 @@ def check_specks():
             storm[ray + across][gate + along], first[ray + across][gate + along] = cloudburst, echo
         y, x = middle_of(ray, gate)
         ring = [[x + 0.009 * east, y + 0.009 * north] for east, north in [(-1, -1), (1, -1), (1, 1), (-1, 1)]]
-        features.append({"properties": {"name": "Ward"}, "geometry": {"type": "Polygon", "coordinates": [ring]}})
+        features.append(district("Ward", [[ring]]))
         speck_verdicts.append(verdict if index % 30 else "under")
-    with open("wards.geojson", "w") as file:
-        json.dump({"features": features}, file)
+    write_districts(features)
     files = write_sweeps(storm, 25000, 24)
     write_sweeps(first, 25000, 1)
 
-    command = ["peaks", *SITE, *PERIOD, "--districts", "wards.geojson", "--mm", "50", "--minutes", "30", *files]
+    command = ["peaks", *SITE, *PERIOD, *DISTRICTS, "--mm", "50", "--minutes", "30", *files]
     without = run(*command)
     for least in ["0.1", "1", "100000"]:
         wanted = []
@@ -248,16 +264,15 @@ def check_narrow_ground():
         strip_km2[str(ray)] = 15e-4 * (east**2 + north**2) * 110.7 * 111.36 * math.cos(math.radians(y + north / 2))
         at = lambda cut, side: [x + cut / parts * east + side * north, y + cut / parts * north - side * east]
         strip = [[[at(cut, -75e-5), at(cut + 1, -75e-5), at(cut + 1, 75e-5), at(cut, 75e-5)]] for cut in range(parts)]
-        geometry = {"type": "MultiPolygon", "coordinates": [town, *strip]}
-        features.append({"properties": {"name": str(ray)}, "geometry": geometry})
-    with open("strips.geojson", "w") as file:
-        json.dump({"features": features}, file)
-    given = [*SITE, *PERIOD, "--districts", "strips.geojson", *files]
+        features.append(district(str(ray), [town, *strip]))
+    write_districts(features)
+    given = [*SITE, *PERIOD, *DISTRICTS, *files]
     totals, peaks = run("totals", *given), run("peaks", *given, "--mm", "50", "--least-km2", "10")
     for rows in [totals, peaks]:
         assert len(rows) == 45 and rows[0::3] == rows[1::3] == rows[2::3], rows
     for row in peaks:
-        verdict, column = ("unknown", "unknown_km2") if row["district"] == "25" else ("over", "over_km2")
+        is_hidden = is_blocked(int(row["district"]), 400)
+        verdict, column = ("unknown", "unknown_km2") if is_hidden else ("over", "over_km2")
         assert row["verdict"] == verdict and abs(float(row[column]) - strip_km2[row["district"]]) <= 0.1, row
 
 
@@ -310,18 +325,14 @@ def check_quick_districts():
     for index in range(40):
         places = [(noise.uniform(72, 74), noise.uniform(18, 20)) for _ in range(noise.choice([1, 1, 3]))]
         polygons = [[ragged_ring(noise, *place, size) for size in [0.4, 0.1]] for place in places]
-        kind, coordinates = ("Polygon", polygons[0]) if len(polygons) == 1 else ("MultiPolygon", polygons)
-        properties = {"name": f'{{"{index}\\', "coordinates": [[[1.5, 2.5]]]}
-        features.append({"properties": properties, "geometry": {"type": kind, "coordinates": coordinates}})
+        features.append(district(f'{{"{index}\\', polygons, coordinates=[[[1.5, 2.5]]]))
     for style in [{}, {"separators": (",", ":")}, {"indent": 1}]:
-        text = json.dumps({"crs": {"type": "name"}, "features": features}, **style)
-        with open("districts.geojson", "w") as file:
-            file.write(text)
-        quick = run("totals", *SITE, *PERIOD, "--districts", "districts.geojson", *files)
+        text = write_districts(features, **style)
+        quick = run("totals", *SITE, *PERIOD, *DISTRICTS, *files)
         assert len(quick) == 40
         assert quick == run("totals", *SITE, *PERIOD, "--districts", "/dev/stdin", *files, input=text)
-    peaks = ["peaks", *SITE, *PERIOD, "--mm", "20", *files, "--districts"]
-    assert run(*peaks, "districts.geojson") == run(*peaks, "/dev/stdin", input=text)
+    peaks = ["peaks", *SITE, *PERIOD, "--mm", "20", *files]
+    assert run(*peaks, *DISTRICTS) == run(*peaks, "--districts", "/dev/stdin", input=text)
 
 
 check_every_cell()
