@@ -4,24 +4,17 @@ import math
 import random
 import sim
 import server/scenarios { CommandResult, run_command, write_file }
-import ./blockage { Sector }
 import ./classes { Class }
 import ./geo { Place }
 import ./plain
 import ./samples { clear_air, downpour, gap, hailstones, insects, quarters, shower, sweep_file }
 import ./shapes { Ring, box, district }
+import ./site_file { Hill, SiteFile, equator_site, plain_site, write_site }
 import ./sweep { Echo, Grid }
 import ./windows { Peak }
 
 // 2027-07-01T06:00:00Z
 const start = 1_814_421_600
-
-const site_file = """
-  \{"radar": \{"latitude": 0, "longitude": 0},
-   "blocked": [\{"from_deg": 270, "to_deg": 360, "beyond_km": 10}],
-   "formulas": \{"round_drops": \{"a": 0.017, "b": 0.714},
-                "flat_drops": \{"a": 0.0067, "b": 0.927, "c": -3.43}}}
-  """
 
 fn district_file(features: [Text]) -> Text { `{"features": [` + features.join(",") + "]}" }
 
@@ -37,7 +30,8 @@ fn mixed_sweep() -> List<u8> {
 }
 
 fn with_tool(scene: fn()) {
-  scenarios.run(main, autostart: false, files: [("site", site_file)], () => {
+  scenarios.run(main, autostart: false, () => {
+    write_site(equator_site)
     write_file("mixed", mixed_sweep())
     write_file("wet", sweep_file(start, quarters, (_, _) => shower))
     write_file("dry", sweep_file(start + 300, quarters, (_, _) => clear_air))
@@ -90,7 +84,7 @@ test "cells gives a rate only where the radar could tell" with scenarios {
 
 test "cells gives hail a rate if the site has a formula for it" with scenarios {
   with_tool(() => {
-    write_file("site", site_file.replace(`"round`, `"hail": {"a": 0.01, "b": 0.714}, "round`))
+    write_site(SiteFile { ..equator_site, has_hail_formula: true })
     expect run_command("cells --site site mixed").stdout.lines()[3]
       == "0,2,45.000,25.000,hail,hail,60.84"
   })
@@ -117,11 +111,21 @@ test "a missing or damaged sweep is refused, and nothing is printed" with scenar
 
 test "a site has to say what's blocked, and may have no unknown name" with scenarios {
   with_tool(() => {
-    write_file("site", site_file.replace("blocked", "bloked"))
+    write_site(SiteFile { ..equator_site, blocked: none, unknown_member: `"bloked": []` })
     expect run_command("classes --site site mixed")
       == refused("site: line 2: bloked isn't allowed here. Did you mean blocked?")
-    write_file("site", site_file.lines().filter(line => not line.contains("blocked")).join("\n"))
+    write_site(SiteFile { ..equator_site, blocked: none })
     expect run_command("classes --site site mixed") == refused(`site: "blocked": is needed`)
+  })
+}
+
+test "a site may spell out every setting that it could leave out" with scenarios {
+  with_tool(() => {
+    write_site(SiteFile { ..equator_site, has_hail_formula: each(false, true) })
+    wanted = totals("mixed")
+    short = scenarios.read_file_bytes("site") else panic("it was just written")
+    write_file("site", json.encode(site.parse(short)))
+    expect wanted.exit_code == 0 and totals("mixed") == wanted
   })
 }
 
@@ -199,7 +203,7 @@ test "tomorrow's sweep isn't taken for today's, if it's written during the run" 
 
 test "a long border stays on its parallel, and so out of range" with scenarios {
   with_tool(() => {
-    write_file("site", site_file.replace(`"latitude": 0`, `"latitude": 19`))
+    write_site(SiteFile { ..equator_site, latitude: 19.0 })
     write_file("districts", district_file([district("South", [[box(-5.0, 18.0, 5.0, 18.7)]])]))
     expect totals("wet dry").stdout.lines()[1].ends_with(",,,0.00,0.00,100.00")
   })
@@ -273,7 +277,7 @@ test "but a ditch isn't" with scenarios {
   (half, km2) = each((0.000_01, "0.2"), (0.000_001, "0.0"))
   ring = box(-0.01, -half, 0.89, half)
   with_tool(() => {
-    write_file("site", site_file.replace(`"latitude": 0`, `"latitude": 45`))
+    write_site(SiteFile { ..equator_site, latitude: 45.0 })
     moved = ring.map(((east, north)) => (east * 1.412, north + 45.0))
     write_file("districts", district_file([district("Ditch", [[moved]])]))
     cells = totals("wet dry").stdout.lines()[1].split(',').map(cell => Text(cell))
@@ -353,7 +357,7 @@ test "gauges that are dry, hidden, far or broken don't make up the numbers" with
 test "the site says how many gauges are enough" with scenarios {
   with_tool(() => {
     write_gauges([2.034; 4])
-    write_file("site", site_file.replace(`"blocked"`, `"bias": {"least_wet_gauges": 4}, "blocked"`))
+    write_site(SiteFile { ..equator_site, bias: `"least_wet_gauges": 4` })
     expect totals("--gauges gauges wet dry").stdout.contains("Town,19.7,2.03,1.02,")
   })
 }
@@ -389,7 +393,7 @@ test "a gauge is compared with its own cell, in whichever band that is" with sce
       downpour
     }))
 
-    write_file("site", site_file.replace(`"blocked"`, `"sweep_holds_seconds": 900, "blocked"`))
+    write_site(SiteFile { ..equator_site, sweep_holds_seconds: 900 })
     write_file("gauges", "name,latitude,longitude,mm\nwest,0.05,-0.01,9\neast,0.05,0.01,9\n")
     expect run_command("gauges {quarter_hour} --gauges gauges halves").stdout.lines()[1..]
       == ["west,9.00,14.89,0.604,wet", "east,9.00,3.05,2.950,wet"]
@@ -407,29 +411,14 @@ test "a gauge that's listed twice is refused" with scenarios {
 const rings = Grid { rays: 1, gates: 6, gate_cm: 1_000_000 }
 const steady_rain = samples.echo(4050, 200, 990)
 
-// `settings` are more members of the site, each with a comma before it.
-fn write_plain_site(settings: Str) {
-  write_file("site", concat([
-    `{"radar": {"latitude": 19, "longitude": 73}, "blocked": [],`,
-    `"formulas": {"round_drops": {"a": 0.017, "b": 0.714},`,
-    `"flat_drops": {"a": 0.0067, "b": 0.927, "c": -3.43}}`,
-    settings,
-    "}",
-  ]))
-}
-
 // An hour of steady rain on a plain, from the one sweep "rain".
 fn with_plain(scene: fn()) {
   scenarios.run(main, autostart: false, () => {
-    write_plain_site(`, "sweep_holds_seconds": 3600`)
+    write_site(plain_site)
     write_file("districts", district_file([district("Plain", [[box(73.1, 18.9, 73.3, 19.1)]])]))
     write_file("rain", sweep_file(start, rings, (_, _) => steady_rain))
     scene()
   })
-}
-
-fn write_bias(settings: Str) {
-  write_plain_site(`, "sweep_holds_seconds": 3600, "bias": {` + settings + "}")
 }
 
 // Each reading has the gate that its gauge is in. No two gauges are at quite the same place.
@@ -467,16 +456,16 @@ test "gauges that agree on a wild factor correct nothing" with scenarios {
 test "the site says how large a factor may be" with scenarios {
   with_plain(() => {
     write_five_apart(30.0)
-    write_bias(`"most_factor": 4`)
+    write_site(SiteFile { ..plain_site, bias: `"most_factor": 4` })
     expect plain_totals("--gauges gauges rain")
       == (
         "Plain,466.2,30.00,7.84,100.00,0.00,0.00",
         "correction factor 3.826: 5 of 5 wet gauges in agreement",
       )
-    write_bias(`"most_factor": 1`)
+    write_site(SiteFile { ..plain_site, bias: `"most_factor": 1` })
     expect plain_totals("--gauges gauges rain")
       == (uncorrected, "no correction: a factor of 3.826 is beyond the limit of 1.000")
-    write_bias(`"most_factor": 0.999`)
+    write_site(SiteFile { ..plain_site, bias: `"most_factor": 0.999` })
     expect run_command("totals {hour} --districts districts rain")
       == refused(`site: "bias.most_factor": must be at least 1.0`)
   })
@@ -492,7 +481,7 @@ test "five gauges in one yard aren't enough" with scenarios {
 
 test "gauges that share a cell have one say, and are each still listed" with scenarios {
   with_plain(() => {
-    write_bias(`"least_wet_gauges": 3`)
+    write_site(SiteFile { ..plain_site, bias: `"least_wet_gauges": 3` })
     write_readings([(2, 20.0), (1, 10.0), (2, 11.0), (3, 9.0), (2, 12.0)])
     expect plain_totals("--gauges gauges rain")
       == (
@@ -523,7 +512,7 @@ test "gauges in any cells give the plain version's correction" (
   caught = List.filled_by(6, gate => readings.filter(each => each.0 == gate).map(each => each.1))
   wanted = plain.correction(caught, 7.842, least)
   with_plain(() => {
-    write_bias(`"least_wet_gauges": ` + "{least}")
+    write_site(SiteFile { ..plain_site, bias: `"least_wet_gauges": ` + "{least}" })
     write_readings(readings)
     (row, summary) = plain_totals("--gauges gauges rain")
     mm = (7.842 * (wanted.factor else 1.0)).to_fixed(2)
@@ -611,11 +600,11 @@ test "a gauge has no say if hail over it was set aside for even a second" (
   })
 
   with_plain(() => {
-    write_bias(`"least_wet_gauges": 2`)
-    if has_formula {
-      site = scenarios.read_file("site") else panic("it was just written")
-      write_file("site", site.replace(`"round`, `"hail": {"a": 0.01, "b": 0.714}, "round`))
-    }
+    write_site(SiteFile {
+      ..plain_site,
+      has_hail_formula: has_formula,
+      bias: `"least_wet_gauges": 2`,
+    })
 
     first.write("first", start - 60)
     write_file("rain", sweep_file(start + seconds[0], rings, (_, _) => steady_rain))
@@ -635,7 +624,7 @@ test "a gauge has no say if hail over it was set aside for even a second" (
 
 test "one sweep doesn't give a day's total" with scenarios {
   with_plain(() => {
-    write_plain_site("")
+    write_site(SiteFile { ..plain_site, sweep_holds_seconds: none })
     write_file("rain", sweep_file(start, rings, (_, _) => samples.echo(3500, 0, 990)))
     day = "--from 2027-07-01T06:00:00Z --to 2027-07-02T06:00:00Z"
     result = run_command("totals --site site --districts districts {day} rain")
@@ -646,8 +635,11 @@ test "one sweep doesn't give a day's total" with scenarios {
 
 test "a district behind a hill isn't dry because one corner of it is" with scenarios {
   with_plain(() => {
-    site = scenarios.read_file("site") else panic("it was just written")
-    write_file("site", site.replace("[]", `[{"from_deg": 0, "to_deg": 360, "beyond_km": 10}]`))
+    write_site(SiteFile {
+      ..plain_site,
+      blocked: [Hill { from_deg: 0, to_deg: 360, beyond_km: 10.0 }],
+    })
+
     write_file("districts", district_file([
       district("Valley", [[box(73.094_2, 18.9, 73.3, 19.1)]]),
     ]))
@@ -658,22 +650,23 @@ test "a district behind a hill isn't dry because one corner of it is" with scena
 
 test "a quarter has to be observed, unless the site says otherwise" with scenarios {
   with_plain(() => {
-    (settings, row) = each(
-      (`"sweep_holds_seconds": 899`, ",,24.97,0.00,75.03"),
-      (`"sweep_holds_seconds": 900`, "7.84,7.84,25.00,0.00,75.00"),
-      (`"least_observed_percent": 16.67`, "7.84,7.84,16.67,0.00,83.33"),
-      (`"least_observed_percent": 16.68`, ",,16.67,0.00,83.33"),
-      (`"least_observed_percent": 100, "sweep_holds_seconds": 3600`, "7.84,7.84,100.00,0.00,0.00"),
+    (holds, least, row): (Int?, Text?, Str) = each(
+      (899, none, ",,24.97,0.00,75.03"),
+      (900, none, "7.84,7.84,25.00,0.00,75.00"),
+      (none, "16.67", "7.84,7.84,16.67,0.00,83.33"),
+      (none, "16.68", ",,16.67,0.00,83.33"),
+      (3600, "100", "7.84,7.84,100.00,0.00,0.00"),
     )
 
-    write_plain_site(", {settings}")
+    write_site(SiteFile { ..plain_site, sweep_holds_seconds: holds, least_observed_percent: least })
     expect plain_totals("rain").0 == "Plain,466.2,{row}"
   })
 }
 
 test "that setting is from 0.01 to 100, with two decimals at most" with scenarios {
   with_plain(() => {
-    write_plain_site(`, "least_observed_percent": ` + each("0", "-1", "0.009", "100.01", "16.667"))
+    least = each("0", "-1", "0.009", "100.01", "16.667")
+    write_site(SiteFile { ..plain_site, least_observed_percent: least })
     result = run_command("totals {hour} --districts districts rain")
     expect result.exit_code == 2 and result.stdout == ""
     expect result.stderr.starts_with(`rainfall: site: "least_observed_percent": `)
@@ -685,7 +678,12 @@ type Held = Int where 1 <= it <= 20_000
 
 // Returns the district's printed share.
 fn expect_total_from(least: districts.LeastObserved, held: Held) -> districts.Percent {
-  write_plain_site(", \"sweep_holds_seconds\": {held}, \"least_observed_percent\": {least}")
+  write_site(SiteFile {
+    ..plain_site,
+    sweep_holds_seconds: held,
+    least_observed_percent: "{least}",
+  })
+
   period = "--from 2027-07-01T06:00:00Z --to 2027-07-01T11:33:20Z"
   result = run_command("totals --site site --districts districts {period} rain")
   expect result.exit_code == 0
@@ -782,11 +780,7 @@ test "totals matches the plain version" (seed: u16, from: Bearing, turn: u8, has
   set_time_limit(120s)
   (width, meters) = (Int(turn) + 1, Int(seed) % 20_000)
   formulas = if has_hail { samples.formulas_with_hail } else { samples.formulas }
-  sector = Sector {
-    from_deg: blockage.Degrees.units(1000 * from),
-    to_deg: blockage.Degrees.units((from + width) % 360 * 1000),
-    beyond_km: blockage.Kilometers.units(meters),
-  }
+  hill = Hill { from_deg: from, to_deg: (from + width) % 360, beyond_km: F64(meters) / 1000.0 }
 
   // The first sweep stands for 200 seconds of the 900, and the second for 600.
   sweeps = [0, 1].map(index => samples.weather(u32(seed) + u32(index), fine.cells()))
@@ -813,9 +807,13 @@ test "totals matches the plain version" (seed: u16, from: Bearing, turn: u8, has
   }
 
   with_tool(() => {
-    radar = Place { latitude: 0.0, longitude: 0.0 }
-    site = Site { radar, blocked: [sector], formulas, least_observed_percent: 0.01 }
-    write_file("site", json.encode(site))
+    write_site(SiteFile {
+      ..equator_site,
+      blocked: [hill],
+      has_hail_formula: has_hail,
+      least_observed_percent: "0.01",
+    })
+
     write_file("districts", district_file([district("All", [[box(-0.2, -0.2, 0.2, 0.2)]])]))
     write_file("a", sweep_file(start - 50, fine, (ray, gate) => sweeps[0][1000 * ray + gate]))
     write_file("b", sweep_file(start + 200, fine, (ray, gate) => sweeps[1][1000 * ray + gate]))
@@ -952,7 +950,7 @@ test "ground isn't under if it missed too much, or might be over with the rest" 
 
 test "a short outage leaves an hour's peak unknown, unless it's over" with scenarios {
   with_halves(["Both", "West"], () => {
-    write_plain_site(`, "sweep_holds_seconds": 6600`)
+    write_site(SiteFile { ..plain_site, sweep_holds_seconds: 6600 })
     write_halves("a", 0, [calm, calm], [calm, calm])
     write_halves("b", 7200, [calm, cloudburst], [calm, calm])
     expect peak_rows("09:00:00", "--mm 100 --minutes 60 a b") == [
@@ -964,8 +962,11 @@ test "a short outage leaves an hour's peak unknown, unless it's over" with scena
 
 test "ground that had hail, or is blocked or out of range, is never under" with scenarios {
   with_halves(["Near", "Both", "West", "Far"], () => {
-    site = scenarios.read_file("site") else panic("it was just written")
-    write_file("site", site.replace("[]", `[{"from_deg": 180, "to_deg": 360, "beyond_km": 10}]`))
+    write_site(SiteFile {
+      ..plain_site,
+      blocked: [Hill { from_deg: 180, to_deg: 360, beyond_km: 10.0 }],
+    })
+
     write_halves("a", 0, [calm, cloudburst], [calm, calm])
     write_halves("b", 1200, [samples.echo(6100, 200, 990); 2], [calm, calm])
     write_halves("c", 1500, [calm, cloudburst], [calm, calm])
@@ -1137,12 +1138,7 @@ test "peaks matches the plain version" (seed: u32, has_hail: Bool) with scenario
   // These are in tenths, and on both sides of the 29.1 km2 that "Most" has in the east.
   least = [1, 291, 292, 1_000_000][rng.below(4)]
   with_halves(["East", "West", "Both", "Most"], () => {
-    write_plain_site(`, "sweep_holds_seconds": ` + "{holds}")
-    if has_hail {
-      site = scenarios.read_file("site") else panic("it was just written")
-      write_file("site", site.replace(`"round`, `"hail": {"a": 0.01, "b": 0.714}, "round`))
-    }
-
+    write_site(SiteFile { ..plain_site, has_hail_formula: has_hail, sweep_holds_seconds: holds })
     for index, (at, found) in sweeps { write_halves("s{index}", at, found[..2], found[2..]) }
     files = List.filled_by(sweeps.size, index => "s{index}").join(" ")
     rest = "--mm {Threshold.units(threshold)} --minutes {minutes} {files}"
@@ -1221,7 +1217,7 @@ test "a place may be negative, but never -0.000, and a name is written as in tot
       [box(-0.05, -0.01, -0.01, 0.01)],
     ]))))
     write_halves("a", 0, [calm], [shower])
-    write_file("site", site_file.replace(`"latitude": 0`, `"latitude": -0.0001`))
+    write_site(SiteFile { ..equator_site, latitude: -0.000_1 })
     expect peak_rows("06:05:00", "--mm 5 a") == [
       "West,9.8,under,0.0,9.8,0.0,1.02,0.000,-0.045,",
       `"West, far",9.8,under,0.0,9.8,0.0,1.02,0.000,-0.045,`,
@@ -1256,9 +1252,12 @@ test "peaks refuses what totals does" with scenarios {
 
 test "a corrected rate that's too large to count is refused" with scenarios {
   with_halves(["East"], () => {
-    write_bias(`"least_wet_gauges": 1, "most_factor": 1000`)
-    site = scenarios.read_file("site") else panic("it was just written")
-    write_file("site", site.replace(`0.0067, "b": 0.927, "c": -3.43`, `10, "b": 2, "c": 10`))
+    write_site(SiteFile {
+      ..plain_site,
+      flat_drops: `"a": 10, "b": 2, "c": 10`,
+      bias: `"least_wet_gauges": 1, "most_factor": 1000`,
+    })
+
     write_halves("a", 0, [shower, samples.echo(5500, 590, 990)], [calm, calm])
     expect peak_rows("07:00:00", "--mm 100 a")[0].ends_with(",2027-07-01T06:00:01Z")
     write_readings([(0, 1220.0)])
@@ -1271,7 +1270,7 @@ test "a corrected rate that's too large to count is refused" with scenarios {
 // next hour. The west has its one hour of rain later.
 test "an outage in the rain isn't taken for a bias" with scenarios {
   with_halves([], () => {
-    write_plain_site(`, "sweep_holds_seconds": 36000`)
+    write_site(SiteFile { ..plain_site, sweep_holds_seconds: 36_000 })
     write_file("districts", district_file([
       district("West", [[box(72.83, 18.97, 72.891_5, 19.03)]]),
     ]))
@@ -1297,7 +1296,7 @@ test "an outage in the rain isn't taken for a bias" with scenarios {
 test "an outage may last a tenth as long as a wet gauge's rain, and no longer" with scenarios {
   with_plain(() => {
     // The outage is 360 seconds. The first cell has 3,600 of rain, and the second has one fewer.
-    write_plain_site(`, "sweep_holds_seconds": 3599`)
+    write_site(SiteFile { ..plain_site, sweep_holds_seconds: 3599 })
     write_halves("a", 0, [steady_rain, calm, calm, calm], [calm; 4])
     write_halves("b", 1, [steady_rain, steady_rain, calm, steady_rain], [calm; 4])
     write_readings([(0, 10.0), (1, 10.0), (2, 10.0), (3, 0.0)])
@@ -1323,11 +1322,12 @@ test "rain that an outage hid moves no total by over a tenth, if it was like the
   wet = if has_formula { hailstones } else { steady_rain }
   mm_an_hour = if has_formula { 60.84 } else { 7.842 }
   with_plain(() => {
-    write_plain_site(`, "sweep_holds_seconds": 120, "bias": {"least_wet_gauges": 1}`)
-    if has_formula {
-      site = scenarios.read_file("site") else panic("it was just written")
-      write_file("site", site.replace(`"round`, `"hail": {"a": 0.01, "b": 0.714}, "round`))
-    }
+    write_site(SiteFile {
+      ..plain_site,
+      has_hail_formula: has_formula,
+      bias: `"least_wet_gauges": 1`,
+      sweep_holds_seconds: 120,
+    })
 
     // The hour is in 30 turns of two minutes. The sweep "rain" is from before it.
     write_file("rain", sweep_file(start - 120, rings, (_, _) => wet))
@@ -1365,16 +1365,14 @@ fn write_ring_of_rain(from_gate: Int, to_gate: Int) {
   }))
 }
 
-fn block(from_deg: Int, to_deg: Int, beyond_km: Int) {
-  site = scenarios.read_file("site") else panic("it was just written")
-  sector = "\{\"from_deg\": {from_deg}, \"to_deg\": {to_deg}, \"beyond_km\": {beyond_km}}"
-  write_file("site", site.replace("[]", "[{sector}]"))
-}
-
 test "far ground has its own rain, and its own blocked beam" with scenarios {
   with_plain(() => {
     write_ring_of_rain(22, 23)
-    block(45, 90, 30)
+    write_site(SiteFile {
+      ..plain_site,
+      blocked: [Hill { from_deg: 45, to_deg: 90, beyond_km: 30.0 }],
+    })
+
     write_file("districts", district_file([
       district("Ward", [[box(73.001, 21.07, 73.018, 21.075_5)]]),
       district("Hamlet", [[box(74.349_5, 20.264, 74.352_5, 20.267)]]),
@@ -1412,7 +1410,11 @@ test "a strip that points at the radar counts, in one polygon or in many" with s
     write_file("districts", district_file([town]))
     expect peak_rows("07:00:00", "--mm 50 --least-km2 10 a")
       == ["Town,482.6,over,16.4,466.2,0.0,123.10,19.959,73.420,2027-07-01T06:24:23Z"]
-    block(315, 45, 40)
+    write_site(SiteFile {
+      ..plain_site,
+      blocked: [Hill { from_deg: 315, to_deg: 45, beyond_km: 40.0 }],
+    })
+
     expect plain_totals("a").0 == "Town,482.6,0.00,0.00,96.60,0.00,3.40"
   })
 }
@@ -1467,10 +1469,13 @@ test "ground behind a blocked beam is never dry or under, wherever it lies" (
   }
 
   with_plain(() => {
-    site = scenarios.read_file("site") else panic("it was just written")
-    moved = "\"latitude\": {site_place.latitude}, \"longitude\": {site_place.longitude}"
-    write_file("site", site.replace(`"latitude": 19, "longitude": 73`, moved))
-    block(from_deg, from_deg + 45, 30)
+    write_site(SiteFile {
+      ..plain_site,
+      latitude: site_place.latitude,
+      longitude: site_place.longitude,
+      blocked: [Hill { from_deg, to_deg: from_deg + 45, beyond_km: 30.0 }],
+    })
+
     write_file(
       "a",
       sweep_file(start, Grid { rays: 8, gates: 50, gate_cm: 1_000_000 }, (_, _) => calm),
