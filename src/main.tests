@@ -7,7 +7,10 @@ import server/scenarios { CommandResult, run_command, write_file }
 import ./classes { Class }
 import ./geo { Place }
 import ./plain
-import ./samples { clear_air, downpour, gap, hailstones, insects, quarters, shower, sweep_file }
+import ./samples {
+  clear_air, cloudburst, downpour, gap, hailstones, insects, melting_hail, moths, quarters, shower,
+  steady_rain,
+}
 import ./shapes { Ring, box, district }
 import ./site_file { Hill, SiteFile, equator_site, plain_site, write_site }
 import ./sweep { Echo, Grid }
@@ -16,30 +19,43 @@ import ./windows { Peak }
 // 2027-07-01T06:00:00Z
 const start = 1_814_421_600
 
-fn district_file(features: [Text]) -> Text { `{"features": [` + features.join(",") + "]}" }
-
-fn mixed_sweep() -> List<u8> {
-  rays = [
-    [shower, downpour, hailstones],
-    [insects, clear_air, gap],
-    [clear_air, clear_air, clear_air],
-    [clear_air, clear_air, shower],
-  ]
-
-  sweep_file(start, quarters, (ray, gate) => rays[ray][gate])
+fn write_districts(features: [Text], name: Str = "districts") {
+  write_file(name, `{"features": [` + features.join(",") + "]}")
 }
 
-fn with_tool(scene: fn()) {
+// `seconds` is how long after the start it is. `echo_at` is given a ray and a gate.
+fn write_sweep(name: Str, seconds: Int, grid: Grid, echo_at: fn(Int, Int) -> Echo) {
+  write_file(name, samples.sweep_file(start + seconds, grid, echo_at))
+}
+
+fn write_gauges(rows: [Text], name: Str = "gauges") {
+  write_file(name, "name,latitude,longitude,mm\n" + rows.map(row => "{row}\n").join(""))
+}
+
+fn contents_of(name: Str) -> List<u8> {
+  scenarios.read_file_bytes(name) else panic("it was just written")
+}
+
+const mixed_rays = [
+  [shower, downpour, hailstones],
+  [insects, clear_air, gap],
+  [clear_air, clear_air, clear_air],
+  [clear_air, clear_air, shower],
+]
+
+// A radar on the equator, with three districts. The sweeps "wet" and "mixed" are from the start,
+// and "dry" is from five minutes later.
+fn with_equator(scene: fn()) {
   scenarios.run(main, autostart: false, () => {
     write_site(equator_site)
-    write_file("mixed", mixed_sweep())
-    write_file("wet", sweep_file(start, quarters, (_, _) => shower))
-    write_file("dry", sweep_file(start + 300, quarters, (_, _) => clear_air))
-    write_file("districts", district_file([
+    write_sweep("mixed", 0, quarters, (ray, gate) => mixed_rays[ray][gate])
+    write_sweep("wet", 0, quarters, (_, _) => shower)
+    write_sweep("dry", 300, quarters, (_, _) => clear_air)
+    write_districts([
       district("Town", [[box(0.01, 0.01, 0.05, 0.05)]]),
       district("Behind the hill", [[box(-0.15, 0.1, -0.1, 0.15)]]),
       district("Far, far away", [[box(1.0, 0.0, 1.2, 0.1)]]),
-    ]))
+    ])
     scene()
   })
 }
@@ -51,9 +67,9 @@ fn refused(message: Str) -> CommandResult {
 }
 
 test "classes counts each sweep's cells" with scenarios {
-  with_tool(() => {
+  with_equator(() => {
     wide = Grid { rays: 360, gates: 100, gate_cm: 25_000 }
-    write_file("wide", sweep_file(start + 300, wide, (_, _) => clear_air))
+    write_sweep("wide", 300, wide, (_, _) => clear_air)
     expect run_command("classes --site site mixed wide") == printed([
       "sweep,time,cells,rain,hail,clutter,dry,unseen",
       "mixed,2027-07-01T06:00:00Z,12,2,1,1,5,3",
@@ -63,7 +79,7 @@ test "classes counts each sweep's cells" with scenarios {
 }
 
 test "cells gives a rate only where the radar could tell" with scenarios {
-  with_tool(() => {
+  with_equator(() => {
     expect run_command("cells --site site mixed") == printed([
       "ray,gate,bearing_deg,distance_km,class,formula,mm_per_hour",
       "0,0,45.000,5.000,rain,round_drops,12.20",
@@ -83,7 +99,7 @@ test "cells gives a rate only where the radar could tell" with scenarios {
 }
 
 test "cells gives hail a rate if the site has a formula for it" with scenarios {
-  with_tool(() => {
+  with_equator(() => {
     write_site(SiteFile { ..equator_site, has_hail_formula: true })
     expect run_command("cells --site site mixed").stdout.lines()[3]
       == "0,2,45.000,25.000,hail,hail,60.84"
@@ -91,7 +107,7 @@ test "cells gives hail a rate if the site has a formula for it" with scenarios {
 }
 
 test "a reader that goes away ends the tool with 141" with scenarios {
-  with_tool(() => {
+  with_equator(() => {
     process = scenarios.start_command("cells --site site mixed")
     process.close_output()
     expect process.wait_for_exit(1m) == 141
@@ -99,8 +115,8 @@ test "a reader that goes away ends the tool with 141" with scenarios {
 }
 
 test "a missing or damaged sweep is refused, and nothing is printed" with scenarios {
-  with_tool(() => {
-    write_file("short", mixed_sweep()[..50])
+  with_equator(() => {
+    write_file("short", contents_of("mixed")[..50])
     write_file("empty", "")
     expect run_command("classes --site site mixed lost") == refused("lost: no such file or folder")
     expect run_command("classes --site site mixed short")
@@ -110,7 +126,7 @@ test "a missing or damaged sweep is refused, and nothing is printed" with scenar
 }
 
 test "a site has to say what's blocked, and may have no unknown name" with scenarios {
-  with_tool(() => {
+  with_equator(() => {
     write_site(SiteFile { ..equator_site, blocked: none, unknown_member: `"bloked": []` })
     expect run_command("classes --site site mixed")
       == refused("site: line 2: bloked isn't allowed here. Did you mean blocked?")
@@ -120,11 +136,10 @@ test "a site has to say what's blocked, and may have no unknown name" with scena
 }
 
 test "a site may spell out every setting that it could leave out" with scenarios {
-  with_tool(() => {
+  with_equator(() => {
     write_site(SiteFile { ..equator_site, has_hail_formula: each(false, true) })
     wanted = totals("mixed")
-    short = scenarios.read_file_bytes("site") else panic("it was just written")
-    write_file("site", json.encode(site.parse(short)))
+    write_file("site", json.encode(site.parse(contents_of("site"))))
     expect wanted.exit_code == 0 and totals("mixed") == wanted
   })
 }
@@ -139,7 +154,7 @@ const totals_header =
   "district,km2,mm,uncorrected_mm,observed_percent,set_aside_percent,unseen_percent"
 
 test "totals adds up sweeps in any order, and leaves hidden districts blank" with scenarios {
-  with_tool(() => {
+  with_equator(() => {
     result = totals(each("wet dry", "dry wet"))
     expect result.exit_code == 0
     expect result.stdout.lines() == [
@@ -154,12 +169,14 @@ test "totals adds up sweeps in any order, and leaves hidden districts blank" wit
 }
 
 test "an outage lowers the observed share, and isn't taken to be dry" with scenarios {
-  with_tool(() => expect totals("wet").stdout.lines()[1] == "Town,19.7,3.05,3.05,66.67,0.00,33.33")
+  with_equator(
+    () => expect totals("wet").stdout.lines()[1] == "Town,19.7,3.05,3.05,66.67,0.00,33.33"
+  )
 }
 
 test "a period with no sweep in it has no totals" with scenarios {
-  with_tool(() => {
-    write_file("late", sweep_file(start + 900, quarters, (_, _) => shower))
+  with_equator(() => {
+    write_sweep("late", 900, quarters, (_, _) => shower)
     result = totals("late")
     expect result.stdout.lines()[1] == "Town,19.7,,,0.00,0.00,100.00"
     expect result.stderr.starts_with("0 of 1 sweep used, 0 cells")
@@ -167,34 +184,33 @@ test "a period with no sweep in it has no totals" with scenarios {
 }
 
 test "a sweep from outside the period may have another grid, even if it's first" with scenarios {
-  with_tool(() => {
+  with_equator(() => {
     other = each(
       Grid { ..quarters, rays: 1 },
       Grid { ..quarters, gates: 1 },
       Grid { ..quarters, gate_cm: 100 },
     )
-    write_file("late", sweep_file(start + 900, other, (_, _) => shower))
+    write_sweep("late", 900, other, (_, _) => shower)
     expect totals("late wet dry").stdout == totals("wet dry").stdout
   })
 }
 
 test "sweeps that can't be added up are refused" with scenarios {
-  with_tool(() => {
-    write_file("finer", sweep_file(start + 60, Grid { ..quarters, gate_cm: 5 }, (_, _) => gap))
+  with_equator(() => {
+    write_sweep("finer", 60, Grid { ..quarters, gate_cm: 5 }, (_, _) => gap)
     expect totals("wet dry mixed") == refused("wet and mixed have the same time")
     expect totals("wet finer") == refused("wet and finer have different rays or gates")
   })
 }
 
 test "tomorrow's sweep isn't taken for today's, if it's written during the run" with scenarios {
-  with_tool(() => {
+  with_equator(() => {
     wanted = totals("wet")
-    tomorrow = sweep_file(start + 86_400, quarters, (_, _) => clear_air)
     (result, _) = sim.pause_at_file_operation(
       each(1..=30),
       1m,
       () => totals("wet"),
-      _ => write_file("wet", tomorrow),
+      _ => write_sweep("wet", 86_400, quarters, (_, _) => clear_air),
     )
 
     expect result == wanted or result == totals("wet") or result.exit_code == 2
@@ -202,56 +218,45 @@ test "tomorrow's sweep isn't taken for today's, if it's written during the run" 
 }
 
 test "a long border stays on its parallel, and so out of range" with scenarios {
-  with_tool(() => {
+  with_equator(() => {
     write_site(SiteFile { ..equator_site, latitude: 19.0 })
-    write_file("districts", district_file([district("South", [[box(-5.0, 18.0, 5.0, 18.7)]])]))
+    write_districts([district("South", [[box(-5.0, 18.0, 5.0, 18.7)]])])
     expect totals("wet dry").stdout.lines()[1].ends_with(",,,0.00,0.00,100.00")
   })
 }
 
 test "a storm still counts where two parts of a district overlap" with scenarios {
-  with_tool(() => {
-    write_file(
-      "storm",
-      sweep_file(start, quarters, (_, gate) => [downpour, clear_air][min(gate, 1)]),
-    )
+  with_equator(() => {
+    write_sweep("storm", 0, quarters, (_, gate) => [downpour, clear_air][min(gate, 1)])
     whole = box(0.0, -0.07, 0.2, 0.1)
-    write_file("districts", district_file([district("Town", [[whole]])]))
+    write_districts([district("Town", [[whole]])])
     wanted = totals("storm")
-    write_file("districts", district_file([
-      district("Town", [[box(0.0, -0.07, 0.1, 0.1)], [whole]]),
-    ]))
+    write_districts([district("Town", [[box(0.0, -0.07, 0.1, 0.1)], [whole]])])
     expect totals("storm").stdout == wanted.stdout
   })
 }
 
 test "a multipolygon may have just one polygon" with scenarios {
-  with_tool(() => {
+  with_equator(() => {
     ring = "[[0.01, 0.01], [0.05, 0.01], [0.05, 0.05], [0.01, 0.05], [0.01, 0.01]]"
     geometry = `{"type": "MultiPolygon", "coordinates": [[` + ring + "]]}"
-    write_file("districts", district_file([
-      `{"properties": {"name": "Town"}, "geometry": ` + geometry + "}",
-    ]))
+    write_districts([`{"properties": {"name": "Town"}, "geometry": ` + geometry + "}"])
     expect totals("wet dry").stdout.lines()[1..] == ["Town,19.7,1.02,1.02,100.00,0.00,0.00"]
   })
 }
 
 test "a district on the other side of the earth is unseen" with scenarios {
-  with_tool(() => {
-    write_file("wide", sweep_file(start, Grid { ..quarters, gates: 25 }, (_, _) => shower))
-    write_file("districts", district_file([
-      district("Opposite", [[box(179.9, -0.1, -179.9, 0.1)]]),
-    ]))
+  with_equator(() => {
+    write_sweep("wide", 0, Grid { ..quarters, gates: 25 }, (_, _) => shower)
+    write_districts([district("Opposite", [[box(179.9, -0.1, -179.9, 0.1)]])])
     expect totals("wide").stdout.lines()[1] == "Opposite,492.4,,,0.00,0.00,100.00"
   })
 }
 
 test "a river that runs past the radar and out of range is mostly unseen" with scenarios {
-  with_tool(() => {
+  with_equator(() => {
     // It's 55 m wide and 100 km long, and 31.1 km of it are in range.
-    write_file("districts", district_file([
-      district("River", [[box(-0.01, -0.000_25, 0.89, 0.000_25)]]),
-    ]))
+    write_districts([district("River", [[box(-0.01, -0.000_25, 0.89, 0.000_25)]])])
     cells = totals("wet dry").stdout.lines()[1].split(',').map(cell => Text(cell))
     expect cells[1] == "5.5"
     expect cells[4].to_float() is some(observed) and (observed - 31.1).abs() < 0.2
@@ -259,15 +264,15 @@ test "a river that runs past the radar and out of range is mostly unseen" with s
 }
 
 test "a district with no area is refused" with scenarios {
-  with_tool(() => {
-    write_file("districts", district_file([district("Dot", [[box(0.1, 0.1, 0.1, 0.1)]])]))
+  with_equator(() => {
+    write_districts([district("Dot", [[box(0.1, 0.1, 0.1, 0.1)]])])
     expect totals("wet") == refused("the district Dot has no area that can be measured")
   })
 }
 
 test "so is one that's too thin to measure" with scenarios {
-  with_tool(() => {
-    write_file("districts", district_file([district("Wire", [[box(-0.01, -1e-8, 0.89, 1e-8)]])]))
+  with_equator(() => {
+    write_districts([district("Wire", [[box(-0.01, -1e-8, 0.89, 1e-8)]])])
     expect totals("wet") == refused("the district Wire has no area that can be measured")
   })
 }
@@ -276,10 +281,10 @@ test "but a ditch isn't" with scenarios {
   // It's 2.2 m or 22 cm wide, and 31 km of its 100 are in range.
   (half, km2) = each((0.000_01, "0.2"), (0.000_001, "0.0"))
   ring = box(-0.01, -half, 0.89, half)
-  with_tool(() => {
+  with_equator(() => {
     write_site(SiteFile { ..equator_site, latitude: 45.0 })
     moved = ring.map(((east, north)) => (east * 1.412, north + 45.0))
-    write_file("districts", district_file([district("Ditch", [[moved]])]))
+    write_districts([district("Ditch", [[moved]])])
     cells = totals("wet dry").stdout.lines()[1].split(',').map(cell => Text(cell))
     expect cells[1] == km2
     expect cells[4].to_float() is some(observed) and (observed - 31.05).abs() < 0.2
@@ -287,7 +292,7 @@ test "but a ditch isn't" with scenarios {
 }
 
 test "the other members of a districts file are skipped, but have to be valid" with scenarios {
-  with_tool(() => {
+  with_equator(() => {
     town = district("Town", [[box(0.01, 0.01, 0.05, 0.05)]])
     other = district("Not a district", [[box(0.0, 0.0, 1.0, 1.0)]])
     text = `{"crs": {"type": "name"}, "other": ` + other + `, "features": [` + town + "]}"
@@ -299,12 +304,12 @@ test "the other members of a districts file are skipped, but have to be valid" w
 }
 
 test "a mistake in a district is reported with its place, before one in a sweep" with scenarios {
-  with_tool(() => {
+  with_equator(() => {
     towns = [
       district("Town", [[box(0.0, 0.0, 0.1, 0.1)]]),
       district("Pole", [[box(0.0, 0.0, 0.1, 91.0)]]),
     ]
-    write_file("districts", district_file(towns))
+    write_districts(towns)
     expect totals(each("wet", "lost")) == refused(
       `districts: "features[1].geometry.coordinates[0][2]": `
         + "must be a longitude and a latitude, in degrees"
@@ -313,7 +318,7 @@ test "a mistake in a district is reported with its place, before one in a sweep"
 }
 
 test "a period has to run forward, in whole seconds" with scenarios {
-  with_tool(() => {
+  with_equator(() => {
     until = "totals --site site --districts districts wet --from 2027-07-01T06:00:00Z --to"
     expect run_command("{until} 2027-07-01T06:00:00Z") == refused("--to must be after --from")
     expect run_command("{until} 2027-07-01T07:00:00.5Z")
@@ -325,19 +330,15 @@ test "a period has to run forward, in whole seconds" with scenarios {
 
 // Up to five gauges, each in a cell of its own where the radar finds 1.02 mm, followed by some that
 // can't be used.
-fn write_gauges(amounts: [F64]) {
+fn write_town_gauges(amounts: [F64]) {
   places = ["0.02,0.02", "-0.02,0.02", "-0.02,-0.02", "0.02,-0.02", "0.1,0.1"]
-  var text = "name,latitude,longitude,mm\n"
-  for index, mm in amounts { text.add("town {index},{places[index]},{mm}\n") }
-  write_file(
-    "gauges",
-    text + "hidden,0.12,-0.12,5\nfar,1,1,5\nbroken,-0.1,0.1,\n=dry,-0.1,-0.1,0\n",
-  )
+  towns = List.filled_by(amounts.size, index => "town {index},{places[index]},{amounts[index]}")
+  write_gauges(towns + ["hidden,0.12,-0.12,5", "far,1,1,5", "broken,-0.1,0.1,", "=dry,-0.1,-0.1,0"])
 }
 
 test "a steady bias is corrected, and hidden districts stay blank" with scenarios {
-  with_tool(() => {
-    write_gauges([1.9, 2.0, 2.034, 2.1, 9.0])
+  with_equator(() => {
+    write_town_gauges([1.9, 2.0, 2.034, 2.1, 9.0])
     result = totals("--gauges gauges wet dry")
     expect result.stdout.lines()[1..3]
       == ["Town,19.7,2.03,1.02,100.00,0.00,0.00", "Behind the hill,30.8,,,0.00,0.00,100.00"]
@@ -346,8 +347,8 @@ test "a steady bias is corrected, and hidden districts stay blank" with scenario
 }
 
 test "gauges that are dry, hidden, far or broken don't make up the numbers" with scenarios {
-  with_tool(() => {
-    write_gauges([2.034; 4])
+  with_equator(() => {
+    write_town_gauges([2.034; 4])
     result = totals("--gauges gauges wet dry")
     expect result.stdout == totals("wet dry").stdout
     expect result.stderr.lines()[1] == "no correction: 4 wet gauges, of the 5 needed"
@@ -355,16 +356,16 @@ test "gauges that are dry, hidden, far or broken don't make up the numbers" with
 }
 
 test "the site says how many gauges are enough" with scenarios {
-  with_tool(() => {
-    write_gauges([2.034; 4])
+  with_equator(() => {
+    write_town_gauges([2.034; 4])
     write_site(SiteFile { ..equator_site, bias: `"least_wet_gauges": 4` })
     expect totals("--gauges gauges wet dry").stdout.contains("Town,19.7,2.03,1.02,")
   })
 }
 
 test "gauges that disagree correct nothing" with scenarios {
-  with_tool(() => {
-    write_gauges([1.0, 2.0, 4.0, 8.0, 16.0])
+  with_equator(() => {
+    write_town_gauges([1.0, 2.0, 4.0, 8.0, 16.0])
     result = totals("--gauges gauges wet dry")
     expect result.stdout == totals("wet dry").stdout
     expect result.stderr.lines()[1] == "no correction: only 1 of 5 wet gauges in agreement"
@@ -372,8 +373,8 @@ test "gauges that disagree correct nothing" with scenarios {
 }
 
 test "gauges says what became of each gauge" with scenarios {
-  with_tool(() => {
-    write_gauges([2.034])
+  with_equator(() => {
+    write_town_gauges([2.034])
     expect run_command("gauges {quarter_hour} --gauges gauges wet dry").stdout.lines() == [
       "gauge,gauge_mm,radar_mm,ratio,status",
       "town 0,2.03,1.02,2.000,wet",
@@ -386,54 +387,48 @@ test "gauges says what became of each gauge" with scenarios {
 }
 
 test "a gauge is compared with its own cell, in whichever band that is" with scenarios {
-  with_tool(() => {
-    write_file("halves", sweep_file(start, fine, (ray, _) => if ray < 20 {
-      shower
-    } else {
-      downpour
-    }))
+  with_equator(() => {
+    write_sweep("halves", 0, fine, (ray, _) => if ray < 20 { shower } else { downpour })
 
     write_site(SiteFile { ..equator_site, sweep_holds_seconds: 900 })
-    write_file("gauges", "name,latitude,longitude,mm\nwest,0.05,-0.01,9\neast,0.05,0.01,9\n")
+    write_gauges(["west,0.05,-0.01,9", "east,0.05,0.01,9"])
     expect run_command("gauges {quarter_hour} --gauges gauges halves").stdout.lines()[1..]
       == ["west,9.00,14.89,0.604,wet", "east,9.00,3.05,2.950,wet"]
   })
 }
 
 test "a gauge that's listed twice is refused" with scenarios {
-  with_tool(() => {
-    write_file("gauges", "name,latitude,longitude,mm\nSion,0,0,5\nSion,0,0,5\n")
+  with_equator(() => {
+    write_gauges(["Sion,0,0,5", "Sion,0,0,5"])
     expect totals("--gauges gauges wet") == refused("gauges: the gauge Sion is listed twice")
   })
 }
 
-// One ray of six 10 km gates, where it rains at 7.84 mm an hour.
+// One ray of six 10 km gates.
 const rings = Grid { rays: 1, gates: 6, gate_cm: 1_000_000 }
-const steady_rain = samples.echo(4050, 200, 990)
 
 // An hour of steady rain on a plain, from the one sweep "rain".
 fn with_plain(scene: fn()) {
   scenarios.run(main, autostart: false, () => {
     write_site(plain_site)
-    write_file("districts", district_file([district("Plain", [[box(73.1, 18.9, 73.3, 19.1)]])]))
-    write_file("rain", sweep_file(start, rings, (_, _) => steady_rain))
+    write_districts([district("Plain", [[box(73.1, 18.9, 73.3, 19.1)]])])
+    write_sweep("rain", 0, rings, (_, _) => steady_rain)
     scene()
   })
 }
 
 // Each reading has the gate that its gauge is in. No two gauges are at quite the same place.
 fn write_readings(readings: [(Int, F64)]) {
-  var text = "name,latitude,longitude,mm\n"
-  for index, (gate, mm) in readings {
-    text.add("gauge {index},{19.0 + 0.000_1 * F64(index)},{73.048 + 0.095 * F64(gate)},{mm}\n")
-  }
-
-  write_file("gauges", text)
+  write_gauges(List.filled_by(readings.size, index => {
+    (gate, mm) = readings[index]
+    "gauge {index},{19.0 + 0.000_1 * F64(index)},{73.048 + 0.095 * F64(gate)},{mm}"
+  }))
 }
 
 fn write_five_apart(mm: F64) { write_readings(List.filled_by(5, gate => (gate, mm))) }
 
 const hour = "--site site --from 2027-07-01T06:00:00Z --to 2027-07-01T07:00:00Z"
+const day = "--site site --from 2027-07-01T06:00:00Z --to 2027-07-02T06:00:00Z"
 
 // Returns the plain's row, and the summary's line on the correction.
 fn plain_totals(rest: Str) -> (Text, Text) {
@@ -525,9 +520,9 @@ test "gauges in any cells give the plain version's correction" (
 
 // The sweeps "rain", "spell" and "after". The rain is broken by a spell of other echoes.
 fn write_spell(rain: Echo, seconds: Int, echoes: [Echo]) {
-  write_file("rain", sweep_file(start, rings, (_, _) => rain))
-  write_file("spell", sweep_file(start + 1200, rings, (_, gate) => echoes[gate]))
-  write_file("after", sweep_file(start + 1200 + seconds, rings, (_, _) => rain))
+  write_sweep("rain", 0, rings, (_, _) => rain)
+  write_sweep("spell", 1200, rings, (_, gate) => echoes[gate])
+  write_sweep("after", 1200 + seconds, rings, (_, _) => rain)
 }
 
 test "hail that was set aside isn't taken for a bias" with scenarios {
@@ -541,19 +536,18 @@ test "hail that was set aside isn't taken for a bias" with scenarios {
 
 test "gauges says which gauges were under hail" with scenarios {
   with_plain(() => {
-    (hail, bugs) = (samples.echo(6100, 200, 990), samples.echo(1500, 450, 450))
-    write_spell(steady_rain, 300, [steady_rain, hail, bugs, hail, steady_rain, steady_rain])
-    write_file(
-      "gauges",
-      """
-        name,latitude,longitude,mm
-        Airport,19.0000,73.048,8
-        Mill,19.0001,73.143,16
-        School,19.0002,73.238,9
-        Dam,19.0003,73.333,
-        Farm,19.0004,73.428,8
-        """,
-    )
+    write_spell(steady_rain, 300, [
+      steady_rain,
+      melting_hail,
+      moths,
+      melting_hail,
+      steady_rain,
+      steady_rain,
+    ])
+    write_gauges([
+      "Airport,19.0000,73.048,8", "Mill,19.0001,73.143,16", "School,19.0002,73.238,9",
+      "Dam,19.0003,73.333,", "Farm,19.0004,73.428,8",
+    ])
     result = run_command("gauges {hour} --gauges gauges rain spell after")
     expect result.stdout.lines()[1..] == [
       "Airport,8.00,7.84,1.020,wet",
@@ -569,14 +563,14 @@ test "gauges says which gauges were under hail" with scenarios {
 // Other echoes over each gate, at the start of the hour, in its middle or at its end.
 data Spell { classes: [Class; 6], is_in_period: Bool }
 
-fn Spell.write(self, name: Str, time: Int) {
-  write_file(name, sweep_file(time, rings, (_, gate) => match @classes[gate] {
+fn Spell.write(self, name: Str, seconds: Int) {
+  write_sweep(name, seconds, rings, (_, gate) => match @classes[gate] {
     :rain => steady_rain
     :hail => hailstones
     :clutter => insects
     :dry => clear_air
     :unseen => gap
-  }))
+  })
 }
 
 test "a gauge has no say if hail over it was set aside for even a second" (
@@ -606,11 +600,11 @@ test "a gauge has no say if hail over it was set aside for even a second" (
       bias: `"least_wet_gauges": 2`,
     })
 
-    first.write("first", start - 60)
-    write_file("rain", sweep_file(start + seconds[0], rings, (_, _) => steady_rain))
-    Spell { classes: middle, is_in_period: true }.write("middle", start + 1200)
-    write_file("after", sweep_file(start + 1200 + seconds[1], rings, (_, _) => steady_rain))
-    last.write("last", start + 3600 - seconds[2])
+    first.write("first", -60)
+    write_sweep("rain", seconds[0], rings, (_, _) => steady_rain)
+    Spell { classes: middle, is_in_period: true }.write("middle", 1200)
+    write_sweep("after", 1200 + seconds[1], rings, (_, _) => steady_rain)
+    last.write("last", 3600 - seconds[2])
     files = "--gauges gauges first rain middle after last"
     readings = List.filled_by(6, gate => (gate, 10.0 + F64(gate)))
     write_readings(readings)
@@ -625,9 +619,8 @@ test "a gauge has no say if hail over it was set aside for even a second" (
 test "one sweep doesn't give a day's total" with scenarios {
   with_plain(() => {
     write_site(SiteFile { ..plain_site, sweep_holds_seconds: none })
-    write_file("rain", sweep_file(start, rings, (_, _) => samples.echo(3500, 0, 990)))
-    day = "--from 2027-07-01T06:00:00Z --to 2027-07-02T06:00:00Z"
-    result = run_command("totals --site site --districts districts {day} rain")
+    write_sweep("rain", 0, rings, (_, _) => samples.echo(3500, 0, 990))
+    result = run_command("totals {day} --districts districts rain")
     expect result.exit_code == 0 and result.stdout.lines()[1] == "Plain,466.2,,,0.69,0.00,99.31"
     expect plain_totals("rain").0 == "Plain,466.2,,,16.67,0.00,83.33"
   })
@@ -640,10 +633,8 @@ test "a district behind a hill isn't dry because one corner of it is" with scena
       blocked: [Hill { from_deg: 0, to_deg: 360, beyond_km: 10.0 }],
     })
 
-    write_file("districts", district_file([
-      district("Valley", [[box(73.094_2, 18.9, 73.3, 19.1)]]),
-    ]))
-    write_file("dry", sweep_file(start, rings, (_, _) => clear_air))
+    write_districts([district("Valley", [[box(73.094_2, 18.9, 73.3, 19.1)]])])
+    write_sweep("dry", 0, rings, (_, _) => clear_air)
     expect plain_totals("dry").0 == "Valley,479.7,,,0.03,0.00,99.97"
   })
 }
@@ -700,7 +691,7 @@ test "a district has a total exactly when its printed share reaches the setting"
 ) with scenarios {
   with_plain(() => {
     if is_partly_out_of_range {
-      write_file("districts", district_file([district("Plain", [[box(73.1, 18.9, 73.7, 19.1)]])]))
+      write_districts([district("Plain", [[box(73.1, 18.9, 73.7, 19.1)]])])
     }
 
     shown = expect_total_from(drawn, held)
@@ -717,9 +708,11 @@ const fine = Grid { rays: 40, gates: 1000, gate_cm: 2000 }
 
 // Another version of an input file, of the same size. This sweep has two bands.
 fn next_version(name: Str) -> List<u8> {
-  if name == "sweep" { return sweep_file(start + 60, fine, (_, _) => downpour) }
-  text = scenarios.read_file(name) else panic("it was just written")
-  text.replace("0.01", "0.03").replace("0.02", "0.04").into_bytes()
+  if name == "sweep" {
+    return samples.sweep_file(start + 60, fine, (_, _) => downpour)
+  }
+
+  contents_of(name).replace("0.01", "0.03").replace("0.02", "0.04")
 }
 
 test "a file that changes during a run is read as one version, or refused" with scenarios {
@@ -735,10 +728,10 @@ test "a file that changes during a run is read as one version, or refused" with 
     ("peaks {quarter_hour} --districts districts --mm 1 --minutes 5 sweep", "sweep"),
   )
 
-  with_tool(() => {
-    write_gauges([2.0; 5])
-    write_file("sweep", sweep_file(start, fine, (_, _) => insects))
-    first = scenarios.read_file_bytes(name) else panic("it was just written")
+  with_equator(() => {
+    write_town_gauges([2.0; 5])
+    write_sweep("sweep", 0, fine, (_, _) => insects)
+    first = contents_of(name)
     second = next_version(name)
     var allowed: List<CommandResult> = [refused("{name}: it changed while it was being read")]
     for version in [second, first] {
@@ -806,7 +799,7 @@ test "totals matches the plain version" (seed: u16, from: Bearing, turn: u8, has
     }
   }
 
-  with_tool(() => {
+  with_equator(() => {
     write_site(SiteFile {
       ..equator_site,
       blocked: [hill],
@@ -814,9 +807,9 @@ test "totals matches the plain version" (seed: u16, from: Bearing, turn: u8, has
       least_observed_percent: "0.01",
     })
 
-    write_file("districts", district_file([district("All", [[box(-0.2, -0.2, 0.2, 0.2)]])]))
-    write_file("a", sweep_file(start - 50, fine, (ray, gate) => sweeps[0][1000 * ray + gate]))
-    write_file("b", sweep_file(start + 200, fine, (ray, gate) => sweeps[1][1000 * ray + gate]))
+    write_districts([district("All", [[box(-0.2, -0.2, 0.2, 0.2)]])])
+    write_sweep("a", -50, fine, (ray, gate) => sweeps[0][1000 * ray + gate])
+    write_sweep("b", 200, fine, (ray, gate) => sweeps[1][1000 * ray + gate])
     result = totals("b a")
     counts = Class.all.map(wanted => "{classes.count(class => class == wanted)} {wanted.name}")
     expect result.stderr.lines()[0] == "2 of 2 sweeps used, 80000 cells: {counts.join(", ")}"
@@ -841,10 +834,10 @@ test "totals matches the plain version" (seed: u16, from: Bearing, turn: u8, has
 
 test "a damaged input file is refused or read, and never panics" (position: u16, new_byte: u8?)
     with scenarios {
-  with_tool(() => {
-    write_gauges([2.0; 5])
+  with_equator(() => {
+    write_town_gauges([2.0; 5])
     name = ["site", "districts", "gauges", "mixed"][position % 4]
-    var bytes = scenarios.read_file_bytes(name) else panic("it was just written")
+    var bytes = contents_of(name)
     index = Int(position / 4) % bytes.size
     if new_byte is some(byte) { bytes[index] = byte } else { bytes.truncate(index) }
     write_file(name, bytes)
@@ -857,16 +850,12 @@ test "a damaged input file is refused or read, and never panics" (position: u16,
   })
 }
 
-// These have 123.10 mm an hour, and no rain.
-const cloudburst = samples.echo(5340, 200, 990)
-const calm = clear_air
-
 // A sweep of two rays, some seconds after the start.
 fn write_halves(name: Str, seconds: Int, east: [Echo], west: [Echo]) {
   grid = Grid { rays: 2, gates: east.size, gate_cm: 1_000_000 }
-  write_file(name, sweep_file(start + seconds, grid, (ray, gate) => {
+  write_sweep(name, seconds, grid, (ray, gate) => {
     if ray == 0 { east[gate] } else { west[gate] }
-  }))
+  })
 }
 
 // "Both" is half in each ray's second gate. "West" is in one of those, and the others are in the
@@ -874,16 +863,21 @@ fn write_halves(name: Str, seconds: Int, east: [Echo], west: [Echo]) {
 // of the east's second gate beside its first, and "Rim" has a little of it beside its third.
 fn with_halves(names: [Str], scene: fn()) {
   with_plain(() => {
-    write_file("districts", district_file(names.map(name => match name {
-      "Both" => district(name, [[box(72.93, 19.11, 73.07, 19.16)]])
-      "Most" => district(name, [[box(72.93, 19.11, 73.05, 19.16)]])
-      "Edge" => district(name, [[box(73.02, 18.97, 73.1, 19.03)]])
-      "Rim" => district(name, [[box(73.1855, 18.97, 73.27, 19.03)]])
-      "West" => district(name, [[box(72.83, 18.97, 72.89, 19.03)]])
-      "Near" => district(name, [[box(73.02, 18.97, 73.08, 19.03)]])
-      "East" => district(name, [[box(73.11, 18.97, 73.17, 19.03)]])
-      else => district(name, [[box(73.21, 18.97, 73.27, 19.03)]])
-    })))
+    write_districts(names.map(name => district(name, [
+      [
+        match name {
+          "Both" => box(72.93, 19.11, 73.07, 19.16)
+          "Most" => box(72.93, 19.11, 73.05, 19.16)
+          "Edge" => box(73.02, 18.97, 73.1, 19.03)
+          "Rim" => box(73.1855, 18.97, 73.27, 19.03)
+          "West" => box(72.83, 18.97, 72.89, 19.03)
+          "Near" => box(73.02, 18.97, 73.08, 19.03)
+          "East" => box(73.11, 18.97, 73.17, 19.03)
+          "Far" => box(73.21, 18.97, 73.27, 19.03)
+          else => panic("there's no district {name}")
+        },
+      ],
+    ])))
 
     scene()
   })
@@ -906,9 +900,9 @@ fn peak_rows(until: Str, rest: Str) -> List<Text> {
 
 test "peaks finds a storm that straddles the hour, if the window is long enough" with scenarios {
   with_halves(["Both", "West", "Near"], () => {
-    write_halves("a", 0, [calm, calm], [calm, calm])
-    write_halves("b", 1800, [calm, cloudburst], [calm, steady_rain])
-    write_halves("c", 5400, [calm, calm], [calm, calm])
+    write_halves("a", 0, [clear_air, clear_air], [clear_air, clear_air])
+    write_halves("b", 1800, [clear_air, cloudburst], [clear_air, steady_rain])
+    write_halves("c", 5400, [clear_air, clear_air], [clear_air, clear_air])
     expect peak_rows("08:00:00", "--mm 100 --minutes 60 a b c") == [
       "Both,81.5,over,40.8,40.8,0.0,123.10,19.000,73.142,2027-07-01T07:18:45Z",
       "West,42.0,under,0.0,42.0,0.0,7.84,19.000,72.858,",
@@ -924,7 +918,7 @@ test "peaks finds a storm that straddles the hour, if the window is long enough"
 
 test "peaks compares depths as they're printed, and counts no rain before --from" with scenarios {
   with_halves(["Both", "West"], () => {
-    write_halves("a", -1200, [calm, steady_rain], [calm, steady_rain])
+    write_halves("a", -1200, [clear_air, steady_rain], [clear_air, steady_rain])
     expect peak_rows("06:25:00", "--mm 3.27 a") == [
       "Both,81.5,over,81.5,0.0,0.0,3.27,19.000,73.142,2027-07-01T06:24:59Z",
       "West,42.0,over,42.0,0.0,0.0,3.27,19.000,72.858,2027-07-01T06:24:59Z",
@@ -934,11 +928,10 @@ test "peaks compares depths as they're printed, and counts no rain before --from
 
 test "ground isn't under if it missed too much, or might be over with the rest" with scenarios {
   with_halves(["Near", "East", "West", "Far"], () => {
-    bugs = samples.echo(1500, 450, 450)
-    write_halves("a", 0, [calm, steady_rain, calm], [calm, calm, calm])
-    write_halves("b", 1500, [bugs, bugs, calm], [calm, bugs, calm])
-    write_halves("c", 1860, [calm, steady_rain, calm], [calm, bugs, calm])
-    write_halves("d", 1861, [calm, steady_rain, calm], [calm, calm, calm])
+    write_halves("a", 0, [clear_air, steady_rain, clear_air], [clear_air, clear_air, clear_air])
+    write_halves("b", 1500, [moths, moths, clear_air], [clear_air, moths, clear_air])
+    write_halves("c", 1860, [clear_air, steady_rain, clear_air], [clear_air, moths, clear_air])
+    write_halves("d", 1861, [clear_air, steady_rain, clear_air], [clear_air, clear_air, clear_air])
     expect peak_rows("07:00:00", "--mm 7.5 a b c d") == [
       "Near,42.0,under,0.0,42.0,0.0,,,,",
       "East,42.0,unknown,0.0,0.0,42.0,7.06,19.000,73.142,",
@@ -951,8 +944,8 @@ test "ground isn't under if it missed too much, or might be over with the rest" 
 test "a short outage leaves an hour's peak unknown, unless it's over" with scenarios {
   with_halves(["Both", "West"], () => {
     write_site(SiteFile { ..plain_site, sweep_holds_seconds: 6600 })
-    write_halves("a", 0, [calm, calm], [calm, calm])
-    write_halves("b", 7200, [calm, cloudburst], [calm, calm])
+    write_halves("a", 0, [clear_air, clear_air], [clear_air, clear_air])
+    write_halves("b", 7200, [clear_air, cloudburst], [clear_air, clear_air])
     expect peak_rows("09:00:00", "--mm 100 --minutes 60 a b") == [
       "Both,81.5,over,40.8,0.0,40.8,123.10,19.000,73.142,2027-07-01T08:48:45Z",
       "West,42.0,unknown,0.0,0.0,42.0,,,,",
@@ -967,9 +960,9 @@ test "ground that had hail, or is blocked or out of range, is never under" with 
       blocked: [Hill { from_deg: 180, to_deg: 360, beyond_km: 10.0 }],
     })
 
-    write_halves("a", 0, [calm, cloudburst], [calm, calm])
-    write_halves("b", 1200, [samples.echo(6100, 200, 990); 2], [calm, calm])
-    write_halves("c", 1500, [calm, cloudburst], [calm, calm])
+    write_halves("a", 0, [clear_air, cloudburst], [clear_air, clear_air])
+    write_halves("b", 1200, [melting_hail; 2], [clear_air, clear_air])
+    write_halves("c", 1500, [clear_air, cloudburst], [clear_air, clear_air])
     expect peak_rows("07:00:00", "--mm 100 a b c") == [
       "Near,42.0,unknown,0.0,0.0,42.0,,,,",
       "Both,81.5,over,40.8,0.0,40.8,112.84,19.000,73.142,2027-07-01T06:53:45Z",
@@ -981,7 +974,7 @@ test "ground that had hail, or is blocked or out of range, is never under" with 
 
 test "peaks takes the whole period's correction, and gives the summary of totals" with scenarios {
   with_halves(["Both"], () => {
-    write_halves("a", 0, [steady_rain; 5], [calm; 5])
+    write_halves("a", 0, [steady_rain; 5], [clear_air; 5])
     write_five_apart(12.0)
     options = "--gauges gauges --mm 5 --minutes 30 a"
     expect peak_rows("07:00:00", options)
@@ -1052,8 +1045,7 @@ test "half of a district is no speck" with scenarios {
 
 test "a district with a speck is unknown if the rest of it is" with scenarios {
   with_halves(["Edge", "Rim"], () => {
-    bugs = samples.echo(1500, 450, 450)
-    write_halves("a", 0, [steady_rain, cloudburst, bugs], [steady_rain; 3])
+    write_halves("a", 0, [steady_rain, cloudburst, moths], [steady_rain; 3])
     expect peak_rows("07:00:00", "--mm 100 --least-km2 5 a") == [
       "Edge,55.9,under,4.8,51.2,0.0,123.10,19.000,73.142,",
       "Rim,59.1,unknown,2.5,0.0,56.6,123.10,19.000,73.142,",
@@ -1065,9 +1057,9 @@ test "a speck that had hail set aside, or was missed too long, isn't called unde
   (echo, seconds, verdict) =
     each((hailstones, 1, "unknown"), (gap, 361, "unknown"), (gap, 360, "under"))
   with_halves(["Edge"], () => {
-    write_halves("a", 0, [calm, cloudburst], [calm, calm])
-    write_halves("b", 1800, [calm, echo], [calm, calm])
-    write_halves("c", 1800 + seconds, [calm, calm], [calm, calm])
+    write_halves("a", 0, [clear_air, cloudburst], [clear_air, clear_air])
+    write_halves("b", 1800, [clear_air, echo], [clear_air, clear_air])
+    write_halves("c", 1800 + seconds, [clear_air, clear_air], [clear_air, clear_air])
     expect peak_rows("07:00:00", "--mm 50 --least-km2 5 a b c")
       == ["Edge,55.9,{verdict},4.8,51.2,0.0,61.55,19.000,73.142,"]
   })
@@ -1112,7 +1104,7 @@ fn plain_seconds(sweeps: [Drawn], cell: Int, holds: Int, has_hail: Bool) -> List
 test "peaks matches the plain version" (seed: u32, has_hail: Bool) with scenarios {
   set_time_limit(120s)
   var rng = random.new(seed), sweeps = List<Drawn>(), time = -rng.below(90)
-  echoes = [calm, steady_rain, shower, downpour, cloudburst]
+  echoes = [clear_air, steady_rain, shower, downpour, cloudburst]
   others = [hailstones, insects, gap]
   while time < 320 {
     // Only the short sweeps have cells that may not be observed, so that some ground is under.
@@ -1188,35 +1180,31 @@ fn plain_row(name: Str, cells: [(Peak, Int, Str)], least: Int) -> Text {
 }
 
 test "a cloudburst counts in the only corner that was seen, however small" with scenarios {
-  with_halves([], () => {
+  with_plain(() => {
     // This reaches 10 cm into the east.
-    write_file("districts", district_file([
-      district("Edge", [[box(72.93, 19.11, 73.000_001, 19.16)]]),
-    ]))
-    write_halves("a", 0, [calm, cloudburst], [gap, gap])
+    write_districts([district("Edge", [[box(72.93, 19.11, 73.000_001, 19.16)]])])
+    write_halves("a", 0, [clear_air, cloudburst], [gap, gap])
     expect peak_rows("07:00:00", "--mm 100 a")
       == ["Edge,40.8,over,0.0,0.0,40.8,123.10,19.000,73.142,2027-07-01T06:48:45Z"]
-    write_halves("a", 0, [gap, gap], [calm, calm])
+    write_halves("a", 0, [gap, gap], [clear_air, clear_air])
     expect peak_rows("07:00:00", "--mm 100 a") == ["Edge,40.8,unknown,0.0,40.8,0.0,,,,"]
   })
 }
 
 test "a border along the side of a cell has no ground in it" with scenarios {
-  with_halves([], () => {
-    write_file("districts", district_file([district("Half", [[box(72.9, 18.9, 73.0, 19.1)]])]))
-    write_halves("a", 0, [cloudburst, gap], [calm, calm])
+  with_plain(() => {
+    write_districts([district("Half", [[box(72.9, 18.9, 73.0, 19.1)]])])
+    write_halves("a", 0, [cloudburst, gap], [clear_air, clear_air])
     expect peak_rows("07:00:00", "--mm 100 a") == ["Half,233.1,under,0.0,233.1,0.0,,,,"]
   })
 }
 
 test "a place may be negative, but never -0.000, and a name is written as in totals"
     with scenarios {
-  with_tool(() => {
+  with_equator(() => {
     names = ["West", "West, far", "=West"]
-    write_file("districts", district_file(names.map(name => district(name, [
-      [box(-0.05, -0.01, -0.01, 0.01)],
-    ]))))
-    write_halves("a", 0, [calm], [shower])
+    write_districts(names.map(name => district(name, [[box(-0.05, -0.01, -0.01, 0.01)]])))
+    write_halves("a", 0, [clear_air], [shower])
     write_site(SiteFile { ..equator_site, latitude: -0.000_1 })
     expect peak_rows("06:05:00", "--mm 5 a") == [
       "West,9.8,under,0.0,9.8,0.0,1.02,0.000,-0.045,",
@@ -1234,9 +1222,9 @@ test "with no sweep in the period, all the ground is unknown" with scenarios {
 }
 
 test "peaks refuses what totals does" with scenarios {
-  with_tool(() => {
-    write_file("finer", sweep_file(start + 60, Grid { ..quarters, gate_cm: 5 }, (_, _) => gap))
-    write_file("dot", district_file([district("Dot", [[box(0.1, 0.1, 0.1, 0.1)]])]))
+  with_equator(() => {
+    write_sweep("finer", 60, Grid { ..quarters, gate_cm: 5 }, (_, _) => gap)
+    write_districts([district("Dot", [[box(0.1, 0.1, 0.1, 0.1)]])], "dot")
     for rest in [
       "--districts districts wet mixed",
       "--districts districts wet finer",
@@ -1258,7 +1246,7 @@ test "a corrected rate that's too large to count is refused" with scenarios {
       bias: `"least_wet_gauges": 1, "most_factor": 1000`,
     })
 
-    write_halves("a", 0, [shower, samples.echo(5500, 590, 990)], [calm, calm])
+    write_halves("a", 0, [shower, samples.echo(5500, 590, 990)], [clear_air, clear_air])
     expect peak_rows("07:00:00", "--mm 100 a")[0].ends_with(",2027-07-01T06:00:01Z")
     write_readings([(0, 1220.0)])
     expect run_peaks("07:00:00", "--mm 100 --gauges gauges a")
@@ -1269,18 +1257,15 @@ test "a corrected rate that's too large to count is refused" with scenarios {
 // A day with no sweeps from 10 to 12 hours in. It rains on the east's five gauges then, and for the
 // next hour. The west has its one hour of rain later.
 test "an outage in the rain isn't taken for a bias" with scenarios {
-  with_halves([], () => {
+  with_plain(() => {
     write_site(SiteFile { ..plain_site, sweep_holds_seconds: 36_000 })
-    write_file("districts", district_file([
-      district("West", [[box(72.83, 18.97, 72.891_5, 19.03)]]),
-    ]))
+    write_districts([district("West", [[box(72.83, 18.97, 72.891_5, 19.03)]])])
     write_five_apart(23.53)
-    write_halves("a", 0, [calm; 5], [calm; 5])
-    write_halves("b", 12 * 3600, [steady_rain; 5], [calm; 5])
-    write_halves("c", 13 * 3600, [calm; 5], [calm; 5])
-    write_halves("d", 14 * 3600, [calm; 5], [steady_rain; 5])
-    write_halves("e", 15 * 3600, [calm; 5], [calm; 5])
-    day = "--site site --from 2027-07-01T06:00:00Z --to 2027-07-02T06:00:00Z"
+    write_halves("a", 0, [clear_air; 5], [clear_air; 5])
+    write_halves("b", 12 * 3600, [steady_rain; 5], [clear_air; 5])
+    write_halves("c", 13 * 3600, [clear_air; 5], [clear_air; 5])
+    write_halves("d", 14 * 3600, [clear_air; 5], [steady_rain; 5])
+    write_halves("e", 15 * 3600, [clear_air; 5], [clear_air; 5])
     rest = "{day} --districts districts --gauges gauges a b c d e"
     (command, row) = each(
       ("totals", "West,43.0,8.55,8.55,91.67,0.00,8.33"),
@@ -1297,8 +1282,8 @@ test "an outage may last a tenth as long as a wet gauge's rain, and no longer" w
   with_plain(() => {
     // The outage is 360 seconds. The first cell has 3,600 of rain, and the second has one fewer.
     write_site(SiteFile { ..plain_site, sweep_holds_seconds: 3599 })
-    write_halves("a", 0, [steady_rain, calm, calm, calm], [calm; 4])
-    write_halves("b", 1, [steady_rain, steady_rain, calm, steady_rain], [calm; 4])
+    write_halves("a", 0, [steady_rain, clear_air, clear_air, clear_air], [clear_air; 4])
+    write_halves("b", 1, [steady_rain, steady_rain, clear_air, steady_rain], [clear_air; 4])
     write_readings([(0, 10.0), (1, 10.0), (2, 10.0), (3, 0.0)])
     period = "--from 2027-07-01T06:00:00Z --to 2027-07-01T07:06:00Z"
     result = run_command("gauges --site site {period} --gauges gauges a b")
@@ -1330,7 +1315,7 @@ test "rain that an outage hid moves no total by over a tenth, if it was like the
     })
 
     // The hour is in 30 turns of two minutes. The sweep "rain" is from before it.
-    write_file("rain", sweep_file(start - 120, rings, (_, _) => wet))
+    write_sweep("rain", -120, rings, (_, _) => wet)
     var files = "--gauges gauges rain", seen = 0, hidden = 0, missed = 0
     for turn in 0..30 {
       is_raining = rng.below(10) < rain_chance
@@ -1341,8 +1326,8 @@ test "rain that an outage hid moves no total by over a tenth, if it was like the
       }
 
       seen += Int(is_raining)
-      echo = if is_raining { wet } else { calm }
-      write_file("s{turn}", sweep_file(start + 120 * turn, rings, (_, _) => echo))
+      echo = if is_raining { wet } else { clear_air }
+      write_sweep("s{turn}", 120 * turn, rings, (_, _) => echo)
       files.add(" s{turn}")
     }
 
@@ -1360,9 +1345,9 @@ test "rain that an outage hid moves no total by over a tenth, if it was like the
 
 // Eight rays of 24 gates, with a cloudburst in some of each ray's gates.
 fn write_ring_of_rain(from_gate: Int, to_gate: Int) {
-  write_file("a", sweep_file(start, Grid { rays: 8, gates: 24, gate_cm: 1_000_000 }, (_, gate) => {
-    if from_gate <= gate < to_gate { cloudburst } else { calm }
-  }))
+  write_sweep("a", 0, Grid { rays: 8, gates: 24, gate_cm: 1_000_000 }, (_, gate) => {
+    if from_gate <= gate < to_gate { cloudburst } else { clear_air }
+  })
 }
 
 test "far ground has its own rain, and its own blocked beam" with scenarios {
@@ -1373,18 +1358,15 @@ test "far ground has its own rain, and its own blocked beam" with scenarios {
       blocked: [Hill { from_deg: 45, to_deg: 90, beyond_km: 30.0 }],
     })
 
-    write_file("districts", district_file([
+    write_districts([
       district("Ward", [[box(73.001, 21.07, 73.018, 21.075_5)]]),
       district("Hamlet", [[box(74.349_5, 20.264, 74.352_5, 20.267)]]),
-    ]))
+    ])
     expect peak_rows("07:00:00", "--mm 50 a") == [
       "Ward,1.1,over,1.1,0.0,0.0,123.10,20.876,73.827,2027-07-01T06:24:23Z",
       "Hamlet,0.1,unknown,0.0,0.0,0.1,,,,",
     ]
-    write_file(
-      "gauges",
-      "name,latitude,longitude,mm\nWard,21.073,73.009,123.1\nHamlet,20.2655,74.351,20\n",
-    )
+    write_gauges(["Ward,21.073,73.009,123.1", "Hamlet,20.2655,74.351,20"])
     expect run_command("gauges {hour} --gauges gauges a").stdout.lines()[1..]
       == ["Ward,123.10,123.10,1.000,wet", "Hamlet,20.00,,,unobserved"]
   })
@@ -1392,7 +1374,7 @@ test "far ground has its own rain, and its own blocked beam" with scenarios {
 
 test "a box of one degree has its area on the ellipsoid" with scenarios {
   with_plain(() => {
-    write_file("districts", district_file([district("Degree", [[box(72.5, 18.5, 73.5, 19.5)]])]))
+    write_districts([district("Degree", [[box(72.5, 18.5, 73.5, 19.5)]])])
     expect plain_totals("rain").0.starts_with("Degree,11654.8,")
   })
 }
@@ -1407,7 +1389,7 @@ test "a strip that points at the radar counts, in one polygon or in many" with s
   with_plain(() => {
     write_ring_of_rain(4, 24)
     town = district("Town", strip + [[box(72.9, 18.9, 73.1, 19.1)]])
-    write_file("districts", district_file([town]))
+    write_districts([town])
     expect peak_rows("07:00:00", "--mm 50 --least-km2 10 a")
       == ["Town,482.6,over,16.4,466.2,0.0,123.10,19.959,73.420,2027-07-01T06:24:23Z"]
     write_site(SiteFile {
@@ -1433,7 +1415,7 @@ test "so does a large district's panhandle" with scenarios {
 
   with_plain(() => {
     write_ring_of_rain(8, 24)
-    write_file("districts", district_file([district("Pan", [[ring]])]))
+    write_districts([district("Pan", [[ring]])])
     expect peak_rows("07:00:00", "--mm 50 --least-km2 2 a")[0].starts_with("Pan,11664.1,over,6.7,")
   })
 }
@@ -1476,11 +1458,8 @@ test "ground behind a blocked beam is never dry or under, wherever it lies" (
       blocked: [Hill { from_deg, to_deg: from_deg + 45, beyond_km: 30.0 }],
     })
 
-    write_file(
-      "a",
-      sweep_file(start, Grid { rays: 8, gates: 50, gate_cm: 1_000_000 }, (_, _) => calm),
-    )
-    write_file("districts", district_file([district("Hidden", polygons.map(ring => [ring]))]))
+    write_sweep("a", 0, Grid { rays: 8, gates: 50, gate_cm: 1_000_000 }, (_, _) => clear_air)
+    write_districts([district("Hidden", polygons.map(ring => [ring]))])
     expect peak_rows("07:00:00", "--mm 1 --least-km2 5 a")[0].contains(",unknown,")
     row = plain_totals("a").0
     if is_beside_a_town {
@@ -1528,7 +1507,7 @@ test "an option that's given twice is refused, in every command" with scenarios 
 test "a second file of gauges doesn't silently replace the first" with scenarios {
   with_plain(() => {
     write_five_apart(12.0)
-    write_file("more", "name,latitude,longitude,mm\nMill,19,73.143,12\n")
+    write_gauges(["Mill,19,73.143,12"], "more")
     result = run_command("totals {hour} --districts districts --gauges gauges --gauges more rain")
     expect result.exit_code == 2 and result.stdout == "" and result.stderr.contains("--gauges")
   })

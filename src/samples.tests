@@ -10,8 +10,12 @@ pub fn echo(strength: i16, flatness: i16, uniformity: i16) -> Echo {
 pub const drizzle = echo(1500, 10, 990)
 pub const shower = echo(4000, 20, 990)
 pub const downpour = echo(5000, 200, 980)
+pub const steady_rain = echo(4050, 200, 990)  // 7.84 mm an hour
+pub const cloudburst = echo(5340, 200, 990)   // 123.10 mm an hour
 pub const hailstones = echo(6200, 0, 930)
+pub const melting_hail = echo(6100, 200, 990)
 pub const insects = echo(1500, 600, 500)
+pub const moths = echo(1500, 450, 450)
 pub const hillside = echo(4500, -100, 700)
 pub const clear_air = echo(-1000, sweep.not_measured, sweep.not_measured)
 pub const gap = echo(sweep.not_measured, sweep.not_measured, sweep.not_measured)
