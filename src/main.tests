@@ -1,8 +1,6 @@
-// These tests run the real main on a simulated machine.
-import json
+// These tests, and those in end_to_end/, run the real main on a simulated machine.
 import math
 import random
-import sim
 import server/scenarios { CommandResult, run_command, write_file }
 import ./classes { Class }
 import ./geo { Place }
@@ -17,22 +15,22 @@ import ./sweep { Echo, Grid }
 import ./windows { Peak }
 
 // 2027-07-01T06:00:00Z
-const start = 1_814_421_600
+pub const start = 1_814_421_600
 
-fn write_districts(features: [Text], name: Str = "districts") {
+pub fn write_districts(features: [Text], name: Str = "districts") {
   write_file(name, `{"features": [` + features.join(",") + "]}")
 }
 
 // `seconds` is how long after the start it is. `echo_at` is given a ray and a gate.
-fn write_sweep(name: Str, seconds: Int, grid: Grid, echo_at: fn(Int, Int) -> Echo) {
+pub fn write_sweep(name: Str, seconds: Int, grid: Grid, echo_at: fn(Int, Int) -> Echo) {
   write_file(name, samples.sweep_file(start + seconds, grid, echo_at))
 }
 
-fn write_gauges(rows: [Text], name: Str = "gauges") {
+pub fn write_gauges(rows: [Text], name: Str = "gauges") {
   write_file(name, "name,latitude,longitude,mm\n" + rows.map(row => "{row}\n").join(""))
 }
 
-fn contents_of(name: Str) -> List<u8> {
+pub fn contents_of(name: Str) -> List<u8> {
   scenarios.read_file_bytes(name) else panic("it was just written")
 }
 
@@ -45,7 +43,7 @@ const mixed_rays = [
 
 // A radar on the equator, with three districts. The sweeps "wet" and "mixed" are from the start,
 // and "dry" is from five minutes later.
-fn with_equator(scene: fn()) {
+pub fn with_equator(scene: fn()) {
   scenarios.run(main, autostart: false, () => {
     write_site(equator_site)
     write_sweep("mixed", 0, quarters, (ray, gate) => mixed_rays[ray][gate])
@@ -60,9 +58,9 @@ fn with_equator(scene: fn()) {
   })
 }
 
-fn printed(lines: [Str]) -> CommandResult { CommandResult { stdout: lines.join("\n") + "\n" } }
+pub fn printed(lines: [Str]) -> CommandResult { CommandResult { stdout: lines.join("\n") + "\n" } }
 
-fn refused(message: Str) -> CommandResult {
+pub fn refused(message: Str) -> CommandResult {
   CommandResult { exit_code: 2, stderr: "rainfall: {message}\n" }
 }
 
@@ -106,51 +104,13 @@ test "cells gives hail a rate if the site has a formula for it" with scenarios {
   })
 }
 
-test "a reader that goes away ends the tool with 141" with scenarios {
-  with_equator(() => {
-    process = scenarios.start_command("cells --site site mixed")
-    process.close_output()
-    expect process.wait_for_exit(1m) == 141
-  })
-}
+pub const quarter_hour = "--site site --from 2027-07-01T11:30:00+05:30 --to 2027-07-01T06:15:00Z"
 
-test "a missing or damaged sweep is refused, and nothing is printed" with scenarios {
-  with_equator(() => {
-    write_file("short", contents_of("mixed")[..50])
-    write_file("empty", "")
-    expect run_command("classes --site site mixed lost") == refused("lost: no such file or folder")
-    expect run_command("classes --site site mixed short")
-      == refused("short: its size doesn't match its rays and gates")
-    expect run_command("classes --site site empty") == refused("empty: it isn't a sweep file")
-  })
-}
-
-test "a site has to say what's blocked, and may have no unknown name" with scenarios {
-  with_equator(() => {
-    write_site(SiteFile { ..equator_site, blocked: none, unknown_member: `"bloked": []` })
-    expect run_command("classes --site site mixed")
-      == refused("site: line 2: bloked isn't allowed here. Did you mean blocked?")
-    write_site(SiteFile { ..equator_site, blocked: none })
-    expect run_command("classes --site site mixed") == refused(`site: "blocked": is needed`)
-  })
-}
-
-test "a site may spell out every setting that it could leave out" with scenarios {
-  with_equator(() => {
-    write_site(SiteFile { ..equator_site, has_hail_formula: each(false, true) })
-    wanted = totals("mixed")
-    write_file("site", json.encode(site.parse(contents_of("site"))))
-    expect wanted.exit_code == 0 and totals("mixed") == wanted
-  })
-}
-
-const quarter_hour = "--site site --from 2027-07-01T11:30:00+05:30 --to 2027-07-01T06:15:00Z"
-
-fn totals(rest: Str) -> CommandResult {
+pub fn totals(rest: Str) -> CommandResult {
   run_command("totals {quarter_hour} --districts districts {rest}")
 }
 
-const totals_header =
+pub const totals_header =
   "district,km2,mm,uncorrected_mm,observed_percent,set_aside_percent,unseen_percent"
 
 test "totals adds up sweeps in any order, and leaves hidden districts blank" with scenarios {
@@ -195,28 +155,6 @@ test "a sweep from outside the period may have another grid, even if it's first"
   })
 }
 
-test "sweeps that can't be added up are refused" with scenarios {
-  with_equator(() => {
-    write_sweep("finer", 60, Grid { ..quarters, gate_cm: 5 }, (_, _) => gap)
-    expect totals("wet dry mixed") == refused("wet and mixed have the same time")
-    expect totals("wet finer") == refused("wet and finer have different rays or gates")
-  })
-}
-
-test "tomorrow's sweep isn't taken for today's, if it's written during the run" with scenarios {
-  with_equator(() => {
-    wanted = totals("wet")
-    (result, _) = sim.pause_at_file_operation(
-      each(1..=30),
-      1m,
-      () => totals("wet"),
-      _ => write_sweep("wet", 86_400, quarters, (_, _) => clear_air),
-    )
-
-    expect result == wanted or result == totals("wet") or result.exit_code == 2
-  })
-}
-
 test "a long border stays on its parallel, and so out of range" with scenarios {
   with_equator(() => {
     write_site(SiteFile { ..equator_site, latitude: 19.0 })
@@ -233,15 +171,6 @@ test "a storm still counts where two parts of a district overlap" with scenarios
     wanted = totals("storm")
     write_districts([district("Town", [[box(0.0, -0.07, 0.1, 0.1)], [whole]])])
     expect totals("storm").stdout == wanted.stdout
-  })
-}
-
-test "a multipolygon may have just one polygon" with scenarios {
-  with_equator(() => {
-    ring = "[[0.01, 0.01], [0.05, 0.01], [0.05, 0.05], [0.01, 0.05], [0.01, 0.01]]"
-    geometry = `{"type": "MultiPolygon", "coordinates": [[` + ring + "]]}"
-    write_districts([`{"properties": {"name": "Town"}, "geometry": ` + geometry + "}"])
-    expect totals("wet dry").stdout.lines()[1..] == ["Town,19.7,1.02,1.02,100.00,0.00,0.00"]
   })
 }
 
@@ -291,46 +220,9 @@ test "but a ditch isn't" with scenarios {
   })
 }
 
-test "the other members of a districts file are skipped, but have to be valid" with scenarios {
-  with_equator(() => {
-    town = district("Town", [[box(0.01, 0.01, 0.05, 0.05)]])
-    other = district("Not a district", [[box(0.0, 0.0, 1.0, 1.0)]])
-    text = `{"crs": {"type": "name"}, "other": ` + other + `, "features": [` + town + "]}"
-    write_file("districts", text)
-    expect totals("wet dry").stdout.lines()[1..] == ["Town,19.7,1.02,1.02,100.00,0.00,0.00"]
-    write_file("districts", text.replace(`"name"}`, "name}"))
-    expect totals("wet dry").exit_code == 2
-  })
-}
-
-test "a mistake in a district is reported with its place, before one in a sweep" with scenarios {
-  with_equator(() => {
-    towns = [
-      district("Town", [[box(0.0, 0.0, 0.1, 0.1)]]),
-      district("Pole", [[box(0.0, 0.0, 0.1, 91.0)]]),
-    ]
-    write_districts(towns)
-    expect totals(each("wet", "lost")) == refused(
-      `districts: "features[1].geometry.coordinates[0][2]": `
-        + "must be a longitude and a latitude, in degrees"
-    )
-  })
-}
-
-test "a period has to run forward, in whole seconds" with scenarios {
-  with_equator(() => {
-    until = "totals --site site --districts districts wet --from 2027-07-01T06:00:00Z --to"
-    expect run_command("{until} 2027-07-01T06:00:00Z") == refused("--to must be after --from")
-    expect run_command("{until} 2027-07-01T07:00:00.5Z")
-      == refused("--from and --to must be in whole seconds")
-    expect run_command("{until} 2227-07-01T06:00:00Z")
-      == refused("a period can't be over 136 years")
-  })
-}
-
 // Up to five gauges, each in a cell of its own where the radar finds 1.02 mm, followed by some that
 // can't be used.
-fn write_town_gauges(amounts: [F64]) {
+pub fn write_town_gauges(amounts: [F64]) {
   places = ["0.02,0.02", "-0.02,0.02", "-0.02,-0.02", "0.02,-0.02", "0.1,0.1"]
   towns = List.filled_by(amounts.size, index => "town {index},{places[index]},{amounts[index]}")
   write_gauges(towns + ["hidden,0.12,-0.12,5", "far,1,1,5", "broken,-0.1,0.1,", "=dry,-0.1,-0.1,0"])
@@ -397,18 +289,11 @@ test "a gauge is compared with its own cell, in whichever band that is" with sce
   })
 }
 
-test "a gauge that's listed twice is refused" with scenarios {
-  with_equator(() => {
-    write_gauges(["Sion,0,0,5", "Sion,0,0,5"])
-    expect totals("--gauges gauges wet") == refused("gauges: the gauge Sion is listed twice")
-  })
-}
-
 // One ray of six 10 km gates.
-const rings = Grid { rays: 1, gates: 6, gate_cm: 1_000_000 }
+pub const rings = Grid { rays: 1, gates: 6, gate_cm: 1_000_000 }
 
 // An hour of steady rain on a plain, from the one sweep "rain".
-fn with_plain(scene: fn()) {
+pub fn with_plain(scene: fn()) {
   scenarios.run(main, autostart: false, () => {
     write_site(plain_site)
     write_districts([district("Plain", [[box(73.1, 18.9, 73.3, 19.1)]])])
@@ -418,20 +303,20 @@ fn with_plain(scene: fn()) {
 }
 
 // Each reading has the gate that its gauge is in. No two gauges are at quite the same place.
-fn write_readings(readings: [(Int, F64)]) {
+pub fn write_readings(readings: [(Int, F64)]) {
   write_gauges(List.filled_by(readings.size, index => {
     (gate, mm) = readings[index]
     "gauge {index},{19.0 + 0.000_1 * F64(index)},{73.048 + 0.095 * F64(gate)},{mm}"
   }))
 }
 
-fn write_five_apart(mm: F64) { write_readings(List.filled_by(5, gate => (gate, mm))) }
+pub fn write_five_apart(mm: F64) { write_readings(List.filled_by(5, gate => (gate, mm))) }
 
-const hour = "--site site --from 2027-07-01T06:00:00Z --to 2027-07-01T07:00:00Z"
-const day = "--site site --from 2027-07-01T06:00:00Z --to 2027-07-02T06:00:00Z"
+pub const hour = "--site site --from 2027-07-01T06:00:00Z --to 2027-07-01T07:00:00Z"
+pub const day = "--site site --from 2027-07-01T06:00:00Z --to 2027-07-02T06:00:00Z"
 
 // Returns the plain's row, and the summary's line on the correction.
-fn plain_totals(rest: Str) -> (Text, Text) {
+pub fn plain_totals(rest: Str) -> (Text, Text) {
   result = run_command("totals {hour} --districts districts {rest}")
   expect result.exit_code == 0
   (result.stdout.lines()[1], result.stderr.lines()[1])
@@ -704,58 +589,7 @@ test "a district has a total exactly when its printed share reaches the setting"
 }
 
 // Rays of 9 degrees out to 20 km, which make more than one band.
-const fine = Grid { rays: 40, gates: 1000, gate_cm: 2000 }
-
-// Another version of an input file, of the same size. This sweep has two bands.
-fn next_version(name: Str) -> List<u8> {
-  if name == "sweep" {
-    return samples.sweep_file(start + 60, fine, (_, _) => downpour)
-  }
-
-  contents_of(name).replace("0.01", "0.03").replace("0.02", "0.04")
-}
-
-test "a file that changes during a run is read as one version, or refused" with scenarios {
-  set_time_limit(120s)
-  all_totals = "totals {quarter_hour} --districts districts --gauges gauges sweep"
-  (command, name) = each(
-    (all_totals, "site"),
-    (all_totals, "districts"),
-    (all_totals, "gauges"),
-    (all_totals, "sweep"),
-    ("gauges {quarter_hour} --gauges gauges sweep", "sweep"),
-    ("classes --site site sweep", "sweep"),
-    ("peaks {quarter_hour} --districts districts --mm 1 --minutes 5 sweep", "sweep"),
-  )
-
-  with_equator(() => {
-    write_town_gauges([2.0; 5])
-    write_sweep("sweep", 0, fine, (_, _) => insects)
-    first = contents_of(name)
-    second = next_version(name)
-    var allowed: List<CommandResult> = [refused("{name}: it changed while it was being read")]
-    for version in [second, first] {
-      write_file(name, version)
-      allowed.push(run_command(command))
-    }
-
-    // This changes the file before each of the run's file operations in turn.
-    var operation = 1
-    loop {
-      (result, change) = sim.pause_at_file_operation(
-        operation,
-        1m,
-        () => run_command(command),
-        _ => write_file(name, second),
-      )
-
-      expect allowed.has(result)
-      if change is none { break }
-      write_file(name, first)
-      operation += 1
-    }
-  })
-}
+pub const fine = Grid { rays: 40, gates: 1000, gate_cm: 2000 }
 
 type Bearing = Int where 0 <= it < 360
 
@@ -832,26 +666,8 @@ test "totals matches the plain version" (seed: u16, from: Bearing, turn: u8, has
   })
 }
 
-test "a damaged input file is refused or read, and never panics" (position: u16, new_byte: u8?)
-    with scenarios {
-  with_equator(() => {
-    write_town_gauges([2.0; 5])
-    name = ["site", "districts", "gauges", "mixed"][position % 4]
-    var bytes = contents_of(name)
-    index = Int(position / 4) % bytes.size
-    if new_byte is some(byte) { bytes[index] = byte } else { bytes.truncate(index) }
-    write_file(name, bytes)
-    result = totals("--gauges gauges mixed")
-    if result.exit_code == 0 {
-      expect not result.stdout.contains("NaN") and result.stdout.starts_with(totals_header)
-    } else {
-      expect result.exit_code == 2 and result.stdout == ""
-    }
-  })
-}
-
 // A sweep of two rays, some seconds after the start.
-fn write_halves(name: Str, seconds: Int, east: [Echo], west: [Echo]) {
+pub fn write_halves(name: Str, seconds: Int, east: [Echo], west: [Echo]) {
   grid = Grid { rays: 2, gates: east.size, gate_cm: 1_000_000 }
   write_sweep(name, seconds, grid, (ray, gate) => {
     if ray == 0 { east[gate] } else { west[gate] }
@@ -861,7 +677,7 @@ fn write_halves(name: Str, seconds: Int, east: [Echo], west: [Echo]) {
 // "Both" is half in each ray's second gate. "West" is in one of those, and the others are in the
 // east's first, second and third gates. "Most" is "Both" with less of the east. "Edge" has a little
 // of the east's second gate beside its first, and "Rim" has a little of it beside its third.
-fn with_halves(names: [Str], scene: fn()) {
+pub fn with_halves(names: [Str], scene: fn()) {
   with_plain(() => {
     write_districts(names.map(name => district(name, [
       [
@@ -884,12 +700,12 @@ fn with_halves(names: [Str], scene: fn()) {
 }
 
 // The period is from 06:00 until a later time of that day.
-fn run_peaks(until: Str, rest: Str) -> CommandResult {
+pub fn run_peaks(until: Str, rest: Str) -> CommandResult {
   period = "--from 2027-07-01T06:00:00Z --to 2027-07-01T{until}Z"
   run_command("peaks --site site --districts districts {period} {rest}")
 }
 
-fn peak_rows(until: Str, rest: Str) -> List<Text> {
+pub fn peak_rows(until: Str, rest: Str) -> List<Text> {
   result = run_peaks(until, rest)
   expect result.exit_code == 0
   expect result.stdout.lines()[0]
@@ -985,23 +801,6 @@ test "peaks takes the whole period's correction, and gives the summary of totals
   })
 }
 
-test "--mm and --minutes have their ranges" with scenarios {
-  with_plain(() => {
-    for minutes in ["61", "0", "-1", "1.5", "soon", "9223372036854775807", "99999999999999999999"] {
-      result = run_peaks("07:00:59", "--mm 5 --minutes {minutes} rain")
-      expect result.exit_code == 2 and result.stdout == "" and result.stderr.contains("--minutes")
-    }
-
-    for mm in ["--mm 0", "--mm -1", "--mm 0.015", "--mm 10000.01", "--mm nan", ""] {
-      result = run_peaks("07:00:00", "rain {mm}")
-      expect result.exit_code == 2 and result.stdout == "" and result.stderr.contains("--mm")
-    }
-
-    expect peak_rows("07:00:00", "--mm 0.01 --minutes 1 rain")[0].contains(",over,")
-    expect peak_rows("07:00:00", "--mm 10000 --minutes 60 rain")[0].contains(",under,")
-  })
-}
-
 // An hour of cloudburst in the east's second gate, with steady rain all round it.
 fn write_cloudburst() {
   write_halves("a", 0, [steady_rain, cloudburst, steady_rain], [steady_rain; 3])
@@ -1062,25 +861,6 @@ test "a speck that had hail set aside, or was missed too long, isn't called unde
     write_halves("c", 1800 + seconds, [clear_air, clear_air], [clear_air, clear_air])
     expect peak_rows("07:00:00", "--mm 50 --least-km2 5 a b c")
       == ["Edge,55.9,{verdict},4.8,51.2,0.0,61.55,19.000,73.142,"]
-  })
-}
-
-test "--least-km2 has its range, and is only for peaks" with scenarios {
-  with_plain(() => {
-    for km2 in ["0", "2.25", "0.09", "-1", "100000.1", "nan", "some", "99999999999999999999", ""] {
-      result = run_peaks("07:00:00", "--mm 5 rain --least-km2 {km2}")
-      expect result.exit_code == 2 and result.stdout == "" and result.stderr.contains("--least-km2")
-    }
-
-    for km2 in ["0.1", "4.70", "100000"] {
-      expect peak_rows("07:00:00", "--mm 5 --least-km2 {km2} rain")[0].contains(",over,")
-    }
-
-    expect run_command("peaks --help").stdout.contains("--least-km2 N")
-    for command in ["totals", "gauges", "classes", "cells"] {
-      result = run_command("{command} --least-km2 5 --site site rain")
-      expect result.exit_code == 2 and result.stderr.contains("--least-km2")
-    }
   })
 }
 
@@ -1218,23 +998,6 @@ test "with no sweep in the period, all the ground is unknown" with scenarios {
   with_halves(["Both"], () => {
     write_halves("late", 3600, [cloudburst; 2], [cloudburst; 2])
     expect peak_rows("07:00:00", "--mm 1 late") == ["Both,81.5,unknown,0.0,0.0,81.5,,,,"]
-  })
-}
-
-test "peaks refuses what totals does" with scenarios {
-  with_equator(() => {
-    write_sweep("finer", 60, Grid { ..quarters, gate_cm: 5 }, (_, _) => gap)
-    write_districts([district("Dot", [[box(0.1, 0.1, 0.1, 0.1)]])], "dot")
-    for rest in [
-      "--districts districts wet mixed",
-      "--districts districts wet finer",
-      "--districts districts --gauges site wet",
-      "--districts dot wet",
-      "--districts site lost",
-    ] {
-      wanted = run_command("totals {quarter_hour} {rest}")
-      expect wanted.exit_code == 2 and run_command("peaks {quarter_hour} --mm 1 {rest}") == wanted
-    }
   })
 }
 
@@ -1470,45 +1233,5 @@ test "ground behind a blocked beam is never dry or under, wherever it lies" (
     } else {
       expect row.ends_with(",,,0.00,0.00,100.00")
     }
-  })
-}
-
-test "an option that's given twice is refused, in every command" with scenarios {
-  period: List<Str> = [
-    "--from 2027-07-01T06:00:00Z",
-    "--to 2027-07-01T07:00:00Z",
-    "--gauges gauges",
-  ]
-  asked = ["--mm 5", "--minutes 30", "--least-km2 1"]
-  (command, others): (Str, List<Str>) = each(
-    ("totals", ["--districts districts"] + period),
-    ("peaks", ["--districts districts"] + period + asked),
-    ("gauges", period),
-    ("classes", []),
-    ("cells", []),
-  )
-
-  with_plain(() => {
-    write_five_apart(12.0)
-    options = others + ["--site site"]
-    line = "{command} {options.join(" ")} rain"
-    expect run_command(line).exit_code == 0
-    for option in options {
-      name = option.cut(' ').0
-      for again in [Text(option), option.replace(" ", "=")] {
-        result = run_command("{line} {again}")
-        expect result.exit_code == 2 and result.stdout == ""
-        expect result.stderr.contains("{name} was given twice")
-      }
-    }
-  })
-}
-
-test "a second file of gauges doesn't silently replace the first" with scenarios {
-  with_plain(() => {
-    write_five_apart(12.0)
-    write_gauges(["Mill,19,73.143,12"], "more")
-    result = run_command("totals {hour} --districts districts --gauges gauges --gauges more rain")
-    expect result.exit_code == 2 and result.stdout == "" and result.stderr.contains("--gauges")
   })
 }
