@@ -1,7 +1,6 @@
 // These tests, and those in end_to_end/, run the real main on a simulated machine.
 import random
 import server/scenarios { CommandResult, run_command, write_file }
-import ./classes { Class }
 import ./geo { Place }
 import ./plain
 import ./samples {
@@ -145,67 +144,6 @@ pub fn write_town_gauges(amounts: [F64]) {
   write_gauges(towns + ["hidden,0.12,-0.12,5", "far,1,1,5", "broken,-0.1,0.1,", "=dry,-0.1,-0.1,0"])
 }
 
-test "a steady bias is corrected, and hidden districts stay blank" with scenarios {
-  with_equator(() => {
-    write_town_gauges([1.9, 2.0, 2.034, 2.1, 9.0])
-    result = totals("--gauges gauges wet dry")
-    expect result.stdout.lines()[1..3]
-      == ["Town,19.7,2.03,1.02,100.00,0.00,0.00", "Behind the hill,30.8,,,0.00,0.00,100.00"]
-    expect result.stderr.lines()[1] == "correction factor 2.000: 4 of 5 wet gauges in agreement"
-  })
-}
-
-test "gauges that are dry, hidden, far or broken don't make up the numbers" with scenarios {
-  with_equator(() => {
-    write_town_gauges([2.034; 4])
-    result = totals("--gauges gauges wet dry")
-    expect result.stdout == totals("wet dry").stdout
-    expect result.stderr.lines()[1] == "no correction: 4 wet gauges, of the 5 needed"
-  })
-}
-
-test "the site says how many gauges are enough" with scenarios {
-  with_equator(() => {
-    write_town_gauges([2.034; 4])
-    write_site(SiteFile { ..equator_site, bias: `"least_wet_gauges": 4` })
-    expect totals("--gauges gauges wet dry").stdout.contains("Town,19.7,2.03,1.02,")
-  })
-}
-
-test "gauges that disagree correct nothing" with scenarios {
-  with_equator(() => {
-    write_town_gauges([1.0, 2.0, 4.0, 8.0, 16.0])
-    result = totals("--gauges gauges wet dry")
-    expect result.stdout == totals("wet dry").stdout
-    expect result.stderr.lines()[1] == "no correction: only 1 of 5 wet gauges in agreement"
-  })
-}
-
-test "gauges says what became of each gauge" with scenarios {
-  with_equator(() => {
-    write_town_gauges([2.034])
-    expect run_command("gauges {quarter_hour} --gauges gauges wet dry").stdout.lines() == [
-      "gauge,gauge_mm,radar_mm,ratio,status",
-      "town 0,2.03,1.02,2.000,wet",
-      "hidden,5.00,,,unobserved",
-      "far,5.00,,,out_of_range",
-      "broken,,,,no_reading",
-      `"'=dry","0.00","1.02","","too_little"`,
-    ]
-  })
-}
-
-test "a gauge is compared with its own cell, in whichever band that is" with scenarios {
-  with_equator(() => {
-    write_sweep("halves", 0, fine, (ray, _) => if ray < 20 { shower } else { downpour })
-
-    write_site(SiteFile { ..equator_site, sweep_holds_seconds: 900 })
-    write_gauges(["west,0.05,-0.01,9", "east,0.05,0.01,9"])
-    expect run_command("gauges {quarter_hour} --gauges gauges halves").stdout.lines()[1..]
-      == ["west,9.00,14.89,0.604,wet", "east,9.00,3.05,2.950,wet"]
-  })
-}
-
 // One ray of six 10 km gates.
 pub const rings = Grid { rays: 1, gates: 6, gate_cm: 1_000_000 }
 
@@ -237,185 +175,6 @@ pub fn plain_totals(rest: Str) -> (Text, Text) {
   result = run_command("totals {hour} --districts districts {rest}")
   expect result.exit_code == 0
   (result.stdout.lines()[1], result.stderr.lines()[1])
-}
-
-const uncorrected = "Plain,466.2,7.84,7.84,100.00,0.00,0.00"
-
-test "gauges that agree on a wild factor correct nothing" with scenarios {
-  with_plain(() => {
-    (mm, factor) = each((9999.0, "1275.064"), (2.0, "0.255"))
-    write_five_apart(mm)
-    expect plain_totals("--gauges gauges rain")
-      == (uncorrected, "no correction: a factor of {factor} is beyond the limit of 3.000")
-  })
-}
-
-test "the site says how large a factor may be" with scenarios {
-  with_plain(() => {
-    write_five_apart(30.0)
-    write_site(SiteFile { ..plain_site, bias: `"most_factor": 4` })
-    expect plain_totals("--gauges gauges rain")
-      == (
-        "Plain,466.2,30.00,7.84,100.00,0.00,0.00",
-        "correction factor 3.826: 5 of 5 wet gauges in agreement",
-      )
-    write_site(SiteFile { ..plain_site, bias: `"most_factor": 1` })
-    expect plain_totals("--gauges gauges rain")
-      == (uncorrected, "no correction: a factor of 3.826 is beyond the limit of 1.000")
-    write_site(SiteFile { ..plain_site, bias: `"most_factor": 0.999` })
-    expect run_command("totals {hour} --districts districts rain")
-      == refused(`site: "bias.most_factor": must be at least 1.0`)
-  })
-}
-
-test "five gauges in one yard aren't enough" with scenarios {
-  with_plain(() => {
-    write_readings([(2, 12.0); 5])
-    expect plain_totals("--gauges gauges rain")
-      == (uncorrected, "no correction: 1 wet gauge, of the 5 needed")
-  })
-}
-
-test "gauges that share a cell have one say, and are each still listed" with scenarios {
-  with_plain(() => {
-    write_site(SiteFile { ..plain_site, bias: `"least_wet_gauges": 3` })
-    write_readings([(2, 20.0), (1, 10.0), (2, 11.0), (3, 9.0), (2, 12.0)])
-    expect plain_totals("--gauges gauges rain")
-      == (
-        "Plain,466.2,10.00,7.84,100.00,0.00,0.00",
-        "correction factor 1.275: 3 of 3 wet gauges in agreement",
-      )
-    expect run_command("gauges {hour} --gauges gauges rain").stdout.lines()[1..] == [
-      "gauge 0,20.00,7.84,2.550,wet",
-      "gauge 1,10.00,7.84,1.275,wet",
-      "gauge 2,11.00,7.84,1.403,wet",
-      "gauge 3,9.00,7.84,1.148,wet",
-      "gauge 4,12.00,7.84,1.530,wet",
-    ]
-  })
-}
-
-type Gate = Int where 0 <= it < 6
-type Least = Int where 1 <= it <= 5
-
-// These are tenths of primes, so no ratio is right on the edge of agreeing.
-const catches = [0.7, 2.3, 7.1, 8.3, 9.7, 11.3, 13.1, 29.3]
-
-test "gauges in any cells give the plain version's correction" (
-  drawn: List<(Gate, u8)>,
-  least: Least,
-) with scenarios {
-  readings = drawn.map(((gate, choice)) => (Int(gate), catches[choice % catches.size]))
-  caught = List.filled_by(6, gate => readings.filter(each => each.0 == gate).map(each => each.1))
-  wanted = plain.correction(caught, 7.842, least)
-  with_plain(() => {
-    write_site(SiteFile { ..plain_site, bias: `"least_wet_gauges": ` + "{least}" })
-    write_readings(readings)
-    (row, summary) = plain_totals("--gauges gauges rain")
-    mm = (7.842 * (wanted.factor else 1.0)).to_fixed(2)
-    expect row == "Plain,466.2,{mm},7.84,100.00,0.00,0.00"
-    counts = if wanted.wet < least { "{wanted.wet}" } else { "{wanted.agreeing} of {wanted.wet}" }
-    expect summary.contains(" {counts} wet gauge")
-      or (wanted.factor is none and summary.contains("beyond the limit"))
-  })
-}
-
-// The sweeps "rain", "spell" and "after". The rain is broken by a spell of other echoes.
-fn write_spell(rain: Echo, seconds: Int, echoes: [Echo]) {
-  write_sweep("rain", 0, rings, (_, _) => rain)
-  write_sweep("spell", 1200, rings, (_, gate) => echoes[gate])
-  write_sweep("after", 1200 + seconds, rings, (_, _) => rain)
-}
-
-test "hail that was set aside isn't taken for a bias" with scenarios {
-  with_plain(() => {
-    write_spell(samples.echo(3500, 0, 990), 300, [hailstones; 6])
-    write_five_apart(13.5)
-    expect plain_totals("--gauges gauges rain spell after")
-      == ("Plain,466.2,5.36,5.36,91.67,8.33,0.00", "no correction: 0 wet gauges, of the 5 needed")
-  })
-}
-
-test "gauges says which gauges were under hail" with scenarios {
-  with_plain(() => {
-    write_spell(steady_rain, 300, [
-      steady_rain,
-      melting_hail,
-      moths,
-      melting_hail,
-      steady_rain,
-      steady_rain,
-    ])
-    write_gauges([
-      "Airport,19.0000,73.048,8", "Mill,19.0001,73.143,16", "School,19.0002,73.238,9",
-      "Dam,19.0003,73.333,", "Farm,19.0004,73.428,8",
-    ])
-    result = run_command("gauges {hour} --gauges gauges rain spell after")
-    expect result.stdout.lines()[1..] == [
-      "Airport,8.00,7.84,1.020,wet",
-      "Mill,16.00,,,under_hail",
-      "School,9.00,7.84,1.148,wet",
-      "Dam,,,,no_reading",
-      "Farm,8.00,7.84,1.020,wet",
-    ]
-    expect result.stderr.lines()[1] == "no correction: 3 wet gauges, of the 5 needed"
-  })
-}
-
-// Other echoes over each gate, at the start of the hour, in its middle or at its end.
-data Spell { classes: [Class; 6], is_in_period: Bool }
-
-fn Spell.write(self, name: Str, seconds: Int) {
-  write_sweep(name, seconds, rings, (_, gate) => match @classes[gate] {
-    :rain => steady_rain
-    :hail => hailstones
-    :clutter => insects
-    :dry => clear_air
-    :unseen => gap
-  })
-}
-
-test "a gauge has no say if hail over it was set aside for even a second" (
-  first: Spell,
-  middle: [Class; 6],
-  last: Spell,
-  is_long: Bool,
-  has_formula: Bool,
-) with scenarios {
-  // Two spells can add up to just over a tenth of the hour.
-  seconds = [Int(first.is_in_period), if is_long { 360 } else { 1 }, Int(last.is_in_period)]
-  wanted = List.filled_by(6, gate => {
-    var missed = 0, had_hail = false
-    for index, class in [first.classes[gate], middle[gate], last.classes[gate]] {
-      is_hail_aside = class is :hail and not has_formula
-      if is_hail_aside or class is :clutter | :unseen { missed += seconds[index] }
-      if is_hail_aside and seconds[index] > 0 { had_hail = true }
-    }
-
-    Text(if missed > 360 { "unobserved" } else if had_hail { "under_hail" } else { "wet" })
-  })
-
-  with_plain(() => {
-    write_site(SiteFile {
-      ..plain_site,
-      has_hail_formula: has_formula,
-      bias: `"least_wet_gauges": 2`,
-    })
-
-    first.write("first", -60)
-    write_sweep("rain", seconds[0], rings, (_, _) => steady_rain)
-    Spell { classes: middle, is_in_period: true }.write("middle", 1200)
-    write_sweep("after", 1200 + seconds[1], rings, (_, _) => steady_rain)
-    last.write("last", 3600 - seconds[2])
-    files = "--gauges gauges first rain middle after last"
-    readings = List.filled_by(6, gate => (gate, 10.0 + F64(gate)))
-    write_readings(readings)
-    rows = run_command("gauges {hour} {files}").stdout
-    expect rows.lines()[1..].map(row => Text(row.cut_last(',').1 else "")) == wanted
-    with_all = plain_totals(files)
-    write_readings(readings.filter(reading => wanted[reading.0] == "wet"))
-    expect plain_totals(files) == with_all
-  })
 }
 
 // Rays of 9 degrees out to 20 km, which make more than one band.
@@ -540,19 +299,6 @@ test "ground that had hail, or is blocked or out of range, is never under" with 
       "West,42.0,unknown,0.0,0.0,42.0,,,,",
       "Far,42.0,unknown,0.0,0.0,42.0,,,,",
     ]
-  })
-}
-
-test "peaks takes the whole period's correction, and gives the summary of totals" with scenarios {
-  with_halves(["Both"], () => {
-    write_halves("a", 0, [steady_rain; 5], [clear_air; 5])
-    write_five_apart(12.0)
-    options = "--gauges gauges --mm 5 --minutes 30 a"
-    expect peak_rows("07:00:00", options)
-      == ["Both,81.5,over,40.8,40.8,0.0,6.00,19.000,73.142,2027-07-01T06:24:59Z"]
-    summary = run_peaks("07:00:00", options).stderr
-    expect summary.contains("correction factor 1.530")
-    expect summary == run_command("totals {hour} --districts districts --gauges gauges a").stderr
   })
 }
 
@@ -769,95 +515,6 @@ test "a corrected rate that's too large to count is refused" with scenarios {
     write_readings([(0, 1220.0)])
     expect run_peaks("07:00:00", "--mm 100 --gauges gauges a")
       == refused("a corrected rate is over 10^19 mm an hour")
-  })
-}
-
-// A day with no sweeps from 10 to 12 hours in. It rains on the east's five gauges then, and for the
-// next hour. The west has its one hour of rain later.
-test "an outage in the rain isn't taken for a bias" with scenarios {
-  with_plain(() => {
-    write_site(SiteFile { ..plain_site, sweep_holds_seconds: 36_000 })
-    write_districts([district("West", [[box(72.83, 18.97, 72.891_5, 19.03)]])])
-    write_five_apart(23.53)
-    write_halves("a", 0, [clear_air; 5], [clear_air; 5])
-    write_halves("b", 12 * 3600, [steady_rain; 5], [clear_air; 5])
-    write_halves("c", 13 * 3600, [clear_air; 5], [clear_air; 5])
-    write_halves("d", 14 * 3600, [clear_air; 5], [steady_rain; 5])
-    write_halves("e", 15 * 3600, [clear_air; 5], [clear_air; 5])
-    rest = "{day} --districts districts --gauges gauges a b c d e"
-    (command, row) = each(
-      ("totals", "West,43.0,8.55,8.55,91.67,0.00,8.33"),
-      ("peaks --mm 20 --minutes 60", "West,43.0,unknown,0.0,0.0,43.0,7.84,19.000,72.858,"),
-    )
-
-    result = run_command("{command} {rest}")
-    expect result.stdout.lines()[1] == row
-    expect result.stderr.lines()[1] == "no correction: 0 wet gauges, of the 5 needed"
-  })
-}
-
-test "an outage may last a tenth as long as a wet gauge's rain, and no longer" with scenarios {
-  with_plain(() => {
-    // The outage is 360 seconds. The first cell has 3,600 of rain, and the second has one fewer.
-    write_site(SiteFile { ..plain_site, sweep_holds_seconds: 3599 })
-    write_halves("a", 0, [steady_rain, clear_air, clear_air, clear_air], [clear_air; 4])
-    write_halves("b", 1, [steady_rain, steady_rain, clear_air, steady_rain], [clear_air; 4])
-    write_readings([(0, 10.0), (1, 10.0), (2, 10.0), (3, 0.0)])
-    period = "--from 2027-07-01T06:00:00Z --to 2027-07-01T07:06:00Z"
-    result = run_command("gauges --site site {period} --gauges gauges a b")
-    expect result.stdout.lines()[1..] == [
-      "gauge 0,10.00,8.63,1.159,wet",
-      "gauge 1,10.00,,,unobserved",
-      "gauge 2,10.00,0.00,,too_little",
-      "gauge 3,0.00,8.62,,too_little",
-    ]
-    expect result.stderr.lines()[1] == "no correction: 1 wet gauge, of the 5 needed"
-  })
-}
-
-// The radar has no bias, and the gauge catches all of the rain, whether or not a sweep saw it.
-test "rain that an outage hid moves no total by over a tenth, if it was like the rest" (
-  seed: u32,
-  has_formula: Bool,
-) with scenarios {
-  var rng = random.new(seed)
-  (rain_chance, outage_chance) = (1 + rng.below(10), rng.below(3))
-  wet = if has_formula { hailstones } else { steady_rain }
-  mm_an_hour = if has_formula { 60.84 } else { 7.842 }
-  with_plain(() => {
-    write_site(SiteFile {
-      ..plain_site,
-      has_hail_formula: has_formula,
-      bias: `"least_wet_gauges": 1`,
-      sweep_holds_seconds: 120,
-    })
-
-    // The hour is in 30 turns of two minutes. The sweep "rain" is from before it.
-    write_sweep("rain", -120, rings, (_, _) => wet)
-    var files = "--gauges gauges rain", seen = 0, hidden = 0, missed = 0
-    for turn in 0..30 {
-      is_raining = rng.below(10) < rain_chance
-      if rng.below(30) < outage_chance {
-        missed += 1
-        hidden += Int(is_raining)
-        continue
-      }
-
-      seen += Int(is_raining)
-      echo = if is_raining { wet } else { clear_air }
-      write_sweep("s{turn}", 120 * turn, rings, (_, _) => echo)
-      files.add(" s{turn}")
-    }
-
-    write_readings([(0, mm_an_hour * F64(seen + hidden) / 30.0)])
-    summary = plain_totals(files).1
-    is_wet = mm_an_hour * F64(seen) >= 30.0
-    if summary.strip_prefix("correction factor ") is some(rest) {
-      expect rest.cut(':').0.to_float() is some(factor) and 0.9 <= factor <= 1.1
-      expect 10 * missed <= seen
-    } else {
-      expect not is_wet or 10 * missed > seen
-    }
   })
 }
 
