@@ -1,7 +1,7 @@
 // What the tests in end_to_end/ share. They run the real main on a simulated machine.
 import server/scenarios { CommandResult, run_command, write_file }
 import ./samples { clear_air, downpour, gap, hailstones, insects, quarters, shower, steady_rain }
-import ./shapes { box, district }
+import ./shapes { Ring, box, district }
 import ./site_file { equator_site, plain_site, write_site }
 import ./sweep { Echo, Grid }
 
@@ -98,24 +98,24 @@ pub fn with_plain(scene: fn()) {
 // "Both" is half in each ray's second gate. "West" is in one of those, and the others are in the
 // east's first, second and third gates. "Most" is "Both" with less of the east. "Edge" has a little
 // of the east's second gate beside its first, and "Rim" has a little of it beside its third.
+fn box_named(name: Str) -> Ring {
+  match name {
+    "Both" => box(72.93, 19.11, 73.07, 19.16)
+    "Most" => box(72.93, 19.11, 73.05, 19.16)
+    "Edge" => box(73.02, 18.97, 73.1, 19.03)
+    "Rim" => box(73.1855, 18.97, 73.27, 19.03)
+    "West" => box(72.83, 18.97, 72.89, 19.03)
+    "Near" => box(73.02, 18.97, 73.08, 19.03)
+    "East" => box(73.11, 18.97, 73.17, 19.03)
+    "Far" => box(73.21, 18.97, 73.27, 19.03)
+    else => panic("there's no district {name}")
+  }
+}
+
+// The plain, with some of the districts that suit the sweeps of `write_halves`.
 pub fn with_halves(names: [Str], scene: fn()) {
   with_plain(() => {
-    write_districts(names.map(name => district(name, [
-      [
-        match name {
-          "Both" => box(72.93, 19.11, 73.07, 19.16)
-          "Most" => box(72.93, 19.11, 73.05, 19.16)
-          "Edge" => box(73.02, 18.97, 73.1, 19.03)
-          "Rim" => box(73.1855, 18.97, 73.27, 19.03)
-          "West" => box(72.83, 18.97, 72.89, 19.03)
-          "Near" => box(73.02, 18.97, 73.08, 19.03)
-          "East" => box(73.11, 18.97, 73.17, 19.03)
-          "Far" => box(73.21, 18.97, 73.27, 19.03)
-          else => panic("there's no district {name}")
-        },
-      ],
-    ])))
-
+    write_districts(names.map(name => district(name, [[box_named(name)]])))
     scene()
   })
 }
