@@ -2,10 +2,10 @@
 import server/scenarios { run_command }
 import /src/geo { Place }
 import /src/main {
-  hour, peak_rows, plain_totals, refused, totals, with_equator, with_plain, write_districts,
-  write_gauges, write_halves, write_sweep,
+  hour, peak_rows, plain_totals, refused, run_peaks, totals, with_equator, with_plain,
+  write_districts, write_gauges, write_halves, write_sweep,
 }
-import /src/samples { clear_air, cloudburst, downpour, gap, quarters, shower }
+import /src/samples { clear_air, cloudburst, downpour, gap, quarters, shower, steady_rain }
 import /src/shapes { Ring, box, district }
 import /src/site_file { Hill, SiteFile, equator_site, plain_site, write_site }
 import /src/sweep { Grid }
@@ -33,6 +33,18 @@ test "a storm still counts where two parts of a district overlap" with scenarios
     wanted = totals("storm")
     write_districts([district("Town", [[box(0.0, -0.07, 0.1, 0.1)], [whole]])])
     expect totals("storm").stdout == wanted.stdout
+  })
+}
+
+test "a lake is left out, and ground that's in two polygons counts once" with scenarios {
+  with_plain(() => {
+    write_halves("a", 0, [steady_rain; 4], [clear_air; 4])
+    write_districts([
+      district("Lakeside", [[box(72.9, 18.9, 73.2, 19.1), box(73.05, 18.95, 73.14, 19.05)]]),
+      district("Twice", [[box(72.9, 18.9, 73.1, 19.1)], [box(73.05, 18.9, 73.2, 19.1)]]),
+    ])
+    expect run_command("totals {hour} --districts districts a").stdout.lines()[1..]
+      == ["Lakeside,594.4,4.77,4.77,100.00,0.00,0.00", "Twice,699.3,5.23,5.23,100.00,0.00,0.00"]
   })
 }
 
@@ -79,6 +91,29 @@ test "but a ditch isn't" with scenarios {
     cells = totals("wet dry").stdout.lines()[1].split(',').map(cell => Text(cell))
     expect cells[1] == km2
     expect cells[4].to_float() is some(observed) and (observed - 31.05).abs() < 0.2
+  })
+}
+
+test "nor is one that has to be measured again, since the first sweep has another grid"
+    with scenarios {
+  with_plain(() => {
+    write_halves("late", 3600, [clear_air], [clear_air])
+    write_districts([district("Ditch", [[box(73.05, 19.01, 73.53, 19.010_018)]])])
+    result = run_command("totals {hour} --districts districts late rain")
+    expect result.stdout.lines()[1..] == ["Ditch,0.1,7.84,7.84,100.00,0.00,0.00"]
+    expect result.stderr.starts_with("1 of 2 sweeps used")
+  })
+}
+
+test "the first district with no area is named, and none of the others is printed" with scenarios {
+  with_plain(() => {
+    write_districts([
+      district("Plain", [[box(73.1, 18.9, 73.3, 19.1)]]),
+      district("Dot", [[box(73.1, 19.0, 73.1, 19.0)]]),
+      district("Line", [[box(73.1, 19.0, 73.2, 19.0)]]),
+    ])
+    expect run_peaks("07:00:00", "--mm 5 rain")
+      == refused("the district Dot has no area that can be measured")
   })
 }
 
@@ -168,7 +203,8 @@ test "so does a large district's panhandle" with scenarios {
   with_plain(() => {
     write_ring_of_rain(8, 24)
     write_districts([district("Pan", [[ring]])])
-    expect peak_rows("07:00:00", "--mm 50 --least-km2 2 a")[0].starts_with("Pan,11664.1,over,6.7,")
+    expect peak_rows("07:00:00", "--mm 50 --least-km2 2 a")
+      == ["Pan,11664.1,over,6.7,11657.4,0.0,123.10,19.709,73.310,2027-07-01T06:24:23Z"]
   })
 }
 

@@ -85,6 +85,17 @@ test "a mistake in a district is reported with its place, before one in a sweep"
   })
 }
 
+test "a mistake in the districts or the gauges comes before a district with no area"
+    with scenarios {
+  with_equator(() => {
+    dot = district("Dot", [[box(0.1, 0.1, 0.1, 0.1)]])
+    write_districts([dot, district("Pole", [[box(0.0, 0.0, 0.1, 91.0)]])])
+    expect totals("wet").stderr.contains("must be a longitude and a latitude")
+    write_districts([dot])
+    expect totals("--gauges lost wet") == refused("lost: no such file or folder")
+  })
+}
+
 test "a gauge that's listed twice is refused" with scenarios {
   with_equator(() => {
     write_gauges(["Sion,0,0,5", "Sion,0,0,5"])

@@ -2,8 +2,8 @@
 import random
 import server/scenarios
 import /src/main {
-  peak_rows, refused, run_peaks, with_equator, with_halves, write_districts, write_halves,
-  write_readings,
+  peak_rows, refused, run_peaks, with_equator, with_halves, with_plain, write_districts,
+  write_halves, write_readings,
 }
 import /src/plain
 import /src/rates
@@ -108,6 +108,20 @@ test "a place may be negative, but never -0.000, and a name is written as in tot
       "West,9.8,under,0.0,9.8,0.0,1.02,0.000,-0.045,",
       `"West, far",9.8,under,0.0,9.8,0.0,1.02,0.000,-0.045,`,
       `"'=West","9.8","under","0.0","9.8","0.0","1.02","0.000","-0.045",""`,
+    ]
+  })
+}
+
+test "that holds south of the equator too" with scenarios {
+  with_plain(() => {
+    write_site(SiteFile { ..plain_site, latitude: -19.0, longitude: -73.0 })
+    port_box = box(-73.17, -19.03, -73.108_5, -18.97)
+    write_districts(["Port", "Port, old", "=Port"].map(name => district(name, [[port_box]])))
+    write_halves("a", 0, [clear_air; 4], [steady_rain; 4])
+    expect peak_rows("07:00:00", "--mm 5 a") == [
+      "Port,43.0,over,43.0,0.0,0.0,7.84,-19.000,-73.142,2027-07-01T06:38:14Z",
+      `"Port, old",43.0,over,43.0,0.0,0.0,7.84,-19.000,-73.142,2027-07-01T06:38:14Z`,
+      `"'=Port","43.0","over","43.0","0.0","0.0","7.84","-19.000","-73.142","2027-07-01T06:38:14Z"`,
     ]
   })
 }
