@@ -2,6 +2,7 @@
 import json { Json }
 import ./accumulation { CellTotals }
 import ./coordinates
+import ./footprint { Area }
 import ./geo { Boundary, Place }
 import ./timeline { Period }
 
@@ -155,24 +156,15 @@ pub fn percent(share: F64) -> Percent? {
   Percent.units(if is_too_high { hundredths - 1 } else { hundredths })
 }
 
-// Returns none for a district that has no area.
-pub fn rainfall(km2: F64, sums: Sums, period: Period, least: LeastObserved) -> Rainfall? {
+pub fn rainfall(km2: Area, sums: Sums, period: Period, least: LeastObserved) -> Rainfall {
   // Nothing is said of a district that was observed too little.
-  claim if result is some(found) {
-    (found.mm is not none) == (percent(found.observed) is some(shown) and shown >= least)
-  }
+  claim (result.mm is not none) == (percent(result.observed) is some(shown) and shown >= least)
 
-  claim (result is none) == (km2 == 0.0)
   spec whole_km2_seconds = km2 * F64(period.length)
-  claim if result is some(found) {
-    identical(found.km2, km2)
-      and identical(found.observed, sums.observed / whole_km2_seconds)
-      and identical(found.set_aside, sums.set_aside / whole_km2_seconds)
-  }
-
-  claim if result is some(found) and found.mm is some(mm) {
-    identical(mm, sums.water / km2 / found.observed)
-  }
+  claim identical(result.km2, km2)
+    and identical(result.observed, sums.observed / whole_km2_seconds)
+    and identical(result.set_aside, sums.set_aside / whole_km2_seconds)
+  claim if result.mm is some(mm) { identical(mm, sums.water / km2 / result.observed) }
 
   // The rest are for a district from a square millimeter to the whole earth, whose pieces don't
   // add up to more than it.
@@ -183,21 +175,20 @@ pub fn rainfall(km2: F64, sums: Sums, period: Period, least: LeastObserved) -> R
     and sums.observed + sums.set_aside <= whole_km2_seconds * 1.000_001
 
   // The shares add up to 1.
-  claim if is_real and result is some(found) {
-    found.unseen >= 0.0
-      and (found.observed + found.set_aside + found.unseen - 1.0).abs() <= 0.000_002
+  claim if is_real {
+    result.unseen >= 0.0
+      and (result.observed + result.set_aside + result.unseen - 1.0).abs() <= 0.000_002
   }
 
   // Without any observed ground there's no total, not even 0.
-  claim if is_real and result is some(found) and sums.observed == 0.0 { found.mm is none }
+  claim if is_real and sums.observed == 0.0 { result.mm is none }
 
   // The total, over just the observed share, makes up the water that was found. So the rest isn't
   // taken to be dry.
-  claim if is_real and sums.water >= 1e-20 and result is some(found) and found.mm is some(mm) {
-    (mm * found.observed * km2 - sums.water).abs() <= 1e-12 * sums.water
+  claim if is_real and sums.water >= 1e-20 and result.mm is some(mm) {
+    (mm * result.observed * km2 - sums.water).abs() <= 1e-12 * sums.water
   }
 
-  if km2 == 0.0 { return none }
   whole = km2 * F64(period.length)
   (observed, set_aside) = (sums.observed / whole, sums.set_aside / whole)
   is_enough = percent(observed) is some(shown) and shown >= least

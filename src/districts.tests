@@ -45,8 +45,10 @@ test "other shapes, and positions that aren't in degrees, are refused" {
 test "a district has the same area wherever the radar is" {
   ring: List<Place> = [place(20.0, 0.0), place(21.0, 0.0), place(21.0, 1.0), place(20.0, 1.0)]
   radar = place(each(0.0, 19.0, 20.5), 0.5)
-  km2 = Footprint(boundary_of([[ring]]).seen_from(radar), GateAreas(grid)).km2
-  expect (km2 - 12_308.5).abs() < 10.0  // It's about 111.32 km by 110.57.
+  found = Footprint.of(boundary_of([[ring]]).seen_from(radar), GateAreas(grid))
+
+  // It's about 111.32 km by 110.57.
+  expect found is some(ground) and (ground.km2 - 12_308.5).abs() < 10.0
 }
 
 // Four rays of one gate, which reaches 30 km.
@@ -63,13 +65,13 @@ fn described(corner_km: F64, classes: [Class], seconds: u32, least: LeastObserve
   half = corner_km / 2.0.sqrt()
   square = outline_of([box(-half, -half, half, half)])
   areas = GateAreas(grid)
-  ground = Footprint([square], areas)
+  ground = Footprint.of([square], areas) else return "no area"
   var sums = Sums {}
   for ray, totals in rays {
     for run in ground.runs_in(ray) { sums.add_cell(totals, ground.km2_in(areas, run, 0)) }
   }
 
-  found = rainfall(ground.km2, sums, Period { from: 0, length: 3600 }, least) else return "no area"
+  found = rainfall(ground.km2, sums, Period { from: 0, length: 3600 }, least)
   shares = [found.observed, found.set_aside, found.unseen].map(share => share.to_fixed(3))
   "{found.mm?.to_fixed(2) else "no"} mm, {shares.join(" ")}"
 }

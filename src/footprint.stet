@@ -42,9 +42,11 @@ inline fn GateAreas.of_gate(self, gate: Size) -> F64 { @within[gate + 1] - @with
 pub data Run { ray: u16, from: u16, to: u16, cover: Cover }
 pub type Cover = whole(slices: Int) | listed(first: u32)
 
+pub type Area = F64 where it > 0.0
+
 // `km2` is the whole area, including what's out of the radar's range.
 pub type Footprint {
-  pub readonly km2: F64,
+  pub readonly km2: Area,
   slice_radians: F64,
   pub readonly runs: List<Run>,
   listed_km2: List<F64>,
@@ -61,28 +63,23 @@ data Tally { slices: Int = 0, km2: F64 = 0.0 }
 // `nearest` up to `end`, and `slices` is their total.
 data Tallies { gates: List<Tally>, nearest: Size, end: Size = 0, slices: Int = 0 }
 
-// A district that's too thin to measure has no area, and no runs.
-pub fn Footprint.new(
+// Returns none for a district that's too thin to measure, with its edges cut as they are.
+pub fn Footprint.of(
   take polygons: List<Outline>,
   areas: GateAreas,
   cut: Cut = :usual,
-) -> Footprint {
+) -> Footprint? {
   (rays, slice_radians) = (areas.grid.rays, edges.slice_radians(areas.grid.rays))
 
   // No radar sees the far side of the earth, so only the area of that ground is needed.
   far = sides.sides_of(polygons.filter(outline => outline.is_on_far_side), rays)
   polygons.retain(outline => not outline.is_on_far_side)
   near = sides.sides_of(polygons, rays)
-  var footprint = measured(near, areas)
-  footprint.km2 += km2_inside(far, slice_radians)
+  km2 = try Area.of(km2_inside(near, slice_radians) + km2_inside(far, slice_radians))
 
   // The map's edges aren't quite the true ones, and that mustn't be a 50th of the area.
-  if footprint.km2
-      > 50.0 * (km2_astray(near, cut, slice_radians) + km2_astray(far, cut, slice_radians)) {
-    footprint
-  } else {
-    Footprint { km2: 0.0, slice_radians, runs: [], listed_km2: [] }
-  }
+  astray = km2_astray(near, cut, slice_radians) + km2_astray(far, cut, slice_radians)
+  if km2 > 50.0 * astray { shared_out(km2, near, areas) } else { none }
 }
 
 fn km2_inside(all: [Edge], slice_radians: F64) -> F64 {
@@ -100,10 +97,11 @@ inline fn triangle_km2(line: Line, slice_radians: F64) -> F64 {
   line.from.radius * line.to.radius * sine(radians, radians < small_angle).abs() / 2.0
 }
 
-// Takes the sides a ray at a time, in the order in which they start.
-fn measured(all: [Edge], areas: GateAreas) -> Footprint {
+// Shares out a district's ground among the cells. It takes the sides a ray at a time, in the order
+// in which they start.
+fn shared_out(km2: Area, all: [Edge], areas: GateAreas) -> Footprint {
   slice_radians = edges.slice_radians(areas.grid.rays)
-  var footprint = Footprint { km2: 0.0, slice_radians, runs: [], listed_km2: [] }
+  var footprint = Footprint { km2, slice_radians, runs: [], listed_km2: [] }
   var tallies = Tallies {
     gates: List.filled(areas.grid.gates + 1, Tally {}),
     nearest: areas.grid.gates,
@@ -138,7 +136,7 @@ fn measured(all: [Edge], areas: GateAreas) -> Footprint {
 
   // The copies have no spare room, and every district's footprint is kept.
   Footprint {
-    km2: km2_inside(all, slice_radians),
+    km2,
     slice_radians,
     runs: copy footprint.runs[..],
     listed_km2: copy footprint.listed_km2[..],

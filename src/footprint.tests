@@ -6,12 +6,15 @@ import ./shapes { Ring, box, outline_of }
 
 data Measured { km2: F64, cells: Map<Cell, F64> }
 
+// A district that's too thin to measure has no area here, and no cells.
 fn measure(rings: [Ring], grid: Grid) -> Measured {
   areas = GateAreas(grid)
-  cells_of(Footprint([outline_of(rings)], areas), areas)
+  footprint = Footprint.of([outline_of(rings)], areas)
+    else return Measured { km2: 0.0, cells: Map() }
+  Measured { km2: footprint.km2, cells: cells_of(footprint, areas) }
 }
 
-fn cells_of(footprint: Footprint, areas: GateAreas) -> Measured {
+fn cells_of(footprint: Footprint, areas: GateAreas) -> Map<Cell, F64> {
   (first, end) = footprint.rays()
   var cells = Map<Cell, F64>()
   for ray in first..end {
@@ -24,7 +27,7 @@ fn cells_of(footprint: Footprint, areas: GateAreas) -> Measured {
     }
   }
 
-  Measured { km2: footprint.km2, cells }
+  cells
 }
 
 fn km2_where(footprint: Measured, is_wanted: fn(Cell) -> Bool) -> F64 {
@@ -95,7 +98,15 @@ test "a triangle has the area that its corners give" (
 // area that a line has if its corners differ on the way back.
 fn expect_plain_areas(polygons: [List<Ring>], grid: Grid) {
   (outlines, areas) = (polygons.map(rings => outline_of(rings)), GateAreas(grid))
-  fast = cells_of(measured(sides.sides_of(outlines, grid.rays), areas), areas)
+  all = sides.sides_of(outlines, grid.rays)
+
+  // Even a shape with no area is compared. The area that `shared_out` is given has no say in the
+  // cells.
+  fast = Measured {
+    km2: km2_inside(all, edges.slice_radians(grid.rays)),
+    cells: cells_of(shared_out(1.0, all, areas), areas),
+  }
+
   plain = plain_footprint.Footprint(polygons, grid)
   farthest = polygons.flatten().flatten().map(((east, north)) => east.hypot(north)).max() else 0.0
   tolerance = plain.km2 * 1e-9 + 8.0 * F64.epsilon() * farthest * farthest

@@ -5,11 +5,8 @@ import csv
 import io
 import json
 import unix { Process }
-import ./border { Border }
 import ./districts { District }
-import ./footprint { Footprint, GateAreas }
 import ./gauges { Gauge }
-import ./geo { Boundary, Cut, Place }
 import ./site { Site }
 import ./splitter { Splitter }
 import ./sweep { Grid, Header }
@@ -29,89 +26,37 @@ pub fn read_districts(file: cli.File) -> List<District> {
   districts.parse(io.read(file.path())) catch json.Error(e) { fail bad_file(file, "{e}") }
 }
 
-// Every district's name and footprint, in the file's order, and its border if those were asked for.
-pub data Grounds {
-  names: List<Text> = [],
-  footprints: List<Footprint> = [],
-  borders: List<Border> = [],
-}
-
-data Ground { name: Text, footprint: Footprint, border: Border? }
-
-fn ground_of(take district: District, radar: Place, areas: GateAreas, with_border: Bool) -> Ground {
-  District { name, boundary } = take district
-  usual = measure(boundary, radar, areas, with_border, :usual)
-
-  // A district that's only a few meters wide needs a border that's truer than that.
-  (footprint, traced) = if usual.0.km2 > 0.0 {
-    usual
-  } else {
-    measure(boundary, radar, areas, with_border, :fine)
-  }
-
-  Ground { name, footprint, border: traced }
-}
-
-fn measure(
-  take boundary: Boundary,
-  radar: Place,
-  areas: GateAreas,
-  with_border: Bool,
-  cut: Cut,
-) -> (Footprint, Border?) {
-  polygons = boundary.seen_from(radar, cut)
-  traced: Border? = if with_border { Border(polygons, areas.grid) } else { none }
-  (Footprint(polygons, areas, cut), traced)
-}
-
-fn Grounds.add(edit self, take ground: Ground) {
-  @names.push(take ground.name)
-  @footprints.push(take ground.footprint)
-  if take ground.border is some(traced) { @borders.push(traced) }
-}
-
-pub fn measure_whole(file: cli.File, radar: Place, grid: Grid, with_borders: Bool) -> Grounds {
-  areas = GateAreas(grid)
-  all = cores.map(
-    read_districts(file),
-    district => ground_of(copy district, radar, areas, with_borders),
-  )
-  var grounds = Grounds {}
-  for ground in take all { grounds.add(ground) }
-  grounds
-}
-
 // An object that isn't a feature, such as "crs", only has to be valid JSON.
 data AnyObject {}
 AnyObject is json.Json
 
-// Each core holds the text and the corners of one district at a time. A pipe can only be read once,
-// and only the whole text shows where a mistake is. So in those cases this returns none or fails,
-// and the file has to be read whole.
-pub fn measure_as_read(file: cli.File, radar: Place, grid: Grid, with_borders: Bool) -> Grounds? {
+// Returns what `convert` makes of each district, in the file's order. Each core holds the text and
+// the corners of one district at a time. A pipe can only be read once, and only the whole text
+// shows where a mistake is. So in those cases this returns none or fails, and the file has to be
+// read whole.
+pub fn map_districts_as_read<T: Owned + Copy>(
+  file: cli.File,
+  convert: concurrent fn(District) -> T,
+) -> List<T>? {
   before = try io.stat(file.path())
   if before.kind is not :file { return none }
-  (opened, areas) = (io.open(file.path()), GateAreas(grid))
+  opened = io.open(file.path())
   (parts, source) = cores.fold_stream(
     Source { splitter: Splitter(), at: 0 },
     (edit source) => source.next_part(opened),
     :in_order,
-    List<Ground?>(),
-    (take text) => ground_in(text, radar, areas, with_borders),
-    (edit found, take ground) => found.push(ground),
+    List<T?>(),
+    (take text) => district_in(text).map(district => convert(district)),
+    (edit found, take converted) => found.push(converted),
   )
 
   if opened.stat() != before { return none }
-  var unused = parts, grounds = Grounds {}
-  for part in try (take source.splitter).features() { grounds.add(try unused[part].take()) }
-  grounds
+  var unused = parts, all = List<T>()
+  for part in try (take source.splitter).features() { all.push(try unused[part].take()) }
+  all
 }
 
-fn ground_in(take text: List<u8>, radar: Place, areas: GateAreas, with_border: Bool) -> Ground? {
-  ground_of(try district_in(text), radar, areas, with_border)
-}
-
-// This takes the text so that its memory is free for measuring the district.
+// This takes the text so that its memory is free while the district is worked on.
 fn district_in(take text: List<u8>) -> District? {
   if districts.parse_feature(text) is some(district) { return district }
   _ = json.decode<AnyObject>(text)

@@ -3,15 +3,16 @@ import cli
 import cores
 import io
 import system
-import tasks
 import time { Timestamp }
 import ./bias { Bias }
 import ./districts
 import ./footprint { Footprint, GateAreas }
 import ./gauges { Comparison, Gauge }
 import ./geo { Cell }
+import ./given { Given, Sweeps }
+import ./grounds { Bordered }
 import ./history
-import ./inputs { BadInput, Grounds }
+import ./inputs { BadInput }
 import ./model { Model }
 import ./peaks { DistrictPeak, LeastKm2 }
 import ./rates
@@ -29,8 +30,6 @@ type Command =
   | gauges(sweeps: Sweeps, GaugesOptions)  // compare each gauge with the radar
   | classes(sweeps: Sweeps, SiteOption)    // count each sweep's cells by class
   | cells(sweep: cli.File, SiteOption)     // list one sweep's cells, with their classes and rates
-
-type Sweeps = List<cli.File> where it.size > 0
 
 data SiteOption {
   site: cli.File,  // the radar's settings, as JSON
@@ -89,16 +88,6 @@ fn warning_of(mm: Threshold, minutes: Minutes?, period: Period) -> Warning {
 
 // The radar's totals for a period, and how they compare with the gauges.
 data Checked { survey: Survey, comparisons: List<Comparison>, bias: Bias }
-
-fn schedule_of(site: Site, sweeps: Sweeps, period: Period) -> Schedule {
-  claim if succeeds {
-    result.period == period
-      and result.longest == site.sweep_holds_seconds
-      and result.files.size == sweeps.size
-  }
-
-  Schedule(site, inputs.open_sweeps(sweeps), period)
-}
 
 fn check(site: Site, schedule: Schedule, readings: [Gauge], footprints: [Footprint]) -> Checked {
   claim never uses files except [files.read]
@@ -201,57 +190,6 @@ fn print_summary(checked: Checked, site: Site, sweeps: Sweeps) {
   io.print_error(tables.bias_summary(checked.bias, site.bias))
 }
 
-fn read_any_gauges(given: cli.File?) -> List<Gauge> {
-  given.map(file => inputs.read_gauges(file)) else []
-}
-
-// Measures the districts while the sweeps are being opened, on the guess that the period has the
-// first sweep's grid. There are no grounds if that was wrong, or if their file has to be read
-// whole.
-fn prepare(
-  site: Site,
-  sweeps: Sweeps,
-  period: Period,
-  file: cli.File,
-  with_borders: Bool,
-) -> (Schedule, Grounds?) {
-  claim if succeeds { result.0.period == period }
-
-  guess = inputs.open_sweep(sweeps[0]).header.grid
-  (grounds, schedule) = tasks.all(
-    () => inputs.measure_as_read(file, site.radar, guess, with_borders) catch _ { none },
-    () => {
-      _ = tasks.sleep(0s)  // This lets the other cores start first.
-      schedule_of(site, sweeps, period)
-    },
-  )
-
-  is_right = schedule.grid == guess
-  (schedule, if is_right { grounds } else { none })
-}
-
-data Given { site: Site, schedule: Schedule, grounds: Grounds, readings: List<Gauge> }
-
-fn read_given(sweeps: Sweeps, options: TotalsOptions, period: Period, with_borders: Bool) -> Given {
-  claim if succeeds { result.schedule.period == period }
-
-  site = inputs.read_site(options.site)
-  (schedule, early) = prepare(site, sweeps, period, options.districts, with_borders) catch e {
-    // A mistake in one of these is reported before one in a sweep.
-    _ = inputs.read_districts(options.districts)
-    _ = read_any_gauges(options.gauges)
-    fail e
-  }
-
-  grounds =
-    early else inputs.measure_whole(options.districts, site.radar, schedule.grid, with_borders)
-  Given { site, schedule, grounds, readings: read_any_gauges(options.gauges) }
-}
-
-fn no_area(name: Str) -> BadInput {
-  BadInput { message: "the district {name} has no area that can be measured" }
-}
-
 fn print_totals(sweeps: Sweeps, options: TotalsOptions) {
   // The table has each district's own sums, and the correction that the gauges gave.
   claim before tables.district_totals(_, shown, correction) {
@@ -261,7 +199,7 @@ fn print_totals(sweeps: Sweeps, options: TotalsOptions) {
         and made.survey.districts.size == shown.size
         and every index, ground in grounds_used {
           identical(
-            some(shown[index]),
+            shown[index],
             districts.rainfall(
               ground.km2,
               made.survey.districts[index],
@@ -274,14 +212,13 @@ fn print_totals(sweeps: Sweeps, options: TotalsOptions) {
   }
 
   period = period_between(options.from, options.to)
-  Given { site, schedule, grounds, readings } =
-    read_given(sweeps, options, period, with_borders: false)
-  (names, footprints) = (grounds.names, grounds.footprints)
+  Given { site, schedule, names, grounds: footprints, readings } = given.read(
+    options.site, options.districts, options.gauges, sweeps, period, grounds.measure_footprint,
+  )
   checked = check(site, schedule, readings, footprints)
   rainfalls = List.filled_by(footprints.size, index => {
     sums = checked.survey.districts[index]
     districts.rainfall(footprints[index].km2, sums, period, site.least_observed_percent)
-      else fail no_area(names[index])
   })
 
   io.with_stdout(add => add(tables.district_totals(names, rainfalls, checked.bias)))
@@ -293,13 +230,13 @@ fn district_peaks(
   schedule: Schedule,
   correction: Bias,
   warning: Warning,
-  grounds: Grounds,
+  grounds: [Bordered],
   least: LeastKm2?,
 ) -> List<DistrictPeak> {
-  require warning.window <= schedule.period.length, grounds.borders.size == grounds.footprints.size
+  require warning.window <= schedule.period.length
   spec areas = GateAreas(schedule.grid)
   claim never uses files except [files.read]
-  claim if succeeds { result.size == grounds.footprints.size }
+  claim if succeeds { result.size == grounds.size }
 
   // Each district has the verdict and the wettest cell that its own cells' true peaks give.
   claim if succeeds {
@@ -310,8 +247,8 @@ fn district_peaks(
         }
       })
         and every index, found in result {
-          border = grounds.borders[index]
-          cells = peaks.cells_of(grounds.footprints[index].pieces(areas), border)
+          border = grounds[index].border
+          cells = peaks.cells_of(grounds[index].footprint.pieces(areas), border)
           all.give_verdict(cells, border.leaves_range, found.has_speck(least), found.verdict)
             and all.give_wettest(cells, found.wettest)
         }
@@ -323,8 +260,8 @@ fn district_peaks(
   claim every model: Model {
     if succeeds and schedule.fits(site, model) {
       every index, found in result {
-        border = grounds.borders[index]
-        cells = peaks.cells_of(grounds.footprints[index].pieces(areas), border)
+        border = grounds[index].border
+        cells = peaks.cells_of(grounds[index].footprint.pieces(areas), border)
         (found.verdict is :over(_))
             == (not found.has_speck(least) and any cell in cells {
               history.is_over(
@@ -346,8 +283,8 @@ fn district_peaks(
 
   all = watching.find_peaks(site, schedule, correction, warning)
   gate_areas = GateAreas(schedule.grid)
-  List.filled_by(grounds.footprints.size, index => {
-    peaks.of_district(all, grounds.footprints[index], grounds.borders[index], gate_areas, least)
+  List.filled_by(grounds.size, index => {
+    peaks.of_district(all, grounds[index].footprint, grounds[index].border, gate_areas, least)
   })
 }
 
@@ -369,23 +306,12 @@ fn print_peaks(sweeps: Sweeps, options: PeaksOptions) {
 
   period = period_between(options.from, options.to)
   warning = warning_of(options.mm, options.minutes, period)
-  files = TotalsOptions {
-    site: options.site,
-    districts: options.districts,
-    gauges: options.gauges,
-    from: options.from,
-    to: options.to,
-  }
-
-  Given { site, schedule, grounds, readings } =
-    read_given(sweeps, files, period, with_borders: true)
+  Given { site, schedule, names, grounds: measured, readings } = given.read(
+    options.site, options.districts, options.gauges, sweeps, period, grounds.measure_with_border,
+  )
   checked = check(site, schedule, readings, [])
-  if grounds.footprints.find_where(ground => ground.km2 == 0.0) is some(index) {
-    fail no_area(grounds.names[index])
-  }
-
-  found = district_peaks(site, schedule, checked.bias, warning, grounds, options.least_km2)
-  table = tables.district_peaks(grounds.names, found, site.radar, schedule.grid, period)
+  found = district_peaks(site, schedule, checked.bias, warning, measured, options.least_km2)
+  table = tables.district_peaks(names, found, site.radar, schedule.grid, period)
   io.with_stdout(add => add(table))
   print_summary(checked, site, sweeps)
 }
@@ -394,7 +320,7 @@ fn print_gauges(sweeps: Sweeps, options: GaugesOptions) {
   period = period_between(options.from, options.to)
   site = inputs.read_site(options.site)
   readings = inputs.read_gauges(options.gauges)
-  checked = check(site, schedule_of(site, sweeps, period), readings, [])
+  checked = check(site, given.schedule_of(site, sweeps, period), readings, [])
   io.with_stdout(add => add(tables.gauge_checks(readings, checked.comparisons, site.bias)))
   print_summary(checked, site, sweeps)
 }

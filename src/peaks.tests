@@ -19,7 +19,8 @@ fn of_box(
 ) -> DistrictPeak {
   outline = outline_of([box(west, south, east, north)])
   (peaks, areas) = (Peaks { rays: rays.map(peak => List.filled(3, peak)) }, GateAreas(quarters))
-  of_district(peaks, Footprint([outline], areas), Border([outline], quarters), areas, least)
+  ground = Footprint.of([outline], areas) else panic("the box has an area")
+  of_district(peaks, ground, Border([outline], quarters), areas, least)
 }
 
 fn areas_of(found: DistrictPeak) -> Text {

@@ -14,12 +14,16 @@ const grid = Grid { rays: 36, gates: 10, gate_cm: 2_500_000 }
 
 fn wrapped(longitude: F64) -> F64 { longitude - 360.0 * (longitude / 360.0).round() }
 
-fn measure(polygons: [List<Ring>], radar: Corner, cut: Cut = :usual) -> Footprint {
+fn try_measure(polygons: [List<Ring>], radar: Corner, cut: Cut = :usual) -> Footprint? {
   coordinates = polygons.map(rings => rings.map(ring => ring.map(at => (wrapped(at.0), at.1))))
   district =
     districts.parse_feature(shapes.district("", coordinates)) else panic("it's a valid feature")
   place = Place { longitude: wrapped(radar.0), latitude: radar.1 }
-  Footprint(district.boundary.seen_from(place, cut), GateAreas(grid), cut)
+  Footprint.of(district.boundary.seen_from(place, cut), GateAreas(grid), cut)
+}
+
+fn measure(polygons: [List<Ring>], radar: Corner) -> Footprint {
+  try_measure(polygons, radar) else panic("the district has an area")
 }
 
 const equator_km = 6378.137
@@ -183,8 +187,8 @@ test "a district has all the ground that's in any of its polygons, once" (
     }
   }
 
-  found = measure(used.map(plot => plot.rings()), (F64(radar.0) / 25.0, F64(radar.1) / 25.0))
-  expect_close(found.km2, wanted)
+  found = try_measure(used.map(plot => plot.rings()), (F64(radar.0) / 25.0, F64(radar.1) / 25.0))
+  expect_close(found?.km2 else 0.0, wanted)
 }
 
 test "wherever the radar is, it sees none of a polygon that's far away" (
@@ -328,9 +332,9 @@ test "a ditch is good to 2%, or else too thin for its cut, however many corners 
   bank = List.filled_by(501, corner => strip.at(F64(corner) / 10_000.0, -half))
   ring = bank + [strip.at(0.05, half), strip.at(0.0, half)]
   cut = each(Cut.all)
-  found = measure([[ring]], if is_toward_radar { start } else { (75.0, start.1 + 1.0) }, cut)
-  if found.km2 > 0.0 {
-    expect_close(found.km2, true_km2(strip.part(0.0, 0.05)), 0.02)
+  found = try_measure([[ring]], if is_toward_radar { start } else { (75.0, start.1 + 1.0) }, cut)
+  if found is some(ditch) {
+    expect_close(ditch.km2, true_km2(strip.part(0.0, 0.05)), 0.02)
   } else {
     expect cut is :usual or half * start.1.to_radians().cos() < 0.000_000_25
   }
