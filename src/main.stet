@@ -4,23 +4,18 @@ import cores
 import io
 import system
 import time { Timestamp }
-import ./bias { Bias }
+import ./checking { Checked }
+import ./cloudbursts
 import ./districts
-import ./footprint { Footprint, GateAreas }
-import ./gauges { Comparison, Gauge }
-import ./geo { Cell }
 import ./given { Given, Sweeps }
-import ./grounds { Bordered }
-import ./history
+import ./grounds
 import ./inputs { BadInput }
-import ./model { Model }
-import ./peaks { DistrictPeak, LeastKm2 }
+import ./peaks { LeastKm2 }
 import ./rates
 import ./site { Site }
-import ./survey { Schedule, Survey }
+import ./survey
 import ./tables
 import ./timeline { Period }
-import ./watching
 import ./windows { Threshold, Warning }
 
 // Turns weather radar sweeps into rainfall.
@@ -86,105 +81,6 @@ fn warning_of(mm: Threshold, minutes: Minutes?, period: Period) -> Warning {
   Warning { mm, window: u32(60 * count) }
 }
 
-// The radar's totals for a period, and how they compare with the gauges.
-data Checked { survey: Survey, comparisons: List<Comparison>, bias: Bias }
-
-fn check(site: Site, schedule: Schedule, readings: [Gauge], footprints: [Footprint]) -> Checked {
-  claim never uses files except [files.read]
-  claim every model: Model {
-    if succeeds and schedule.fits(site, model) {
-      gauge_cells = readings.map(gauge => gauge.cell(site.radar, schedule.grid))
-      result.survey.agrees_with(model, gauge_cells, footprints, schedule.grid.rays)
-    }
-  }
-
-  // Each gauge is compared with its own cell, and those comparisons alone decide the correction.
-  claim if succeeds {
-    result.comparisons.size == readings.size
-      and result.survey.cells.size == readings.size
-      and result.survey.districts.size == footprints.size
-      and (every index, gauge in readings {
-        identical(
-          result.comparisons[index],
-          gauge.compare(
-            gauge.cell(site.radar, schedule.grid),
-            result.survey.cells[index],
-            schedule.period,
-            schedule.outage(),
-            site.bias,
-          ),
-        )
-      })
-      and identical(result.bias, bias.judge(gauges.pairs_of(result.comparisons), site.bias))
-  }
-
-  // A gauge under hail that was set aside isn't paired, and so has no say in the correction.
-  claim every model: Model {
-    if succeeds and schedule.fits(site, model) {
-      every index, gauge in readings {
-        if gauge.cell(site.radar, schedule.grid) is some(cell)
-            and model.sets_hail_aside(cell.ray, cell.gate, model.shares.size) {
-          result.comparisons[index] is not :paired(_)
-        }
-      }
-    }
-  }
-
-  // Nor has a gauge any say if outages lasted over a tenth as long as its rain.
-  claim every model: Model {
-    if succeeds and schedule.fits(site, model) {
-      every index, gauge in readings {
-        if gauge.cell(site.radar, schedule.grid) is some(cell)
-            and result.comparisons[index] is :paired(pair)
-            and pair.is_wet(site.bias) {
-          10 * (schedule.period.length - model.shares.sum())
-            <= model.seconds_of_rain(cell.ray, cell.gate, model.shares.size)
-        }
-      }
-    }
-  }
-
-  // There's no correction unless gauges caught rain in enough different cells, while the radar was
-  // watching.
-  claim if succeeds and result.bias.verdict is :steady(_) {
-    any wet_cells: List<Cell> {
-      wet_cells.size >= site.bias.least_wet_gauges
-        and wet_cells.all_distinct(cell => cell)
-        and every cell in wet_cells {
-          any index, gauge in readings {
-            gauge.cell(site.radar, schedule.grid) == cell
-              and gauge.is_wet_and_watched(result.survey.cells[index], schedule.period, site.bias)
-          }
-        }
-    }
-  }
-
-  cells = readings.map(gauge => gauge.cell(site.radar, schedule.grid))
-  found = survey.add_up(site, schedule, cells, footprints)
-  outage = schedule.outage()
-  comparisons = List.filled_by(readings.size, index => {
-    readings[index].compare(cells[index], found.cells[index], schedule.period, outage, site.bias)
-  })
-
-  pairs = gauges.pairs_of(comparisons)
-
-  // Each wet pair leads back to a gauge in its cell.
-  prove every pair in pairs {
-    any index in 0..readings.size { identical(comparisons[index], :paired(pair)) }
-  }
-
-  prove every pair in pairs {
-    if pair.is_wet(site.bias) {
-      any index, gauge in readings {
-        gauge.cell(site.radar, schedule.grid) == pair.cell
-          and gauge.is_wet_and_watched(found.cells[index], schedule.period, site.bias)
-      }
-    }
-  }
-
-  Checked { bias: bias.judge(pairs, site.bias), survey: found, comparisons }
-}
-
 fn print_summary(checked: Checked, site: Site, sweeps: Sweeps) {
   io.print_error(tables.survey_summary(checked.survey, sweeps.size))
   io.print_error(tables.bias_summary(checked.bias, site.bias))
@@ -193,7 +89,7 @@ fn print_summary(checked: Checked, site: Site, sweeps: Sweeps) {
 fn print_totals(sweeps: Sweeps, options: TotalsOptions) {
   // The table has each district's own sums, and the correction that the gauges gave.
   claim before tables.district_totals(_, shown, correction) {
-    any check(site_used, used, _, grounds_used) returned made {
+    any checking.check(site_used, used, _, grounds_used) returned made {
       identical(correction, made.bias)
         and shown.size == grounds_used.size
         and made.survey.districts.size == shown.size
@@ -215,7 +111,7 @@ fn print_totals(sweeps: Sweeps, options: TotalsOptions) {
   Given { site, schedule, names, grounds: footprints, readings } = given.read(
     options.site, options.districts, options.gauges, sweeps, period, grounds.measure_footprint,
   )
-  checked = check(site, schedule, readings, footprints)
+  checked = checking.check(site, schedule, readings, footprints)
   rainfalls = List.filled_by(footprints.size, index => {
     sums = checked.survey.districts[index]
     districts.rainfall(footprints[index].km2, sums, period, site.least_observed_percent)
@@ -225,80 +121,17 @@ fn print_totals(sweeps: Sweeps, options: TotalsOptions) {
   print_summary(checked, site, sweeps)
 }
 
-fn district_peaks(
-  site: Site,
-  schedule: Schedule,
-  correction: Bias,
-  warning: Warning,
-  grounds: [Bordered],
-  least: LeastKm2?,
-) -> List<DistrictPeak> {
-  require warning.window <= schedule.period.length
-  spec areas = GateAreas(schedule.grid)
-  claim never uses files except [files.read]
-  claim if succeeds { result.size == grounds.size }
-
-  // Each district has the verdict and the wettest cell that its own cells' true peaks give.
-  claim if succeeds {
-    any watching.find_peaks(_, _, _, _) returned all {
-      (every model: Model {
-        if schedule.fits(site, model) {
-          history.has_peaks(model, schedule, correction, warning, all)
-        }
-      })
-        and every index, found in result {
-          border = grounds[index].border
-          cells = peaks.cells_of(grounds[index].footprint.pieces(areas), border)
-          all.give_verdict(cells, border.leaves_range, found.has_speck(least), found.verdict)
-            and all.give_wettest(cells, found.wettest)
-        }
-    }
-  }
-
-  // No cloudburst is made up, none is missed unless it's a speck, and no district is called safe on
-  // poor evidence.
-  claim every model: Model {
-    if succeeds and schedule.fits(site, model) {
-      every index, found in result {
-        border = grounds[index].border
-        cells = peaks.cells_of(grounds[index].footprint.pieces(areas), border)
-        (found.verdict is :over(_))
-            == (not found.has_speck(least) and any cell in cells {
-              history.is_over(
-                history.of_cell(model, schedule, correction, cell.ray, cell.gate),
-                warning,
-              )
-            })
-          and if found.verdict is :under {
-            not border.leaves_range and every cell in cells {
-              history.was_watched(
-                history.of_cell(model, schedule, correction, cell.ray, cell.gate),
-                warning.window,
-              )
-            }
-          }
-      }
-    }
-  }
-
-  all = watching.find_peaks(site, schedule, correction, warning)
-  gate_areas = GateAreas(schedule.grid)
-  List.filled_by(grounds.size, index => {
-    peaks.of_district(all, grounds[index].footprint, grounds[index].border, gate_areas, least)
-  })
-}
-
 fn print_peaks(sweeps: Sweeps, options: PeaksOptions) {
   // The table has the peaks for the depth, the window and the least area that were asked for, with
   // the correction that the gauges gave for the whole period.
   claim before tables.district_peaks(_, shown, _, _, _) {
-    any district_peaks(_, used, correction, asked, _, least) returned made {
+    any cloudbursts.district_peaks(_, used, correction, asked, _, least) returned made {
       identical(shown, made)
         and least == options.least_km2
         and asked.mm == options.mm
         and asked.window
           == (if options.minutes is some(count) { 60 * count } else { used.period.length })
-        and any check(_, checked_on, _, _) returned gauged {
+        and any checking.check(_, checked_on, _, _) returned gauged {
           identical(correction, gauged.bias) and checked_on.period == used.period
         }
     }
@@ -309,8 +142,9 @@ fn print_peaks(sweeps: Sweeps, options: PeaksOptions) {
   Given { site, schedule, names, grounds: measured, readings } = given.read(
     options.site, options.districts, options.gauges, sweeps, period, grounds.measure_with_border,
   )
-  checked = check(site, schedule, readings, [])
-  found = district_peaks(site, schedule, checked.bias, warning, measured, options.least_km2)
+  checked = checking.check(site, schedule, readings, [])
+  found =
+    cloudbursts.district_peaks(site, schedule, checked.bias, warning, measured, options.least_km2)
   table = tables.district_peaks(names, found, site.radar, schedule.grid, period)
   io.with_stdout(add => add(table))
   print_summary(checked, site, sweeps)
@@ -320,7 +154,7 @@ fn print_gauges(sweeps: Sweeps, options: GaugesOptions) {
   period = period_between(options.from, options.to)
   site = inputs.read_site(options.site)
   readings = inputs.read_gauges(options.gauges)
-  checked = check(site, given.schedule_of(site, sweeps, period), readings, [])
+  checked = checking.check(site, given.schedule_of(site, sweeps, period), readings, [])
   io.with_stdout(add => add(tables.gauge_checks(readings, checked.comparisons, site.bias)))
   print_summary(checked, site, sweeps)
 }
