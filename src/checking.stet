@@ -31,16 +31,12 @@ pub fn check(
       and result.survey.cells.size == readings.size
       and result.survey.districts.size == footprints.size
       and (every index, gauge in readings {
-        identical(
-          result.comparisons[index],
-          gauge.compare(
-            gauge.cell(site.radar, schedule.grid),
-            result.survey.cells[index],
-            schedule.period,
-            schedule.outage(),
-            site.bias,
-          ),
-        )
+        above = result.survey.cells[index]
+        (if above is some(found) { gauge.cell(site.radar, schedule.grid) == found.cell })
+          and identical(
+            result.comparisons[index],
+            gauge.compare(above, schedule.period, schedule.outage(), site.bias),
+          )
       })
       and identical(result.bias, bias.judge(gauges.pairs_of(result.comparisons), site.bias))
   }
@@ -90,7 +86,7 @@ pub fn check(
   found = survey.add_up(site, schedule, cells, footprints)
   outage = schedule.outage()
   comparisons = List.filled_by(readings.size, index => {
-    readings[index].compare(cells[index], found.cells[index], schedule.period, outage, site.bias)
+    readings[index].compare(found.cells[index], schedule.period, outage, site.bias)
   })
 
   pairs = gauges.pairs_of(comparisons)

@@ -34,47 +34,50 @@ pub fn Gauge.cell(self, radar: Place, grid: Grid) -> Cell? {
   Place { latitude: @latitude, longitude: @longitude }.seen_from(radar).cell(grid)
 }
 
-// `above` has the totals of the gauge's cell. They're only fair to compare if the radar missed no
-// more than a tenth of the period, and left out no hail, which the gauge will have caught. A wet
-// gauge may have caught rain in the `outage` too, so that has to be short beside the rain itself.
+// The cell that's above a gauge, and what the radar found there.
+pub data Above { cell: Cell, totals: CellTotals }
+
+// `above` is none if the gauge is out of range. Its totals are only fair to compare if the radar
+// missed no more than a tenth of the period, and left out no hail, which the gauge will have
+// caught. A wet gauge may have caught rain in the `outage` too, so that has to be short beside the
+// rain itself.
 pub fn Gauge.compare(
   self,
-  cell: Cell?,
-  above: CellTotals?,
+  above: Above?,
   period: Period,
   outage: Seconds,
   settings: bias.Settings,
 ) -> Comparison {
-  claim match (@mm, cell, above) {
-    (none, _, _) => result is :no_reading
-    (some(_), none, _) | (some(_), _, none) => result is :out_of_range
-    (some(_), _, some(found)) if 100 * found.observed < 90 * period.length => result is :unobserved
-    (some(_), _, some(found)) if found.lost_hail => result is :under_hail
-    (some(mm), _, some(found))
+  claim match (@mm, above?.totals) {
+    (none, _) => result is :no_reading
+    (some(_), none) => result is :out_of_range
+    (some(_), some(found)) if 100 * found.observed < 90 * period.length => result is :unobserved
+    (some(_), some(found)) if found.lost_hail => result is :under_hail
+    (some(mm), some(found))
       if 10 * outage > found.raining
         and mm >= settings.wet_mm
         and found.mm * F64(period.length) / F64(found.observed) >= settings.wet_mm =>
           result is :unobserved
-    (some(mm), some(own), some(found)) => result is :paired(pair)
-      and pair.cell == own
+    (some(mm), some(found)) => result is :paired(pair)
+      and above?.cell == pair.cell
       and identical(pair.gauge_mm, mm)
       and identical(pair.radar_mm, found.mm * F64(period.length) / F64(found.observed))
   }
 
   // Making up for missed time never lowers the radar's amount, or raises it by more than a ninth.
   claim if result is :paired(pair)
-      and above is some(found)
+      and above?.totals is some(found)
       and found.observed <= period.length
       and 1e-9 <= found.mm <= 1e30 {
     0.999_999 * found.mm <= pair.radar_mm <= 1.111_112 * found.mm
   }
 
   gauge_mm = @mm else return :no_reading
-  (some(own), some(found)) = (cell, above) else return :out_of_range
+  Above { cell, totals: found } = above else return :out_of_range
   if 10 * Int(found.observed) < 9 * Int(period.length) { return :unobserved }
   if found.lost_hail { return :under_hail }
   radar_mm = found.mm * F64(period.length) / F64(found.observed)
-  pair = Pair { cell: own, gauge_mm, radar_mm }
+  pair = Pair { cell, gauge_mm, radar_mm }
   if pair.is_wet(settings) and 10 * Int(outage) > found.raining { return :unobserved }
   :paired(pair)
 }
@@ -94,13 +97,13 @@ pub fn pairs_of(comparisons: [Comparison]) -> List<Pair> {
 
 pub spec fn Gauge.is_wet_and_watched(
   self,
-  above: CellTotals?,
+  above: Above?,
   period: Period,
   settings: bias.Settings,
 ) -> Bool {
   @mm is some(mm)
     and mm >= settings.wet_mm
-    and above is some(found)
+    and above?.totals is some(found)
     and 10 * found.observed >= 9 * period.length
     and not found.lost_hail
 }

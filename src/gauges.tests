@@ -41,8 +41,7 @@ fn compared(
   gauge = Gauge { name: "a", latitude, longitude: 0.0, mm }
   cell = gauge.cell(Place { latitude: 0.0, longitude: 0.0 }, grid)
   gauge.compare(
-    cell,
-    cell.map(_ => found),
+    cell.map(own => Above { cell: own, totals: found }),
     Period { from: 0, length: 3600 },
     outage,
     bias.Settings {},

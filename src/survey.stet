@@ -8,6 +8,7 @@ import ./classes { Class }
 import ./counts { Counts }
 import ./districts { Sums }
 import ./footprint { Footprint, GateAreas }
+import ./gauges { Above }
 import ./geo { Cell }
 import ./inputs { BadInput, Band, SweepFile }
 import ./model { Model }
@@ -191,7 +192,7 @@ fn add_up_band(site: Site, schedule: Schedule, band: Band) -> BandTotals {
 
 // `sweeps` and `counts` cover the sweeps that had a share of the period. `cells` and `districts`
 // have an item for each that was asked about.
-pub data Survey { sweeps: Size, counts: Counts, cells: List<CellTotals?>, districts: List<Sums> }
+pub data Survey { sweeps: Size, counts: Counts, cells: List<Above?>, districts: List<Sums> }
 
 // All that's kept of a band's totals. Each item comes with its place in the survey's list. A
 // district has one for each ray, so that its sum doesn't depend on how the cores shared out the
@@ -356,23 +357,36 @@ fn findings_in(
   }
 }
 
-fn Survey.add(edit self, findings: Findings) {
+// `cells` are those that were asked about.
+fn Survey.add(edit self, findings: Findings, cells: [Cell?]) {
   claim @sweeps == old @sweeps and @cells.size == old @cells.size
   claim every class: Class {
     @counts.of(class) == (old @counts).of(class) + findings.counts.of(class)
   }
 
   claim every index in 0..@cells.size {
-    has_taken(findings.cells, index, (old @cells)[index], @cells[index])
+    has_taken(findings.cells, index, (old @cells)[index]?.totals, @cells[index]?.totals)
   }
 
+  claim if (old self).has_cells_in_place(cells) { @has_cells_in_place(cells) }
   claim @districts.size == old @districts.size and every index, sums in @districts {
     identical(sums, with_all((old @districts)[index], findings.districts, index))
   }
 
   @counts.add(findings.counts)
-  for (index, totals) in findings.cells { @cells[index] = totals }
+  for (index, totals) in findings.cells {
+    cell = cells[index] else panic("only a cell that was asked about has totals")
+    @cells[index] = Above { cell, totals }
+  }
+
   for (index, more) in findings.districts { @districts[index].add(more) }
+}
+
+// Each cell that the survey has is the one that was asked about in that place.
+pub spec fn Survey.has_cells_in_place(self, cells: [Cell?]) -> Bool {
+  @cells.size == cells.size and every index, item in @cells {
+    if item is some(above) { cells[index] == above.cell }
+  }
 }
 
 // The survey has what the model finds in the grid's first `rays`, over all the sweeps.
@@ -392,7 +406,7 @@ pub spec fn Survey.agrees_with(
     and (every class: Class { @counts.of(class) == model.count(class, rays, end) })
     and every index, wanted in cells {
       if wanted is some(cell) and cell.ray < rays {
-        @cells[index] is some(found) and model.totals(cell.ray, cell.gate, end).are(found)
+        @cells[index] is some(found) and model.totals(cell.ray, cell.gate, end).are(found.totals)
       } else {
         @cells[index] is none
       }
@@ -406,6 +420,7 @@ pub fn add_up(site: Site, schedule: Schedule, cells: [Cell?], footprints: [Footp
     result.cells.size == cells.size and result.districts.size == footprints.size
   }
 
+  claim if succeeds { result.has_cells_in_place(cells) }
   claim every model: Model {
     if succeeds and schedule.fits(site, model) {
       result.agrees_with(model, cells, footprints, schedule.grid.rays)
@@ -435,11 +450,12 @@ pub fn add_up(site: Site, schedule: Schedule, cells: [Cell?], footprints: [Footp
   spec var rays = 0
   for index, findings in all {
     invariant rays == if index == 0 { 0 } else { bands[index - 1].end() }
+    invariant found.has_cells_in_place(cells)
     invariant every model: Model {
       if schedule.fits(site, model) { found.agrees_with(model, cells, footprints, rays) }
     }
 
-    found.add(findings)
+    found.add(findings, cells)
     spec rays = bands[index].end()
   }
 
