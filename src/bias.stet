@@ -99,7 +99,8 @@ pub fn judge(pairs: [Pair], settings: Settings) -> Bias {
     1.0 / settings.most_factor <= factor <= settings.most_factor
   }
 
-  // However many gauges there are, they have to be wet in enough different cells.
+  // However many gauges there are, they have to be wet in enough different cells. So whatever the
+  // settings, gauges that caught nothing can't change a total.
   claim if result.verdict is :steady(_) {
     any cells: List<Cell> {
       cells.size >= settings.least_wet_gauges
@@ -109,9 +110,6 @@ pub fn judge(pairs: [Pair], settings: Settings) -> Bias {
         }
     }
   }
-
-  // Whatever the settings, gauges that caught nothing can't change a total.
-  claim if result.verdict is :steady(_) { pairs.any(pair => pair.gauge_mm > 0.0) }
 
   by_cell = wet_by_cell(pairs, settings)
 

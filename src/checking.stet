@@ -76,7 +76,11 @@ pub fn check(
         and every cell in wet_cells {
           any index, gauge in readings {
             gauge.cell(site.radar, schedule.grid) == cell
-              and gauge.is_wet_and_watched(result.survey.cells[index], schedule.period, site.bias)
+              and gauge.caught_rain_in_a_watched_cell(
+                result.survey.cells[index],
+                schedule.period,
+                site.bias,
+              )
           }
         }
     }
@@ -100,7 +104,7 @@ pub fn check(
     if pair.is_wet(site.bias) {
       any index, gauge in readings {
         gauge.cell(site.radar, schedule.grid) == pair.cell
-          and gauge.is_wet_and_watched(found.cells[index], schedule.period, site.bias)
+          and gauge.caught_rain_in_a_watched_cell(found.cells[index], schedule.period, site.bias)
       }
     }
   }

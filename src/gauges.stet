@@ -95,7 +95,9 @@ pub fn pairs_of(comparisons: [Comparison]) -> List<Pair> {
   comparisons.filter_map(comparison => if comparison is :paired(pair) { pair } else { none })
 }
 
-pub spec fn Gauge.is_wet_and_watched(
+// A gauge needs at least this to have a say. The whole test is in `compare` and `Pair.is_wet`,
+// which also look at outages and at the radar's amount.
+pub spec fn Gauge.caught_rain_in_a_watched_cell(
   self,
   above: Above?,
   period: Period,
