@@ -95,14 +95,34 @@ fn degrees(angle: F64) -> Text {
   if text == "-0.000" { "0.000" } else { text }
 }
 
-// The writer would quote every cell of a row that has a place south or west of 0. Here that's left
-// to the name, as it is in `totals`.
-fn named_row(name: Text, figures: List<Text>) -> Text {
-  var out = writer()
-  out.write_row([name, "0"])
-  if out.take_text().strip_suffix(",0\n") is some(start) { return "{start},{figures.join(",")}\n" }
-  out.write_row([name] + figures)
-  out.take_text()
+// Whether the writer leaves these cells as plain CSV. It quotes a whole row if a spreadsheet might
+// misread any of it.
+fn is_left_plain(cells: [Text]) -> Bool {
+  var out = writer(), plain = ""
+  out.write_row(cells)
+  csv.add_exact_row(edit plain, cells, ',', :lf)
+  out.take_text() == plain
+}
+
+// The cells that follow a district's name and area.
+fn peak_figures(district: DistrictPeak, radar: Place, grid: Grid, period: Period) -> List<Text> {
+  (verdict, reached_at): (Str, Text) = match district.verdict {
+    :over(reached) => ("over", "{time.Timestamp.of(Moment.from_seconds(period.from + reached))}")
+    :under => ("under", "")
+    :unknown => ("unknown", "")
+  }
+
+  place = district.wettest?.cell.middle(grid).place(radar)
+  [
+    verdict,
+    district.over_km2.text(),
+    district.under_km2.text(),
+    district.unknown_km2.text(),
+    district.wettest.map(wettest => hundredths(wettest.hundredths)) else "",
+    place.map(middle => degrees(middle.latitude)) else "",
+    place.map(middle => degrees(middle.longitude)) else "",
+    reached_at,
+  ]
 }
 
 pub fn district_peaks(
@@ -112,30 +132,27 @@ pub fn district_peaks(
   grid: Grid,
   period: Period,
 ) -> Text {
-  var rows = "district,km2,verdict,over_km2,under_km2,unknown_km2,"
-    + "peak_mm,peak_latitude,peak_longitude,reached_at\n"
+  var out = table_with(
+    "district,km2,verdict,over_km2,under_km2,unknown_km2,"
+      + "peak_mm,peak_latitude,peak_longitude,reached_at"
+  )
+  var text = out.take_text()
   for index, district in found {
-    (verdict, reached_at): (Str, Text) = match district.verdict {
-      :over(reached) => ("over", "{time.Timestamp.of(Moment.from_seconds(period.from + reached))}")
-      :under => ("under", "")
-      :unknown => ("unknown", "")
-    }
+    var row: List<Text> = [names[index], district.km2.text()]
 
-    place = district.wettest?.cell.middle(grid).place(radar)
-    rows.add(named_row(names[index], [
-      district.km2.text(),
-      verdict,
-      district.over_km2.text(),
-      district.under_km2.text(),
-      district.unknown_km2.text(),
-      district.wettest.map(wettest => hundredths(wettest.hundredths)) else "",
-      place.map(middle => degrees(middle.latitude)) else "",
-      place.map(middle => degrees(middle.longitude)) else "",
-      reached_at,
-    ]))
+    // The name decides how its row is written, as in `totals`. Left to the writer, the minus sign
+    // of a place south or west of 0 would get the whole row quoted too.
+    is_plain = is_left_plain(row)
+    row.append(peak_figures(district, radar, grid, period))
+    if is_plain {
+      csv.add_exact_row(edit text, row, ',', :lf)
+    } else {
+      out.write_row(row)
+      text.add(out.take_text())
+    }
   }
 
-  rows
+  text
 }
 
 pub fn gauge_checks(gauges: [Gauge], comparisons: [Comparison], settings: bias.Settings) -> Text {

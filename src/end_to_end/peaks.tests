@@ -126,6 +126,25 @@ test "that holds south of the equator too" with scenarios {
   })
 }
 
+test "a name alone decides whether its whole row is quoted" with scenarios {
+  (name, start) = each(
+    ("Port-Sud", "Port-Sud,43.0,over,"),
+    ("Puertó", "Puertó,43.0,over,"),
+    ("", ",43.0,over,"),
+    ("Port -1", `"Port -1","43.0","over",`),
+    ("port@sea", `"port@sea","43.0","over",`),
+    ("(Port)", `"(Port)","43.0","over",`),
+  )
+
+  with_plain(() => {
+    (latitude, longitude) = each((-19.0, -73.0), (19.0, 73.0))
+    write_site(SiteFile { ..plain_site, latitude, longitude })
+    port_box = box(longitude + 0.108_5, latitude - 0.03, longitude + 0.17, latitude + 0.03)
+    write_districts([district(name, [[port_box]])])
+    expect peak_rows("07:00:00", "--mm 5 rain")[0].starts_with(start)
+  })
+}
+
 test "a corrected rate that's too large to count is refused" with scenarios {
   with_halves(["East"], () => {
     write_site(SiteFile {
