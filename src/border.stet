@@ -24,7 +24,7 @@ fn corner_of(outline: Outline, index: Size) -> Corner {
 }
 
 // An edge that's drawn twice is left out, since it has no ground on one side that the other lacks.
-fn edges_of(outline: Outline) -> Set<(Corner, Corner)> {
+fn single_edges(outline: Outline) -> Set<(Corner, Corner)> {
   corners = List.filled_by(outline.kms.size, index => corner_of(outline, index))
   var edges = Set<(Corner, Corner)>()
   outline.each_edge((first, second) => {
@@ -36,58 +36,60 @@ fn edges_of(outline: Outline) -> Set<(Corner, Corner)> {
   edges
 }
 
-data Point { east: F64, north: F64 }
+// In millimeters from the radar.
+data Offset { east: F64, north: F64 }
 
-fn Point.new(corner: Corner) -> Point { Point { east: F64(corner.0), north: F64(corner.1) } }
+fn Offset.new(corner: Corner) -> Offset { Offset { east: F64(corner.0), north: F64(corner.1) } }
 
-fn Point.mm(self) -> F64 { @east.hypot(@north) }
+fn Offset.mm(self) -> F64 { @east.hypot(@north) }
 
-fn Point.bearing(self) -> F64 { @east.atan2(@north) }
+fn Offset.bearing(self) -> F64 { @east.atan2(@north) }
 
-// How far the point is to the right of a line from the radar.
-fn Point.right_of(self, bearing: F64) -> F64 { @east * bearing.cos() - @north * bearing.sin() }
+// How far it is to the right of a line from the radar.
+fn Offset.right_of(self, bearing: F64) -> F64 { @east * bearing.cos() - @north * bearing.sin() }
 
-data Edge { from: Point, to: Point }
+// An edge, or a part of one.
+data Segment { from: Offset, to: Offset }
 
-fn Edge.at(self, share: F64) -> Point {
-  Point {
+fn Segment.at(self, share: F64) -> Offset {
+  Offset {
     east: @from.east + share * (@to.east - @from.east),
     north: @from.north + share * (@to.north - @from.north),
   }
 }
 
-// The part of the edge that's inside a line, given how far inside it any point is.
-fn Edge.cut(self, inside: fn(Point) -> F64) -> Edge? {
+// The part that's inside a line, given how far inside it any point is.
+fn Segment.cut(self, inside: fn(Offset) -> F64) -> Segment? {
   (first, last) = (inside(@from) - margin_mm, inside(@to) - margin_mm)
   if first <= 0.0 and last <= 0.0 { return none }
-  Edge {
+  Segment {
     from: if first < 0.0 { @at(first / (first - last)) } else { @from },
     to: if last < 0.0 { @at(first / (first - last)) } else { @to },
   }
 }
 
-// The part of the edge that's in a ray. The only ray of a grid has no sides.
-fn Edge.in_ray(self, ray: Int, grid: Grid) -> Edge? {
+// The part that's in a ray. The only ray of a grid has no sides.
+fn Segment.in_ray(self, ray: Int, grid: Grid) -> Segment? {
   if grid.rays == 1 { return self }
   width = tau / F64(grid.rays)
-  past_start = try @cut(point => point.right_of(F64(ray) * width))
-  past_start.cut(point => -point.right_of(F64(ray + 1) * width))
+  past_start = try @cut(end => end.right_of(F64(ray) * width))
+  past_start.cut(end => -end.right_of(F64(ray + 1) * width))
 }
 
-// The middle of an edge can be nearer to the radar than its ends.
-fn Edge.nearest_mm(self) -> F64 {
+// The middle of a segment can be nearer to the radar than its ends.
+fn Segment.nearest_mm(self) -> F64 {
   (east, north) = (@to.east - @from.east, @to.north - @from.north)
   share = -(@from.east * east + @from.north * north) / (east * east + north * north)
   if 0.0 < share < 1.0 { @at(share).mm() } else { min(@from.mm(), @to.mm()) }
 }
 
-fn Edge.farthest_mm(self) -> F64 { max(@from.mm(), @to.mm()) }
+fn Segment.farthest_mm(self) -> F64 { max(@from.mm(), @to.mm()) }
 
 fn whole_steps(length: F64, step: F64) -> Int {
   (length / step).floor().to_int() else panic("an edge is on the earth")
 }
 
-fn Border.add(edit self, edge: Edge, grid: Grid) {
+fn Border.add(edit self, edge: Segment, grid: Grid) {
   (gate_mm, width) = (10.0 * F64(grid.gate_cm), tau / F64(grid.rays))
   if whole_steps(edge.farthest_mm() - margin_mm, gate_mm) >= grid.gates { @leaves_range = true }
 
@@ -113,8 +115,8 @@ pub fn Border.new(polygons: [Outline], grid: Grid) -> Border {
       continue
     }
 
-    for (from, to) in edges_of(outline) {
-      border.add(Edge { from: Point(from), to: Point(to) }, grid)
+    for (from, to) in single_edges(outline) {
+      border.add(Segment { from: Offset(from), to: Offset(to) }, grid)
     }
   }
 

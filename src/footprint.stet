@@ -3,7 +3,7 @@
 // Each of the district's sides makes a triangle with the radar. Those of the sides that enter the
 // ground are added, and those of the sides that leave it are taken away. All that's exact, so
 // ground of any shape gets its true area in every cell, however narrow it is.
-import ./edges { Edge, Line, larger, slices_per_ray, smaller }
+import ./edges { Edge, Line, larger, ticks_per_ray, smaller }
 import ./geo { Cell, Cut, Outline, sine, small_angle }
 import ./sides
 import ./sweep { Grid }
@@ -37,17 +37,17 @@ inline fn GateAreas.gate_at(self, radius: F64) -> Size {
 
 inline fn GateAreas.of_gate(self, gate: Size) -> F64 { @within[gate + 1] - @within[gate] }
 
-// Some neighboring gates of a ray. Either the same slices cover them all from end to end, or the
+// Some neighboring gates of a ray. Either the same ticks cover them all from end to end, or the
 // boundary runs through each, and their areas are listed.
 pub data Run { ray: u16, from: u16, to: u16, cover: Cover }
-pub type Cover = whole(slices: Int) | listed(first: u32)
+pub type Cover = whole(ticks: Int) | listed(first: u32)
 
 pub type Area = F64 where it > 0.0
 
 // `km2` is the whole area, including what's out of the radar's range.
 pub type Footprint {
   pub readonly km2: Area,
-  slice_radians: F64,
+  tick_radians: F64,
   pub readonly runs: List<Run>,
   listed_km2: List<F64>,
 }
@@ -56,12 +56,12 @@ pub type Footprint {
   }
 
 // What the sides that run through one gate come to. `km2` is their triangles' area in the gate.
-// `slices` is the width of those that come no nearer, and so cover all the gates before it.
-data Tally { slices: Int = 0, km2: F64 = 0.0 }
+// `ticks` is the width of those that come no nearer, and so cover all the gates before it.
+data Tally { ticks: Int = 0, km2: F64 = 0.0 }
 
 // The tallies of the ray in hand, with one more for all that's out of range. Those in use are from
-// `nearest` up to `end`, and `slices` is their total.
-data Tallies { gates: List<Tally>, nearest: Size, end: Size = 0, slices: Int = 0 }
+// `nearest` up to `end`, and `ticks` is their total.
+data Tallies { gates: List<Tally>, nearest: Size, end: Size = 0, ticks: Int = 0 }
 
 // Returns none for a district that's too thin to measure, with its edges cut as they are.
 pub fn Footprint.of(
@@ -69,39 +69,39 @@ pub fn Footprint.of(
   areas: GateAreas,
   cut: Cut = :usual,
 ) -> Footprint? {
-  (rays, slice_radians) = (areas.grid.rays, edges.slice_radians(areas.grid.rays))
+  (rays, tick_radians) = (areas.grid.rays, edges.tick_radians(areas.grid.rays))
 
   // No radar sees the far side of the earth, so only the area of that ground is needed.
   far = sides.sides_of(polygons.filter(outline => outline.is_on_far_side), rays)
   polygons.retain(outline => not outline.is_on_far_side)
   near = sides.sides_of(polygons, rays)
-  km2 = try Area.of(km2_inside(near, slice_radians) + km2_inside(far, slice_radians))
+  km2 = try Area.of(km2_inside(near, tick_radians) + km2_inside(far, tick_radians))
 
   // The map's edges aren't quite the true ones, and that mustn't be a 50th of the area.
-  astray = km2_astray(near, cut, slice_radians) + km2_astray(far, cut, slice_radians)
+  astray = km2_astray(near, cut, tick_radians) + km2_astray(far, cut, tick_radians)
   if km2 > 50.0 * astray { shared_out(km2, near, areas) } else { none }
 }
 
-fn km2_inside(all: [Edge], slice_radians: F64) -> F64 {
-  all.sum(side => F64(sign_of(side)) * triangle_km2(side.line, slice_radians))
+fn km2_inside(all: [Edge], tick_radians: F64) -> F64 {
+  all.sum(side => F64(sign_of(side)) * triangle_km2(side.line, tick_radians))
 }
 
-fn km2_astray(all: [Edge], cut: Cut, slice_radians: F64) -> F64 {
-  all.sum(side => cut.most_km2_astray(side.line.most_length(slice_radians)))
+fn km2_astray(all: [Edge], cut: Cut, tick_radians: F64) -> F64 {
+  all.sum(side => cut.most_km2_astray(side.line.most_length(tick_radians)))
 }
 
 inline fn sign_of(side: Edge) -> Int { 2 * Int(side.step is :enters) - 1 }
 
-inline fn triangle_km2(line: Line, slice_radians: F64) -> F64 {
-  radians = line.radians(slice_radians)
+inline fn triangle_km2(line: Line, tick_radians: F64) -> F64 {
+  radians = line.radians(tick_radians)
   line.from.radius * line.to.radius * sine(radians, radians < small_angle).abs() / 2.0
 }
 
 // Shares out a district's ground among the cells. It takes the sides a ray at a time, in the order
 // in which they start.
 fn shared_out(km2: Area, all: [Edge], areas: GateAreas) -> Footprint {
-  slice_radians = edges.slice_radians(areas.grid.rays)
-  var footprint = Footprint { km2, slice_radians, runs: [], listed_km2: [] }
+  tick_radians = edges.tick_radians(areas.grid.rays)
+  var footprint = Footprint { km2, tick_radians, runs: [], listed_km2: [] }
   var tallies = Tallies {
     gates: List.filled(areas.grid.gates + 1, Tally {}),
     nearest: areas.grid.gates,
@@ -109,12 +109,10 @@ fn shared_out(km2: Area, all: [Edge], areas: GateAreas) -> Footprint {
 
   var in_ray = List<Size>(), started: Size = 0, ray = 0
   while started < all.size or not in_ray.is_empty() {
-    if in_ray.is_empty() {
-      ray = max(ray, all[started].line.from.slice / slices_per_ray)
-    }
+    if in_ray.is_empty() { ray = max(ray, all[started].line.from.tick / ticks_per_ray) }
 
-    (start, end) = (ray * slices_per_ray, (ray + 1) * slices_per_ray)
-    while started < all.size and all[started].line.from.slice < end {
+    (start, end) = (ray * ticks_per_ray, (ray + 1) * ticks_per_ray)
+    while started < all.size and all[started].line.from.tick < end {
       in_ray.push(started)
       started += 1
     }
@@ -122,35 +120,35 @@ fn shared_out(km2: Area, all: [Edge], areas: GateAreas) -> Footprint {
     for index in in_ray {
       line = all[index].line
       part = Line {
-        from: line.at(max(line.from.slice, start), slice_radians),
-        to: line.at(min(line.to.slice, end), slice_radians),
+        from: line.at(max(line.from.tick, start), tick_radians),
+        to: line.at(min(line.to.tick, end), tick_radians),
       }
 
-      tallies.add(part, sign_of(all[index]), slice_radians, areas)
+      tallies.add(part, sign_of(all[index]), tick_radians, areas)
     }
 
     footprint.add_ray(u16(ray), areas, edit tallies)
-    in_ray.retain(index => all[index].line.to.slice > end)
+    in_ray.retain(index => all[index].line.to.tick > end)
     ray += 1
   }
 
   // The copies have no spare room, and every district's footprint is kept.
   Footprint {
     km2,
-    slice_radians,
+    tick_radians,
     runs: copy footprint.runs[..],
     listed_km2: copy footprint.listed_km2[..],
   }
 }
 
 // Adds the triangle of a line that's all in the ray, or takes it away.
-inline fn Tallies.add(edit self, line: Line, sign: Int, slice_radians: F64, areas: GateAreas) {
-  (width, radians) = (sign * (line.to.slice - line.from.slice), line.radians(slice_radians))
-  (km2, last) = (triangle_km2(line, slice_radians), areas.gate_at(line.most_radius()))
+inline fn Tallies.add(edit self, line: Line, sign: Int, tick_radians: F64, areas: GateAreas) {
+  (width, radians) = (sign * (line.to.tick - line.from.tick), line.radians(tick_radians))
+  (km2, last) = (triangle_km2(line, tick_radians), areas.gate_at(line.most_radius()))
 
   // This works in from the farthest gate. `within` is the area that's nearer than the gate's end.
   var gate = last, within = km2
-  if line.least_radius(slice_radians) < areas.radii[last] {
+  if line.least_radius(tick_radians) < areas.radii[last] {
     triangle = Triangle(line, km2, radians)
     while triangle.least_radius < areas.radii[gate] {
       nearer = triangle.km2_within(areas.radii[gate])
@@ -160,8 +158,8 @@ inline fn Tallies.add(edit self, line: Line, sign: Int, slice_radians: F64, area
   }
 
   @gates[gate].km2 += F64(sign) * (within - radians * areas.within[gate])
-  @gates[gate].slices += width
-  @slices += width
+  @gates[gate].ticks += width
+  @ticks += width
   (@nearest, @end) = (min(@nearest, gate), max(@end, last + 1))
 }
 
@@ -209,13 +207,13 @@ fn Footprint.add_ray(edit self, ray: u16, areas: GateAreas, edit tallies: Tallie
 
   gates = areas.grid.gates
   end = min(replace(edit tallies.end, 0), gates)
-  var gate = replace(edit tallies.nearest, gates), inside = replace(edit tallies.slices, 0)
+  var gate = replace(edit tallies.nearest, gates), inside = replace(edit tallies.ticks, 0)
   edit found = tallies.gates
   var from = 0
   while from < gates {
     while gate < end and found[gate] == Tally {} { gate += 1 }
     if gate >= end { gate = gates }
-    if from < gate and F64(inside) * @slice_radians > rounding_radians {
+    if from < gate and F64(inside) * @tick_radians > rounding_radians {
       @runs.push(Run { ray, from: u16(from), to: u16(gate), cover: :whole(inside) })
     }
 
@@ -224,8 +222,8 @@ fn Footprint.add_ray(edit self, ray: u16, areas: GateAreas, edit tallies: Tallie
     first = u32(@listed_km2.size)
     while gate < end and found[gate] != Tally {} {
       tally = replace(edit found[gate], Tally {})
-      inside -= tally.slices
-      km2 = tally.km2 + F64(inside) * @slice_radians * areas.of_gate(gate)
+      inside -= tally.ticks
+      km2 = tally.km2 + F64(inside) * @tick_radians * areas.of_gate(gate)
       @listed_km2.push(larger(km2, 0.0))  // Rounding can take it a hair below 0.
       gate += 1
     }
@@ -258,7 +256,7 @@ pub spec fn Footprint.piece(self, areas: GateAreas, run: Run, gate: Int) -> F64 
 
   match run.cover {
     :whole(count) if 0 <= gate < areas.within.size - 1 =>
-      F64(count) * @slice_radians * (areas.within[gate + 1] - areas.within[gate])
+      F64(count) * @tick_radians * (areas.within[gate + 1] - areas.within[gate])
     :whole(_) => 0.0
     :listed(first) => @listed_km2.get(first + gate - run.from) else 0.0
   }
@@ -268,7 +266,7 @@ pub inline fn Footprint.km2_in(self, areas: GateAreas, run: Run, gate: Size) -> 
   claim identical(result, @piece(areas, run, gate))
 
   match run.cover {
-    :whole(count) => F64(count) * @slice_radians * areas.of_gate(gate)
+    :whole(count) => F64(count) * @tick_radians * areas.of_gate(gate)
     :listed(first) => @listed_km2[Int(first) + gate - run.from]
   }
 }

@@ -103,7 +103,7 @@ fn expect_plain_areas(polygons: [List<Ring>], grid: Grid) {
   // Even a shape with no area is compared. The area that `shared_out` is given has no say in the
   // cells.
   fast = Measured {
-    km2: km2_inside(all, edges.slice_radians(grid.rays)),
+    km2: km2_inside(all, edges.tick_radians(grid.rays)),
     cells: cells_of(shared_out(1.0, all, areas), areas),
   }
 

@@ -53,14 +53,14 @@ fn Edge.shares_at(self, radius: F64) -> List<F64> {
   [nearest - reach, nearest, nearest + reach]
 }
 
-// Each corner's bearing is rounded to a whole slice.
-fn edges_of(polygons: [List<Ring>], slices: F64) -> List<Edge> {
+// Each corner's bearing is rounded to a whole tick.
+fn edges_of(polygons: [List<Ring>], ticks: F64) -> List<Edge> {
   var edges = List<Edge>()
   for polygon, rings in polygons {
     for ring in rings {
       corners = ring.map(((east, north)) => {
         corner = polar_of(east, north)
-        Point((corner.bearing / tau * slices).round() / slices * tau, radius_of(corner.km))
+        Point((corner.bearing / tau * ticks).round() / ticks * tau, radius_of(corner.km))
       })
 
       for index, from in corners {

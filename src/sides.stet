@@ -16,7 +16,7 @@ const most_joined = 16
 // which they start.
 pub fn sides_of(polygons: [Outline], rays: RayCount) -> List<Edge> {
   if polygons is [only] {
-    return trace(edges.edges_of(only, rays), edges.slice_radians(rays))
+    return trace(edges.edges_of(only, rays), edges.tick_radians(rays))
   }
 
   var all = List<Edge>()
@@ -27,7 +27,7 @@ pub fn sides_of(polygons: [Outline], rays: RayCount) -> List<Edge> {
     }
   }
 
-  trace(all, edges.slice_radians(rays))
+  trace(all, edges.tick_radians(rays))
 }
 
 // An edge that the beam is on. `depth` is how many polygons have the ground just nearer than it,
@@ -35,13 +35,13 @@ pub fn sides_of(polygons: [Outline], rays: RayCount) -> List<Edge> {
 data Met { edge: u32 = 0, line: Line, depth: Int = 0, side: u32? = none, has_moved: Bool = false }
 
 // Where an edge ends, or where one starts that carries on from no other.
-data Stop { slice: Int, edge: u32, is_start: Bool }
+data Stop { tick: Int, edge: u32, is_start: Bool }
 
 // `met` is by slot, and `slots` is by edge. `crossings` says when to look at a slot and the next
 // again, and `unchecked` has those to look at now. `moved` has the slots whose depths may be out of
 // date, and `undrawn` those whose sides may be. `searched` is the last slot that took a search.
 type Beam {
-  slice_radians: F64,
+  tick_radians: F64,
   now: Int = 0,
   order: Lineup = Lineup(),
   met: List<Met>,
@@ -59,23 +59,23 @@ fn stops_of(all: [Edge]) -> List<Stop> {
   var stops = List<Stop>()
   stops.reserve(2 * all.size)
   for index, edge in all {
-    stops.push(Stop { slice: edge.line.to.slice, edge: u32(index), is_start: false })
+    stops.push(Stop { tick: edge.line.to.tick, edge: u32(index), is_start: false })
   }
 
   for index, edge in all {
     if edge.is_first {
-      stops.push(Stop { slice: edge.line.from.slice, edge: u32(index), is_start: true })
+      stops.push(Stop { tick: edge.line.from.tick, edge: u32(index), is_start: true })
     }
   }
 
-  stops.sort_by_int(stop => stop.slice)
+  stops.sort_by_int(stop => stop.tick)
   stops
 }
 
-fn trace(all: [Edge], slice_radians: F64) -> List<Edge> {
+fn trace(all: [Edge], tick_radians: F64) -> List<Edge> {
   any_edge = all.first() else return []
   var beam = Beam {
-    slice_radians,
+    tick_radians,
     met: [Met { line: any_edge.line }],
     slots: List.filled(all.size, ends),
   }
@@ -84,9 +84,9 @@ fn trace(all: [Edge], slice_radians: F64) -> List<Edge> {
   stops = stops_of(all)
   var done: Size = 0
   while done < stops.size {
-    beam.now = stops[done].slice
+    beam.now = stops[done].tick
     if beam.crossings.peek() is some(crossing) { beam.now = min(beam.now, crossing.0) }
-    while done < stops.size and stops[done].slice == beam.now {
+    while done < stops.size and stops[done].tick == beam.now {
       stop = stops[done]
       if stop.is_start { beam.start(all, stop.edge) } else { beam.end(all, stop.edge) }
       done += 1
@@ -114,7 +114,7 @@ inline fn Beam.start(edit self, all: [Edge], edge: u32) {
   beyond = if is_twin {
     @searched
   } else {
-    @order.last_where(other => @met[other].line.first_nearer(line, @now, @slice_radians) != @now)
+    @order.last_where(other => @met[other].line.first_nearer(line, @now, @tick_radians) != @now)
   }
 
   slot = @order.add_after(beyond)
@@ -141,7 +141,7 @@ inline fn Beam.end(edit self, all: [Edge], edge: u32) {
 }
 
 // A slot that was removed still has its last edge.
-inline fn Beam.is_on(self, slot: Slot) -> Bool { slot != ends and @met[slot].line.to.slice > @now }
+inline fn Beam.is_on(self, slot: Slot) -> Bool { slot != ends and @met[slot].line.to.tick > @now }
 
 // Swaps any neighbors that are in the wrong order, and notes when others will be.
 inline fn Beam.put_in_order(edit self) {
@@ -153,9 +153,9 @@ inline fn Beam.put_in_order(edit self) {
   while @unchecked.pop() is some(far) {
     near = @order.next(far)
     if not @is_on(far) or near == ends { continue }
-    slice = @met[far].line.first_nearer(@met[near].line, @now, @slice_radians) else continue
-    if slice > @now {
-      @crossings.push((slice, far), (a, b) => a.0 < b.0)
+    tick = @met[far].line.first_nearer(@met[near].line, @now, @tick_radians) else continue
+    if tick > @now {
+      @crossings.push((tick, far), (a, b) => a.0 < b.0)
       continue
     }
 
@@ -178,7 +178,7 @@ inline fn Beam.count_depths(edit self, all: [Edge]) {
   // In any other order, a depth that's out of date would be passed on to all the nearer slots.
   if @moved.size > 1 {
     @moved.sort_by(
-      slot => @met[slot].line.radius_at(min(@now, @met[slot].line.to.slice), @slice_radians)
+      slot => @met[slot].line.radius_at(min(@now, @met[slot].line.to.tick), @tick_radians)
     )
   }
 
@@ -206,13 +206,13 @@ inline fn Beam.draw(edit self, slot: Slot) {
   (was_inside, is_inside) = (@met[@order.previous(slot)].depth > 0, @met[slot].depth > 0)
   step: Step? = if was_inside == is_inside { none } else if is_inside { :enters } else { :leaves }
   (line, last) = (@met[slot].line, @met[slot].side)
-  if last is some(index) and @sides[index].line.to.slice > @now {
+  if last is some(index) and @sides[index].line.to.tick > @now {
     if step == @sides[index].step { return }
-    @sides[index].line.to = line.at(@now, @slice_radians)
+    @sides[index].line.to = line.at(@now, @tick_radians)
   }
 
   @met[slot].side = none
-  rest = Line { ..line, from: line.at(@now, @slice_radians) }
+  rest = Line { ..line, from: line.at(@now, @tick_radians) }
   @sides.push(Edge { line: rest, step: step else return })
   @met[slot].side = u32(@sides.size - 1)
   if last is some(index) { edges.link(edit @sides, index, @sides.size - 1) }

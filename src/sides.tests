@@ -29,14 +29,14 @@ fn expect_true_sides(seed: u32, last_ray: u16) {
   }
 
   sides = sides_of(polygons.map(rings => outline_of(rings)), rays)
-  expect sides.map(side => side.line.from.slice).is_sorted()
-  slice_radians = edges.slice_radians(rays)
+  expect sides.map(side => side.line.from.tick).is_sorted()
+  tick_radians = edges.tick_radians(rays)
   for _ in 0..200 {
     (bearing, km) = (tau * rng.float(), 1.5 * rng.float())
-    slice = (bearing / slice_radians).to_int() else panic("it's under a turn")
+    tick = (bearing / tick_radians).to_int() else panic("it's under a turn")
     beyond = sides.filter(side => {
-      side.line.from.slice <= slice < side.line.to.slice
-        and side.line.radius_at(slice, slice_radians) > km
+      side.line.from.tick <= tick < side.line.to.tick
+        and side.line.radius_at(tick, tick_radians) > km
     })
 
     is_ground = polygons.any(rings => is_inside(rings, km * bearing.sin(), km * bearing.cos()))
