@@ -3,9 +3,9 @@
 // Each of the district's sides makes a triangle with the radar. Those of the sides that enter the
 // ground are added, and those of the sides that leave it are taken away. All that's exact, so
 // ground of any shape gets its true area in every cell, however narrow it is.
-import ./edges { Edge, Line, larger, ticks_per_ray, smaller }
+import ./edges { Line, larger, ticks_per_ray, smaller }
 import ./geo { Cell, Cut, Outline, sine, small_angle }
-import ./sides
+import ./sides { Side }
 import ./sweep { Grid }
 
 // `radii` has the start of each gate on the map, and the end of the last. `within` has the area
@@ -82,15 +82,15 @@ pub fn Footprint.of(
   if km2 > 50.0 * astray { shared_out(km2, near, areas) } else { none }
 }
 
-fn km2_inside(all: [Edge], tick_radians: F64) -> F64 {
+fn km2_inside(all: [Side], tick_radians: F64) -> F64 {
   all.sum(side => F64(sign_of(side)) * triangle_km2(side.line, tick_radians))
 }
 
-fn km2_astray(all: [Edge], cut: Cut, tick_radians: F64) -> F64 {
+fn km2_astray(all: [Side], cut: Cut, tick_radians: F64) -> F64 {
   all.sum(side => cut.most_km2_astray(side.line.most_length(tick_radians)))
 }
 
-inline fn sign_of(side: Edge) -> Int { 2 * Int(side.step is :enters) - 1 }
+inline fn sign_of(side: Side) -> Int { 2 * Int(side.enters) - 1 }
 
 inline fn triangle_km2(line: Line, tick_radians: F64) -> F64 {
   radians = line.radians(tick_radians)
@@ -99,7 +99,7 @@ inline fn triangle_km2(line: Line, tick_radians: F64) -> F64 {
 
 // Shares out a district's ground among the cells. It takes the sides a ray at a time, in the order
 // in which they start.
-fn shared_out(km2: Area, all: [Edge], areas: GateAreas) -> Footprint {
+fn shared_out(km2: Area, all: [Side], areas: GateAreas) -> Footprint {
   tick_radians = edges.tick_radians(areas.grid.rays)
   var footprint = Footprint { km2, tick_radians, runs: [], listed_km2: [] }
   var tallies = Tallies {

@@ -3,27 +3,32 @@
 // A beam turns clockwise from north, and keeps the edges that it meets in order, from the farthest
 // to the nearest. It stops at every corner and wherever two edges cross, so no ground is too narrow
 // for it. Rings may cross themselves or each other, and polygons may overlap.
-import ./edges { Edge, Line, Step }
+import ./edges { Edge, Line }
 import ./geo { Outline }
 import ./lineup { Lineup, Slot, ends }
 import ./sweep { RayCount }
+
+// Crossing a side toward the radar `enters` the district's ground, or else leaves it. `follows` is
+// an earlier side that this one may carry on from.
+pub data Side { line: Line, enters: Bool, follows: u32? }
 
 // Polygons are joined this many at a time, so that most edges which others cover are dropped before
 // it's found where they all cross.
 const most_joined = 16
 
-// Each side `enters` or `leaves` the ground that's in any of the polygons. They're in the order in
-// which they start.
-pub fn sides_of(polygons: [Outline], rays: RayCount) -> List<Edge> {
+// Returns the sides of the ground that's in any of the polygons, in the order in which they start.
+pub fn sides_of(polygons: [Outline], rays: RayCount) -> List<Side> {
   if polygons is [only] {
     return trace(edges.edges_of(only, rays), edges.tick_radians(rays))
   }
 
+  // The sides of each group of polygons are the edges from which the whole is traced.
   var all = List<Edge>()
   for some_of in polygons.chunks(max(polygons.size.ceil_div(most_joined), 1)) {
-    first = u32(all.size)
+    first = all.size
     for side in sides_of(some_of, rays) {
-      all.push(Edge { ..side, next: side.next.map(next => first + next) })
+      all.push(Edge { line: side.line, step: if side.enters { :enters } else { :leaves } })
+      if side.follows is some(earlier) { edges.link(edit all, first + earlier, all.size - 1) }
     }
   }
 
@@ -51,7 +56,7 @@ type Beam {
   moved: List<Slot> = [],
   undrawn: List<Slot> = [],
   searched: Slot = ends,
-  sides: List<Edge> = [],
+  sides: List<Side> = [],
 }
 
 fn stops_of(all: [Edge]) -> List<Stop> {
@@ -72,7 +77,7 @@ fn stops_of(all: [Edge]) -> List<Stop> {
   stops
 }
 
-fn trace(all: [Edge], tick_radians: F64) -> List<Edge> {
+fn trace(all: [Edge], tick_radians: F64) -> List<Side> {
   any_edge = all.first() else return []
   var beam = Beam {
     tick_radians,
@@ -204,16 +209,16 @@ inline fn Beam.count_depths(edit self, all: [Edge]) {
 // short if that turns out to be too far.
 inline fn Beam.draw(edit self, slot: Slot) {
   (was_inside, is_inside) = (@met[@order.previous(slot)].depth > 0, @met[slot].depth > 0)
-  step: Step? = if was_inside == is_inside { none } else if is_inside { :enters } else { :leaves }
+  is_side = was_inside != is_inside
   (line, last) = (@met[slot].line, @met[slot].side)
   if last is some(index) and @sides[index].line.to.tick > @now {
-    if step == @sides[index].step { return }
+    if is_side and is_inside == @sides[index].enters { return }
     @sides[index].line.to = line.at(@now, @tick_radians)
   }
 
   @met[slot].side = none
+  if not is_side { return }
   rest = Line { ..line, from: line.at(@now, @tick_radians) }
-  @sides.push(Edge { line: rest, step: step else return })
+  @sides.push(Side { line: rest, enters: is_inside, follows: last })
   @met[slot].side = u32(@sides.size - 1)
-  if last is some(index) { edges.link(edit @sides, index, @sides.size - 1) }
 }

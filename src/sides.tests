@@ -40,7 +40,7 @@ fn expect_true_sides(seed: u32, last_ray: u16) {
     })
 
     is_ground = polygons.any(rings => is_inside(rings, km * bearing.sin(), km * bearing.cos()))
-    expect beyond.sum(side => if side.step is :enters { 1 } else { -1 }) == Int(is_ground)
+    expect beyond.sum(side => if side.enters { 1 } else { -1 }) == Int(is_ground)
   }
 }
 
