@@ -1,6 +1,6 @@
 // Decides whether the radar has a steady bias against the gauges.
 import json { Json }
-import ./geo { Cell }
+import ./cell { Cell }
 
 pub data Settings {
   least_wet_gauges: Int where it >= 1 = 5,

@@ -3,7 +3,8 @@
 // A footprint can't tell a very small tip or islet from rounding, and doesn't say whether any
 // ground is out of range. But `peaks` has to know of any ground, however little.
 import math { pi, tau }
-import ./geo { Cell, Outline }
+import ./cell { Cell }
+import ./geo { Outline }
 import ./sweep { Grid }
 
 // `leaves_range` says whether any of the ground is out of the radar's range.

@@ -89,6 +89,6 @@ test "a border has the cells of the points along it, and no others" (
 fn cells_around(east: F64, north: F64, km: F64, grid: Grid) -> List<Cell?> {
   List.filled_by(9, index => {
     (x, y) = (east + km * F64(index % 3 - 1), north + km * F64(index / 3 - 1))
-    polar_of(x, y).cell(grid)
+    Cell.at(polar_of(x, y), grid)
   })
 }

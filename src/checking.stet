@@ -1,9 +1,9 @@
 // Adds up the sweeps, and checks them against the gauges. The claims here are the rules on which
 // gauges have a say in the correction.
 import ./bias { Bias }
+import ./cell { Cell }
 import ./footprint { Footprint }
 import ./gauges { Comparison, Gauge }
-import ./geo { Cell }
 import ./model { Model }
 import ./site { Site }
 import ./survey { Schedule, Survey }

@@ -1,6 +1,7 @@
 // A boundary's edges, on a map round the radar that keeps areas true.
 import math { pi, tau }
-import ./geo { Outline, earth_radius_km, sine, small_angle }
+import ./geo { Outline, earth_radius_km }
+import ./quick_math { larger, sine, small_angle, smaller }
 import ./sweep { RayCount }
 
 // Bearings are counted in whole ticks, clockwise from north, so that widths add up exactly. A tick
@@ -17,15 +18,6 @@ pub data Point { tick: Int, radius: F64 }
 pub inline fn radius_of(km: F64) -> F64 {
   half_angle = smaller(km * (0.5 / earth_radius_km), pi / 2.0)
   2.0 * earth_radius_km * sine(half_angle, half_angle < small_angle)
-}
-
-// Unlike `min` and `max`, these take one instruction. They return `b` if `a` isn't a number.
-pub inline fn smaller(a: F64, b: F64) -> F64 {
-  if a < b { a } else { b }
-}
-
-pub inline fn larger(a: F64, b: F64) -> F64 {
-  if a > b { a } else { b }
 }
 
 // It's straight on the map, and runs clockwise for less than half a turn, without passing north.

@@ -3,8 +3,10 @@
 // Each of the district's sides makes a triangle with the radar. Those of the sides that enter the
 // ground are added, and those of the sides that leave it are taken away. All that's exact, so
 // ground of any shape gets its true area in every cell, however narrow it is.
-import ./edges { Line, larger, ticks_per_ray, smaller }
-import ./geo { Cell, Cut, Outline, sine, small_angle }
+import ./cell { Cell }
+import ./edges { Line, ticks_per_ray }
+import ./geo { Cut, Outline }
+import ./quick_math { larger, sine, small_angle, smaller }
 import ./sides { Side }
 import ./sweep { Grid }
 

@@ -3,7 +3,8 @@ import csv
 import unicode
 import ./accumulation { CellTotals }
 import ./bias { Pair }
-import ./geo { Cell, Place }
+import ./cell { Cell }
+import ./geo { Place }
 import ./sweep { Grid }
 import ./timeline { Period, Seconds }
 
@@ -31,7 +32,7 @@ pub type Comparison = no_reading | out_of_range | unobserved | under_hail | pair
 
 // Returns none if the gauge is out of range.
 pub fn Gauge.cell(self, radar: Place, grid: Grid) -> Cell? {
-  Place { latitude: @latitude, longitude: @longitude }.seen_from(radar).cell(grid)
+  Cell.at(Place { latitude: @latitude, longitude: @longitude }.seen_from(radar), grid)
 }
 
 // The cell that's above a gauge, and what the radar found there.

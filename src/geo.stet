@@ -1,7 +1,6 @@
 // Places on the WGS 84 ellipsoid, and where they lie from the radar.
-import math { pi, tau }
+import math { pi }
 import ./geodesic { Across, Parallel, Sight, across_of, parallel_of, sight_of }
-import ./sweep { Grid }
 
 pub type Latitude = F64 where -90.0 <= it <= 90.0
 pub type Longitude = F64 where -180.0 <= it <= 180.0
@@ -264,38 +263,8 @@ simd fn project(radar: Place, edit xs: [F64], edit ys: [F64]) {
   }
 }
 
-// A sine takes far less work if its angle is below this, in radians.
-pub const small_angle = 0.05
-
-// The terms that the short series leaves out are too small for an F64 to hold.
-pub inline fn sine(angle: F64, is_small: Bool) -> F64 {
-  if not is_small { return angle.sin() }
-  square = angle * angle
-  series = square.mul_add(-1.0 / 5040.0, 1.0 / 120.0).mul_add(square, -1.0 / 6.0)
-  (angle * square).mul_add(series, angle)
-}
-
-pub data Cell { ray: Size, gate: Size }
-
-// Returns none beyond the last gate.
-pub fn Polar.cell(self, grid: Grid) -> Cell? {
-  claim if result is some(cell) { cell.ray < grid.rays and cell.gate < grid.gates }
-
-  gate = try (@km / grid.gate_km()).floor().to_int(0, grid.gates - 1)
-  ray = (@bearing / tau * F64(grid.rays)).floor().to_int() else panic("a bearing is finite")
-  Cell { ray: ray.floor_mod(grid.rays), gate }
-}
-
 // Undoes `Place.seen_from`.
 pub fn Polar.place(self, radar: Place) -> Place {
   (latitude, east) = geodesic.end_of(parallel_of(radar.latitude), @bearing, @km)
   Place { latitude, longitude: wrapped(radar.longitude + east) }
-}
-
-pub fn Cell.middle(self, grid: Grid) -> Polar {
-  turns = (F64(@ray) + 0.5) / F64(grid.rays)
-  Polar {
-    bearing: tau * if turns > 0.5 { turns - 1.0 } else { turns },
-    km: (F64(@gate) + 0.5) * grid.gate_km(),
-  }
 }

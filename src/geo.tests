@@ -1,8 +1,6 @@
-import ./samples { quarters }
+pub const mumbai = Place { latitude: 18.9, longitude: 72.81 }
 
-const mumbai = Place { latitude: 18.9, longitude: 72.81 }
-
-fn described(place: Place, radar: Place) -> Text {
+pub fn described(place: Place, radar: Place) -> Text {
   polar = place.seen_from(radar)
   "{polar.bearing.to_degrees().to_fixed(1)} degrees, {polar.km.to_fixed(1)} km"
 }
@@ -19,13 +17,6 @@ test "a degree of longitude is shorter away from the equator" {
 test "the date line is no obstacle" {
   radar = Place { latitude: 0.0, longitude: 179.5 }
   expect described(Place { ..radar, longitude: -179.5 }, radar) == "90.0 degrees, 111.3 km"
-}
-
-test "a point is in one cell, or out of range" {
-  expect Polar { bearing: 0.0, km: 0.0 }.cell(quarters) == Cell { ray: 0, gate: 0 }
-  expect Polar { bearing: 2.0, km: 10.0 }.cell(quarters) == Cell { ray: 1, gate: 1 }
-  expect Polar { bearing: -0.001, km: 29.9 }.cell(quarters) == Cell { ray: 3, gate: 2 }
-  expect Polar { bearing: 0.0, km: 30.0 }.cell(quarters) is none
 }
 
 test "any place has a bearing and a distance" (place: Place, radar: Place) {
@@ -54,11 +45,6 @@ test "so are a long boundary's" {
   expect_same_corners(corners, mumbai)
 }
 
-test "the short series is as good as the sine" (step: i16) {
-  angle = small_angle * F64(step) / 32_768.0
-  expect (sine(angle, true) - angle.sin()).abs() <= 2.0 * F64.epsilon() * angle.abs()
-}
-
 fn expect_found_again(place: Place, radar: Place) {
   polar = place.seen_from(radar)
   km = if polar.km <= 2000.0 { 0.000_001 } else if polar.km <= 15_000.0 { 0.01 } else { 150.0 }
@@ -73,14 +59,4 @@ test "so is a pole, and a place across the date line" {
   radar = Place { latitude: each(89.0, -89.0, 90.0, 0.0), longitude: each(179.9, -180.0) }
   place = Place { latitude: each(90.0, -90.0, 1.0), longitude: each(-179.9, 179.0) }
   expect place.seen_from(radar).place(radar).seen_from(place).km < 0.000_001
-}
-
-test "a cell's middle is in that cell" (grid: Grid, ray: u16, gate: u16) {
-  cell = Cell { ray: ray % grid.rays, gate: gate % grid.gates }
-  expect cell.middle(grid).cell(grid) == cell
-}
-
-test "and is half way across it and along it" {
-  middle = Cell { ray: 3, gate: 1 }.middle(quarters)
-  expect described(middle.place(mumbai), mumbai) == "-45.0 degrees, 15.0 km"
 }

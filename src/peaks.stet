@@ -1,7 +1,7 @@
 // Where and when heavy rain fell on a district, given each cell's peak.
 import ./border { Border }
+import ./cell { Cell }
 import ./footprint { Footprint, GateAreas, Piece }
-import ./geo { Cell }
 import ./windows { Peak, Verdict }
 
 // Every cell's peak, ray by ray.

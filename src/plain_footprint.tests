@@ -2,7 +2,7 @@
 // every bearing where anything happens, so that no two lines cross in a wedge. Then it sorts the
 // edges in each, and measures every strip in every gate.
 import math { pi, tau }
-import ./geo { Cell }
+import ./cell { Cell }
 import ./shapes { Ring, polar_of }
 import ./sweep { Grid }
 

@@ -4,12 +4,12 @@ part proofs/survey
 import cores
 import ./accumulation { BandTotals, CellTotals }
 import ./blockage
+import ./cell { Cell }
 import ./classes { Class }
 import ./counts { Counts }
 import ./districts { Sums }
 import ./footprint { Footprint, GateAreas }
 import ./gauges { Above }
-import ./geo { Cell }
 import ./inputs { BadInput, Band, SweepFile }
 import ./model { Model }
 import ./rates { Converter }
