@@ -4,7 +4,7 @@
 // ground is out of range. But `peaks` has to know of any ground, however little.
 import math { pi, tau }
 import ./cell { Cell }
-import ./geo { Outline }
+import ./outline { Outline }
 import ./sweep { Grid }
 
 // `leaves_range` says whether any of the ground is out of the radar's range.

@@ -3,7 +3,7 @@
 part proofs/coordinates
 
 import json
-import ./geo { Boundary }
+import ./boundary { Boundary }
 import ./spelling
 import ./usual_positions
 

@@ -1,9 +1,10 @@
 // Districts, and the rain that fell on each.
 import json { Json }
 import ./accumulation { CellTotals }
+import ./boundary { Boundary }
 import ./coordinates
 import ./footprint { Area }
-import ./geo { Boundary, Place }
+import ./geo { Place }
 import ./timeline { Period }
 
 pub data District { name: Text, boundary: Boundary }

@@ -1,5 +1,6 @@
 import ./classes { Class }
 import ./footprint { Footprint, GateAreas }
+import ./outline { outlines_of }
 import ./shapes { box, outline_of }
 import ./sweep { Grid }
 
@@ -45,7 +46,7 @@ test "other shapes, and positions that aren't in degrees, are refused" {
 test "a district has the same area wherever the radar is" {
   ring: List<Place> = [place(20.0, 0.0), place(21.0, 0.0), place(21.0, 1.0), place(20.0, 1.0)]
   radar = place(each(0.0, 19.0, 20.5), 0.5)
-  found = Footprint.of(boundary_of([[ring]]).seen_from(radar), GateAreas(grid))
+  found = Footprint.of(outlines_of(boundary_of([[ring]]), radar), GateAreas(grid))
 
   // It's about 111.32 km by 110.57.
   expect found is some(ground) and (ground.km2 - 12_308.5).abs() < 10.0

@@ -1,6 +1,7 @@
 // A boundary's edges, on a map round the radar that keeps areas true.
 import math { pi, tau }
-import ./geo { Outline, earth_radius_km }
+import ./geo { earth_radius_km }
+import ./outline { Outline }
 import ./quick_math { larger, sine, small_angle, smaller }
 import ./sweep { RayCount }
 

@@ -4,8 +4,9 @@
 // ground are added, and those of the sides that leave it are taken away. All that's exact, so
 // ground of any shape gets its true area in every cell, however narrow it is.
 import ./cell { Cell }
+import ./cutting { Cut }
 import ./edges { Line, ticks_per_ray }
-import ./geo { Cut, Outline }
+import ./outline { Outline }
 import ./quick_math { larger, sine, small_angle, smaller }
 import ./sides { Side }
 import ./sweep { Grid }

@@ -1,3 +1,5 @@
+import math
+
 pub const mumbai = Place { latitude: 18.9, longitude: 72.81 }
 
 pub fn described(place: Place, radar: Place) -> Text {
@@ -22,27 +24,6 @@ test "the date line is no obstacle" {
 test "any place has a bearing and a distance" (place: Place, radar: Place) {
   polar = place.seen_from(radar)
   expect polar.bearing.abs() <= math.pi and 0.0 <= polar.km <= 20_016.0
-}
-
-fn expect_same_corners(corners: [Place], radar: Place) {
-  var boundary = Boundary {}
-  boundary.add_ring(corners)
-  boundary.end_polygon()
-  outline = boundary.polygons()[0].projected(radar)
-  expect outline.bearings == corners.map(corner => corner.seen_from(radar).bearing)
-  expect outline.kms == corners.map(corner => corner.seen_from(radar).km)
-}
-
-test "a boundary's corners are just where they are one at a time" (
-  corners: List<Place>,
-  radar: Place,
-) {
-  expect_same_corners(corners, radar)
-}
-
-test "so are a long boundary's" {
-  corners = List.filled_by(601, step => Place { ..mumbai, longitude: 70.0 + F64(step) / 100.0 })
-  expect_same_corners(corners, mumbai)
 }
 
 fn expect_found_again(place: Place, radar: Place) {

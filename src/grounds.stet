@@ -1,8 +1,10 @@
 // Measures a district's ground, in as much detail as each command needs.
 import ./border { Border }
+import ./cutting { Cut }
 import ./districts { District }
 import ./footprint { Footprint, GateAreas }
-import ./geo { Cut, Outline, Place }
+import ./geo { Place }
+import ./outline { Outline, outlines_of }
 
 // `ground` is none if the district is too thin to measure.
 pub data Measured<G> { name: Text, ground: G? }
@@ -36,7 +38,7 @@ fn measure_on_map<G: Owned>(
   radar: Place,
   measure: fn(take List<Outline>, Cut) -> G?,
 ) -> Measured<G> {
-  usual = measure((copy district.boundary).seen_from(radar, :usual), :usual)
-  ground = usual else measure((copy district.boundary).seen_from(radar, :fine), :fine)
+  usual = measure(outlines_of(district.boundary, radar, :usual), :usual)
+  ground = usual else measure(outlines_of(district.boundary, radar, :fine), :fine)
   Measured { name: district.name, ground }
 }

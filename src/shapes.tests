@@ -1,6 +1,7 @@
 // Rings, outlines and GeoJSON for the tests.
 import json
-import ./geo { Outline, Polar }
+import ./geo { Polar }
+import ./outline { Outline }
 
 // Each corner is how far east and north it is, in kilometers from the radar or in degrees.
 pub type Ring = List<(F64, F64)>

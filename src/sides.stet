@@ -4,8 +4,8 @@
 // to the nearest. It stops at every corner and wherever two edges cross, so no ground is too narrow
 // for it. Rings may cross themselves or each other, and polygons may overlap.
 import ./edges { Edge, Line }
-import ./geo { Outline }
 import ./lineup { Lineup, Slot, ends }
+import ./outline { Outline }
 import ./sweep { RayCount }
 
 // Crossing a side toward the radar `enters` the district's ground, or else leaves it. `follows` is

@@ -1,7 +1,7 @@
 // What the text of GeoJSON coordinates says. Only claims use this, to describe the quick readers.
 // A place in the text is none if what should come before it isn't there.
 import json
-import ./geo { Boundary }
+import ./boundary { Boundary }
 
 pub const spaces = ascii_set(" \t\r\n")
 pub const number_marks = ascii_set("0123456789+-.eE")

@@ -1,9 +1,11 @@
 // Holds the map geometry to places and areas that are worked out from the WGS 84 ellipsoid alone.
 // The plain version can't do that, since it shares the flat map.
 import math
+import ./cutting { Cut }
 import ./districts
 import ./footprint { Footprint, GateAreas }
-import ./geo { Cut, Place, Polar }
+import ./geo { Place, Polar }
+import ./outline { outlines_of }
 import ./shapes { Ring, box }
 import ./sweep { Grid }
 
@@ -19,7 +21,7 @@ fn try_measure(polygons: [List<Ring>], radar: Corner, cut: Cut = :usual) -> Foot
   district =
     districts.parse_feature(shapes.district("", coordinates)) else panic("it's a valid feature")
   place = Place { longitude: wrapped(radar.0), latitude: radar.1 }
-  Footprint.of(district.boundary.seen_from(place, cut), GateAreas(grid), cut)
+  Footprint.of(outlines_of(district.boundary, place, cut), GateAreas(grid), cut)
 }
 
 fn measure(polygons: [List<Ring>], radar: Corner) -> Footprint {

@@ -4,7 +4,7 @@
 part proofs/usual_positions
 
 import masks { Lane64 }
-import ./geo { Boundary }
+import ./boundary { Boundary }
 import ./spelling
 
 // The places of up to 64 points, and the bytes on each side of them.

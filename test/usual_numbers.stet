@@ -2,7 +2,7 @@
 // bits. The proofs stop at the digits, and leave the rounding of their division to this.
 import json
 import random
-import /src/geo { Boundary }
+import /src/boundary { Boundary }
 import /src/usual_positions
 
 fn any_number(edit rng: random.Rng, limit: Int) -> Text {
