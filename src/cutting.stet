@@ -9,10 +9,21 @@ pub table Cut | degrees: F64 {
   fine        | 0.001
 }
 
-// The most ground that can be between a piece of this length and the true edge.
+// The longest piece runs across a square of the cut's degrees at the equator. For one degree,
+// that's 157 km, which is rounded up here.
+const most_km_per_degree = 160.0
+
+// On the ground, a true edge turns by at most twice the longitude that it spans. An arc that's L
+// long and turns by T radians has T L^2 / 12 between it and its chord. For one degree, that's (2 pi
+// / 180) / 12 of L^2, or 0.0029, which is rounded up here.
+const most_astray_per_degree = 0.003
+
+// The most ground that can be between a line of this length on the map and the true edge. One
+// that's longer than any piece counts as several of the longest. `Footprint.of` refuses a district
+// by this.
 pub inline fn Cut.most_km2_astray(self, km: F64) -> F64 {
-  longest_km = 160.0 * @degrees
-  0.003 * @degrees * km * if km < longest_km { km } else { longest_km }
+  longest_km = most_km_per_degree * @degrees
+  most_astray_per_degree * @degrees * km * if km < longest_km { km } else { longest_km }
 }
 
 pub fn Cut.apply(self, take polygon: Polygon) -> Polygon {
