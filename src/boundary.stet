@@ -10,10 +10,9 @@ pub data Boundary {
   polygon_ends: List<Size> = [],
 }
 
-// This leaves room for `projection.project` to fill its last group.
 pub fn Boundary.reserve(edit self, corners: Size) {
-  @longitudes.reserve(corners + 8)
-  @latitudes.reserve(corners + 8)
+  @longitudes.reserve(corners)
+  @latitudes.reserve(corners)
 }
 
 pub fn Boundary.add_ring(edit self, corners: [Place]) {
@@ -34,17 +33,7 @@ pub data Polygon {
   ring_ends: List<Size> = [],
 }
 
-pub fn Boundary.polygons(take self) -> List<Polygon> {
-  if @polygon_ends.size == 1 {
-    return [
-      Polygon {
-        longitudes: take @longitudes,
-        latitudes: take @latitudes,
-        ring_ends: take @ring_ends,
-      },
-    ]
-  }
-
+pub fn Boundary.polygons(self) -> List<Polygon> {
   var polygons = List<Polygon>(), start: Size = 0
   for end in @polygon_ends {
     first = @ring_ends.partition_point(at => at <= start)

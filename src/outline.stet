@@ -33,7 +33,7 @@ fn starts_on_far_side(polygon: Polygon, radar: Place) -> Bool {
   Place { latitude, longitude }.seen_from(radar).km > pi / 2.0 * earth_radius_km
 }
 
-pub fn outlines_of(take boundary: Boundary, radar: Place, cut: Cut = :usual) -> List<Outline> {
+pub fn outlines_of(boundary: Boundary, radar: Place, cut: Cut = :usual) -> List<Outline> {
   var outlines = List<Outline>()
   for polygon in take boundary.polygons() {
     is_on_far_side = starts_on_far_side(polygon, radar)
