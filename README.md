@@ -1,13 +1,25 @@
 # rainfall
 
-Turns weather radar sweeps into district rainfall. It classes every cell, sets aside hail, insects
-and ground echoes, picks one of your power laws for the rest, checks the result against your
-gauges, and says how much of each district the radar really observed. It also finds where and when
-heavy rain fell.
+`rainfall` is a command for forecasters who need to know how much rain fell on each of their
+districts. It reads a weather radar's sweeps, sets aside hail, insects and ground echoes, and turns
+the rest into rain by your own formulas. It corrects the result against your rain gauges, and says
+how much of each district the radar really observed. It can also find where and when heavy rain
+fell.
 
-## Try it
-Build it with `stet build -o tmp/rainfall`. Then make an hour of sweeps, and add them up:
+## Add up an hour's rain
+The main command is `totals`. You give it a period and these files, which "What you supply"
+describes:
 
+- The **site** file says where the radar is, what blocks its beam, and which formulas to use.
+- The **districts** file has each district's border.
+- The **gauges** file has what each rain gauge caught in the period. It may be left out.
+- Each **sweep** file has one turn of the radar. That's an echo for each **cell**, which is one
+  distance (a gate) along one direction (a ray).
+
+The folder example/ has the first three, and a script that makes up an hour of sweeps. Run this from
+the top of the project:
+
+    stet build -o tmp/rainfall
     python3 example/make_sweeps.py tmp/sweeps
     tmp/rainfall totals --site example/site.json --districts example/districts.geojson \
       --gauges example/gauges.csv --from 2027-07-01T06:00:00Z --to 2027-07-01T07:00:00Z tmp/sweeps/*
@@ -24,52 +36,15 @@ Border,2447.5,0.04,0.03,49.34,0.00,50.66
 correction factor 1.229: 5 of 6 wet gauges in agreement
 ```
 
-The last two lines go to standard error. The city is under insects, the valley had hail, and half
-of the border is out of range.
+The table goes to standard output, and the last two lines to standard error. Its three percentages
+are shares of the district's ground over the period. The city is under insects, the valley had hail,
+and half of the border is out of range.
 
 **Read `mm` with `observed_percent`.** It's the mean depth over the period, if the ground and time
 that weren't observed were like those that were. It's blank, as `uncorrected_mm` is, if the printed
 `observed_percent` is below the site's `least_observed_percent`.
 
-A mean hides a cloudburst, so `peaks` looks for one. This asks where 50 mm fell within any 30
-minutes:
-
-    tmp/rainfall peaks --site example/site.json --districts example/districts.geojson \
-      --gauges example/gauges.csv --from 2027-07-01T06:00:00Z --to 2027-07-01T07:00:00Z \
-      --mm 50 --minutes 30 tmp/sweeps/*
-
-```text
-district,km2,verdict,over_km2,under_km2,unknown_km2,peak_mm,peak_latitude,peak_longitude,reached_at
-Coast,2797.2,under,0.0,2797.2,0.0,,,,
-City,1048.9,unknown,0.0,69.2,979.8,1.23,19.079,73.152,
-East Plain,1573.4,unknown,0.0,1573.3,0.2,14.57,18.847,73.283,
-South Valley,1225.9,over,112.4,700.0,413.6,91.44,18.649,73.303,2027-07-01T06:14:59Z
-Behind the Hill,226.6,unknown,0.0,0.0,226.6,,,,
-Border,2447.5,unknown,0.0,1207.5,1240.0,1.16,19.147,73.600,
-```
-
-**`peak_mm` is only what was measured, so more may have fallen.** Nothing is added for time that
-was missed, or for hail that was set aside. "Peaks" below explains the columns.
-
-Three more commands show the working: each gauge against the radar, each sweep's class counts, and
-each cell's class, formula and rate.
-
-    tmp/rainfall gauges --site example/site.json --gauges example/gauges.csv \
-      --from 2027-07-01T06:00:00Z --to 2027-07-01T07:00:00Z tmp/sweeps/*
-    tmp/rainfall classes --site example/site.json tmp/sweeps/*
-    tmp/rainfall cells --site example/site.json tmp/sweeps/0600.sweep > tmp/cells.csv
-
-Bad input exits with 2, and so does an option that's given twice. The program writes no files.
-
-`totals` takes about 55 ms and 10 MB on four cores with AVX-512 for a monsoon day of cached sweeps
-(288 of 360 by 1,000 cells, 622 MB) and 64 districts of 5,000 corners. Reading the sweeps is over a
-third of that, and measuring the districts is a quarter. `python3 bench/make_monsoon.py FOLDER`
-writes such a day. Districts from a pipe are read whole, which takes longer and needs about five
-times their size in memory. A border that crosses itself millions of times, or is millions of
-kilometers long, takes many seconds and some gigabytes.
-
-`peaks` takes up to 0.6 s and 25 MB for that day, whatever the window. It keeps 32 bytes for each
-cell of the grid, and about as much again for each cell of the district that it's working on.
+Every command exits with 2 for bad input, or for an option that's given twice. None writes a file.
 
 ## What you supply
 **The site** is JSON, as in example/site.json. A setting with a value here may be left out.
@@ -90,12 +65,6 @@ cell of the grid, and about as much again for each cell of the district that it'
 **Gauges** are CSV with `name,latitude,longitude,mm`, where `mm` is the total from `--from` to
 `--to`, or blank.
 
-**Latitudes and longitudes** are in WGS 84, and distances, bearings and areas are those on its
-ellipsoid. Out to 500 km from the radar, at any latitude, a place is right to 10 m. That goes for
-borders, gauges and the peak's place, before it's rounded. It stays that good out to 15,000 km, and
-beyond that a gauge can be up to 150 km out. An area is good to 0.2% out to 8,000 km, and to 1%
-beyond.
-
 **A sweep** is a little-endian file. `write_sweep` in example/make_sweeps.py writes one.
 
 | Bytes | Content |
@@ -109,6 +78,12 @@ beyond.
 
 Each value takes 2 bytes, and has 32,768 added. A stored 0 means "not measured". Write clear air as
 a low strength, such as -32 dBZ.
+
+**Latitudes and longitudes** are in WGS 84, and distances, bearings and areas are those on its
+ellipsoid. Out to 500 km from the radar, at any latitude, a place is right to 10 m. That goes for
+borders, gauges and the peak's place, before it's rounded. It stays that good out to 15,000 km, and
+beyond that a gauge can be up to 150 km out. An area is good to 0.2% out to 8,000 km, and to 1%
+beyond.
 
 ## How it decides
 A cell is **unseen** if any of it is blocked or its strength wasn't measured, and otherwise **dry**
@@ -132,10 +107,11 @@ corrects for attenuation.
 can't tell them apart. List such ground as `blocked`. The program can't find a blocked beam by
 itself either, since a shadow looks just like clear air.
 
-A gauge is compared if the radar observed its cell for 90% of the period, and set no hail aside
-there for any second of it. If it isn't, `gauges` gives the first reason of `no_reading`,
-`out_of_range`, `unobserved` and `under_hail`. Clutter only counts against the 90%, and hail with a
-formula isn't set aside.
+A gauge is compared with the one cell above it, whose depth is scaled up for any time that it
+missed. The radar has to have observed that cell for 90% of the period, and set no hail aside there
+for any second of it. For a gauge that isn't compared, `gauges` gives the first reason of
+`no_reading`, `out_of_range`, `unobserved` and `under_hail`. Clutter only counts against the 90%,
+and hail with a formula isn't set aside.
 
 A gauge that's compared is **wet** if it and the radar both found `wet_mm`, or else `too_little`.
 With `least_wet_gauges` of them, the median of gauge over radar corrects every total, as long as
@@ -152,7 +128,27 @@ Wet gauges that share a cell count as one wet gauge, whose ratio is the median o
 `gauges` lists each with its own. Close neighbors in different cells count separately, even if
 they're only a step apart.
 
-### Peaks
+## Find heavy rain
+A mean hides a cloudburst, so `peaks` looks for one. This asks where 50 mm fell within any 30
+minutes:
+
+    tmp/rainfall peaks --site example/site.json --districts example/districts.geojson \
+      --gauges example/gauges.csv --from 2027-07-01T06:00:00Z --to 2027-07-01T07:00:00Z \
+      --mm 50 --minutes 30 tmp/sweeps/*
+
+```text
+district,km2,verdict,over_km2,under_km2,unknown_km2,peak_mm,peak_latitude,peak_longitude,reached_at
+Coast,2797.2,under,0.0,2797.2,0.0,,,,
+City,1048.9,unknown,0.0,69.2,979.8,1.23,19.079,73.152,
+East Plain,1573.4,unknown,0.0,1573.3,0.2,14.57,18.847,73.283,
+South Valley,1225.9,over,112.4,700.0,413.6,91.44,18.649,73.303,2027-07-01T06:14:59Z
+Behind the Hill,226.6,unknown,0.0,0.0,226.6,,,,
+Border,2447.5,unknown,0.0,1207.5,1240.0,1.16,19.147,73.600,
+```
+
+**`peak_mm` is only what was measured, so more may have fallen.** Nothing is added for time that
+was missed, or for hail that was set aside.
+
 A window is any `--minutes` inside the period, starting on any whole second, or without that option
 the whole period. A cell's depth in a window is the rain that was measured there, times the
 correction that `totals` would make. Depths are compared as they'd be printed. `--mm` is from 0.01
@@ -186,87 +182,89 @@ so the speck still shows in `over_km2` and the peak. With `--least-km2 150`, the
 
     South Valley,1225.9,unknown,112.4,700.0,413.6,91.44,18.649,73.303,
 
-## What's proved, and what isn't
-The proofs are of the code that runs, for every input. They cover runs that succeed, and suppose
-that no sweep file changes while it's being read. That a run is refused if one does is only tested.
+## See the working
+`gauges` compares each gauge with the radar, `classes` counts each sweep's cells by class, and
+`cells` lists every cell of one sweep with its class, formula and rate.
 
-**The map geometry is only tested.** That's which cell is above a gauge, which cells a district has
-ground in, its area in each and in all, whether it leaves the range, and where a cell's middle is.
-The rules below take those as they were measured. Nothing is sampled, so narrow ground counts like
-any other. The tests hold places and areas to the ellipsoid's own, and each cell's area to a plain
-version's.
+    tmp/rainfall gauges --site example/site.json --gauges example/gauges.csv \
+      --from 2027-07-01T06:00:00Z --to 2027-07-01T07:00:00Z tmp/sweeps/*
+    tmp/rainfall classes --site example/site.json tmp/sweeps/*
+    tmp/rainfall cells --site example/site.json tmp/sweeps/0600.sweep > tmp/cells.csv
 
-**Cells.** Proved:
-- Every echo gets the class that the table above gives it, from its own bytes in the file. A cell
-  that's even partly behind a blocked sector is unseen, whatever its echo, and no other is blocked.
-- `totals` and `gauges` count each cell of each sweep that they use once, in its own class.
-- Rain, and hail with a formula, add to a cell's depth just the rate that `cells` finds, times the
-  sweep's time. No other cell adds anything.
-- A cell's time is observed for those and for dry air, set aside for clutter and for hail without a
-  formula, and otherwise unseen. Its time of rain is that of rain, and of hail with a formula. The
-  sums of time never overflow.
-- `classes` and `cells` take each ray once and in order, and a ray's class counts are right.
-- In `cells`, clutter gets no rate, and nor does hail without a formula.
+## What is proved
+The compiler proves the following of the code that runs, for every input. The proofs cover runs that
+succeed, and suppose that no sweep file changes while it's being read. They take the map geometry as
+it was measured, since that is only tested.
 
-**Time.** Proved: each second of the period goes to the latest sweep, if that's recent enough, and
-to no other. So no cell has more time than the period.
+**Every cell gets the right class.** It has the class that the table of profiles gives its own bytes
+in the file. A cell that's even partly behind a blocked sector is unseen, and no other is blocked.
+`totals` and `gauges` count each cell of each sweep that they use once. `classes` and `cells` take
+each ray once and in order, and count a ray's classes rightly.
 
-**Rates.** A rate is within 0.002% of the right formula's, for any coefficients. That's part proof
-and part test. A rate is worked out as a power of 2, whose exponent is proved to be within 0.00002,
-taking the library's logarithm of `a` on trust. The power itself isn't proved, but a script tries
-every exponent that there can be. Rounding in the sums over sweeps and cells has no proved bound.
+**Clutter never adds to the rainfall, and no rain counts twice.** Each second goes to the latest
+sweep, if that's recent enough, and to no other. Rain, and hail with a formula, add the rate that
+`cells` finds, times the sweep's time. Clutter and other hail get no rate, and their time is set
+aside. Dry air is observed, and unseen cells are not. The sums of time never overflow.
 
-**Gauges.** Proved:
-- A gauge is compared exactly when it has a reading, and its cell was observed for 90% of the period
-  and had no hail set aside in it, unless it would be wet and outages lasted over a tenth as long as
-  its cell's rain. It's compared with that cell's depth, scaled up for the time that was missed. No
-  other gauge has a say in the correction.
-- The wet gauges among those count once for each cell, with the median of their ratios.
-- There's no correction without wet gauges in enough different cells. With enough, there's one
-  exactly when two thirds agree and their median ratio is within `most_factor`, either way.
-- The correction's factor is that median. That `totals` multiplies `mm` by it, and leaves
-  `uncorrected_mm` alone, is only tested.
+**There's no correction without enough wet gauges.** A gauge is compared with its own cell exactly
+when "How it decides" says so, and no other gauge has a say. The wet gauges in a cell count once,
+with their median ratio. There's a correction exactly when enough cells are wet, two thirds of them
+agree, and their median ratio is within `most_factor`. That median is the factor.
 
-**Districts.** Proved:
-- Each cell's rain and time count toward a district once, weighted by its area in that cell.
-- Its observed and set-aside shares are of its whole area and the whole period. It has a total
-  exactly when its observed share, rounded to the nearest 0.01%, reaches `least_observed_percent`.
-- The total takes what wasn't observed to be like the rest, and the three shares add up to 100%, to
-  within rounding. Both suppose that the district is at least a square millimeter, and that its
-  areas in the cells don't add up to more than its whole area.
-- The program has a quick reader of its own for ordinary GeoJSON. It loses and changes no byte in
-  cutting the text into features. The corners, rings and polygons that it takes from a feature's
-  coordinates are just those written there, in order. Rounding their numbers is only tested.
+**A district's total doesn't treat unobserved ground as dry.** Each cell counts once, weighted by
+the district's area in it, and the shares are of the whole area and the whole period. There's a
+total exactly when the observed share, rounded to 0.01%, reaches `least_observed_percent`. That
+total takes the rest to be like what was observed, and the three shares add up to 100% to within
+rounding. Those last two suppose that the district is at least a square millimeter, and that its
+areas in the cells come to no more than its whole area.
 
-**Peaks.** Proved:
-- Each cell has the verdict, the greatest depth and the time that trying every window would give it,
-  from its own bytes in the files. The depth and the window are those that were asked for.
-- Each rate is the one that `cells` finds, times the gauges' correction. It's then rounded by at
-  most 0.000000002 mm an hour, and the sums after that are exact. Above a kilometer an hour, that
-  rounding is only tested.
-- A district is over exactly when the rain in some window reaches `--mm` in one of its cells, unless
-  its `over_km2` and `km2` make that a speck.
-- A district is never under if it leaves the range, or if one of its cells had hail set aside or
-  missed over a tenth of any window. That holds for a speck's cells too. Otherwise, a district with
-  a speck is under exactly when all its other cells are.
-- A district's peak is the greatest of its cells', and if it's over, its time is the first of
-  theirs.
-- `--least-km2` changes nothing in a district's figures but its verdict and its time, and those only
-  if it was over by a speck. The N that's used is the one that was asked for.
+**`peaks` finds the heavy rain that was measured, and makes none up.** Each cell has the verdict,
+depth and time that trying every window would give it, for the options that you gave. Its rates are
+those of `cells` times the correction, rounded by at most 0.000000002 mm an hour and then added
+exactly. A district is over exactly when one of its cells is, unless its `over_km2` and `km2` make
+that a speck. Its peak is the greatest of its cells', and if it's over, its time is the first of
+theirs.
 
-Checked on every run of `classes`: the rays' counts total the sweep. `totals`, `peaks` and
-`gauges` check that too, though there it's also proved.
+**No district is called under on poor evidence.** It never is if it leaves the range, or if any of
+its cells had hail set aside or missed over a tenth of a window. Otherwise, a district with a speck
+is under exactly when all its other cells are. `--least-km2` changes only the verdict and the time,
+and only for a district that was over by a speck.
 
-Also only tested:
-- Adding up the three areas in `peaks`, and rounding them and `km2` as they're printed. Whether a
-  district has a speck rests on that.
-- That the quick reader takes in the whole file, cuts it in the right places, finds the geometry's
-  own "coordinates", and takes ordinary files without giving up.
-- Reading the command line, the site and the gauges, opening the sweeps, and that valid input is
-  accepted.
-- That each command hands on all the gauges, districts and rays that it read.
-- Adding up the rays in `classes`, and printing the tables. That includes each name beside its
-  figures, the formula that `cells` names, that the share which is printed is the one that was
-  compared with the setting, and leaving a blank where there's no figure.
+**The quick reader for ordinary GeoJSON changes no shape.** It loses and alters no byte in cutting
+the text into features. It takes just the corners, rings and polygons that a feature's coordinates
+have, in order.
 
-All the test data is made up. The profiles haven't been tried on a real radar.
+## What is only tested
+- **The map geometry is only tested.** It decides which cell is above a gauge, where a cell's middle
+  is, and whether a district is too thin or leaves the range. It also gives a district's cells, and
+  its area in each and in all. The tests hold places and areas to the ellipsoid's own, and each
+  cell's area to a plain version's. Nothing is sampled, so narrow ground counts like any other.
+- **A rate is within 0.002% of its formula's, which is partly tested.** A rate is a power of 2 whose
+  exponent is proved to be within 0.00002, taking the library's logarithm of `a` on trust. The power
+  itself isn't proved, but a script tries every exponent that there can be.
+- **Some arithmetic is only tested.** Rounding in the sums over sweeps and cells has no proved
+  bound, and nor has that of a rate above a kilometer an hour in `peaks`. Adding up and rounding the
+  areas in `peaks` is only tested, and whether a district has a speck rests on that. So is adding up
+  the rays in `classes`, though every run checks that its counts total the sweep.
+- **Reading the input is only tested.** That covers the command line, the site, the gauges, opening
+  the sweeps, refusing one that changes, and accepting valid input. The tests also show that the
+  quick reader takes in the whole of an ordinary file, cuts it in the right places, finds each
+  geometry's own coordinates and rounds their numbers rightly.
+- **Writing the tables is only tested.** The tests show that every gauge, district and ray is handed
+  on, with its name beside its figures and a blank where there's no figure. They also show that
+  `totals` corrects `mm` and not `uncorrected_mm`, that it prints the share which it compared with
+  the setting, and that `cells` names the right formula.
+
+All the test data is made up, and the profiles haven't been tried on a real radar. To run the proofs
+and the tests, use `stet prove --thorough` and `stet test --thorough --scripts`.
+
+## Speed and memory
+`totals` takes about 55 ms and 10 MB on four cores with AVX-512 for a monsoon day of cached sweeps
+(288 of 360 by 1,000 cells, 622 MB) and 64 districts of 5,000 corners. Reading the sweeps is over a
+third of that, and measuring the districts is a quarter. `python3 bench/make_monsoon.py FOLDER`
+writes such a day. Districts from a pipe are read whole, which takes longer and needs about five
+times their size in memory. A border that crosses itself millions of times, or is millions of
+kilometers long, takes many seconds and some gigabytes.
+
+`peaks` takes up to 0.6 s and 25 MB for that day, whatever the window. It keeps 32 bytes for each
+cell of the grid, and about as much again for each cell of the district that it's working on.
