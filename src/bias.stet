@@ -115,7 +115,7 @@ pub fn judge(pairs: [Pair], settings: Settings) -> Bias {
 
   // These are the different cells that the claim asks for.
   spec counted = by_cell.keys()
-  prove counted.all_distinct(cell => cell)
+  prove counted.all_distinct(cell => cell)  // A map has each key once.
   prove every cell in counted {
     any pair in pairs { pair.cell == cell and pair.is_wet(settings) }
   }

@@ -89,6 +89,7 @@ proof fn slide_has_grid(schedule: Schedule, warning: Warning, slide: Slide) {
   }
 
   if slide.lost is some(index) {
+    // The sweep that's lost has a share too, since it had the second a window ago.
     timeline.a_second_is_a_share(
       times,
       index,
