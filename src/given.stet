@@ -65,6 +65,8 @@ pub fn read<G: Owned + Copy>(
 
   readings = read_any_gauges(gauges_file)
   var names = List<Text>(), grounds = List<G>()
+  names.reserve(measured.size)
+  grounds.reserve(measured.size)
   for district in take measured {
     Measured { name, ground } = take district
     grounds.push(ground else fail no_area(name))

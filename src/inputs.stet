@@ -52,6 +52,7 @@ pub fn map_districts_as_read<T: Owned + Copy>(
 
   if opened.stat() != before { return none }
   var unused = parts, all = List<T>()
+  all.reserve(unused.size)
   for part in try (take source.splitter).features() { all.push(try unused[part].take()) }
   all
 }

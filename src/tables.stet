@@ -95,17 +95,22 @@ fn degrees(angle: F64) -> Text {
   if text == "-0.000" { "0.000" } else { text }
 }
 
-// Whether the writer leaves these cells as plain CSV. It quotes a whole row if a spreadsheet might
-// misread any of it.
-fn is_left_plain(cells: [Text]) -> Bool {
-  var out = writer(), plain = ""
-  out.write_row(cells)
+// Whether an empty writer leaves these cells as plain CSV. It quotes a whole row if a spreadsheet
+// might misread any of it.
+fn is_left_plain(edit out: csv.Writer, cells: [Text]) -> Bool {
+  var plain = ""
   csv.add_exact_row(edit plain, cells, ',', :lf)
+  out.write_row(cells)
   out.take_text() == plain
 }
 
-// The cells that follow a district's name and area.
-fn peak_figures(district: DistrictPeak, radar: Place, grid: Grid, period: Period) -> List<Text> {
+fn peak_row(
+  name: Str,
+  district: DistrictPeak,
+  radar: Place,
+  grid: Grid,
+  period: Period,
+) -> List<Text> {
   (verdict, reached_at): (Str, Text) = match district.verdict {
     :over(reached) => ("over", "{time.Timestamp.of(Moment.from_seconds(period.from + reached))}")
     :under => ("under", "")
@@ -114,6 +119,8 @@ fn peak_figures(district: DistrictPeak, radar: Place, grid: Grid, period: Period
 
   place = district.wettest?.cell.middle(grid).place(radar)
   [
+    name,
+    district.km2.text(),
     verdict,
     district.over_km2.text(),
     district.under_km2.text(),
@@ -138,13 +145,11 @@ pub fn district_peaks(
   )
   var text = out.take_text()
   for index, district in found {
-    var row: List<Text> = [names[index], district.km2.text()]
+    row = peak_row(names[index], district, radar, grid, period)
 
-    // The name decides how its row is written, as in `totals`. Left to the writer, the minus sign
-    // of a place south or west of 0 would get the whole row quoted too.
-    is_plain = is_left_plain(row)
-    row.append(peak_figures(district, radar, grid, period))
-    if is_plain {
+    // The name and the area decide how the row is written, as in `totals`. Left to the writer, the
+    // minus sign of a place south or west of 0 would get the whole row quoted too.
+    if is_left_plain(edit out, row[..2]) {
       csv.add_exact_row(edit text, row, ',', :lf)
     } else {
       out.write_row(row)
